@@ -4,16 +4,21 @@
 pub module
 
 import scan
+import ./checking
 import ./measuring
 import ./reading
 import ./steps { Step }
 import ./syntax
+import ./writing
 
 // A mistake in a template's text, with a `message` and its `offset`, `line` and `column`.
 pub type TemplateError = scan.ParseError
 
 // How many `bytes` and `ints` a record has.
 pub type Extent = steps.Extent
+
+// Why `pack` refused a record.
+pub type PackError = checking.PackError
 
 pub type UnpackError =
   // The record needs at least this many more bytes.
@@ -25,8 +30,7 @@ UnpackError is Shown {
   fn text(self) -> Text {
     match self {
       :incomplete(more) => "the record needs at least {more.with_noun("more byte", "more bytes")}"
-      :too_many_values(record) =>
-        "the record needs room for {record.ints.with_noun("integer", "integers")}"
+      :too_many_values(record) => "there's no room for the record's {record}"
     }
   }
 }
@@ -36,6 +40,25 @@ pub type Template { steps: List<Step> }
 
 pub fn compile(text: Str) -> Template fails TemplateError {
   Template { steps: steps.compile(syntax.parse(text)) }
+}
+
+// Writes the record that has exactly these values at the start of the output, and returns its size.
+pub fn Template.pack(self, ints: [i128], edit output: [u8]) -> Size fails PackError {
+  // A record that's refused writes nothing, and one that's accepted writes nothing past its end.
+  claim if fails { output == old output }
+  claim if succeeds {
+    result <= output.size and output[result..] == (old output)[result..]
+  }
+
+  size = checking.check_record(@steps, ints)
+  if size > output.size { fail :output_too_small(size) }
+  writing.write_record(@steps, ints, edit output[..size])
+  size
+}
+
+// Returns how many bytes `pack` would write for these values, or why it would refuse them.
+pub fn Template.packed_size(self, ints: [i128]) -> Size fails PackError {
+  checking.check_record(@steps, ints)
 }
 
 // Reads the record at the start of the input into the start of `ints`, and returns how much of

@@ -10,6 +10,18 @@ fn unpacked(text: Str, input: [u8]) -> List<i128> {
   copy ints[..record.ints]
 }
 
+// Packs into a buffer that has other data in it, and expects a refusal to leave that alone.
+fn packed(text: Str, ints: [i128]) -> List<u8> {
+  var output = [u8(0xee); 64]
+  size = compile(text).pack(ints, edit output) catch e {
+    expect output.all(byte => byte == 0xee)
+    fail e
+  }
+
+  expect output[size..].all(byte => byte == 0xee)
+  copy output[..size]
+}
+
 test "integers are big-endian until the template switches" {
   expect unpacked("u16 < u16 i24 > i8 u32", hex("0102 0102 feffff 80 00000100"))
     == [0x0102, 0x0201, -2, -128, 256]
@@ -42,4 +54,36 @@ test "too little room for the values isn't mistaken for a short input" {
   template = compile("u8 u8")
   expect template.unpack([1, 2], edit ints) fails :too_many_values(Extent { ints: 2, .. })
   expect template.unpack([1], edit ints) fails :incomplete(1)
+}
+
+test "packing follows the byte order, and writes padding as zeros" {
+  expect packed("u16 pad < u16 i24 > i8", [0x0102, 0x0102, -2, -128])
+    == hex("0102 00 0201 feffff 80")
+}
+
+test "a field takes the ends of its range, and nothing beyond them" {
+  (word, low, high) = each(
+    ("u8", i128(0), i128(255)),
+    ("i24", i128(-8_388_608), i128(8_388_607)),
+    ("u64", i128(0), i128(u64.max_value())),
+    ("i64", i128(Int.min_value()), i128(Int.max_value())),
+  )
+
+  text = "{word} {word}"
+  expect unpacked(text, packed(text, [low, high])) == [low, high]
+  expect packed(text, [low - 1, high]) fails :out_of_range(0)
+  expect packed(text, [low, high + 1]) fails :out_of_range(1)
+  expect packed(text, [low, each(i128.min_value(), i128.max_value())]) fails :out_of_range(1)
+}
+
+test "there has to be exactly one value for each field" {
+  expect packed("u8 u8", [1]) fails :too_few_ints
+  expect packed("u8 u8", [1, 2, 3]) fails :too_many_values(Extent { ints: 2, .. })
+}
+
+test "an output that's too small is left alone" {
+  template = compile("u8 u16")
+  var output = [u8(9); 2]
+  expect template.pack([1, 2], edit output) fails :output_too_small(3)
+  expect output == [9, 9] and template.packed_size([1, 2]) == 3
 }

@@ -15,6 +15,12 @@ pub data IntField { offset: Size, encoding: Encoding }
 // How many bytes and values a record has, or how many come before some point in it.
 pub data Extent { bytes: Size = 0, ints: Size = 0 }
 
+pub Extent is Shown {
+  fn text(self) -> Text {
+    "{@ints.with_noun("integer", "integers")} in {@bytes.with_noun("byte", "bytes")}"
+  }
+}
+
 // A stretch that's still growing. It has no rule, which would be tested again for each field.
 type OpenStretch { size: Size = 0, ints: List<IntField> = [], has_padding: Bool = false }
 
@@ -42,5 +48,7 @@ fn Builder.add(edit self, item: Item) {
 
 fn Builder.close_stretch(edit self) {
   OpenStretch { size, ints, has_padding } = replace(edit @open, OpenStretch {})
+
+  // allow(slow-guard): each stretch is tested once, as its template is compiled.
   if size > 0 { @steps.push(:stretch(Stretch { size, ints, has_padding })) }
 }
