@@ -5,14 +5,14 @@ fn hex(digits: Str) -> List<u8> {
 }
 
 fn unpacked(text: Str, input: [u8]) -> List<i128> {
-  var ints = [i128(0); 16]
+  var ints = [i128(0); 256]
   record = compile(text).unpack(input, edit ints)
   copy ints[..record.ints]
 }
 
 // Packs into a buffer that has other data in it, and expects a refusal to leave that alone.
 fn packed(text: Str, ints: [i128]) -> List<u8> {
-  var output = [u8(0xee); 64]
+  var output = [u8(0xee); 512]
   size = compile(text).pack(ints, edit output) catch e {
     expect output.all(byte => byte == 0xee)
     fail e
@@ -86,4 +86,31 @@ test "an output that's too small is left alone" {
   var output = [u8(9); 2]
   expect template.pack([1, 2], edit output) fails :output_too_small(3)
   expect output == [9, 9] and template.packed_size([1, 2]) == 3
+}
+
+test "fields and groups repeat" {
+  text = "u8[2] (u16 pad[2] (i8)[2])[2] u32[0]"
+  bytes = hex("0102 0003 0000 04ff 0005 0000 06fe")
+  expect packed(text, [1, 2, 3, 4, -1, 5, 6, -2]) == bytes
+  expect unpacked(text, bytes) == [1, 2, 3, 4, -1, 5, 6, -2]
+}
+
+test "a switch of byte order ends with its group" {
+  expect packed("(u16 < u16)[2] u16", [1, 2, 3, 4, 5]) == hex("0001 0200 0003 0400 0005")
+}
+
+test "repeats that are too long to fold mean the same" {
+  text = "((u8 pad)[70] u8)[2]"
+  ints = List.filled_by(142, i => i128(i))
+  bytes = ints.flat_map(n => if n % 71 == 70 { [u8(n)] } else { [u8(n), 0] })
+  expect packed(text, ints) == bytes and unpacked(text, bytes) == ints
+  expect unpacked(text, bytes[..100]) fails :incomplete(182)
+  expect packed(text, ints[..141]) fails :too_few_ints
+  expect packed(text, ints[..140] + [256, 0]) fails :out_of_range(140)
+}
+
+test "a record that's too large for any memory is refused, or else incomplete" {
+  text = each("pad[18446744073709551615]", "(pad[4294967296])[4294967296]")
+  expect packed(text, []) fails :too_large
+  expect unpacked(text, [0]) fails :incomplete(more) and more == (1 << 56) - 1
 }

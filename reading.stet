@@ -5,19 +5,52 @@ import ./steps { Extent, Step, Stretch }
 
 // Returns none if the input is too short, or there's too little room for the values.
 pub inline fn read_record(steps: [Step], input: [u8], edit ints: [i128]) -> Extent? {
-  var at = Extent {}
+  read_steps(steps, Extent {}, input, edit ints)
+}
+
+inline fn read_steps(steps: [Step], start: Extent, input: [u8], edit ints: [i128]) -> Extent? {
+  var at = start
   for step in steps {
     match step {
       :stretch(stretch) => {
-        end = Extent { bytes: at.bytes + stretch.size, ints: at.ints + stretch.ints.size }
+        end = stretch.end(at)
         if end.bytes > input.size or end.ints > ints.size { return none }
         read_stretch(stretch, input[at.bytes..end.bytes], edit ints[at.ints..end.ints])
         at = end
       }
+      :repeat(stretch, count) => {
+        end = try stretch.end_of_repeat(at, count)
+        if end.bytes > input.size or end.ints > ints.size { return none }
+        read_repeat(stretch, count, input[at.bytes..end.bytes], edit ints[at.ints..end.ints])
+        at = end
+      }
+      :group(body, count) => at = try read_group(body, count, at, input, edit ints)
     }
   }
 
   at
+}
+
+fn read_group(body: [Step], count: u64, start: Extent, input: [u8], edit ints: [i128]) -> Extent? {
+  var at = start
+  for _ in 0..count {
+    end = try read_steps(body, at, input, edit ints)
+    if end == at { break }  // The rest would be empty too, and there may be 2^64 of them.
+    at = end
+  }
+
+  at
+}
+
+fn read_repeat(stretch: Stretch, count: u64, bytes: [u8], edit ints: [i128]) {
+  if not stretch.has_values() { return }
+
+  var at = Extent {}
+  for _ in 0..count {
+    end = stretch.end(at)
+    read_stretch(stretch, bytes[at.bytes..end.bytes], edit ints[at.ints..end.ints])
+    at = end
+  }
 }
 
 inline fn read_stretch(stretch: Stretch, bytes: [u8], edit ints: [i128]) {

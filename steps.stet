@@ -3,12 +3,38 @@
 import ./integers { Encoding }
 import ./syntax { Item }
 
-pub type Step = stretch(Stretch)
+// A short repeat is written out, so that it shares a bounds check with its neighbors. These limits
+// keep a large count from making a large template, and don't change what a template means.
+const max_folded_fields = 64
+const max_folded_size = 1 << 16
+
+pub type Step =
+  | stretch(Stretch)
+  // All the repetitions share one bounds check.
+  | repeat(Stretch, u64)
+  // A repeat whose body isn't a single stretch.
+  | group(List<Step>, u64)
 
 // A run of fields whose offsets are known in advance. The rule below is tested as the template is
 // compiled, so that a record only needs one test that the whole stretch is in bounds.
 pub data Stretch { size: Size = 0, ints: List<IntField> = [], has_padding: Bool = false }
   where every field in ints { field.offset + field.encoding.size <= size }
+
+pub fn Stretch.extent(self) -> Extent { Extent { bytes: @size, ints: @ints.size } }
+
+pub fn Stretch.has_values(self) -> Bool { not @ints.is_empty() }
+
+pub inline fn Stretch.end(self, start: Extent) -> Extent {
+  Extent { bytes: start.bytes + @size, ints: start.ints + @ints.size }
+}
+
+// Returns none if the result is too large for a Size, and so for any memory.
+pub inline fn Stretch.end_of_repeat(self, start: Extent, count: u64) -> Extent? {
+  Extent {
+    bytes: try Size.of(start.bytes + i128(count) * @size),
+    ints: try Size.of(start.ints + i128(count) * @ints.size),
+  }
+}
 
 pub data IntField { offset: Size, encoding: Encoding }
 
@@ -43,7 +69,38 @@ fn Builder.add(edit self, item: Item) {
       @open.has_padding = true
       @open.size += 1
     }
+    :repeat(body, count) => @add_repeat(compile(body), count)
   }
+}
+
+fn Builder.add_repeat(edit self, take body: List<Step>, count: u64) {
+  match body {
+    [] => {}
+    [:stretch(stretch)] if is_worth_folding(stretch, count) => {
+      for _ in 0..count { @open.append(stretch) }
+    }
+    [:stretch(stretch)] => @add_step(:repeat(stretch, count))
+    else => @add_step(:group(body, count))
+  }
+}
+
+fn is_worth_folding(stretch: Stretch, count: u64) -> Bool {
+  i128(count) * stretch.ints.size <= max_folded_fields
+    and i128(count) * stretch.size <= max_folded_size
+}
+
+fn OpenStretch.append(edit self, more: Stretch) {
+  for field in more.ints {
+    @ints.push(IntField { ..field, offset: @size + field.offset })
+  }
+
+  @size += more.size
+  @has_padding |= more.has_padding
+}
+
+fn Builder.add_step(edit self, take step: Step) {
+  @close_stretch()
+  @steps.push(step)
 }
 
 fn Builder.close_stretch(edit self) {

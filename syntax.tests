@@ -4,10 +4,24 @@ fn mistake(text: Str) -> Text {
 }
 
 test mistake {
-  ""              => "none"
-  " <u8>u16\n\t " => "none"
-  "u8 u12"        => "3: 'u12' isn't a type of field"
-  "u8u8"          => "0: 'u8u8' isn't a type of field"
-  "u8, u8"        => "2: expected a field"
-  "u8 é"          => "3: expected a field"
+  ""                         => "none"
+  " <u8>u16\n\t "            => "none"
+  "u8 u12"                   => "3: `u12` isn't a type of field"
+  "u8u8"                     => "0: `u8u8` isn't a type of field"
+  "u8, u8"                   => "2: expected a field or a group"
+  "u8 é"                     => "3: expected a field or a group"
+  "( u8 [ 2 ] ) [3] ()"      => "none"
+  "u8 (u8 (u8)"              => "3: this `(` has no `)`"
+  "u8) u8"                   => "2: this `)` has no `(`"
+  "[2]"                      => "0: expected a field or a group"
+  "u8[2][3]"                 => "5: expected a field or a group"
+  "u8[]"                     => "3: expected a count that fits in a u64"
+  "u8[-1]"                   => "3: expected a count that fits in a u64"
+  "u8[18446744073709551616]" => "3: expected a count that fits in a u64"
+  "u8[2"                     => "4: expected `]`"
+}
+
+test "groups nest 64 deep, and no deeper" {
+  expect mistake("(".repeat(64) + ")".repeat(64)) == "none"
+  expect mistake("(".repeat(100_000)) == "64: groups can only nest 64 deep"
 }

@@ -4,21 +4,57 @@
 import ./steps { Extent, Step, Stretch }
 
 pub inline fn write_record(steps: [Step], ints: [i128], edit output: [u8]) {
-  var at = Extent {}
+  _ = write_steps(steps, Extent {}, ints, edit output)
+}
+
+inline fn write_steps(steps: [Step], start: Extent, ints: [i128], edit output: [u8]) -> Extent {
+  var at = start
   for step in steps {
     match step {
       :stretch(stretch) => {
-        end = Extent { bytes: at.bytes + stretch.size, ints: at.ints + stretch.ints.size }
+        end = stretch.end(at)
+        if stretch.has_padding { output[at.bytes..end.bytes].fill(0) }
         write_stretch(stretch, ints[at.ints..end.ints], edit output[at.bytes..end.bytes])
         at = end
       }
+      :repeat(stretch, count) => {
+        end = stretch.end_of_repeat(at, count) else panic("the record's size was checked")
+        write_repeat(stretch, count, ints[at.ints..end.ints], edit output[at.bytes..end.bytes])
+        at = end
+      }
+      :group(body, count) => at = write_group(body, count, at, ints, edit output)
     }
+  }
+
+  at
+}
+
+fn write_group(body: [Step], count: u64, start: Extent, ints: [i128], edit output: [u8]) -> Extent {
+  var at = start
+  for _ in 0..count {
+    end = write_steps(body, at, ints, edit output)
+    if end == at { break }  // The rest would be empty too, and there may be 2^64 of them.
+    at = end
+  }
+
+  at
+}
+
+fn write_repeat(stretch: Stretch, count: u64, ints: [i128], edit bytes: [u8]) {
+  if stretch.has_padding { bytes.fill(0) }
+  if not stretch.has_values() { return }
+
+  var at = Extent {}
+  for _ in 0..count {
+    end = stretch.end(at)
+    write_stretch(stretch, ints[at.ints..end.ints], edit bytes[at.bytes..end.bytes])
+    at = end
   }
 }
 
+// The caller has already zeroed any padding.
 inline fn write_stretch(stretch: Stretch, ints: [i128], edit bytes: [u8]) {
   require bytes.size == stretch.size, ints.size == stretch.ints.size
 
-  if stretch.has_padding { bytes.fill(0) }
   for i, field in stretch.ints { field.encoding.store(edit bytes, field.offset, ints[i]) }
 }
