@@ -1,7 +1,8 @@
 // The first of pack's two passes. It finds every reason to refuse a record, so that writing.stet
 // has none.
 
-import ./steps { Extent, Step, Stretch }
+import ./counts { with_counts }
+import ./steps { Extent, Program, Step, Stretch }
 
 pub type PackError =
   // The integer at this index doesn't fit its field.
@@ -27,29 +28,38 @@ pub PackError is Shown {
 }
 
 // Returns the size in bytes of the record that has exactly these values.
-pub inline fn check_record(steps: [Step], ints: [i128]) -> Size fails PackError {
-  record = check_steps(steps, Extent {}, ints)
+pub inline fn check_record(program: Program, ints: [i128]) -> Size fails PackError {
+  record = with_counts(
+    program.slot_count,
+    (edit counts) => check_steps(program.steps, Extent {}, ints, edit counts),
+  )
   if record.ints < ints.size { fail :too_many_values(record) }
   record.bytes
 }
 
-inline fn check_steps(steps: [Step], start: Extent, ints: [i128]) -> Extent fails PackError {
+inline fn check_steps(steps: [Step], start: Extent, ints: [i128], edit counts: [u64]) -> Extent
+    fails PackError {
   var at = start
   for step in steps {
     match step {
-      :stretch(stretch) => at = check_stretch(stretch, at, ints)
-      :repeat(stretch, count) => at = check_repeat(stretch, count, at, ints)
-      :group(body, count) => at = check_group(body, count, at, ints)
+      :stretch(stretch) => {
+        end = check_stretch(stretch, at, ints)
+        stretch.keep_counts(ints[at.ints..end.ints], edit counts)
+        at = end
+      }
+      :repeat(stretch, count) => at = check_repeat(stretch, count.value(counts), at, ints)
+      :group(body, count) => at = check_group(body, count.value(counts), at, ints, edit counts)
     }
   }
 
   at
 }
 
-fn check_group(body: [Step], count: u64, start: Extent, ints: [i128]) -> Extent fails PackError {
+fn check_group(body: [Step], count: u64, start: Extent, ints: [i128], edit counts: [u64]) -> Extent
+    fails PackError {
   var at = start
   for done in 0..count {
-    end = check_steps(body, at, ints)
+    end = check_steps(body, at, ints, edit counts)
 
     // If a repetition takes no values then the rest are just like it, and there may be 2^64 of
     // them.

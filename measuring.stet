@@ -1,26 +1,74 @@
 // Works out how large a record is from as much of it as has arrived.
+//
+// The shortest way to finish any record is with zeros, since those make each count as small as it
+// can still be. So this measures the input as if endless zeros came after it.
 
-import ./steps { Extent, Step }
+import ./counts { with_counts }
+import ./steps { Extent, Program, Step, Stretch }
 
 // No memory can hold a record this large. A larger one is measured as this, which is still no more
 // than it needs.
 const max_size: Size = 1 << 56
 
 // Returns the extent of the shortest record that agrees with the input.
-pub fn measure(steps: [Step], input: [u8]) -> Extent { measure_steps(steps, Extent {}, input) }
+pub fn measure(program: Program, input: [u8]) -> Extent {
+  with_counts(
+    program.slot_count,
+    (edit counts) => measure_steps(program.steps, Extent {}, input, edit counts),
+  )
+}
 
-fn measure_steps(steps: [Step], start: Extent, input: [u8]) -> Extent {
+fn measure_steps(steps: [Step], start: Extent, input: [u8], edit counts: [u64]) -> Extent {
   var at = start
   for step in steps {
     at = match step {
-      :stretch(stretch) => advance(at, 1, stretch.extent())
-      :repeat(stretch, count) => advance(at, count, stretch.extent())
-      :group(body, count) => advance(at, count, measure_steps(body, Extent {}, input))
+      :stretch(stretch) => {
+        load_counts(stretch, at.bytes, input, edit counts)
+        advance(at, 1, stretch.extent())
+      }
+      :repeat(stretch, count) => advance(at, count.value(counts), stretch.extent())
+      :group(body, count) => measure_group(body, count.value(counts), at, input, edit counts)
     }
   }
 
   at
 }
+
+fn measure_group(
+  body: [Step],
+  count: u64,
+  start: Extent,
+  input: [u8],
+  edit counts: [u64],
+) -> Extent {
+  var at = start
+  for done in 0..count {
+    end = measure_steps(body, at, input, edit counts)
+
+    // If a repetition reads no input then the rest are just like it, and there may be 2^64 of them.
+    if at.bytes >= input.size or end.bytes == at.bytes {
+      return advance(at, count - done, Extent {
+        bytes: end.bytes - at.bytes,
+        ints: end.ints - at.ints,
+      })
+    }
+
+    at = end
+  }
+
+  at
+}
+
+fn load_counts(stretch: Stretch, start: Size, input: [u8], edit counts: [u64]) {
+  for count in stretch.counts {
+    field = stretch.ints[count.index]
+    bytes = rest_of(input, start + field.offset).load_le64_padded().le_bytes()
+    counts[count.slot] = u64(field.encoding.load(bytes, 0))
+  }
+}
+
+// Returns as much as has arrived from this offset on, which may be nothing.
+fn rest_of(input: [u8], offset: Int) -> [u8] { input[min(offset, input.size)..] }
 
 fn advance(at: Extent, count: u64, each: Extent) -> Extent {
   Extent {

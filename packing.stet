@@ -7,7 +7,7 @@ import scan
 import ./checking
 import ./measuring
 import ./reading
-import ./steps { Step }
+import ./steps
 import ./syntax
 import ./writing
 
@@ -36,10 +36,10 @@ UnpackError is Shown {
 }
 
 // A compiled template. No call changes it, so one can serve any number of records and threads.
-pub type Template { steps: List<Step> }
+pub type Template { program: steps.Program }
 
 pub fn compile(text: Str) -> Template fails TemplateError {
-  Template { steps: steps.compile(syntax.parse(text)) }
+  Template { program: steps.compile(syntax.parse(text)) }
 }
 
 // Writes the record that has exactly these values at the start of the output, and returns its size.
@@ -50,23 +50,23 @@ pub fn Template.pack(self, ints: [i128], edit output: [u8]) -> Size fails PackEr
     result <= output.size and output[result..] == (old output)[result..]
   }
 
-  size = checking.check_record(@steps, ints)
+  size = checking.check_record(@program, ints)
   if size > output.size { fail :output_too_small(size) }
-  writing.write_record(@steps, ints, edit output[..size])
+  writing.write_record(@program, ints, edit output[..size])
   size
 }
 
 // Returns how many bytes `pack` would write for these values, or why it would refuse them.
 pub fn Template.packed_size(self, ints: [i128]) -> Size fails PackError {
-  checking.check_record(@steps, ints)
+  checking.check_record(@program, ints)
 }
 
 // Reads the record at the start of the input into the start of `ints`, and returns how much of
 // each it used. A call that fails may have overwritten some of the values.
 pub fn Template.unpack(self, input: [u8], edit ints: [i128]) -> Extent fails UnpackError {
-  if reading.read_record(@steps, input, edit ints) is some(record) { return record }
+  if reading.read_record(@program, input, edit ints) is some(record) { return record }
 
-  record = measuring.measure(@steps, input)
+  record = measuring.measure(@program, input)
   if record.bytes > input.size { fail :incomplete(record.bytes - input.size) }
   fail :too_many_values(record)
 }
@@ -74,5 +74,5 @@ pub fn Template.unpack(self, input: [u8], edit ints: [i128]) -> Extent fails Unp
 // Returns the fewest further bytes that could complete the record at the start of the input, or 0
 // if it's all there.
 pub fn Template.needed(self, input: [u8]) -> Size {
-  max(measuring.measure(@steps, input).bytes - input.size, 0)
+  max(measuring.measure(@program, input).bytes - input.size, 0)
 }

@@ -114,3 +114,47 @@ test "a record that's too large for any memory is refused, or else incomplete" {
   expect packed(text, []) fails :too_large
   expect unpacked(text, [0]) fails :incomplete(more) and more == (1 << 56) - 1
 }
+
+test "a count can come from an earlier field" {
+  text = "rows:u8 columns:u16 (extra:u8 i8[columns] pad[extra])[rows] u8"
+  ints: List<i128> = [2, 3, 0, 1, 2, 3, 2, -1, -2, -3, 9]
+  bytes = hex("02 0003 00 010203 02 fffefd 0000 09")
+  expect packed(text, ints) == bytes and unpacked(text, bytes) == ints
+  expect packed(text, [0, 3, 9]) == hex("00 0003 09")
+}
+
+test "a count has to agree with the values that follow it" {
+  expect packed("n:u8 u8[n]", [2, 1]) fails :too_few_ints
+  expect packed("n:u8 u8[n]", [1, 1, 2]) fails :too_many_values(_)
+  expect packed("n:u8 u8[n]", [-1]) fails :out_of_range(0)
+}
+
+fn needed(text: Str, digits: Str) -> Size { compile(text).needed(hex(digits)) }
+
+test needed {
+  "n:u16 u32[n] u8", ""                       => 3
+  "n:u16 u32[n] u8", "01"                     => 1026
+  "< n:u16 u32[n] u8", "01"                   => 6
+  "n:u16 u32[n] u8", "0002 00"                => 8
+  "n:u8 (m:u8 u8[m] u16)[n]", "03 05"         => 13
+  "n:u8 (m:u8 u8[m] u16)[n]", "02 00 0000 04" => 6
+  "n:u64 (m:u8 u8[m])[n]", "0000010000000000" => 0x100_0000_0000
+}
+
+test "a huge count of nothing takes no time" {
+  text = "n:u64 m:u8 ((u8[m] pad[m])[n])[n] (pad[m])[n] ()[n] u8"
+  ints: List<i128> = [u64.max_value(), 0, 7]
+  bytes = hex("ffffffffffffffff 00 07")
+  expect packed(text, ints) == bytes and unpacked(text, bytes) == ints
+  expect unpacked(text, bytes[..9]) fails :incomplete(1)
+}
+
+test "a template can have any number of counts" {
+  names = List.filled_by(each(8, 9, 40), i => "n{i}")
+  text = names.map(name => "{name}:u8").join(" ") + names.map(name => " u8[{name}]").join("")
+  lengths = List.filled_by(names.size, i => i128(i % 3))
+  ints = lengths + List.filled(Int(lengths.sum()), i128(7))
+  bytes = packed(text, ints)
+  expect unpacked(text, bytes) == ints
+    and compile(text).needed(bytes[..names.size]) == lengths.sum()
+}

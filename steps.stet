@@ -1,24 +1,32 @@
 // Compiles a parsed template into the steps that pack and unpack it.
 
+import ./counts { Count }
 import ./integers { Encoding }
-import ./syntax { Item }
+import ./syntax { FieldId, Item, Parsed }
 
 // A short repeat is written out, so that it shares a bounds check with its neighbors. These limits
 // keep a large count from making a large template, and don't change what a template means.
 const max_folded_fields = 64
 const max_folded_size = 1 << 16
 
+pub data Program { steps: List<Step>, slot_count: Size }
+
 pub type Step =
   | stretch(Stretch)
   // All the repetitions share one bounds check.
-  | repeat(Stretch, u64)
+  | repeat(Stretch, Count)
   // A repeat whose body isn't a single stretch.
-  | group(List<Step>, u64)
+  | group(List<Step>, Count)
 
 // A run of fields whose offsets are known in advance. The rule below is tested as the template is
 // compiled, so that a record only needs one test that the whole stretch is in bounds.
-pub data Stretch { size: Size = 0, ints: List<IntField> = [], has_padding: Bool = false }
+pub data Stretch { size: Size, ints: List<IntField>, counts: List<CountField>, has_padding: Bool }
   where every field in ints { field.offset + field.encoding.size <= size }
+
+// Keeps those of the stretch's values that later steps use as counts.
+pub inline fn Stretch.keep_counts(self, values: [i128], edit counts: [u64]) {
+  for field in @counts { counts[field.slot] = u64(values[field.index]) }
+}
 
 pub fn Stretch.extent(self) -> Extent { Extent { bytes: @size, ints: @ints.size } }
 
@@ -38,6 +46,9 @@ pub inline fn Stretch.end_of_repeat(self, start: Extent, count: u64) -> Extent? 
 
 pub data IntField { offset: Size, encoding: Encoding }
 
+// The integer at this index of its stretch is a count.
+pub data CountField { index: Size, slot: Size }
+
 // How many bytes and values a record has, or how many come before some point in it.
 pub data Extent { bytes: Size = 0, ints: Size = 0 }
 
@@ -48,20 +59,33 @@ pub Extent is Shown {
 }
 
 // A stretch that's still growing. It has no rule, which would be tested again for each field.
-type OpenStretch { size: Size = 0, ints: List<IntField> = [], has_padding: Bool = false }
+type OpenStretch {
+  size: Size = 0,
+  ints: List<IntField> = [],
+  counts: List<CountField> = [],
+  has_padding: Bool = false,
+}
 
 type Builder { steps: List<Step> = [], open: OpenStretch = OpenStretch {} }
 
-pub fn compile(items: [Item]) -> List<Step> {
+pub fn compile(parsed: Parsed) -> Program {
+  Program { steps: compile_items(parsed.items, parsed.slots), slot_count: parsed.slots.size }
+}
+
+fn compile_items(items: [Item], slots: Map<FieldId, Size>) -> List<Step> {
   var builder = Builder {}
-  for item in items { builder.add(item) }
+  for item in items { builder.add(item, slots) }
   builder.close_stretch()
   builder.steps
 }
 
-fn Builder.add(edit self, item: Item) {
+fn Builder.add(edit self, item: Item, slots: Map<FieldId, Size>) {
   match item {
-    :integer(encoding) => {
+    :integer(encoding, id) => {
+      if slots.get(id) is some(slot) {
+        @open.counts.push(CountField { index: @open.ints.size, slot })
+      }
+
       @open.ints.push(IntField { offset: @open.size, encoding })
       @open.size += encoding.size
     }
@@ -69,15 +93,15 @@ fn Builder.add(edit self, item: Item) {
       @open.has_padding = true
       @open.size += 1
     }
-    :repeat(body, count) => @add_repeat(compile(body), count)
+    :repeat(body, count) => @add_repeat(compile_items(body, slots), count)
   }
 }
 
-fn Builder.add_repeat(edit self, take body: List<Step>, count: u64) {
+fn Builder.add_repeat(edit self, take body: List<Step>, count: Count) {
   match body {
     [] => {}
-    [:stretch(stretch)] if is_worth_folding(stretch, count) => {
-      for _ in 0..count { @open.append(stretch) }
+    [:stretch(stretch)] if count is :fixed(times) and is_worth_folding(stretch, times) => {
+      for _ in 0..times { @open.append(stretch) }
     }
     [:stretch(stretch)] => @add_step(:repeat(stretch, count))
     else => @add_step(:group(body, count))
@@ -89,6 +113,7 @@ fn is_worth_folding(stretch: Stretch, count: u64) -> Bool {
     and i128(count) * stretch.size <= max_folded_size
 }
 
+// The stretch is the whole body of a repeat, so no step can use its counts.
 fn OpenStretch.append(edit self, more: Stretch) {
   for field in more.ints {
     @ints.push(IntField { ..field, offset: @size + field.offset })
@@ -104,8 +129,10 @@ fn Builder.add_step(edit self, take step: Step) {
 }
 
 fn Builder.close_stretch(edit self) {
-  OpenStretch { size, ints, has_padding } = replace(edit @open, OpenStretch {})
+  OpenStretch { size, ints, counts, has_padding } = replace(edit @open, OpenStretch {})
 
   // allow(slow-guard): each stretch is tested once, as its template is compiled.
-  if size > 0 { @steps.push(:stretch(Stretch { size, ints, has_padding })) }
+  if size > 0 {
+    @steps.push(:stretch(Stretch { size, ints, counts, has_padding }))
+  }
 }

@@ -1,23 +1,31 @@
 import ./syntax
 
 // Describes the steps of a template, with each stretch as its size in bytes.
-fn outline(text: Str) -> Text { describe(compile(syntax.parse(text))) }
+fn outline(text: Str) -> Text { describe(compile(syntax.parse(text)).steps) }
 
 fn describe(steps: [Step]) -> Text {
   parts = steps.map(step => match step {
     :stretch(stretch) => "{stretch.size}"
-    :repeat(stretch, count) => "{stretch.size}x{count}"
-    :group(body, count) => "({describe(body)})x{count}"
+    :repeat(stretch, count) => "{stretch.size}x{count_text(count)}"
+    :group(body, count) => "({describe(body)})x{count_text(count)}"
   })
 
   parts.join(" ")
 }
 
+fn count_text(count: Count) -> Text {
+  match count {
+    :fixed(times) => "{times}"
+    :slot(slot) => "#{slot}"
+  }
+}
+
 test outline {
-  ""                                       => ""
-  "u8 < u16 pad[3] (u32 (i8)[2])[3] > u64" => "32"
-  "u8 u16[64] u8"                          => "130"
-  "u8 u16[65] u8"                          => "1 2x65 1"
-  "(u8 u16[100])[3]"                       => "(1 2x100)x3"
-  "u8 ()[18446744073709551615] u8"         => "2"
+  "a:u8 b:u8 c:u8 (u8 u32)[c] pad[a] u8[c]" => "3 5x#0 1x#1 1x#0"
+  ""                                        => ""
+  "u8 < u16 pad[3] (u32 (i8)[2])[3] > u64"  => "32"
+  "u8 u16[64] u8"                           => "130"
+  "u8 u16[65] u8"                           => "1 2x65 1"
+  "(u8 u16[100])[3]"                        => "(1 2x100)x3"
+  "u8 ()[18446744073709551615] u8"          => "2"
 }

@@ -1,23 +1,42 @@
 // Parses the text of a template. README.md describes the syntax.
 
 import scan
+import ./counts { Count }
 import ./integers { ByteOrder, Encoding, encoding_named }
 
-// A group with no count, such as "(u8 u16)", is a repeat with a count of 1.
-pub type Item = integer(Encoding) | padding | repeat(List<Item>, u64)
+pub data Parsed { items: List<Item>, slots: Map<FieldId, Size> }
+
+pub type Item =
+  | integer(Encoding, FieldId)
+  | padding
+  // A group with no count, such as "(u8 u16)", has a count of 1.
+  | repeat(List<Item>, Count)
+
+// A field is known by where it is in the text.
+pub type FieldId = Size
 
 // Packing and unpacking recurse once for each level, so this keeps them from running out of stack.
 const max_nesting = 64
 
 const word_bytes = ascii_set_where(c => c is 'a'..='z' | 'A'..='Z' | '0'..='9' | '_')
 
-type Parser { input: scan.Scanner }
+type Word { offset: Size, text: Str }
 
-pub fn parse(text: Str) -> List<Item> fails scan.ParseError {
+fn Word.is_number(self) -> Bool { @text.get(0) is some('0'..='9') }
+
+type Parser {
+  input: scan.Scanner,
+  // The names that are in scope, oldest first, each with its field if that can be a count.
+  names: Map<Text, FieldId?> = Map(),
+  // The fields that have been used as counts.
+  slots: Map<FieldId, Size> = Map(),
+}
+
+pub fn parse(text: Str) -> Parsed fails scan.ParseError {
   var parser = Parser { input: scan.new(text) }
   items = parser.items(:big, 0)
   if not parser.input.is_at_end() { fail parser.input.error("this `)` has no `(`") }
-  items
+  Parsed { items, slots: parser.slots }
 }
 
 // Parses up to a ')' or the end of the text. A switch of byte order lasts until then, so that every
@@ -30,28 +49,45 @@ fn Parser.items(edit self, first_order: ByteOrder, depth: Size) -> List<Item> {
     } else if @input.eat("<") {
       order = :little
     } else {
-      items.push(@item(order, depth))
+      items.push(@named_item(order, depth))
     }
   }
 
   items
 }
 
-fn Parser.item(edit self, order: ByteOrder, depth: Size) -> Item {
-  (start, word) = @word()
-  if word.is_empty() {
+// Parses an item that may have a name, as in "length:u16".
+fn Parser.named_item(edit self, order: ByteOrder, depth: Size) -> Item {
+  first = @word()
+  if first.text.is_empty() or not @input.eat_token(":") { return @item(first, order, depth) }
+  if first.is_number() { fail @error(first, "a name can't start with a digit") }
+  if @names.has(first.text) {
+    fail @error(first, "the name `{first.text}` is already in use")
+  }
+
+  // The name is taken at once, but it's no count until its field has been read.
+  @names[first.text] = none
+  item = @item(@word(), order, depth)
+  if item is :integer(encoding, id) and encoding.min == 0 { @names[first.text] = id }
+  item
+}
+
+// Parses the rest of the item that starts with this word, which is empty for a group.
+fn Parser.item(edit self, word: Word, order: ByteOrder, depth: Size) -> Item {
+  if word.text.is_empty() {
     body = @group(order, depth)
-    return :repeat(body, @count() else 1)
+    return :repeat(body, @count() else :fixed(1))
   }
 
-  item: Item = match word {
-    "pad" => :padding
-    else => :integer(
-      encoding_named(word, order) else fail @input.error_at(start, "`{word}` isn't a type of field")
-    )
-  }
-
+  item = field_named(word, order) else fail @error(word, "`{word.text}` isn't a type of field")
   if @count() is some(count) { :repeat([item], count) } else { item }
+}
+
+fn field_named(word: Word, order: ByteOrder) -> Item? {
+  match word.text {
+    "pad" => :padding
+    else => :integer(try encoding_named(word.text, order), word.offset)
+  }
 }
 
 fn Parser.group(edit self, order: ByteOrder, depth: Size) -> List<Item> {
@@ -61,22 +97,47 @@ fn Parser.group(edit self, order: ByteOrder, depth: Size) -> List<Item> {
     fail @input.error_at(start, "groups can only nest {max_nesting} deep")
   }
 
+  outer_names = @names.size
   items = @items(order, depth + 1)
   if not @input.eat(")") { fail @input.error_at(start, "this `(` has no `)`") }
+
+  // A group may repeat no times, so its fields can't be counts for what comes after it.
+  for position in reverse outer_names..@names.size {
+    @names.swap_remove(copy @names.key_at(position))
+  }
+
   items
 }
 
 // Parses a count in square brackets, if one comes next.
-fn Parser.count(edit self) -> u64? {
+fn Parser.count(edit self) -> Count? {
   if not @input.eat_token("[") { return none }
-  (start, word) = @word()
-  count = word.to_u64() else fail @input.error_at(start, "expected a count that fits in a u64")
+  word = @word()
+  if word.text.is_empty() { fail @error(word, "expected a number or a name") }
+  count: Count = if word.is_number() {
+    :fixed(
+      word.text.to_u64() else fail @error(word, "expected a decimal number that fits in a u64")
+    )
+  } else {
+    :slot(@slot_of(word))
+  }
+
   @input.expect_token("]")
   count
 }
 
-// Returns the next word, which may be empty, and the offset at which it starts.
-fn Parser.word(edit self) -> (Size, Str) {
+fn Parser.slot_of(edit self, name: Word) -> Size {
+  field = @names.get(name.text) else fail @error(name, "no earlier field is named `{name.text}`")
+  id = field else fail @error(name, "`{name.text}` isn't a single unsigned integer")
+  @slots.get_or_insert(id, @slots.size)
+}
+
+// Returns the next word, which is empty if something else comes next.
+fn Parser.word(edit self) -> Word {
   _ = @input.skip_to_token()
-  (@input.offset(), @input.eat_while(word_bytes))
+  Word { offset: @input.offset(), text: @input.eat_while(word_bytes) }
+}
+
+fn Parser.error(self, word: Word, message: Str) -> scan.ParseError {
+  @input.error_at(word.offset, message)
 }

@@ -15,9 +15,22 @@ test mistake {
   "u8) u8"                   => "2: this `)` has no `(`"
   "[2]"                      => "0: expected a field or a group"
   "u8[2][3]"                 => "5: expected a field or a group"
-  "u8[]"                     => "3: expected a count that fits in a u64"
-  "u8[-1]"                   => "3: expected a count that fits in a u64"
-  "u8[18446744073709551616]" => "3: expected a count that fits in a u64"
+  "u8[]"                     => "3: expected a number or a name"
+  "u8[-1]"                   => "3: expected a number or a name"
+  "u8[0x10]"                 => "3: expected a decimal number that fits in a u64"
+  "u8[18446744073709551616]" => "3: expected a decimal number that fits in a u64"
+  "n : u8 (n2:u8 u8[n])[n]"  => "none"
+  "(n:u8) (n:u8) n:u8"       => "none"
+  "u8[n] n:u8"               => "3: no earlier field is named `n`"
+  "(n:u8) u8[n]"             => "10: no earlier field is named `n`"
+  "(n:u8)[n]"                => "7: no earlier field is named `n`"
+  "n:u8[n]"                  => "5: `n` isn't a single unsigned integer"
+  "n:i8 u8[n]"               => "8: `n` isn't a single unsigned integer"
+  "n:u8[1] u8[n]"            => "11: `n` isn't a single unsigned integer"
+  "n:u8 (n:u8)"              => "6: the name `n` is already in use"
+  "2n:u8"                    => "0: a name can't start with a digit"
+  ":u8"                      => "0: expected a field or a group"
+  "n:"                       => "2: expected a field or a group"
   "u8[2"                     => "4: expected `]`"
 }
 

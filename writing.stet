@@ -1,13 +1,23 @@
 // The second of pack's two passes. It takes for granted that checking.stet has accepted the values,
 // and that the output has the size that it worked out.
 
-import ./steps { Extent, Step, Stretch }
+import ./counts { with_counts }
+import ./steps { Extent, Program, Step, Stretch }
 
-pub inline fn write_record(steps: [Step], ints: [i128], edit output: [u8]) {
-  _ = write_steps(steps, Extent {}, ints, edit output)
+pub inline fn write_record(program: Program, ints: [i128], edit output: [u8]) {
+  _ = with_counts(
+    program.slot_count,
+    (edit counts) => write_steps(program.steps, Extent {}, ints, edit output, edit counts),
+  )
 }
 
-inline fn write_steps(steps: [Step], start: Extent, ints: [i128], edit output: [u8]) -> Extent {
+inline fn write_steps(
+  steps: [Step],
+  start: Extent,
+  ints: [i128],
+  edit output: [u8],
+  edit counts: [u64],
+) -> Extent {
   var at = start
   for step in steps {
     match step {
@@ -15,24 +25,34 @@ inline fn write_steps(steps: [Step], start: Extent, ints: [i128], edit output: [
         end = stretch.end(at)
         if stretch.has_padding { output[at.bytes..end.bytes].fill(0) }
         write_stretch(stretch, ints[at.ints..end.ints], edit output[at.bytes..end.bytes])
+        stretch.keep_counts(ints[at.ints..end.ints], edit counts)
         at = end
       }
-      :repeat(stretch, count) => {
+      :repeat(stretch, times) => {
+        count = times.value(counts)
         end = stretch.end_of_repeat(at, count) else panic("the record's size was checked")
         write_repeat(stretch, count, ints[at.ints..end.ints], edit output[at.bytes..end.bytes])
         at = end
       }
-      :group(body, count) => at = write_group(body, count, at, ints, edit output)
+      :group(body, count) =>
+        at = write_group(body, count.value(counts), at, ints, edit output, edit counts)
     }
   }
 
   at
 }
 
-fn write_group(body: [Step], count: u64, start: Extent, ints: [i128], edit output: [u8]) -> Extent {
+fn write_group(
+  body: [Step],
+  count: u64,
+  start: Extent,
+  ints: [i128],
+  edit output: [u8],
+  edit counts: [u64],
+) -> Extent {
   var at = start
   for _ in 0..count {
-    end = write_steps(body, at, ints, edit output)
+    end = write_steps(body, at, ints, edit output, edit counts)
     if end == at { break }  // The rest would be empty too, and there may be 2^64 of them.
     at = end
   }
