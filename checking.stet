@@ -2,12 +2,19 @@
 // has none.
 
 import ./counts { with_counts }
-import ./steps { Extent, Program, Step, Stretch }
+import ./steps { Extent, Program, Step, Stretch, Values }
+import ./strings { Fill }
 
 pub type PackError =
   // The integer at this index doesn't fit its field.
   | out_of_range(Size)
+  // The string at this index doesn't fit its field.
+  | string_too_long(Size)
+  | string_too_short(Size)
+  // The string at this index has a zero byte, which would be read as its end.
+  | zero_in_string(Size)
   | too_few_ints
+  | too_few_strings
   // The record ends after this many values, and there are more. They'd be lost.
   | too_many_values(Extent)
   // The record has more than 2^56 bytes, which no memory can hold.
@@ -19,7 +26,11 @@ pub PackError is Shown {
   fn text(self) -> Text {
     match self {
       :out_of_range(index) => "integer {index} doesn't fit its field"
+      :string_too_long(index) => "string {index} is too long for its field"
+      :string_too_short(index) => "string {index} is too short for its field"
+      :zero_in_string(index) => "string {index} has a zero byte, which would end it"
       :too_few_ints => "the template calls for more integers"
+      :too_few_strings => "the template calls for more strings"
       :too_many_values(record) => "the template only calls for {record}"
       :too_large => "the record is too large for any memory"
       :output_too_small(size) => "the record needs an output of {size.with_noun("byte", "bytes")}"
@@ -28,42 +39,56 @@ pub PackError is Shown {
 }
 
 // Returns the size in bytes of the record that has exactly these values.
-pub inline fn check_record(program: Program, ints: [i128]) -> Size fails PackError {
+pub inline fn check_record(program: Program, values: Values) -> Size fails PackError {
   record = with_counts(
     program.slot_count,
-    (edit counts) => check_steps(program.steps, Extent {}, ints, edit counts),
+    (edit counts) => check_steps(program.steps, Extent {}, values, edit counts),
   )
-  if record.ints < ints.size { fail :too_many_values(record) }
+
+  if record.ints < values.ints.size or record.strings < values.strings.size {
+    fail :too_many_values(record)
+  }
+
   record.bytes
 }
 
-inline fn check_steps(steps: [Step], start: Extent, ints: [i128], edit counts: [u64]) -> Extent
+inline fn check_steps(steps: [Step], start: Extent, values: Values, edit counts: [u64]) -> Extent
     fails PackError {
   var at = start
   for step in steps {
     match step {
       :stretch(stretch) => {
-        end = check_stretch(stretch, at, ints)
-        stretch.keep_counts(ints[at.ints..end.ints], edit counts)
+        end = check_stretch(stretch, at, values)
+        stretch.keep_counts(values.ints[at.ints..end.ints], edit counts)
         at = end
       }
-      :repeat(stretch, count) => at = check_repeat(stretch, count.value(counts), at, ints)
-      :group(body, count) => at = check_group(body, count.value(counts), at, ints, edit counts)
+      :repeat(stretch, count) => at = check_repeat(stretch, count.value(counts), at, values)
+      :group(body, count) => at = check_group(body, count.value(counts), at, values, edit counts)
+      :sized_string(fill, count) => {
+        size = count.value(counts)
+        check_string(fill, size, values, at.strings)
+        at = after_bytes(Extent { ..at, strings: at.strings + 1 }, size)
+      }
     }
   }
 
   at
 }
 
-fn check_group(body: [Step], count: u64, start: Extent, ints: [i128], edit counts: [u64]) -> Extent
-    fails PackError {
+fn check_group(
+  body: [Step],
+  count: u64,
+  start: Extent,
+  values: Values,
+  edit counts: [u64],
+) -> Extent fails PackError {
   var at = start
   for done in 0..count {
-    end = check_steps(body, at, ints, edit counts)
+    end = check_steps(body, at, values, edit counts)
 
     // If a repetition takes no values then the rest are just like it, and there may be 2^64 of
     // them.
-    if end.ints == at.ints {
+    if end.ints == at.ints and end.strings == at.strings {
       return after_bytes(at, i128(count - done) * (end.bytes - at.bytes))
     }
 
@@ -73,23 +98,40 @@ fn check_group(body: [Step], count: u64, start: Extent, ints: [i128], edit count
   at
 }
 
-fn check_repeat(stretch: Stretch, count: u64, start: Extent, ints: [i128]) -> Extent
+fn check_repeat(stretch: Stretch, count: u64, start: Extent, values: Values) -> Extent
     fails PackError {
-  if not stretch.has_values() { return after_bytes(start, i128(count) * stretch.size) }
+  if stretch.value_count() == 0 { return after_bytes(start, i128(count) * stretch.size) }
 
   var at = start
-  for _ in 0..count { at = check_stretch(stretch, at, ints) }
+  for _ in 0..count { at = check_stretch(stretch, at, values) }
   at
 }
 
-inline fn check_stretch(stretch: Stretch, at: Extent, ints: [i128]) -> Extent fails PackError {
-  end = at.ints + stretch.ints.size
-  if end > ints.size { fail :too_few_ints }
+inline fn check_stretch(stretch: Stretch, at: Extent, values: Values) -> Extent fails PackError {
+  if at.ints + stretch.ints.size > values.ints.size { fail :too_few_ints }
   for i, field in stretch.ints {
-    if not field.encoding.holds(ints[at.ints + i]) { fail :out_of_range(at.ints + i) }
+    if not field.encoding.holds(values.ints[at.ints + i]) { fail :out_of_range(at.ints + i) }
   }
 
-  after_bytes(Extent { ..at, ints: end }, stretch.size)
+  for i, field in stretch.strings {
+    check_string(field.fill, u64(field.size), values, at.strings + i)
+  }
+
+  Extent {
+    bytes: after_bytes(at, stretch.size).bytes,
+    ints: at.ints + stretch.ints.size,
+    strings: at.strings + stretch.strings.size,
+  }
+}
+
+inline fn check_string(fill: Fill, field_size: u64, values: Values, index: Size) fails PackError {
+  string = values.strings.get(index) else fail :too_few_strings
+  misfit = fill.misfit(string, field_size) else return
+  match misfit {
+    :too_long => fail :string_too_long(index)
+    :too_short => fail :string_too_short(index)
+    :has_zero => fail :zero_in_string(index)
+  }
 }
 
 inline fn after_bytes(at: Extent, size: i128) -> Extent fails PackError {

@@ -28,6 +28,7 @@ fn measure_steps(steps: [Step], start: Extent, input: [u8], edit counts: [u64]) 
       }
       :repeat(stretch, count) => advance(at, count.value(counts), stretch.extent())
       :group(body, count) => measure_group(body, count.value(counts), at, input, edit counts)
+      :sized_string(_, size) => after_string(at, size.value(counts))
     }
   }
 
@@ -50,6 +51,7 @@ fn measure_group(
       return advance(at, count - done, Extent {
         bytes: end.bytes - at.bytes,
         ints: end.ints - at.ints,
+        strings: end.strings - at.strings,
       })
     }
 
@@ -72,7 +74,14 @@ fn rest_of(input: [u8], offset: Int) -> [u8] { input[min(offset, input.size)..] 
 
 fn advance(at: Extent, count: u64, each: Extent) -> Extent {
   Extent {
-    bytes: Size(min(at.bytes + i128(count) * each.bytes, max_size)),
-    ints: Size(min(at.ints + i128(count) * each.ints, max_size)),
+    bytes: capped(at.bytes + i128(count) * each.bytes),
+    ints: capped(at.ints + i128(count) * each.ints),
+    strings: capped(at.strings + i128(count) * each.strings),
   }
 }
+
+fn after_string(at: Extent, size: i128) -> Extent {
+  Extent { ..at, bytes: capped(at.bytes + size), strings: capped(at.strings + 1) }
+}
+
+fn capped(size: i128) -> Size { Size(min(size, max_size)) }

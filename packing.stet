@@ -7,14 +7,14 @@ import scan
 import ./checking
 import ./measuring
 import ./reading
-import ./steps
+import ./steps { Values }
 import ./syntax
 import ./writing
 
 // A mistake in a template's text, with a `message` and its `offset`, `line` and `column`.
 pub type TemplateError = scan.ParseError
 
-// How many `bytes` and `ints` a record has.
+// How many `bytes`, `ints` and `strings` a record has.
 pub type Extent = steps.Extent
 
 // Why `pack` refused a record.
@@ -43,28 +43,34 @@ pub fn compile(text: Str) -> Template fails TemplateError {
 }
 
 // Writes the record that has exactly these values at the start of the output, and returns its size.
-pub fn Template.pack(self, ints: [i128], edit output: [u8]) -> Size fails PackError {
+pub fn Template.pack(self, ints: [i128], strings: [[u8]], edit output: [u8]) -> Size
+    fails PackError {
   // A record that's refused writes nothing, and one that's accepted writes nothing past its end.
   claim if fails { output == old output }
   claim if succeeds {
     result <= output.size and output[result..] == (old output)[result..]
   }
 
-  size = checking.check_record(@program, ints)
+  values = Values { ints, strings }
+  size = checking.check_record(@program, values)
   if size > output.size { fail :output_too_small(size) }
-  writing.write_record(@program, ints, edit output[..size])
+  writing.write_record(@program, values, edit output[..size])
   size
 }
 
 // Returns how many bytes `pack` would write for these values, or why it would refuse them.
-pub fn Template.packed_size(self, ints: [i128]) -> Size fails PackError {
-  checking.check_record(@program, ints)
+pub fn Template.packed_size(self, ints: [i128], strings: [[u8]]) -> Size fails PackError {
+  checking.check_record(@program, Values { ints, strings })
 }
 
-// Reads the record at the start of the input into the start of `ints`, and returns how much of
-// each it used. A call that fails may have overwritten some of the values.
-pub fn Template.unpack(self, input: [u8], edit ints: [i128]) -> Extent fails UnpackError {
-  if reading.read_record(@program, input, edit ints) is some(record) { return record }
+// Reads the record at the start of the input into the starts of `ints` and `strings`, and returns
+// how much of each it used. The strings borrow the input. A call that fails may have overwritten
+// some of the values.
+pub fn Template.unpack(self, input: [u8], edit ints: [i128], edit strings: [[u8]]) -> Extent
+    fails UnpackError {
+  from input
+
+  if reading.read_record(@program, input, edit ints, edit strings) is some(record) { return record }
 
   record = measuring.measure(@program, input)
   if record.bytes > input.size { fail :incomplete(record.bytes - input.size) }

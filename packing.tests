@@ -5,15 +5,15 @@ fn hex(digits: Str) -> List<u8> {
 }
 
 fn unpacked(text: Str, input: [u8]) -> List<i128> {
-  var ints = [i128(0); 256]
-  record = compile(text).unpack(input, edit ints)
+  var ints = [i128(0); 256], strings: [[u8]; 0] = []
+  record = compile(text).unpack(input, edit ints, edit strings)
   copy ints[..record.ints]
 }
 
 // Packs into a buffer that has other data in it, and expects a refusal to leave that alone.
-fn packed(text: Str, ints: [i128]) -> List<u8> {
+fn packed(text: Str, ints: [i128], strings: [[u8]] = []) -> List<u8> {
   var output = [u8(0xee); 512]
-  size = compile(text).pack(ints, edit output) catch e {
+  size = compile(text).pack(ints, strings, edit output) catch e {
     expect output.all(byte => byte == 0xee)
     fail e
   }
@@ -32,8 +32,9 @@ test "padding is skipped, whatever it holds" {
 }
 
 test "bytes after the record are left for the next one" {
-  var ints = [i128(9); 3]
-  expect compile("u8 u16").unpack(hex("01 0002 03"), edit ints) == Extent { bytes: 3, ints: 2 }
+  var ints = [i128(9); 3], strings: [[u8]; 0] = []
+  expect compile("u8 u16").unpack(hex("01 0002 03"), edit ints, edit strings)
+    == Extent { bytes: 3, ints: 2 }
   expect ints == [1, 2, 9]
 }
 
@@ -50,10 +51,14 @@ test "a whole record needs nothing more" {
 }
 
 test "too little room for the values isn't mistaken for a short input" {
-  var ints = [i128(0); 1]
+  var ints = [i128(0); 1], strings: [[u8]; 0] = []
   template = compile("u8 u8")
-  expect template.unpack([1, 2], edit ints) fails :too_many_values(Extent { ints: 2, .. })
-  expect template.unpack([1], edit ints) fails :incomplete(1)
+  expect template.unpack([1, 2], edit ints, edit strings) fails :too_many_values(Extent {
+    ints: 2,
+    ..,
+  })
+
+  expect template.unpack([1], edit ints, edit strings) fails :incomplete(1)
 }
 
 test "packing follows the byte order, and writes padding as zeros" {
@@ -84,8 +89,8 @@ test "there has to be exactly one value for each field" {
 test "an output that's too small is left alone" {
   template = compile("u8 u16")
   var output = [u8(9); 2]
-  expect template.pack([1, 2], edit output) fails :output_too_small(3)
-  expect output == [9, 9] and template.packed_size([1, 2]) == 3
+  expect template.pack([1, 2], [], edit output) fails :output_too_small(3)
+  expect output == [9, 9] and template.packed_size([1, 2], []) == 3
 }
 
 test "fields and groups repeat" {
@@ -157,4 +162,39 @@ test "a template can have any number of counts" {
   bytes = packed(text, ints)
   expect unpacked(text, bytes) == ints
     and compile(text).needed(bytes[..names.size]) == lengths.sum()
+}
+
+fn unpacked_strings(text: Str, input: [u8]) -> List<Text> {
+  var ints = [i128(0); 8], strings: [[u8]; 8] = [[]; 8]
+  record = compile(text).unpack(input, edit ints, edit strings)
+  strings[..record.strings].map(string => string.utf8_lossy())
+}
+
+test "bytes have exactly their size, and chars are padded with zeros" {
+  text = "bytes[2] chars[4] n:u8 (chars[2])[n] bytes[n] chars[n] bytes[0]"
+  bytes = hex("6100 62630000 02 6465 0000 6667 6800")
+  expect packed(text, [2], ["a\0", "bc", "de", "", "fg", "h", ""]) == bytes
+  expect unpacked_strings(text, bytes) == ["a\0", "bc", "de", "", "fg", "h", ""]
+  expect unpacked_strings(text, bytes[..7]) fails :incomplete(8)
+}
+
+test "chars end at their first zero, whatever follows it" {
+  expect unpacked_strings("chars[4]", "a\0bc") == ["a"]
+}
+
+test "a string that wouldn't be read back is refused" {
+  text = each("u8 bytes[2] chars[2]", "n:u8 bytes[n] chars[n]")
+  expect packed(text, [2], ["abc", "ab"]) fails :string_too_long(0)
+  expect packed(text, [2], ["a", "ab"]) fails :string_too_short(0)
+  expect packed(text, [2], ["ab", "abc"]) fails :string_too_long(1)
+  expect packed(text, [2], ["ab", "a\0"]) fails :zero_in_string(1)
+  expect packed(text, [2], ["ab"]) fails :too_few_strings
+  expect packed(text, [2], ["ab", "a", ""]) fails :too_many_values(Extent { strings: 2, .. })
+}
+
+test "a huge count of empty strings runs out of room" {
+  text = each("n:u64 m:u8 (bytes[m])[n]", "n:u64 u8 (bytes[0])[n]")
+  expect unpacked_strings(text, hex("0000010000000000 00")) fails :too_many_values(record)
+    and record.strings == 1 << 40
+  expect packed(text, [1 << 40, 0], ["", ""]) fails :too_few_strings
 }

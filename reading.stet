@@ -5,10 +5,24 @@ import ./counts { with_counts }
 import ./steps { Extent, Program, Step, Stretch }
 
 // Returns none if the input is too short, or there's too little room for the values.
-pub inline fn read_record(program: Program, input: [u8], edit ints: [i128]) -> Extent? {
+pub inline fn read_record(
+  program: Program,
+  input: [u8],
+  edit ints: [i128],
+  edit strings: [[u8]],
+) -> Extent? {
+  from input
+
   with_counts(
     program.slot_count,
-    (edit counts) => read_steps(program.steps, Extent {}, input, edit ints, edit counts),
+    (edit counts) => read_steps(
+      program.steps,
+      Extent {},
+      input,
+      edit ints,
+      edit strings,
+      edit counts,
+    ),
   )
 }
 
@@ -17,27 +31,54 @@ inline fn read_steps(
   start: Extent,
   input: [u8],
   edit ints: [i128],
+  edit strings: [[u8]],
   edit counts: [u64],
 ) -> Extent? {
+  from input
+
   var at = start
   for step in steps {
     match step {
       :stretch(stretch) => {
         end = stretch.end(at)
-        if end.bytes > input.size or end.ints > ints.size { return none }
-        read_stretch(stretch, input[at.bytes..end.bytes], edit ints[at.ints..end.ints])
+        if end.bytes > input.size or end.ints > ints.size or end.strings > strings.size {
+          return none
+        }
+
+        read_stretch(
+          stretch,
+          input[at.bytes..end.bytes],
+          edit ints[at.ints..end.ints],
+          edit strings[at.strings..end.strings],
+        )
         stretch.keep_counts(ints[at.ints..end.ints], edit counts)
         at = end
       }
       :repeat(stretch, times) => {
         count = times.value(counts)
         end = try stretch.end_of_repeat(at, count)
-        if end.bytes > input.size or end.ints > ints.size { return none }
-        read_repeat(stretch, count, input[at.bytes..end.bytes], edit ints[at.ints..end.ints])
+        if end.bytes > input.size or end.ints > ints.size or end.strings > strings.size {
+          return none
+        }
+
+        read_repeat(
+          stretch,
+          count,
+          input[at.bytes..end.bytes],
+          edit ints[at.ints..end.ints],
+          edit strings[at.strings..end.strings],
+        )
         at = end
       }
-      :group(body, count) =>
-        at = try read_group(body, count.value(counts), at, input, edit ints, edit counts)
+      :group(body, count) => at =
+        try read_group(body, count.value(counts), at, input, edit ints, edit strings, edit counts)
+      :sized_string(fill, count) => {
+        size = count.value(counts)
+        if size > input.size - at.bytes or at.strings >= strings.size { return none }
+        strings[at.strings] = fill.load(input[at.bytes..at.bytes + Size(size)])
+        at.bytes += Size(size)
+        at.strings += 1
+      }
     }
   }
 
@@ -50,11 +91,14 @@ fn read_group(
   start: Extent,
   input: [u8],
   edit ints: [i128],
+  edit strings: [[u8]],
   edit counts: [u64],
 ) -> Extent? {
+  from input
+
   var at = start
   for _ in 0..count {
-    end = try read_steps(body, at, input, edit ints, edit counts)
+    end = try read_steps(body, at, input, edit ints, edit strings, edit counts)
     if end == at { break }  // The rest would be empty too, and there may be 2^64 of them.
     at = end
   }
@@ -62,19 +106,32 @@ fn read_group(
   at
 }
 
-fn read_repeat(stretch: Stretch, count: u64, bytes: [u8], edit ints: [i128]) {
-  if not stretch.has_values() { return }
+fn read_repeat(stretch: Stretch, count: u64, bytes: [u8], edit ints: [i128], edit strings: [[u8]]) {
+  from bytes
+
+  if stretch.value_count() == 0 { return }
 
   var at = Extent {}
   for _ in 0..count {
     end = stretch.end(at)
-    read_stretch(stretch, bytes[at.bytes..end.bytes], edit ints[at.ints..end.ints])
+    read_stretch(
+      stretch,
+      bytes[at.bytes..end.bytes],
+      edit ints[at.ints..end.ints],
+      edit strings[at.strings..end.strings],
+    )
     at = end
   }
 }
 
-inline fn read_stretch(stretch: Stretch, bytes: [u8], edit ints: [i128]) {
-  require bytes.size == stretch.size, ints.size == stretch.ints.size
+inline fn read_stretch(stretch: Stretch, bytes: [u8], edit ints: [i128], edit strings: [[u8]]) {
+  require bytes.size == stretch.size,
+    ints.size == stretch.ints.size,
+    strings.size == stretch.strings.size
+  from bytes
 
   for i, field in stretch.ints { ints[i] = field.encoding.load(bytes, field.offset) }
+  for i, field in stretch.strings {
+    strings[i] = field.fill.load(bytes[field.offset..field.offset + field.size])
+  }
 }

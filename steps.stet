@@ -2,6 +2,7 @@
 
 import ./counts { Count }
 import ./integers { Encoding }
+import ./strings { Fill }
 import ./syntax { FieldId, Item, Parsed }
 
 // A short repeat is written out, so that it shares a bounds check with its neighbors. These limits
@@ -17,23 +18,37 @@ pub type Step =
   | repeat(Stretch, Count)
   // A repeat whose body isn't a single stretch.
   | group(List<Step>, Count)
+  | sized_string(Fill, Count)
 
-// A run of fields whose offsets are known in advance. The rule below is tested as the template is
+// A run of fields whose offsets are known in advance. The rules below are tested as the template is
 // compiled, so that a record only needs one test that the whole stretch is in bounds.
-pub data Stretch { size: Size, ints: List<IntField>, counts: List<CountField>, has_padding: Bool }
-  where every field in ints { field.offset + field.encoding.size <= size }
+pub data Stretch {
+  size: Size,
+  ints: List<IntField>,
+  strings: List<StringField>,
+  counts: List<CountField>,
+  has_padding: Bool,
+}
+  where every field in ints { field.offset + field.encoding.size <= size },
+    every field in strings { field.offset + field.size <= size }
 
 // Keeps those of the stretch's values that later steps use as counts.
 pub inline fn Stretch.keep_counts(self, values: [i128], edit counts: [u64]) {
   for field in @counts { counts[field.slot] = u64(values[field.index]) }
 }
 
-pub fn Stretch.extent(self) -> Extent { Extent { bytes: @size, ints: @ints.size } }
+pub fn Stretch.extent(self) -> Extent {
+  Extent { bytes: @size, ints: @ints.size, strings: @strings.size }
+}
 
-pub fn Stretch.has_values(self) -> Bool { not @ints.is_empty() }
+pub fn Stretch.value_count(self) -> Int { @ints.size + @strings.size }
 
 pub inline fn Stretch.end(self, start: Extent) -> Extent {
-  Extent { bytes: start.bytes + @size, ints: start.ints + @ints.size }
+  Extent {
+    bytes: start.bytes + @size,
+    ints: start.ints + @ints.size,
+    strings: start.strings + @strings.size,
+  }
 }
 
 // Returns none if the result is too large for a Size, and so for any memory.
@@ -41,27 +56,38 @@ pub inline fn Stretch.end_of_repeat(self, start: Extent, count: u64) -> Extent? 
   Extent {
     bytes: try Size.of(start.bytes + i128(count) * @size),
     ints: try Size.of(start.ints + i128(count) * @ints.size),
+    strings: try Size.of(start.strings + i128(count) * @strings.size),
   }
 }
 
 pub data IntField { offset: Size, encoding: Encoding }
 
+pub data StringField { offset: Size, size: Size, fill: Fill }
+
 // The integer at this index of its stretch is a count.
 pub data CountField { index: Size, slot: Size }
 
+// The values of a record that's being packed.
+pub data Values { ints: [i128], strings: [[u8]] }
+
+pub inline fn Values.between(self, start: Extent, end: Extent) -> Values {
+  Values { ints: @ints[start.ints..end.ints], strings: @strings[start.strings..end.strings] }
+}
+
 // How many bytes and values a record has, or how many come before some point in it.
-pub data Extent { bytes: Size = 0, ints: Size = 0 }
+pub data Extent { bytes: Size = 0, ints: Size = 0, strings: Size = 0 }
 
 pub Extent is Shown {
   fn text(self) -> Text {
-    "{@ints.with_noun("integer", "integers")} in {@bytes.with_noun("byte", "bytes")}"
+    "{@ints.with_noun("integer", "integers")} and {@strings.with_noun("string", "strings")}"
   }
 }
 
-// A stretch that's still growing. It has no rule, which would be tested again for each field.
+// A stretch that's still growing. It has no rules, which would be tested again for each field.
 type OpenStretch {
   size: Size = 0,
   ints: List<IntField> = [],
+  strings: List<StringField> = [],
   counts: List<CountField> = [],
   has_padding: Bool = false,
 }
@@ -93,6 +119,11 @@ fn Builder.add(edit self, item: Item, slots: Map<FieldId, Size>) {
       @open.has_padding = true
       @open.size += 1
     }
+    :sized_string(fill, :fixed(size)) if size <= max_folded_size => {
+      @open.strings.push(StringField { offset: @open.size, size: Size(size), fill })
+      @open.size += Size(size)
+    }
+    :sized_string(fill, size) => @add_step(:sized_string(fill, size))
     :repeat(body, count) => @add_repeat(compile_items(body, slots), count)
   }
 }
@@ -109,7 +140,7 @@ fn Builder.add_repeat(edit self, take body: List<Step>, count: Count) {
 }
 
 fn is_worth_folding(stretch: Stretch, count: u64) -> Bool {
-  i128(count) * stretch.ints.size <= max_folded_fields
+  i128(count) * stretch.value_count() <= max_folded_fields
     and i128(count) * stretch.size <= max_folded_size
 }
 
@@ -117,6 +148,10 @@ fn is_worth_folding(stretch: Stretch, count: u64) -> Bool {
 fn OpenStretch.append(edit self, more: Stretch) {
   for field in more.ints {
     @ints.push(IntField { ..field, offset: @size + field.offset })
+  }
+
+  for field in more.strings {
+    @strings.push(StringField { ..field, offset: @size + field.offset })
   }
 
   @size += more.size
@@ -129,10 +164,10 @@ fn Builder.add_step(edit self, take step: Step) {
 }
 
 fn Builder.close_stretch(edit self) {
-  OpenStretch { size, ints, counts, has_padding } = replace(edit @open, OpenStretch {})
+  OpenStretch { size, ints, strings, counts, has_padding } = replace(edit @open, OpenStretch {})
 
   // allow(slow-guard): each stretch is tested once, as its template is compiled.
-  if size > 0 {
-    @steps.push(:stretch(Stretch { size, ints, counts, has_padding }))
+  if size > 0 or not strings.is_empty() {
+    @steps.push(:stretch(Stretch { size, ints, strings, counts, has_padding }))
   }
 }

@@ -7,6 +7,7 @@ fn describe(steps: [Step]) -> Text {
   parts = steps.map(step => match step {
     :stretch(stretch) => "{stretch.size}"
     :repeat(stretch, count) => "{stretch.size}x{count_text(count)}"
+    :sized_string(_, size) => "string[{count_text(size)}]"
     :group(body, count) => "({describe(body)})x{count_text(count)}"
   })
 
@@ -21,6 +22,7 @@ fn count_text(count: Count) -> Text {
 }
 
 test outline {
+  "n:u8 (bytes[4] chars[6])[2] bytes[n] chars[100000]" => "21 string[#0] string[100000]"
   "a:u8 b:u8 c:u8 (u8 u32)[c] pad[a] u8[c]" => "3 5x#0 1x#1 1x#0"
   ""                                        => ""
   "u8 < u16 pad[3] (u32 (i8)[2])[3] > u64"  => "32"

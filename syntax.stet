@@ -3,12 +3,14 @@
 import scan
 import ./counts { Count }
 import ./integers { ByteOrder, Encoding, encoding_named }
+import ./strings { Fill }
 
 pub data Parsed { items: List<Item>, slots: Map<FieldId, Size> }
 
 pub type Item =
   | integer(Encoding, FieldId)
   | padding
+  | sized_string(Fill, Count)
   // A group with no count, such as "(u8 u16)", has a count of 1.
   | repeat(List<Item>, Count)
 
@@ -79,8 +81,20 @@ fn Parser.item(edit self, word: Word, order: ByteOrder, depth: Size) -> Item {
     return :repeat(body, @count() else :fixed(1))
   }
 
+  // After these two words, the brackets hold a size and not a number of repetitions.
+  if fill_named(word.text) is some(fill) {
+    size = @count() else fail @error(word, "`{word.text}` needs a size, as in `{word.text}[8]`")
+    return :sized_string(fill, size)
+  }
+
   item = field_named(word, order) else fail @error(word, "`{word.text}` isn't a type of field")
   if @count() is some(count) { :repeat([item], count) } else { item }
+}
+
+table fill_named(word: Str) -> Fill? {
+  "bytes" => :exact
+  "chars" => :zero_padded
+  else    => none
 }
 
 fn field_named(word: Word, order: ByteOrder) -> Item? {

@@ -31,6 +31,7 @@ test mistake {
   "2n:u8"                    => "0: a name can't start with a digit"
   ":u8"                      => "0: expected a field or a group"
   "n:"                       => "2: expected a field or a group"
+  "u8 bytes u8"              => "3: `bytes` needs a size, as in `bytes[8]`"
   "u8[2"                     => "4: expected `]`"
 }
 

@@ -2,19 +2,19 @@
 // and that the output has the size that it worked out.
 
 import ./counts { with_counts }
-import ./steps { Extent, Program, Step, Stretch }
+import ./steps { Extent, Program, Step, Stretch, Values }
 
-pub inline fn write_record(program: Program, ints: [i128], edit output: [u8]) {
+pub inline fn write_record(program: Program, values: Values, edit output: [u8]) {
   _ = with_counts(
     program.slot_count,
-    (edit counts) => write_steps(program.steps, Extent {}, ints, edit output, edit counts),
+    (edit counts) => write_steps(program.steps, Extent {}, values, edit output, edit counts),
   )
 }
 
 inline fn write_steps(
   steps: [Step],
   start: Extent,
-  ints: [i128],
+  values: Values,
   edit output: [u8],
   edit counts: [u64],
 ) -> Extent {
@@ -24,18 +24,24 @@ inline fn write_steps(
       :stretch(stretch) => {
         end = stretch.end(at)
         if stretch.has_padding { output[at.bytes..end.bytes].fill(0) }
-        write_stretch(stretch, ints[at.ints..end.ints], edit output[at.bytes..end.bytes])
-        stretch.keep_counts(ints[at.ints..end.ints], edit counts)
+        write_stretch(stretch, values.between(at, end), edit output[at.bytes..end.bytes])
+        stretch.keep_counts(values.ints[at.ints..end.ints], edit counts)
         at = end
       }
       :repeat(stretch, times) => {
         count = times.value(counts)
         end = stretch.end_of_repeat(at, count) else panic("the record's size was checked")
-        write_repeat(stretch, count, ints[at.ints..end.ints], edit output[at.bytes..end.bytes])
+        write_repeat(stretch, count, values.between(at, end), edit output[at.bytes..end.bytes])
         at = end
       }
       :group(body, count) =>
-        at = write_group(body, count.value(counts), at, ints, edit output, edit counts)
+        at = write_group(body, count.value(counts), at, values, edit output, edit counts)
+      :sized_string(fill, count) => {
+        end = at.bytes + Size(count.value(counts))
+        fill.store(edit output[at.bytes..end], values.strings[at.strings])
+        at.bytes = end
+        at.strings += 1
+      }
     }
   }
 
@@ -46,13 +52,13 @@ fn write_group(
   body: [Step],
   count: u64,
   start: Extent,
-  ints: [i128],
+  values: Values,
   edit output: [u8],
   edit counts: [u64],
 ) -> Extent {
   var at = start
   for _ in 0..count {
-    end = write_steps(body, at, ints, edit output, edit counts)
+    end = write_steps(body, at, values, edit output, edit counts)
     if end == at { break }  // The rest would be empty too, and there may be 2^64 of them.
     at = end
   }
@@ -60,21 +66,28 @@ fn write_group(
   at
 }
 
-fn write_repeat(stretch: Stretch, count: u64, ints: [i128], edit bytes: [u8]) {
+fn write_repeat(stretch: Stretch, count: u64, values: Values, edit bytes: [u8]) {
   if stretch.has_padding { bytes.fill(0) }
-  if not stretch.has_values() { return }
+  if stretch.value_count() == 0 { return }
 
   var at = Extent {}
   for _ in 0..count {
     end = stretch.end(at)
-    write_stretch(stretch, ints[at.ints..end.ints], edit bytes[at.bytes..end.bytes])
+    write_stretch(stretch, values.between(at, end), edit bytes[at.bytes..end.bytes])
     at = end
   }
 }
 
 // The caller has already zeroed any padding.
-inline fn write_stretch(stretch: Stretch, ints: [i128], edit bytes: [u8]) {
-  require bytes.size == stretch.size, ints.size == stretch.ints.size
+inline fn write_stretch(stretch: Stretch, values: Values, edit bytes: [u8]) {
+  require bytes.size == stretch.size, values.ints.size == stretch.ints.size
+  require values.strings.size == stretch.strings.size
 
-  for i, field in stretch.ints { field.encoding.store(edit bytes, field.offset, ints[i]) }
+  for i, field in stretch.ints {
+    field.encoding.store(edit bytes, field.offset, values.ints[i])
+  }
+
+  for i, field in stretch.strings {
+    field.fill.store(edit bytes[field.offset..field.offset + field.size], values.strings[i])
+  }
 }

@@ -1,0 +1,41 @@
+// Strings whose field has a size of its own, from a number or an earlier field. A string is any
+// bytes, and needn't be UTF-8.
+
+// How a string fills its field.
+pub type Fill =
+  // It has exactly the field's size.
+  | exact
+  // It's followed by as many zeros as there's room for, which may be none.
+  | zero_padded
+
+pub type Misfit = too_long | too_short | has_zero
+
+pub inline fn Fill.misfit(self, string: [u8], field_size: u64) -> Misfit? {
+  if string.size > field_size { return :too_long }
+
+  match self {
+    :exact => if string.size < field_size { :too_short } else { none }
+    // It would be read back as just the part before its zero.
+    :zero_padded => if string.has(0) { :has_zero } else { none }
+  }
+}
+
+pub inline fn Fill.load(self, field: [u8]) -> [u8] {
+  // Whatever is read can be written again.
+  claim @misfit(result, u64(field.size)) is none
+
+  match self {
+    :exact => field
+    :zero_padded => field[..field.find_or_end(0)]
+  }
+}
+
+pub inline fn Fill.store(self, edit field: [u8], string: [u8]) {
+  require string.size <= field.size
+
+  // A string is read back exactly when it fits.
+  claim (@load(field) == string) == (@misfit(string, u64(field.size)) is none)
+
+  field[..string.size].copy_from(string)
+  if string.size < field.size { field[string.size..].fill(0) }
+}
