@@ -67,7 +67,17 @@ inline fn check_steps(steps: [Step], start: Extent, values: Values, edit counts:
       :sized_string(fill, count) => {
         size = count.value(counts)
         check_string(fill, size, values, at.strings)
-        at = after_bytes(Extent { ..at, strings: at.strings + 1 }, size)
+        at = after_string(at, size)
+      }
+      :counted_string(length) => {
+        string = string_at(values, at.strings)
+        if not length.holds(string.size) { fail :string_too_long(at.strings) }
+        at = after_string(at, length.size + string.size)
+      }
+      :terminated_string => {
+        string = string_at(values, at.strings)
+        if string.has(0) { fail :zero_in_string(at.strings) }
+        at = after_string(at, string.size + 1)
       }
     }
   }
@@ -125,13 +135,20 @@ inline fn check_stretch(stretch: Stretch, at: Extent, values: Values) -> Extent 
 }
 
 inline fn check_string(fill: Fill, field_size: u64, values: Values, index: Size) fails PackError {
-  string = values.strings.get(index) else fail :too_few_strings
-  misfit = fill.misfit(string, field_size) else return
+  misfit = fill.misfit(string_at(values, index), field_size) else return
   match misfit {
     :too_long => fail :string_too_long(index)
     :too_short => fail :string_too_short(index)
     :has_zero => fail :zero_in_string(index)
   }
+}
+
+inline fn string_at(values: Values, index: Size) -> [u8] fails PackError {
+  values.strings.get(index) else fail :too_few_strings
+}
+
+inline fn after_string(at: Extent, size: i128) -> Extent fails PackError {
+  after_bytes(Extent { ..at, strings: at.strings + 1 }, size)
 }
 
 inline fn after_bytes(at: Extent, size: i128) -> Extent fails PackError {

@@ -4,6 +4,7 @@
 // can still be. So this measures the input as if endless zeros came after it.
 
 import ./counts { with_counts }
+import ./integers { Encoding }
 import ./steps { Extent, Program, Step, Stretch }
 
 // No memory can hold a record this large. A larger one is measured as this, which is still no more
@@ -29,6 +30,9 @@ fn measure_steps(steps: [Step], start: Extent, input: [u8], edit counts: [u64]) 
       :repeat(stretch, count) => advance(at, count.value(counts), stretch.extent())
       :group(body, count) => measure_group(body, count.value(counts), at, input, edit counts)
       :sized_string(_, size) => after_string(at, size.value(counts))
+      :counted_string(length) =>
+        after_string(at, length.size + load_padded(length, input, at.bytes))
+      :terminated_string => after_string(at, rest_of(input, at.bytes).find_or_end(0) + 1)
     }
   }
 
@@ -64,9 +68,12 @@ fn measure_group(
 fn load_counts(stretch: Stretch, start: Size, input: [u8], edit counts: [u64]) {
   for count in stretch.counts {
     field = stretch.ints[count.index]
-    bytes = rest_of(input, start + field.offset).load_le64_padded().le_bytes()
-    counts[count.slot] = u64(field.encoding.load(bytes, 0))
+    counts[count.slot] = u64(load_padded(field.encoding, input, start + field.offset))
   }
+}
+
+fn load_padded(encoding: Encoding, input: [u8], offset: Int) -> i128 {
+  encoding.load(rest_of(input, offset).load_le64_padded().le_bytes(), 0)
 }
 
 // Returns as much as has arrived from this offset on, which may be nothing.

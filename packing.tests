@@ -137,6 +137,11 @@ test "a count has to agree with the values that follow it" {
 fn needed(text: Str, digits: Str) -> Size { compile(text).needed(hex(digits)) }
 
 test needed {
+  "str16 u8", ""                              => 3
+  "str16 u8", "0005 61"                       => 5
+  "cstr u16", "6162"                          => 3
+  "cstr u16", "616200 01"                     => 1
+  "n:u8 cstr[n] str8", "03 6100 62"           => 3
   "n:u16 u32[n] u8", ""                       => 3
   "n:u16 u32[n] u8", "01"                     => 1026
   "< n:u16 u32[n] u8", "01"                   => 6
@@ -197,4 +202,22 @@ test "a huge count of empty strings runs out of room" {
   expect unpacked_strings(text, hex("0000010000000000 00")) fails :too_many_values(record)
     and record.strings == 1 << 40
   expect packed(text, [1 << 40, 0], ["", ""]) fails :too_few_strings
+}
+
+test "a string can carry its own length, or end with a zero" {
+  text = "str8 str16 < str24 cstr[2]"
+  bytes = hex("02 6100 0001 62 010000 63 646500 00")
+  expect packed(text, [], ["a\0", "b", "c", "de", ""]) == bytes
+  expect unpacked_strings(text, bytes) == ["a\0", "b", "c", "de", ""]
+}
+
+test "a string's length has to fit its prefix, and a cstr can't have a zero" {
+  expect packed("str8", [], ["a".repeat(255)]).size == 256
+  expect packed("str8 str8", [], ["", "a".repeat(256)]) fails :string_too_long(1)
+  expect packed("str8 cstr", [], ["", "a\0b"]) fails :zero_in_string(1)
+}
+
+test "the largest length is just incomplete" {
+  expect unpacked_strings("str64", hex("ffffffffffffffff")) fails :incomplete(more)
+    and more == (1 << 56) - 8
 }

@@ -79,6 +79,22 @@ inline fn read_steps(
         at.bytes += Size(size)
         at.strings += 1
       }
+      :counted_string(length) => {
+        first = at.bytes + length.size
+        if first > input.size or at.strings >= strings.size { return none }
+        size = length.load(input, at.bytes)
+        if size > input.size - first { return none }
+        at.bytes = first + Size(size)
+        strings[at.strings] = input[first..at.bytes]
+        at.strings += 1
+      }
+      :terminated_string => {
+        size = try input[at.bytes..].find(0)
+        if at.strings >= strings.size { return none }
+        strings[at.strings] = input[at.bytes..at.bytes + size]
+        at.bytes += size + 1
+        at.strings += 1
+      }
     }
   }
 

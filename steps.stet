@@ -19,6 +19,8 @@ pub type Step =
   // A repeat whose body isn't a single stretch.
   | group(List<Step>, Count)
   | sized_string(Fill, Count)
+  | counted_string(Encoding)
+  | terminated_string
 
 // A run of fields whose offsets are known in advance. The rules below are tested as the template is
 // compiled, so that a record only needs one test that the whole stretch is in bounds.
@@ -124,6 +126,8 @@ fn Builder.add(edit self, item: Item, slots: Map<FieldId, Size>) {
       @open.size += Size(size)
     }
     :sized_string(fill, size) => @add_step(:sized_string(fill, size))
+    :counted_string(length) => @add_step(:counted_string(length))
+    :terminated_string => @add_step(:terminated_string)
     :repeat(body, count) => @add_repeat(compile_items(body, slots), count)
   }
 }

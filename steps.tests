@@ -8,6 +8,7 @@ fn describe(steps: [Step]) -> Text {
     :stretch(stretch) => "{stretch.size}"
     :repeat(stretch, count) => "{stretch.size}x{count_text(count)}"
     :sized_string(_, size) => "string[{count_text(size)}]"
+    :counted_string(_) | :terminated_string => "string"
     :group(body, count) => "({describe(body)})x{count_text(count)}"
   })
 
@@ -22,6 +23,7 @@ fn count_text(count: Count) -> Text {
 }
 
 test outline {
+  "u8 u32 str8 u16 u16 cstr[2] pad"         => "5 string 4 (string)x2 1"
   "n:u8 (bytes[4] chars[6])[2] bytes[n] chars[100000]" => "21 string[#0] string[100000]"
   "a:u8 b:u8 c:u8 (u8 u32)[c] pad[a] u8[c]" => "3 5x#0 1x#1 1x#0"
   ""                                        => ""

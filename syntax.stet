@@ -11,6 +11,10 @@ pub type Item =
   | integer(Encoding, FieldId)
   | padding
   | sized_string(Fill, Count)
+  // A length, and then that many bytes.
+  | counted_string(Encoding)
+  // Any bytes but zero, and then a zero.
+  | terminated_string
   // A group with no count, such as "(u8 u16)", has a count of 1.
   | repeat(List<Item>, Count)
 
@@ -98,8 +102,13 @@ table fill_named(word: Str) -> Fill? {
 }
 
 fn field_named(word: Word, order: ByteOrder) -> Item? {
+  if word.text.strip_prefix("str") is some(bits) {
+    return :counted_string(try encoding_named("u{bits}", order))
+  }
+
   match word.text {
     "pad" => :padding
+    "cstr" => :terminated_string
     else => :integer(try encoding_named(word.text, order), word.offset)
   }
 }

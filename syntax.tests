@@ -32,6 +32,8 @@ test mistake {
   ":u8"                      => "0: expected a field or a group"
   "n:"                       => "2: expected a field or a group"
   "u8 bytes u8"              => "3: `bytes` needs a size, as in `bytes[8]`"
+  "str"                      => "0: `str` isn't a type of field"
+  "s:str8 u8[s]"             => "10: `s` isn't a single unsigned integer"
   "u8[2"                     => "4: expected `]`"
 }
 

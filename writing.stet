@@ -42,6 +42,21 @@ inline fn write_steps(
         at.bytes = end
         at.strings += 1
       }
+      :counted_string(length) => {
+        string = values.strings[at.strings]
+        first = at.bytes + length.size
+        length.store(edit output, at.bytes, string.size)
+        at.bytes = first + string.size
+        output[first..at.bytes].copy_from(string)
+        at.strings += 1
+      }
+      :terminated_string => {
+        string = values.strings[at.strings]
+        output[at.bytes..at.bytes + string.size].copy_from(string)
+        output[at.bytes + string.size] = 0
+        at.bytes += string.size + 1
+        at.strings += 1
+      }
     }
   }
 
