@@ -1,0 +1,218 @@
+// A slow, plain version of the format, which makes up templates and records and reads them a byte
+// at a time. It calls nothing of the package's, and has no parser, folding or shortcuts.
+
+import random { Rng }
+
+pub type Times = number(Int) | name(Text)
+
+pub type Node =
+  | order(Bool)               // This is true for little-endian.
+  | integer(Text, Int, Bool)  // Its name, its size in bytes, and whether it's signed.
+  | pad
+  | str(Int)
+  | cstr
+  | bytes(Times)
+  | chars(Times)
+  | repeat(List<Node>, Times)
+
+pub data Record { bytes: List<u8> = [], ints: List<i128> = [], strings: List<List<u8>> = [] }
+
+pub fn any_template(edit rng: Rng) -> List<Node> { any_nodes(edit rng, [], 0) }
+
+// The fields whose names start with n can be counts, and `any_record` keeps those small.
+fn any_nodes(edit rng: Rng, outer_counts: [Text], depth: Int) -> List<Node> {
+  var nodes = List<Node>(), counts = copy outer_counts
+  for i in 0..rng.below(9 - 2 * depth) {
+    size = [1, 2, 3, 4, 8][rng.below(5)]
+    times: Times = if counts.size > 0 and rng.below(3) > 0 {
+      :name(counts[rng.below(counts.size)])
+    } else if depth == 0 and rng.below(6) == 0 {
+      :number(65)  // This is too many to fold.
+    } else {
+      :number(rng.below(4))
+    }
+
+    nodes.push(match rng.below(13) {
+      0 => :order(rng.below(2) == 0)
+      1 | 2 => :integer("x{depth}_{i}", size, rng.below(2) == 0)
+      3 | 4 => {
+        counts.push("n{depth}_{i}")
+        :integer("n{depth}_{i}", size, false)
+      }
+      5 => :pad
+      6 => :str(size)
+      7 => :cstr
+      8 => :bytes(times)
+      9 => :chars(times)
+      else =>
+        :repeat(if depth < 3 { any_nodes(edit rng, counts, depth + 1) } else { [:pad] }, times)
+    })
+  }
+
+  nodes
+}
+
+pub fn text_of(nodes: [Node]) -> Text {
+  words = nodes.map(node => match node {
+    :order(is_little) => if is_little { "<" } else { ">" }
+    :integer(name, size, is_signed) => "{name}:{if is_signed { "i" } else { "u" }}{8 * size}"
+    :pad => "pad"
+    :str(size) => "str{8 * size}"
+    :cstr => "cstr"
+    :bytes(times) => "bytes[{times_text(times)}]"
+    :chars(times) => "chars[{times_text(times)}]"
+    :repeat(body, times) if body is [:integer(..) | :pad | :str(_) | :cstr] and times is :name(_) =>
+      "{text_of(body).cut(':').1 else text_of(body)}[{times_text(times)}]"
+    :repeat(body, times) => "({text_of(body)})[{times_text(times)}]"
+  })
+
+  words.join(" ")
+}
+
+fn times_text(times: Times) -> Text {
+  match times {
+    :number(number) => "{number}"
+    :name(name) => name
+  }
+}
+
+fn value_of(times: Times, fields: Map<Text, i128>) -> i128 {
+  match times {
+    :number(number) => number
+    :name(name) => fields[name]
+  }
+}
+
+// Also returns, for each integer, the nearest values below and above its range.
+pub fn any_record(edit rng: Rng, nodes: [Node]) -> (Record, List<(i128, i128)>) {
+  var maker = Maker { rng }
+  maker.add(nodes, false)
+  rng = maker.rng
+  (maker.record, maker.misfits)
+}
+
+type Maker {
+  rng: Rng,
+  record: Record = Record {},
+  misfits: List<(i128, i128)> = [],
+  fields: Map<Text, i128> = Map(),
+}
+
+fn Maker.add(edit self, nodes: [Node], starts_little: Bool) {
+  var is_little = starts_little
+  for node in nodes {
+    match node {
+      :order(now_little) => is_little = now_little
+      :integer(name, size, is_signed) => {
+        span = i128(1) << (8 * size)
+        low = if is_signed { -span / 2 } else { 0 }
+        value = if name.starts_with("n") { @rng.below(4) } else { low + @any_below(span) }
+        @fields[name] = value
+        @record.ints.push(value)
+        @misfits.push((low - 1, low + span))
+        @add_number(value.floor_mod(span), size, is_little)
+      }
+      :pad => @record.bytes.push(0)
+      :str(size) => {
+        length = @rng.below(20)
+        @add_number(length, size, is_little)
+        @add_string(length, 0)
+      }
+      :cstr => {
+        @add_string(@rng.below(20), 1)
+        @record.bytes.push(0)
+      }
+      :bytes(times) => @add_string(Int(value_of(times, @fields)), 0)
+      :chars(times) => {
+        size = Int(value_of(times, @fields))
+        length = @rng.below(size + 1)
+        @add_string(length, 1)
+        @record.bytes.grow_by(size - length, 0)
+      }
+      :repeat(body, times) => for _ in 0..value_of(times, @fields) { @add(body, is_little) }
+    }
+  }
+}
+
+fn Maker.any_below(edit self, span: i128) -> i128 {
+  anywhere = ((i128(@rng.below(1 << 32)) << 32) + @rng.below(1 << 32)) % span
+  [0, span / 2 - 1, span / 2, span - 1, anywhere, anywhere][@rng.below(6)]
+}
+
+fn Maker.add_number(edit self, number: i128, size: Int, is_little: Bool) {
+  digits = List.filled_by(size, i => u8((number >> (8 * i)) % 256))
+  @record.bytes.append(if is_little { digits } else { digits.reversed() })
+}
+
+fn Maker.add_string(edit self, size: Int, lowest_byte: Int) {
+  string = List.filled_by(size, _ => u8([lowest_byte, 1, 'a', 255][@rng.below(4)]))
+  @record.bytes.extend(string)
+  @record.strings.push(string)
+}
+
+// A huge count of empty items would take this version forever, so it gives up on those.
+pub type Unread = short | gave_up
+
+pub fn read_record(nodes: [Node], input: [u8]) -> Record fails Unread {
+  var reader = Reader { input }
+  reader.read(nodes, false)
+  reader.record
+}
+
+type Reader {
+  input: [u8],
+  record: Record = Record {},
+  fields: Map<Text, i128> = Map(),
+  repetitions: Int = 0,
+}
+
+fn Reader.read(edit self, nodes: [Node], starts_little: Bool) fails Unread {
+  var is_little = starts_little
+  for node in nodes {
+    match node {
+      :order(now_little) => is_little = now_little
+      :integer(name, size, is_signed) => {
+        span = i128(1) << (8 * size)
+        number = @number(size, is_little)
+        @fields[name] = if is_signed and number >= span / 2 { number - span } else { number }
+        @record.ints.push(@fields[name])
+      }
+      :pad => _ = @byte()
+      :str(size) => @record.strings.push(@bytes(@number(size, is_little)))
+      :cstr => {
+        var string = List<u8>()
+        while string.last() != 0 { string.push(@byte()) }
+        @record.strings.push(string[..string.size - 1])
+      }
+      :bytes(times) => @record.strings.push(@bytes(value_of(times, @fields)))
+      :chars(times) => {
+        field = @bytes(value_of(times, @fields))
+        @record.strings.push(field.cut(0).0)
+      }
+      :repeat(body, times) => for _ in 0..value_of(times, @fields) {
+        @repetitions += 1
+        if @repetitions > 20_000 { fail :gave_up }
+        @read(body, is_little)
+      }
+    }
+  }
+}
+
+fn Reader.byte(edit self) -> u8 fails Unread {
+  byte = @input.get(@record.bytes.size) else fail :short
+  @record.bytes.push(byte)
+  byte
+}
+
+fn Reader.bytes(edit self, size: i128) -> List<u8> fails Unread {
+  var bytes = List<u8>()
+  for _ in 0..size { bytes.push(@byte()) }
+  bytes
+}
+
+fn Reader.number(edit self, size: Int, is_little: Bool) -> i128 fails Unread {
+  digits = @bytes(size)
+  var number = i128(0)
+  for digit in if is_little { digits.reversed() } else { digits } { number = number * 256 + digit }
+  number
+}

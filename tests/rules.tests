@@ -1,0 +1,157 @@
+// Tries the rules in NOTES.md on made-up templates and records.
+
+import packing { Extent, Template }
+import random { Rng }
+import ./model { Node, Record }
+
+const cases_per_seed = 10
+const filler = u8(0xee)
+
+data Case { nodes: List<Node>, template: Template, record: Record, misfits: List<(i128, i128)> }
+
+fn for_each_case(seed: Int, check: fn(Case, edit Rng)) {
+  var rng = random.new(seed)
+  for _ in 0..cases_per_seed {
+    nodes = model.any_template(edit rng)
+    text = model.text_of(nodes)
+    template = packing.compile(text) catch e { panic("{text}: {e}") }
+    (record, misfits) = model.any_record(edit rng, nodes)
+    check(Case { nodes, template, record, misfits }, edit rng)
+  }
+}
+
+// Unpacks into slices that have room for this many values.
+fn unpack(template: Template, input: [u8], int_room: Size, string_room: Size) -> Record {
+  var ints = List.filled(int_room, i128(0)), strings = List<[u8]>.filled(string_room, [])
+  used = template.unpack(input, edit ints, edit strings)
+  Record {
+    bytes: input[..used.bytes],
+    ints: ints[..used.ints],
+    strings: strings[..used.strings].map(string => copy string),
+  }
+}
+
+// Packs into a buffer of this size, and expects only an accepted record's own bytes to change.
+fn pack(template: Template, record: Record, room: Size) -> List<u8> {
+  var output = List.filled(room, filler)
+  size = template.pack(record.ints, record.strings.map(string => string[..]), edit output) catch e {
+    expect output.all(byte => byte == filler)
+    fail e
+  }
+
+  expect output[size..].all(byte => byte == filler)
+  copy output[..size]
+}
+
+test "a record packs to the model's bytes, and unpacks to the same values" (seed: Int) {
+  for_each_case(seed, (Case { template, record, .. }, edit rng) => {
+    spare = rng.below(2) * 9
+    bytes = pack(template, record, record.bytes.size + spare)
+    expect bytes == record.bytes
+    expect template.packed_size(record.ints, record.strings.map(string => string[..])) == bytes.size
+
+    input = bytes + List.filled(spare, filler)
+    expect unpack(template, input, record.ints.size + spare, record.strings.size + spare) == record
+    expect template.needed(input) == 0
+  })
+}
+
+test "a value just outside its field is refused, wherever it is" (seed: Int) {
+  for_each_case(seed, (Case { template, record, misfits, .. }, edit rng) => {
+    if record.ints.is_empty() { return }
+    index = rng.below(record.ints.size)
+    var changed = record
+    changed.ints[index] = if rng.below(2) == 0 { misfits[index].0 } else { misfits[index].1 }
+    expect pack(template, changed, record.bytes.size) fails :out_of_range(found) and found == index
+  })
+}
+
+test "whatever values are accepted come back the same" (seed: Int) {
+  for_each_case(seed, (Case { template, record, .. }, edit rng) => {
+    var changed = record
+    match rng.below(6) {
+      0 => changed.ints.push(0)
+      1 => changed.strings.push([])
+      2 if record.ints.size > 0 => changed.ints[rng.below(record.ints.size)] = rng.below(4)
+      3 if record.ints.size > 0 => changed.ints.remove(rng.below(record.ints.size))
+      4 if record.strings.size > 0 => changed.strings[rng.below(record.strings.size)].pop()
+      5 if record.strings.size > 0 =>
+        changed.strings[rng.below(record.strings.size)].push(u8(rng.below(2)))
+      else => {}
+    }
+
+    changed.bytes = pack(template, changed, 4 * record.bytes.size + 99) catch _ { return }
+    expect unpack(template, changed.bytes, changed.ints.size, changed.strings.size) == changed
+  })
+}
+
+test "a slice that's one too small is refused, with the size that would do" (seed: Int) {
+  for_each_case(seed, (Case { template, record, .. }, _) => {
+    (bytes, ints, strings) = (record.bytes.size, record.ints.size, record.strings.size)
+    if bytes > 0 {
+      expect pack(template, record, bytes - 1) fails :output_too_small(size) and size == bytes
+    }
+
+    for (int_room, string_room) in [(ints - 1, strings), (ints, strings - 1)] {
+      if int_room < 0 or string_room < 0 { continue }
+      expect unpack(template, record.bytes, int_room, string_room) fails :too_many_values(extent)
+        and extent == Extent { bytes, ints, strings }
+    }
+  })
+}
+
+test "a record that's cut short is incomplete, and asks for no more than the rest" (seed: Int) {
+  for_each_case(seed, (Case { template, record, .. }, edit rng) => {
+    size = record.bytes.size
+    cuts = if size <= 60 {
+      List.filled_by(size, i => i)
+    } else {
+      List.filled_by(60, _ => rng.below(size))
+    }
+
+    for cut in cuts {
+      needed = template.needed(record.bytes[..cut])
+      expect 1 <= needed <= size - cut
+      expect unpack(
+        template,
+        record.bytes[..cut],
+        record.ints.size,
+        record.strings.size,
+      ) fails :incomplete(more) and more == needed
+    }
+  })
+}
+
+test "damaged input is read as the model reads it" (seed: Int) {
+  for_each_case(seed, (Case { nodes, template, record, .. }, edit rng) => {
+    var input = copy record.bytes
+    for edit byte in input {
+      if rng.below(input.size) < 2 { byte = [u8(0), 1, 2, 5, 128, 255][rng.below(6)] }
+    }
+
+    if rng.below(2) == 0 { input.truncate(rng.below(input.size + 1)) }
+    needed = template.needed(input)
+    expected = model.read_record(nodes, input) catch e {
+      if e is :short {
+        expect unpack(template, input, 99, 99) fails :incomplete(more) and more == needed
+        if needed < 5000 { expect_fewest(nodes, input, needed, edit rng) }
+      }
+
+      return
+    }
+
+    expect needed == 0
+    expect unpack(template, input, expected.ints.size, expected.strings.size) == expected
+  })
+}
+
+// Expects that this many more bytes can finish the record, and that fewer don't.
+fn expect_fewest(nodes: [Node], input: [u8], needed: Size, edit rng: Rng) {
+  finished = model.read_record(nodes, input + List.filled(needed, u8(0))) catch e {
+    expect e is :gave_up
+    return
+  }
+
+  expect finished.bytes.size == input.size + needed
+  expect model.read_record(nodes, input + List.filled_by(needed - 1, _ => u8(rng.below(3)))) fails _
+}
