@@ -2,7 +2,7 @@
 // has none.
 
 import ./counts { with_counts }
-import ./steps { Extent, Program, Step, Stretch, Values }
+import ./steps { Extent, Program, Step, Stretch, Values, rows_per_block }
 import ./strings { Fill }
 
 pub type PackError =
@@ -112,15 +112,43 @@ fn check_repeat(stretch: Stretch, count: u64, start: Extent, values: Values) -> 
     fails PackError {
   if stretch.value_count() == 0 { return after_bytes(start, i128(count) * stretch.size) }
 
+  if stretch.strings.is_empty()
+      and stretch.end_of_repeat(start, count) is some(end)
+      and end.ints <= values.ints.size
+      and all_fit(stretch, values.ints[start.ints..end.ints]) {
+    return end
+  }
+
+  // This is slower, but it covers strings, and finds the first value that doesn't fit.
   var at = start
   for _ in 0..count { at = check_stretch(stretch, at, values) }
   at
 }
 
+// Tests the integers of all the repetitions of a stretch.
+fn all_fit(stretch: Stretch, ints: [i128]) -> Bool {
+  require stretch.ints.size > 0
+
+  width = stretch.ints.size
+  for first in 0..ints.size by rows_per_block * width {
+    block = ints[first..min(first + rows_per_block * width, ints.size)]
+    for column, field in stretch.ints {
+      range = field.range
+      var i = column
+      while i < block.size {
+        if not range.has(block[i]) { return false }
+        i += width
+      }
+    }
+  }
+
+  true
+}
+
 inline fn check_stretch(stretch: Stretch, at: Extent, values: Values) -> Extent fails PackError {
   if at.ints + stretch.ints.size > values.ints.size { fail :too_few_ints }
   for i, field in stretch.ints {
-    if not field.encoding.holds(values.ints[at.ints + i]) { fail :out_of_range(at.ints + i) }
+    if not field.range.has(values.ints[at.ints + i]) { fail :out_of_range(at.ints + i) }
   }
 
   for i, field in stretch.strings {

@@ -51,6 +51,21 @@ pub table encoding_named(word: Str, order: ByteOrder) -> Encoding? {
   _     | _       => none
 }
 
+// An encoding's range, moved to start at 0. Testing that takes half as many instructions as
+// comparing an i128 with both ends.
+pub data Range { shift: u64, max: u64 }
+
+pub fn Encoding.range(self) -> Range {
+  claim every value: i128 { result.has(value) == @holds(value) }
+
+  Range { shift: u64(-@min), max: u64(@max - @min) }
+}
+
+pub inline fn Range.has(self, value: i128) -> Bool {
+  shifted = value +% i128(@shift)
+  u64.wrap(shifted >> 64) == 0 and u64.wrap(shifted) <= @max
+}
+
 pub fn Encoding.holds(self, value: i128) -> Bool { @min <= value <= @max }
 
 pub inline fn Encoding.load(self, bytes: [u8], at: Size) -> i128 {
@@ -111,5 +126,30 @@ pub inline fn Encoding.store(self, edit bytes: [u8], at: Size, value: i128) {
     :uint32_le | :int32_le => bytes.store_le32(at, u32.wrap(bits))
     :uint64_be | :int64_be => bytes.store_be64(at, bits)
     :uint64_le | :int64_le => bytes.store_le64(at, bits)
+  }
+}
+
+// Calls `f` with this encoding as a constant. A loop in `f` is then built once for each encoding,
+// and doesn't choose among them for each value.
+pub inline fn Encoding.as_constant(self, f: fn(Encoding)) {
+  match self {
+    :uint8 => f(:uint8)
+    :uint16_be => f(:uint16_be)
+    :uint16_le => f(:uint16_le)
+    :uint24_be => f(:uint24_be)
+    :uint24_le => f(:uint24_le)
+    :uint32_be => f(:uint32_be)
+    :uint32_le => f(:uint32_le)
+    :uint64_be => f(:uint64_be)
+    :uint64_le => f(:uint64_le)
+    :int8 => f(:int8)
+    :int16_be => f(:int16_be)
+    :int16_le => f(:int16_le)
+    :int24_be => f(:int24_be)
+    :int24_le => f(:int24_le)
+    :int32_be => f(:int32_be)
+    :int32_le => f(:int32_le)
+    :int64_be => f(:int64_be)
+    :int64_le => f(:int64_le)
   }
 }

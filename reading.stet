@@ -1,8 +1,9 @@
 // Unpacks a record. This is the hot path, so it only notices that something ran out, and leaves it
 // to measuring.stet to say what and by how much.
 
+import ./columns
 import ./counts { with_counts }
-import ./steps { Extent, Program, Step, Stretch }
+import ./steps { Extent, Program, Step, Stretch, rows_per_block }
 
 // Returns none if the input is too short, or there's too little room for the values.
 pub inline fn read_record(
@@ -127,16 +128,28 @@ fn read_repeat(stretch: Stretch, count: u64, bytes: [u8], edit ints: [i128], edi
 
   if stretch.value_count() == 0 { return }
 
-  var at = Extent {}
-  for _ in 0..count {
-    end = stretch.end(at)
-    read_stretch(
-      stretch,
-      bytes[at.bytes..end.bytes],
-      edit ints[at.ints..end.ints],
-      edit strings[at.strings..end.strings],
-    )
-    at = end
+  // A repetition has a value, and there's room for them all, so the count is small.
+  rows = Size(count)
+  for first in 0..rows by rows_per_block {
+    last = min(first + rows_per_block, rows)
+    block = bytes[first * stretch.size..last * stretch.size]
+    width = stretch.ints.size
+    for column, field in stretch.ints {
+      columns.load_column(
+        field.encoding,
+        block[field.offset..],
+        stretch.size,
+        edit ints[first * width + column..last * width],
+        width,
+      )
+    }
+
+    for column, field in stretch.strings {
+      for row in first..last {
+        at = row * stretch.size + field.offset
+        strings[row * stretch.strings.size + column] = field.fill.load(bytes[at..at + field.size])
+      }
+    }
   }
 }
 

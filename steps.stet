@@ -1,7 +1,7 @@
 // Compiles a parsed template into the steps that pack and unpack it.
 
 import ./counts { Count }
-import ./integers { Encoding }
+import ./integers { Encoding, Range }
 import ./strings { Fill }
 import ./syntax { FieldId, Item, Parsed }
 
@@ -9,6 +9,9 @@ import ./syntax { FieldId, Item, Parsed }
 // keep a large count from making a large template, and don't change what a template means.
 const max_folded_fields = 64
 const max_folded_size = 1 << 16
+
+// A repeat is done a field at a time, over this many repetitions, which stay in the cache.
+pub const rows_per_block = 128
 
 pub data Program { steps: List<Step>, slot_count: Size }
 
@@ -62,7 +65,7 @@ pub inline fn Stretch.end_of_repeat(self, start: Extent, count: u64) -> Extent? 
   }
 }
 
-pub data IntField { offset: Size, encoding: Encoding }
+pub data IntField { offset: Size, encoding: Encoding, range: Range }
 
 pub data StringField { offset: Size, size: Size, fill: Fill }
 
@@ -114,7 +117,7 @@ fn Builder.add(edit self, item: Item, slots: Map<FieldId, Size>) {
         @open.counts.push(CountField { index: @open.ints.size, slot })
       }
 
-      @open.ints.push(IntField { offset: @open.size, encoding })
+      @open.ints.push(IntField { offset: @open.size, encoding, range: encoding.range() })
       @open.size += encoding.size
     }
     :padding => {

@@ -1,8 +1,9 @@
 // The second of pack's two passes. It takes for granted that checking.stet has accepted the values,
 // and that the output has the size that it worked out.
 
+import ./columns
 import ./counts { with_counts }
-import ./steps { Extent, Program, Step, Stretch, Values }
+import ./steps { Extent, Program, Step, Stretch, Values, rows_per_block }
 
 pub inline fn write_record(program: Program, values: Values, edit output: [u8]) {
   _ = with_counts(
@@ -85,11 +86,31 @@ fn write_repeat(stretch: Stretch, count: u64, values: Values, edit bytes: [u8]) 
   if stretch.has_padding { bytes.fill(0) }
   if stretch.value_count() == 0 { return }
 
-  var at = Extent {}
-  for _ in 0..count {
-    end = stretch.end(at)
-    write_stretch(stretch, values.between(at, end), edit bytes[at.bytes..end.bytes])
-    at = end
+  // A repetition has a value, and they've all been checked, so the count is small.
+  rows = Size(count)
+  for first in 0..rows by rows_per_block {
+    last = min(first + rows_per_block, rows)
+    edit block = bytes[first * stretch.size..last * stretch.size]
+    width = stretch.ints.size
+    for column, field in stretch.ints {
+      columns.store_column(
+        field.encoding,
+        edit block[field.offset..],
+        stretch.size,
+        values.ints[first * width + column..last * width],
+        width,
+      )
+    }
+
+    for column, field in stretch.strings {
+      for row in first..last {
+        at = row * stretch.size + field.offset
+        field.fill.store(
+          edit bytes[at..at + field.size],
+          values.strings[row * stretch.strings.size + column],
+        )
+      }
+    }
   }
 }
 
