@@ -2,7 +2,7 @@
 // has none.
 
 import ./counts { with_counts }
-import ./steps { Extent, Program, Step, Stretch, Values, rows_per_block }
+import ./steps { Extent, Program, Step, Stretch, Values, max_size, rows_per_block }
 import ./strings { Fill }
 
 pub type PackError =
@@ -40,10 +40,15 @@ pub PackError is Shown {
 
 // Returns the size in bytes of the record that has exactly these values.
 pub inline fn check_record(program: Program, values: Values) -> Size fails PackError {
-  record = with_counts(
-    program.slot_count,
-    (edit counts) => check_steps(program.steps, Extent {}, values, edit counts),
-  )
+  // A fixed record needs no loop over steps, and no counts.
+  record = if program.steps is [:stretch(stretch)] {
+    check_stretch(stretch, Extent {}, values)
+  } else {
+    with_counts(
+      program.slot_count,
+      (edit counts) => check_steps(program.steps, Extent {}, values, edit counts),
+    )
+  }
 
   if record.ints < values.ints.size or record.strings < values.strings.size {
     fail :too_many_values(record)
@@ -67,7 +72,7 @@ inline fn check_steps(steps: [Step], start: Extent, values: Values, edit counts:
       :sized_string(fill, count) => {
         size = count.value(counts)
         check_string(fill, size, values, at.strings)
-        at = after_string(at, size)
+        at = after_string(at, Size.of(size) else fail :too_large)
       }
       :counted_string(length) => {
         string = string_at(values, at.strings)
@@ -99,7 +104,7 @@ fn check_group(
     // If a repetition takes no values then the rest are just like it, and there may be 2^64 of
     // them.
     if end.ints == at.ints and end.strings == at.strings {
-      return after_bytes(at, i128(count - done) * (end.bytes - at.bytes))
+      return after_padding(at, count - done, end.bytes - at.bytes)
     }
 
     at = end
@@ -110,11 +115,11 @@ fn check_group(
 
 fn check_repeat(stretch: Stretch, count: u64, start: Extent, values: Values) -> Extent
     fails PackError {
-  if stretch.value_count() == 0 { return after_bytes(start, i128(count) * stretch.size) }
+  if stretch.value_count() == 0 { return after_padding(start, count, stretch.size) }
 
+  limit = Extent { bytes: max_size, ints: values.ints.size, strings: values.strings.size }
   if stretch.strings.is_empty()
-      and stretch.end_of_repeat(start, count) is some(end)
-      and end.ints <= values.ints.size
+      and stretch.end_of_repeat(start, count, limit) is some(end)
       and all_fit(stretch, values.ints[start.ints..end.ints]) {
     return end
   }
@@ -175,10 +180,14 @@ inline fn string_at(values: Values, index: Size) -> [u8] fails PackError {
   values.strings.get(index) else fail :too_few_strings
 }
 
-inline fn after_string(at: Extent, size: i128) -> Extent fails PackError {
+inline fn after_string(at: Extent, size: Size) -> Extent fails PackError {
   after_bytes(Extent { ..at, strings: at.strings + 1 }, size)
 }
 
-inline fn after_bytes(at: Extent, size: i128) -> Extent fails PackError {
+inline fn after_bytes(at: Extent, size: Size) -> Extent fails PackError {
   Extent { ..at, bytes: Size.of(at.bytes + size) else fail :too_large }
+}
+
+fn after_padding(at: Extent, count: u64, size: Size) -> Extent fails PackError {
+  after_bytes(at, Size.of(i128(count) * size) else fail :too_large)
 }

@@ -5,11 +5,7 @@
 
 import ./counts { with_counts }
 import ./integers { Encoding }
-import ./steps { Extent, Program, Step, Stretch }
-
-// No memory can hold a record this large. A larger one is measured as this, which is still no more
-// than it needs.
-const max_size: Size = 1 << 56
+import ./steps { Extent, Program, Step, Stretch, max_size }
 
 // Returns the extent of the shortest record that agrees with the input.
 pub fn measure(program: Program, input: [u8]) -> Extent {
@@ -91,4 +87,5 @@ fn after_string(at: Extent, size: i128) -> Extent {
   Extent { ..at, bytes: capped(at.bytes + size), strings: capped(at.strings + 1) }
 }
 
+// A record that's too large for any memory is measured as less than it needs, and never as more.
 fn capped(size: i128) -> Size { Size(min(size, max_size)) }

@@ -14,6 +14,14 @@ pub inline fn read_record(
 ) -> Extent? {
   from input
 
+  // A fixed record needs no loop over steps, and no counts.
+  if program.steps is [:stretch(stretch)] {
+    limit = Extent { bytes: input.size, ints: ints.size, strings: strings.size }
+    end = try stretch.end(Extent {}, limit)
+    read_stretch(stretch, input[..end.bytes], edit ints[..end.ints], edit strings[..end.strings])
+    return end
+  }
+
   with_counts(
     program.slot_count,
     (edit counts) => read_steps(
@@ -37,15 +45,12 @@ inline fn read_steps(
 ) -> Extent? {
   from input
 
+  limit = Extent { bytes: input.size, ints: ints.size, strings: strings.size }
   var at = start
   for step in steps {
     match step {
       :stretch(stretch) => {
-        end = stretch.end(at)
-        if end.bytes > input.size or end.ints > ints.size or end.strings > strings.size {
-          return none
-        }
-
+        end = try stretch.end(at, limit)
         read_stretch(
           stretch,
           input[at.bytes..end.bytes],
@@ -57,11 +62,7 @@ inline fn read_steps(
       }
       :repeat(stretch, times) => {
         count = times.value(counts)
-        end = try stretch.end_of_repeat(at, count)
-        if end.bytes > input.size or end.ints > ints.size or end.strings > strings.size {
-          return none
-        }
-
+        end = try stretch.end_of_repeat(at, count, limit)
         read_repeat(
           stretch,
           count,

@@ -10,6 +10,9 @@ import ./syntax { FieldId, Item, Parsed }
 const max_folded_fields = 64
 const max_folded_size = 1 << 16
 
+// No memory can hold a record of more bytes than this.
+pub const max_size: Size = 1 << 56
+
 // A repeat is done a field at a time, over this many repetitions, which stay in the cache.
 pub const rows_per_block = 128
 
@@ -48,21 +51,30 @@ pub fn Stretch.extent(self) -> Extent {
 
 pub fn Stretch.value_count(self) -> Int { @ints.size + @strings.size }
 
-pub inline fn Stretch.end(self, start: Extent) -> Extent {
-  Extent {
-    bytes: start.bytes + @size,
-    ints: start.ints + @ints.size,
-    strings: start.strings + @strings.size,
-  }
+// This is a stretch's one bounds check. It returns none if the stretch would pass the limit.
+pub inline fn Stretch.end(self, start: Extent, limit: Extent) -> Extent? {
+  start_plus(start, @size, @ints.size, @strings.size, limit)
 }
 
-// Returns none if the result is too large for a Size, and so for any memory.
-pub inline fn Stretch.end_of_repeat(self, start: Extent, count: u64) -> Extent? {
-  Extent {
-    bytes: try Size.of(start.bytes + i128(count) * @size),
-    ints: try Size.of(start.ints + i128(count) * @ints.size),
-    strings: try Size.of(start.strings + i128(count) * @strings.size),
-  }
+pub inline fn Stretch.end_of_repeat(self, start: Extent, count: u64, limit: Extent) -> Extent? {
+  // No stretch is empty, so a count that's too large for a Size is past any limit.
+  times = try Size.of(count)
+  bytes = try Size.of(try times.checked_mul(@size))
+  ints = try Size.of(try times.checked_mul(@ints.size))
+  strings = try Size.of(try times.checked_mul(@strings.size))
+  start_plus(start, bytes, ints, strings, limit)
+}
+
+inline fn start_plus(
+  start: Extent,
+  bytes: Size,
+  ints: Size,
+  strings: Size,
+  limit: Extent,
+) -> Extent? {
+  end = (start.bytes + bytes, start.ints + ints, start.strings + strings)
+  if end.0 > limit.bytes or end.1 > limit.ints or end.2 > limit.strings { return none }
+  Extent { bytes: end.0, ints: end.1, strings: end.2 }
 }
 
 pub data IntField { offset: Size, encoding: Encoding, range: Range }

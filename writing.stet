@@ -6,6 +6,9 @@ import ./counts { with_counts }
 import ./steps { Extent, Program, Step, Stretch, Values, rows_per_block }
 
 pub inline fn write_record(program: Program, values: Values, edit output: [u8]) {
+  // A fixed record needs no loop over steps, and no counts.
+  if program.steps is [:stretch(stretch)] { return write_stretch(stretch, values, edit output) }
+
   _ = with_counts(
     program.slot_count,
     (edit counts) => write_steps(program.steps, Extent {}, values, edit output, edit counts),
@@ -19,19 +22,19 @@ inline fn write_steps(
   edit output: [u8],
   edit counts: [u64],
 ) -> Extent {
+  limit = Extent { bytes: output.size, ints: values.ints.size, strings: values.strings.size }
   var at = start
   for step in steps {
     match step {
       :stretch(stretch) => {
-        end = stretch.end(at)
-        if stretch.has_padding { output[at.bytes..end.bytes].fill(0) }
+        end = stretch.end(at, limit) else panic("the record's size was checked")
         write_stretch(stretch, values.between(at, end), edit output[at.bytes..end.bytes])
         stretch.keep_counts(values.ints[at.ints..end.ints], edit counts)
         at = end
       }
       :repeat(stretch, times) => {
         count = times.value(counts)
-        end = stretch.end_of_repeat(at, count) else panic("the record's size was checked")
+        end = stretch.end_of_repeat(at, count, limit) else panic("the record's size was checked")
         write_repeat(stretch, count, values.between(at, end), edit output[at.bytes..end.bytes])
         at = end
       }
@@ -114,11 +117,11 @@ fn write_repeat(stretch: Stretch, count: u64, values: Values, edit bytes: [u8]) 
   }
 }
 
-// The caller has already zeroed any padding.
 inline fn write_stretch(stretch: Stretch, values: Values, edit bytes: [u8]) {
   require bytes.size == stretch.size, values.ints.size == stretch.ints.size
   require values.strings.size == stretch.strings.size
 
+  if stretch.has_padding { bytes.fill(0) }
   for i, field in stretch.ints {
     field.encoding.store(edit bytes, field.offset, values.ints[i])
   }
