@@ -1,8 +1,9 @@
 // The first of pack's two passes. It finds every reason to refuse a record, so that writing.stet
 // has none.
 
+import ./columns { rows_per_block }
 import ./counts { with_counts }
-import ./steps { Extent, Program, Step, Stretch, Values, max_size, rows_per_block }
+import ./steps { Extent, Program, Step, Stretch, Values, max_size, values_text }
 import ./strings { Fill }
 
 pub type PackError =
@@ -31,7 +32,7 @@ pub PackError is Shown {
       :zero_in_string(index) => "string {index} has a zero byte, which would end it"
       :too_few_ints => "the template calls for more integers"
       :too_few_strings => "the template calls for more strings"
-      :too_many_values(record) => "the template only calls for {record}"
+      :too_many_values(record) => "the template only calls for {values_text(record)}"
       :too_large => "the record is too large for any memory"
       :output_too_small(size) => "the record needs an output of {size.with_noun("byte", "bytes")}"
     }

@@ -1,16 +1,19 @@
-// Loops over one integer field in every repetition of a stretch.
+// Loops over one integer field in a block of repetitions of a stretch.
 //
 // The field is at the start of `bytes`, and again every `stride` bytes. Its values are the first of
 // `ints`, and every `width` after that.
 
 import ./integers { Encoding }
 
+// A repeat is done a field at a time, over at most this many repetitions, which stay in the cache.
+pub const rows_per_block = 128
+
 pub fn load_column(encoding: Encoding, bytes: [u8], stride: Size, edit ints: [i128], width: Size) {
   require width > 0
 
-  encoding.as_constant(constant => {
+  with_constant(encoding, constant => {
     if width == 1 and stride == constant.size and bytes.size == ints.size * constant.size {
-      // A plain array needs no bounds checks.
+      // A plain array has constant steps, which makes a tighter loop.
       for i in 0..ints.size { ints[i] = constant.load(bytes, i * constant.size) }
       return
     }
@@ -27,7 +30,7 @@ pub fn load_column(encoding: Encoding, bytes: [u8], stride: Size, edit ints: [i1
 pub fn store_column(encoding: Encoding, edit bytes: [u8], stride: Size, ints: [i128], width: Size) {
   require width > 0
 
-  encoding.as_constant(constant => {
+  with_constant(encoding, constant => {
     if width == 1 and stride == constant.size and bytes.size == ints.size * constant.size {
       for i, value in ints { constant.store(edit bytes, i * constant.size, value) }
       return
@@ -40,4 +43,29 @@ pub fn store_column(encoding: Encoding, edit bytes: [u8], stride: Size, ints: [i
       at += stride
     }
   })
+}
+
+// Calls `f` with the encoding as a constant. A loop in `f` is then built once for each encoding,
+// and doesn't choose among them for each value.
+inline fn with_constant(encoding: Encoding, f: fn(Encoding)) {
+  match encoding {
+    :uint8 => f(:uint8)
+    :uint16_be => f(:uint16_be)
+    :uint16_le => f(:uint16_le)
+    :uint24_be => f(:uint24_be)
+    :uint24_le => f(:uint24_le)
+    :uint32_be => f(:uint32_be)
+    :uint32_le => f(:uint32_le)
+    :uint64_be => f(:uint64_be)
+    :uint64_le => f(:uint64_le)
+    :int8 => f(:int8)
+    :int16_be => f(:int16_be)
+    :int16_le => f(:int16_le)
+    :int24_be => f(:int24_be)
+    :int24_le => f(:int24_le)
+    :int32_be => f(:int32_be)
+    :int32_le => f(:int32_le)
+    :int64_be => f(:int64_be)
+    :int64_le => f(:int64_le)
+  }
 }

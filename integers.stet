@@ -128,28 +128,3 @@ pub inline fn Encoding.store(self, edit bytes: [u8], at: Size, value: i128) {
     :uint64_le | :int64_le => bytes.store_le64(at, bits)
   }
 }
-
-// Calls `f` with this encoding as a constant. A loop in `f` is then built once for each encoding,
-// and doesn't choose among them for each value.
-pub inline fn Encoding.as_constant(self, f: fn(Encoding)) {
-  match self {
-    :uint8 => f(:uint8)
-    :uint16_be => f(:uint16_be)
-    :uint16_le => f(:uint16_le)
-    :uint24_be => f(:uint24_be)
-    :uint24_le => f(:uint24_le)
-    :uint32_be => f(:uint32_be)
-    :uint32_le => f(:uint32_le)
-    :uint64_be => f(:uint64_be)
-    :uint64_le => f(:uint64_le)
-    :int8 => f(:int8)
-    :int16_be => f(:int16_be)
-    :int16_le => f(:int16_le)
-    :int24_be => f(:int24_be)
-    :int24_le => f(:int24_le)
-    :int32_be => f(:int32_be)
-    :int32_le => f(:int32_le)
-    :int64_be => f(:int64_be)
-    :int64_le => f(:int64_le)
-  }
-}

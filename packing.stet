@@ -30,7 +30,7 @@ UnpackError is Shown {
   fn text(self) -> Text {
     match self {
       :incomplete(more) => "the record needs at least {more.with_noun("more byte", "more bytes")}"
-      :too_many_values(record) => "there's no room for the record's {record}"
+      :too_many_values(record) => "there's no room for the record's {steps.values_text(record)}"
     }
   }
 }
@@ -70,11 +70,17 @@ pub fn Template.unpack(self, input: [u8], edit ints: [i128], edit strings: [[u8]
     fails UnpackError {
   from input
 
+  // A record never reaches past the input or the slices.
+  claim if succeeds {
+    result.bytes <= input.size and result.ints <= ints.size and result.strings <= strings.size
+  }
+
   if reading.read_record(@program, input, edit ints, edit strings) is some(record) { return record }
 
   record = measuring.measure(@program, input)
   if record.bytes > input.size { fail :incomplete(record.bytes - input.size) }
-  fail :too_many_values(record)
+  if record.ints > ints.size or record.strings > strings.size { fail :too_many_values(record) }
+  panic("a record that couldn't be read was measured as whole, with room for its values")
 }
 
 // Returns the fewest further bytes that could complete the record at the start of the input, or 0

@@ -221,3 +221,12 @@ test "the largest length is just incomplete" {
   expect unpacked_strings("str64", hex("ffffffffffffffff")) fails :incomplete(more)
     and more == (1 << 56) - 8
 }
+
+test "a failure can be shown to a person" {
+  expect packed("u8 str8", [1, 2], ["a"]) fails extra
+    and "{extra}" == "the template only calls for 1 integer and 1 string"
+  expect packed("u8 u8", [1, 256]) fails large and "{large}" == "integer 1 doesn't fit its field"
+  expect unpacked("u32", [1]) fails short and "{short}" == "the record needs at least 3 more bytes"
+  expect unpacked("str8", [0]) fails full
+    and "{full}" == "there's no room for the record's 0 integers and 1 string"
+}

@@ -1,9 +1,9 @@
 // Unpacks a record. This is the hot path, so it only notices that something ran out, and leaves it
 // to measuring.stet to say what and by how much.
 
-import ./columns
+import ./columns { load_column, rows_per_block }
 import ./counts { with_counts }
-import ./steps { Extent, Program, Step, Stretch, rows_per_block }
+import ./steps { Extent, Program, Step, Stretch }
 
 // Returns none if the input is too short, or there's too little room for the values.
 pub inline fn read_record(
@@ -35,6 +35,10 @@ pub inline fn read_record(
   )
 }
 
+spec fn is_within(at: Extent, input: [u8], ints: [i128], strings: [[u8]]) -> Bool {
+  at.bytes <= input.size and at.ints <= ints.size and at.strings <= strings.size
+}
+
 inline fn read_steps(
   steps: [Step],
   start: Extent,
@@ -44,6 +48,9 @@ inline fn read_steps(
   edit counts: [u64],
 ) -> Extent? {
   from input
+
+  proved require is_within(start, input, ints, strings)
+  claim if result is some(end) { is_within(end, input, ints, strings) }
 
   limit = Extent { bytes: input.size, ints: ints.size, strings: strings.size }
   var at = start
@@ -114,6 +121,9 @@ fn read_group(
 ) -> Extent? {
   from input
 
+  proved require is_within(start, input, ints, strings)
+  claim if result is some(end) { is_within(end, input, ints, strings) }
+
   var at = start
   for _ in 0..count {
     end = try read_steps(body, at, input, edit ints, edit strings, edit counts)
@@ -136,7 +146,7 @@ fn read_repeat(stretch: Stretch, count: u64, bytes: [u8], edit ints: [i128], edi
     block = bytes[first * stretch.size..last * stretch.size]
     width = stretch.ints.size
     for column, field in stretch.ints {
-      columns.load_column(
+      load_column(
         field.encoding,
         block[field.offset..],
         stretch.size,

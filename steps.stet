@@ -13,9 +13,6 @@ const max_folded_size = 1 << 16
 // No memory can hold a record of more bytes than this.
 pub const max_size: Size = 1 << 56
 
-// A repeat is done a field at a time, over this many repetitions, which stay in the cache.
-pub const rows_per_block = 128
-
 pub data Program { steps: List<Step>, slot_count: Size }
 
 pub type Step =
@@ -94,10 +91,9 @@ pub inline fn Values.between(self, start: Extent, end: Extent) -> Values {
 // How many bytes and values a record has, or how many come before some point in it.
 pub data Extent { bytes: Size = 0, ints: Size = 0, strings: Size = 0 }
 
-pub Extent is Shown {
-  fn text(self) -> Text {
-    "{@ints.with_noun("integer", "integers")} and {@strings.with_noun("string", "strings")}"
-  }
+// Describes a record's values, for a message.
+pub fn values_text(record: Extent) -> Text {
+  "{record.ints.with_noun("integer", "integers")} and {record.strings.with_noun("string", "strings")}"
 }
 
 // A stretch that's still growing. It has no rules, which would be tested again for each field.

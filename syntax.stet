@@ -55,6 +55,7 @@ fn Parser.items(edit self, first_order: ByteOrder, depth: Size) -> List<Item> {
     } else if @input.eat("<") {
       order = :little
     } else {
+      // allow(may-not-terminate): an item consumes text or fails, and `group` limits the depth.
       items.push(@named_item(order, depth))
     }
   }

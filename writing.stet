@@ -1,9 +1,9 @@
 // The second of pack's two passes. It takes for granted that checking.stet has accepted the values,
 // and that the output has the size that it worked out.
 
-import ./columns
+import ./columns { rows_per_block, store_column }
 import ./counts { with_counts }
-import ./steps { Extent, Program, Step, Stretch, Values, rows_per_block }
+import ./steps { Extent, Program, Step, Stretch, Values }
 
 pub inline fn write_record(program: Program, values: Values, edit output: [u8]) {
   // A fixed record needs no loop over steps, and no counts.
@@ -96,7 +96,7 @@ fn write_repeat(stretch: Stretch, count: u64, values: Values, edit bytes: [u8]) 
     edit block = bytes[first * stretch.size..last * stretch.size]
     width = stretch.ints.size
     for column, field in stretch.ints {
-      columns.store_column(
+      store_column(
         field.encoding,
         edit block[field.offset..],
         stretch.size,
