@@ -146,30 +146,35 @@ fn Builder.add(edit self, item: Item, slots: Map<FieldId, Size>) {
 fn Builder.add_repeat(edit self, take body: List<Step>, count: Count) {
   match body {
     [] => {}
-    [:stretch(stretch)] if count is :fixed(times) and is_worth_folding(stretch, times) => {
-      for _ in 0..times { @open.append(stretch) }
-    }
+    [:stretch(stretch)] if count is :fixed(times) and is_worth_folding(stretch, times) =>
+      @open.append(stretch, times)
     [:stretch(stretch)] => @add_step(:repeat(stretch, count))
     else => @add_step(:group(body, count))
   }
 }
 
 fn is_worth_folding(stretch: Stretch, count: u64) -> Bool {
-  i128(count) * stretch.value_count() <= max_folded_fields
-    and i128(count) * stretch.size <= max_folded_size
+  count == 1
+    or (i128(count) * stretch.value_count() <= max_folded_fields
+      and i128(count) * stretch.size <= max_folded_size)
 }
 
 // The stretch is the whole body of a repeat, so no step can use its counts.
-fn OpenStretch.append(edit self, more: Stretch) {
-  for field in more.ints {
-    @ints.push(IntField { ..field, offset: @size + field.offset })
+fn OpenStretch.append(edit self, more: Stretch, count: u64) {
+  // Padding alone has no fields to write out, however often it repeats.
+  copies = if more.value_count() == 0 { 0 } else { Size(count) }
+  for done in 0..copies {
+    start = @size + done * more.size
+    for field in more.ints {
+      @ints.push(IntField { ..field, offset: start + field.offset })
+    }
+
+    for field in more.strings {
+      @strings.push(StringField { ..field, offset: start + field.offset })
+    }
   }
 
-  for field in more.strings {
-    @strings.push(StringField { ..field, offset: @size + field.offset })
-  }
-
-  @size += more.size
+  @size += Size(count) * more.size
   @has_padding |= more.has_padding
 }
 

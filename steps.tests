@@ -23,6 +23,8 @@ fn count_text(count: Count) -> Text {
 }
 
 test outline {
+  "u8 (u8[60] u8[60]) u8"                   => "122"
+  "u8 pad[65536] u8"                        => "65538"
   "u8 u32 str8 u16 u16 cstr[2] pad"         => "5 string 4 (string)x2 1"
   "n:u8 (bytes[4] chars[6])[2] bytes[n] chars[100000]" => "21 string[#0] string[100000]"
   "a:u8 b:u8 c:u8 (u8 u32)[c] pad[a] u8[c]" => "3 5x#0 1x#1 1x#0"
@@ -32,4 +34,8 @@ test outline {
   "u8 u16[65] u8"                           => "1 2x65 1"
   "(u8 u16[100])[3]"                        => "(1 2x100)x3"
   "u8 ()[18446744073709551615] u8"          => "2"
+}
+
+test "padding takes no time to compile" {
+  expect outline("pad[65536] ".repeat(10_000)) == "655360000"
 }
