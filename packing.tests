@@ -1,4 +1,5 @@
 import codec
+import parallel
 
 fn hex(digits: Str) -> List<u8> {
   codec.from_hex(digits.replace(" ", "")) else panic("bad hex")
@@ -229,4 +230,75 @@ test "a failure can be shown to a person" {
   expect unpacked("u32", [1]) fails short and "{short}" == "the record needs at least 3 more bytes"
   expect unpacked("str8", [0]) fails full
     and "{full}" == "there's no room for the record's 0 integers and 1 string"
+}
+
+// These bytes came from struct.pack(">BbHhIiQq", …), and the same with "<".
+test "integers are laid out as Python's struct lays them out" {
+  (order, bytes) = each(
+    (">", hex("c89cea608ad0ee6b280088ca6c00fffffffffffffffe8000000000000001")),
+    ("<", hex("c89c60ead08a00286bee006cca88feffffffffffffff0100000000000080")),
+  )
+
+  text = "{order} u8 i8 u16 i16 u32 i32 u64 i64"
+  ints: List<i128> = [
+    200,
+    -100,
+    60_000,
+    -30_000,
+    4_000_000_000,
+    -2_000_000_000,
+    u64.max_value() - 1,
+    Int.min_value() + 1,
+  ]
+  expect packed(text, ints) == bytes and unpacked(text, bytes) == ints
+}
+
+// These bytes came from pack("n/a* C/a* Z* a6 x2 V/a* C (s> s<)2", …).
+test "strings and groups are laid out as Perl's pack lays them out" {
+  text = "str16 str8 cstr chars[6] pad[2] (< str32) n:u8 (i16 < i16)[n]"
+  bytes = hex("000467756c6c047465726e61756b007069657200000000020000006162020001feff0003fcff")
+  expect packed(text, [2, 1, -2, 3, -4], ["gull", "tern", "auk", "pier", "ab"]) == bytes
+  expect unpacked_strings(text, bytes) == ["gull", "tern", "auk", "pier", "ab"]
+}
+
+test "a repeat of several blocks keeps every row in its place" {
+  rows = each(127, 128, 129, 256, 300)
+  names = List.filled_by(rows, i => "{i % 100}")
+  ints = [i128(rows)] + List.filled_by(2 * rows, i => i128(i))
+  var expected = List<u8>()
+  expected.put_be16(u16(rows))
+  for row, name in names {
+    expected.put_be16(u16(2 * row))
+    expected.extend("{name.pad_end(2, '\0')}\0")
+    expected.put_le32(u32(2 * row + 1))
+  }
+
+  template = compile("n:u16 (u16 chars[2] pad < i32)[n]")
+  var bytes = List.filled(expected.size, u8(0xee))
+  expect template.pack(ints, names.map(name => name.bytes), edit bytes) == bytes.size
+  expect bytes == expected
+
+  var found = List.filled(ints.size, i128(-1)), strings = List<[u8]>.filled(rows, [])
+  _ = template.unpack(expected, edit found, edit strings)
+  expect found == ints and strings.map(string => string.utf8_lossy()) == names
+
+  // The last block is checked too.
+  expect packed("n:u16 (u16 i32)[n]", ints[..2 * rows] + [1 << 31]) fails :out_of_range(index)
+    and index == 2 * rows
+}
+
+test "the deepest template packs and unpacks" {
+  text = "n:u8 " + "(".repeat(64) + "u8" + ")[n]".repeat(64)
+  expect packed(text, [1, 7]) == [1, 7] and unpacked(text, [1, 7]) == [1, 7]
+  expect unpacked(text, [255, 7]) fails :incomplete(more) and more == (1 << 56) - 2
+}
+
+test "threads can share a template" {
+  template = compile("n:u8 (m:u8 u8[m])[n]")
+  sizes = parallel.map(List.filled_by(64, i => u8(i)), m => {
+    var ints = [i128(0); 200], strings: [[u8]; 0] = []
+    template.unpack([2] + List.filled(200, m), edit ints, edit strings).bytes
+  })
+
+  expect sizes == List.filled_by(64, m => 3 + 2 * m)
 }
