@@ -1,0 +1,56 @@
+// Runs the package at full size: millions of small records, and one record of millions of values.
+
+import packing
+
+fn main() {
+  many_records(2_000_000)
+  one_large_record(1_000_000)
+}
+
+fn many_records(count: Size) {
+  template = packing.compile("id:u32 str8 n:u8 < i24[n] cstr")
+  name = "abcdefgh"
+  var buffer = List.filled(count * 25, u8(0xee)), size = 0
+  for id in 0..count {
+    ints = [i128(id), id % 3, -id, id]
+    size += template.pack(ints[..2 + id % 3], [name[..id % 9], "end"], edit buffer[size..])
+  }
+
+  var ints = [i128(0); 4], strings: [[u8]; 2] = [[]; 2], at = 0
+  for id in 0..count {
+    record = template.unpack(buffer[at..size], edit ints, edit strings)
+    expected = [i128(id), id % 3, -id, id]
+    check(ints[..record.ints] == expected[..2 + id % 3], "the integers of a small record")
+    check(
+      strings[0] == name.bytes[..id % 9] and strings[1] == "end",
+      "the strings of a small record",
+    )
+    check(
+      1 == template.needed(buffer[at..at + record.bytes - 1]),
+      "the bytes that a small record needs",
+    )
+    at += record.bytes
+  }
+
+  check(at == size, "the total size")
+}
+
+fn one_large_record(rows: Size) {
+  template = packing.compile("n:u32 (u64 pad i24)[n] (i32 cstr)[n] str32")
+  ints = [i128(rows)] + List.filled_by(3 * rows, i => i128(i))
+  blob = List.filled_by(50_000_000, i => u8.wrap(i))
+  var strings = List<[u8]>.filled(rows, "row")
+  strings.push(blob)
+
+  var bytes = List.filled(template.packed_size(ints, strings), u8(0xee))
+  check(template.pack(ints, strings, edit bytes) == 4 + 20 * rows + 4 + blob.size, "the large size")
+  check(template.needed(bytes[..4]) == 17 * rows + 4, "the bytes that the large record needs")
+
+  var found_ints = List.filled(ints.size, i128(0)), found = List<[u8]>.filled(strings.size, [])
+  record = template.unpack(bytes, edit found_ints, edit found)
+  check(record.bytes == bytes.size and found_ints == ints and found == strings, "the large values")
+}
+
+fn check(is_right: Bool, what: Str) {
+  if not is_right { panic("wrong: {what}") }
+}
