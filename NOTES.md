@@ -11,3 +11,8 @@
 4. I'm never asked for more bytes than the record needs, so I never wait for bytes that won't come.
 5. The bytes are the ones that the template describes, and nothing past the record is written.
 6. No input, however large its counts, makes a call crash, hang or allocate memory for those counts.
+
+## Other rules
+- A record of more than 2^56 bytes can't be held in any memory. `pack` refuses it as `:too_large`. `unpack` and `needed` treat it as incomplete, and ask for what would bring it to 2^56 bytes.
+- A name can't start with a digit, or repeat a name that's still in scope. It can be the same as a type's, since it only appears before `:` or inside brackets.
+- If several values don't fit, `pack` reports just one of them.

@@ -60,6 +60,8 @@ pub inline fn check_record(program: Program, values: Values) -> Size fails PackE
 
 inline fn check_steps(steps: [Step], start: Extent, values: Values, edit counts: [u64]) -> Extent
     fails PackError {
+  claim never allocates
+
   var at = start
   for step in steps {
     match step {

@@ -16,6 +16,8 @@ pub fn measure(program: Program, input: [u8]) -> Extent {
 }
 
 fn measure_steps(steps: [Step], start: Extent, input: [u8], edit counts: [u64]) -> Extent {
+  claim never allocates
+
   var at = start
   for step in steps {
     at = match step {

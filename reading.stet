@@ -50,6 +50,7 @@ inline fn read_steps(
   from input
 
   proved require is_within(start, input, ints, strings)
+  claim never allocates
   claim if result is some(end) { is_within(end, input, ints, strings) }
 
   limit = Extent { bytes: input.size, ints: ints.size, strings: strings.size }

@@ -11,6 +11,8 @@ pub type Fill =
 pub type Misfit = too_long | too_short | has_zero
 
 pub inline fn Fill.misfit(self, string: [u8], field_size: u64) -> Misfit? {
+  claim if result is none { string.size <= field_size }
+
   if string.size > field_size { return :too_long }
 
   match self {

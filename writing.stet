@@ -22,6 +22,8 @@ inline fn write_steps(
   edit output: [u8],
   edit counts: [u64],
 ) -> Extent {
+  claim never allocates
+
   limit = Extent { bytes: output.size, ints: values.ints.size, strings: values.strings.size }
   var at = start
   for step in steps {
