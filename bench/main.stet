@@ -10,6 +10,13 @@ fn main() {
   time("u32 n:u8 (i16 i16 u8)[n]", [1, 4] + [i128(2); 12], [], buffer_size)
   time("u32 n:u8 (u16 str8)[n]", [1, 3, 4, 5, 6], ["tern", "heron", "auk"], buffer_size)
   time("u32 n:u16 i16[n]", [1, 500] + [i128(-3); 500], [], buffer_size)
+
+  // A tiny record, and some unusual ones.
+  time("u8", [1], [], buffer_size / 10)
+  time("u32 n:u8 u16[n]", [1, 20] + [i128(3); 20], [], buffer_size)
+  time("u8 str16 cstr", [1], ["a".repeat(300), "b".repeat(300)], buffer_size)
+  time("u8 n:u8 (u32 str8)[n]", [1, 60] + [i128(3); 60], List<[u8]>.filled(60, "gull"), buffer_size)
+  time("u8 n:u8 (m:u8 u16[m])[n]", [1, 2, 1, 7, 2, 8, 9], [], buffer_size / 2)
 }
 
 // Each record gets its own first value, and those are added up to show that they all came back.
