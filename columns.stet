@@ -47,7 +47,7 @@ pub fn store_column(encoding: Encoding, edit bytes: [u8], stride: Size, ints: [i
 
 // Calls `f` with the encoding as a constant. A loop in `f` is then built once for each encoding,
 // and doesn't choose among them for each value.
-inline fn with_constant(encoding: Encoding, f: fn(Encoding)) {
+pub inline fn with_constant<R>(encoding: Encoding, f: fn(Encoding) -> R) -> R {
   match encoding {
     :uint8 => f(:uint8)
     :uint16_be => f(:uint16_be)

@@ -66,6 +66,17 @@ pub inline fn Range.has(self, value: i128) -> Bool {
   u64.wrap(shifted >> 64) == 0 and u64.wrap(shifted) <= @max
 }
 
+// Returns where a byte of the value goes in its field. Byte 0 is the least significant.
+pub fn Encoding.position_of(self, byte: Size) -> Size {
+  require byte < @size
+
+  match self {
+    :uint16_be | :uint24_be | :uint32_be | :uint64_be => @size - 1 - byte
+    :int16_be | :int24_be | :int32_be | :int64_be => @size - 1 - byte
+    else => byte
+  }
+}
+
 pub fn Encoding.holds(self, value: i128) -> Bool { @min <= value <= @max }
 
 pub inline fn Encoding.load(self, bytes: [u8], at: Size) -> i128 {

@@ -5,7 +5,9 @@ pub module
 
 import scan
 import ./checking
+import ./fast_reading
 import ./measuring
+import ./plans
 import ./reading
 import ./steps { Values }
 import ./syntax
@@ -36,10 +38,11 @@ UnpackError is Shown {
 }
 
 // A compiled template. No call changes it, so one can serve any number of records and threads.
-pub type Template { program: steps.Program }
+pub type Template { program: steps.Program, plan: plans.Plan? }
 
 pub fn compile(text: Str) -> Template fails TemplateError {
-  Template { program: steps.compile(syntax.parse(text)) }
+  program = steps.compile(syntax.parse(text))
+  Template { plan: plans.plan_of(program.steps), program }
 }
 
 // Writes the record that has exactly these values at the start of the output, and returns its size.
@@ -66,20 +69,30 @@ pub fn Template.packed_size(self, ints: [i128], strings: [[u8]]) -> Size fails P
 // Reads the record at the start of the input into the starts of `ints` and `strings`, and returns
 // how much of each it used. The strings borrow the input. A call that fails may have overwritten
 // some of the values.
-pub fn Template.unpack(self, input: [u8], edit ints: [i128], edit strings: [[u8]]) -> Extent
+pub inline fn Template.unpack(self, input: [u8], edit ints: [i128], edit strings: [[u8]]) -> Extent
     fails UnpackError {
   from input
 
   // A record never reaches past the input or the slices.
-  claim if succeeds {
+  tested claim if succeeds {
     result.bytes <= input.size and result.ints <= ints.size and result.strings <= strings.size
   }
 
-  if reading.read_record(@program, input, edit ints, edit strings) is some(record) { return record }
+  found = if @plan is some(plan) {
+    fast_reading.read_record(plan, input, edit ints, edit strings)
+  } else {
+    reading.read_record(@program, input, edit ints, edit strings)
+  }
 
+  if found is some(record) { return record }
+
+  fail @why_unread(input, ints.size, strings.size)
+}
+
+fn Template.why_unread(self, input: [u8], int_room: Size, string_room: Size) -> UnpackError {
   record = measuring.measure(@program, input)
-  if record.bytes > input.size { fail :incomplete(record.bytes - input.size) }
-  if record.ints > ints.size or record.strings > strings.size { fail :too_many_values(record) }
+  if record.bytes > input.size { return :incomplete(record.bytes - input.size) }
+  if record.ints > int_room or record.strings > string_room { return :too_many_values(record) }
   panic("a record that couldn't be read was measured as whole, with room for its values")
 }
 

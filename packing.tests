@@ -1,5 +1,7 @@
 import codec
 import parallel
+import random { Rng }
+import ./tests/model { Record }
 
 fn hex(digits: Str) -> List<u8> {
   codec.from_hex(digits.replace(" ", "")) else panic("bad hex")
@@ -301,4 +303,71 @@ test "threads can share a template" {
   })
 
   expect sizes == List.filled_by(64, m => 3 + 2 * m)
+}
+
+// A template with no plan just runs its steps, so it's the plain version of one that has a plan.
+fn Template.plain(self) -> Template { Template { program: @program, plan: none } }
+
+// These have the shapes that are in bench/stream.stet.
+fn everyday_templates() -> List<List<model.Node>> {
+  count = model.Node.integer("n", 1, false)
+  (a, b, c) = (
+    model.Node.integer("a", 4, false),
+    model.Node.integer("b", 2, true),
+    model.Node.integer("c", 8, true),
+  )
+  [
+    [
+      a,
+      count,
+      :pad,
+      c,
+      :chars(:number(12)),
+      :order(true),
+      b,
+      :integer("d", 3, true),
+      :integer("e", 8, false),
+    ],
+    [a, b, c, :str(1), :cstr, :str(2)],
+    [count, :repeat([a, b, c], :name("n"))],
+    [b, count, :repeat([a, :str(1)], :name("n"))],
+    [count, :repeat([b], :name("n"))],
+  ]
+}
+
+fn for_each_planned(seed: Int, check: fn(Template, Record, edit Rng)) {
+  var rng = random.new(seed)
+  everyday = everyday_templates()
+  for i in 0..10 {
+    nodes = if i < 2 {
+      everyday[rng.below(everyday.size)]
+    } else {
+      model.any_flat_template(edit rng)
+    }
+
+    limits = model.any_flat_limits(edit rng)
+    check(compile(model.text_of(nodes)), model.any_record(edit rng, nodes, limits).0, edit rng)
+  }
+}
+
+// Describes all that a call returns and leaves in its slices.
+fn unpack_outcome(template: Template, input: [u8], int_room: Size, string_room: Size) -> Text {
+  var ints = List.filled(int_room, i128(-7)), strings = List<[u8]>.filled(string_room, "unused")
+  record = template.unpack(input, edit ints, edit strings) catch e { return "{e}" }
+  "{record} {ints} {strings.map(string => codec.hex(string))}"
+}
+
+test "a plan unpacks just as the steps do" (seed: Int) {
+  for_each_planned(seed, (template, record, edit rng) => {
+    for _ in 0..4 {
+      var input = record.bytes + List.filled([0, 5, 20, 100][rng.below(4)], u8(rng.below(2)))
+      if input.size > 0 and rng.below(3) == 0 { input[rng.below(input.size)] = u8(rng.below(4)) }
+      if rng.below(3) == 0 { input.truncate(rng.below(input.size + 1)) }
+      int_room = max(record.ints.size + [-1, 0, 0, 5, 5][rng.below(5)], 0)
+      string_room = max(record.strings.size + [-1, 0, 0, 5, 5][rng.below(5)], 0)
+      expect unpack_outcome(template, input, int_room, string_room)
+        == unpack_outcome(template.plain(), input, int_room, string_room)
+      expect template.needed(input) == template.plain().needed(input)
+    }
+  })
 }

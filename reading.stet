@@ -6,7 +6,7 @@ import ./counts { with_counts }
 import ./steps { Extent, Program, Step, Stretch }
 
 // Returns none if the input is too short, or there's too little room for the values.
-pub inline fn read_record(
+pub fn read_record(
   program: Program,
   input: [u8],
   edit ints: [i128],
@@ -35,7 +35,7 @@ pub inline fn read_record(
   )
 }
 
-spec fn is_within(at: Extent, input: [u8], ints: [i128], strings: [[u8]]) -> Bool {
+pub fn is_within(at: Extent, input: [u8], ints: [i128], strings: [[u8]]) -> Bool {
   at.bytes <= input.size and at.ints <= ints.size and at.strings <= strings.size
 }
 

@@ -37,6 +37,8 @@ pub data Stretch {
   where every field in ints { field.offset + field.encoding.size <= size },
     every field in strings { field.offset + field.size <= size }
 
+pub const empty_stretch = Stretch { size: 0, ints: [], strings: [], counts: [], has_padding: false }
+
 // Keeps those of the stretch's values that later steps use as counts.
 pub inline fn Stretch.keep_counts(self, values: [i128], edit counts: [u64]) {
   for field in @counts { counts[field.slot] = u64(values[field.index]) }
@@ -90,6 +92,10 @@ pub inline fn Values.between(self, start: Extent, end: Extent) -> Values {
 
 // How many bytes and values a record has, or how many come before some point in it.
 pub data Extent { bytes: Size = 0, ints: Size = 0, strings: Size = 0 }
+
+pub inline fn Extent.plus(self, more: Extent) -> Extent {
+  Extent { bytes: @bytes + more.bytes, ints: @ints + more.ints, strings: @strings + more.strings }
+}
 
 // Describes a record's values, for a message.
 pub fn values_text(record: Extent) -> Text {

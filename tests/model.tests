@@ -23,7 +23,7 @@ pub fn any_template(edit rng: Rng) -> List<Node> { any_nodes(edit rng, [], 0) }
 fn any_nodes(edit rng: Rng, outer_counts: [Text], depth: Int) -> List<Node> {
   var nodes = List<Node>(), counts = copy outer_counts
   for i in 0..rng.below(9 - 2 * depth) {
-    size = [1, 2, 3, 4, 8][rng.below(5)]
+    size = any_size(edit rng)
     times: Times = if counts.size > 0 and rng.below(3) > 0 {
       :name(counts[rng.below(counts.size)])
     } else if depth == 0 and rng.below(6) == 0 {
@@ -50,6 +50,52 @@ fn any_nodes(edit rng: Rng, outer_counts: [Text], depth: Int) -> List<Node> {
   }
 
   nodes
+}
+
+// Makes a template whose repeats aren't nested, and come just after their counts, as most do.
+pub fn any_flat_template(edit rng: Rng) -> List<Node> {
+  var nodes = List<Node>()
+  for i in 0..1 + rng.below(3) / 2 {
+    nodes.append(any_fields(edit rng, "x{i}", [0, 1, 3, 14][rng.below(4)]))
+    if rng.below(4) == 0 { continue }
+
+    var times = Times.number([0, 1, 3, 70][rng.below(4)])
+    if rng.below(4) > 0 {
+      times = :name("n{i}")
+      nodes.push(:integer("n{i}", any_size(edit rng), false))
+      if rng.below(3) == 0 { nodes.push(any_integer(edit rng, "y{i}")) }
+    }
+
+    nodes.push(match rng.below(9) {
+      0 => if rng.below(2) == 0 { :bytes(times) } else { :chars(times) }
+      1 | 2 => :repeat([any_integer(edit rng, "key"), :str(any_size(edit rng))], times)
+      3 | 4 => :repeat([any_integer(edit rng, "sample")], times)
+      5 | 6 => :repeat(List.filled_by(2 + rng.below(4), k => any_integer(edit rng, "v{k}")), times)
+      else => :repeat(any_fields(edit rng, "v", 1 + rng.below(4)), times)
+    })
+  }
+
+  nodes
+}
+
+fn any_fields(edit rng: Rng, prefix: Str, count: Int) -> List<Node> {
+  choices = [14, 17, 22][rng.below(3)]
+  List.filled_by(count, i => match rng.below(choices) {
+    0..=9 => any_integer(edit rng, "{prefix}_{i}")
+    10 | 11 => :order(rng.below(2) == 0)
+    12 => :pad
+    13 => :repeat([:pad], :number(rng.below(20)))
+    14 | 15 => :chars(:number(rng.below([10, 40, 120][rng.below(3)])))
+    16 => :bytes(:number(rng.below(40)))
+    17..=19 => :str(any_size(edit rng))
+    else => :cstr
+  })
+}
+
+fn any_size(edit rng: Rng) -> Int { [1, 2, 3, 4, 8][rng.below(5)] }
+
+fn any_integer(edit rng: Rng, name: Str) -> Node {
+  :integer(name, any_size(edit rng), rng.below(2) == 0)
 }
 
 pub fn text_of(nodes: [Node]) -> Text {
@@ -83,9 +129,16 @@ fn value_of(times: Times, fields: Map<Text, i128>) -> i128 {
   }
 }
 
+// A record's counts and the lengths of its strings are below these.
+pub data Limits { count: Int = 4, length: Int = 20 }
+
+pub fn any_flat_limits(edit rng: Rng) -> Limits {
+  Limits { count: [4, 14, 50][rng.below(3)], length: [5, 28, 110, 300][rng.below(4)] }
+}
+
 // Also returns, for each integer, the nearest values below and above its range.
-pub fn any_record(edit rng: Rng, nodes: [Node]) -> (Record, List<(i128, i128)>) {
-  var maker = Maker { rng }
+pub fn any_record(edit rng: Rng, nodes: [Node], limits: Limits) -> (Record, List<(i128, i128)>) {
+  var maker = Maker { rng, limits }
   maker.add(nodes, false)
   rng = maker.rng
   (maker.record, maker.misfits)
@@ -93,6 +146,7 @@ pub fn any_record(edit rng: Rng, nodes: [Node]) -> (Record, List<(i128, i128)>) 
 
 type Maker {
   rng: Rng,
+  limits: Limits,
   record: Record = Record {},
   misfits: List<(i128, i128)> = [],
   fields: Map<Text, i128> = Map(),
@@ -106,7 +160,12 @@ fn Maker.add(edit self, nodes: [Node], starts_little: Bool) {
       :integer(name, size, is_signed) => {
         span = i128(1) << (8 * size)
         low = if is_signed { -span / 2 } else { 0 }
-        value = if name.starts_with("n") { @rng.below(4) } else { low + @any_below(span) }
+        value = if name.starts_with("n") {
+          @rng.below(@limits.count)
+        } else {
+          low + @any_below(span)
+        }
+
         @fields[name] = value
         @record.ints.push(value)
         @misfits.push((low - 1, low + span))
@@ -114,12 +173,12 @@ fn Maker.add(edit self, nodes: [Node], starts_little: Bool) {
       }
       :pad => @record.bytes.push(0)
       :str(size) => {
-        length = @rng.below(20)
+        length = @rng.below(if size == 1 { min(@limits.length, 256) } else { @limits.length })
         @add_number(length, size, is_little)
         @add_string(length, 0)
       }
       :cstr => {
-        @add_string(@rng.below(20), 1)
+        @add_string(@rng.below(@limits.length), 1)
         @record.bytes.push(0)
       }
       :bytes(times) => @add_string(Int(value_of(times, @fields)), 0)

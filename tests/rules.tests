@@ -4,18 +4,24 @@ import packing { Extent, Template }
 import random { Rng }
 import ./model { Node, Record }
 
-const cases_per_seed = 10
+const cases_per_seed = 14
+const nested_cases_per_seed = 10
 const filler = u8(0xee)
 
 data Case { nodes: List<Node>, template: Template, record: Record, misfits: List<(i128, i128)> }
 
 fn for_each_case(seed: Int, check: fn(Case, edit Rng)) {
   var rng = random.new(seed)
-  for _ in 0..cases_per_seed {
-    nodes = model.any_template(edit rng)
+  for i in 0..cases_per_seed {
+    (nodes, limits) = if i < nested_cases_per_seed {
+      (model.any_template(edit rng), model.Limits {})
+    } else {
+      (model.any_flat_template(edit rng), model.any_flat_limits(edit rng))
+    }
+
     text = model.text_of(nodes)
     template = packing.compile(text) catch e { panic("{text}: {e}") }
-    (record, misfits) = model.any_record(edit rng, nodes)
+    (record, misfits) = model.any_record(edit rng, nodes, limits)
     check(Case { nodes, template, record, misfits }, edit rng)
   }
 }

@@ -1,0 +1,64 @@
+// Finds where strings end. Their lengths can't be predicted, so short ones take no branch on that.
+
+import hint
+import masks
+import ./integers { Encoding }
+
+// Calls `f` with the encoding as a constant, if it's one that's usual for a length or a count.
+pub inline fn with_length<R>(encoding: Encoding, f: fn(Encoding) -> R) -> R {
+  if encoding is :uint8 {
+    f(:uint8)
+  } else if encoding is :uint16_be {
+    f(:uint16_be)
+  } else if encoding is :uint16_le {
+    f(:uint16_le)
+  } else {
+    f(encoding)
+  }
+}
+
+pub inline fn load_length(encoding: Encoding, input: [u8], at: Size) -> u64 {
+  require at + encoding.size <= input.size
+
+  match encoding {
+    :uint8 | :uint16_be | :uint16_le => u64(encoding.load(input, at))
+    else => load_long_length(encoding, input, at)
+  }
+}
+
+fn load_long_length(encoding: Encoding, input: [u8], at: Size) -> u64 {
+  hint.no_inline()
+  u64(encoding.load(input, at))
+}
+
+// Returns where the bytes of a counted string start and end, or none if the input ends first.
+pub inline fn counted_span(length: Encoding, input: [u8], at: Int) -> (Int, Int)? {
+  with_length(length, constant => {
+    first = at + constant.size
+    if first > input.size { return none }
+    size = load_length(constant, input, at)
+    if size > u64(input.size - first) { return none }
+    (first, first + Int(size))
+  })
+}
+
+// Returns the position of the first zero from `at` on, or the input's size if there's none.
+pub inline fn find_zero(input: [u8], at: Size) -> Size {
+  require at <= input.size
+
+  if at + 96 <= input.size {
+    near = (zeros_at(input, at) | (zeros_at(input, at + 32) << 32)).trailing_zeros()
+    far = zeros_at(input, at + 64).trailing_zeros()
+    size = near + (near >> 6) * far
+    if size < 96 { return at + size }
+  }
+
+  at + input[at..].find_or_end(0)
+}
+
+// Returns a bit for each of 32 bytes, which is set if the byte is zero.
+pub inline fn zeros_at(input: [u8], at: Size) -> u64 {
+  require at + 32 <= input.size
+
+  masks.bitmask_x32(k => input[at + k] == 0)
+}
