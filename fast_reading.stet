@@ -25,7 +25,8 @@ pub inline fn read_record(
     :items(items) => read_items(items, input, edit ints, edit strings)
     :rows(head, row) => read_rows(head, row, input, edit ints, edit strings)
     :array(head, encoding) => read_array(head, encoding, input, edit ints, edit strings)
-    :entries(head, key, length) => read_entries(head, key, length, input, edit ints, edit strings)
+    :entries(head, key, length) =>
+      read_entries(head, key, length.encoding, input, edit ints, edit strings)
     :group(head, items) => read_group(head, items, input, edit ints, edit strings)
     :sized_string(head, fill) => read_sized_string(head, fill, input, edit ints, edit strings)
     :several(plans) => read_several(plans, input, edit ints, edit strings)
@@ -136,7 +137,7 @@ inline fn read_items_at(
       :fields(fields) => at = try read_fields(fields, at, input, edit ints, edit strings)
       :counted_string(length) => {
         if at.strings >= strings.size { return none }
-        (first, end) = try counted_span(length, input, at.bytes)
+        (first, end) = try counted_span(length.encoding, input, at.bytes)
         strings[at.strings] = input[first..end]
         at.bytes = end
         at.strings += 1

@@ -6,6 +6,7 @@ pub module
 import scan
 import ./checking
 import ./fast_reading
+import ./fast_writing
 import ./measuring
 import ./plans
 import ./reading
@@ -46,9 +47,24 @@ pub fn compile(text: Str) -> Template fails TemplateError {
 }
 
 // Writes the record that has exactly these values at the start of the output, and returns its size.
-pub fn Template.pack(self, ints: [i128], strings: [[u8]], edit output: [u8]) -> Size
+pub inline fn Template.pack(self, ints: [i128], strings: [[u8]], edit output: [u8]) -> Size
     fails PackError {
   // A record that's refused writes nothing, and one that's accepted writes nothing past its end.
+  tested claim if fails { output == old output }
+  tested claim if succeeds {
+    result <= output.size and output[result..] == (old output)[result..]
+  }
+
+  if @plan is some(plan)
+      and fast_writing.write_record(plan, ints, strings, edit output) is some(size) {
+    return size
+  }
+
+  @pack_by_steps(ints, strings, edit output)
+}
+
+fn Template.pack_by_steps(self, ints: [i128], strings: [[u8]], edit output: [u8]) -> Size
+    fails PackError {
   claim if fails { output == old output }
   claim if succeeds {
     result <= output.size and output[result..] == (old output)[result..]

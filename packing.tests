@@ -371,3 +371,59 @@ test "a plan unpacks just as the steps do" (seed: Int) {
     }
   })
 }
+
+// Describes what a call returns, and leaves in the output.
+fn pack_outcome(template: Template, record: Record, room: Size) -> Text {
+  var output = List.filled(room, u8(0xee))
+  size = template.pack(record.ints, record.strings.map(string => string[..]), edit output) catch e {
+    return "{e} {codec.hex(output)}"
+  }
+
+  "{size} {codec.hex(output)}"
+}
+
+// Changes a record in a way that may make it invalid.
+fn disturb(edit record: Record, edit rng: Rng) {
+  (int_count, string_count) = (record.ints.size, record.strings.size)
+  match rng.below(9) {
+    0 => record.ints.push(0)
+    1 => record.strings.push([])
+    2 => _ = record.ints.pop()
+    3 => _ = record.strings.pop()
+    4 | 5 if int_count > 0 => {
+      bit = i128(1) << [0, 7, 8, 15, 16, 23, 24, 31, 32, 63, 64, 65, 126][rng.below(13)]
+      edit value = record.ints[rng.below(int_count)]
+      value = [value + bit, value - bit, bit, bit - 1, -bit, -bit - 1][rng.below(6)]
+    }
+    6 | 7 if string_count > 0 => {
+      edit string = record.strings[rng.below(string_count)]
+      if string.size > 0 { string[rng.below(string.size)] = 0 }
+    }
+    8 if string_count > 0 =>
+      record.strings[rng.below(string_count)].grow_by([1, 256][rng.below(2)], 1)
+    else => {}
+  }
+}
+
+test "a plan packs and refuses just as the steps do" (seed: Int) {
+  for_each_planned(seed, (template, record, edit rng) => {
+    for attempt in 0..5 {
+      var changed = record
+      if attempt > 0 { disturb(edit changed, edit rng) }
+      room = max(record.bytes.size + [-1, 0, 0, 1, 300, 300][rng.below(6)], 0)
+      expect pack_outcome(template, changed, room) == pack_outcome(template.plain(), changed, room)
+    }
+  })
+}
+
+test "a valid record that fits a draft is packed by its plan" (seed: Int) {
+  for_each_planned(seed, (template, record, _) => {
+    plan = template.plan else return
+    if record.bytes.size > 250 { return }
+
+    var output = List.filled(record.bytes.size, u8(0xee))
+    strings = record.strings.map(string => string[..])
+    expect fast_writing.write_record(plan, record.ints, strings, edit output) == output.size
+    expect output == record.bytes
+  })
+}

@@ -16,7 +16,7 @@ pub type Plan =
   | rows(Head, Fields)
   | array(Head, Encoding)
   // Repetitions of an integer and a counted string.
-  | entries(Head, Encoding, Encoding)
+  | entries(Head, Encoding, Prefix)
   | group(Head, List<Item>)
   | sized_string(Head, Fill)
   | several(List<Plan>)
@@ -29,13 +29,16 @@ pub data Fields {
   // Most stretches are just one block, with no strings, and those are handled without a loop.
   only_block: Block?,
 }
-  where stretch.size <= reach,
+  where stretch.size <= reach <= stretch.size + window_size,
     only_block is not some(only) or only.high + window_size <= reach,
     every block in blocks { block.high + window_size <= reach },
     every block in blocks { block.first + block.lanes <= stretch.ints.size }
 
 // Each item takes a byte or a value, so a huge count of them soon runs out.
-pub type Item = fields(Fields) | counted_string(Encoding) | terminated_string
+pub type Item = fields(Fields) | counted_string(Prefix) | terminated_string
+
+// The length before a counted string, with the position of its least significant byte.
+pub data Prefix { encoding: Encoding, size: Size, low_byte: Size } where low_byte < size <= 8
 
 // The stretch before a repeat, which may be empty, and the repeat's count.
 pub data Head { fields: Fields, count: Times }
@@ -83,7 +86,7 @@ fn plan_of_repeat(take before: Fields, step: Step) -> Plan? {
       head = try head_of(before, count)
       if body is [:stretch(stretch), :counted_string(length)]
           and only_integer(stretch) is some(key) {
-        return :entries(head, key, length)
+        return :entries(head, key, prefix_of(length))
       }
 
       :group(head, try items_of(body))
@@ -110,10 +113,14 @@ fn items_of(steps: [Step]) -> List<Item>? {
 fn item_of(step: Step) -> Item? {
   match step {
     :stretch(stretch) => :fields(fields_of(stretch))
-    :counted_string(length) => :counted_string(length)
+    :counted_string(length) => :counted_string(prefix_of(length))
     :terminated_string => :terminated_string
     :repeat(..) | :group(..) | :sized_string(..) => none
   }
+}
+
+fn prefix_of(encoding: Encoding) -> Prefix {
+  Prefix { encoding, size: encoding.size, low_byte: encoding.position_of(0) }
 }
 
 fn fields_of(stretch: Stretch) -> Fields {
