@@ -5,6 +5,7 @@ pub module
 
 import scan
 import ./checking
+import ./fast_measuring
 import ./fast_reading
 import ./fast_writing
 import ./measuring
@@ -106,8 +107,10 @@ pub inline fn Template.unpack(self, input: [u8], edit ints: [i128], edit strings
 }
 
 fn Template.why_unread(self, input: [u8], int_room: Size, string_room: Size) -> UnpackError {
+  more = @needed(input)
+  if more > 0 { return :incomplete(more) }
+
   record = measuring.measure(@program, input)
-  if record.bytes > input.size { return :incomplete(record.bytes - input.size) }
   if record.ints > int_room or record.strings > string_room { return :too_many_values(record) }
   panic("a record that couldn't be read was measured as whole, with room for its values")
 }
@@ -115,5 +118,6 @@ fn Template.why_unread(self, input: [u8], int_room: Size, string_room: Size) -> 
 // Returns the fewest further bytes that could complete the record at the start of the input, or 0
 // if it's all there.
 pub fn Template.needed(self, input: [u8]) -> Size {
-  max(measuring.measure(@program, input).bytes - input.size, 0)
+  planned = if @plan is some(plan) { fast_measuring.size_of(plan, input) } else { none }
+  max((planned else measuring.measure(@program, input).bytes) - input.size, 0)
 }

@@ -372,6 +372,33 @@ test "a plan unpacks just as the steps do" (seed: Int) {
   })
 }
 
+test "a plan measures just as the steps do, wherever the input ends" (seed: Int) {
+  for_each_planned(seed, (template, record, edit rng) => {
+    var input = copy record.bytes
+    if input.size > 0 and rng.below(2) == 0 { input[rng.below(min(input.size, 24))] = 0xff }
+    for _ in 0..20 {
+      cut = input[..rng.below(min(input.size, [30, 1000][rng.below(2)]) + 1)]
+      expect template.needed(cut) == template.plain().needed(cut)
+    }
+  })
+}
+
+test "a plan measures the largest counts just as the steps do" {
+  body =
+    each("u8", "i64", "(u8 u16)", "(u8 str64)", "cstr", "(bytes[0])", "(bytes[0] str8)", "bytes")
+  template = compile("n:u64 {body}[n] {each("", "u8", "m:u64 u16[m]")}")
+  input = hex(
+    each(
+      "ffffffffffffffff",
+      "00fffffffffffff8",
+      "00fffffffffffff9",
+      "0000000000000002 07 ffffffffffffffff",
+    )
+  )
+  expect template.plan is not none and template.needed(input) == template.plain().needed(input)
+  expect unpack_outcome(template, input, 9, 9) == unpack_outcome(template.plain(), input, 9, 9)
+}
+
 // Describes what a call returns, and leaves in the output.
 fn pack_outcome(template: Template, record: Record, room: Size) -> Text {
   var output = List.filled(room, u8(0xee))

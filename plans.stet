@@ -43,6 +43,8 @@ pub data Prefix { encoding: Encoding, size: Size, low_byte: Size } where low_byt
 // The stretch before a repeat, which may be empty, and the repeat's count.
 pub data Head { fields: Fields, count: Times }
 
+pub inline fn Head.size(self) -> Size { @fields.stretch.size }
+
 pub type Times = fixed(u64) | field(CountField)
 
 pub data CountField { encoding: Encoding, offset: Size, index: Size }
