@@ -1,7 +1,7 @@
 // The first of pack's two passes. It finds every reason to refuse a record, so that writing.stet
 // has none.
 
-import ./columns { rows_per_block }
+import ./columns { array_fits, rows_per_block }
 import ./counts { with_counts }
 import ./steps { Extent, Program, Step, Stretch, Values, max_size, values_text }
 import ./strings { Fill }
@@ -136,6 +136,8 @@ fn check_repeat(stretch: Stretch, count: u64, start: Extent, values: Values) -> 
 // Tests the integers of all the repetitions of a stretch.
 fn all_fit(stretch: Stretch, ints: [i128]) -> Bool {
   require stretch.ints.size > 0
+
+  if stretch.ints is [only] { return array_fits(only.encoding, ints) }
 
   width = stretch.ints.size
   for first in 0..ints.size by rows_per_block * width {

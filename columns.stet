@@ -8,6 +8,30 @@ import ./integers { Encoding }
 // A repeat is done a field at a time, over at most this many repetitions, which stay in the cache.
 pub const rows_per_block = 128
 
+// Tests a whole array with no branch for each value, by gathering the bits that any of them has.
+pub fn array_fits(encoding: Encoding, ints: [i128]) -> Bool {
+  tested claim result == ints.all(value => encoding.holds(value))
+
+  var lows = u64(0), highs = u64(0)
+  if encoding.min == 0 {
+    for value in ints {
+      lows |= u64.wrap(value)
+      highs |= u64.wrap(value >> 64)
+    }
+
+    return highs == 0 and lows <= u64(encoding.max)
+  }
+
+  // A high half has to be 0 or -1. In the second case, the low half fits if its complement does.
+  for value in ints {
+    high = u64.wrap(value >> 64)
+    lows |= u64.wrap(value) ^ high
+    highs |= high +% 1
+  }
+
+  highs <= 1 and lows <= u64(encoding.max)
+}
+
 pub fn load_column(encoding: Encoding, bytes: [u8], stride: Size, edit ints: [i128], width: Size) {
   require width > 0
 

@@ -5,7 +5,7 @@
 
 import hint
 import ./blocks { Misfits, has_misfit }
-import ./columns { store_column, with_constant }
+import ./columns { array_fits, store_column, with_constant }
 import ./drafts { Draft, copy_out, draft_room, new_draft, put_any, put_long, put_short }
 import ./integers { Encoding }
 import ./lengths { find_zero, zeros_at }
@@ -265,8 +265,7 @@ inline fn put_array(
   if not is_within(end, values) { return none }
 
   ints = values.ints[start.ints..end.ints]
-  range = encoding.range()
-  if not ints.all(value => range.has(value)) { return none }
+  if not array_fits(encoding, ints) { return none }
   store_column(encoding, edit draft[start.bytes..end.bytes], encoding.size, ints, 1)
   end
 }
