@@ -8,6 +8,16 @@ import ./integers { Encoding }
 // A repeat is done a field at a time, over at most this many repetitions, which stay in the cache.
 pub const rows_per_block = 128
 
+// Records usually come back to back in a buffer that's larger than the cache, so the bytes this far
+// ahead are fetched early.
+const prefetch_distance = 1024
+
+// Fetches as much as a small record takes. It's only a hint, so it may pass the end of the slice.
+pub inline fn prefetch_ahead(bytes: [u8]) {
+  bytes.prefetch(prefetch_distance)
+  bytes.prefetch(prefetch_distance + 64)
+}
+
 // Tests a whole array with no branch for each value, by gathering the bits that any of them has.
 pub fn array_fits(encoding: Encoding, ints: [i128]) -> Bool {
   tested claim result == ints.all(value => encoding.holds(value))
@@ -38,7 +48,17 @@ pub fn load_column(encoding: Encoding, bytes: [u8], stride: Size, edit ints: [i1
   with_constant(encoding, constant => {
     if width == 1 and stride == constant.size and bytes.size == ints.size * constant.size {
       // A plain array has constant steps, which makes a tighter loop.
-      for i in 0..ints.size { ints[i] = constant.load(bytes, i * constant.size) }
+      var done = 0
+      while done + 16 <= ints.size {
+        bytes.prefetch(done * constant.size + prefetch_distance)
+        for k in 0..16 {
+          ints[done + k] = constant.load(bytes, (done + k) * constant.size)
+        }
+
+        done += 16
+      }
+
+      for i in done..ints.size { ints[i] = constant.load(bytes, i * constant.size) }
       return
     }
 
@@ -56,7 +76,17 @@ pub fn store_column(encoding: Encoding, edit bytes: [u8], stride: Size, ints: [i
 
   with_constant(encoding, constant => {
     if width == 1 and stride == constant.size and bytes.size == ints.size * constant.size {
-      for i, value in ints { constant.store(edit bytes, i * constant.size, value) }
+      var done = 0
+      while done + 16 <= ints.size {
+        bytes.prefetch(done * constant.size + prefetch_distance)
+        for k in 0..16 {
+          constant.store(edit bytes, (done + k) * constant.size, ints[done + k])
+        }
+
+        done += 16
+      }
+
+      for i in done..ints.size { constant.store(edit bytes, i * constant.size, ints[i]) }
       return
     }
 

@@ -4,7 +4,7 @@
 // from the start of their slices, and return none if one of those is too short.
 
 import hint
-import ./columns { load_column, with_constant }
+import ./columns { load_column, prefetch_ahead, with_constant }
 import ./integers { Encoding }
 import ./lengths { counted_span, find_zero, load_length, with_length, zeros_at }
 import ./plans { Fields, Head, Item, Plan }
@@ -20,6 +20,7 @@ pub inline fn read_record(
 ) -> Extent? {
   from input
 
+  prefetch_ahead(input)
   match plan {
     :fields(fields) => read_fixed(fields, input, edit ints, edit strings)
     :items(items) => read_items(items, input, edit ints, edit strings)

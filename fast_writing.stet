@@ -5,7 +5,7 @@
 
 import hint
 import ./blocks { Misfits, has_misfit }
-import ./columns { array_fits, store_column, with_constant }
+import ./columns { array_fits, prefetch_ahead, store_column, with_constant }
 import ./drafts { Draft, copy_out, draft_room, new_draft, put_any, put_long, put_short }
 import ./integers { Encoding }
 import ./lengths { find_zero, zeros_at }
@@ -17,6 +17,7 @@ pub simd fn write_record(plan: Plan, ints: [i128], strings: [[u8]], edit output:
   hint.no_inline()
   values = Values { ints, strings }
   start = Extent {}
+  prefetch_ahead(output)
   var draft = new_draft(), misfits: Misfits = [0; 4]
   end = try match plan {
     :fields(fields) => put_stretch(fields, start, values, edit draft, edit misfits)
