@@ -13,11 +13,15 @@ import ./plans { Fields, Head, Item, Plan, Prefix }
 import ./steps { Extent, Values }
 import ./strings { Fill }
 
+// A record with more strings than this seldom fits a draft, and trying one would waste time.
+pub const max_drafted_strings = 32
+
 pub simd fn write_record(plan: Plan, ints: [i128], strings: [[u8]], edit output: [u8]) -> Size? {
   hint.no_inline()
+  if strings.size > max_drafted_strings { return none }
+
   values = Values { ints, strings }
   start = Extent {}
-  prefetch_ahead(output)
   var draft = new_draft(), misfits: Misfits = [0; 4]
   end = try match plan {
     :fields(fields) => put_stretch(fields, start, values, edit draft, edit misfits)
@@ -35,6 +39,7 @@ pub simd fn write_record(plan: Plan, ints: [i128], strings: [[u8]], edit output:
     return none
   }
 
+  prefetch_ahead(output)
   copy_out(draft, edit output[..end.bytes])
   end.bytes
 }

@@ -446,7 +446,7 @@ test "a plan packs and refuses just as the steps do" (seed: Int) {
 test "a valid record that fits a draft is packed by its plan" (seed: Int) {
   for_each_planned(seed, (template, record, _) => {
     plan = template.plan else return
-    if record.bytes.size > 250 { return }
+    if record.bytes.size > 250 or record.strings.size > fast_writing.max_drafted_strings { return }
 
     var output = List.filled(record.bytes.size, u8(0xee))
     strings = record.strings.map(string => string[..])

@@ -52,6 +52,11 @@ pub data CountField { encoding: Encoding, offset: Size, index: Size }
 // Returns none if repeats are nested, if a count isn't in the stretch just before its use, or if a
 // repeat is only padding.
 pub fn plan_of(steps: [Step]) -> Plan? {
+  // The steps are quicker for so few values, since they need no draft.
+  if steps is [:stretch(stretch)] and stretch.ints.size <= 2 and stretch.strings.is_empty() {
+    return none
+  }
+
   var plans = List<Plan>(), items = List<Item>()
   for step in steps {
     if folded_items(step) is some(more) {

@@ -30,5 +30,6 @@ test shape {
   "str8 n:u8 bytes[n] m:u8 u8[m] u8" => "1 items, string, array, lanes [1]"
   "n:u8 cstr u8[n]"                  => "none"
   "n:u8 (m:u8 u8[m])[n]"             => "none"
+  "u8 pad u16"                       => "none"
   "n:u8 pad[n]"                      => "none"
 }
