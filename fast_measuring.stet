@@ -8,6 +8,8 @@ import ./plans { Head, Item, Plan, Prefix }
 
 // Returns none for a record of more than 2^56 bytes, which is left to measuring.stet.
 pub simd fn size_of(plan: Plan, input: [u8]) -> Size? {
+  claim never allocates
+
   match plan {
     :fields(fields) => fields.stretch.size
     :items(items) => end_of_items(items, input, 0)

@@ -19,6 +19,8 @@ pub inline fn read_record(
   edit strings: [[u8]],
 ) -> Extent? {
   from input
+  claim if result is some(end) { is_within(end, input, ints, strings) }
+  claim never allocates
 
   prefetch_ahead(input)
   match plan {
@@ -36,6 +38,7 @@ pub inline fn read_record(
 
 fn read_several(plans: [Plan], input: [u8], edit ints: [i128], edit strings: [[u8]]) -> Extent? {
   from input
+  claim if result is some(end) { is_within(end, input, ints, strings) }
 
   var at = Extent {}
   for plan in plans {
@@ -118,6 +121,7 @@ inline fn load_string(fill: Fill, input: [u8], at: Size, size: Size) -> [u8] {
 
 simd fn read_items(items: [Item], input: [u8], edit ints: [i128], edit strings: [[u8]]) -> Extent? {
   from input
+  claim if result is some(end) { is_within(end, input, ints, strings) }
 
   read_items_at(items, Extent {}, input, edit ints, edit strings)
 }
@@ -184,6 +188,7 @@ simd fn read_rows(
   edit strings: [[u8]],
 ) -> Extent? {
   from input
+  claim if result is some(end) { is_within(end, input, ints, strings) }
 
   (start, count) = try read_head(head, input, edit ints, edit strings)
   if row.only_block is some(block) and count <= u64(ints.size) {
@@ -214,6 +219,7 @@ simd fn read_each_row(
   edit strings: [[u8]],
 ) -> Extent? {
   from input
+  claim if result is some(end) { is_within(end, input, ints, strings) }
 
   hint.no_inline()
   limit = Extent { bytes: input.size, ints: ints.size, strings: strings.size }
@@ -234,6 +240,7 @@ simd fn read_array(
   edit strings: [[u8]],
 ) -> Extent? {
   from input
+  claim if result is some(end) { is_within(end, input, ints, strings) }
 
   (start, count) = try read_head(head, input, edit ints, edit strings)
   if count > u64(ints.size - start.ints) or Int(count) * encoding.size > input.size - start.bytes {
@@ -265,6 +272,7 @@ simd fn read_entries(
   edit strings: [[u8]],
 ) -> Extent? {
   from input
+  claim if result is some(end) { is_within(end, input, ints, strings) }
 
   (start, count) = try read_head(head, input, edit ints, edit strings)
   if count > u64(ints.size - start.ints) or count > u64(strings.size - start.strings) {
@@ -295,6 +303,7 @@ simd fn read_group(
   edit strings: [[u8]],
 ) -> Extent? {
   from input
+  claim if result is some(end) { is_within(end, input, ints, strings) }
 
   (start, count) = try read_head(head, input, edit ints, edit strings)
   var at = start
@@ -313,6 +322,7 @@ simd fn read_sized_string(
   edit strings: [[u8]],
 ) -> Extent? {
   from input
+  claim if result is some(end) { is_within(end, input, ints, strings) }
 
   (start, size) = try read_head(head, input, edit ints, edit strings)
   if size > u64(input.size - start.bytes) or start.strings >= strings.size { return none }

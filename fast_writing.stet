@@ -17,6 +17,13 @@ import ./strings { Fill }
 pub const max_drafted_strings = 32
 
 pub simd fn write_record(plan: Plan, ints: [i128], strings: [[u8]], edit output: [u8]) -> Size? {
+  claim match result {
+    some(size) => size <= output.size and output[size..] == (old output)[size..]
+    none => output == old output
+  }
+
+  claim never allocates
+
   hint.no_inline()
   if strings.size > max_drafted_strings { return none }
 

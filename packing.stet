@@ -51,8 +51,8 @@ pub fn compile(text: Str) -> Template fails TemplateError {
 pub inline fn Template.pack(self, ints: [i128], strings: [[u8]], edit output: [u8]) -> Size
     fails PackError {
   // A record that's refused writes nothing, and one that's accepted writes nothing past its end.
-  tested claim if fails { output == old output }
-  tested claim if succeeds {
+  claim if fails { output == old output }
+  claim if succeeds {
     result <= output.size and output[result..] == (old output)[result..]
   }
 
@@ -91,7 +91,7 @@ pub inline fn Template.unpack(self, input: [u8], edit ints: [i128], edit strings
   from input
 
   // A record never reaches past the input or the slices.
-  tested claim if succeeds {
+  claim if succeeds {
     result.bytes <= input.size and result.ints <= ints.size and result.strings <= strings.size
   }
 
