@@ -5,8 +5,6 @@
 // A draft starts as zeros, and whatever is written past the end of a field is zeros too. So padding
 // and the end of a string don't have to be written.
 
-import hint
-
 // The largest record that's drafted. Zeroing a larger draft would slow every record down.
 pub const draft_room = 384
 
@@ -25,10 +23,7 @@ pub inline fn new_draft() -> Draft { [0; draft_room + draft_margin] }
 pub inline fn put_short(edit draft: Draft, at: Size, string: [u8]) {
   require at + string.size <= draft_room
 
-  if not 3 <= string.size <= 24 {
-    hint.cold_path()
-    return put_any(edit draft, at, string)
-  }
+  if not 3 <= string.size <= 24 { return put_any(edit draft, at, string) }
 
   put_thrice<8>(edit draft, at, or_zeros(string, 8))
   put_tiny(edit draft, at, string)
@@ -38,10 +33,7 @@ pub inline fn put_short(edit draft: Draft, at: Size, string: [u8]) {
 pub inline fn put_long(edit draft: Draft, at: Size, string: [u8]) {
   require at + string.size <= draft_room
 
-  if not 3 <= string.size <= 96 {
-    hint.cold_path()
-    return put_any(edit draft, at, string)
-  }
+  if not 3 <= string.size <= 96 { return put_any(edit draft, at, string) }
 
   put_thrice<32>(edit draft, at, or_zeros(string, 32))
 
@@ -80,7 +72,6 @@ inline fn put<width>(edit output: [u8], at: Size, bytes: [u8], offset: Size) {
 }
 
 pub fn put_any(edit draft: Draft, at: Size, string: [u8]) {
-  hint.no_inline()
   draft[at..at + string.size].copy_from(string)
 }
 

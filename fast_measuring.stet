@@ -75,8 +75,9 @@ inline fn count_of(head: Head, input: [u8]) -> u64 {
 }
 
 inline fn length_at(encoding: Encoding, input: [u8], at: Int) -> u64 {
-  with_length(encoding, constant => {
-    if at + constant.size <= input.size { return load_length(constant, input, at) }
-    if at >= input.size { 0 } else { u64(load_padded(constant, input, at)) }
-  })
+  if at + encoding.size <= input.size {
+    return with_length(encoding, constant => load_length(constant, input, at))
+  }
+
+  if at >= input.size { 0 } else { u64(load_padded(encoding, input, at)) }
 }

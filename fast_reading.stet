@@ -3,7 +3,6 @@
 // Each shape has a small function of its own, which can keep its state in registers. They all read
 // from the start of their slices, and return none if one of those is too short.
 
-import hint
 import ./columns { load_column, prefetch_ahead, with_constant }
 import ./integers { Encoding }
 import ./lengths { counted_span, find_zero, load_length, with_length, zeros_at }
@@ -59,7 +58,6 @@ simd fn read_fixed(
   from input
   claim if result is some(end) { is_within(end, input, ints, strings) }
 
-  hint.no_inline()
   stretch = fields.stretch
   end = try stretch.end(
     Extent {},
@@ -70,7 +68,6 @@ simd fn read_fixed(
       block.with_lanes(lanes => block.load(lanes, input, 0, edit ints, block.first))
     }
   } else {
-    hint.cold_path()
     read_singly(stretch, input, edit ints)
   }
 
@@ -98,7 +95,6 @@ inline fn read_fields(
     return Extent { ..at, bytes: at.bytes + fields.stretch.size, ints: at.ints + block.lanes }
   }
 
-  hint.cold_path()
   at.plus(
     try read_fixed(fields, input[at.bytes..], edit ints[at.ints..], edit strings[at.strings..])
   )
@@ -206,7 +202,6 @@ simd fn read_rows(
     }
   }
 
-  hint.cold_path()
   read_each_row(row, count, start, input, edit ints, edit strings)
 }
 
@@ -221,7 +216,6 @@ simd fn read_each_row(
   from input
   claim if result is some(end) { is_within(end, input, ints, strings) }
 
-  hint.no_inline()
   limit = Extent { bytes: input.size, ints: ints.size, strings: strings.size }
   _ = try row.stretch.end_of_repeat(start, count, limit)
   var at = start

@@ -3,7 +3,6 @@
 // These functions return none if the record is too large for a draft, or is to be refused. The
 // caller then runs the steps, which say why.
 
-import hint
 import ./blocks { Misfits, has_misfit }
 import ./columns { array_fits, prefetch_ahead, store_column, with_constant }
 import ./drafts { Draft, copy_out, draft_room, new_draft, put_any, put_long, put_short }
@@ -24,7 +23,6 @@ pub simd fn write_record(plan: Plan, ints: [i128], strings: [[u8]], edit output:
 
   claim never allocates
 
-  hint.no_inline()
   if strings.size > max_drafted_strings { return none }
 
   values = Values { ints, strings }
@@ -98,14 +96,12 @@ inline fn put_fields(
     return Extent { ..at, bytes: at.bytes + fields.stretch.size, ints: at.ints + block.lanes }
   }
 
-  hint.cold_path()
   put_long_stretch(fields, at, values, edit draft)
 }
 
 simd fn put_long_stretch(fields: Fields, at: Extent, values: Values, edit draft: Draft) -> Extent? {
   claim if result is some(end) { is_within(end, values) }
 
-  hint.no_inline()
   var misfits: Misfits = [0; 4]
   end = try put_stretch(fields, at, values, edit draft, edit misfits)
   if has_misfit(misfits) { none } else { end }
@@ -257,7 +253,6 @@ inline fn put_rows(
     }
   }
 
-  hint.cold_path()
   var at = start
   for _ in 0..rows { at = try put_long_stretch(row, at, values, edit draft) }
   at

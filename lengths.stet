@@ -1,6 +1,5 @@
 // Finds where strings end. Their lengths can't be predicted, so short ones take no branch on that.
 
-import hint
 import masks
 import ./integers { Encoding }
 
@@ -26,8 +25,8 @@ pub inline fn load_length(encoding: Encoding, input: [u8], at: Size) -> u64 {
   }
 }
 
+// This keeps the code for every other encoding out of the callers.
 fn load_long_length(encoding: Encoding, input: [u8], at: Size) -> u64 {
-  hint.no_inline()
   u64(encoding.load(input, at))
 }
 

@@ -3,7 +3,6 @@
 // The shortest way to finish any record is with zeros, since those make each count as small as it
 // can still be. So this measures the input as if endless zeros came after it.
 
-import hint
 import ./counts { with_counts }
 import ./integers { Encoding }
 import ./steps { Extent, Program, Step, Stretch, max_size }
@@ -72,7 +71,6 @@ fn load_counts(stretch: Stretch, start: Size, input: [u8], edit counts: [u64]) {
 }
 
 pub fn load_padded(encoding: Encoding, input: [u8], offset: Int) -> i128 {
-  hint.no_inline()
   encoding.load(rest_of(input, offset).load_le64_padded().le_bytes(), 0)
 }
 
