@@ -20,11 +20,14 @@ pub inline fn prefetch_ahead(bytes: [u8]) {
 
 // Tests a whole array with no branch for each value, by gathering the bits that any of them has.
 pub fn array_fits(encoding: Encoding, ints: [i128]) -> Bool {
-  tested claim result == ints.all(value => encoding.holds(value))
+  claim result == ints.all(value => encoding.holds(value))
 
   var lows = u64(0), highs = u64(0)
   if encoding.min == 0 {
-    for value in ints {
+    for i, value in ints {
+      invariant (highs == 0 and lows <= u64(encoding.max))
+        == ints[..i].all(earlier => encoding.holds(earlier))
+
       lows |= u64.wrap(value)
       highs |= u64.wrap(value >> 64)
     }
@@ -33,9 +36,21 @@ pub fn array_fits(encoding: Encoding, ints: [i128]) -> Bool {
   }
 
   // A high half has to be 0 or -1. In the second case, the low half fits if its complement does.
-  for value in ints {
+  for i, value in ints {
+    invariant (highs <= 1 and lows <= u64(encoding.max))
+      == ints[..i].all(earlier => encoding.holds(earlier))
+
     high = u64.wrap(value >> 64)
-    lows |= u64.wrap(value) ^ high
+    folded = u64.wrap(value) ^ high
+    prove value == i128(Int.wrap(high)) * (1 << 64) + u64.wrap(value)
+    prove high != 0 or folded == u64.wrap(value)
+    prove high != u64.max_value() or folded == u64.max_value() - u64.wrap(value)
+    prove encoding.min == -encoding.max - 1
+    prove encoding.holds(value) == (high +% 1 <= 1 and folded <= u64(encoding.max))
+    prove ((lows | folded) <= u64(encoding.max))
+      == (lows <= u64(encoding.max) and folded <= u64(encoding.max))
+    prove ((highs | (high +% 1)) <= 1) == (highs <= 1 and high +% 1 <= 1)
+    lows |= folded
     highs |= high +% 1
   }
 
