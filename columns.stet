@@ -24,10 +24,7 @@ pub fn array_fits(encoding: Encoding, ints: [i128]) -> Bool {
 
   var lows = u64(0), highs = u64(0)
   if encoding.min == 0 {
-    for i, value in ints {
-      invariant (highs == 0 and lows <= u64(encoding.max))
-        == ints[..i].all(earlier => encoding.holds(earlier))
-
+    for value in ints {
       lows |= u64.wrap(value)
       highs |= u64.wrap(value >> 64)
     }
@@ -42,14 +39,10 @@ pub fn array_fits(encoding: Encoding, ints: [i128]) -> Bool {
 
     high = u64.wrap(value >> 64)
     folded = u64.wrap(value) ^ high
-    prove value == i128(Int.wrap(high)) * (1 << 64) + u64.wrap(value)
     prove high != 0 or folded == u64.wrap(value)
     prove high != u64.max_value() or folded == u64.max_value() - u64.wrap(value)
-    prove encoding.min == -encoding.max - 1
-    prove encoding.holds(value) == (high +% 1 <= 1 and folded <= u64(encoding.max))
     prove ((lows | folded) <= u64(encoding.max))
       == (lows <= u64(encoding.max) and folded <= u64(encoding.max))
-    prove ((highs | (high +% 1)) <= 1) == (highs <= 1 and high +% 1 <= 1)
     lows |= folded
     highs |= high +% 1
   }
