@@ -56,20 +56,30 @@ A COUNT is a decimal number, or the name of an earlier unsigned integer in the s
 A sender can make `needed` as large as it likes, so compare it with your own limit before you allocate. Each call starts from the record's first byte, and an unfinished `cstr` may need only one more, so for long records read whatever has arrived, and not just what's needed.
 
 ## Speed
-Neighboring fields of fixed size share one bounds check, as do all the repetitions of a fixed group. Only `compile` allocates, unless a template takes counts from more than eight different fields, which costs a small scratch list in each call. bench/main.stet gave these times for each record, on one core of a 2.5 GHz Xeon, through 200 MB buffers.
+Neighboring fields of fixed size share one bounds check, as do all the repetitions of a fixed group. Only `compile` allocates, unless a template takes counts from more than eight different fields, which costs a small scratch list in each call.
+
+`compile` turns every template into general steps. Most also get a plan, which is faster code for common shapes, and moves up to four integers at once. A template gets one if its repeats aren't nested, and each count is among the fixed fields just before its use. A plan packs a record of up to 384 bytes in one pass, through a draft on the stack. A larger record is packed by the steps, which test it and then write it.
+
+bench/stream.stet sends 20 million mixed records of 114 bytes on average, and receives them in pieces of 1,460 bytes. On one core of a 2 GHz Xeon with AVX2, a record takes 146 ns to pack and 86 ns to unpack. About half of that is the caller making up and using the values. The program peaks at 4.6 MB, most of which is its own buffer.
+
+bench/main.stet gave these times for each record, through buffers of up to 200 MB. All the times are the best of several runs.
 
 | Template | Bytes | Pack | Unpack |
 |-|-:|-:|-:|
-| `u8 u16 u32 i64 < u16 u32 > i16 u8` | 24 | 27 ns | 18 ns |
-| `u32 str8 pad[2] u16 cstr chars[8]` | 34 | 70 ns | 35 ns |
-| `u32 n:u8 (i16 i16 u8)[n]` | 25 | 105 ns | 59 ns |
-| `u32 n:u8 (u16 str8)[n]` | 26 | 120 ns | 56 ns |
-| `u32 n:u16 i16[n]` | 1006 | 820 ns | 460 ns |
+| `u8` | 1 | 9 ns | 7 ns |
+| `u8 u16 u32 i64 < u16 u32 > i16 u8` | 24 | 19 ns | 13 ns |
+| `u32 str8 pad[2] u16 cstr chars[8]` | 34 | 62 ns | 28 ns |
+| `u32 n:u8 (i16 i16 u8)[n]` | 25 | 24 ns | 19 ns |
+| `u32 n:u8 (u16 str8)[n]` | 26 | 27 ns | 16 ns |
+| `u32 n:u16 i16[n]` | 1006 | 510 ns | 330 ns |
+| `u8 str16 cstr` | 604 | 150 ns | 80 ns |
+| `u8 n:u8 (m:u8 u16[m])[n]`, which has no plan | 10 | 130 ns | 78 ns |
 
 ## What's proved
 - When `pack` refuses a record, the output is unchanged. When it succeeds, nothing changes past the size that it returns.
 - The sizes that `unpack` returns are within the input and your slices.
-- For one integer, `bytes` or `chars` field by itself, a value passes the field's test exactly when it would be read back the same. Writing an integer leaves the bytes around it alone.
-- Running a template's steps never allocates, whatever the record's counts are. The scratch list above is made before they run.
+- In the steps, for one integer, `bytes` or `chars` field by itself, a value passes the field's test exactly when it would be read back the same. Writing an integer leaves the bytes around it alone. Plans have their own code for these fields, which is only tested.
+- The test of a whole array of integers passes exactly when each of them fits.
+- Running a template's steps or its plan never allocates, whatever the record's counts are. The scratch list above is made before the steps run.
 
-The rest is only tested: the round trip of a whole record, that `pack` tests every value and accepts every valid record, that the bytes are the ones the template describes, that a short input is incomplete and `needed` is exact, and that no input causes a panic or a hang. Those tests compare the package with a plain model on made-up templates, cut-off records and damaged input, and with bytes from Python's `struct` and Perl's `pack`. Indexes that aren't proved safe are checked at run time.
+The rest is only tested: the round trip of a whole record, that `pack` tests every value and accepts every valid record, that the bytes are the ones the template describes, that a short input is incomplete and `needed` is exact, that a plan gives the same values, bytes and errors as the steps, and that no input causes a panic or a hang. Those tests compare the package with a plain model, and plans with steps, on made-up templates, cut-off records and damaged input. They also compare it with bytes from Python's `struct` and Perl's `pack`. Indexes that aren't proved safe are checked at run time.

@@ -1,5 +1,5 @@
-// Unpacks a record. This is the hot path, so it only notices that something ran out, and leaves it
-// to measuring.stet to say what and by how much.
+// Unpacks a record by its steps. It only notices that something ran out, and leaves it to
+// measuring.stet to say what and by how much.
 
 import ./columns { load_column, rows_per_block }
 import ./counts { with_counts }
