@@ -17,11 +17,28 @@ const zeros = [u8(0); 32]
 
 pub inline fn new_draft() -> Draft { [0; draft_room + draft_margin] }
 
+// These bytes of the draft are still zeros.
+pub spec fn is_blank(draft: [u8], start: Int, end: Int) -> Bool {
+  every i in 0..draft.size { i < start or i >= end or draft[i] == 0 }
+}
+
+// The string is at `at`, and nothing else has changed but for zeros that make up the width.
+pub spec fn is_put(before: [u8], after: [u8], at: Int, string: [u8], width: Int) -> Bool {
+  after.size == before.size and every i in 0..after.size {
+    if at <= i < at + string.size {
+      after[i] == string[i - at]
+    } else {
+      after[i] == before[i] or (at <= i < at + width and after[i] == 0)
+    }
+  }
+}
+
 // Writes a string, and zeros after it if that's needed to make 8 bytes. Lengths can't be predicted,
 // so from 3 to 24 bytes it doesn't branch on them. It copies at each width, widest first, and takes
 // zeros in place of a string that's too short for a width.
 pub inline fn put_short(edit draft: Draft, at: Size, string: [u8]) {
   require at + string.size <= draft_room
+  claim is_put(old draft, draft, at, string, 8)
 
   if not 3 <= string.size <= 24 { return put_any(edit draft, at, string) }
 
@@ -32,6 +49,7 @@ pub inline fn put_short(edit draft: Draft, at: Size, string: [u8]) {
 // This is like `put_short`, with zeros to make 32 bytes, and no branch up to 96.
 pub inline fn put_long(edit draft: Draft, at: Size, string: [u8]) {
   require at + string.size <= draft_room
+  claim is_put(old draft, draft, at, string, 32)
 
   if not 3 <= string.size <= 96 { return put_any(edit draft, at, string) }
 
@@ -68,16 +86,24 @@ inline fn or_zeros(string: [u8], width: Size) -> [u8] {
 }
 
 inline fn put<width>(edit output: [u8], at: Size, bytes: [u8], offset: Size) {
+  claim every i in 0..output.size {
+    output[i]
+      == if at + offset <= i < at + offset + width { bytes[i - at] } else { (old output)[i] }
+  }
+
   output[at + offset..at + offset + width].copy_from(bytes[offset..offset + width])
 }
 
 pub fn put_any(edit draft: Draft, at: Size, string: [u8]) {
+  claim is_put(old draft, draft, at, string, 0)
+
   draft[at..at + string.size].copy_from(string)
 }
 
 // Fills the output from the draft.
 pub inline fn copy_out(draft: Draft, edit output: [u8]) {
   require output.size <= draft_room
+  claim output == draft[..output.size]
 
   if 32 <= output.size <= 96 {
     put_thrice<32>(edit output, 0, draft[..output.size])

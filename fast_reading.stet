@@ -4,6 +4,7 @@
 // from the start of their slices, and return none if one of those is too short.
 
 import ./columns { load_column, prefetch_ahead, with_constant }
+import ./format { string_at }
 import ./integers { Encoding }
 import ./lengths { counted_span, find_zero, load_length, with_length, zeros_at }
 import ./plans { Fields, Head, Item, Plan }
@@ -107,6 +108,7 @@ inline fn read_singly(stretch: Stretch, input: [u8], edit ints: [i128]) {
 
 inline fn load_string(fill: Fill, input: [u8], at: Size, size: Size) -> [u8] {
   from input
+  claim result == string_at(fill, input, at, size)
 
   if fill is :zero_padded and size <= 32 and at + 32 <= input.size {
     return input[at..at + min(zeros_at(input, at).trailing_zeros(), size)]

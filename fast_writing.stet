@@ -5,7 +5,8 @@
 
 import ./blocks { Misfits, has_misfit }
 import ./columns { array_fits, prefetch_ahead, store_column, with_constant }
-import ./drafts { Draft, copy_out, draft_room, new_draft, put_any, put_long, put_short }
+import ./drafts { Draft, copy_out, draft_room, is_blank, new_draft, put_any, put_long, put_short }
+import ./format { string_at }
 import ./integers { Encoding }
 import ./lengths { find_zero, zeros_at }
 import ./plans { Fields, Head, Item, Plan, Prefix }
@@ -145,6 +146,14 @@ inline fn put_stretch(
 // Writes nothing outside the field, and returns whether the string fits it.
 inline fn put_sized(fill: Fill, size: Size, string: [u8], at: Size, edit draft: Draft) -> Bool {
   require at + size <= draft_room
+
+  // A string is accepted exactly when it's read back, and exactly when the steps would accept it.
+  claim if is_blank(old draft, at, at + size) {
+    result == (string_at(fill, draft, at, size) == string)
+      and result == (fill.misfit(string, u64(size)) is none)
+  }
+
+  claim every i in 0..draft.size { at <= i < at + size or draft[i] == (old draft)[i] }
 
   if string.size > size or (fill is :exact and string.size < size) { return false }
   if size >= 8 { put_short(edit draft, at, string) } else { put_any(edit draft, at, string) }

@@ -4,6 +4,8 @@
 
 must not panic
 
+import ./format { int_at }
+
 pub type ByteOrder = big | little
 
 // Signed integers are in two's complement.
@@ -82,6 +84,8 @@ pub fn Encoding.holds(self, value: i128) -> Bool { @min <= value <= @max }
 pub inline fn Encoding.load(self, bytes: [u8], at: Size) -> i128 {
   require at + @size <= bytes.size
 
+  claim result == int_at(self, bytes, at)
+
   // Whatever is read can be written again.
   claim @holds(result)
 
@@ -116,6 +120,7 @@ pub inline fn Encoding.store(self, edit bytes: [u8], at: Size, value: i128) {
 
   // A value is read back exactly when the encoding holds it.
   claim (@load(bytes, at) == value) == @holds(value)
+  claim (int_at(self, bytes, at) == value) == @holds(value)
 
   // The neighbors are left alone.
   claim every i in 0..bytes.size { at <= i < at + @size or bytes[i] == (old bytes)[i] }

@@ -1,6 +1,7 @@
 // Finds where strings end. Their lengths can't be predicted, so short ones take no branch on that.
 
 import masks
+import ./format { zero_from }
 import ./integers { Encoding }
 
 // Calls `f` with the encoding as a constant, if it's one that's usual for a length or a count.
@@ -44,6 +45,7 @@ pub inline fn counted_span(length: Encoding, input: [u8], at: Int) -> (Int, Int)
 // Returns the position of the first zero from `at` on, or the input's size if there's none.
 pub inline fn find_zero(input: [u8], at: Size) -> Size {
   require at <= input.size
+  claim result == zero_from(input, at)
 
   if at + 96 <= input.size {
     near = (zeros_at(input, at) | (zeros_at(input, at + 32) << 32)).trailing_zeros()
@@ -58,6 +60,9 @@ pub inline fn find_zero(input: [u8], at: Size) -> Size {
 // Returns a bit for each of 32 bytes, which is set if the byte is zero.
 pub inline fn zeros_at(input: [u8], at: Size) -> u64 {
   require at + 32 <= input.size
+  claim result < 1 << 32
+  claim result.trailing_zeros()
+    == if zero_from(input, at) < at + 32 { zero_from(input, at) - at } else { 64 }
 
   masks.bitmask_x32(k => input[at + k] == 0)
 }

@@ -27,15 +27,33 @@ pub type Step =
 
 // A run of fields whose offsets are known in advance. The rules below are tested as the template is
 // compiled, so that a record only needs one test that the whole stretch is in bounds.
-pub data Stretch {
-  size: Size,
-  ints: List<IntField>,
-  strings: List<StringField>,
-  counts: List<CountField>,
-  has_padding: Bool,
+pub type Stretch {
+  pub readonly size: Size,
+  pub readonly ints: List<IntField>,
+  pub readonly strings: List<StringField>,
+  pub readonly counts: List<CountField>,
+  pub readonly has_padding: Bool,
 }
   where every field in ints { field.offset + field.encoding.size <= size },
     every field in strings { field.offset + field.size <= size }
+  claim are_laid_out(@ints, @strings, @size)
+
+// The fields are in order, none of them overlap, and each integer is tested against its own range.
+pub spec fn are_laid_out(ints: [IntField], strings: [StringField], size: Int) -> Bool {
+  (every field in ints {
+    field.end() <= size and field.range == field.encoding.range()
+  })
+    and (every field in strings { field.end() <= size })
+    and (every j in 0..ints.size {
+      every i in 0..j { ints[i].end() <= ints[j].offset }
+    })
+    and (every j in 0..strings.size {
+      every i in 0..j { strings[i].end() <= strings[j].offset }
+    })
+    and every int in ints {
+      every string in strings { int.end() <= string.offset or string.end() <= int.offset }
+    }
+}
 
 pub const empty_stretch = Stretch { size: 0, ints: [], strings: [], counts: [], has_padding: false }
 
@@ -78,7 +96,11 @@ inline fn start_plus(
 
 pub data IntField { offset: Size, encoding: Encoding, range: Range }
 
+pub spec fn IntField.end(self) -> Int { @offset + @encoding.size }
+
 pub data StringField { offset: Size, size: Size, fill: Fill }
+
+pub spec fn StringField.end(self) -> Int { @offset + @size }
 
 // The integer at this index of its stretch is a count.
 pub data CountField { index: Size, slot: Size }
@@ -102,7 +124,7 @@ pub fn values_text(record: Extent) -> Text {
   "{record.ints.with_noun("integer", "integers")} and {record.strings.with_noun("string", "strings")}"
 }
 
-// A stretch that's still growing. It has no rules, which would be tested again for each field.
+// A stretch that's still growing. It has no `where`, which would be tested again for each field.
 type OpenStretch {
   size: Size = 0,
   ints: List<IntField> = [],
@@ -110,6 +132,7 @@ type OpenStretch {
   counts: List<CountField> = [],
   has_padding: Bool = false,
 }
+  claim are_laid_out(@ints, @strings, @size)
 
 type Builder { steps: List<Step> = [], open: OpenStretch = OpenStretch {} }
 
@@ -170,18 +193,40 @@ fn OpenStretch.append(edit self, more: Stretch, count: u64) {
   // Padding alone has no fields to write out, however often it repeats.
   copies = if more.value_count() == 0 { 0 } else { Size(count) }
   for done in 0..copies {
+    invariant are_laid_out(@ints, @strings, @size + done * more.size)
+
     start = @size + done * more.size
-    for field in more.ints {
+    spec (ints_before, strings_before) = (@ints, @strings)
+    for i, field in more.ints {
+      invariant @ints.size == ints_before.size + i and @ints[..ints_before.size] == ints_before
+      invariant every k in ints_before.size..@ints.size {
+        @ints[k].is_moved(more.ints[k - ints_before.size], start)
+      }
+
       @ints.push(IntField { ..field, offset: start + field.offset })
     }
 
-    for field in more.strings {
+    for i, field in more.strings {
+      invariant @strings.size == strings_before.size + i
+        and @strings[..strings_before.size] == strings_before
+      invariant every k in strings_before.size..@strings.size {
+        @strings[k].is_moved(more.strings[k - strings_before.size], start)
+      }
+
       @strings.push(StringField { ..field, offset: start + field.offset })
     }
   }
 
   @size += Size(count) * more.size
   @has_padding |= more.has_padding
+}
+
+spec fn IntField.is_moved(self, field: IntField, distance: Int) -> Bool {
+  @offset == field.offset + distance and @encoding == field.encoding and @range == field.range
+}
+
+spec fn StringField.is_moved(self, field: StringField, distance: Int) -> Bool {
+  @offset == field.offset + distance and @size == field.size
 }
 
 fn Builder.add_step(edit self, take step: Step) {

@@ -1,6 +1,8 @@
 // Strings whose field has a size of its own, from a number or an earlier field. A string is any
 // bytes, and needn't be UTF-8.
 
+import ./format { string_at }
+
 // How a string fills its field.
 pub type Fill =
   // It has exactly the field's size.
@@ -23,6 +25,8 @@ pub inline fn Fill.misfit(self, string: [u8], field_size: u64) -> Misfit? {
 }
 
 pub inline fn Fill.load(self, field: [u8]) -> [u8] {
+  claim result == string_at(self, field, 0, field.size)
+
   // Whatever is read can be written again.
   claim @misfit(result, u64(field.size)) is none
 
@@ -37,6 +41,8 @@ pub inline fn Fill.store(self, edit field: [u8], string: [u8]) {
 
   // A string is read back exactly when it fits.
   claim (@load(field) == string) == (@misfit(string, u64(field.size)) is none)
+  claim (string_at(self, field, 0, field.size) == string)
+    == (@misfit(string, u64(field.size)) is none)
 
   field[..string.size].copy_from(string)
   if string.size < field.size { field[string.size..].fill(0) }
