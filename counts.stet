@@ -1,7 +1,8 @@
 // Counts that are written in a template, or taken from an earlier field of the record.
 //
 // Each field that's used as a count has a slot. As a record is packed or unpacked, that field's
-// latest value is kept at its slot in a scratch array.
+// latest value is kept at its slot in a scratch array. The slots are used like a stack: a count
+// takes the first one after those that are in scope, so a group never overwrites an outer count.
 
 const stack_slots = 8
 

@@ -2,6 +2,7 @@
 
 import ./counts { Count }
 import ./integers { Encoding, Range }
+import ./soundness { are_sound, check_steps }
 import ./strings { Fill }
 import ./syntax { FieldId, Item, Parsed }
 
@@ -13,7 +14,8 @@ const max_folded_size = 1 << 16
 // No memory can hold a record of more bytes than this.
 pub const max_size: Size = 1 << 56
 
-pub data Program { steps: List<Step>, slot_count: Size }
+pub type Program { pub readonly steps: List<Step>, pub readonly slot_count: Size }
+  claim are_sound(@steps, 0, @slot_count)
 
 pub type Step =
   | stretch(Stretch)
@@ -35,7 +37,10 @@ pub type Stretch {
   pub readonly has_padding: Bool,
 }
   where every field in ints { field.offset + field.encoding.size <= size },
-    every field in strings { field.offset + field.size <= size }
+    every field in strings { field.offset + field.size <= size },
+    every field in counts {
+      field.index < ints.size and ints[field.index].encoding.min == 0
+    }
   claim are_laid_out(@ints, @strings, @size)
 
 // The fields are in order, none of them overlap, and each integer is tested against its own range.
@@ -134,24 +139,38 @@ type OpenStretch {
 }
   claim are_laid_out(@ints, @strings, @size)
 
-type Builder { steps: List<Step> = [], open: OpenStretch = OpenStretch {} }
+// `depth` is how many counts are in scope, which is also the slot that the next one gets.
+type Builder { depth: Size, steps: List<Step> = [], open: OpenStretch = OpenStretch {} }
 
-pub fn compile(parsed: Parsed) -> Program {
-  Program { steps: compile_items(parsed.items, parsed.slots), slot_count: parsed.slots.size }
+// The parser numbers the fields that are used as counts, and this gives each number its slot.
+type Slots { numbers: Map<FieldId, Size>, slots: List<Size> }
+
+fn Slots.resolve(self, count: Count) -> Count {
+  if count is :slot(number) { :slot(@slots[number]) } else { count }
 }
 
-fn compile_items(items: [Item], slots: Map<FieldId, Size>) -> List<Step> {
-  var builder = Builder {}
-  for item in items { builder.add(item, slots) }
+pub fn compile(parsed: Parsed) -> Program {
+  slot_count = parsed.slots.size
+  var slots = Slots { numbers: parsed.slots, slots: List.filled(slot_count, 0) }
+  steps = compile_items(parsed.items, 0, edit slots)
+  if not check_steps(steps, 0, slot_count) { panic("a template was compiled to unsound steps") }
+  Program { steps, slot_count }
+}
+
+fn compile_items(items: [Item], depth: Size, edit slots: Slots) -> List<Step> {
+  var builder = Builder { depth }
+  for item in items { builder.add(item, edit slots) }
   builder.close_stretch()
   builder.steps
 }
 
-fn Builder.add(edit self, item: Item, slots: Map<FieldId, Size>) {
+fn Builder.add(edit self, item: Item, edit slots: Slots) {
   match item {
     :integer(encoding, id) => {
-      if slots.get(id) is some(slot) {
-        @open.counts.push(CountField { index: @open.ints.size, slot })
+      if slots.numbers.get(id) is some(number) {
+        slots.slots[number] = @depth
+        @open.counts.push(CountField { index: @open.ints.size, slot: @depth })
+        @depth += 1
       }
 
       @open.ints.push(IntField { offset: @open.size, encoding, range: encoding.range() })
@@ -165,10 +184,11 @@ fn Builder.add(edit self, item: Item, slots: Map<FieldId, Size>) {
       @open.strings.push(StringField { offset: @open.size, size: Size(size), fill })
       @open.size += Size(size)
     }
-    :sized_string(fill, size) => @add_step(:sized_string(fill, size))
+    :sized_string(fill, size) => @add_step(:sized_string(fill, slots.resolve(size)))
     :counted_string(length) => @add_step(:counted_string(length))
     :terminated_string => @add_step(:terminated_string)
-    :repeat(body, count) => @add_repeat(compile_items(body, slots), count)
+    :repeat(body, count) =>
+      @add_repeat(compile_items(body, @depth, edit slots), slots.resolve(count))
   }
 }
 
