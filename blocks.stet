@@ -3,7 +3,7 @@
 // A block is a vector of four u64 lanes. Its first two fields are in one window of 16 bytes, and
 // its last two are in another, so a single shuffle moves all their bytes into place.
 
-import ./format { byte_at, digit_at, int_at }
+import ./field_format { bits_at, digit_at, int_at }
 import ./integers { Encoding }
 import ./steps { IntField, Stretch }
 
@@ -470,6 +470,7 @@ proof fn lane_is_value(bytes: [u8; 32], lane: Int, encoding: Encoding, input: [u
   claim int_at(encoding, input, at) == signed(bytes.load_le64(8 * lane), encoding)
 
   unfold int_at(encoding, input, at)
+  unfold bits_at(encoding, input, at)
 }
 
 proof fn widening(bits: u64, shift: u64, sign: u64, excess: u64, encoding: Encoding) {
@@ -504,6 +505,7 @@ proof fn low_bytes_read_back(
 
   claim (int_at(encoding, output, at) == value) == encoding.holds(value) by {
     unfold int_at(encoding, output, at)
+    unfold bits_at(encoding, output, at)
     cases encoding
   }
 }

@@ -19,6 +19,20 @@ pub inline fn Count.value(self, counts: [u64]) -> u64 {
 pub inline fn with_counts<R, E>(slot_count: Size, f: fn(edit [u64]) -> R fails E) -> R fails E {
   var few = [u64(0); stack_slots], many = List<u64>()
   if slot_count > stack_slots { many.grow_to(slot_count, 0) }
-  edit counts = if slot_count > stack_slots { many[..] } else { few[..] }
+  edit counts = if slot_count > stack_slots { many[..] } else { few[..slot_count] }
   f(edit counts)
+}
+
+// The values of the counts that are in scope, by slot. Only proofs can see them.
+pub type Scope = ProofOnly<List<u64>>
+
+pub fn empty_scope() -> Scope {
+  claim result.size == 0
+
+  proof_only([])
+}
+
+// The scratch array starts with these counts.
+pub spec fn holds_scope(counts: [u64], scope: [u64]) -> Bool {
+  scope.size <= counts.size and every slot in 0..scope.size { counts[slot] == scope[slot] }
 }

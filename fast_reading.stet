@@ -4,7 +4,7 @@
 // from the start of their slices, and return none if one of those is too short.
 
 import ./columns { load_column, prefetch_ahead, with_constant }
-import ./format { string_at }
+import ./field_format { string_at }
 import ./integers { Encoding }
 import ./lengths { counted_span, find_zero, load_length, with_length, zeros_at }
 import ./plans { Fields, Head, Item, Plan }

@@ -6,7 +6,7 @@
 import ./blocks { Misfits, has_misfit }
 import ./columns { array_fits, prefetch_ahead, store_column, with_constant }
 import ./drafts { Draft, copy_out, draft_room, is_blank, new_draft, put_any, put_long, put_short }
-import ./format { string_at }
+import ./field_format { string_at }
 import ./integers { Encoding }
 import ./lengths { find_zero, zeros_at }
 import ./plans { Fields, Head, Item, Plan, Prefix }

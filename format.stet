@@ -1,73 +1,159 @@
-// Says what a record's bytes mean, for the claims in the other modules. None of it is ever run.
+// Says what the bytes of a whole record mean, with no shortcuts. None of it is ever run. Each way
+// of measuring, reading and writing a record is proved to agree with this, and so with the others.
 //
-// The input is read as if endless zeros came after it, so that a record has a meaning and a size
-// even when it's cut short.
+// As in field_format.stet, endless zeros come after the input, so a record always has a size.
 
+import ./counts { Count }
+import ./field_format { bits_at, bytes_at, int_at, string_at, zero_from }
 import ./integers { Encoding }
+import ./soundness { counts_kept }
+import ./steps { Program, Step, Stretch }
 import ./strings { Fill }
 
-pub spec fn byte_at(input: [u8], at: Int) -> u8 { input.get(at) else 0 }
+// What some part of a record holds, and how many bytes it takes.
+pub spec data Reading { size: Int, ints: List<i128>, strings: List<List<u8>> } where size >= 0
 
-pub spec fn bytes_at(input: [u8], at: Int, size: Int) -> [u8] {
+pub spec fn nothing() -> Reading { Reading { size: 0, ints: [], strings: [] } }
+
+pub spec fn Reading.then(self, next: Reading) -> Reading {
+  Reading { size: @size + next.size, ints: @ints + next.ints, strings: @strings + next.strings }
+}
+
+pub spec fn one_string(string: [u8], size: Int) -> Reading {
+  require size >= 0
+
+  Reading { size, ints: [], strings: [string] }
+}
+
+// Returns the record at the start of the input.
+pub spec fn record_at(program: Program, input: [u8]) -> Reading {
+  steps_at(program.steps, program.steps.size, input, 0, [])
+}
+
+// Reads the first `done` steps. `scope` has the counts that come before them, by slot.
+pub spec fn steps_at(steps: [Step], done: Int, input: [u8], at: Int, scope: [u64]) -> Reading {
   opaque
 
-  claim result.size == max(size, 0)
-  claim every i in 0..size { result[i] == byte_at(input, at + i) }
-
-  range_list(at, at + size).map(i => byte_at(input, i))
+  if not 0 < done <= steps.size { return nothing() }
+  before = steps_at(steps, done - 1, input, at, scope)
+  before.then(
+    step_at(
+      steps[done - 1],
+      input,
+      at + before.size,
+      scope_after(steps, done - 1, input, at, scope),
+    )
+  )
 }
 
-// Returns a byte of the integer whose field starts at `at`. Byte 0 is the least significant.
-pub spec fn digit_at(encoding: Encoding, input: [u8], at: Int, byte: Size) -> u8 {
-  if byte < encoding.size { byte_at(input, at + encoding.position_of(byte)) } else { 0 }
-}
-
-pub spec fn int_at(encoding: Encoding, input: [u8], at: Int) -> i128 {
+// Returns the counts that are in scope after the first `done` steps.
+pub spec fn scope_after(steps: [Step], done: Int, input: [u8], at: Int, scope: [u64]) -> [u64] {
   opaque
 
-  claim encoding.holds(result)
+  claim result.size == scope.size + counts_kept(steps, done)
+  claim every i in 0..scope.size { result[i] == scope[i] }
 
-  bits = Int(digit_at(encoding, input, at, 0))
-    + Int(digit_at(encoding, input, at, 1)) * 0x100
-    + Int(digit_at(encoding, input, at, 2)) * 0x1_0000
-    + Int(digit_at(encoding, input, at, 3)) * 0x100_0000
-    + Int(digit_at(encoding, input, at, 4)) * 0x1_0000_0000
-    + Int(digit_at(encoding, input, at, 5)) * 0x100_0000_0000
-    + Int(digit_at(encoding, input, at, 6)) * 0x1_0000_0000_0000
-    + Int(digit_at(encoding, input, at, 7)) * 0x100_0000_0000_0000
-  if bits <= encoding.max { i128(bits) } else { bits + 2 * encoding.min }
+  if not 0 < done <= steps.size { return scope }
+  start = at + steps_at(steps, done - 1, input, at, scope).size
+  scope_with(steps[done - 1], input, start, scope_after(steps, done - 1, input, at, scope))
 }
 
-// Returns where the first zero is, from `at` on.
-pub spec fn zero_from(input: [u8], at: Int) -> Int {
+// A group's own counts go out of scope when it ends, so only a stretch adds any.
+pub spec fn scope_with(step: Step, input: [u8], at: Int, scope: [u64]) -> [u64] {
+  if step is :stretch(stretch) { scope + counts_at(stretch, input, at) } else { scope }
+}
+
+pub spec fn step_at(step: Step, input: [u8], at: Int, scope: [u64]) -> Reading {
   opaque
 
-  decreases input.size - at
-  claim at <= result <= max(at, input.size) and byte_at(input, result) == 0
-  claim every i in at..result { byte_at(input, i) != 0 }
-
-  if byte_at(input, at) == 0 { at } else { zero_from(input, at + 1) }
-}
-
-// Returns the string in a `bytes` or `chars` field.
-pub spec fn string_at(fill: Fill, input: [u8], at: Int, size: Int) -> [u8] {
-  match fill {
-    :exact => bytes_at(input, at, size)
-    :zero_padded => bytes_at(input, at, min(size, zero_from(input, at) - at))
+  match step {
+    :stretch(stretch) => stretch_at(stretch, input, at)
+    :repeat(stretch, count) => rows_at(stretch, count_in(count, scope), input, at)
+    :group(body, count) => group_at(body, count_in(count, scope), input, at, scope)
+    :sized_string(fill, count) => sized_at(fill, count_in(count, scope), input, at)
+    :counted_string(length) => counted_at(length, input, at)
+    :terminated_string => terminated_at(input, at)
   }
 }
 
-// The `size` bytes of `a` from `a_at` on are those of `b` from `b_at` on.
-pub spec fn agree(a: [u8], a_at: Int, b: [u8], b_at: Int, size: Int) -> Bool {
-  every i in a_at..a_at + size { byte_at(a, i) == byte_at(b, i - a_at + b_at) }
+pub spec fn count_in(count: Count, scope: [u64]) -> u64 {
+  match count {
+    :fixed(times) => times
+    :slot(slot) => scope.get(slot) else 0
+  }
 }
 
-pub proof fn same_int(encoding: Encoding, a: [u8], a_at: Int, b: [u8], b_at: Int) {
-  require agree(a, a_at, b, b_at, encoding.size)
-  claim int_at(encoding, a, a_at) == int_at(encoding, b, b_at)
+pub spec fn group_at(body: [Step], count: Int, input: [u8], at: Int, scope: [u64]) -> Reading {
+  opaque
+
+  if count <= 0 { return nothing() }
+  before = group_at(body, count - 1, input, at, scope)
+  before.then(steps_at(body, body.size, input, at + before.size, scope))
 }
 
-pub proof fn same_string(fill: Fill, size: Int, a: [u8], a_at: Int, b: [u8], b_at: Int) {
-  require agree(a, a_at, b, b_at, size)
-  claim string_at(fill, a, a_at, size) == string_at(fill, b, b_at, size)
+pub spec fn rows_at(row: Stretch, count: Int, input: [u8], at: Int) -> Reading {
+  opaque
+
+  claim if count >= 0 {
+    result.size == count * row.size
+      and result.ints.size == count * row.ints.size
+      and result.strings.size == count * row.strings.size
+  }
+
+  if count <= 0 { return nothing() }
+  before = rows_at(row, count - 1, input, at)
+  before.then(stretch_at(row, input, at + before.size))
+}
+
+pub spec fn stretch_at(stretch: Stretch, input: [u8], at: Int) -> Reading {
+  opaque
+
+  claim result.size == stretch.size
+  claim result.ints.size == stretch.ints.size and result.strings.size == stretch.strings.size
+  claim every i, field in stretch.ints {
+    result.ints[i] == int_at(field.encoding, input, at + field.offset)
+  }
+
+  claim every i, field in stretch.strings {
+    result.strings[i] == string_at(field.fill, input, at + field.offset, field.size)
+  }
+
+  Reading {
+    size: stretch.size,
+    ints: stretch.ints.map(field => int_at(field.encoding, input, at + field.offset)),
+    strings: stretch.strings.map(
+      field => string_at(field.fill, input, at + field.offset, field.size)
+    ),
+  }
+}
+
+// Returns those of a stretch's integers that later steps use as counts.
+pub spec fn counts_at(stretch: Stretch, input: [u8], at: Int) -> [u64] {
+  opaque
+
+  claim result.size == stretch.counts.size
+  claim every i, count in stretch.counts {
+    result[i]
+      == bits_at(stretch.ints[count.index].encoding, input, at + stretch.ints[count.index].offset)
+  }
+
+  stretch.counts.map(count => if stretch.ints.get(count.index) is some(field) {
+    bits_at(field.encoding, input, at + field.offset)
+  } else {
+    0
+  })
+}
+
+pub spec fn sized_at(fill: Fill, size: u64, input: [u8], at: Int) -> Reading {
+  one_string(string_at(fill, input, at, size), size)
+}
+
+pub spec fn counted_at(length: Encoding, input: [u8], at: Int) -> Reading {
+  size = bits_at(length, input, at)
+  one_string(bytes_at(input, at + length.size, size), length.size + Int(size))
+}
+
+pub spec fn terminated_at(input: [u8], at: Int) -> Reading {
+  size = zero_from(input, at) - at
+  one_string(bytes_at(input, at, size), size + 1)
 }

@@ -4,7 +4,7 @@
 
 must not panic
 
-import ./format { int_at }
+import ./field_format { int_at }
 
 pub type ByteOrder = big | little
 

@@ -1,7 +1,7 @@
 // Finds where strings end. Their lengths can't be predicted, so short ones take no branch on that.
 
 import masks
-import ./format { zero_from }
+import ./field_format { zero_from }
 import ./integers { Encoding }
 
 // Calls `f` with the encoding as a constant, if it's one that's usual for a length or a count.

@@ -1,0 +1,82 @@
+// Lemmas about the parts of a record, and about repetitions that are all alike.
+
+import ../format { Reading, group_at, scope_after, scope_with, step_at, steps_at }
+import ../steps { Step }
+import ./locality { same_steps }
+
+// `whole` has the bytes and values of `part`, and then those of `each` this many times.
+pub spec fn is_sum(whole: Reading, part: Reading, times: Int, each: Reading) -> Bool {
+  whole.size == part.size + times * each.size
+    and whole.ints.size == part.ints.size + times * each.ints.size
+    and whole.strings.size == part.strings.size + times * each.strings.size
+}
+
+// Once a repetition reads no input, the rest are just like it.
+pub proof fn rest_are_alike(
+  body: [Step],
+  done: Int,
+  count: Int,
+  input: [u8],
+  at: Int,
+  scope: [u64],
+) {
+  spec before = group_at(body, done, input, at, scope)
+  spec next = steps_at(body, body.size, input, at + before.size, scope)
+
+  require 0 <= done <= count, at + before.size >= input.size or next.size == 0
+  decreases count
+
+  claim is_sum(group_at(body, count, input, at, scope), before, count - done, next)
+
+  if count > done {
+    rest_are_alike(body, done, count - 1, input, at, scope)
+    last = at + group_at(body, count - 1, input, at, scope).size
+    same_steps(body, body.size, scope, input, at + before.size, input, last)
+    unfold group_at(body, count, input, at, scope)
+  }
+}
+
+// Says what one more step adds, for a loop over steps.
+pub proof fn next_step(steps: [Step], done: Int, input: [u8], at: Int, scope: [u64]) {
+  spec before = steps_at(steps, done, input, at, scope)
+  spec inner = scope_after(steps, done, input, at, scope)
+
+  require 0 <= done < steps.size
+
+  claim steps_at(steps, done + 1, input, at, scope)
+    == before.then(step_at(steps[done], input, at + before.size, inner))
+  claim scope_after(steps, done + 1, input, at, scope)
+    == scope_with(steps[done], input, at + before.size, inner)
+
+  unfold steps_at(steps, done + 1, input, at, scope)
+  unfold scope_after(steps, done + 1, input, at, scope)
+}
+
+// `whole` has at least as many bytes and values as `part`.
+pub spec fn is_part(part: Reading, whole: Reading) -> Bool {
+  part.size <= whole.size
+    and part.ints.size <= whole.ints.size
+    and part.strings.size <= whole.strings.size
+}
+
+pub proof fn group_grows(body: [Step], done: Int, count: Int, input: [u8], at: Int, scope: [u64]) {
+  require 0 <= done <= count
+  decreases count
+  claim is_part(group_at(body, done, input, at, scope), group_at(body, count, input, at, scope))
+
+  if done < count {
+    group_grows(body, done, count - 1, input, at, scope)
+    unfold group_at(body, count, input, at, scope)
+  }
+}
+
+pub proof fn steps_grow(steps: [Step], done: Int, count: Int, input: [u8], at: Int, scope: [u64]) {
+  require 0 <= done <= count <= steps.size
+  decreases count
+  claim is_part(steps_at(steps, done, input, at, scope), steps_at(steps, count, input, at, scope))
+
+  if done < count {
+    steps_grow(steps, done, count - 1, input, at, scope)
+    next_step(steps, count - 1, input, at, scope)
+  }
+}
