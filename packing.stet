@@ -9,6 +9,7 @@ import ./fast_measuring
 import ./fast_reading
 import ./fast_writing
 import ./measuring
+import ./plan_format
 import ./plans
 import ./reading
 import ./steps { Values }
@@ -41,10 +42,11 @@ UnpackError is Shown {
 
 // A compiled template. No call changes it, so one can serve any number of records and threads.
 pub type Template { program: steps.Program, plan: plans.Plan? }
+  claim if @plan is some(plan) { plan_format.stands_for(plan, @program) }
 
 pub fn compile(text: Str) -> Template fails TemplateError {
   program = steps.compile(syntax.parse(text))
-  Template { plan: plans.plan_of(program.steps), program }
+  Template { plan: plans.plan_of(program), program }
 }
 
 // Writes the record that has exactly these values at the start of the output, and returns its size.

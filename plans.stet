@@ -1,10 +1,14 @@
 // Sorts a template's steps into a few common shapes, each of which has its own code and needs no
 // table of counts. Most templates have such a plan, and the rest just run their steps.
 
-import ./blocks { Block, blocks_of, window_size }
+import ./blocks { Block, are_blocks_of, blocks_of, window_size }
 import ./counts { Count }
+import ./format { record_at }
 import ./integers { Encoding }
-import ./steps { Step, Stretch, empty_stretch }
+import ./plan_format { has_no_empty_repeat, plan_at, stands_for, step_of, steps_of }
+import ./proofs/planning
+import ./soundness { counts_kept, is_sound }
+import ./steps { Program, Step, Stretch, empty_stretch, stretch_of }
 import ./strings { Fill }
 
 // A fixed repeat of strings is written out if that takes at most this many items.
@@ -22,26 +26,35 @@ pub type Plan =
   | several(List<Plan>)
 
 // A stretch, with its integers in blocks. Their windows end within `reach` bytes of its start.
-pub data Fields {
-  stretch: Stretch,
-  blocks: List<Block>,
-  reach: Size,
+pub type Fields {
+  pub readonly stretch: Stretch,
+  pub readonly blocks: List<Block>,
+  pub readonly reach: Size,
   // Most stretches are just one block, with no strings, and those are handled without a loop.
-  only_block: Block?,
+  pub readonly only_block: Block?,
 }
   where stretch.size <= reach <= stretch.size + window_size,
     only_block is not some(only) or only.high + window_size <= reach,
     every block in blocks { block.high + window_size <= reach },
     every block in blocks { block.first + block.lanes <= stretch.ints.size }
+  claim are_blocks_of(@blocks, @stretch.ints)
+  claim if @only_block is some(only) {
+    only.fields == @stretch.ints and @stretch.strings.is_empty()
+  }
 
 // Each item takes a byte or a value, so a huge count of them soon runs out.
 pub type Item = fields(Fields) | counted_string(Prefix) | terminated_string
 
 // The length before a counted string, with the position of its least significant byte.
-pub data Prefix { encoding: Encoding, size: Size, low_byte: Size } where low_byte < size <= 8
+pub data Prefix { encoding: Encoding, size: Size, low_byte: Size }
+  where low_byte < size <= 8,
+    encoding.min == 0,
+    size == encoding.size,
+    low_byte == encoding.position_of(0)
 
 // The stretch before a repeat, which may be empty, and the repeat's count.
 pub data Head { fields: Fields, count: Times }
+  where count is not :field(field) or field.is_in(fields.stretch)
 
 pub inline fn Head.size(self) -> Size { @fields.stretch.size }
 
@@ -49,33 +62,93 @@ pub type Times = fixed(u64) | field(CountField)
 
 pub data CountField { encoding: Encoding, offset: Size, index: Size }
 
+fn CountField.is_in(self, stretch: Stretch) -> Bool {
+  stretch.ints.get(@index) is some(field)
+    and field.encoding == @encoding
+    and field.offset == @offset
+    and @encoding.min == 0
+}
+
 // Returns none if repeats are nested, if a count isn't in the stretch just before its use, or if a
 // repeat is only padding.
-pub fn plan_of(steps: [Step]) -> Plan? {
+pub fn plan_of(program: Program) -> Plan? {
+  claim if result is some(plan) { stands_for(plan, program) }
+
   // The steps are quicker for so few values, since they need no draft.
+  steps = program.steps
   if steps is [:stretch(stretch)] and stretch.ints.size <= 2 and stretch.strings.is_empty() {
     return none
   }
 
   var plans = List<Plan>(), items = List<Item>()
-  for step in steps {
+  prove every input: List<u8> { planning.has_taken([], [], steps, 0, input) } by {
+    planning.take_nothing(steps, input)
+  }
+
+  for done, step in steps {
+    invariant every plan in plans { has_no_empty_repeat(plan) }
+    invariant every input: List<u8> { planning.has_taken(plans, items, steps, done, input) }
+
+    spec (old_plans, old_items) = (plans, items)
     if folded_items(step) is some(more) {
+      prove every input: List<u8> {
+        planning.has_taken(plans, items + more, steps, done + 1, input)
+      } by {
+        planning.take_items(plans, items, more, steps, done, program.slot_count, input)
+      }
+
       items.append(more)
       continue
     }
 
-    var before = fields_of(empty_stretch)
-    if items.last() is some(:fields(fields)) {
-      before = fields
-      items.pop()
+    before = take_last_fields(edit items)
+    spec (rest, head) = (items, before)
+    close_items(edit plans, edit items)
+    prove is_sound(step, counts_kept(steps, done), program.slot_count)
+    plan = try plan_of_repeat(before, step)
+    prove has_no_empty_repeat(plan) by {
+      planning.sound_repeat(plan, head.stretch, step, counts_kept(steps, done), program.slot_count)
     }
 
-    if not items.is_empty() { plans.push(plan_of_items(replace(edit items, []))) }
-    plans.push(try plan_of_repeat(before, step))
+    prove every input: List<u8> {
+      planning.has_taken(plans + [plan], [], steps, done + 1, input)
+    } by {
+      planning.take_repeat(
+        old_plans, old_items, rest, head, plans, plan, steps, done, program.slot_count, input,
+      )
+    }
+
+    plans.push(plan)
   }
 
-  if not items.is_empty() { plans.push(plan_of_items(items)) }
-  if plans.size == 1 { plans.remove(0) } else { :several(plans) }
+  spec (old_plans, old_items) = (plans, items)
+  close_items(edit plans, edit items)
+  spec closed = plans
+  plan: Plan = if plans.size == 1 { plans.remove(0) } else { :several(plans) }
+  prove every input: List<u8> { plan_at(plan, input, 0) == record_at(program, input) } by {
+    planning.take_all(old_plans, old_items, closed, plan, steps, input)
+  }
+
+  plan
+}
+
+// Returns no fields if the items don't end with any.
+fn take_last_fields(edit items: List<Item>) -> Fields {
+  claim planning.is_split(old items, items, result)
+
+  var before = fields_of(empty_stretch)
+  if items.last() is some(:fields(fields)) {
+    before = fields
+    items.pop()
+  }
+
+  before
+}
+
+fn close_items(edit plans: List<Plan>, edit items: List<Item>) {
+  claim items.is_empty() and planning.is_closed(plans, old plans, old items)
+
+  if not items.is_empty() { plans.push(plan_of_items(replace(edit items, []))) }
 }
 
 fn plan_of_items(take items: List<Item>) -> Plan {
@@ -83,6 +156,9 @@ fn plan_of_items(take items: List<Item>) -> Plan {
 }
 
 fn plan_of_repeat(take before: Fields, step: Step) -> Plan? {
+  claim if result is some(plan) { planning.is_plan_of_repeat(plan, before.stretch, step) }
+  claim if result is some(:rows(_, row)) { row.stretch.value_count() > 0 }
+
   match step {
     :repeat(stretch, count) if stretch.value_count() > 0 => {
       head = try head_of(before, count)
@@ -104,6 +180,8 @@ fn plan_of_repeat(take before: Fields, step: Step) -> Plan? {
 }
 
 fn folded_items(step: Step) -> List<Item>? {
+  claim if result is some(items) { planning.is_folded(items, step) }
+
   if step is :group(body, :fixed(count)) and i128(count) * body.size <= max_folded_items {
     return (try items_of(body)).repeat(Int(count))
   }
@@ -112,8 +190,15 @@ fn folded_items(step: Step) -> List<Item>? {
 }
 
 fn items_of(steps: [Step]) -> List<Item>? {
+  claim if result is some(items) { steps_of(items) == steps }
+
   var items = List<Item>()
-  for step in steps { items.push(try item_of(step)) }
+  for done, step in steps {
+    invariant items.size == done and every i, item in items { step_of(item) == steps[i] }
+
+    items.push(try item_of(step))
+  }
+
   items
 }
 
@@ -131,12 +216,16 @@ fn prefix_of(encoding: Encoding) -> Prefix {
 }
 
 fn fields_of(stretch: Stretch) -> Fields {
+  claim result.stretch == stretch
+
   blocks = blocks_of(stretch)
   only_block: Block? = if blocks is [block] and stretch.strings.is_empty() { block } else { none }
   Fields { stretch, blocks, reach: max(stretch.size, window_size), only_block }
 }
 
 fn head_of(take fields: Fields, count: Count) -> Head? {
+  claim if result is some(head) { head.fields == fields and planning.is_count_of(head, count) }
+
   match count {
     :fixed(times) => Head { fields, count: :fixed(times) }
     :slot(slot) => {
@@ -151,6 +240,8 @@ fn head_of(take fields: Fields, count: Count) -> Head? {
 }
 
 fn only_integer(stretch: Stretch) -> Encoding? {
+  claim if result is some(encoding) { planning.has_same_fields(stretch, stretch_of(encoding)) }
+
   [field] = stretch.ints else return none
   if stretch.size > field.encoding.size or not stretch.strings.is_empty() { return none }
   field.encoding

@@ -2,7 +2,7 @@ import ./steps
 import ./syntax
 
 fn shape(text: Str) -> Text {
-  plan_of(steps.compile(syntax.parse(text)).steps).map(plan => describe(plan)) else "none"
+  plan_of(steps.compile(syntax.parse(text))).map(plan => describe(plan)) else "none"
 }
 
 fn describe(plan: Plan) -> Text {

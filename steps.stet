@@ -62,6 +62,12 @@ pub spec fn are_laid_out(ints: [IntField], strings: [StringField], size: Int) ->
 
 pub const empty_stretch = Stretch { size: 0, ints: [], strings: [], counts: [], has_padding: false }
 
+// Returns the stretch that has just one integer.
+pub spec fn stretch_of(encoding: Encoding) -> Stretch {
+  field = IntField { offset: 0, encoding, range: encoding.range() }
+  Stretch { size: encoding.size, ints: [field], strings: [], counts: [], has_padding: false }
+}
+
 // Keeps those of the stretch's values that later steps use as counts.
 pub inline fn Stretch.keep_counts(self, values: [i128], edit counts: [u64]) {
   for field in @counts { counts[field.slot] = u64(values[field.index]) }
