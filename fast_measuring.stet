@@ -1,14 +1,26 @@
 // Works out a record's size in bytes by its plan. Like measuring.stet, it reads the input as if
 // endless zeros came after it.
 
+import ./field_format { bits_at }
+import ./format { counted_at, group_at, step_at, steps_at }
 import ./integers { Encoding }
 import ./lengths { find_zero, load_length, with_length }
 import ./measuring { load_padded }
+import ./plan_format { entry_of, head_in, items_at, plan_at, plans_at, steps_of, tail_of, times_at }
 import ./plans { Head, Item, Plan, Prefix }
+import ./proofs/plan_parts { next_item, one_entry, same_plan }
+import ./proofs/repeats { rest_are_alike }
+import ./steps { Step }
 
 // Returns none for a record of more than 2^56 bytes, which is left to measuring.stet.
 pub simd fn size_of(plan: Plan, input: [u8]) -> Size? {
+  claim if result is some(size) { size == plan_at(plan, input, 0).size }
   claim never allocates
+
+  proof unfold plan_at(plan, input, 0)
+  proof if head_in(plan) is some(head) {
+    unfold step_at(tail_of(plan, times_at(head, input, 0)), input, head.size(), [])
+  }
 
   match plan {
     :fields(fields) => fields.stretch.size
@@ -18,12 +30,29 @@ pub simd fn size_of(plan: Plan, input: [u8]) -> Size? {
     :sized_string(head, _) => end_of_repeat(head.size(), count_of(head, input), 1)
     :entries(head, key, length) => {
       key_size = key.size
-      end_of_group(head, input, at => end_of_counted(length, input, at + key_size))
+      prove every at: Size {
+        steps_at(entry_of(key, length.encoding), 2, input, at, []).size
+          == key_size + counted_at(length.encoding, input, at + key_size).size
+      } by {
+        one_entry(key, length.encoding, input, at)
+      }
+
+      end_of_group(
+        head,
+        proof_only(entry_of(key, length.encoding)),
+        input,
+        at => end_of_counted(length, input, at + key_size),
+      )
     }
-    :group(head, items) => end_of_group(head, input, at => end_of_items(items, input, at))
+    :group(head, items) =>
+      end_of_group(head, proof_only(steps_of(items)), input, at => end_of_items(items, input, at))
     :several(plans) => {
       var at: Size = 0
-      for part in plans {
+      for done, part in plans {
+        invariant at == plans_at(plans, done, input, 0).size
+
+        proof unfold plans_at(plans, done + 1, input, 0)
+        proof same_plan(part, input, at, input[min(at, input.size)..], 0)
         at = try Size.of(at + try size_of(part, input[min(at, input.size)..]))
       }
 
@@ -33,8 +62,15 @@ pub simd fn size_of(plan: Plan, input: [u8]) -> Size? {
 }
 
 inline fn end_of_items(items: [Item], input: [u8], start: Size) -> Size? {
+  claim if result is some(end) {
+    end == start + items_at(items, items.size, input, start).size
+  }
+
   var at = start
-  for item in items {
+  for done, item in items {
+    invariant at == start + items_at(items, done, input, start).size
+
+    proof next_item(items, done, input, start)
     at = try match item {
       :fields(fields) => Size.of(at + fields.stretch.size)
       :counted_string(length) => end_of_counted(length, input, at)
@@ -46,16 +82,40 @@ inline fn end_of_items(items: [Item], input: [u8], start: Size) -> Size? {
 }
 
 inline fn end_of_counted(length: Prefix, input: [u8], at: Int) -> Size? {
+  claim if result is some(end) { end == at + counted_at(length.encoding, input, at).size }
+
   end_of_repeat(at + length.size, length_at(length.encoding, input, at), 1)
 }
 
-inline fn end_of_group(head: Head, input: [u8], end_of_one: fn(Size) -> Size?) -> Size? {
+inline fn end_of_group(
+  head: Head,
+  body: ProofOnly<List<Step>>,
+  input: [u8],
+  end_of_one: fn(Size) -> Size?,
+) -> Size? {
+  proved require every at: Size {
+    if end_of_one(at) is some(end) { end == at + steps_at(body, body.size, input, at, []).size }
+  }
+
+  claim if result is some(end) {
+    end == head.size() + group_at(body, times_at(head, input, 0), input, head.size(), []).size
+  }
+
   var at = head.size(), left = count_of(head, input)
+  spec count = left
   while left > 0 {
+    invariant left <= count
+      and at == head.size() + group_at(body, count - left, input, head.size(), []).size
+
     end = try end_of_one(at)
+    proof unfold group_at(body, count - left + 1, input, head.size(), [])
 
     // If a repetition reads no input then the rest are just like it.
-    if at >= input.size or end == at { return end_of_repeat(at, left, end - at) }
+    if at >= input.size or end == at {
+      proof rest_are_alike(body, count - left, count, input, head.size(), [])
+      return end_of_repeat(at, left, end - at)
+    }
+
     at = end
     left -= 1
   }
@@ -64,6 +124,8 @@ inline fn end_of_group(head: Head, input: [u8], end_of_one: fn(Size) -> Size?) -
 }
 
 inline fn end_of_repeat(start: Int, count: u64, size: Size) -> Size? {
+  claim if result is some(end) { end == start + count * size }
+
   Size.of(start + try Size.of(try count.checked_mul(u64(size))))
 }
 
@@ -75,6 +137,8 @@ inline fn count_of(head: Head, input: [u8]) -> u64 {
 }
 
 inline fn length_at(encoding: Encoding, input: [u8], at: Int) -> u64 {
+  claim if encoding.min == 0 { result == bits_at(encoding, input, at) }
+
   if at + encoding.size <= input.size {
     return with_length(encoding, constant => load_length(constant, input, at))
   }

@@ -34,6 +34,8 @@ pub spec fn record_at(program: Program, input: [u8]) -> Reading {
 pub spec fn steps_at(steps: [Step], done: Int, input: [u8], at: Int, scope: [u64]) -> Reading {
   opaque
 
+  claim if done == 0 { result == nothing() }
+
   if not 0 < done <= steps.size { return nothing() }
   before = steps_at(steps, done - 1, input, at, scope)
   before.then(
@@ -85,6 +87,8 @@ pub spec fn count_in(count: Count, scope: [u64]) -> u64 {
 
 pub spec fn group_at(body: [Step], count: Int, input: [u8], at: Int, scope: [u64]) -> Reading {
   opaque
+
+  claim if count == 0 { result == nothing() }
 
   if count <= 0 { return nothing() }
   before = group_at(body, count - 1, input, at, scope)

@@ -1,7 +1,7 @@
 // Finds where strings end. Their lengths can't be predicted, so short ones take no branch on that.
 
 import masks
-import ./field_format { zero_from }
+import ./field_format { bits_at, zero_from }
 import ./integers { Encoding }
 
 // Calls `f` with the encoding as a constant, if it's one that's usual for a length or a count.
@@ -19,6 +19,7 @@ pub inline fn with_length<R>(encoding: Encoding, f: fn(Encoding) -> R) -> R {
 
 pub inline fn load_length(encoding: Encoding, input: [u8], at: Size) -> u64 {
   require at + encoding.size <= input.size
+  claim if encoding.min == 0 { result == bits_at(encoding, input, at) }
 
   match encoding {
     :uint8 | :uint16_be | :uint16_le => u64(encoding.load(input, at))

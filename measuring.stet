@@ -11,7 +11,6 @@ import ./format {
 import ./integers { Encoding }
 import ./proofs/locality { same_step, same_steps, same_stretch }
 import ./proofs/repeats { next_step, rest_are_alike }
-import ./proofs/shortest
 import ./soundness { are_sound, is_sound }
 import ./steps { Extent, Program, Step, Stretch, max_size }
 

@@ -8,9 +8,12 @@ import ./checking
 import ./fast_measuring
 import ./fast_reading
 import ./fast_writing
+import ./format
 import ./measuring
 import ./plan_format
 import ./plans
+import ./proofs/locality
+import ./proofs/shortest
 import ./reading
 import ./steps { Values }
 import ./syntax
@@ -43,6 +46,11 @@ UnpackError is Shown {
 // A compiled template. No call changes it, so one can serve any number of records and threads.
 pub type Template { program: steps.Program, plan: plans.Plan? }
   claim if @plan is some(plan) { plan_format.stands_for(plan, @program) }
+
+// Returns the record at the start of the input, as if endless zeros came after that.
+internal spec fn Template.record_at(self, input: [u8]) -> format.Reading {
+  format.record_at(@program, input)
+}
 
 pub fn compile(text: Str) -> Template fails TemplateError {
   program = steps.compile(syntax.parse(text))
@@ -120,6 +128,23 @@ fn Template.why_unread(self, input: [u8], int_room: Size, string_room: Size) -> 
 // Returns the fewest further bytes that could complete the record at the start of the input, or 0
 // if it's all there.
 pub fn Template.needed(self, input: [u8]) -> Size {
+  claim result == max(min(@record_at(input).size, steps.max_size) - input.size, 0)
+
   planned = if @plan is some(plan) { fast_measuring.size_of(plan, input) } else { none }
   max((planned else measuring.measure(@program, input).bytes) - input.size, 0)
+}
+
+internal proof fn record_grows(template: Template, short: [u8], long: [u8]) {
+  require short.is_prefix_of(long)
+  claim template.record_at(short).size <= template.record_at(long).size
+
+  shortest.zeros_are_shortest(template.program, short, long)
+}
+
+// A record's meaning depends only on its own bytes.
+internal proof fn record_is_local(template: Template, a: [u8], b: [u8]) {
+  require locality.agree(a, 0, b, 0, template.record_at(a).size)
+  claim template.record_at(a) == template.record_at(b)
+
+  locality.same_steps(template.program.steps, template.program.steps.size, [], a, 0, b, 0)
 }

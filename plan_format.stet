@@ -1,7 +1,9 @@
 // Says what a record means by its plan, in the words of format.stet. None of it is ever run.
 
 import ./field_format { bits_at }
-import ./format { Reading, nothing, record_at, step_at, steps_at, stretch_at }
+import ./format {
+  Reading, counted_at, nothing, record_at, step_at, steps_at, stretch_at, terminated_at,
+}
 import ./plans { Head, Item, Plan }
 import ./integers { Encoding }
 import ./steps { Program, Step, stretch_of }
@@ -47,6 +49,8 @@ pub spec fn plan_at(plan: Plan, input: [u8], at: Int) -> Reading {
 pub spec fn plans_at(plans: [Plan], done: Int, input: [u8], at: Int) -> Reading {
   opaque
 
+  claim if done == 0 { result == nothing() }
+
   if not 0 < done <= plans.size { return nothing() }
   before = plans_at(plans, done - 1, input, at)
   before.then(plan_at(plans[done - 1], input, at + before.size))
@@ -54,6 +58,14 @@ pub spec fn plans_at(plans: [Plan], done: Int, input: [u8], at: Int) -> Reading 
 
 pub spec fn items_at(items: [Item], done: Int, input: [u8], at: Int) -> Reading {
   steps_at(steps_of(items), done, input, at, [])
+}
+
+pub spec fn item_at(item: Item, input: [u8], at: Int) -> Reading {
+  match item {
+    :fields(fields) => stretch_at(fields.stretch, input, at)
+    :counted_string(length) => counted_at(length.encoding, input, at)
+    :terminated_string => terminated_at(input, at)
+  }
 }
 
 pub spec fn head_in(plan: Plan) -> Head? {

@@ -1,0 +1,99 @@
+// Lemmas about the parts of a plan, for the code that runs one.
+
+import ../format { counted_at, nothing, scope_after, step_at, steps_at, stretch_at }
+import ../integers { Encoding }
+import ../plan_format {
+  entry_of, head_in, item_at, items_at, plan_at, plans_at, steps_of, tail_of, times_at,
+}
+import ../plans { Item, Plan }
+import ../steps { stretch_of }
+import ./locality { agree, same_int, same_step, same_steps, same_stretch }
+import ./repeats { is_part, next_step }
+
+pub proof fn next_item(items: [Item], done: Int, input: [u8], at: Int) {
+  spec before = items_at(items, done, input, at)
+
+  require 0 <= done < items.size
+
+  claim items_at(items, done + 1, input, at)
+    == before.then(item_at(items[done], input, at + before.size))
+
+  steps = steps_of(items)
+  next_step(steps, done, input, at, [])
+  unfold step_at(steps[done], input, at + before.size, scope_after(steps, done, input, at, []))
+}
+
+pub proof fn one_entry(key: Encoding, length: Encoding, input: [u8], at: Int) {
+  claim steps_at(entry_of(key, length), 2, input, at, [])
+    == stretch_at(stretch_of(key), input, at).then(counted_at(length, input, at + key.size))
+
+  steps = entry_of(key, length)
+  prove steps_at(steps, 0, input, at, []) == nothing()
+  next_step(steps, 0, input, at, [])
+  next_step(steps, 1, input, at, [])
+  unfold step_at(steps[0], input, at, scope_after(steps, 0, input, at, []))
+  unfold step_at(steps[1], input, at + key.size, scope_after(steps, 1, input, at, []))
+}
+
+// Says what a plan with a head reads, for each of the two parts.
+pub proof fn head_and_tail(plan: Plan, input: [u8], at: Int) {
+  claim if head_in(plan) is some(head) {
+    plan_at(plan, input, at) == stretch_at(head.fields.stretch, input, at)
+      .then(step_at(tail_of(plan, times_at(head, input, at)), input, at + head.size(), []))
+  }
+
+  unfold plan_at(plan, input, at)
+}
+
+pub proof fn plans_grow(plans: [Plan], done: Int, count: Int, input: [u8], at: Int) {
+  require 0 <= done <= count <= plans.size
+  decreases count
+  claim is_part(plans_at(plans, done, input, at), plans_at(plans, count, input, at))
+
+  if done < count {
+    plans_grow(plans, done, count - 1, input, at)
+    unfold plans_at(plans, count, input, at)
+  }
+}
+
+pub proof fn same_plan(plan: Plan, a: [u8], a_at: Int, b: [u8], b_at: Int) {
+  require agree(a, a_at, b, b_at, plan_at(plan, a, a_at).size)
+  claim plan_at(plan, a, a_at) == plan_at(plan, b, b_at)
+
+  unfold plan_at(plan, a, a_at)
+  unfold plan_at(plan, b, b_at)
+  if plan is :fields(fields) { same_stretch(fields.stretch, a, a_at, b, b_at) }
+  if plan is :items(items) {
+    same_steps(steps_of(items), items.size, [], a, a_at, b, b_at)
+  }
+
+  if plan is :several(plans) { same_plans(plans, plans.size, a, a_at, b, b_at) }
+  if head_in(plan) is some(head) {
+    same_stretch(head.fields.stretch, a, a_at, b, b_at)
+    if head.count is :field(field) {
+      same_int(field.encoding, a, a_at + field.offset, b, b_at + field.offset)
+    }
+
+    same_step(
+      tail_of(plan, times_at(head, a, a_at)),
+      [],
+      a,
+      a_at + head.size(),
+      b,
+      b_at + head.size(),
+    )
+  }
+}
+
+pub proof fn same_plans(plans: [Plan], done: Int, a: [u8], a_at: Int, b: [u8], b_at: Int) {
+  require agree(a, a_at, b, b_at, plans_at(plans, done, a, a_at).size)
+  claim plans_at(plans, done, a, a_at) == plans_at(plans, done, b, b_at)
+
+  unfold plans_at(plans, done, a, a_at)
+  unfold plans_at(plans, done, b, b_at)
+  if 0 < done <= plans.size {
+    same_plans(plans, done - 1, a, a_at, b, b_at)
+    size = plans_at(plans, done - 1, a, a_at).size
+    same_plan(plans[done - 1], a, a_at + size, b, b_at + size)
+  }
+}
