@@ -3,6 +3,7 @@
 // The field is at the start of `bytes`, and again every `stride` bytes. Its values are the first of
 // `ints`, and every `width` after that.
 
+import ./field_format { int_at }
 import ./integers { Encoding }
 
 // A repeat is done a field at a time, over at most this many repetitions, which stay in the cache.
@@ -50,33 +51,88 @@ pub fn array_fits(encoding: Encoding, ints: [i128]) -> Bool {
   highs <= 1 and lows <= u64(encoding.max)
 }
 
-pub fn load_column(encoding: Encoding, bytes: [u8], stride: Size, edit ints: [i128], width: Size) {
+pub fn load_column(
+  encoding: Encoding,
+  bytes: [u8],
+  stride: Size,
+  edit ints: [i128],
+  width: Size,
+  rows: ProofOnly<Size>,
+) {
   require width > 0
+  proved require is_column(rows, width, ints.size),
+    rows == 0 or (rows - 1) * stride + encoding.size <= bytes.size
+  claim every row in 0..rows { ints[row * width] == int_at(encoding, bytes, row * stride) }
+  claim every i in 0..ints.size { i % width == 0 or ints[i] == (old ints)[i] }
 
-  with_constant(encoding, constant => {
-    if width == 1 and stride == constant.size and bytes.size == ints.size * constant.size {
-      // A plain array has constant steps, which makes a tighter loop.
-      var done = 0
-      while done + 16 <= ints.size {
-        bytes.prefetch(done * constant.size + prefetch_distance)
-        for k in 0..16 {
-          ints[done + k] = constant.load(bytes, (done + k) * constant.size)
+  with_constant(
+    encoding,
+    constant => load_constant_column(constant, bytes, stride, edit ints, width, rows),
+  )
+}
+
+// This many values have just this many rows.
+spec fn is_column(rows: Int, width: Int, size: Int) -> Bool {
+  (rows - 1) * width < size <= rows * width
+}
+
+inline fn load_constant_column(
+  encoding: Encoding,
+  bytes: [u8],
+  stride: Size,
+  edit ints: [i128],
+  width: Size,
+  rows: ProofOnly<Size>,
+) {
+  proved require width > 0,
+    is_column(rows, width, ints.size),
+    rows == 0 or (rows - 1) * stride + encoding.size <= bytes.size
+  claim every row in 0..rows { ints[row * width] == int_at(encoding, bytes, row * stride) }
+  claim every i in 0..ints.size { i % width == 0 or ints[i] == (old ints)[i] }
+
+  if width == 1 and stride == encoding.size and bytes.size == ints.size * encoding.size {
+    // A plain array has constant steps, which makes a tighter loop.
+    var done = 0
+    while done + 16 <= ints.size {
+      invariant 0 <= done <= ints.size
+        and every row in 0..done { ints[row] == int_at(encoding, bytes, row * encoding.size) }
+
+      bytes.prefetch(done * encoding.size + prefetch_distance)
+      for k in 0..16 {
+        invariant every row in 0..done + k {
+          ints[row] == int_at(encoding, bytes, row * encoding.size)
         }
 
-        done += 16
+        ints[done + k] = encoding.load(bytes, (done + k) * encoding.size)
       }
 
-      for i in done..ints.size { ints[i] = constant.load(bytes, i * constant.size) }
-      return
+      done += 16
     }
 
-    var i = 0, at = 0
-    while i < ints.size {
-      ints[i] = constant.load(bytes, at)
-      i += width
-      at += stride
+    for i in done..ints.size {
+      invariant every row in 0..i { ints[row] == int_at(encoding, bytes, row * encoding.size) }
+
+      ints[i] = encoding.load(bytes, i * encoding.size)
     }
-  })
+
+    return
+  }
+
+  var i = 0, at = 0
+  spec var rows_done = 0
+  while i < ints.size {
+    invariant 0 <= rows_done <= rows and i == rows_done * width and at == rows_done * stride
+    invariant every row in 0..rows_done {
+      ints[row * width] == int_at(encoding, bytes, row * stride)
+    }
+
+    invariant every k in 0..ints.size { k % width == 0 or ints[k] == (old ints)[k] }
+
+    ints[i] = encoding.load(bytes, at)
+    i += width
+    at += stride
+    spec rows_done += 1
+  }
 }
 
 pub fn store_column(encoding: Encoding, edit bytes: [u8], stride: Size, ints: [i128], width: Size) {

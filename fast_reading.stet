@@ -255,6 +255,7 @@ simd fn read_array(
     encoding.size,
     edit ints[start.ints..end.ints],
     1,
+    proof_only(Size(count)),
   )
   end
 }

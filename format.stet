@@ -7,7 +7,7 @@ import ./counts { Count }
 import ./field_format { bits_at, bytes_at, int_at, string_at, zero_from }
 import ./integers { Encoding }
 import ./soundness { counts_kept }
-import ./steps { Program, Step, Stretch }
+import ./steps { Extent, Program, Step, Stretch }
 import ./strings { Fill }
 
 // What some part of a record holds, and how many bytes it takes.
@@ -17,6 +17,30 @@ pub spec fn nothing() -> Reading { Reading { size: 0, ints: [], strings: [] } }
 
 pub spec fn Reading.then(self, next: Reading) -> Reading {
   Reading { size: @size + next.size, ints: @ints + next.ints, strings: @strings + next.strings }
+}
+
+// The reading has exactly the bytes and values from `start` to `end`.
+pub spec fn Reading.is_between(
+  self,
+  start: Extent,
+  end: Extent,
+  ints: [i128],
+  strings: [[u8]],
+) -> Bool {
+  end.bytes == start.bytes + @size
+    and end.ints == start.ints + @ints.size
+    and end.ints <= ints.size
+    and end.strings == start.strings + @strings.size
+    and end.strings <= strings.size
+    and ints[start.ints..end.ints] == @ints
+    and strings[start.strings..end.strings] == @strings
+}
+
+// If the reading begins at `start`, there's enough input for it, and room for its values.
+pub spec fn Reading.fits(self, start: Extent, input: [u8], ints: [i128], strings: [[u8]]) -> Bool {
+  start.bytes + @size <= input.size
+    and start.ints + @ints.size <= ints.size
+    and start.strings + @strings.size <= strings.size
 }
 
 pub spec fn one_string(string: [u8], size: Int) -> Reading {

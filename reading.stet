@@ -2,8 +2,58 @@
 // measuring.stet to say what and by how much.
 
 import ./columns { load_column, rows_per_block }
-import ./counts { with_counts }
+import ./counts { Scope, empty_scope, holds_scope, with_counts }
+import ./field_format { int_at }
+import ./format {
+  Reading, counts_at, group_at, record_at, rows_at, scope_after, scope_with, step_at, steps_at,
+  stretch_at,
+}
+import ./proofs/locality { same_int, same_rows, same_stretch, same_string }
+import ./proofs/repeats { group_grows, next_step, rest_are_empty, steps_grow }
+import ./proofs/rows {
+  cells_make_rows, has_int, has_ints, has_string, has_strings, is_done, other_column,
+  rows_are_apart,
+}
+import ./soundness { are_sound, is_sound }
 import ./steps { Extent, Program, Step, Stretch }
+
+// The slices that a record is read into.
+pub spec data Slices { ints: List<i128>, strings: List<List<u8>> }
+
+pub spec fn slices(ints: [i128], strings: [[u8]]) -> Slices { Slices { ints, strings } }
+
+// Either the reading is now in the slices, after the values before `start`, or else it doesn't fit.
+pub spec fn is_outcome(
+  outcome: Extent?,
+  reading: Reading,
+  start: Extent,
+  input: [u8],
+  before: Slices,
+  after: Slices,
+) -> Bool {
+  end = outcome else return not reading.fits(start, input, after.ints, after.strings)
+  end.bytes <= input.size
+    and reading.is_between(start, end, after.ints, after.strings)
+    and after.ints.size == before.ints.size
+    and after.strings.size == before.strings.size
+    and after.ints[..start.ints] == before.ints[..start.ints]
+    and after.strings[..start.strings] == before.strings[..start.strings]
+}
+
+pub proof fn then_read(
+  first: Reading,
+  next: Reading,
+  start: Extent,
+  at: Extent,
+  end: Extent?,
+  input: [u8],
+  a: Slices,
+  b: Slices,
+  c: Slices,
+) {
+  require is_outcome(at, first, start, input, a, b), is_outcome(end, next, at, input, b, c)
+  claim is_outcome(end, first.then(next), start, input, a, c)
+}
 
 // Returns none if the input is too short, or there's too little room for the values.
 pub fn read_record(
@@ -13,13 +63,20 @@ pub fn read_record(
   edit strings: [[u8]],
 ) -> Extent? {
   from input
+  claim is_outcome(
+    result,
+    record_at(program, input),
+    Extent {},
+    input,
+    old slices(ints, strings),
+    slices(ints, strings),
+  )
 
   // A fixed record needs no loop over steps, and no counts.
   if program.steps is [:stretch(stretch)] {
-    limit = Extent { bytes: input.size, ints: ints.size, strings: strings.size }
-    end = try stretch.end(Extent {}, limit)
-    read_stretch(stretch, input[..end.bytes], edit ints[..end.ints], edit strings[..end.strings])
-    return end
+    proof next_step(program.steps, 0, input, 0, [])
+    proof unfold step_at(program.steps[0], input, 0, scope_after(program.steps, 0, input, 0, []))
+    return read_stretch_at(stretch, Extent {}, input, edit ints, edit strings)
   }
 
   with_counts(
@@ -31,6 +88,7 @@ pub fn read_record(
       edit ints,
       edit strings,
       edit counts,
+      empty_scope(),
     ),
   )
 }
@@ -46,69 +104,131 @@ inline fn read_steps(
   edit ints: [i128],
   edit strings: [[u8]],
   edit counts: [u64],
+  scope: Scope,
 ) -> Extent? {
   from input
 
   proved require is_within(start, input, ints, strings)
+  proved require are_sound(steps, scope.size, counts.size), holds_scope(counts, scope)
   claim never allocates
-  claim if result is some(end) { is_within(end, input, ints, strings) }
+  claim is_outcome(
+    result,
+    steps_at(steps, steps.size, input, start.bytes, scope),
+    start,
+    input,
+    old slices(ints, strings),
+    slices(ints, strings),
+  )
+  claim if result is some(end) {
+    is_within(end, input, ints, strings) and holds_scope(counts, scope)
+  }
 
-  limit = Extent { bytes: input.size, ints: ints.size, strings: strings.size }
   var at = start
-  for step in steps {
-    match step {
-      :stretch(stretch) => {
-        end = try stretch.end(at, limit)
-        read_stretch(
-          stretch,
-          input[at.bytes..end.bytes],
-          edit ints[at.ints..end.ints],
-          edit strings[at.strings..end.strings],
-        )
-        stretch.keep_counts(ints[at.ints..end.ints], edit counts)
-        at = end
-      }
-      :repeat(stretch, times) => {
-        count = times.value(counts)
-        end = try stretch.end_of_repeat(at, count, limit)
-        read_repeat(
-          stretch,
-          count,
-          input[at.bytes..end.bytes],
-          edit ints[at.ints..end.ints],
-          edit strings[at.strings..end.strings],
-        )
-        at = end
-      }
-      :group(body, count) => at =
-        try read_group(body, count.value(counts), at, input, edit ints, edit strings, edit counts)
-      :sized_string(fill, count) => {
-        size = count.value(counts)
-        if size > input.size - at.bytes or at.strings >= strings.size { return none }
-        strings[at.strings] = fill.load(input[at.bytes..at.bytes + Size(size)])
-        at.bytes += Size(size)
-        at.strings += 1
-      }
-      :counted_string(length) => {
-        first = at.bytes + length.size
-        if first > input.size or at.strings >= strings.size { return none }
-        size = length.load(input, at.bytes)
-        if size > input.size - first { return none }
-        at.bytes = first + Size(size)
-        strings[at.strings] = input[first..at.bytes]
-        at.strings += 1
-      }
-      :terminated_string => {
-        size = try input[at.bytes..].find(0)
-        if at.strings >= strings.size { return none }
-        strings[at.strings] = input[at.bytes..at.bytes + size]
-        at.bytes += size + 1
-        at.strings += 1
-      }
+  for done, step in steps {
+    spec before = steps_at(steps, done, input, start.bytes, scope)
+    spec inner = scope_after(steps, done, input, start.bytes, scope)
+
+    invariant is_outcome(at, before, start, input, old slices(ints, strings), slices(ints, strings))
+    invariant holds_scope(counts, inner)
+
+    prove is_sound(step, inner.size, counts.size)
+    spec earlier = slices(ints, strings)
+    end = read_step(step, at, input, edit ints, edit strings, edit counts, proof_only(inner))
+    proof {
+      next_step(steps, done, input, start.bytes, scope)
+      steps_grow(steps, done + 1, steps.size, input, start.bytes, scope)
+      then_read(
+        before,
+        step_at(step, input, at.bytes, inner),
+        start,
+        at,
+        end,
+        input,
+        old slices(ints, strings),
+        earlier,
+        slices(ints, strings),
+      )
     }
+
+    at = try end
   }
 
   at
+}
+
+inline fn read_step(
+  step: Step,
+  at: Extent,
+  input: [u8],
+  edit ints: [i128],
+  edit strings: [[u8]],
+  edit counts: [u64],
+  scope: Scope,
+) -> Extent? {
+  from input
+
+  proved require is_within(at, input, ints, strings)
+  proved require is_sound(step, scope.size, counts.size), holds_scope(counts, scope)
+  claim is_outcome(
+    result,
+    step_at(step, input, at.bytes, scope),
+    at,
+    input,
+    old slices(ints, strings),
+    slices(ints, strings),
+  )
+  claim if result is not none {
+    holds_scope(counts, scope_with(step, input, at.bytes, scope))
+  }
+
+  proof unfold step_at(step, input, at.bytes, scope)
+  match step {
+    :stretch(stretch) => {
+      end = try read_stretch_at(stretch, at, input, edit ints, edit strings)
+      stretch.keep_counts(ints[at.ints..end.ints], edit counts)
+      prove stretch.counts_among(ints[at.ints..end.ints]) == counts_at(stretch, input, at.bytes)
+      end
+    }
+    :repeat(stretch, times) => {
+      count = times.value(counts)
+      limit = Extent { bytes: input.size, ints: ints.size, strings: strings.size }
+      end = try stretch.end_of_repeat(at, count, limit)
+      read_repeat(
+        stretch,
+        count,
+        input[at.bytes..end.bytes],
+        edit ints[at.ints..end.ints],
+        edit strings[at.strings..end.strings],
+      )
+      proof same_rows(stretch, count, input, at.bytes, input[at.bytes..end.bytes], 0)
+      end
+    }
+    :group(body, count) =>
+      read_group(body, count.value(counts), at, input, edit ints, edit strings, edit counts, scope)
+    :sized_string(fill, count) => {
+      size = count.value(counts)
+      if size > input.size - at.bytes or at.strings >= strings.size { return none }
+      end = at.bytes + Size(size)
+      strings[at.strings] = fill.load(input[at.bytes..end])
+      proof same_string(fill, size, input, at.bytes, input[at.bytes..end], 0)
+      Extent { ..at, bytes: end, strings: at.strings + 1 }
+    }
+    :counted_string(length) => {
+      first = at.bytes + length.size
+      if first > input.size or at.strings >= strings.size { return none }
+      size = length.load(input, at.bytes)
+      if size > input.size - first { return none }
+      end = first + Size(size)
+      strings[at.strings] = input[first..end]
+      Extent { ..at, bytes: end, strings: at.strings + 1 }
+    }
+    :terminated_string => {
+      size = try input[at.bytes..].find(0)
+      if at.strings >= strings.size { return none }
+      strings[at.strings] = input[at.bytes..at.bytes + size]
+      Extent { ..at, bytes: at.bytes + size + 1, strings: at.strings + 1 }
+    }
+  }
 }
 
 fn read_group(
@@ -119,15 +239,51 @@ fn read_group(
   edit ints: [i128],
   edit strings: [[u8]],
   edit counts: [u64],
+  scope: Scope,
 ) -> Extent? {
   from input
 
   proved require is_within(start, input, ints, strings)
-  claim if result is some(end) { is_within(end, input, ints, strings) }
+  proved require are_sound(body, scope.size, counts.size), holds_scope(counts, scope)
+  claim is_outcome(
+    result,
+    group_at(body, count, input, start.bytes, scope),
+    start,
+    input,
+    old slices(ints, strings),
+    slices(ints, strings),
+  )
+  claim if result is some(end) {
+    is_within(end, input, ints, strings) and holds_scope(counts, scope)
+  }
 
   var at = start
-  for _ in 0..count {
-    end = try read_steps(body, at, input, edit ints, edit strings, edit counts)
+  for done in 0..count {
+    spec before = group_at(body, done, input, start.bytes, scope)
+
+    invariant is_outcome(at, before, start, input, old slices(ints, strings), slices(ints, strings))
+    invariant holds_scope(counts, scope)
+
+    spec earlier = slices(ints, strings)
+    found = read_steps(body, at, input, edit ints, edit strings, edit counts, scope)
+    proof {
+      unfold group_at(body, done + 1, input, start.bytes, scope)
+      group_grows(body, done + 1, count, input, start.bytes, scope)
+      then_read(
+        before,
+        steps_at(body, body.size, input, at.bytes, scope),
+        start,
+        at,
+        found,
+        input,
+        old slices(ints, strings),
+        earlier,
+        slices(ints, strings),
+      )
+    }
+
+    end = try found
+    proof if end == at { rest_are_empty(body, done, count, input, start.bytes, scope) }
     if end == at { break }  // The rest would be empty too, and there may be 2^64 of them.
     at = end
   }
@@ -138,31 +294,162 @@ fn read_group(
 fn read_repeat(stretch: Stretch, count: u64, bytes: [u8], edit ints: [i128], edit strings: [[u8]]) {
   from bytes
 
+  proved require bytes.size == count * stretch.size,
+    ints.size == count * stretch.ints.size,
+    strings.size == count * stretch.strings.size
+  claim ints == rows_at(stretch, count, bytes, 0).ints
+    and strings == rows_at(stretch, count, bytes, 0).strings
+
   if stretch.value_count() == 0 { return }
 
   // A repetition has a value, and there's room for them all, so the count is small.
   rows = Size(count)
-  for first in 0..rows by rows_per_block {
+  var first: Size = 0
+  while first < rows {
+    invariant first <= rows
+      and has_ints(stretch, bytes, ints, first, first, 0)
+      and has_strings(stretch, bytes, strings, first, first, 0)
+
     last = min(first + rows_per_block, rows)
-    block = bytes[first * stretch.size..last * stretch.size]
-    width = stretch.ints.size
-    for column, field in stretch.ints {
-      load_column(
-        field.encoding,
-        block[field.offset..],
-        stretch.size,
-        edit ints[first * width + column..last * width],
-        width,
-      )
+    for column in 0..stretch.ints.size {
+      invariant has_ints(stretch, bytes, ints, first, last, column)
+
+      read_int_column(stretch, first, last, column, bytes, edit ints)
     }
 
-    for column, field in stretch.strings {
-      for row in first..last {
-        at = row * stretch.size + field.offset
-        strings[row * stretch.strings.size + column] = field.fill.load(bytes[at..at + field.size])
-      }
+    for column in 0..stretch.strings.size {
+      invariant has_strings(stretch, bytes, strings, first, last, column)
+
+      read_string_column(stretch, first, last, column, bytes, edit strings)
+    }
+
+    first = last
+  }
+
+  proof cells_make_rows(stretch, count, bytes, ints, strings)
+}
+
+inline fn read_int_column(
+  stretch: Stretch,
+  first: Size,
+  last: Size,
+  column: Size,
+  bytes: [u8],
+  edit ints: [i128],
+) {
+  proved require first < last,
+    column < stretch.ints.size,
+    last * stretch.size <= bytes.size,
+    last * stretch.ints.size <= ints.size
+  proved require has_ints(stretch, bytes, ints, first, last, column)
+  claim has_ints(stretch, bytes, ints, first, last, column + 1)
+
+  (field, width) = (stretch.ints[column], stretch.ints.size)
+  proof {
+    rows_are_apart(first, last, width)
+    rows_are_apart(first, last, stretch.size)
+  }
+
+  part = bytes[first * stretch.size + field.offset..last * stretch.size]
+  load_column(
+    field.encoding,
+    part,
+    stretch.size,
+    edit ints[first * width + column..last * width],
+    width,
+    proof_only(last - first),
+  )
+  prove every row in first..last { has_int(stretch, bytes, ints, row, column) } by {
+    rows_are_apart(row, last, width)
+    rows_are_apart(row, last, stretch.size)
+    prove ints[row * width + column] == int_at(field.encoding, part, (row - first) * stretch.size)
+    same_int(
+      field.encoding,
+      bytes,
+      row * stretch.size + field.offset,
+      part,
+      (row - first) * stretch.size,
+    )
+  }
+
+  prove every row in 0..last {
+    every other in 0..width {
+      if is_done(row, other, first, last, column) { has_int(stretch, bytes, ints, row, other) }
+    }
+  } by {
+    rows_are_apart(row, first, width)
+    unfold has_int(stretch, bytes, old ints, row, other)
+    if row >= first and row * width + other >= first * width + column {
+      other_column(row, other, first, column, width)
     }
   }
+}
+
+inline fn read_string_column(
+  stretch: Stretch,
+  first: Size,
+  last: Size,
+  column: Size,
+  bytes: [u8],
+  edit strings: [[u8]],
+) {
+  from bytes
+
+  proved require first < last,
+    column < stretch.strings.size,
+    last * stretch.size <= bytes.size,
+    last * stretch.strings.size <= strings.size
+  proved require has_strings(stretch, bytes, strings, first, last, column)
+  claim has_strings(stretch, bytes, strings, first, last, column + 1)
+
+  (field, width) = (stretch.strings[column], stretch.strings.size)
+  for row in first..last {
+    invariant has_strings(stretch, bytes, strings, first, last, column)
+    invariant every done in first..row { has_string(stretch, bytes, strings, done, column) }
+
+    spec before = strings
+    proof {
+      rows_are_apart(row, last, width)
+      rows_are_apart(row, last, stretch.size)
+    }
+
+    at = row * stretch.size + field.offset
+    strings[row * width + column] = field.fill.load(bytes[at..at + field.size])
+    proof same_string(field.fill, field.size, bytes, at, bytes[at..at + field.size], 0)
+    prove has_string(stretch, bytes, strings, row, column)
+    prove every r in 0..last {
+      every c in 0..width {
+        if has_string(stretch, bytes, before, r, c) { has_string(stretch, bytes, strings, r, c) }
+      }
+    } by {
+      rows_are_apart(r, row, width)
+      unfold has_string(stretch, bytes, before, r, c)
+    }
+  }
+}
+
+inline fn read_stretch_at(
+  stretch: Stretch,
+  at: Extent,
+  input: [u8],
+  edit ints: [i128],
+  edit strings: [[u8]],
+) -> Extent? {
+  from input
+  claim is_outcome(
+    result,
+    stretch_at(stretch, input, at.bytes),
+    at,
+    input,
+    old slices(ints, strings),
+    slices(ints, strings),
+  )
+
+  end = try stretch.end(at, Extent { bytes: input.size, ints: ints.size, strings: strings.size })
+  bytes = input[at.bytes..end.bytes]
+  read_stretch(stretch, bytes, edit ints[at.ints..end.ints], edit strings[at.strings..end.strings])
+  proof same_stretch(stretch, input, at.bytes, bytes, 0)
+  end
 }
 
 inline fn read_stretch(stretch: Stretch, bytes: [u8], edit ints: [i128], edit strings: [[u8]]) {
@@ -170,9 +457,15 @@ inline fn read_stretch(stretch: Stretch, bytes: [u8], edit ints: [i128], edit st
     ints.size == stretch.ints.size,
     strings.size == stretch.strings.size
   from bytes
+  spec reading = stretch_at(stretch, bytes, 0)
+  claim ints == reading.ints and strings == reading.strings
 
   for i, field in stretch.ints { ints[i] = field.encoding.load(bytes, field.offset) }
   for i, field in stretch.strings {
-    strings[i] = field.fill.load(bytes[field.offset..field.offset + field.size])
+    invariant every done in 0..i { strings[done] == reading.strings[done] }
+
+    part = bytes[field.offset..field.offset + field.size]
+    strings[i] = field.fill.load(part)
+    proof same_string(field.fill, field.size, bytes, field.offset, part, 0)
   }
 }

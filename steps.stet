@@ -1,8 +1,8 @@
 // Compiles a parsed template into the steps that pack and unpack it.
 
-import ./counts { Count }
+import ./counts { Count, holds_scope }
 import ./integers { Encoding, Range }
-import ./soundness { are_sound, check_steps }
+import ./soundness { are_sound, check_steps, is_sound }
 import ./strings { Fill }
 import ./syntax { FieldId, Item, Parsed }
 
@@ -70,7 +70,30 @@ pub spec fn stretch_of(encoding: Encoding) -> Stretch {
 
 // Keeps those of the stretch's values that later steps use as counts.
 pub inline fn Stretch.keep_counts(self, values: [i128], edit counts: [u64]) {
-  for field in @counts { counts[field.slot] = u64(values[field.index]) }
+  claim every scope: List<u64> {
+    if is_sound(:stretch(self), scope.size, counts.size) and holds_scope(old counts, scope) {
+      holds_scope(counts, scope + @counts_among(values))
+    }
+  }
+
+  for done, field in @counts {
+    invariant every scope: List<u64> {
+      if is_sound(:stretch(self), scope.size, counts.size) and holds_scope(old counts, scope) {
+        holds_scope(counts, scope + @counts_among(values)[..done])
+      }
+    }
+
+    counts[field.slot] = u64(values[field.index])
+  }
+}
+
+pub spec fn Stretch.counts_among(self, values: [i128]) -> [u64] {
+  opaque
+
+  claim result.size == @counts.size
+  claim every i, field in @counts { result[i] == u64.wrap(values.get(field.index) else 0) }
+
+  @counts.map(field => u64.wrap(values.get(field.index) else 0))
 }
 
 pub fn Stretch.extent(self) -> Extent {
@@ -85,6 +108,18 @@ pub inline fn Stretch.end(self, start: Extent, limit: Extent) -> Extent? {
 }
 
 pub inline fn Stretch.end_of_repeat(self, start: Extent, count: u64, limit: Extent) -> Extent? {
+  spec bytes_end = start.bytes + count * @size
+  spec ints_end = start.ints + count * @ints.size
+  spec strings_end = start.strings + count * @strings.size
+  claim if result is some(end) {
+    end.bytes == bytes_end and end.ints == ints_end and end.strings == strings_end
+  }
+
+  claim if @size + @value_count() > 0 {
+    (result is not none)
+      == (bytes_end <= limit.bytes and ints_end <= limit.ints and strings_end <= limit.strings)
+  }
+
   // No stretch is empty, so a count that's too large for a Size is past any limit.
   times = try Size.of(count)
   bytes = try Size.of(try times.checked_mul(@size))

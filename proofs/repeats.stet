@@ -1,6 +1,6 @@
 // Lemmas about the parts of a record, and about repetitions that are all alike.
 
-import ../format { Reading, group_at, scope_after, scope_with, step_at, steps_at }
+import ../format { Reading, group_at, nothing, scope_after, scope_with, step_at, steps_at }
 import ../steps { Step }
 import ./locality { same_steps }
 
@@ -78,5 +78,26 @@ pub proof fn steps_grow(steps: [Step], done: Int, count: Int, input: [u8], at: I
   if done < count {
     steps_grow(steps, done, count - 1, input, at, scope)
     next_step(steps, count - 1, input, at, scope)
+  }
+}
+
+pub proof fn rest_are_empty(
+  body: [Step],
+  done: Int,
+  count: Int,
+  input: [u8],
+  at: Int,
+  scope: [u64],
+) {
+  spec before = group_at(body, done, input, at, scope)
+
+  require 0 <= done <= count, steps_at(body, body.size, input, at + before.size, scope) == nothing()
+  decreases count
+
+  claim group_at(body, count, input, at, scope) == before
+
+  if count > done {
+    rest_are_empty(body, done, count - 1, input, at, scope)
+    unfold group_at(body, count, input, at, scope)
   }
 }
