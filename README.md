@@ -76,10 +76,11 @@ bench/main.stet gave these times for each record, through buffers of up to 200 M
 | `u8 n:u8 (m:u8 u16[m])[n]`, which has no plan | 10 | 130 ns | 78 ns |
 
 ## What's proved
+- `unpack` returns just what the bytes mean by format.stet, and succeeds exactly when the record is whole and there's room for its values. A short input is incomplete.
+- `needed` is exact, and never asks for more than the record takes.
+- No bytes make `unpack` or `needed` panic, unless the stack runs out.
 - When `pack` refuses a record, the output is unchanged. When it succeeds, nothing changes past the size that it returns.
-- The sizes that `unpack` returns are within the input and your slices.
-- In the steps, for one integer, `bytes` or `chars` field by itself, a value passes the field's test exactly when it would be read back the same. Writing an integer leaves the bytes around it alone. Plans have their own code for these fields, which is only tested.
-- The test of a whole array of integers passes exactly when each of them fits.
+- In both the steps and the plans, an integer, `bytes` or `chars` value passes its field's test exactly when it would be read back the same.
 - Running a template's steps or its plan never allocates, whatever the record's counts are. The scratch list above is made before the steps run.
 
-The rest is only tested: the round trip of a whole record, that `pack` tests every value and accepts every valid record, that the bytes are the ones the template describes, that a short input is incomplete and `needed` is exact, that a plan gives the same values, bytes and errors as the steps, and that no input causes a panic or a hang. Those tests compare the package with a plain model, and plans with steps, on made-up templates, cut-off records and damaged input. They also compare it with bytes from Python's `struct` and Perl's `pack`. Indexes that aren't proved safe are checked at run time.
+The rest is only tested: the round trip of a whole record, that `pack` tests every value and accepts every valid record, that the bytes are the ones the template describes, and that no input causes a hang.

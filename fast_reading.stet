@@ -4,12 +4,24 @@
 // from the start of their slices, and return none if one of those is too short.
 
 import ./columns { load_column, prefetch_ahead, with_constant }
-import ./field_format { string_at }
+import ./field_format { bytes_at, string_at }
+import ./blocks { Block, Lanes, ints_before }
+import ./format { group_at, rows_at, sized_at, step_at, stretch_at }
 import ./integers { Encoding }
 import ./lengths { counted_span, find_zero, load_length, with_length, zeros_at }
+import ./plan_format {
+  entry_of, has_no_empty_repeat, head_at, head_in, item_at, items_at, plan_at, plans_at, steps_of,
+  tail_of, times_at,
+}
 import ./plans { Fields, Head, Item, Plan }
-import ./reading { is_within }
-import ./steps { Extent, Stretch }
+import ./proofs/locality { same_rows, same_stretch }
+import ./proofs/plan_parts {
+  column_is_array, entries_have_one_of_each, next_entry, next_item, plans_grow, rows_grow,
+  same_plan,
+}
+import ./proofs/repeats { group_grows, steps_grow }
+import ./reading { is_outcome, is_within, slices, then_read }
+import ./steps { Extent, Stretch, stretch_of }
 import ./strings { Fill }
 
 pub inline fn read_record(
@@ -19,8 +31,22 @@ pub inline fn read_record(
   edit strings: [[u8]],
 ) -> Extent? {
   from input
+  proved require has_no_empty_repeat(plan)
+  claim is_outcome(
+    result,
+    plan_at(plan, input, 0),
+    Extent {},
+    input,
+    old slices(ints, strings),
+    slices(ints, strings),
+  )
   claim if result is some(end) { is_within(end, input, ints, strings) }
   claim never allocates
+
+  proof unfold plan_at(plan, input, 0)
+  proof if head_in(plan) is some(head) {
+    unfold step_at(tail_of(plan, times_at(head, input, 0)), input, head.size(), [])
+  }
 
   prefetch_ahead(input)
   match plan {
@@ -38,16 +64,76 @@ pub inline fn read_record(
 
 fn read_several(plans: [Plan], input: [u8], edit ints: [i128], edit strings: [[u8]]) -> Extent? {
   from input
+  proved require every plan in plans { has_no_empty_repeat(plan) }
+  claim is_outcome(
+    result,
+    plans_at(plans, plans.size, input, 0),
+    Extent {},
+    input,
+    old slices(ints, strings),
+    slices(ints, strings),
+  )
   claim if result is some(end) { is_within(end, input, ints, strings) }
 
   var at = Extent {}
-  for plan in plans {
-    at = at.plus(
-      try read_record(plan, input[at.bytes..], edit ints[at.ints..], edit strings[at.strings..])
+  for done, plan in plans {
+    spec before = plans_at(plans, done, input, 0)
+
+    invariant is_outcome(
+      at,
+      before,
+      Extent {},
+      input,
+      old slices(ints, strings),
+      slices(ints, strings),
     )
+
+    spec earlier = slices(ints, strings)
+    end = read_plan_at(plan, at, input, edit ints, edit strings)
+    proof {
+      unfold plans_at(plans, done + 1, input, 0)
+      plans_grow(plans, done + 1, plans.size, input, 0)
+      then_read(
+        before,
+        plan_at(plan, input, at.bytes),
+        Extent {},
+        at,
+        end,
+        input,
+        old slices(ints, strings),
+        earlier,
+        slices(ints, strings),
+      )
+    }
+
+    at = try end
   }
 
   at
+}
+
+inline fn read_plan_at(
+  plan: Plan,
+  at: Extent,
+  input: [u8],
+  edit ints: [i128],
+  edit strings: [[u8]],
+) -> Extent? {
+  from input
+  proved require has_no_empty_repeat(plan), is_within(at, input, ints, strings)
+  claim is_outcome(
+    result,
+    plan_at(plan, input, at.bytes),
+    at,
+    input,
+    old slices(ints, strings),
+    slices(ints, strings),
+  )
+
+  proof same_plan(plan, input, at.bytes, input[at.bytes..], 0)
+  at.plus(
+    try read_record(plan, input[at.bytes..], edit ints[at.ints..], edit strings[at.strings..])
+  )
 }
 
 simd fn read_fixed(
@@ -57,6 +143,14 @@ simd fn read_fixed(
   edit strings: [[u8]],
 ) -> Extent? {
   from input
+  claim is_outcome(
+    result,
+    stretch_at(fields.stretch, input, 0),
+    Extent {},
+    input,
+    old slices(ints, strings),
+    slices(ints, strings),
+  )
   claim if result is some(end) { is_within(end, input, ints, strings) }
 
   stretch = fields.stretch
@@ -64,15 +158,23 @@ simd fn read_fixed(
     Extent {},
     Extent { bytes: input.size, ints: ints.size, strings: strings.size },
   )
+  spec reading = stretch_at(stretch, input, 0)
   if fields.reach <= input.size {
-    for block in fields.blocks {
+    for done, block in fields.blocks {
+      invariant ints_before(fields.blocks, done) <= stretch.ints.size
+      invariant every i in 0..ints_before(fields.blocks, done) { ints[i] == reading.ints[i] }
+
+      prove block.is_at(stretch.ints, ints_before(fields.blocks, done))
       block.with_lanes(lanes => block.load(lanes, input, 0, edit ints, block.first))
     }
   } else {
     read_singly(stretch, input, edit ints)
   }
 
+  prove ints[..end.ints] == reading.ints
   for i, field in stretch.strings {
+    invariant every done in 0..i { strings[done] == reading.strings[done] }
+
     strings[i] = load_string(field.fill, input, field.offset, field.size)
   }
 
@@ -88,6 +190,14 @@ inline fn read_fields(
 ) -> Extent? {
   require is_within(at, input, ints, strings)
   from input
+  claim is_outcome(
+    result,
+    stretch_at(fields.stretch, input, at.bytes),
+    at,
+    input,
+    old slices(ints, strings),
+    slices(ints, strings),
+  )
 
   if fields.only_block is some(block)
       and at.bytes + fields.reach <= input.size
@@ -96,6 +206,7 @@ inline fn read_fields(
     return Extent { ..at, bytes: at.bytes + fields.stretch.size, ints: at.ints + block.lanes }
   }
 
+  proof same_stretch(fields.stretch, input, at.bytes, input[at.bytes..], 0)
   at.plus(
     try read_fixed(fields, input[at.bytes..], edit ints[at.ints..], edit strings[at.strings..])
   )
@@ -103,6 +214,9 @@ inline fn read_fields(
 
 // This is for the last few bytes of the input, where a block would read past its end.
 inline fn read_singly(stretch: Stretch, input: [u8], edit ints: [i128]) {
+  proved require stretch.size <= input.size, stretch.ints.size <= ints.size
+  claim every i in 0..stretch.ints.size { ints[i] == stretch_at(stretch, input, 0).ints[i] }
+
   for i, field in stretch.ints { ints[i] = field.encoding.load(input, field.offset) }
 }
 
@@ -119,6 +233,14 @@ inline fn load_string(fill: Fill, input: [u8], at: Size, size: Size) -> [u8] {
 
 simd fn read_items(items: [Item], input: [u8], edit ints: [i128], edit strings: [[u8]]) -> Extent? {
   from input
+  claim is_outcome(
+    result,
+    items_at(items, items.size, input, 0),
+    Extent {},
+    input,
+    old slices(ints, strings),
+    slices(ints, strings),
+  )
   claim if result is some(end) { is_within(end, input, ints, strings) }
 
   read_items_at(items, Extent {}, input, edit ints, edit strings)
@@ -133,29 +255,79 @@ inline fn read_items_at(
 ) -> Extent? {
   require is_within(start, input, ints, strings)
   from input
+  claim is_outcome(
+    result,
+    items_at(items, items.size, input, start.bytes),
+    start,
+    input,
+    old slices(ints, strings),
+    slices(ints, strings),
+  )
 
   var at = start
-  for item in items {
-    match item {
-      :fields(fields) => at = try read_fields(fields, at, input, edit ints, edit strings)
-      :counted_string(length) => {
-        if at.strings >= strings.size { return none }
-        (first, end) = try counted_span(length.encoding, input, at.bytes)
-        strings[at.strings] = input[first..end]
-        at.bytes = end
-        at.strings += 1
-      }
-      :terminated_string => {
-        end = find_zero(input, at.bytes)
-        if end >= input.size or at.strings >= strings.size { return none }
-        strings[at.strings] = input[at.bytes..end]
-        at.bytes = end + 1
-        at.strings += 1
-      }
+  for done, item in items {
+    spec before = items_at(items, done, input, start.bytes)
+
+    invariant is_within(at, input, ints, strings)
+    invariant is_outcome(at, before, start, input, old slices(ints, strings), slices(ints, strings))
+
+    spec earlier = slices(ints, strings)
+    end = read_item(item, at, input, edit ints, edit strings)
+    proof {
+      next_item(items, done, input, start.bytes)
+      steps_grow(steps_of(items), done + 1, items.size, input, start.bytes, [])
+      then_read(
+        before,
+        item_at(item, input, at.bytes),
+        start,
+        at,
+        end,
+        input,
+        old slices(ints, strings),
+        earlier,
+        slices(ints, strings),
+      )
     }
+
+    at = try end
   }
 
   at
+}
+
+inline fn read_item(
+  item: Item,
+  at: Extent,
+  input: [u8],
+  edit ints: [i128],
+  edit strings: [[u8]],
+) -> Extent? {
+  require is_within(at, input, ints, strings)
+  from input
+  claim is_outcome(
+    result,
+    item_at(item, input, at.bytes),
+    at,
+    input,
+    old slices(ints, strings),
+    slices(ints, strings),
+  )
+
+  match item {
+    :fields(fields) => read_fields(fields, at, input, edit ints, edit strings)
+    :counted_string(length) => {
+      if at.strings >= strings.size { return none }
+      (first, end) = try counted_span(length.encoding, input, at.bytes)
+      strings[at.strings] = input[first..end]
+      Extent { ..at, bytes: end, strings: at.strings + 1 }
+    }
+    :terminated_string => {
+      end = find_zero(input, at.bytes)
+      if end >= input.size or at.strings >= strings.size { return none }
+      strings[at.strings] = input[at.bytes..end]
+      Extent { ..at, bytes: end + 1, strings: at.strings + 1 }
+    }
+  }
 }
 
 // Returns where the head ends, and its count.
@@ -166,6 +338,21 @@ inline fn read_head(
   edit strings: [[u8]],
 ) -> (Extent, u64)? {
   from input
+  claim if result is some(found) {
+    found.1 == times_at(head, input, 0)
+      and is_outcome(
+        found.0,
+        head_at(head, input, 0),
+        Extent {},
+        input,
+        old slices(ints, strings),
+        slices(ints, strings),
+      )
+  }
+
+  claim if result is none {
+    not head_at(head, input, 0).fits(Extent {}, input, ints, strings)
+  }
 
   end = try read_fields(head.fields, Extent {}, input, edit ints, edit strings)
   (
@@ -186,25 +373,101 @@ simd fn read_rows(
   edit strings: [[u8]],
 ) -> Extent? {
   from input
+  proved require row.stretch.value_count() > 0
+  claim is_outcome(
+    result,
+    head_at(head, input, 0)
+      .then(rows_at(row.stretch, times_at(head, input, 0), input, head.size())),
+    Extent {},
+    input,
+    old slices(ints, strings),
+    slices(ints, strings),
+  )
   claim if result is some(end) { is_within(end, input, ints, strings) }
 
   (start, count) = try read_head(head, input, edit ints, edit strings)
+  spec earlier = slices(ints, strings)
+  end = read_rows_at(row, count, start, input, edit ints, edit strings)
+  proof then_read(
+    head_at(head, input, 0),
+    rows_at(row.stretch, count, input, start.bytes),
+    Extent {},
+    start,
+    end,
+    input,
+    old slices(ints, strings),
+    earlier,
+    slices(ints, strings),
+  )
+  end
+}
+
+inline fn read_rows_at(
+  row: Fields,
+  count: u64,
+  start: Extent,
+  input: [u8],
+  edit ints: [i128],
+  edit strings: [[u8]],
+) -> Extent? {
+  require is_within(start, input, ints, strings)
+  from input
+  proved require row.stretch.value_count() > 0
+  claim is_outcome(
+    result,
+    rows_at(row.stretch, count, input, start.bytes),
+    start,
+    input,
+    old slices(ints, strings),
+    slices(ints, strings),
+  )
+
   if row.only_block is some(block) and count <= u64(ints.size) {
     (rows, size) = (Int(count), row.stretch.size)
     if start.ints + rows * block.lanes <= ints.size
         and rows.checked_mul(size) is some(bytes)
         and bytes <= input.size - start.bytes - row.reach {
-      block.with_lanes(lanes => {
-        for i in 0..rows {
-          block.load(lanes, input, start.bytes + i * size, edit ints, start.ints + i * lanes)
-        }
-      })
-
+      block.with_lanes(lanes => load_rows(row, block, lanes, rows, start, input, edit ints))
       return Extent { ..start, bytes: start.bytes + bytes, ints: start.ints + rows * block.lanes }
     }
   }
 
   read_each_row(row, count, start, input, edit ints, edit strings)
+}
+
+inline fn load_rows(
+  row: Fields,
+  block: Block,
+  lanes: Lanes,
+  rows: Size,
+  start: Extent,
+  input: [u8],
+  edit ints: [i128],
+) {
+  proved require row.only_block is some(only) and only == block, lanes == block.lanes
+  proved require start.ints + rows * lanes <= ints.size,
+    start.bytes + rows * row.stretch.size + row.reach <= input.size
+  claim ints[..start.ints] == (old ints)[..start.ints]
+  claim ints[start.ints..start.ints + rows * lanes]
+    == rows_at(row.stretch, rows, input, start.bytes).ints
+
+  size = row.stretch.size
+  for i in 0..rows {
+    spec before = rows_at(row.stretch, i, input, start.bytes)
+
+    invariant start.ints + before.ints.size <= ints.size
+      and ints[..start.ints] == (old ints)[..start.ints]
+    invariant ints[start.ints..start.ints + before.ints.size] == before.ints
+
+    proof {
+      rows_grow(row.stretch, i + 1, rows, input, start.bytes)
+      unfold rows_at(row.stretch, i + 1, input, start.bytes)
+    }
+
+    block.load(lanes, input, start.bytes + i * size, edit ints, start.ints + i * lanes)
+    prove ints[start.ints + before.ints.size..start.ints + before.ints.size + lanes]
+      == stretch_at(row.stretch, input, start.bytes + before.size).ints
+  }
 }
 
 simd fn read_each_row(
@@ -216,13 +479,45 @@ simd fn read_each_row(
   edit strings: [[u8]],
 ) -> Extent? {
   from input
+  proved require row.stretch.value_count() > 0
+  proved require is_within(start, input, ints, strings)
+  claim is_outcome(
+    result,
+    rows_at(row.stretch, count, input, start.bytes),
+    start,
+    input,
+    old slices(ints, strings),
+    slices(ints, strings),
+  )
   claim if result is some(end) { is_within(end, input, ints, strings) }
 
   limit = Extent { bytes: input.size, ints: ints.size, strings: strings.size }
   _ = try row.stretch.end_of_repeat(start, count, limit)
   var at = start
-  for _ in 0..count {
-    at = try read_fields(row, at, input, edit ints, edit strings)
+  for done in 0..count {
+    spec before = rows_at(row.stretch, done, input, start.bytes)
+
+    invariant is_outcome(at, before, start, input, old slices(ints, strings), slices(ints, strings))
+
+    spec earlier = slices(ints, strings)
+    end = read_fields(row, at, input, edit ints, edit strings)
+    proof {
+      unfold rows_at(row.stretch, done + 1, input, start.bytes)
+      rows_grow(row.stretch, done + 1, count, input, start.bytes)
+      then_read(
+        before,
+        stretch_at(row.stretch, input, at.bytes),
+        start,
+        at,
+        end,
+        input,
+        old slices(ints, strings),
+        earlier,
+        slices(ints, strings),
+      )
+    }
+
+    at = try end
   }
 
   at
@@ -236,9 +531,53 @@ simd fn read_array(
   edit strings: [[u8]],
 ) -> Extent? {
   from input
+  claim is_outcome(
+    result,
+    head_at(head, input, 0)
+      .then(rows_at(stretch_of(encoding), times_at(head, input, 0), input, head.size())),
+    Extent {},
+    input,
+    old slices(ints, strings),
+    slices(ints, strings),
+  )
   claim if result is some(end) { is_within(end, input, ints, strings) }
 
   (start, count) = try read_head(head, input, edit ints, edit strings)
+  spec earlier = slices(ints, strings)
+  end = read_array_at(encoding, count, start, input, edit ints, edit strings)
+  proof then_read(
+    head_at(head, input, 0),
+    rows_at(stretch_of(encoding), count, input, start.bytes),
+    Extent {},
+    start,
+    end,
+    input,
+    old slices(ints, strings),
+    earlier,
+    slices(ints, strings),
+  )
+  end
+}
+
+inline fn read_array_at(
+  encoding: Encoding,
+  count: u64,
+  start: Extent,
+  input: [u8],
+  edit ints: [i128],
+  edit strings: [[u8]],
+) -> Extent? {
+  require is_within(start, input, ints, strings)
+  from input
+  claim is_outcome(
+    result,
+    rows_at(stretch_of(encoding), count, input, start.bytes),
+    start,
+    input,
+    old slices(ints, strings),
+    slices(ints, strings),
+  )
+
   if count > u64(ints.size - start.ints) or Int(count) * encoding.size > input.size - start.bytes {
     return none
   }
@@ -257,6 +596,11 @@ simd fn read_array(
     1,
     proof_only(Size(count)),
   )
+  proof {
+    column_is_array(encoding, count, input[start.bytes..end.bytes], ints[start.ints..end.ints])
+    same_rows(stretch_of(encoding), count, input, start.bytes, input[start.bytes..end.bytes], 0)
+  }
+
   end
 }
 
@@ -269,9 +613,57 @@ simd fn read_entries(
   edit strings: [[u8]],
 ) -> Extent? {
   from input
+  proved require length.min == 0
+  claim is_outcome(
+    result,
+    head_at(head, input, 0)
+      .then(group_at(entry_of(key, length), times_at(head, input, 0), input, head.size(), [])),
+    Extent {},
+    input,
+    old slices(ints, strings),
+    slices(ints, strings),
+  )
   claim if result is some(end) { is_within(end, input, ints, strings) }
 
   (start, count) = try read_head(head, input, edit ints, edit strings)
+  spec earlier = slices(ints, strings)
+  end = read_entries_at(key, length, count, start, input, edit ints, edit strings)
+  proof then_read(
+    head_at(head, input, 0),
+    group_at(entry_of(key, length), count, input, start.bytes, []),
+    Extent {},
+    start,
+    end,
+    input,
+    old slices(ints, strings),
+    earlier,
+    slices(ints, strings),
+  )
+  end
+}
+
+inline fn read_entries_at(
+  key: Encoding,
+  length: Encoding,
+  count: u64,
+  start: Extent,
+  input: [u8],
+  edit ints: [i128],
+  edit strings: [[u8]],
+) -> Extent? {
+  require is_within(start, input, ints, strings)
+  from input
+  proved require length.min == 0
+  claim is_outcome(
+    result,
+    group_at(entry_of(key, length), count, input, start.bytes, []),
+    start,
+    input,
+    old slices(ints, strings),
+    slices(ints, strings),
+  )
+
+  proof entries_have_one_of_each(key, length, count, input, start.bytes)
   if count > u64(ints.size - start.ints) or count > u64(strings.size - start.strings) {
     return none
   }
@@ -279,17 +671,51 @@ simd fn read_entries(
   rows = Int(count)
   edit keys = ints[start.ints..start.ints + rows]
   edit values = strings[start.strings..start.strings + rows]
-  with_constant(key, constant => {
-    var at = start.bytes
-    for i in 0..rows {
-      (first, end) = counted_span(length, input, at + constant.size) else return none
-      keys[i] = constant.load(input, at)
-      values[i] = input[first..end]
-      at = end
+  end = try with_constant(
+    key,
+    constant => load_entries(constant, length, start.bytes, input, edit keys, edit values),
+  )
+  Extent { bytes: end, ints: start.ints + rows, strings: start.strings + rows }
+}
+
+// Fills both slices, and returns where the entries end.
+inline fn load_entries(
+  key: Encoding,
+  length: Encoding,
+  start: Size,
+  input: [u8],
+  edit keys: [i128],
+  edit values: [[u8]],
+) -> Size? {
+  require keys.size == values.size, start <= input.size
+  from input
+  proved require length.min == 0
+  spec all = group_at(entry_of(key, length), old keys.size, input, start, [])
+  claim (result is not none) == (start + all.size <= input.size)
+  claim if result is some(end) {
+    end == start + all.size and keys == all.ints and values == all.strings
+  }
+
+  var at = start
+  for i in 0..keys.size {
+    spec before = group_at(entry_of(key, length), i, input, start, [])
+
+    invariant at <= input.size and at == start + before.size
+    invariant keys[..i] == before.ints and values[..i] == before.strings
+
+    proof {
+      next_entry(key, length, i, input, start)
+      group_grows(entry_of(key, length), i + 1, keys.size, input, start, [])
     }
 
-    Extent { bytes: at, ints: start.ints + rows, strings: start.strings + rows }
-  })
+    (first, end) = counted_span(length, input, at + key.size) else return none
+    keys[i] = key.load(input, at)
+    values[i] = input[first..end]
+    prove input[first..end] == bytes_at(input, first, end - first)
+    at = end
+  }
+
+  at
 }
 
 simd fn read_group(
@@ -300,12 +726,79 @@ simd fn read_group(
   edit strings: [[u8]],
 ) -> Extent? {
   from input
+  claim is_outcome(
+    result,
+    head_at(head, input, 0)
+      .then(group_at(steps_of(items), times_at(head, input, 0), input, head.size(), [])),
+    Extent {},
+    input,
+    old slices(ints, strings),
+    slices(ints, strings),
+  )
   claim if result is some(end) { is_within(end, input, ints, strings) }
 
   (start, count) = try read_head(head, input, edit ints, edit strings)
+  spec earlier = slices(ints, strings)
+  end = read_group_at(items, count, start, input, edit ints, edit strings)
+  proof then_read(
+    head_at(head, input, 0),
+    group_at(steps_of(items), count, input, start.bytes, []),
+    Extent {},
+    start,
+    end,
+    input,
+    old slices(ints, strings),
+    earlier,
+    slices(ints, strings),
+  )
+  end
+}
+
+inline fn read_group_at(
+  items: [Item],
+  count: u64,
+  start: Extent,
+  input: [u8],
+  edit ints: [i128],
+  edit strings: [[u8]],
+) -> Extent? {
+  require is_within(start, input, ints, strings)
+  from input
+  claim is_outcome(
+    result,
+    group_at(steps_of(items), count, input, start.bytes, []),
+    start,
+    input,
+    old slices(ints, strings),
+    slices(ints, strings),
+  )
+
   var at = start
-  for _ in 0..count {
-    at = try read_items_at(items, at, input, edit ints, edit strings)
+  for done in 0..count {
+    spec before = group_at(steps_of(items), done, input, start.bytes, [])
+
+    invariant is_within(at, input, ints, strings)
+    invariant is_outcome(at, before, start, input, old slices(ints, strings), slices(ints, strings))
+
+    spec earlier = slices(ints, strings)
+    end = read_items_at(items, at, input, edit ints, edit strings)
+    proof {
+      unfold group_at(steps_of(items), done + 1, input, start.bytes, [])
+      group_grows(steps_of(items), done + 1, count, input, start.bytes, [])
+      then_read(
+        before,
+        items_at(items, items.size, input, at.bytes),
+        start,
+        at,
+        end,
+        input,
+        old slices(ints, strings),
+        earlier,
+        slices(ints, strings),
+      )
+    }
+
+    at = try end
   }
 
   at
@@ -319,9 +812,52 @@ simd fn read_sized_string(
   edit strings: [[u8]],
 ) -> Extent? {
   from input
+  claim is_outcome(
+    result,
+    head_at(head, input, 0).then(sized_at(fill, times_at(head, input, 0), input, head.size())),
+    Extent {},
+    input,
+    old slices(ints, strings),
+    slices(ints, strings),
+  )
   claim if result is some(end) { is_within(end, input, ints, strings) }
 
   (start, size) = try read_head(head, input, edit ints, edit strings)
+  spec earlier = slices(ints, strings)
+  end = read_sized_string_at(fill, size, start, input, edit ints, edit strings)
+  proof then_read(
+    head_at(head, input, 0),
+    sized_at(fill, size, input, start.bytes),
+    Extent {},
+    start,
+    end,
+    input,
+    old slices(ints, strings),
+    earlier,
+    slices(ints, strings),
+  )
+  end
+}
+
+inline fn read_sized_string_at(
+  fill: Fill,
+  size: u64,
+  start: Extent,
+  input: [u8],
+  edit ints: [i128],
+  edit strings: [[u8]],
+) -> Extent? {
+  require is_within(start, input, ints, strings)
+  from input
+  claim is_outcome(
+    result,
+    sized_at(fill, size, input, start.bytes),
+    start,
+    input,
+    old slices(ints, strings),
+    slices(ints, strings),
+  )
+
   if size > u64(input.size - start.bytes) or start.strings >= strings.size { return none }
   strings[start.strings] = load_string(fill, input, start.bytes, Size(size))
   Extent { ..start, bytes: start.bytes + Size(size), strings: start.strings + 1 }

@@ -34,6 +34,11 @@ fn load_long_length(encoding: Encoding, input: [u8], at: Size) -> u64 {
 
 // Returns where the bytes of a counted string start and end, or none if the input ends first.
 pub inline fn counted_span(length: Encoding, input: [u8], at: Int) -> (Int, Int)? {
+  proved require length.min == 0, at >= 0
+  spec end = at + length.size + bits_at(length, input, at)
+  claim if result is some(span) { span.0 == at + length.size and span.1 == end }
+  claim (result is not none) == (end <= input.size)
+
   with_length(length, constant => {
     first = at + constant.size
     if first > input.size { return none }

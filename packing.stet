@@ -105,18 +105,34 @@ pub inline fn Template.unpack(self, input: [u8], edit ints: [i128], edit strings
     result.bytes <= input.size and result.ints <= ints.size and result.strings <= strings.size
   }
 
+  // It returns just what the bytes mean. It only fails if the record is cut short, or else if
+  // there's no room for its values.
+  spec record = @record_at(input)
+  claim succeeds == record.fits(Extent {}, input, ints, strings)
+  claim if succeeds { record.is_between(Extent {}, result, ints, strings) }
+  claim if record.size > input.size { fails :incomplete(more) and more == @needed(input) }
+  claim if fails :incomplete(_) { record.size > input.size }
+  claim never panics except ["deep recursion"]
+
   found = if @plan is some(plan) {
     fast_reading.read_record(plan, input, edit ints, edit strings)
   } else {
     reading.read_record(@program, input, edit ints, edit strings)
   }
 
-  if found is some(record) { return record }
+  if found is some(end) { return end }
 
   fail @why_unread(input, ints.size, strings.size)
 }
 
 fn Template.why_unread(self, input: [u8], int_room: Size, string_room: Size) -> UnpackError {
+  spec reading = @record_at(input)
+  proved require reading.size > input.size
+    or reading.ints.size > int_room
+    or reading.strings.size > string_room
+  claim (result is :incomplete(_)) == (reading.size > input.size)
+  claim if result is :incomplete(more) { more == @needed(input) }
+
   more = @needed(input)
   if more > 0 { return :incomplete(more) }
 
@@ -129,6 +145,7 @@ fn Template.why_unread(self, input: [u8], int_room: Size, string_room: Size) -> 
 // if it's all there.
 pub fn Template.needed(self, input: [u8]) -> Size {
   claim result == max(min(@record_at(input).size, steps.max_size) - input.size, 0)
+  claim never panics except ["deep recursion"]
 
   planned = if @plan is some(plan) { fast_measuring.size_of(plan, input) } else { none }
   max((planned else measuring.measure(@program, input).bytes) - input.size, 0)

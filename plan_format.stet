@@ -79,6 +79,10 @@ pub spec fn head_in(plan: Plan) -> Head? {
   }
 }
 
+pub spec fn head_at(head: Head, input: [u8], at: Int) -> Reading {
+  stretch_at(head.fields.stretch, input, at)
+}
+
 // Returns the count of the repeat that follows a head.
 pub spec fn times_at(head: Head, input: [u8], at: Int) -> u64 {
   match head.count {

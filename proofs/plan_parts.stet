@@ -1,12 +1,15 @@
 // Lemmas about the parts of a plan, for the code that runs one.
 
-import ../format { counted_at, nothing, scope_after, step_at, steps_at, stretch_at }
+import ../field_format { int_at }
+import ../format {
+  counted_at, group_at, rows_at, nothing, scope_after, step_at, steps_at, stretch_at,
+}
 import ../integers { Encoding }
 import ../plan_format {
   entry_of, head_in, item_at, items_at, plan_at, plans_at, steps_of, tail_of, times_at,
 }
 import ../plans { Item, Plan }
-import ../steps { stretch_of }
+import ../steps { Stretch, stretch_of }
 import ./locality { agree, same_int, same_step, same_steps, same_stretch }
 import ./repeats { is_part, next_step }
 
@@ -33,16 +36,6 @@ pub proof fn one_entry(key: Encoding, length: Encoding, input: [u8], at: Int) {
   next_step(steps, 1, input, at, [])
   unfold step_at(steps[0], input, at, scope_after(steps, 0, input, at, []))
   unfold step_at(steps[1], input, at + key.size, scope_after(steps, 1, input, at, []))
-}
-
-// Says what a plan with a head reads, for each of the two parts.
-pub proof fn head_and_tail(plan: Plan, input: [u8], at: Int) {
-  claim if head_in(plan) is some(head) {
-    plan_at(plan, input, at) == stretch_at(head.fields.stretch, input, at)
-      .then(step_at(tail_of(plan, times_at(head, input, at)), input, at + head.size(), []))
-  }
-
-  unfold plan_at(plan, input, at)
 }
 
 pub proof fn plans_grow(plans: [Plan], done: Int, count: Int, input: [u8], at: Int) {
@@ -96,4 +89,62 @@ pub proof fn same_plans(plans: [Plan], done: Int, a: [u8], a_at: Int, b: [u8], b
     size = plans_at(plans, done - 1, a, a_at).size
     same_plan(plans[done - 1], a, a_at + size, b, b_at + size)
   }
+}
+
+pub proof fn entries_have_one_of_each(
+  key: Encoding,
+  length: Encoding,
+  count: Int,
+  input: [u8],
+  at: Int,
+) {
+  spec entries = group_at(entry_of(key, length), count, input, at, [])
+
+  require count >= 0
+  decreases count
+
+  claim entries.ints.size == count and entries.strings.size == count
+
+  if count > 0 {
+    entries_have_one_of_each(key, length, count - 1, input, at)
+    unfold group_at(entry_of(key, length), count, input, at, [])
+    one_entry(
+      key,
+      length,
+      input,
+      at + group_at(entry_of(key, length), count - 1, input, at, []).size,
+    )
+  }
+}
+
+pub proof fn next_entry(key: Encoding, length: Encoding, done: Int, input: [u8], at: Int) {
+  spec before = group_at(entry_of(key, length), done, input, at, [])
+  spec after = group_at(entry_of(key, length), done + 1, input, at, [])
+  spec value = counted_at(length, input, at + before.size + key.size)
+
+  require done >= 0
+
+  claim after.size == before.size + key.size + value.size
+  claim after.ints == before.ints + [int_at(key, input, at + before.size)]
+  claim after.strings == before.strings + value.strings
+
+  unfold group_at(entry_of(key, length), done + 1, input, at, [])
+  one_entry(key, length, input, at + before.size)
+}
+
+pub proof fn column_is_array(encoding: Encoding, count: Int, bytes: [u8], ints: [i128]) {
+  require 0 <= count <= ints.size
+  require every row in 0..count { ints[row] == int_at(encoding, bytes, row * encoding.size) }
+  decreases count
+  claim rows_at(stretch_of(encoding), count, bytes, 0).ints == ints[..count]
+
+  if count > 0 {
+    column_is_array(encoding, count - 1, bytes, ints)
+    unfold rows_at(stretch_of(encoding), count, bytes, 0)
+  }
+}
+
+pub proof fn rows_grow(row: Stretch, done: Int, count: Int, input: [u8], at: Int) {
+  require 0 <= done <= count
+  claim is_part(rows_at(row, done, input, at), rows_at(row, count, input, at))
 }
