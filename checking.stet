@@ -2,7 +2,18 @@
 // has none.
 
 import ./columns { array_fits, rows_per_block }
-import ./counts { with_counts }
+import ./counts { Scope, empty_scope, holds_scope, with_counts }
+import ./fitting {
+  fills, is_record, stretch_fits, tally_group, tally_record, tally_rows, tally_scope, tally_step,
+  tally_steps, tally_stretch, with_counts_of,
+}
+import ./integers { Range }
+import ./proofs/rows { rows_are_apart }
+import ./proofs/tallies {
+  columns_fit, columns_make_rows, next_tally, part_of_group, part_of_steps, rest_are_padding,
+  same_column,
+}
+import ./soundness { are_sound, is_sound }
 import ./steps { Extent, Program, Step, Stretch, Values, max_size, values_text }
 import ./strings { Fill }
 
@@ -41,13 +52,24 @@ pub PackError is Shown {
 
 // Returns the size in bytes of the record that has exactly these values.
 pub inline fn check_record(program: Program, values: Values) -> Size fails PackError {
+  claim succeeds == is_record(program, values)
+  claim if succeeds { result == tally_record(program, values).size }
+
   // A fixed record needs no loop over steps, and no counts.
   record = if program.steps is [:stretch(stretch)] {
+    proof next_tally(program.steps, 0, values, 0, 0, [])
+    proof unfold tally_step(
+      program.steps[0],
+      values,
+      0,
+      0,
+      tally_scope(program.steps, 0, values, 0, 0, []),
+    )
     check_stretch(stretch, Extent {}, values)
   } else {
     with_counts(
       program.slot_count,
-      (edit counts) => check_steps(program.steps, Extent {}, values, edit counts),
+      (edit counts) => check_steps(program.steps, Extent {}, values, edit counts, empty_scope()),
     )
   }
 
@@ -58,39 +80,93 @@ pub inline fn check_record(program: Program, values: Values) -> Size fails PackE
   record.bytes
 }
 
-inline fn check_steps(steps: [Step], start: Extent, values: Values, edit counts: [u64]) -> Extent
-    fails PackError {
+inline fn check_steps(
+  steps: [Step],
+  start: Extent,
+  values: Values,
+  edit counts: [u64],
+  scope: Scope,
+) -> Extent fails PackError {
+  proved require are_sound(steps, scope.size, counts.size), holds_scope(counts, scope)
+  spec tally = tally_steps(steps, steps.size, values, start.ints, start.strings, scope)
+  proved require start.ints <= values.ints.size, start.strings <= values.strings.size
+  claim succeeds == tally.is_valid(start)
+  claim if succeeds {
+    tally.is_between(start, result)
+      and result.ints <= values.ints.size
+      and result.strings <= values.strings.size
+  }
+
+  claim if succeeds { holds_scope(counts, scope) }
   claim never allocates
 
   var at = start
-  for step in steps {
-    match step {
-      :stretch(stretch) => {
-        end = check_stretch(stretch, at, values)
-        stretch.keep_counts(values.ints[at.ints..end.ints], edit counts)
-        at = end
-      }
-      :repeat(stretch, count) => at = check_repeat(stretch, count.value(counts), at, values)
-      :group(body, count) => at = check_group(body, count.value(counts), at, values, edit counts)
-      :sized_string(fill, count) => {
-        size = count.value(counts)
-        check_string(fill, size, values, at.strings)
-        at = after_string(at, Size.of(size) else fail :too_large)
-      }
-      :counted_string(length) => {
-        string = string_at(values, at.strings)
-        if not length.holds(string.size) { fail :string_too_long(at.strings) }
-        at = after_string(at, length.size + string.size)
-      }
-      :terminated_string => {
-        string = string_at(values, at.strings)
-        if string.has(0) { fail :zero_in_string(at.strings) }
-        at = after_string(at, string.size + 1)
-      }
-    }
+  for done, step in steps {
+    spec before = tally_steps(steps, done, values, start.ints, start.strings, scope)
+    spec inner = tally_scope(steps, done, values, start.ints, start.strings, scope)
+
+    invariant before.fits
+      and before.is_between(start, at)
+      and at.ints <= values.ints.size
+      and at.strings <= values.strings.size
+    invariant holds_scope(counts, inner)
+
+    prove is_sound(step, inner.size, counts.size)
+    proof next_tally(steps, done, values, start.ints, start.strings, scope)
+    proof part_of_steps(steps, done + 1, steps.size, values, start.ints, start.strings, scope)
+    at = check_step(step, at, values, edit counts, proof_only(inner))
   }
 
   at
+}
+
+inline fn check_step(
+  step: Step,
+  at: Extent,
+  values: Values,
+  edit counts: [u64],
+  scope: Scope,
+) -> Extent fails PackError {
+  proved require is_sound(step, scope.size, counts.size), holds_scope(counts, scope)
+  spec tally = tally_step(step, values, at.ints, at.strings, scope)
+  proved require at.ints <= values.ints.size, at.strings <= values.strings.size
+  claim succeeds == tally.is_valid(at)
+  claim if succeeds {
+    tally.is_between(at, result)
+      and result.ints <= values.ints.size
+      and result.strings <= values.strings.size
+  }
+
+  claim if succeeds {
+    holds_scope(counts, with_counts_of(step, values, at.ints, scope))
+  }
+
+  proof unfold tally_step(step, values, at.ints, at.strings, scope)
+  match step {
+    :stretch(stretch) => {
+      end = check_stretch(stretch, at, values)
+      proof unfold stretch_fits(stretch, values, at.ints, at.strings)
+      stretch.keep_counts(values.ints, at.ints, edit counts, scope)
+      end
+    }
+    :repeat(stretch, count) => check_repeat(stretch, count.value(counts), at, values)
+    :group(body, count) => check_group(body, count.value(counts), at, values, edit counts, scope)
+    :sized_string(fill, count) => {
+      size = count.value(counts)
+      check_string(fill, size, values, at.strings)
+      after_string(at, Size.of(size) else fail :too_large)
+    }
+    :counted_string(length) => {
+      string = string_at(values, at.strings)
+      if not length.holds(string.size) { fail :string_too_long(at.strings) }
+      after_string(at, length.size + string.size)
+    }
+    :terminated_string => {
+      string = string_at(values, at.strings)
+      if string.has(0) { fail :zero_in_string(at.strings) }
+      after_string(at, string.size + 1)
+    }
+  }
 }
 
 fn check_group(
@@ -99,14 +175,38 @@ fn check_group(
   start: Extent,
   values: Values,
   edit counts: [u64],
+  scope: Scope,
 ) -> Extent fails PackError {
+  proved require are_sound(body, scope.size, counts.size), holds_scope(counts, scope)
+  spec tally = tally_group(body, count, values, start.ints, start.strings, scope)
+  proved require start.ints <= values.ints.size, start.strings <= values.strings.size
+  claim succeeds == tally.is_valid(start)
+  claim if succeeds {
+    tally.is_between(start, result)
+      and result.ints <= values.ints.size
+      and result.strings <= values.strings.size
+  }
+
+  claim if succeeds { holds_scope(counts, scope) }
+
   var at = start
   for done in 0..count {
-    end = check_steps(body, at, values, edit counts)
+    spec before = tally_group(body, done, values, start.ints, start.strings, scope)
+
+    invariant before.fits
+      and before.is_between(start, at)
+      and at.ints <= values.ints.size
+      and at.strings <= values.strings.size
+    invariant holds_scope(counts, scope)
+
+    proof unfold tally_group(body, done + 1, values, start.ints, start.strings, scope)
+    proof part_of_group(body, done + 1, count, values, start.ints, start.strings, scope)
+    end = check_steps(body, at, values, edit counts, scope)
 
     // If a repetition takes no values then the rest are just like it, and there may be 2^64 of
     // them.
     if end.ints == at.ints and end.strings == at.strings {
+      proof rest_are_padding(body, done, count, values, start.ints, start.strings, scope)
       return after_padding(at, count - done, end.bytes - at.bytes)
     }
 
@@ -118,50 +218,122 @@ fn check_group(
 
 fn check_repeat(stretch: Stretch, count: u64, start: Extent, values: Values) -> Extent
     fails PackError {
+  spec tally = tally_rows(stretch, count, values, start.ints, start.strings)
+  proved require start.ints <= values.ints.size, start.strings <= values.strings.size
+  claim succeeds == tally.is_valid(start)
+  claim if succeeds {
+    tally.is_between(start, result)
+      and result.ints <= values.ints.size
+      and result.strings <= values.strings.size
+  }
+
   if stretch.value_count() == 0 { return after_padding(start, count, stretch.size) }
 
   limit = Extent { bytes: max_size, ints: values.ints.size, strings: values.strings.size }
   if stretch.strings.is_empty()
       and stretch.end_of_repeat(start, count, limit) is some(end)
       and all_fit(stretch, values.ints[start.ints..end.ints]) {
+    proof columns_make_rows(stretch, count, values, start.ints, start.strings)
     return end
   }
 
   // This is slower, but it covers strings, and finds the first value that doesn't fit.
   var at = start
-  for _ in 0..count { at = check_stretch(stretch, at, values) }
+  for done in 0..count {
+    spec before = tally_rows(stretch, done, values, start.ints, start.strings)
+
+    invariant before.fits
+      and before.is_between(start, at)
+      and at.ints <= values.ints.size
+      and at.strings <= values.strings.size
+
+    proof rows_are_apart(done, count, stretch.size)
+    at = check_stretch(stretch, at, values)
+  }
+
   at
 }
 
 // Tests the integers of all the repetitions of a stretch.
 fn all_fit(stretch: Stretch, ints: [i128]) -> Bool {
   require stretch.ints.size > 0
+  claim if result { columns_fit(stretch, ints, ints.size) }
 
   if stretch.ints is [only] { return array_fits(only.encoding, ints) }
 
   width = stretch.ints.size
-  for first in 0..ints.size by rows_per_block * width {
-    block = ints[first..min(first + rows_per_block * width, ints.size)]
+  var first: Size = 0
+  while first < ints.size {
+    invariant first <= ints.size
+      and (first == ints.size or first % width == 0)
+      and columns_fit(stretch, ints, first)
+
+    last = min(first + rows_per_block * width, ints.size)
     for column, field in stretch.ints {
-      range = field.range
-      var i = column
-      while i < block.size {
-        if not range.has(block[i]) { return false }
-        i += width
+      invariant every i in first..last {
+        i % width >= column or stretch.ints[i % width].encoding.holds(ints[i])
       }
+
+      if not column_fits(field.range, ints[..last], first, column, width) { return false }
     }
+
+    first = last
+  }
+
+  true
+}
+
+inline fn column_fits(range: Range, ints: [i128], first: Size, column: Size, width: Size) -> Bool {
+  proved require column < width, first % width == 0
+  claim if result {
+    every i in first..ints.size { i % width != column or range.has(ints[i]) }
+  }
+
+  var at = first + column
+  prove every i in first..at { i % width == i - first }
+  while at < ints.size {
+    invariant at >= first and at % width == column
+    invariant every i in first..min(at, ints.size) { i % width != column or range.has(ints[i]) }
+
+    if not range.has(ints[at]) { return false }
+    prove every i in at..at + width {
+      if i % width == column { i == at }
+    } by {
+      same_column(at, i, width)
+    }
+
+    at += width
   }
 
   true
 }
 
 inline fn check_stretch(stretch: Stretch, at: Extent, values: Values) -> Extent fails PackError {
+  spec tally = tally_stretch(stretch, values, at.ints, at.strings)
+  proved require at.ints <= values.ints.size, at.strings <= values.strings.size
+  claim succeeds == tally.is_valid(at)
+  claim if succeeds {
+    tally.is_between(at, result)
+      and result.ints <= values.ints.size
+      and result.strings <= values.strings.size
+  }
+
+  proof unfold stretch_fits(stretch, values, at.ints, at.strings)
   if at.ints + stretch.ints.size > values.ints.size { fail :too_few_ints }
   for i, field in stretch.ints {
     if not field.range.has(values.ints[at.ints + i]) { fail :out_of_range(at.ints + i) }
   }
 
   for i, field in stretch.strings {
+    invariant at.strings + i <= values.strings.size
+    invariant every done in 0..i {
+      fills(
+        values.strings[at.strings + done],
+        stretch.strings[done].fill,
+        stretch.strings[done].size,
+      )
+    }
+
     check_string(field.fill, u64(field.size), values, at.strings + i)
   }
 
@@ -173,6 +345,8 @@ inline fn check_stretch(stretch: Stretch, at: Extent, values: Values) -> Extent 
 }
 
 inline fn check_string(fill: Fill, field_size: u64, values: Values, index: Size) fails PackError {
+  claim succeeds == (values.strings.get(index) is some(string) and fills(string, fill, field_size))
+
   misfit = fill.misfit(string_at(values, index), field_size) else return
   match misfit {
     :too_long => fail :string_too_long(index)

@@ -5,6 +5,7 @@
 
 import ./field_format { int_at }
 import ./integers { Encoding }
+import ./proofs/rows { earlier_rows_stay, offsets_in_row }
 
 // A repeat is done a field at a time, over at most this many repetitions, which stay in the cache.
 pub const rows_per_block = 128
@@ -135,32 +136,98 @@ inline fn load_constant_column(
   }
 }
 
-pub fn store_column(encoding: Encoding, edit bytes: [u8], stride: Size, ints: [i128], width: Size) {
+pub fn store_column(
+  encoding: Encoding,
+  edit bytes: [u8],
+  stride: Size,
+  ints: [i128],
+  width: Size,
+  rows: ProofOnly<Size>,
+) {
   require width > 0
+  proved require is_column(rows, width, ints.size), stride >= encoding.size
+  proved require rows == 0 or (rows - 1) * stride + encoding.size <= bytes.size
+  claim is_stored(encoding, bytes, stride, ints, width, rows)
+  claim every i in 0..bytes.size { i % stride < encoding.size or bytes[i] == (old bytes)[i] }
 
-  with_constant(encoding, constant => {
-    if width == 1 and stride == constant.size and bytes.size == ints.size * constant.size {
-      var done = 0
-      while done + 16 <= ints.size {
-        bytes.prefetch(done * constant.size + prefetch_distance)
-        for k in 0..16 {
-          constant.store(edit bytes, (done + k) * constant.size, ints[done + k])
-        }
+  with_constant(
+    encoding,
+    constant => store_constant_column(constant, edit bytes, stride, ints, width, rows),
+  )
+}
 
-        done += 16
+// In each of these rows, a value that fits is read back.
+pub spec fn is_stored(
+  encoding: Encoding,
+  bytes: [u8],
+  stride: Int,
+  ints: [i128],
+  width: Int,
+  rows: Int,
+) -> Bool {
+  every row in 0..rows {
+    if ints.get(row * width) is some(value) and encoding.holds(value) {
+      int_at(encoding, bytes, row * stride) == value
+    }
+  }
+}
+
+inline fn store_constant_column(
+  encoding: Encoding,
+  edit bytes: [u8],
+  stride: Size,
+  ints: [i128],
+  width: Size,
+  rows: ProofOnly<Size>,
+) {
+  proved require width > 0, is_column(rows, width, ints.size), stride >= encoding.size
+  proved require rows == 0 or (rows - 1) * stride + encoding.size <= bytes.size
+  claim is_stored(encoding, bytes, stride, ints, width, rows)
+  claim every i in 0..bytes.size { i % stride < encoding.size or bytes[i] == (old bytes)[i] }
+
+  if width == 1 and stride == encoding.size and bytes.size == ints.size * encoding.size {
+    var done = 0
+    while done + 16 <= ints.size {
+      invariant 0 <= done <= ints.size and is_stored(encoding, bytes, stride, ints, width, done)
+
+      bytes.prefetch(done * encoding.size + prefetch_distance)
+      for k in 0..16 {
+        invariant is_stored(encoding, bytes, stride, ints, width, done + k)
+
+        spec before = bytes
+        encoding.store(edit bytes, (done + k) * encoding.size, ints[done + k])
+        proof earlier_rows_stay(encoding, before, bytes, stride, done + k)
       }
 
-      for i in done..ints.size { constant.store(edit bytes, i * constant.size, ints[i]) }
-      return
+      done += 16
     }
 
-    var i = 0, at = 0
-    while i < ints.size {
-      constant.store(edit bytes, at, ints[i])
-      i += width
-      at += stride
+    for i in done..ints.size {
+      invariant is_stored(encoding, bytes, stride, ints, width, i)
+
+      spec before = bytes
+      encoding.store(edit bytes, i * encoding.size, ints[i])
+      proof earlier_rows_stay(encoding, before, bytes, stride, i)
     }
-  })
+
+    return
+  }
+
+  var i = 0, at = 0
+  spec var rows_done = 0
+  while i < ints.size {
+    invariant 0 <= rows_done <= rows and i == rows_done * width and at == rows_done * stride
+    invariant is_stored(encoding, bytes, stride, ints, width, rows_done)
+    invariant every k in 0..bytes.size { k % stride < encoding.size or bytes[k] == (old bytes)[k] }
+
+    spec before = bytes
+    encoding.store(edit bytes, at, ints[i])
+    proof earlier_rows_stay(encoding, before, bytes, stride, rows_done)
+    proof offsets_in_row(rows_done, stride)
+    i += width
+    at += stride
+    spec rows_done += 1
+  }
 }
 
 // Calls `f` with the encoding as a constant. A loop in `f` is then built once for each encoding,

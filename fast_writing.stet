@@ -283,7 +283,14 @@ inline fn put_array(
 
   ints = values.ints[start.ints..end.ints]
   if not array_fits(encoding, ints) { return none }
-  store_column(encoding, edit draft[start.bytes..end.bytes], encoding.size, ints, 1)
+  store_column(
+    encoding,
+    edit draft[start.bytes..end.bytes],
+    encoding.size,
+    ints,
+    1,
+    proof_only(count),
+  )
   end
 }
 

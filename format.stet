@@ -36,6 +36,11 @@ pub spec fn Reading.is_between(
     and strings[start.strings..end.strings] == @strings
 }
 
+// The reading has exactly this size and these values.
+pub spec fn Reading.is_all(self, size: Int, ints: [i128], strings: [[u8]]) -> Bool {
+  @size == size and @ints == ints and @strings == strings
+}
+
 // If the reading begins at `start`, there's enough input for it, and room for its values.
 pub spec fn Reading.fits(self, start: Extent, input: [u8], ints: [i128], strings: [[u8]]) -> Bool {
   start.bytes + @size <= input.size

@@ -8,6 +8,7 @@ import ./checking
 import ./fast_measuring
 import ./fast_reading
 import ./fast_writing
+import ./fitting
 import ./format
 import ./measuring
 import ./plan_format
@@ -52,6 +53,15 @@ internal spec fn Template.record_at(self, input: [u8]) -> format.Reading {
   format.record_at(@program, input)
 }
 
+// These are exactly the values of one record, and each of them fits its field.
+internal spec fn Template.accepts(self, ints: [i128], strings: [[u8]]) -> Bool {
+  fitting.is_record(@program, Values { ints, strings })
+}
+
+internal spec fn Template.size_for(self, ints: [i128], strings: [[u8]]) -> Int {
+  fitting.tally_record(@program, Values { ints, strings }).size
+}
+
 pub fn compile(text: Str) -> Template fails TemplateError {
   program = steps.compile(syntax.parse(text))
   Template { plan: plans.plan_of(program), program }
@@ -81,15 +91,22 @@ fn Template.pack_by_steps(self, ints: [i128], strings: [[u8]], edit output: [u8]
     result <= output.size and output[result..] == (old output)[result..]
   }
 
+  claim succeeds == (@accepts(ints, strings) and @size_for(ints, strings) <= output.size)
+  claim if succeeds { @record_at(output).is_all(result, ints, strings) }
+
   values = Values { ints, strings }
   size = checking.check_record(@program, values)
   if size > output.size { fail :output_too_small(size) }
   writing.write_record(@program, values, edit output[..size])
+  proof record_is_local(self, output[..size], output)
   size
 }
 
 // Returns how many bytes `pack` would write for these values, or why it would refuse them.
 pub fn Template.packed_size(self, ints: [i128], strings: [[u8]]) -> Size fails PackError {
+  claim succeeds == @accepts(ints, strings)
+  claim if succeeds { result == @size_for(ints, strings) }
+
   checking.check_record(@program, Values { ints, strings })
 }
 

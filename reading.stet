@@ -185,8 +185,8 @@ inline fn read_step(
   match step {
     :stretch(stretch) => {
       end = try read_stretch_at(stretch, at, input, edit ints, edit strings)
-      stretch.keep_counts(ints[at.ints..end.ints], edit counts)
-      prove stretch.counts_among(ints[at.ints..end.ints]) == counts_at(stretch, input, at.bytes)
+      stretch.keep_counts(ints, at.ints, edit counts, scope)
+      prove stretch.counts_among(ints, at.ints) == counts_at(stretch, input, at.bytes)
       end
     }
     :repeat(stretch, times) => {

@@ -1,6 +1,6 @@
 // Compiles a parsed template into the steps that pack and unpack it.
 
-import ./counts { Count, holds_scope }
+import ./counts { Count, Scope, holds_scope }
 import ./integers { Encoding, Range }
 import ./soundness { are_sound, check_steps, is_sound }
 import ./strings { Fill }
@@ -68,32 +68,33 @@ pub spec fn stretch_of(encoding: Encoding) -> Stretch {
   Stretch { size: encoding.size, ints: [field], strings: [], counts: [], has_padding: false }
 }
 
-// Keeps those of the stretch's values that later steps use as counts.
-pub inline fn Stretch.keep_counts(self, values: [i128], edit counts: [u64]) {
-  claim every scope: List<u64> {
-    if is_sound(:stretch(self), scope.size, counts.size) and holds_scope(old counts, scope) {
-      holds_scope(counts, scope + @counts_among(values))
-    }
-  }
+// Keeps those of the stretch's values, which start at `first`, that later steps use as counts.
+pub inline fn Stretch.keep_counts(
+  self,
+  values: [i128],
+  first: Size,
+  edit counts: [u64],
+  scope: Scope,
+) {
+  proved require is_sound(:stretch(self), scope.size, counts.size), holds_scope(counts, scope)
+  claim holds_scope(counts, scope + @counts_among(values, first))
 
   for done, field in @counts {
-    invariant every scope: List<u64> {
-      if is_sound(:stretch(self), scope.size, counts.size) and holds_scope(old counts, scope) {
-        holds_scope(counts, scope + @counts_among(values)[..done])
-      }
-    }
+    invariant holds_scope(counts, scope + @counts_among(values, first)[..done])
 
-    counts[field.slot] = u64(values[field.index])
+    counts[field.slot] = u64(values[first + field.index])
   }
 }
 
-pub spec fn Stretch.counts_among(self, values: [i128]) -> [u64] {
+pub spec fn Stretch.counts_among(self, values: [i128], first: Int) -> [u64] {
   opaque
 
   claim result.size == @counts.size
-  claim every i, field in @counts { result[i] == u64.wrap(values.get(field.index) else 0) }
+  claim every i, field in @counts {
+    result[i] == u64.wrap(values.get(first + field.index) else 0)
+  }
 
-  @counts.map(field => u64.wrap(values.get(field.index) else 0))
+  @counts.map(field => u64.wrap(values.get(first + field.index) else 0))
 }
 
 pub fn Stretch.extent(self) -> Extent {

@@ -2,16 +2,75 @@
 // and that the output has the size that it worked out.
 
 import ./columns { rows_per_block, store_column }
-import ./counts { with_counts }
+import ./counts { Scope, empty_scope, holds_scope, with_counts }
+import ./field_format { bytes_at, int_at, string_at, zero_from }
+import ./fitting {
+  is_record, stretch_fits, tally_group, tally_record, tally_scope, tally_step, tally_steps,
+  with_counts_of,
+}
+import ./format {
+  Reading, counted_at, counts_at, group_at, record_at, rows_at, scope_after, scope_with, step_at,
+  steps_at, stretch_at, terminated_at,
+}
+import ./integers { Encoding }
+import ./proofs/locality { same_group, same_int, same_rows, same_steps, same_stretch, same_string }
+import ./proofs/repeats { next_step, rest_are_empty }
+import ./proofs/rows {
+  cells_make_rows, cells_stay, changes_only, has_int, has_ints, has_string, has_strings,
+  offset_in_column, offsets_in_row, rows_are_apart,
+}
+import ./proofs/tallies {
+  cells_fit, next_tally, part_of_group, part_of_steps, rest_are_padding, rows_alone,
+  sliced_rows_fit,
+}
+import ./soundness { are_sound, is_sound }
 import ./steps { Extent, Program, Step, Stretch, Values }
 
+// The new bytes read as the values from `start` to `end`, and earlier bytes are as they were.
+pub spec fn is_written(
+  reading: Reading,
+  start: Extent,
+  end: Extent,
+  values: Values,
+  before: [u8],
+  after: [u8],
+) -> Bool {
+  reading.is_between(start, end, values.ints, values.strings)
+    and end.bytes <= after.size
+    and before.size == after.size
+    and after[..start.bytes] == before[..start.bytes]
+}
+
 pub inline fn write_record(program: Program, values: Values, edit output: [u8]) {
+  proved require is_record(program, values), output.size == tally_record(program, values).size
+  claim record_at(program, output).is_all(output.size, values.ints, values.strings)
+
   // A fixed record needs no loop over steps, and no counts.
-  if program.steps is [:stretch(stretch)] { return write_stretch(stretch, values, edit output) }
+  if program.steps is [:stretch(stretch)] {
+    proof next_tally(program.steps, 0, values, 0, 0, [])
+    proof unfold tally_step(
+      program.steps[0],
+      values,
+      0,
+      0,
+      tally_scope(program.steps, 0, values, 0, 0, []),
+    )
+    write_stretch(stretch, values, edit output)
+    proof next_step(program.steps, 0, output, 0, [])
+    proof unfold step_at(program.steps[0], output, 0, scope_after(program.steps, 0, output, 0, []))
+    return
+  }
 
   _ = with_counts(
     program.slot_count,
-    (edit counts) => write_steps(program.steps, Extent {}, values, edit output, edit counts),
+    (edit counts) => write_steps(
+      program.steps,
+      Extent {},
+      values,
+      edit output,
+      edit counts,
+      empty_scope(),
+    ),
   )
 }
 
@@ -21,52 +80,146 @@ inline fn write_steps(
   values: Values,
   edit output: [u8],
   edit counts: [u64],
+  scope: Scope,
 ) -> Extent {
+  proved require are_sound(steps, scope.size, counts.size), holds_scope(counts, scope)
+  spec tally = tally_steps(steps, steps.size, values, start.ints, start.strings, scope)
+  proved require tally.fits, start.bytes + tally.size <= output.size
+  proved require start.ints <= values.ints.size, start.strings <= values.strings.size
+  claim tally.is_between(start, result)
+  claim is_written(
+    steps_at(steps, steps.size, output, start.bytes, scope),
+    start,
+    result,
+    values,
+    old output,
+    output,
+  )
+  claim holds_scope(counts, scope)
   claim never allocates
 
-  limit = Extent { bytes: output.size, ints: values.ints.size, strings: values.strings.size }
   var at = start
-  for step in steps {
-    match step {
-      :stretch(stretch) => {
-        end = stretch.end(at, limit) else panic("the record's size was checked")
-        write_stretch(stretch, values.between(at, end), edit output[at.bytes..end.bytes])
-        stretch.keep_counts(values.ints[at.ints..end.ints], edit counts)
-        at = end
-      }
-      :repeat(stretch, times) => {
-        count = times.value(counts)
-        end = stretch.end_of_repeat(at, count, limit) else panic("the record's size was checked")
-        write_repeat(stretch, count, values.between(at, end), edit output[at.bytes..end.bytes])
-        at = end
-      }
-      :group(body, count) =>
-        at = write_group(body, count.value(counts), at, values, edit output, edit counts)
-      :sized_string(fill, count) => {
-        end = at.bytes + Size(count.value(counts))
-        fill.store(edit output[at.bytes..end], values.strings[at.strings])
-        at.bytes = end
-        at.strings += 1
-      }
-      :counted_string(length) => {
-        string = values.strings[at.strings]
-        first = at.bytes + length.size
-        length.store(edit output, at.bytes, string.size)
-        at.bytes = first + string.size
-        output[first..at.bytes].copy_from(string)
-        at.strings += 1
-      }
-      :terminated_string => {
-        string = values.strings[at.strings]
-        output[at.bytes..at.bytes + string.size].copy_from(string)
-        output[at.bytes + string.size] = 0
-        at.bytes += string.size + 1
-        at.strings += 1
-      }
-    }
+  for done, step in steps {
+    spec inner = tally_scope(steps, done, values, start.ints, start.strings, scope)
+
+    invariant tally_steps(steps, done, values, start.ints, start.strings, scope)
+      .is_between(start, at)
+    invariant is_written(
+      steps_at(steps, done, output, start.bytes, scope),
+      start,
+      at,
+      values,
+      old output,
+      output,
+    )
+    invariant holds_scope(counts, inner)
+      and scope_after(steps, done, output, start.bytes, scope) == inner
+
+    prove is_sound(step, inner.size, counts.size)
+    proof next_tally(steps, done, values, start.ints, start.strings, scope)
+    proof part_of_steps(steps, done + 1, steps.size, values, start.ints, start.strings, scope)
+    spec before = output
+    at = write_step(step, at, values, edit output, edit counts, proof_only(inner))
+    proof same_steps(steps, done, scope, before, start.bytes, output, start.bytes)
+    proof next_step(steps, done, output, start.bytes, scope)
   }
 
   at
+}
+
+inline fn write_step(
+  step: Step,
+  at: Extent,
+  values: Values,
+  edit output: [u8],
+  edit counts: [u64],
+  scope: Scope,
+) -> Extent {
+  proved require is_sound(step, scope.size, counts.size), holds_scope(counts, scope)
+  spec tally = tally_step(step, values, at.ints, at.strings, scope)
+  proved require tally.fits, at.bytes + tally.size <= output.size
+  proved require at.ints <= values.ints.size, at.strings <= values.strings.size
+  claim tally.is_between(at, result)
+  claim is_written(step_at(step, output, at.bytes, scope), at, result, values, old output, output)
+  claim scope_with(step, output, at.bytes, scope) == with_counts_of(step, values, at.ints, scope)
+  claim holds_scope(counts, with_counts_of(step, values, at.ints, scope))
+
+  proof unfold tally_step(step, values, at.ints, at.strings, scope)
+  limit = Extent { bytes: output.size, ints: values.ints.size, strings: values.strings.size }
+  after = match step {
+    :stretch(stretch) => {
+      proof unfold stretch_fits(stretch, values, at.ints, at.strings)
+      end = stretch.end(at, limit) else panic("the record's size was checked")
+      part = values.between(at, end)
+      prove stretch_fits(stretch, part, 0, 0)
+      write_stretch(stretch, part, edit output[at.bytes..end.bytes])
+      proof same_stretch(stretch, output, at.bytes, output[at.bytes..end.bytes], 0)
+      prove counts_at(stretch, output, at.bytes) == stretch.counts_among(values.ints, at.ints)
+      stretch.keep_counts(values.ints, at.ints, edit counts, scope)
+      end
+    }
+    :repeat(stretch, times) => {
+      count = times.value(counts)
+      proof rows_alone(stretch, count, values, at.ints, at.strings)
+      end = stretch.end_of_repeat(at, count, limit) else panic("the record's size was checked")
+      part = values.between(at, end)
+      proof sliced_rows_fit(stretch, count, values, at.ints, at.strings, part)
+      write_repeat(stretch, count, part, edit output[at.bytes..end.bytes])
+      proof same_rows(stretch, count, output, at.bytes, output[at.bytes..end.bytes], 0)
+      end
+    }
+    :group(body, count) =>
+      write_group(body, count.value(counts), at, values, edit output, edit counts, scope)
+    :sized_string(fill, count) => {
+      end = at.bytes + Size(count.value(counts))
+      fill.store(edit output[at.bytes..end], values.strings[at.strings])
+      proof same_string(fill, end - at.bytes, output, at.bytes, output[at.bytes..end], 0)
+      Extent { ..at, bytes: end, strings: at.strings + 1 }
+    }
+    :counted_string(length) => Extent {
+      ..at,
+      bytes: write_counted(length, values.strings[at.strings], at.bytes, edit output),
+      strings: at.strings + 1,
+    }
+    :terminated_string => Extent {
+      ..at,
+      bytes: write_terminated(values.strings[at.strings], at.bytes, edit output),
+      strings: at.strings + 1,
+    }
+  }
+
+  proof unfold step_at(step, output, at.bytes, scope)
+  after
+}
+
+inline fn write_counted(length: Encoding, string: [u8], at: Size, edit output: [u8]) -> Size {
+  proved require length.min == 0,
+    string.size <= length.max,
+    at + length.size + string.size <= output.size
+  claim result == at + length.size + string.size and output[..at] == (old output)[..at]
+  claim counted_at(length, output, at).size == result - at
+    and counted_at(length, output, at).strings == [string]
+
+  first = at + length.size
+  length.store(edit output, at, string.size)
+  spec before = output
+  output[first..first + string.size].copy_from(string)
+  proof same_int(length, before, at, output, at)
+  prove bytes_at(output, first, string.size) == string
+  first + string.size
+}
+
+inline fn write_terminated(string: [u8], at: Size, edit output: [u8]) -> Size {
+  proved require not string.has(0), at + string.size < output.size
+  claim result == at + string.size + 1 and output[..at] == (old output)[..at]
+  claim terminated_at(output, at).size == result - at
+    and terminated_at(output, at).strings == [string]
+
+  output[at..at + string.size].copy_from(string)
+  output[at + string.size] = 0
+  prove zero_from(output, at) == at + string.size
+  prove bytes_at(output, at, string.size) == string
+  at + string.size + 1
 }
 
 fn write_group(
@@ -76,10 +229,48 @@ fn write_group(
   values: Values,
   edit output: [u8],
   edit counts: [u64],
+  scope: Scope,
 ) -> Extent {
+  proved require are_sound(body, scope.size, counts.size), holds_scope(counts, scope)
+  spec tally = tally_group(body, count, values, start.ints, start.strings, scope)
+  proved require tally.fits, start.bytes + tally.size <= output.size
+  proved require start.ints <= values.ints.size, start.strings <= values.strings.size
+  claim tally.is_between(start, result)
+  claim is_written(
+    group_at(body, count, output, start.bytes, scope),
+    start,
+    result,
+    values,
+    old output,
+    output,
+  )
+  claim holds_scope(counts, scope)
+
   var at = start
-  for _ in 0..count {
-    end = write_steps(body, at, values, edit output, edit counts)
+  for done in 0..count {
+    invariant tally_group(body, done, values, start.ints, start.strings, scope)
+      .is_between(start, at)
+    invariant is_written(
+      group_at(body, done, output, start.bytes, scope),
+      start,
+      at,
+      values,
+      old output,
+      output,
+    )
+    invariant holds_scope(counts, scope)
+
+    proof unfold tally_group(body, done + 1, values, start.ints, start.strings, scope)
+    proof part_of_group(body, done + 1, count, values, start.ints, start.strings, scope)
+    spec before = output
+    end = write_steps(body, at, values, edit output, edit counts, scope)
+    proof same_group(body, done, scope, before, start.bytes, output, start.bytes)
+    proof unfold group_at(body, done + 1, output, start.bytes, scope)
+    proof if end == at {
+      rest_are_padding(body, done, count, values, start.ints, start.strings, scope)
+      rest_are_empty(body, done, count, output, start.bytes, scope)
+    }
+
     if end == at { break }  // The rest would be empty too, and there may be 2^64 of them.
     at = end
   }
@@ -88,47 +279,289 @@ fn write_group(
 }
 
 fn write_repeat(stretch: Stretch, count: u64, values: Values, edit bytes: [u8]) {
+  proved require bytes.size == count * stretch.size, cells_fit(stretch, count, values)
+  proved require values.ints.size == count * stretch.ints.size,
+    values.strings.size == count * stretch.strings.size
+  claim rows_at(stretch, count, bytes, 0).is_all(bytes.size, values.ints, values.strings)
+
   if stretch.has_padding { bytes.fill(0) }
   if stretch.value_count() == 0 { return }
 
   // A repetition has a value, and they've all been checked, so the count is small.
   rows = Size(count)
-  for first in 0..rows by rows_per_block {
+  var first: Size = 0
+  while first < rows {
+    invariant first <= rows and has_cells(stretch, bytes, values, first, first, 0, 0)
+
     last = min(first + rows_per_block, rows)
-    edit block = bytes[first * stretch.size..last * stretch.size]
-    width = stretch.ints.size
-    for column, field in stretch.ints {
-      store_column(
-        field.encoding,
-        edit block[field.offset..],
-        stretch.size,
-        values.ints[first * width + column..last * width],
-        width,
-      )
+    for column in 0..stretch.ints.size {
+      invariant has_cells(stretch, bytes, values, first, last, column, 0)
+
+      write_int_column(stretch, first, last, column, values, edit bytes)
     }
 
-    for column, field in stretch.strings {
-      for row in first..last {
-        at = row * stretch.size + field.offset
-        field.fill.store(
-          edit bytes[at..at + field.size],
-          values.strings[row * stretch.strings.size + column],
-        )
-      }
+    for column in 0..stretch.strings.size {
+      invariant has_cells(stretch, bytes, values, first, last, stretch.ints.size, column)
+
+      write_string_column(stretch, first, last, column, values, edit bytes)
+    }
+
+    first = last
+  }
+
+  proof cells_make_rows(stretch, count, bytes, values.ints, values.strings)
+}
+
+// The rows before `first` are written, and so are this many columns of those up to `last`.
+spec fn has_cells(
+  stretch: Stretch,
+  bytes: [u8],
+  values: Values,
+  first: Int,
+  last: Int,
+  ints: Int,
+  strings: Int,
+) -> Bool {
+  has_ints(stretch, bytes, values.ints, first, last, ints)
+    and has_strings(stretch, bytes, values.strings, first, last, strings)
+}
+
+inline fn write_int_column(
+  stretch: Stretch,
+  first: Size,
+  last: Size,
+  column: Size,
+  values: Values,
+  edit bytes: [u8],
+) {
+  proved require first < last,
+    column < stretch.ints.size,
+    last * stretch.size <= bytes.size,
+    last * stretch.ints.size <= values.ints.size
+  proved require cells_fit(stretch, last, values),
+    has_cells(stretch, bytes, values, first, last, column, 0)
+  claim has_cells(stretch, bytes, values, first, last, column + 1, 0)
+
+  (field, width, size) = (stretch.ints[column], stretch.ints.size, stretch.size)
+  proof {
+    rows_are_apart(first, last, width)
+    rows_are_apart(first, last, size)
+  }
+
+  (start, end) = (first * size + field.offset, last * size)
+  ints = values.ints[first * width + column..last * width]
+  store_column(field.encoding, edit bytes[start..end], size, ints, width, proof_only(last - first))
+  prove every row in first..last { has_int(stretch, bytes, values.ints, row, column) } by {
+    rows_are_apart(row, last, width)
+    rows_are_apart(row, last, size)
+    unfold stretch_fits(stretch, values, row * width, row * stretch.strings.size)
+    prove ints.get((row - first) * width) == values.ints[row * width + column]
+    prove int_at(field.encoding, bytes[start..end], (row - first) * size)
+      == values.ints[row * width + column]
+    same_int(
+      field.encoding,
+      bytes,
+      row * size + field.offset,
+      bytes[start..end],
+      (row - first) * size,
+    )
+  }
+
+  prove every i in start..end {
+    if bytes[i] != (old bytes)[i] { field.offset <= i % size < field.end() }
+  } by {
+    prove bytes[start..end][i - start] != (old bytes)[start..end][i - start]
+    offset_in_column(i, first, field.offset, field.encoding.size, size)
+  }
+
+  proof cells_stay(
+    stretch,
+    old bytes,
+    bytes,
+    values.ints,
+    values.strings,
+    first,
+    last,
+    column,
+    0,
+    field.offset,
+    field.end(),
+  )
+}
+
+inline fn write_string_column(
+  stretch: Stretch,
+  first: Size,
+  last: Size,
+  column: Size,
+  values: Values,
+  edit bytes: [u8],
+) {
+  proved require first < last,
+    column < stretch.strings.size,
+    last * stretch.size <= bytes.size,
+    last * stretch.strings.size <= values.strings.size
+  proved require cells_fit(stretch, last, values),
+    has_cells(stretch, bytes, values, first, last, stretch.ints.size, column)
+  claim has_cells(stretch, bytes, values, first, last, stretch.ints.size, column + 1)
+
+  (field, width, size) = (stretch.strings[column], stretch.strings.size, stretch.size)
+  for row in first..last {
+    invariant changes_only(old bytes, bytes, size, first, field.offset, field.end())
+    invariant every done in first..row { has_string(stretch, bytes, values.strings, done, column) }
+
+    spec before = bytes
+    proof {
+      rows_are_apart(row, last, width)
+      rows_are_apart(row, last, size)
+      rows_are_apart(first, row, size)
+      offsets_in_row(row, size)
+      unfold stretch_fits(stretch, values, row * stretch.ints.size, row * width)
+    }
+
+    at = row * size + field.offset
+    field.fill.store(edit bytes[at..at + field.size], values.strings[row * width + column])
+    proof same_string(field.fill, field.size, bytes, at, bytes[at..at + field.size], 0)
+    prove has_string(stretch, bytes, values.strings, row, column)
+    prove every done in first..row { has_string(stretch, bytes, values.strings, done, column) } by {
+      rows_are_apart(done, row, size)
+      unfold has_string(stretch, before, values.strings, done, column)
+      same_string(
+        field.fill,
+        field.size,
+        before,
+        done * size + field.offset,
+        bytes,
+        done * size + field.offset,
+      )
     }
   }
+
+  proof cells_stay(
+    stretch,
+    old bytes,
+    bytes,
+    values.ints,
+    values.strings,
+    first,
+    last,
+    stretch.ints.size,
+    column,
+    field.offset,
+    field.end(),
+  )
 }
 
 inline fn write_stretch(stretch: Stretch, values: Values, edit bytes: [u8]) {
   require bytes.size == stretch.size, values.ints.size == stretch.ints.size
   require values.strings.size == stretch.strings.size
+  proved require stretch_fits(stretch, values, 0, 0)
+  claim stretch_at(stretch, bytes, 0).is_all(bytes.size, values.ints, values.strings)
 
+  proof unfold stretch_fits(stretch, values, 0, 0)
   if stretch.has_padding { bytes.fill(0) }
   for i, field in stretch.ints {
+    invariant has_fields(stretch, bytes, Extent {}, values, i, 0)
+
+    spec before = bytes
     field.encoding.store(edit bytes, field.offset, values.ints[i])
+    proof fields_stay(stretch, before, bytes, Extent {}, values, i, 0, field.offset, field.end())
   }
 
   for i, field in stretch.strings {
+    invariant has_fields(stretch, bytes, Extent {}, values, stretch.ints.size, i)
+
+    spec before = bytes
     field.fill.store(edit bytes[field.offset..field.offset + field.size], values.strings[i])
+    proof same_string(
+      field.fill,
+      field.size,
+      bytes,
+      field.offset,
+      bytes[field.offset..field.end()],
+      0,
+    )
+    proof fields_stay(
+      stretch,
+      before,
+      bytes,
+      Extent {},
+      values,
+      stretch.ints.size,
+      i,
+      field.offset,
+      field.end(),
+    )
+  }
+}
+
+// This many of the integers and strings of the stretch at `at` read as their values.
+pub spec fn has_fields(
+  stretch: Stretch,
+  bytes: [u8],
+  at: Extent,
+  values: Values,
+  ints: Int,
+  strings: Int,
+) -> Bool {
+  (every i, field in stretch.ints {
+    i >= ints
+      or values.ints.get(at.ints + i) == int_at(field.encoding, bytes, at.bytes + field.offset)
+  })
+    and every i, field in stretch.strings {
+      i >= strings
+        or (at.strings + i < values.strings.size
+          and values.strings[at.strings + i]
+            == string_at(field.fill, bytes, at.bytes + field.offset, field.size))
+    }
+}
+
+// A write between these offsets of the stretch leaves the fields that are outside them.
+pub proof fn fields_stay(
+  stretch: Stretch,
+  before: [u8],
+  after: [u8],
+  at: Extent,
+  values: Values,
+  ints: Int,
+  strings: Int,
+  offset: Int,
+  end: Int,
+) {
+  require has_fields(stretch, before, at, values, ints, strings), before.size == after.size
+  require every i in 0..after.size { offset <= i - at.bytes < end or after[i] == before[i] }
+  require every i, field in stretch.ints {
+    i >= ints or field.end() <= offset or end <= field.offset
+  }
+
+  require every i, field in stretch.strings {
+    i >= strings or field.end() <= offset or end <= field.offset
+  }
+
+  claim has_fields(stretch, after, at, values, ints, strings)
+
+  prove every i, field in stretch.ints {
+    if i < ints {
+      int_at(field.encoding, after, at.bytes + field.offset)
+        == int_at(field.encoding, before, at.bytes + field.offset)
+    }
+  } by {
+    same_int(field.encoding, before, at.bytes + field.offset, after, at.bytes + field.offset)
+  }
+
+  prove every i, field in stretch.strings {
+    if i < strings {
+      string_at(field.fill, after, at.bytes + field.offset, field.size)
+        == string_at(field.fill, before, at.bytes + field.offset, field.size)
+    }
+  } by {
+    same_string(
+      field.fill,
+      field.size,
+      before,
+      at.bytes + field.offset,
+      after,
+      at.bytes + field.offset,
+    )
   }
 }

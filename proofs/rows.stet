@@ -2,7 +2,9 @@
 
 import ../field_format { int_at, string_at }
 import ../format { rows_at, stretch_at }
+import ../integers { Encoding }
 import ../steps { Stretch }
+import ./locality { agree, same_int, same_string }
 
 // The integer in this row and column of the bytes is the one in `ints`.
 pub spec fn has_int(stretch: Stretch, bytes: [u8], ints: [i128], row: Int, column: Int) -> Bool {
@@ -116,4 +118,138 @@ pub proof fn other_column(row: Int, column: Int, first: Int, other: Int, width: 
   require 0 <= column < width, 0 <= other < width, column != other
   require row * width + column >= first * width + other
   claim (row * width + column - (first * width + other)) % width != 0
+}
+
+pub proof fn offsets_in_row(row: Int, size: Int) {
+  require row >= 0
+  claim every i in row * size..row * size + size { size > 0 and i % size == i - row * size }
+}
+
+pub proof fn earlier_rows_stay(
+  encoding: Encoding,
+  before: [u8],
+  after: [u8],
+  stride: Int,
+  rows: Int,
+) {
+  require stride >= encoding.size, agree(before, 0, after, 0, rows * stride)
+  claim every row in 0..rows {
+    int_at(encoding, after, row * stride) == int_at(encoding, before, row * stride)
+  } by {
+    rows_are_apart(row, rows, stride)
+    same_int(encoding, before, row * stride, after, row * stride)
+  }
+}
+
+// Only the field at `offset..end` has changed, in the rows from `first` on.
+pub spec fn changes_only(
+  before: [u8],
+  after: [u8],
+  size: Int,
+  first: Int,
+  offset: Int,
+  end: Int,
+) -> Bool {
+  before.size == after.size and every i in 0..after.size {
+    after[i] == before[i] or (size > 0 and i >= first * size and offset <= i % size < end)
+  }
+}
+
+proof fn cell_stays(
+  before: [u8],
+  after: [u8],
+  size: Int,
+  first: Int,
+  offset: Int,
+  end: Int,
+  row: Int,
+  at: Int,
+  length: Int,
+) {
+  require changes_only(before, after, size, first, offset, end),
+    row >= 0,
+    at >= 0,
+    length >= 0,
+    at + length <= size
+  require row < first or at + length <= offset or end <= at
+  claim agree(before, row * size + at, after, row * size + at, length)
+
+  rows_are_apart(row, first, size)
+  offsets_in_row(row, size)
+}
+
+// Writing one column leaves the cells that were done before it.
+pub proof fn cells_stay(
+  stretch: Stretch,
+  before: [u8],
+  after: [u8],
+  ints: [i128],
+  strings: [[u8]],
+  first: Int,
+  last: Int,
+  int_columns: Int,
+  string_columns: Int,
+  offset: Int,
+  end: Int,
+) {
+  require changes_only(before, after, stretch.size, first, offset, end)
+  require every i, field in stretch.ints {
+    i >= int_columns or field.end() <= offset or end <= field.offset
+  }
+
+  require every i, field in stretch.strings {
+    i >= string_columns or field.end() <= offset or end <= field.offset
+  }
+
+  require has_ints(stretch, before, ints, first, last, int_columns),
+    has_strings(stretch, before, strings, first, last, string_columns)
+  claim has_ints(stretch, after, ints, first, last, int_columns)
+    and has_strings(stretch, after, strings, first, last, string_columns)
+
+  prove every row in 0..last {
+    every column, field in stretch.ints {
+      if is_done(row, column, first, last, int_columns) {
+        has_int(stretch, after, ints, row, column)
+      }
+    }
+  } by {
+    unfold has_int(stretch, before, ints, row, column)
+    cell_stays(
+      before, after, stretch.size, first, offset, end, row, field.offset, field.encoding.size,
+    )
+    same_int(
+      field.encoding,
+      before,
+      row * stretch.size + field.offset,
+      after,
+      row * stretch.size + field.offset,
+    )
+  }
+
+  prove every row in 0..last {
+    every column, field in stretch.strings {
+      if is_done(row, column, first, last, string_columns) {
+        has_string(stretch, after, strings, row, column)
+      }
+    }
+  } by {
+    unfold has_string(stretch, before, strings, row, column)
+    cell_stays(before, after, stretch.size, first, offset, end, row, field.offset, field.size)
+    same_string(
+      field.fill,
+      field.size,
+      before,
+      row * stretch.size + field.offset,
+      after,
+      row * stretch.size + field.offset,
+    )
+  }
+}
+
+pub proof fn offset_in_column(i: Int, first: Int, offset: Int, length: Int, size: Int) {
+  require first >= 0, offset >= 0, length > 0, offset + length <= size, i >= first * size + offset
+  require (i - (first * size + offset)) % size < length
+  claim offset <= i % size < offset + length
+
+  offsets_in_row(first + (i - (first * size + offset)) / size, size)
 }

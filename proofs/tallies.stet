@@ -1,0 +1,194 @@
+// Lemmas about the parts of a tally, for the code that checks values and the code that writes them.
+
+import ../fitting {
+  Tally, stretch_fits, tally_group, tally_rows, tally_scope, tally_step, tally_steps,
+  with_counts_of,
+}
+import ../steps { Step, Stretch, Values }
+import ./rows { rows_are_apart }
+
+pub proof fn next_tally(
+  steps: [Step],
+  done: Int,
+  values: Values,
+  int: Int,
+  string: Int,
+  scope: [u64],
+) {
+  spec before = tally_steps(steps, done, values, int, string, scope)
+  spec inner = tally_scope(steps, done, values, int, string, scope)
+
+  require 0 <= done < steps.size
+
+  claim tally_steps(steps, done + 1, values, int, string, scope) == before.then(
+    tally_step(steps[done], values, int + before.ints, string + before.strings, inner)
+  )
+  claim tally_scope(steps, done + 1, values, int, string, scope)
+    == with_counts_of(steps[done], values, int + before.ints, inner)
+
+  unfold tally_steps(steps, done + 1, values, int, string, scope)
+  unfold tally_scope(steps, done + 1, values, int, string, scope)
+}
+
+pub spec fn is_part(part: Tally, whole: Tally) -> Bool {
+  part.size <= whole.size and (part.fits or not whole.fits)
+}
+
+pub proof fn part_of_steps(
+  steps: [Step],
+  done: Int,
+  count: Int,
+  values: Values,
+  int: Int,
+  string: Int,
+  scope: [u64],
+) {
+  require 0 <= done <= count <= steps.size
+  decreases count
+  claim is_part(
+    tally_steps(steps, done, values, int, string, scope),
+    tally_steps(steps, count, values, int, string, scope),
+  )
+
+  if done < count {
+    part_of_steps(steps, done, count - 1, values, int, string, scope)
+    next_tally(steps, count - 1, values, int, string, scope)
+  }
+}
+
+pub proof fn part_of_group(
+  body: [Step],
+  done: Int,
+  count: Int,
+  values: Values,
+  int: Int,
+  string: Int,
+  scope: [u64],
+) {
+  require 0 <= done <= count
+  decreases count
+  claim is_part(
+    tally_group(body, done, values, int, string, scope),
+    tally_group(body, count, values, int, string, scope),
+  )
+
+  if done < count {
+    part_of_group(body, done, count - 1, values, int, string, scope)
+    unfold tally_group(body, count, values, int, string, scope)
+  }
+}
+
+// Once a repetition takes no values, the rest are just like it.
+pub proof fn rest_are_padding(
+  body: [Step],
+  done: Int,
+  count: Int,
+  values: Values,
+  int: Int,
+  string: Int,
+  scope: [u64],
+) {
+  spec before = tally_group(body, done, values, int, string, scope)
+  spec next =
+    tally_steps(body, body.size, values, int + before.ints, string + before.strings, scope)
+
+  require 0 <= done <= count, next.ints == 0, next.strings == 0, next.fits
+  decreases count
+
+  claim tally_group(body, count, values, int, string, scope)
+    == Tally { ..before, size: before.size + (count - done) * next.size }
+
+  if count > done {
+    rest_are_padding(body, done, count - 1, values, int, string, scope)
+    unfold tally_group(body, count, values, int, string, scope)
+  }
+}
+
+// Each integer fits its column of the stretch.
+pub spec fn columns_fit(row: Stretch, ints: [i128], size: Int) -> Bool {
+  require row.ints.size > 0, size <= ints.size
+
+  every i in 0..size { row.ints[i % row.ints.size].encoding.holds(ints[i]) }
+}
+
+pub proof fn columns_make_rows(row: Stretch, count: u64, values: Values, int: Int, string: Int) {
+  spec width = row.ints.size
+
+  require width > 0, row.strings.size == 0, 0 <= string <= values.strings.size
+  require 0 <= int, int + count * width <= values.ints.size
+  require columns_fit(row, values.ints[int..int + count * width], count * width)
+
+  claim tally_rows(row, count, values, int, string).fits
+
+  prove every i in 0..count {
+    stretch_fits(row, values, int + i * width, string + i * row.strings.size)
+  } by {
+    prove i * width + width <= count * width
+    prove every column, field in row.ints {
+      field.encoding.holds(values.ints[int + i * width + column])
+    } by {
+      prove (i * width + column) % width == column
+      prove field.encoding.holds(values.ints[int..int + count * width][i * width + column])
+    }
+  }
+}
+
+// The rows' values are all there.
+pub proof fn rows_alone(row: Stretch, count: u64, values: Values, int: Int, string: Int) {
+  spec tally = tally_rows(row, count, values, int, string)
+
+  require tally.fits, 0 <= int <= values.ints.size, 0 <= string <= values.strings.size
+
+  claim int + tally.ints <= values.ints.size and string + tally.strings <= values.strings.size
+
+  if count > 0 {
+    unfold stretch_fits(
+      row,
+      values,
+      int + (count - 1) * row.ints.size,
+      string + (count - 1) * row.strings.size,
+    )
+  }
+}
+
+pub proof fn same_column(a: Int, b: Int, width: Int) {
+  require width > 0, 0 <= a <= b < a + width, a % width == b % width
+  claim a == b
+}
+
+// Each row's values fit, where the slices have just the rows' values.
+pub spec fn cells_fit(row: Stretch, count: Int, values: Values) -> Bool {
+  every i in 0..count {
+    stretch_fits(row, values, i * row.ints.size, i * row.strings.size)
+  }
+}
+
+pub proof fn sliced_rows_fit(
+  row: Stretch,
+  count: u64,
+  values: Values,
+  int: Int,
+  string: Int,
+  part: Values,
+) {
+  spec tally = tally_rows(row, count, values, int, string)
+
+  require tally.fits,
+    0 <= int,
+    int + tally.ints <= values.ints.size,
+    0 <= string,
+    string + tally.strings <= values.strings.size
+  require part.ints == values.ints[int..int + tally.ints],
+    part.strings == values.strings[string..string + tally.strings]
+
+  claim cells_fit(row, count, part)
+
+  prove every i in 0..count {
+    stretch_fits(row, part, i * row.ints.size, i * row.strings.size)
+  } by {
+    rows_are_apart(i, count, row.ints.size)
+    rows_are_apart(i, count, row.strings.size)
+    unfold stretch_fits(row, values, int + i * row.ints.size, string + i * row.strings.size)
+    unfold stretch_fits(row, part, i * row.ints.size, i * row.strings.size)
+  }
+}
