@@ -3,15 +3,25 @@
 // These functions return none if the record is too large for a draft, or is to be refused. The
 // caller then runs the steps, which say why.
 
-import ./blocks { Misfits, has_misfit }
+import ./blocks { Block, Lanes, Misfits, has_misfit, ints_before, is_clear, window_size }
 import ./columns { array_fits, prefetch_ahead, store_column, with_constant }
 import ./drafts { Draft, copy_out, draft_room, is_blank, new_draft, put_any, put_long, put_short }
-import ./field_format { string_at }
+import ./field_format { bits_at, bytes_at, int_at, string_at, zero_from }
+import ./format { Reading, counted_at, group_at, rows_at, sized_at, step_at, stretch_at }
 import ./integers { Encoding }
 import ./lengths { find_zero, zeros_at }
+import ./plan_format {
+  entry_of, head_at, head_in, item_at, items_at, plan_at, plans_at, steps_of, tail_of, times_at,
+}
 import ./plans { Fields, Head, Item, Plan, Prefix }
-import ./steps { Extent, Values }
+import ./proofs/locality { same_group, same_int, same_rows, same_steps }
+import ./proofs/plan_parts {
+  column_is_array, next_entry, next_item, same_head, same_plan, same_plans,
+}
+import ./proofs/rows { rows_are_apart }
+import ./steps { Extent, Stretch, Values, stretch_of }
 import ./strings { Fill }
+import ./writing { fields_stay, has_fields }
 
 // A record with more strings than this seldom fits a draft, and trying one would waste time.
 pub const max_drafted_strings = 32
@@ -22,6 +32,7 @@ pub simd fn write_record(plan: Plan, ints: [i128], strings: [[u8]], edit output:
     none => output == old output
   }
 
+  claim if result is some(size) { plan_at(plan, output, 0).is_all(size, ints, strings) }
   claim never allocates
 
   if strings.size > max_drafted_strings { return none }
@@ -45,8 +56,15 @@ pub simd fn write_record(plan: Plan, ints: [i128], strings: [[u8]], edit output:
     return none
   }
 
+  proof unfold plan_at(plan, draft, 0)
+  proof if head_in(plan) is some(head) {
+    unfold step_at(tail_of(plan, times_at(head, draft, 0)), draft, 0 + head.size(), [])
+  }
+
+  prove plan_at(plan, draft, 0).is_all(end.bytes, ints, strings)
   prefetch_ahead(output)
   copy_out(draft, edit output[..end.bytes])
+  proof same_plan(plan, draft, 0, output, 0)
   end.bytes
 }
 
@@ -54,8 +72,37 @@ fn is_within(at: Extent, values: Values) -> Bool {
   at.bytes <= draft_room and at.ints <= values.ints.size and at.strings <= values.strings.size
 }
 
+// Nothing has been written from `at` on.
+spec fn is_ready(at: Extent, values: Values, draft: Draft) -> Bool {
+  is_within(at, values) and is_blank(draft, at.bytes, draft.size)
+}
+
+// Only the bytes from `start` to `end` have been written.
+spec fn is_drafted(
+  start: Extent,
+  end: Extent,
+  values: Values,
+  before: Draft,
+  after: Draft,
+) -> Bool {
+  is_ready(end, values, after)
+    and start.bytes <= end.bytes
+    and start.ints <= end.ints
+    and every i in 0..start.bytes { after[i] == before[i] }
+}
+
+spec fn has_values(reading: Reading, start: Extent, end: Extent, values: Values) -> Bool {
+  reading.is_between(start, end, values.ints, values.strings)
+}
+
 simd fn put_plan(plan: Plan, start: Extent, values: Values, edit draft: Draft) -> Extent? {
   require is_within(start, values)
+  proved require is_ready(start, values, draft)
+  claim if result is some(end) { is_drafted(start, end, values, old draft, draft) }
+  claim if result is some(end) {
+    has_values(plan_at(plan, draft, start.bytes), start, end, values)
+  }
+
   claim if result is some(end) { is_within(end, values) }
 
   var misfits: Misfits = [0; 4]
@@ -69,14 +116,41 @@ simd fn put_plan(plan: Plan, start: Extent, values: Values, edit draft: Draft) -
     :group(head, items) => put_group(head, items, start, values, edit draft, edit misfits)
     :sized_string(head, fill) =>
       put_sized_string(head, fill, start, values, edit draft, edit misfits)
-    :several(plans) => {
-      var at = start
-      for part in plans { at = try put_plan(part, at, values, edit draft) }
-      at
-    }
+    :several(plans) => put_several(plans, start, values, edit draft)
+  }
+
+  proof unfold plan_at(plan, draft, start.bytes)
+  proof if head_in(plan) is some(head) {
+    unfold step_at(
+      tail_of(plan, times_at(head, draft, start.bytes)),
+      draft,
+      start.bytes + head.size(),
+      [],
+    )
   }
 
   if has_misfit(misfits) { none } else { end }
+}
+
+inline fn put_several(plans: [Plan], start: Extent, values: Values, edit draft: Draft) -> Extent? {
+  proved require is_ready(start, values, draft)
+  claim if result is some(end) { is_drafted(start, end, values, old draft, draft) }
+  claim if result is some(end) {
+    has_values(plans_at(plans, plans.size, draft, start.bytes), start, end, values)
+  }
+
+  var at = start
+  for done, plan in plans {
+    invariant is_drafted(start, at, values, old draft, draft)
+    invariant has_values(plans_at(plans, done, draft, start.bytes), start, at, values)
+
+    spec before = draft
+    at = try put_plan(plan, at, values, edit draft)
+    proof same_plans(plans, done, before, start.bytes, draft, start.bytes)
+    proof unfold plans_at(plans, done + 1, draft, start.bytes)
+  }
+
+  at
 }
 
 inline fn put_fields(
@@ -87,20 +161,56 @@ inline fn put_fields(
   edit misfits: Misfits,
 ) -> Extent? {
   require is_within(at, values)
+  proved require is_ready(at, values, draft)
+  claim if result is some(end) { is_drafted(at, end, values, old draft, draft) }
+  claim if result is some(end) and is_clear(misfits) {
+    is_clear(old misfits)
+      and has_values(stretch_at(fields.stretch, draft, at.bytes), at, end, values)
+  }
 
   if fields.only_block is some(block)
       and at.bytes + fields.stretch.size <= draft_room
       and at.ints + block.lanes <= values.ints.size {
-    block.with_lanes(
-      lanes => block.store(lanes, edit draft, at.bytes, values.ints, at.ints, edit misfits)
+    return block.with_lanes(
+      lanes => put_only_block(fields, block, lanes, at, values, edit draft, edit misfits)
     )
-    return Extent { ..at, bytes: at.bytes + fields.stretch.size, ints: at.ints + block.lanes }
   }
 
   put_long_stretch(fields, at, values, edit draft)
 }
 
+inline fn put_only_block(
+  fields: Fields,
+  block: Block,
+  lanes: Lanes,
+  at: Extent,
+  values: Values,
+  edit draft: Draft,
+  edit misfits: Misfits,
+) -> Extent {
+  proved require fields.only_block is some(only) and only == block, lanes == block.lanes
+  proved require at.bytes + fields.stretch.size <= draft_room, at.ints + lanes <= values.ints.size
+  proved require is_ready(at, values, draft)
+  claim result.bytes == at.bytes + fields.stretch.size
+    and result.ints == at.ints + lanes
+    and result.strings == at.strings
+  claim is_drafted(at, result, values, old draft, draft)
+  claim if is_clear(misfits) {
+    is_clear(old misfits)
+      and has_values(stretch_at(fields.stretch, draft, at.bytes), at, result, values)
+  }
+
+  block.store(lanes, edit draft, at.bytes, values.ints, at.ints, edit misfits)
+  Extent { ..at, bytes: at.bytes + fields.stretch.size, ints: at.ints + lanes }
+}
+
 simd fn put_long_stretch(fields: Fields, at: Extent, values: Values, edit draft: Draft) -> Extent? {
+  proved require is_ready(at, values, draft)
+  claim if result is some(end) { is_drafted(at, end, values, old draft, draft) }
+  claim if result is some(end) {
+    has_values(stretch_at(fields.stretch, draft, at.bytes), at, end, values)
+  }
+
   claim if result is some(end) { is_within(end, values) }
 
   var misfits: Misfits = [0; 4]
@@ -115,32 +225,105 @@ inline fn put_stretch(
   edit draft: Draft,
   edit misfits: Misfits,
 ) -> Extent? {
+  proved require is_ready(at, values, draft)
+  claim if result is some(end) { is_drafted(at, end, values, old draft, draft) }
+  claim if result is some(end) and is_clear(misfits) {
+    is_clear(old misfits)
+      and has_values(stretch_at(fields.stretch, draft, at.bytes), at, end, values)
+  }
+
   stretch = fields.stretch
   limit = Extent { bytes: draft_room, ints: values.ints.size, strings: values.strings.size }
   end = try stretch.end(at, limit)
 
-  for block in fields.blocks {
-    block.with_lanes(
-      lanes => block.store(
-        lanes,
-        edit draft,
-        at.bytes,
-        values.ints,
-        at.ints + block.first,
-        edit misfits,
-      )
-    )
+  for done, block in fields.blocks {
+    invariant is_drafted(at, end, values, old draft, draft)
+      and are_blank(stretch, 0, draft, at.bytes)
+    invariant if is_clear(misfits) {
+      is_clear(old misfits)
+        and has_fields(stretch, draft, at, values, ints_before(fields.blocks, done), 0)
+    }
+
+    prove block.is_at(stretch.ints, ints_before(fields.blocks, done))
+    block.with_lanes(lanes => put_block(fields, block, lanes, at, values, edit draft, edit misfits))
   }
 
   // The strings go last, since a block may write zeros over them.
   for i, field in stretch.strings {
+    invariant is_drafted(at, end, values, old draft, draft)
+      and are_blank(stretch, i, draft, at.bytes)
+    invariant if is_clear(misfits) { has_fields(stretch, draft, at, values, stretch.ints.size, i) }
+
+    spec before = draft
     string = values.strings[at.strings + i]
     if not put_sized(field.fill, field.size, string, at.bytes + field.offset, edit draft) {
       return none
     }
+
+    proof if is_clear(misfits) {
+      fields_stay(
+        stretch,
+        before,
+        draft,
+        at,
+        values,
+        stretch.ints.size,
+        i,
+        field.offset,
+        field.end(),
+      )
+    }
   }
 
   end
+}
+
+// The stretch at `at` has only zeros in its string fields, from the one at `first` on.
+spec fn are_blank(stretch: Stretch, first: Int, draft: Draft, at: Int) -> Bool {
+  every i, field in stretch.strings {
+    i < first or is_blank(draft, at + field.offset, at + field.end())
+  }
+}
+
+inline fn put_block(
+  fields: Fields,
+  block: Block,
+  lanes: Lanes,
+  at: Extent,
+  values: Values,
+  edit draft: Draft,
+  edit misfits: Misfits,
+) {
+  spec stretch = fields.stretch
+  proved require lanes == block.lanes,
+    block.is_at(stretch.ints, block.first),
+    block.high + window_size <= fields.reach
+  proved require at.bytes + stretch.size <= draft_room,
+    at.ints + stretch.ints.size <= values.ints.size
+  proved require are_blank(stretch, 0, draft, at.bytes),
+    is_blank(draft, at.bytes + stretch.size, draft.size)
+  proved require if is_clear(misfits) { has_fields(stretch, draft, at, values, block.first, 0) }
+  claim are_blank(stretch, 0, draft, at.bytes)
+    and is_blank(draft, at.bytes + stretch.size, draft.size)
+  claim every i in 0..at.bytes { draft[i] == (old draft)[i] }
+  claim if is_clear(misfits) {
+    is_clear(old misfits) and has_fields(stretch, draft, at, values, block.first + lanes, 0)
+  }
+
+  block.store(lanes, edit draft, at.bytes, values.ints, at.ints + block.first, edit misfits)
+  proof if is_clear(misfits) {
+    fields_stay(
+      stretch,
+      old draft,
+      draft,
+      at,
+      values,
+      block.first,
+      0,
+      block.fields[0].offset,
+      draft.size,
+    )
+  }
 }
 
 // Writes nothing outside the field, and returns whether the string fits it.
@@ -169,39 +352,86 @@ inline fn put_items(
   edit misfits: Misfits,
 ) -> Extent? {
   require is_within(start, values)
+  proved require is_ready(start, values, draft)
+  claim if result is some(end) { is_drafted(start, end, values, old draft, draft) }
+  claim if result is some(end) and is_clear(misfits) {
+    is_clear(old misfits)
+      and has_values(items_at(items, items.size, draft, start.bytes), start, end, values)
+  }
 
   var at = start
-  for item in items {
-    match item {
-      :fields(fields) => at = try put_fields(fields, at, values, edit draft, edit misfits)
-      :counted_string(length) => {
-        string = try values.strings.get(at.strings)
-        first = try put_length(length, string, at.bytes, edit draft)
-        put_long(edit draft, first, string)
-        at.bytes = first + string.size
-        at.strings += 1
-      }
-      :terminated_string => {
-        string = try values.strings.get(at.strings)
-        end = at.bytes + string.size
-        if end >= draft_room { return none }
-        put_long(edit draft, at.bytes, string)
-        if find_zero(draft, at.bytes) < end { return none }
-        at.bytes = end + 1
-        at.strings += 1
-      }
+  for done, item in items {
+    invariant is_within(at, values)
+    invariant is_drafted(start, at, values, old draft, draft)
+    invariant if is_clear(misfits) {
+      is_clear(old misfits)
+        and has_values(items_at(items, done, draft, start.bytes), start, at, values)
     }
+
+    spec before = draft
+    at = try put_item(item, at, values, edit draft, edit misfits)
+    proof if is_clear(misfits) {
+      same_steps(steps_of(items), done, [], before, start.bytes, draft, start.bytes)
+    }
+
+    proof next_item(items, done, draft, start.bytes)
   }
 
   at
 }
 
+inline fn put_item(
+  item: Item,
+  at: Extent,
+  values: Values,
+  edit draft: Draft,
+  edit misfits: Misfits,
+) -> Extent? {
+  require is_within(at, values)
+  proved require is_ready(at, values, draft)
+  claim if result is some(end) { is_drafted(at, end, values, old draft, draft) }
+  claim if result is some(end) and is_clear(misfits) {
+    is_clear(old misfits) and has_values(item_at(item, draft, at.bytes), at, end, values)
+  }
+
+  match item {
+    :fields(fields) => put_fields(fields, at, values, edit draft, edit misfits)
+    :counted_string(length) => {
+      string = try values.strings.get(at.strings)
+      first = try put_length(length, string, at.bytes, edit draft)
+      spec before = draft
+      put_long(edit draft, first, string)
+      proof same_int(length.encoding, before, at.bytes, draft, at.bytes)
+      prove bytes_at(draft, first, string.size) == string
+      Extent { ..at, bytes: first + string.size, strings: at.strings + 1 }
+    }
+    :terminated_string => {
+      string = try values.strings.get(at.strings)
+      end = at.bytes + string.size
+      if end >= draft_room { return none }
+      put_long(edit draft, at.bytes, string)
+      if find_zero(draft, at.bytes) < end { return none }
+      prove zero_from(draft, at.bytes) == end and bytes_at(draft, at.bytes, string.size) == string
+      Extent { ..at, bytes: end + 1, strings: at.strings + 1 }
+    }
+  }
+}
+
 // Writes a counted string's length, and returns where its bytes go. The length has to fit in one
 // byte, so that the rest of its field is the draft's zeros.
 inline fn put_length(prefix: Prefix, string: [u8], at: Size, edit draft: Draft) -> Int? {
+  proved require is_blank(draft, at, draft.size)
+  claim if result is some(first) {
+    first == at + prefix.size and first + string.size <= draft_room
+  }
+
+  claim if result is not none { bits_at(prefix.encoding, draft, at) == string.size }
+  claim every i in 0..draft.size { at <= i < at + prefix.size or draft[i] == (old draft)[i] }
+
   first = at + prefix.size
   if string.size > 255 or first + string.size > draft_room { return none }
   draft[at + prefix.low_byte] = u8(string.size)
+  proof unfold bits_at(prefix.encoding, draft, at)
   first
 }
 
@@ -214,6 +444,16 @@ inline fn put_head(
   edit misfits: Misfits,
 ) -> (Extent, Int)? {
   require is_within(start, values)
+  proved require is_ready(start, values, draft)
+  claim if result is some(found) { is_drafted(start, found.0, values, old draft, draft) }
+  claim if result is some(found) and is_clear(misfits) {
+    is_clear(old misfits) and has_values(head_at(head, draft, start.bytes), start, found.0, values)
+  }
+
+  claim if result is some(found) { 0 <= found.1 <= draft_room }
+  claim if result is some(found) and is_clear(misfits) {
+    found.1 == times_at(head, draft, start.bytes)
+  }
 
   end = try put_fields(head.fields, start, values, edit draft, edit misfits)
 
@@ -235,35 +475,113 @@ inline fn put_rows(
   edit misfits: Misfits,
 ) -> Extent? {
   require is_within(before, values)
+  proved require is_ready(before, values, draft)
+  claim if result is some(end) { is_drafted(before, end, values, old draft, draft) }
+  claim if result is some(end) and is_clear(misfits) {
+    is_clear(old misfits)
+      and has_values(
+        head_at(head, draft, before.bytes).then(
+          rows_at(
+            row.stretch,
+            times_at(head, draft, before.bytes),
+            draft,
+            before.bytes + head.size(),
+          )
+        ),
+        before,
+        end,
+        values,
+      )
+  }
 
   (start, rows) = try put_head(head, before, values, edit draft, edit misfits)
+  spec with_head = draft
+  end = try put_rows_at(row, rows, start, values, edit draft, edit misfits)
+  proof if is_clear(misfits) { same_head(head, with_head, draft, before.bytes) }
+  end
+}
+
+inline fn put_rows_at(
+  row: Fields,
+  rows: Size,
+  start: Extent,
+  values: Values,
+  edit draft: Draft,
+  edit misfits: Misfits,
+) -> Extent? {
+  require is_within(start, values), rows <= draft_room
+  proved require is_ready(start, values, draft)
+  claim if result is some(end) { is_drafted(start, end, values, old draft, draft) }
+  claim if result is some(end) and is_clear(misfits) {
+    is_clear(old misfits)
+      and has_values(rows_at(row.stretch, rows, draft, start.bytes), start, end, values)
+  }
+
   size = row.stretch.size
   if size > draft_room or start.bytes + rows * size > draft_room { return none }
 
   if row.only_block is some(block) {
     if start.ints + rows * block.lanes > values.ints.size { return none }
-    block.with_lanes(lanes => {
-      for i in 0..rows {
-        block.store(
-          lanes,
-          edit draft,
-          start.bytes + i * size,
-          values.ints,
-          start.ints + i * lanes,
-          edit misfits,
-        )
-      }
-    })
-
-    return Extent {
-      ..start,
-      bytes: start.bytes + rows * size,
-      ints: start.ints + rows * block.lanes,
-    }
+    return block.with_lanes(
+      lanes => put_block_rows(row, block, lanes, rows, start, values, edit draft, edit misfits)
+    )
   }
 
   var at = start
-  for _ in 0..rows { at = try put_long_stretch(row, at, values, edit draft) }
+  for done in 0..rows {
+    invariant is_drafted(start, at, values, old draft, draft)
+    invariant has_values(rows_at(row.stretch, done, draft, start.bytes), start, at, values)
+
+    spec before = draft
+    at = try put_long_stretch(row, at, values, edit draft)
+    proof same_rows(row.stretch, done, before, start.bytes, draft, start.bytes)
+    proof unfold rows_at(row.stretch, done + 1, draft, start.bytes)
+  }
+
+  at
+}
+
+inline fn put_block_rows(
+  row: Fields,
+  block: Block,
+  lanes: Lanes,
+  rows: Size,
+  start: Extent,
+  values: Values,
+  edit draft: Draft,
+  edit misfits: Misfits,
+) -> Extent {
+  proved require row.only_block is some(only) and only == block, lanes == block.lanes
+  proved require start.bytes + rows * row.stretch.size <= draft_room,
+    start.ints + rows * lanes <= values.ints.size
+  proved require is_ready(start, values, draft)
+  claim is_drafted(start, result, values, old draft, draft)
+  claim if is_clear(misfits) {
+    is_clear(old misfits)
+      and has_values(rows_at(row.stretch, rows, draft, start.bytes), start, result, values)
+  }
+
+  var at = start
+  for done in 0..rows {
+    invariant at.bytes == start.bytes + done * row.stretch.size
+      and at.ints == start.ints + done * lanes
+    invariant is_drafted(start, at, values, old draft, draft)
+    invariant if is_clear(misfits) {
+      is_clear(old misfits)
+        and has_values(rows_at(row.stretch, done, draft, start.bytes), start, at, values)
+    }
+
+    proof {
+      rows_are_apart(done, rows, row.stretch.size)
+      rows_are_apart(done, rows, lanes)
+    }
+
+    spec before = draft
+    at = put_only_block(row, block, lanes, at, values, edit draft, edit misfits)
+    proof same_rows(row.stretch, done, before, start.bytes, draft, start.bytes)
+    proof unfold rows_at(row.stretch, done + 1, draft, start.bytes)
+  }
+
   at
 }
 
@@ -276,8 +594,46 @@ inline fn put_array(
   edit misfits: Misfits,
 ) -> Extent? {
   require is_within(before, values)
+  proved require is_ready(before, values, draft)
+  claim if result is some(end) { is_drafted(before, end, values, old draft, draft) }
+  claim if result is some(end) and is_clear(misfits) {
+    is_clear(old misfits)
+      and has_values(
+        head_at(head, draft, before.bytes).then(
+          rows_at(
+            stretch_of(encoding),
+            times_at(head, draft, before.bytes),
+            draft,
+            before.bytes + head.size(),
+          )
+        ),
+        before,
+        end,
+        values,
+      )
+  }
 
   (start, count) = try put_head(head, before, values, edit draft, edit misfits)
+  spec with_head = draft
+  end = try put_array_at(encoding, count, start, values, edit draft)
+  proof if is_clear(misfits) { same_head(head, with_head, draft, before.bytes) }
+  end
+}
+
+inline fn put_array_at(
+  encoding: Encoding,
+  count: Size,
+  start: Extent,
+  values: Values,
+  edit draft: Draft,
+) -> Extent? {
+  require is_within(start, values), count <= draft_room
+  proved require is_ready(start, values, draft)
+  claim if result is some(end) { is_drafted(start, end, values, old draft, draft) }
+  claim if result is some(end) {
+    has_values(rows_at(stretch_of(encoding), count, draft, start.bytes), start, end, values)
+  }
+
   end = Extent { ..start, bytes: start.bytes + count * encoding.size, ints: start.ints + count }
   if not is_within(end, values) { return none }
 
@@ -291,6 +647,11 @@ inline fn put_array(
     1,
     proof_only(count),
   )
+  proof {
+    column_is_array(encoding, count, draft[start.bytes..end.bytes], ints)
+    same_rows(stretch_of(encoding), count, draft, start.bytes, draft[start.bytes..end.bytes], 0)
+  }
+
   end
 }
 
@@ -304,22 +665,129 @@ inline fn put_entries(
   edit misfits: Misfits,
 ) -> Extent? {
   require is_within(before, values)
+  proved require is_ready(before, values, draft)
+  claim if result is some(end) { is_drafted(before, end, values, old draft, draft) }
+  claim if result is some(end) and is_clear(misfits) {
+    is_clear(old misfits)
+      and has_values(
+        head_at(head, draft, before.bytes).then(
+          group_at(
+            entry_of(key, length.encoding),
+            times_at(head, draft, before.bytes),
+            draft,
+            before.bytes + head.size(),
+            [],
+          )
+        ),
+        before,
+        end,
+        values,
+      )
+  }
 
   (start, rows) = try put_head(head, before, values, edit draft, edit misfits)
+  spec with_head = draft
+  end = try put_entries_at(key, length, rows, start, values, edit draft)
+  proof if is_clear(misfits) { same_head(head, with_head, draft, before.bytes) }
+  end
+}
+
+inline fn put_entries_at(
+  key: Encoding,
+  length: Prefix,
+  rows: Size,
+  start: Extent,
+  values: Values,
+  edit draft: Draft,
+) -> Extent? {
+  require is_within(start, values), rows <= draft_room
+  proved require is_ready(start, values, draft)
+  claim if result is some(end) { is_drafted(start, end, values, old draft, draft) }
+  claim if result is some(end) {
+    has_values(
+      group_at(entry_of(key, length.encoding), rows, draft, start.bytes, []),
+      start,
+      end,
+      values,
+    )
+  }
+
   keys = try values.ints.slice(start.ints, start.ints + rows)
   strings = try values.strings.slice(start.strings, start.strings + rows)
-  with_constant(key, constant => {
-    var at = start.bytes
-    for i, string in strings {
-      first = put_length(length, string, at + constant.size, edit draft) else return none
-      if not constant.range().has(keys[i]) { return none }
-      constant.store(edit draft, at, keys[i])
-      put_short(edit draft, first, string)
-      at = first + string.size
-    }
+  end = try with_constant(
+    key,
+    constant => put_each_entry(constant, length, keys, strings, start.bytes, edit draft),
+  )
+  Extent { bytes: end, ints: start.ints + rows, strings: start.strings + rows }
+}
 
-    Extent { bytes: at, ints: start.ints + rows, strings: start.strings + rows }
-  })
+// Returns where the entries end.
+inline fn put_each_entry(
+  key: Encoding,
+  length: Prefix,
+  keys: [i128],
+  strings: [[u8]],
+  start: Size,
+  edit draft: Draft,
+) -> Size? {
+  require keys.size == strings.size, start <= draft_room
+  proved require is_blank(draft, start, draft.size)
+  claim if result is some(end) {
+    start <= end <= draft_room and is_blank(draft, end, draft.size)
+  }
+
+  claim if result is some(end) {
+    draft[..start] == (old draft)[..start]
+      and group_at(entry_of(key, length.encoding), keys.size, draft, start, [])
+        .is_all(end - start, keys, strings)
+  }
+
+  var at = start
+  for i, string in strings {
+    invariant start <= at <= draft_room
+      and is_blank(draft, at, draft.size)
+      and draft[..start] == (old draft)[..start]
+    invariant group_at(entry_of(key, length.encoding), i, draft, start, [])
+      .is_all(at - start, keys[..i], strings[..i])
+
+    spec before = draft
+    at = put_entry(key, length, keys[i], string, at, edit draft) else return none
+    proof same_group(entry_of(key, length.encoding), i, [], before, start, draft, start)
+    proof next_entry(key, length.encoding, i, draft, start)
+  }
+
+  at
+}
+
+inline fn put_entry(
+  key: Encoding,
+  length: Prefix,
+  value: i128,
+  string: [u8],
+  at: Size,
+  edit draft: Draft,
+) -> Size? {
+  proved require at <= draft_room, is_blank(draft, at, draft.size)
+  claim if result is some(end) {
+    at < end <= draft_room and is_blank(draft, end, draft.size) and draft[..at] == (old draft)[..at]
+  }
+
+  claim if result is some(end) {
+    int_at(key, draft, at) == value
+      and counted_at(length.encoding, draft, at + key.size)
+        .is_all(end - at - key.size, [], [string])
+  }
+
+  first = try put_length(length, string, at + key.size, edit draft)
+  if not key.range().has(value) { return none }
+  spec with_length = draft
+  key.store(edit draft, at, value)
+  spec with_key = draft
+  put_short(edit draft, first, string)
+  proof same_int(length.encoding, with_length, at + key.size, draft, at + key.size)
+  proof same_int(key, with_key, at, draft, at)
+  prove bytes_at(draft, first, string.size) == string
+  first + string.size
 }
 
 inline fn put_group(
@@ -331,11 +799,65 @@ inline fn put_group(
   edit misfits: Misfits,
 ) -> Extent? {
   require is_within(before, values)
+  proved require is_ready(before, values, draft)
+  claim if result is some(end) { is_drafted(before, end, values, old draft, draft) }
+  claim if result is some(end) and is_clear(misfits) {
+    is_clear(old misfits)
+      and has_values(
+        head_at(head, draft, before.bytes).then(
+          group_at(
+            steps_of(items),
+            times_at(head, draft, before.bytes),
+            draft,
+            before.bytes + head.size(),
+            [],
+          )
+        ),
+        before,
+        end,
+        values,
+      )
+  }
 
   (start, count) = try put_head(head, before, values, edit draft, edit misfits)
+  spec with_head = draft
+  end = try put_group_at(items, count, start, values, edit draft, edit misfits)
+  proof if is_clear(misfits) { same_head(head, with_head, draft, before.bytes) }
+  end
+}
+
+inline fn put_group_at(
+  items: [Item],
+  count: Size,
+  start: Extent,
+  values: Values,
+  edit draft: Draft,
+  edit misfits: Misfits,
+) -> Extent? {
+  require is_within(start, values), count <= draft_room
+  proved require is_ready(start, values, draft)
+  claim if result is some(end) { is_drafted(start, end, values, old draft, draft) }
+  claim if result is some(end) and is_clear(misfits) {
+    is_clear(old misfits)
+      and has_values(group_at(steps_of(items), count, draft, start.bytes, []), start, end, values)
+  }
+
   var at = start
-  for _ in 0..count {
+  for done in 0..count {
+    invariant is_within(at, values)
+    invariant is_drafted(start, at, values, old draft, draft)
+    invariant if is_clear(misfits) {
+      is_clear(old misfits)
+        and has_values(group_at(steps_of(items), done, draft, start.bytes, []), start, at, values)
+    }
+
+    spec before = draft
     at = try put_items(items, at, values, edit draft, edit misfits)
+    proof if is_clear(misfits) {
+      same_group(steps_of(items), done, [], before, start.bytes, draft, start.bytes)
+    }
+
+    proof unfold group_at(steps_of(items), done + 1, draft, start.bytes, [])
   }
 
   at
@@ -350,8 +872,41 @@ inline fn put_sized_string(
   edit misfits: Misfits,
 ) -> Extent? {
   require is_within(before, values)
+  proved require is_ready(before, values, draft)
+  claim if result is some(end) { is_drafted(before, end, values, old draft, draft) }
+  claim if result is some(end) and is_clear(misfits) {
+    is_clear(old misfits)
+      and has_values(
+        head_at(head, draft, before.bytes).then(
+          sized_at(fill, times_at(head, draft, before.bytes), draft, before.bytes + head.size())
+        ),
+        before,
+        end,
+        values,
+      )
+  }
 
   (start, size) = try put_head(head, before, values, edit draft, edit misfits)
+  spec with_head = draft
+  end = try put_sized_string_at(fill, size, start, values, edit draft)
+  proof if is_clear(misfits) { same_head(head, with_head, draft, before.bytes) }
+  end
+}
+
+inline fn put_sized_string_at(
+  fill: Fill,
+  size: Size,
+  start: Extent,
+  values: Values,
+  edit draft: Draft,
+) -> Extent? {
+  require is_within(start, values), size <= draft_room
+  proved require is_ready(start, values, draft)
+  claim if result is some(end) { is_drafted(start, end, values, old draft, draft) }
+  claim if result is some(end) {
+    has_values(sized_at(fill, u64(size), draft, start.bytes), start, end, values)
+  }
+
   string = try values.strings.get(start.strings)
   if start.bytes + size > draft_room or not put_sized(fill, size, string, start.bytes, edit draft) {
     return none

@@ -76,6 +76,10 @@ pub inline fn Template.pack(self, ints: [i128], strings: [[u8]], edit output: [u
     result <= output.size and output[result..] == (old output)[result..]
   }
 
+  // The bytes that it writes mean exactly these values, and it accepts any that fit.
+  claim if succeeds { @record_at(output).is_all(result, ints, strings) }
+  claim if @accepts(ints, strings) and @size_for(ints, strings) <= output.size { succeeds }
+
   if @plan is some(plan)
       and fast_writing.write_record(plan, ints, strings, edit output) is some(size) {
     return size

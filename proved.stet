@@ -1,7 +1,7 @@
 // The brief's promises about whole records. Each is about the calls that a user makes, and holds
 // for every template.
 
-import ./packing { Template }
+import ./packing { Extent, Template }
 import ./steps { max_size }
 
 // However the record goes on, it takes at least as many more bytes as were asked for.
@@ -19,4 +19,51 @@ pub proof fn zeros_finish_a_record(template: Template, start: [u8], whole: [u8])
   claim template.needed(whole) == 0
 
   packing.record_is_local(template, start, whole)
+}
+
+// A record that's packed is unpacked to the same values, whatever follows it in the buffer, and the
+// slices needn't have room for any more.
+pub fn unpacks_the_same(
+  template: Template,
+  ints: [i128],
+  strings: [[u8]],
+  edit buffer: [u8],
+  room: Extent,
+) -> Bool {
+  require room.ints >= ints.size, room.strings >= strings.size
+  claim result
+
+  size = template.pack(ints, strings, edit buffer) catch _ { return true }
+  var found_ints = List.filled(room.ints, i128(0))
+  var found_strings = List<[u8]>.filled(room.strings, [])
+  record = template.unpack(buffer, edit found_ints, edit found_strings) catch _ { return false }
+  record.bytes == size
+    and found_ints[..record.ints] == ints
+    and found_strings[..record.strings] == strings
+}
+
+// A record that's cut short anywhere is incomplete, and asks for some of the rest but no more.
+pub fn a_cut_is_incomplete(
+  template: Template,
+  whole: [u8],
+  cut: Size,
+  edit ints: [i128],
+  edit strings: [[u8]],
+) -> Bool {
+  from whole
+  claim result
+
+  record = template.unpack(whole, edit ints, edit strings) catch _ { return true }
+  if cut >= record.bytes { return true }
+
+  proof packing.record_grows(template, whole[..cut], whole)
+  proof if template.record_at(whole[..cut]).size <= cut {
+    packing.record_is_local(template, whole[..cut], whole)
+  }
+
+  _ = template.unpack(whole[..cut], edit ints, edit strings) catch e {
+    return e is :incomplete(more) and 1 <= more <= record.bytes - cut
+  }
+
+  false
 }

@@ -6,9 +6,9 @@ import ../format {
 }
 import ../integers { Encoding }
 import ../plan_format {
-  entry_of, head_in, item_at, items_at, plan_at, plans_at, steps_of, tail_of, times_at,
+  entry_of, head_at, head_in, item_at, items_at, plan_at, plans_at, steps_of, tail_of, times_at,
 }
-import ../plans { Item, Plan }
+import ../plans { Head, Item, Plan }
 import ../steps { Stretch, stretch_of }
 import ./locality { agree, same_int, same_step, same_steps, same_stretch }
 import ./repeats { is_part, next_step }
@@ -147,4 +147,15 @@ pub proof fn column_is_array(encoding: Encoding, count: Int, bytes: [u8], ints: 
 pub proof fn rows_grow(row: Stretch, done: Int, count: Int, input: [u8], at: Int) {
   require 0 <= done <= count
   claim is_part(rows_at(row, done, input, at), rows_at(row, count, input, at))
+}
+
+pub proof fn same_head(head: Head, a: [u8], b: [u8], at: Int) {
+  require agree(a, at, b, at, head.size())
+  claim head_at(head, a, at) == head_at(head, b, at)
+    and times_at(head, a, at) == times_at(head, b, at)
+
+  same_stretch(head.fields.stretch, a, at, b, at)
+  if head.count is :field(field) {
+    same_int(field.encoding, a, at + field.offset, b, at + field.offset)
+  }
 }
