@@ -14,6 +14,7 @@ import ./measuring
 import ./plan_format
 import ./plans
 import ./proofs/locality
+import ./proofs/repacking
 import ./proofs/shortest
 import ./reading
 import ./steps { Values }
@@ -76,12 +77,16 @@ pub inline fn Template.pack(self, ints: [i128], strings: [[u8]], edit output: [u
     result <= output.size and output[result..] == (old output)[result..]
   }
 
-  // The bytes that it writes mean exactly these values, and it accepts any that fit.
-  claim if succeeds { @record_at(output).is_all(result, ints, strings) }
-  claim if @accepts(ints, strings) and @size_for(ints, strings) <= output.size { succeeds }
+  // It accepts just the records that `packed_size` does, if there's room, and the bytes that it
+  // writes mean exactly these values.
+  claim succeeds == (@accepts(ints, strings) and @size_for(ints, strings) <= output.size)
+  claim if succeeds {
+    result == @size_for(ints, strings) and @record_at(output).is_all(result, ints, strings)
+  }
 
   if @plan is some(plan)
       and fast_writing.write_record(plan, ints, strings, edit output) is some(size) {
+    proof record_repacks(self, output, ints, strings)
     return size
   }
 
@@ -96,7 +101,9 @@ fn Template.pack_by_steps(self, ints: [i128], strings: [[u8]], edit output: [u8]
   }
 
   claim succeeds == (@accepts(ints, strings) and @size_for(ints, strings) <= output.size)
-  claim if succeeds { @record_at(output).is_all(result, ints, strings) }
+  claim if succeeds {
+    result == @size_for(ints, strings) and @record_at(output).is_all(result, ints, strings)
+  }
 
   values = Values { ints, strings }
   size = checking.check_record(@program, values)
@@ -185,4 +192,25 @@ internal proof fn record_is_local(template: Template, a: [u8], b: [u8]) {
   claim template.record_at(a) == template.record_at(b)
 
   locality.same_steps(template.program.steps, template.program.steps.size, [], a, 0, b, 0)
+}
+
+internal proof fn record_repacks(template: Template, input: [u8], ints: [i128], strings: [[u8]]) {
+  spec record = template.record_at(input)
+
+  require record.size <= input.size, record.ints == ints, record.strings == strings
+
+  claim template.accepts(ints, strings) and template.size_for(ints, strings) == record.size
+
+  program = template.program
+  repacking.steps_repack(
+    program.steps,
+    program.steps.size,
+    [],
+    program.slot_count,
+    input,
+    0,
+    Values { ints, strings },
+    0,
+    0,
+  )
 }

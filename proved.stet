@@ -67,3 +67,23 @@ pub fn a_cut_is_incomplete(
 
   false
 }
+
+// Whatever is unpacked can be packed again, so `pack` refuses no record that could be received.
+pub fn can_be_packed_again(
+  template: Template,
+  input: [u8],
+  room: Extent,
+  edit output: [u8],
+) -> Bool {
+  require output.size >= input.size
+  claim result
+
+  var ints = List.filled(room.ints, i128(0)), strings = List<[u8]>.filled(room.strings, [])
+  record = template.unpack(input, edit ints, edit strings) catch _ { return true }
+  proof packing.record_repacks(template, input, ints[..record.ints], strings[..record.strings])
+  size = template.pack(ints[..record.ints], strings[..record.strings], edit output) catch _ {
+    return false
+  }
+
+  size == record.bytes
+}
