@@ -193,6 +193,8 @@ fn check_group(
   for done in 0..count {
     spec before = tally_group(body, done, values, start.ints, start.strings, scope)
 
+    // Each repetition has taken a value, so a huge count soon runs out.
+    invariant done <= at.ints + at.strings
     invariant before.fits
       and before.is_between(start, at)
       and at.ints <= values.ints.size
@@ -242,6 +244,8 @@ fn check_repeat(stretch: Stretch, count: u64, start: Extent, values: Values) -> 
   for done in 0..count {
     spec before = tally_rows(stretch, done, values, start.ints, start.strings)
 
+    // Each repetition has taken a value, so a huge count soon runs out.
+    invariant done <= at.ints + at.strings
     invariant before.fits
       and before.is_between(start, at)
       and at.ints <= values.ints.size

@@ -104,6 +104,8 @@ inline fn end_of_group(
   var at = head.size(), left = count_of(head, input)
   spec count = left
   while left > 0 {
+    // Each repetition has begun at a later byte of the input, so a huge count soon runs out.
+    invariant count - left <= at and count - left <= input.size
     invariant left <= count
       and at == head.size() + group_at(body, count - left, input, head.size(), []).size
 

@@ -11,7 +11,7 @@ import ./integers { Encoding }
 import ./lengths { counted_span, find_zero, load_length, with_length, zeros_at }
 import ./plan_format {
   entry_of, has_no_empty_repeat, head_at, head_in, item_at, items_at, plan_at, plans_at, steps_of,
-  tail_of, times_at,
+  tail_of, takes_something, times_at,
 }
 import ./plans { Fields, Head, Item, Plan }
 import ./proofs/locality { same_rows, same_stretch }
@@ -497,6 +497,8 @@ simd fn read_each_row(
   for done in 0..count {
     spec before = rows_at(row.stretch, done, input, start.bytes)
 
+    // Each repetition has taken a byte or a value, so a huge count soon runs out.
+    invariant done <= at.total() - start.total()
     invariant is_outcome(at, before, start, input, old slices(ints, strings), slices(ints, strings))
 
     spec earlier = slices(ints, strings)
@@ -726,6 +728,7 @@ simd fn read_group(
   edit strings: [[u8]],
 ) -> Extent? {
   from input
+  proved require items.size > 0, takes_something(items[0])
   claim is_outcome(
     result,
     head_at(head, input, 0)
@@ -764,6 +767,7 @@ inline fn read_group_at(
 ) -> Extent? {
   require is_within(start, input, ints, strings)
   from input
+  proved require items.size > 0, takes_something(items[0])
   claim is_outcome(
     result,
     group_at(steps_of(items), count, input, start.bytes, []),
@@ -777,12 +781,16 @@ inline fn read_group_at(
   for done in 0..count {
     spec before = group_at(steps_of(items), done, input, start.bytes, [])
 
+    // Each repetition has taken a byte or a value, so a huge count soon runs out.
+    invariant done <= at.total() - start.total()
     invariant is_within(at, input, ints, strings)
     invariant is_outcome(at, before, start, input, old slices(ints, strings), slices(ints, strings))
 
     spec earlier = slices(ints, strings)
     end = read_items_at(items, at, input, edit ints, edit strings)
     proof {
+      next_item(items, 0, input, at.bytes)
+      steps_grow(steps_of(items), 1, items.size, input, at.bytes, [])
       unfold group_at(steps_of(items), done + 1, input, start.bytes, [])
       group_grows(steps_of(items), done + 1, count, input, start.bytes, [])
       then_read(

@@ -110,6 +110,8 @@ fn measure_group(
   for done in 0..count {
     spec before = group_at(body, done, input, start.bytes, scope)
 
+    // Each repetition has begun at a later byte of the input, so a huge count soon runs out.
+    invariant done <= at.bytes and done <= input.size
     invariant is_end(at, start, before) and holds_scope(counts, scope)
 
     end = measure_steps(body, at, input, edit counts, scope)

@@ -84,6 +84,9 @@ pub inline fn Template.pack(self, ints: [i128], strings: [[u8]], edit output: [u
     result == @size_for(ints, strings) and @record_at(output).is_all(result, ints, strings)
   }
 
+  claim never panics except ["deep recursion"]
+  claim terminates
+
   if @plan is some(plan)
       and fast_writing.write_record(plan, ints, strings, edit output) is some(size) {
     proof record_repacks(self, output, ints, strings)
@@ -117,6 +120,8 @@ fn Template.pack_by_steps(self, ints: [i128], strings: [[u8]], edit output: [u8]
 pub fn Template.packed_size(self, ints: [i128], strings: [[u8]]) -> Size fails PackError {
   claim succeeds == @accepts(ints, strings)
   claim if succeeds { result == @size_for(ints, strings) }
+  claim never panics except ["deep recursion"]
+  claim terminates
 
   checking.check_record(@program, Values { ints, strings })
 }
@@ -141,6 +146,7 @@ pub inline fn Template.unpack(self, input: [u8], edit ints: [i128], edit strings
   claim if record.size > input.size { fails :incomplete(more) and more == @needed(input) }
   claim if fails :incomplete(_) { record.size > input.size }
   claim never panics except ["deep recursion"]
+  claim terminates
 
   found = if @plan is some(plan) {
     fast_reading.read_record(plan, input, edit ints, edit strings)
@@ -174,6 +180,7 @@ fn Template.why_unread(self, input: [u8], int_room: Size, string_room: Size) -> 
 pub fn Template.needed(self, input: [u8]) -> Size {
   claim result == max(min(@record_at(input).size, steps.max_size) - input.size, 0)
   claim never panics except ["deep recursion"]
+  claim terminates
 
   planned = if @plan is some(plan) { fast_measuring.size_of(plan, input) } else { none }
   max((planned else measuring.measure(@program, input).bytes) - input.size, 0)

@@ -261,6 +261,8 @@ fn read_group(
   for done in 0..count {
     spec before = group_at(body, done, input, start.bytes, scope)
 
+    // Each repetition has taken a byte or a value, so a huge count soon runs out.
+    invariant done <= at.total() - start.total()
     invariant is_outcome(at, before, start, input, old slices(ints, strings), slices(ints, strings))
     invariant holds_scope(counts, scope)
 

@@ -166,6 +166,8 @@ pub inline fn Extent.plus(self, more: Extent) -> Extent {
   Extent { bytes: @bytes + more.bytes, ints: @ints + more.ints, strings: @strings + more.strings }
 }
 
+pub spec fn Extent.total(self) -> Int { @bytes + @ints + @strings }
+
 // Describes a record's values, for a message.
 pub fn values_text(record: Extent) -> Text {
   "{record.ints.with_noun("integer", "integers")} and {record.strings.with_noun("string", "strings")}"

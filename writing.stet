@@ -248,6 +248,8 @@ fn write_group(
 
   var at = start
   for done in 0..count {
+    // Each repetition has taken a byte or a value, so a huge count soon runs out.
+    invariant done <= at.total() - start.total()
     invariant tally_group(body, done, values, start.ints, start.strings, scope)
       .is_between(start, at)
     invariant is_written(
