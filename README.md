@@ -76,11 +76,30 @@ bench/main.stet gave these times for each record, through buffers of up to 200 M
 | `u8 n:u8 (m:u8 u16[m])[n]`, which has no plan | 10 | 130 ns | 78 ns |
 
 ## What's proved
-- `unpack` returns just what the bytes mean by format.stet, and succeeds exactly when the record is whole and there's room for its values. A short input is incomplete.
-- `needed` is exact, and never asks for more than the record takes.
-- No bytes make `unpack` or `needed` panic, unless the stack runs out.
-- When `pack` refuses a record, the output is unchanged. When it succeeds, nothing changes past the size that it returns.
-- In both the steps and the plans, an integer, `bytes` or `chars` value passes its field's test exactly when it would be read back the same.
-- Running a template's steps or its plan never allocates, whatever the record's counts are. The scratch list above is made before the steps run.
+These hold for every compiled template and every input, whether a call runs the plan or the steps. proved.stet has the rules about two calls, and packing.stet has each call's own claims.
 
-The rest is only tested: the round trip of a whole record, that `pack` tests every value and accepts every valid record, that the bytes are the ones the template describes, and that no input causes a hang.
+- **The round trip.** A record that `pack` accepts is unpacked to the same values and the same size, whatever follows it in the buffer.
+- **Refusals.** `pack` succeeds exactly when there's a value for each field and no more, each one fits, and the output has room. `packed_size` accepts the same values, and gives the same size. Whatever `unpack` returns can be packed again.
+- **Your buffer.** When `pack` refuses a record, the output is unchanged. When it succeeds, nothing changes past the size that it returns.
+- **Short input.** A record that's cut anywhere before its end is `:incomplete`, and a whole one never is. `unpack` succeeds exactly when the record is whole and your slices have room for its values.
+- **`needed`.** However the record goes on, it takes at least that many more bytes. That many zeros would finish it, unless it would then have 2^56 bytes or more.
+- **Each field.** In both the plans and the steps, an integer, `bytes` or `chars` value passes its field's test exactly when it would be read back the same. A plan's test of a string also needs the draft to be zeros there, which is proved too.
+- **Hostile input.** No bytes or values make `pack`, `packed_size`, `unpack` or `needed` panic or loop forever. A group never runs more times than there are bytes and values for it to take, plus one, however large its count is.
+- **Memory.** Running a template's steps or its plan never allocates. The scratch list above is made before the steps run.
+
+The proofs tie all the code to one slow description of a record, in field_format.stet and format.stet, and to one of the values that fit, in fitting.stet. The lemmas are in proofs/.
+
+## Where the proofs stop
+They start from the compiled steps, and not from a template's text. That a plan means the same as its steps is proved, and so is that their fields don't overlap.
+
+**Checked as each template is compiled.** Each count is unsigned and in scope, no repeat is empty, and each field is inside its stretch. If a bug in the parser broke one of these, `compile` would panic.
+
+**Only tested:**
+- That `compile` gives the steps that the text describes, and that no text makes it panic or hang.
+- That a word such as `i24` has the size, range and byte order that it says. The code and the proofs share that table.
+- That `pad` is written as zeros, and so is all the rest of a `chars` field after its first zero. Reading ignores those bytes.
+- Which `PackError` a refused record gets, and the sizes in `:too_many_values`.
+- That groups nested 64 deep fit on the stack. The proofs leave out running out of it.
+- How long a whole call takes, and that a plan packs small records itself and doesn't leave them to the steps.
+
+The tests compare the package with a plain model, and plans with steps, on made-up templates, cut-off records and damaged input. They also compare it with bytes from Python's `struct` and Perl's `pack`. tests/limits.tests goes through the sizes on both sides of each point where the code changes its method.
