@@ -84,7 +84,7 @@ These hold for every compiled template and every input, whether a call runs the 
 - **Short input.** A record that's cut anywhere before its end is `:incomplete`, and a whole one never is. `unpack` succeeds exactly when the record is whole and your slices have room for its values.
 - **`needed`.** However the record goes on, it takes at least that many more bytes. That many zeros would finish it, unless it would then have 2^56 bytes or more.
 - **Each field.** In both the plans and the steps, an integer, `bytes` or `chars` value passes its field's test exactly when it would be read back the same. A plan's test of a string also needs the draft to be zeros there, which is proved too.
-- **Hostile input.** No bytes or values make `pack`, `packed_size`, `unpack` or `needed` panic or loop forever. A group never runs more times than there are bytes and values for it to take, plus one, however large its count is.
+- **Hostile input.** No bytes or values make `pack`, `packed_size`, `unpack` or `needed` panic or loop forever. However large its count is, a group runs at most once more than there are bytes and values for it to take, or at most 384 times in a draft.
 - **Memory.** Running a template's steps or its plan never allocates. The scratch list above is made before the steps run.
 
 The proofs tie all the code to one slow description of a record, in field_format.stet and format.stet, and to one of the values that fit, in fitting.stet. The lemmas are in proofs/.
