@@ -3,7 +3,7 @@
 // A block is a vector of four u64 lanes. Its first two fields are in one window of 16 bytes, and
 // its last two are in another, so a single shuffle moves all their bytes into place.
 
-import ./field_format { bits_at, digit_at, int_at }
+import ./field_format { digit_at, int_at }
 import ./integers { Encoding }
 import ./steps { IntField, Stretch }
 
@@ -147,7 +147,6 @@ pub fn blocks_of(stretch: Stretch) -> List<Block> {
   var blocks = List<Block>(), first = 0
   while first < stretch.ints.size {
     invariant 0 <= first <= stretch.ints.size and first == ints_before(blocks, blocks.size)
-    invariant every i, block in blocks { block.is_at(stretch.ints, ints_before(blocks, i)) }
 
     block = block_from(stretch, first)
     first += block.lanes
@@ -179,10 +178,6 @@ fn block_from(stretch: Stretch, first: Size) -> Block {
   var shifts = [u64(0); 4], signs = [u64(0); 4], excess = [u64(0); 4]
   for lane, field in fields[..lanes] {
     invariant every done in 0..lane {
-      has_range(shifts[done], signs[done], excess[done], fields[done].encoding)
-    }
-
-    invariant every done in 0..lane {
       gathers(
         to_lanes,
         done,
@@ -203,20 +198,13 @@ fn block_from(stretch: Stretch, first: Size) -> Block {
     }
 
     invariant every k in 8 * lane..32 { to_lanes[k] == no_byte }
-    invariant every k in lane..4 { shifts[k] == 0 }
     invariant writes_only(to_windows, fields[..lanes], low_field, high_field)
 
     (window, pair_start) = if lane < 2 { (low, low_field) } else { (high, high_field) }
-    prove pair_start <= field.offset and field.end() <= pair_start + window_size by { cases lane }
-    prove window <= field.offset and field.end() <= window + window_size
     spec (lanes_before, windows_before) = (to_lanes, to_windows)
     spec start = lane / 2 * window_size + field.offset - pair_start
     for byte in 0..field.encoding.size {
-      invariant gathers(to_lanes, lane, field, window, byte)
       invariant scatters(to_windows, lane, field, pair_start, byte)
-      invariant every k in 0..32 {
-        8 * lane <= k < 8 * lane + 8 or to_lanes[k] == lanes_before[k]
-      }
 
       invariant every k in 0..32 {
         start <= k < start + field.encoding.size or to_windows[k] == windows_before[k]
@@ -284,13 +272,8 @@ pub inline fn Block.load(
   }
 
   bytes = shuffled(windows, @to_lanes)
-  prove every k in 0..16 { windows[k] == input[at + @low + k] }
-  prove every k in 16..32 { lanes <= 2 or windows[k] == input[at + @high + k - 16] }
-  prove every lane, field in @fields { @has_lane(lane, field) } by { unfold @has_right_tables() }
   prove every lane, field in @fields {
     is_lane_of(bytes, lane, field.encoding, input, at + field.offset)
-  } by {
-    cases lane
   }
 
   var lows = [u64(0); 4], highs = [u64(0); 4]
@@ -468,26 +451,19 @@ proof fn lane_is_value(bytes: [u8; 32], lane: Int, encoding: Encoding, input: [u
   require 0 <= lane < 4, is_lane_of(bytes, lane, encoding, input, at)
   claim bytes.load_le64(8 * lane) <= encoding.max - encoding.min
   claim int_at(encoding, input, at) == signed(bytes.load_le64(8 * lane), encoding)
-
-  unfold int_at(encoding, input, at)
-  unfold bits_at(encoding, input, at)
 }
 
 proof fn widening(bits: u64, shift: u64, sign: u64, excess: u64, encoding: Encoding) {
   require has_range(shift, sign, excess, encoding), bits <= encoding.max - encoding.min
 
   spec low = (bits ^ shift) -% shift
-  claim join(low, u64.wrap(Int.wrap(low & sign) >> 63)) == signed(bits, encoding) by {
-    cases encoding
-  }
+  claim join(low, u64.wrap(Int.wrap(low & sign) >> 63)) == signed(bits, encoding)
 }
 
 proof fn misfit_is_exact(value: i128, shift: u64, sign: u64, excess: u64, encoding: Encoding) {
   require has_range(shift, sign, excess, encoding)
   claim (misfit_bits(u64.wrap(value), u64.wrap(value >> 64), shift, sign, excess) == 0)
-      == encoding.holds(value) by {
-    cases encoding
-  }
+    == encoding.holds(value)
 }
 
 proof fn low_bytes_read_back(
@@ -503,9 +479,5 @@ proof fn low_bytes_read_back(
     digit_at(encoding, output, at, byte) == bytes[8 * lane + byte]
   }
 
-  claim (int_at(encoding, output, at) == value) == encoding.holds(value) by {
-    unfold int_at(encoding, output, at)
-    unfold bits_at(encoding, output, at)
-    cases encoding
-  }
+  claim (int_at(encoding, output, at) == value) == encoding.holds(value)
 }

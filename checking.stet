@@ -4,15 +4,11 @@
 import ./columns { array_fits, rows_per_block }
 import ./counts { Scope, empty_scope, holds_scope, with_counts }
 import ./fitting {
-  fills, is_record, stretch_fits, tally_group, tally_record, tally_rows, tally_scope, tally_step,
-  tally_steps, tally_stretch, with_counts_of,
+  fills, is_record, tally_group, tally_record, tally_rows, tally_scope, tally_step, tally_steps,
+  tally_stretch, with_counts_of,
 }
 import ./integers { Range }
-import ./proofs/rows { rows_are_apart }
-import ./proofs/tallies {
-  columns_fit, columns_make_rows, next_tally, part_of_group, part_of_steps, rest_are_padding,
-  same_column,
-}
+import ./proofs/tallies { columns_fit, part_of_group, part_of_steps, rest_are_padding }
 import ./soundness { are_sound, is_sound }
 import ./steps { Extent, Program, Step, Stretch, Values, max_size, values_text }
 import ./strings { Fill }
@@ -57,14 +53,6 @@ pub inline fn check_record(program: Program, values: Values) -> Size fails PackE
 
   // A fixed record needs no loop over steps, and no counts.
   record = if program.steps is [:stretch(stretch)] {
-    proof next_tally(program.steps, 0, values, 0, 0, [])
-    proof unfold tally_step(
-      program.steps[0],
-      values,
-      0,
-      0,
-      tally_scope(program.steps, 0, values, 0, 0, []),
-    )
     check_stretch(stretch, Extent {}, values)
   } else {
     with_counts(
@@ -111,8 +99,6 @@ inline fn check_steps(
       and at.strings <= values.strings.size
     invariant holds_scope(counts, inner)
 
-    prove is_sound(step, inner.size, counts.size)
-    proof next_tally(steps, done, values, start.ints, start.strings, scope)
     proof part_of_steps(steps, done + 1, steps.size, values, start.ints, start.strings, scope)
     at = check_step(step, at, values, edit counts, proof_only(inner))
   }
@@ -141,11 +127,9 @@ inline fn check_step(
     holds_scope(counts, with_counts_of(step, values, at.ints, scope))
   }
 
-  proof unfold tally_step(step, values, at.ints, at.strings, scope)
   match step {
     :stretch(stretch) => {
       end = check_stretch(stretch, at, values)
-      proof unfold stretch_fits(stretch, values, at.ints, at.strings)
       stretch.keep_counts(values.ints, at.ints, edit counts, scope)
       end
     }
@@ -199,9 +183,7 @@ fn check_group(
       and before.is_between(start, at)
       and at.ints <= values.ints.size
       and at.strings <= values.strings.size
-    invariant holds_scope(counts, scope)
 
-    proof unfold tally_group(body, done + 1, values, start.ints, start.strings, scope)
     proof part_of_group(body, done + 1, count, values, start.ints, start.strings, scope)
     end = check_steps(body, at, values, edit counts, scope)
 
@@ -235,7 +217,6 @@ fn check_repeat(stretch: Stretch, count: u64, start: Extent, values: Values) -> 
   if stretch.strings.is_empty()
       and stretch.end_of_repeat(start, count, limit) is some(end)
       and all_fit(stretch, values.ints[start.ints..end.ints]) {
-    proof columns_make_rows(stretch, count, values, start.ints, start.strings)
     return end
   }
 
@@ -251,7 +232,6 @@ fn check_repeat(stretch: Stretch, count: u64, start: Extent, values: Values) -> 
       and at.ints <= values.ints.size
       and at.strings <= values.strings.size
 
-    proof rows_are_apart(done, count, stretch.size)
     at = check_stretch(stretch, at, values)
   }
 
@@ -268,10 +248,6 @@ fn all_fit(stretch: Stretch, ints: [i128]) -> Bool {
   width = stretch.ints.size
   var first: Size = 0
   while first < ints.size {
-    invariant first <= ints.size
-      and (first == ints.size or first % width == 0)
-      and columns_fit(stretch, ints, first)
-
     last = min(first + rows_per_block * width, ints.size)
     for column, field in stretch.ints {
       invariant every i in first..last {
@@ -294,17 +270,11 @@ inline fn column_fits(range: Range, ints: [i128], first: Size, column: Size, wid
   }
 
   var at = first + column
-  prove every i in first..at { i % width == i - first }
   while at < ints.size {
     invariant at >= first and at % width == column
     invariant every i in first..min(at, ints.size) { i % width != column or range.has(ints[i]) }
 
     if not range.has(ints[at]) { return false }
-    prove every i in at..at + width {
-      if i % width == column { i == at }
-    } by {
-      same_column(at, i, width)
-    }
 
     at += width
   }
@@ -322,22 +292,12 @@ inline fn check_stretch(stretch: Stretch, at: Extent, values: Values) -> Extent 
       and result.strings <= values.strings.size
   }
 
-  proof unfold stretch_fits(stretch, values, at.ints, at.strings)
   if at.ints + stretch.ints.size > values.ints.size { fail :too_few_ints }
   for i, field in stretch.ints {
     if not field.range.has(values.ints[at.ints + i]) { fail :out_of_range(at.ints + i) }
   }
 
   for i, field in stretch.strings {
-    invariant at.strings + i <= values.strings.size
-    invariant every done in 0..i {
-      fills(
-        values.strings[at.strings + done],
-        stretch.strings[done].fill,
-        stretch.strings[done].size,
-      )
-    }
-
     check_string(field.fill, u64(field.size), values, at.strings + i)
   }
 

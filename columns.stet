@@ -5,7 +5,7 @@
 
 import ./field_format { int_at }
 import ./integers { Encoding }
-import ./proofs/rows { earlier_rows_stay, offsets_in_row }
+import ./proofs/rows { earlier_rows_stay }
 
 // A repeat is done a field at a time, over at most this many repetitions, which stay in the cache.
 pub const rows_per_block = 128
@@ -95,9 +95,6 @@ inline fn load_constant_column(
     // A plain array has constant steps, which makes a tighter loop.
     var done = 0
     while done + 16 <= ints.size {
-      invariant 0 <= done <= ints.size
-        and every row in 0..done { ints[row] == int_at(encoding, bytes, row * encoding.size) }
-
       bytes.prefetch(done * encoding.size + prefetch_distance)
       for k in 0..16 {
         invariant every row in 0..done + k {
@@ -110,11 +107,7 @@ inline fn load_constant_column(
       done += 16
     }
 
-    for i in done..ints.size {
-      invariant every row in 0..i { ints[row] == int_at(encoding, bytes, row * encoding.size) }
-
-      ints[i] = encoding.load(bytes, i * encoding.size)
-    }
+    for i in done..ints.size { ints[i] = encoding.load(bytes, i * encoding.size) }
 
     return
   }
@@ -126,8 +119,6 @@ inline fn load_constant_column(
     invariant every row in 0..rows_done {
       ints[row * width] == int_at(encoding, bytes, row * stride)
     }
-
-    invariant every k in 0..ints.size { k % width == 0 or ints[k] == (old ints)[k] }
 
     ints[i] = encoding.load(bytes, at)
     i += width
@@ -218,12 +209,10 @@ inline fn store_constant_column(
   while i < ints.size {
     invariant 0 <= rows_done <= rows and i == rows_done * width and at == rows_done * stride
     invariant is_stored(encoding, bytes, stride, ints, width, rows_done)
-    invariant every k in 0..bytes.size { k % stride < encoding.size or bytes[k] == (old bytes)[k] }
 
     spec before = bytes
     encoding.store(edit bytes, at, ints[i])
     proof earlier_rows_stay(encoding, before, bytes, stride, rows_done)
-    proof offsets_in_row(rows_done, stride)
     i += width
     at += stride
     spec rows_done += 1

@@ -17,7 +17,6 @@ pub simd fn size_of(plan: Plan, input: [u8]) -> Size? {
   claim if result is some(size) { size == plan_at(plan, input, 0).size }
   claim never allocates
 
-  proof unfold plan_at(plan, input, 0)
   proof if head_in(plan) is some(head) {
     unfold step_at(tail_of(plan, times_at(head, input, 0)), input, head.size(), [])
   }
@@ -68,8 +67,6 @@ inline fn end_of_items(items: [Item], input: [u8], start: Size) -> Size? {
 
   var at = start
   for done, item in items {
-    invariant at == start + items_at(items, done, input, start).size
-
     proof next_item(items, done, input, start)
     at = try match item {
       :fields(fields) => Size.of(at + fields.stretch.size)
@@ -110,7 +107,6 @@ inline fn end_of_group(
       and at == head.size() + group_at(body, count - left, input, head.size(), []).size
 
     end = try end_of_one(at)
-    proof unfold group_at(body, count - left + 1, input, head.size(), [])
 
     // If a repetition reads no input then the rest are just like it.
     if at >= input.size or end == at {

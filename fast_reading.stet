@@ -16,11 +16,10 @@ import ./plan_format {
 import ./plans { Fields, Head, Item, Plan }
 import ./proofs/locality { same_rows, same_stretch }
 import ./proofs/plan_parts {
-  column_is_array, entries_have_one_of_each, next_entry, next_item, plans_grow, rows_grow,
-  same_plan,
+  column_is_array, entries_have_one_of_each, next_entry, next_item, plans_grow, same_plan,
 }
 import ./proofs/repeats { group_grows, steps_grow }
-import ./reading { is_outcome, is_within, slices, then_read }
+import ./reading { is_outcome, is_within, slices }
 import ./steps { Extent, Stretch, stretch_of }
 import ./strings { Fill }
 
@@ -43,7 +42,6 @@ pub inline fn read_record(
   claim if result is some(end) { is_within(end, input, ints, strings) }
   claim never allocates
 
-  proof unfold plan_at(plan, input, 0)
   proof if head_in(plan) is some(head) {
     unfold step_at(tail_of(plan, times_at(head, input, 0)), input, head.size(), [])
   }
@@ -88,23 +86,8 @@ fn read_several(plans: [Plan], input: [u8], edit ints: [i128], edit strings: [[u
       slices(ints, strings),
     )
 
-    spec earlier = slices(ints, strings)
     end = read_plan_at(plan, at, input, edit ints, edit strings)
-    proof {
-      unfold plans_at(plans, done + 1, input, 0)
-      plans_grow(plans, done + 1, plans.size, input, 0)
-      then_read(
-        before,
-        plan_at(plan, input, at.bytes),
-        Extent {},
-        at,
-        end,
-        input,
-        old slices(ints, strings),
-        earlier,
-        slices(ints, strings),
-      )
-    }
+    proof { plans_grow(plans, done + 1, plans.size, input, 0) }
 
     at = try end
   }
@@ -161,20 +144,15 @@ simd fn read_fixed(
   spec reading = stretch_at(stretch, input, 0)
   if fields.reach <= input.size {
     for done, block in fields.blocks {
-      invariant ints_before(fields.blocks, done) <= stretch.ints.size
       invariant every i in 0..ints_before(fields.blocks, done) { ints[i] == reading.ints[i] }
 
-      prove block.is_at(stretch.ints, ints_before(fields.blocks, done))
       block.with_lanes(lanes => block.load(lanes, input, 0, edit ints, block.first))
     }
   } else {
     read_singly(stretch, input, edit ints)
   }
 
-  prove ints[..end.ints] == reading.ints
   for i, field in stretch.strings {
-    invariant every done in 0..i { strings[done] == reading.strings[done] }
-
     strings[i] = load_string(field.fill, input, field.offset, field.size)
   }
 
@@ -268,25 +246,12 @@ inline fn read_items_at(
   for done, item in items {
     spec before = items_at(items, done, input, start.bytes)
 
-    invariant is_within(at, input, ints, strings)
     invariant is_outcome(at, before, start, input, old slices(ints, strings), slices(ints, strings))
 
-    spec earlier = slices(ints, strings)
     end = read_item(item, at, input, edit ints, edit strings)
     proof {
       next_item(items, done, input, start.bytes)
       steps_grow(steps_of(items), done + 1, items.size, input, start.bytes, [])
-      then_read(
-        before,
-        item_at(item, input, at.bytes),
-        start,
-        at,
-        end,
-        input,
-        old slices(ints, strings),
-        earlier,
-        slices(ints, strings),
-      )
     }
 
     at = try end
@@ -386,19 +351,7 @@ simd fn read_rows(
   claim if result is some(end) { is_within(end, input, ints, strings) }
 
   (start, count) = try read_head(head, input, edit ints, edit strings)
-  spec earlier = slices(ints, strings)
   end = read_rows_at(row, count, start, input, edit ints, edit strings)
-  proof then_read(
-    head_at(head, input, 0),
-    rows_at(row.stretch, count, input, start.bytes),
-    Extent {},
-    start,
-    end,
-    input,
-    old slices(ints, strings),
-    earlier,
-    slices(ints, strings),
-  )
   end
 }
 
@@ -453,20 +406,7 @@ inline fn load_rows(
 
   size = row.stretch.size
   for i in 0..rows {
-    spec before = rows_at(row.stretch, i, input, start.bytes)
-
-    invariant start.ints + before.ints.size <= ints.size
-      and ints[..start.ints] == (old ints)[..start.ints]
-    invariant ints[start.ints..start.ints + before.ints.size] == before.ints
-
-    proof {
-      rows_grow(row.stretch, i + 1, rows, input, start.bytes)
-      unfold rows_at(row.stretch, i + 1, input, start.bytes)
-    }
-
     block.load(lanes, input, start.bytes + i * size, edit ints, start.ints + i * lanes)
-    prove ints[start.ints + before.ints.size..start.ints + before.ints.size + lanes]
-      == stretch_at(row.stretch, input, start.bytes + before.size).ints
   }
 }
 
@@ -501,23 +441,7 @@ simd fn read_each_row(
     invariant done <= at.total() - start.total()
     invariant is_outcome(at, before, start, input, old slices(ints, strings), slices(ints, strings))
 
-    spec earlier = slices(ints, strings)
     end = read_fields(row, at, input, edit ints, edit strings)
-    proof {
-      unfold rows_at(row.stretch, done + 1, input, start.bytes)
-      rows_grow(row.stretch, done + 1, count, input, start.bytes)
-      then_read(
-        before,
-        stretch_at(row.stretch, input, at.bytes),
-        start,
-        at,
-        end,
-        input,
-        old slices(ints, strings),
-        earlier,
-        slices(ints, strings),
-      )
-    }
 
     at = try end
   }
@@ -545,19 +469,7 @@ simd fn read_array(
   claim if result is some(end) { is_within(end, input, ints, strings) }
 
   (start, count) = try read_head(head, input, edit ints, edit strings)
-  spec earlier = slices(ints, strings)
   end = read_array_at(encoding, count, start, input, edit ints, edit strings)
-  proof then_read(
-    head_at(head, input, 0),
-    rows_at(stretch_of(encoding), count, input, start.bytes),
-    Extent {},
-    start,
-    end,
-    input,
-    old slices(ints, strings),
-    earlier,
-    slices(ints, strings),
-  )
   end
 }
 
@@ -628,19 +540,7 @@ simd fn read_entries(
   claim if result is some(end) { is_within(end, input, ints, strings) }
 
   (start, count) = try read_head(head, input, edit ints, edit strings)
-  spec earlier = slices(ints, strings)
   end = read_entries_at(key, length, count, start, input, edit ints, edit strings)
-  proof then_read(
-    head_at(head, input, 0),
-    group_at(entry_of(key, length), count, input, start.bytes, []),
-    Extent {},
-    start,
-    end,
-    input,
-    old slices(ints, strings),
-    earlier,
-    slices(ints, strings),
-  )
   end
 }
 
@@ -741,19 +641,7 @@ simd fn read_group(
   claim if result is some(end) { is_within(end, input, ints, strings) }
 
   (start, count) = try read_head(head, input, edit ints, edit strings)
-  spec earlier = slices(ints, strings)
   end = read_group_at(items, count, start, input, edit ints, edit strings)
-  proof then_read(
-    head_at(head, input, 0),
-    group_at(steps_of(items), count, input, start.bytes, []),
-    Extent {},
-    start,
-    end,
-    input,
-    old slices(ints, strings),
-    earlier,
-    slices(ints, strings),
-  )
   end
 }
 
@@ -783,27 +671,13 @@ inline fn read_group_at(
 
     // Each repetition has taken a byte or a value, so a huge count soon runs out.
     invariant done <= at.total() - start.total()
-    invariant is_within(at, input, ints, strings)
     invariant is_outcome(at, before, start, input, old slices(ints, strings), slices(ints, strings))
 
-    spec earlier = slices(ints, strings)
     end = read_items_at(items, at, input, edit ints, edit strings)
     proof {
       next_item(items, 0, input, at.bytes)
       steps_grow(steps_of(items), 1, items.size, input, at.bytes, [])
-      unfold group_at(steps_of(items), done + 1, input, start.bytes, [])
       group_grows(steps_of(items), done + 1, count, input, start.bytes, [])
-      then_read(
-        before,
-        items_at(items, items.size, input, at.bytes),
-        start,
-        at,
-        end,
-        input,
-        old slices(ints, strings),
-        earlier,
-        slices(ints, strings),
-      )
     }
 
     at = try end
@@ -831,19 +705,7 @@ simd fn read_sized_string(
   claim if result is some(end) { is_within(end, input, ints, strings) }
 
   (start, size) = try read_head(head, input, edit ints, edit strings)
-  spec earlier = slices(ints, strings)
   end = read_sized_string_at(fill, size, start, input, edit ints, edit strings)
-  proof then_read(
-    head_at(head, input, 0),
-    sized_at(fill, size, input, start.bytes),
-    Extent {},
-    start,
-    end,
-    input,
-    old slices(ints, strings),
-    earlier,
-    slices(ints, strings),
-  )
   end
 }
 

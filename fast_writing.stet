@@ -18,7 +18,6 @@ import ./proofs/locality { same_group, same_int, same_rows, same_steps }
 import ./proofs/plan_parts {
   column_is_array, next_entry, next_item, same_head, same_plan, same_plans,
 }
-import ./proofs/rows { rows_are_apart }
 import ./steps { Extent, Stretch, Values, stretch_of }
 import ./strings { Fill }
 import ./writing { fields_stay, has_fields }
@@ -61,7 +60,6 @@ pub simd fn write_record(plan: Plan, ints: [i128], strings: [[u8]], edit output:
     unfold step_at(tail_of(plan, times_at(head, draft, 0)), draft, 0 + head.size(), [])
   }
 
-  prove plan_at(plan, draft, 0).is_all(end.bytes, ints, strings)
   prefetch_ahead(output)
   copy_out(draft, edit output[..end.bytes])
   proof same_plan(plan, draft, 0, output, 0)
@@ -119,7 +117,6 @@ simd fn put_plan(plan: Plan, start: Extent, values: Values, edit draft: Draft) -
     :several(plans) => put_several(plans, start, values, edit draft)
   }
 
-  proof unfold plan_at(plan, draft, start.bytes)
   proof if head_in(plan) is some(head) {
     unfold step_at(
       tail_of(plan, times_at(head, draft, start.bytes)),
@@ -141,13 +138,11 @@ inline fn put_several(plans: [Plan], start: Extent, values: Values, edit draft: 
 
   var at = start
   for done, plan in plans {
-    invariant is_drafted(start, at, values, old draft, draft)
     invariant has_values(plans_at(plans, done, draft, start.bytes), start, at, values)
 
     spec before = draft
     at = try put_plan(plan, at, values, edit draft)
     proof same_plans(plans, done, before, start.bytes, draft, start.bytes)
-    proof unfold plans_at(plans, done + 1, draft, start.bytes)
   }
 
   at
@@ -237,14 +232,11 @@ inline fn put_stretch(
   end = try stretch.end(at, limit)
 
   for done, block in fields.blocks {
-    invariant is_drafted(at, end, values, old draft, draft)
-      and are_blank(stretch, 0, draft, at.bytes)
     invariant if is_clear(misfits) {
       is_clear(old misfits)
         and has_fields(stretch, draft, at, values, ints_before(fields.blocks, done), 0)
     }
 
-    prove block.is_at(stretch.ints, ints_before(fields.blocks, done))
     block.with_lanes(lanes => put_block(fields, block, lanes, at, values, edit draft, edit misfits))
   }
 
@@ -252,7 +244,6 @@ inline fn put_stretch(
   for i, field in stretch.strings {
     invariant is_drafted(at, end, values, old draft, draft)
       and are_blank(stretch, i, draft, at.bytes)
-    invariant if is_clear(misfits) { has_fields(stretch, draft, at, values, stretch.ints.size, i) }
 
     spec before = draft
     string = values.strings[at.strings + i]
@@ -361,8 +352,6 @@ inline fn put_items(
 
   var at = start
   for done, item in items {
-    invariant is_within(at, values)
-    invariant is_drafted(start, at, values, old draft, draft)
     invariant if is_clear(misfits) {
       is_clear(old misfits)
         and has_values(items_at(items, done, draft, start.bytes), start, at, values)
@@ -399,10 +388,7 @@ inline fn put_item(
     :counted_string(length) => {
       string = try values.strings.get(at.strings)
       first = try put_length(length, string, at.bytes, edit draft)
-      spec before = draft
       put_long(edit draft, first, string)
-      proof same_int(length.encoding, before, at.bytes, draft, at.bytes)
-      prove bytes_at(draft, first, string.size) == string
       Extent { ..at, bytes: first + string.size, strings: at.strings + 1 }
     }
     :terminated_string => {
@@ -431,7 +417,6 @@ inline fn put_length(prefix: Prefix, string: [u8], at: Size, edit draft: Draft) 
   first = at + prefix.size
   if string.size > 255 or first + string.size > draft_room { return none }
   draft[at + prefix.low_byte] = u8(string.size)
-  proof unfold bits_at(prefix.encoding, draft, at)
   first
 }
 
@@ -529,13 +514,11 @@ inline fn put_rows_at(
 
   var at = start
   for done in 0..rows {
-    invariant is_drafted(start, at, values, old draft, draft)
     invariant has_values(rows_at(row.stretch, done, draft, start.bytes), start, at, values)
 
     spec before = draft
     at = try put_long_stretch(row, at, values, edit draft)
     proof same_rows(row.stretch, done, before, start.bytes, draft, start.bytes)
-    proof unfold rows_at(row.stretch, done + 1, draft, start.bytes)
   }
 
   at
@@ -565,21 +548,14 @@ inline fn put_block_rows(
   for done in 0..rows {
     invariant at.bytes == start.bytes + done * row.stretch.size
       and at.ints == start.ints + done * lanes
-    invariant is_drafted(start, at, values, old draft, draft)
     invariant if is_clear(misfits) {
       is_clear(old misfits)
         and has_values(rows_at(row.stretch, done, draft, start.bytes), start, at, values)
     }
 
-    proof {
-      rows_are_apart(done, rows, row.stretch.size)
-      rows_are_apart(done, rows, lanes)
-    }
-
     spec before = draft
     at = put_only_block(row, block, lanes, at, values, edit draft, edit misfits)
     proof same_rows(row.stretch, done, before, start.bytes, draft, start.bytes)
-    proof unfold rows_at(row.stretch, done + 1, draft, start.bytes)
   }
 
   at
@@ -744,9 +720,6 @@ inline fn put_each_entry(
 
   var at = start
   for i, string in strings {
-    invariant start <= at <= draft_room
-      and is_blank(draft, at, draft.size)
-      and draft[..start] == (old draft)[..start]
     invariant group_at(entry_of(key, length.encoding), i, draft, start, [])
       .is_all(at - start, keys[..i], strings[..i])
 
@@ -786,7 +759,6 @@ inline fn put_entry(
   put_short(edit draft, first, string)
   proof same_int(length.encoding, with_length, at + key.size, draft, at + key.size)
   proof same_int(key, with_key, at, draft, at)
-  prove bytes_at(draft, first, string.size) == string
   first + string.size
 }
 
@@ -844,8 +816,6 @@ inline fn put_group_at(
 
   var at = start
   for done in 0..count {
-    invariant is_within(at, values)
-    invariant is_drafted(start, at, values, old draft, draft)
     invariant if is_clear(misfits) {
       is_clear(old misfits)
         and has_values(group_at(steps_of(items), done, draft, start.bytes, []), start, at, values)
@@ -856,8 +826,6 @@ inline fn put_group_at(
     proof if is_clear(misfits) {
       same_group(steps_of(items), done, [], before, start.bytes, draft, start.bytes)
     }
-
-    proof unfold group_at(steps_of(items), done + 1, draft, start.bytes, [])
   }
 
   at

@@ -9,8 +9,8 @@ import ./format {
   Reading, counts_at, group_at, record_at, scope_after, scope_with, step_at, steps_at,
 }
 import ./integers { Encoding }
-import ./proofs/locality { same_step, same_steps, same_stretch }
-import ./proofs/repeats { next_step, rest_are_alike }
+import ./proofs/locality { same_step, same_steps }
+import ./proofs/repeats { rest_are_alike }
 import ./soundness { are_sound, is_sound }
 import ./steps { Extent, Program, Step, Stretch, max_size }
 
@@ -50,12 +50,7 @@ fn measure_steps(
 
     invariant is_end(at, start, before) and holds_scope(counts, inner)
 
-    prove is_sound(step, inner.size, counts.size)
-    proof next_step(steps, done, input, start.bytes, scope)
     proof same_step(step, inner, input, start.bytes + before.size, input, at.bytes)
-    proof if step is :stretch(stretch) {
-      same_stretch(stretch, input, start.bytes + before.size, input, at.bytes)
-    }
 
     at = measure_step(step, at, input, edit counts, proof_only(inner))
   }
@@ -74,7 +69,6 @@ inline fn measure_step(
   claim is_end(result, at, step_at(step, input, at.bytes, scope))
   claim holds_scope(counts, scope_with(step, input, at.bytes, scope))
 
-  proof unfold step_at(step, input, at.bytes, scope)
   match step {
     :stretch(stretch) => {
       load_counts(stretch, at.bytes, input, edit counts, scope)
@@ -116,7 +110,6 @@ fn measure_group(
 
     end = measure_steps(body, at, input, edit counts, scope)
     proof same_steps(body, body.size, scope, input, start.bytes + before.size, input, at.bytes)
-    proof unfold group_at(body, done + 1, input, start.bytes, scope)
 
     // If a repetition reads no input then the rest are just like it, and there may be 2^64 of them.
     if at.bytes >= input.size or end.bytes == at.bytes {
@@ -142,9 +135,7 @@ fn load_counts(stretch: Stretch, start: Size, input: [u8], edit counts: [u64], s
   proved require is_sound(:stretch(stretch), scope.size, counts.size), holds_scope(counts, scope)
   claim holds_scope(counts, scope + counts_at(stretch, input, start))
 
-  for done, count in stretch.counts {
-    invariant holds_scope(counts, scope + counts_at(stretch, input, start)[..done])
-
+  for count in stretch.counts {
     field = stretch.ints[count.index]
     counts[count.slot] = u64(load_padded(field.encoding, input, start + field.offset))
   }

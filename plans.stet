@@ -5,9 +5,9 @@ import ./blocks { Block, are_blocks_of, blocks_of, window_size }
 import ./counts { Count }
 import ./format { record_at }
 import ./integers { Encoding }
-import ./plan_format { has_no_empty_repeat, plan_at, stands_for, step_of, steps_of }
+import ./plan_format { has_no_empty_repeat, plan_at, stands_for, steps_of }
 import ./proofs/planning
-import ./soundness { counts_kept, is_sound }
+import ./soundness { counts_kept }
 import ./steps { Program, Step, Stretch, empty_stretch, stretch_of }
 import ./strings { Fill }
 
@@ -81,9 +81,6 @@ pub fn plan_of(program: Program) -> Plan? {
   }
 
   var plans = List<Plan>(), items = List<Item>()
-  prove every input: List<u8> { planning.has_taken([], [], steps, 0, input) } by {
-    planning.take_nothing(steps, input)
-  }
 
   for done, step in steps {
     invariant every plan in plans { has_no_empty_repeat(plan) }
@@ -104,7 +101,6 @@ pub fn plan_of(program: Program) -> Plan? {
     before = take_last_fields(edit items)
     spec (rest, head) = (items, before)
     close_items(edit plans, edit items)
-    prove is_sound(step, counts_kept(steps, done), program.slot_count)
     plan = try plan_of_repeat(before, step)
     prove has_no_empty_repeat(plan) by {
       planning.sound_repeat(plan, head.stretch, step, counts_kept(steps, done), program.slot_count)
@@ -193,11 +189,7 @@ fn items_of(steps: [Step]) -> List<Item>? {
   claim if result is some(items) { steps_of(items) == steps }
 
   var items = List<Item>()
-  for done, step in steps {
-    invariant items.size == done and every i, item in items { step_of(item) == steps[i] }
-
-    items.push(try item_of(step))
-  }
+  for step in steps { items.push(try item_of(step)) }
 
   items
 }

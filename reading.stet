@@ -3,17 +3,12 @@
 
 import ./columns { load_column, rows_per_block }
 import ./counts { Scope, empty_scope, holds_scope, with_counts }
-import ./field_format { int_at }
 import ./format {
-  Reading, counts_at, group_at, record_at, rows_at, scope_after, scope_with, step_at, steps_at,
-  stretch_at,
+  Reading, group_at, record_at, rows_at, scope_after, scope_with, step_at, steps_at, stretch_at,
 }
 import ./proofs/locality { same_int, same_rows, same_stretch, same_string }
-import ./proofs/repeats { group_grows, next_step, rest_are_empty, steps_grow }
-import ./proofs/rows {
-  cells_make_rows, has_int, has_ints, has_string, has_strings, is_done, other_column,
-  rows_are_apart,
-}
+import ./proofs/repeats { group_grows, rest_are_empty, steps_grow }
+import ./proofs/rows { cells_make_rows, has_int, has_ints, has_string, has_strings }
 import ./soundness { are_sound, is_sound }
 import ./steps { Extent, Program, Step, Stretch }
 
@@ -74,8 +69,6 @@ pub fn read_record(
 
   // A fixed record needs no loop over steps, and no counts.
   if program.steps is [:stretch(stretch)] {
-    proof next_step(program.steps, 0, input, 0, [])
-    proof unfold step_at(program.steps[0], input, 0, scope_after(program.steps, 0, input, 0, []))
     return read_stretch_at(stretch, Extent {}, input, edit ints, edit strings)
   }
 
@@ -131,11 +124,9 @@ inline fn read_steps(
     invariant is_outcome(at, before, start, input, old slices(ints, strings), slices(ints, strings))
     invariant holds_scope(counts, inner)
 
-    prove is_sound(step, inner.size, counts.size)
     spec earlier = slices(ints, strings)
     end = read_step(step, at, input, edit ints, edit strings, edit counts, proof_only(inner))
     proof {
-      next_step(steps, done, input, start.bytes, scope)
       steps_grow(steps, done + 1, steps.size, input, start.bytes, scope)
       then_read(
         before,
@@ -181,12 +172,10 @@ inline fn read_step(
     holds_scope(counts, scope_with(step, input, at.bytes, scope))
   }
 
-  proof unfold step_at(step, input, at.bytes, scope)
   match step {
     :stretch(stretch) => {
       end = try read_stretch_at(stretch, at, input, edit ints, edit strings)
       stretch.keep_counts(ints, at.ints, edit counts, scope)
-      prove stretch.counts_among(ints, at.ints) == counts_at(stretch, input, at.bytes)
       end
     }
     :repeat(stretch, times) => {
@@ -210,7 +199,6 @@ inline fn read_step(
       if size > input.size - at.bytes or at.strings >= strings.size { return none }
       end = at.bytes + Size(size)
       strings[at.strings] = fill.load(input[at.bytes..end])
-      proof same_string(fill, size, input, at.bytes, input[at.bytes..end], 0)
       Extent { ..at, bytes: end, strings: at.strings + 1 }
     }
     :counted_string(length) => {
@@ -264,24 +252,10 @@ fn read_group(
     // Each repetition has taken a byte or a value, so a huge count soon runs out.
     invariant done <= at.total() - start.total()
     invariant is_outcome(at, before, start, input, old slices(ints, strings), slices(ints, strings))
-    invariant holds_scope(counts, scope)
 
-    spec earlier = slices(ints, strings)
     found = read_steps(body, at, input, edit ints, edit strings, edit counts, scope)
     proof {
-      unfold group_at(body, done + 1, input, start.bytes, scope)
       group_grows(body, done + 1, count, input, start.bytes, scope)
-      then_read(
-        before,
-        steps_at(body, body.size, input, at.bytes, scope),
-        start,
-        at,
-        found,
-        input,
-        old slices(ints, strings),
-        earlier,
-        slices(ints, strings),
-      )
     }
 
     end = try found
@@ -308,20 +282,12 @@ fn read_repeat(stretch: Stretch, count: u64, bytes: [u8], edit ints: [i128], edi
   rows = Size(count)
   var first: Size = 0
   while first < rows {
-    invariant first <= rows
-      and has_ints(stretch, bytes, ints, first, first, 0)
-      and has_strings(stretch, bytes, strings, first, first, 0)
-
     last = min(first + rows_per_block, rows)
     for column in 0..stretch.ints.size {
-      invariant has_ints(stretch, bytes, ints, first, last, column)
-
       read_int_column(stretch, first, last, column, bytes, edit ints)
     }
 
     for column in 0..stretch.strings.size {
-      invariant has_strings(stretch, bytes, strings, first, last, column)
-
       read_string_column(stretch, first, last, column, bytes, edit strings)
     }
 
@@ -347,10 +313,6 @@ inline fn read_int_column(
   claim has_ints(stretch, bytes, ints, first, last, column + 1)
 
   (field, width) = (stretch.ints[column], stretch.ints.size)
-  proof {
-    rows_are_apart(first, last, width)
-    rows_are_apart(first, last, stretch.size)
-  }
 
   part = bytes[first * stretch.size + field.offset..last * stretch.size]
   load_column(
@@ -362,9 +324,6 @@ inline fn read_int_column(
     proof_only(last - first),
   )
   prove every row in first..last { has_int(stretch, bytes, ints, row, column) } by {
-    rows_are_apart(row, last, width)
-    rows_are_apart(row, last, stretch.size)
-    prove ints[row * width + column] == int_at(field.encoding, part, (row - first) * stretch.size)
     same_int(
       field.encoding,
       bytes,
@@ -372,18 +331,6 @@ inline fn read_int_column(
       part,
       (row - first) * stretch.size,
     )
-  }
-
-  prove every row in 0..last {
-    every other in 0..width {
-      if is_done(row, other, first, last, column) { has_int(stretch, bytes, ints, row, other) }
-    }
-  } by {
-    rows_are_apart(row, first, width)
-    unfold has_int(stretch, bytes, old ints, row, other)
-    if row >= first and row * width + other >= first * width + column {
-      other_column(row, other, first, column, width)
-    }
   }
 }
 
@@ -409,24 +356,9 @@ inline fn read_string_column(
     invariant has_strings(stretch, bytes, strings, first, last, column)
     invariant every done in first..row { has_string(stretch, bytes, strings, done, column) }
 
-    spec before = strings
-    proof {
-      rows_are_apart(row, last, width)
-      rows_are_apart(row, last, stretch.size)
-    }
-
     at = row * stretch.size + field.offset
     strings[row * width + column] = field.fill.load(bytes[at..at + field.size])
     proof same_string(field.fill, field.size, bytes, at, bytes[at..at + field.size], 0)
-    prove has_string(stretch, bytes, strings, row, column)
-    prove every r in 0..last {
-      every c in 0..width {
-        if has_string(stretch, bytes, before, r, c) { has_string(stretch, bytes, strings, r, c) }
-      }
-    } by {
-      rows_are_apart(r, row, width)
-      unfold has_string(stretch, bytes, before, r, c)
-    }
   }
 }
 
@@ -464,10 +396,7 @@ inline fn read_stretch(stretch: Stretch, bytes: [u8], edit ints: [i128], edit st
 
   for i, field in stretch.ints { ints[i] = field.encoding.load(bytes, field.offset) }
   for i, field in stretch.strings {
-    invariant every done in 0..i { strings[done] == reading.strings[done] }
-
     part = bytes[field.offset..field.offset + field.size]
     strings[i] = field.fill.load(part)
-    proof same_string(field.fill, field.size, bytes, field.offset, part, 0)
   }
 }

@@ -45,9 +45,6 @@ pub fn check_steps(steps: [Step], start_depth: Size, slot_count: Size) -> Bool {
   var depth = start_depth
   for done, step in steps {
     invariant depth == start_depth + counts_kept(steps, done)
-    invariant every i in 0..done {
-      is_sound(steps[i], start_depth + counts_kept(steps, i), slot_count)
-    }
 
     passes = match step {
       :stretch(stretch) => not is_empty(stretch)

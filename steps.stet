@@ -79,11 +79,7 @@ pub inline fn Stretch.keep_counts(
   proved require is_sound(:stretch(self), scope.size, counts.size), holds_scope(counts, scope)
   claim holds_scope(counts, scope + @counts_among(values, first))
 
-  for done, field in @counts {
-    invariant holds_scope(counts, scope + @counts_among(values, first)[..done])
-
-    counts[field.slot] = u64(values[first + field.index])
-  }
+  for field in @counts { counts[field.slot] = u64(values[first + field.index]) }
 }
 
 pub spec fn Stretch.counts_among(self, values: [i128], first: Int) -> [u64] {
@@ -273,9 +269,6 @@ fn OpenStretch.append(edit self, more: Stretch, count: u64) {
     for i, field in more.strings {
       invariant @strings.size == strings_before.size + i
         and @strings[..strings_before.size] == strings_before
-      invariant every k in strings_before.size..@strings.size {
-        @strings[k].is_moved(more.strings[k - strings_before.size], start)
-      }
 
       @strings.push(StringField { ..field, offset: start + field.offset })
     }
@@ -287,10 +280,6 @@ fn OpenStretch.append(edit self, more: Stretch, count: u64) {
 
 spec fn IntField.is_moved(self, field: IntField, distance: Int) -> Bool {
   @offset == field.offset + distance and @encoding == field.encoding and @range == field.range
-}
-
-spec fn StringField.is_moved(self, field: StringField, distance: Int) -> Bool {
-  @offset == field.offset + distance and @size == field.size
 }
 
 fn Builder.add_step(edit self, take step: Step) {

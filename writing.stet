@@ -3,21 +3,20 @@
 
 import ./columns { rows_per_block, store_column }
 import ./counts { Scope, empty_scope, holds_scope, with_counts }
-import ./field_format { bytes_at, int_at, string_at, zero_from }
+import ./field_format { int_at, string_at }
 import ./fitting {
   is_record, stretch_fits, tally_group, tally_record, tally_scope, tally_step, tally_steps,
   with_counts_of,
 }
 import ./format {
-  Reading, counted_at, counts_at, group_at, record_at, rows_at, scope_after, scope_with, step_at,
-  steps_at, stretch_at, terminated_at,
+  Reading, counted_at, group_at, record_at, rows_at, scope_after, scope_with, step_at, steps_at,
+  stretch_at, terminated_at,
 }
 import ./integers { Encoding }
 import ./proofs/locality { same_group, same_int, same_rows, same_steps, same_stretch, same_string }
-import ./proofs/repeats { next_step, rest_are_empty }
+import ./proofs/repeats { rest_are_empty }
 import ./proofs/rows {
-  cells_make_rows, cells_stay, changes_only, has_int, has_ints, has_string, has_strings,
-  offset_in_column, offsets_in_row, rows_are_apart,
+  cells_make_rows, cells_stay, has_int, has_ints, has_string, has_strings, rows_are_apart,
 }
 import ./proofs/tallies {
   cells_fit, next_tally, part_of_group, part_of_steps, rest_are_padding, rows_alone,
@@ -47,17 +46,7 @@ pub inline fn write_record(program: Program, values: Values, edit output: [u8]) 
 
   // A fixed record needs no loop over steps, and no counts.
   if program.steps is [:stretch(stretch)] {
-    proof next_tally(program.steps, 0, values, 0, 0, [])
-    proof unfold tally_step(
-      program.steps[0],
-      values,
-      0,
-      0,
-      tally_scope(program.steps, 0, values, 0, 0, []),
-    )
     write_stretch(stretch, values, edit output)
-    proof next_step(program.steps, 0, output, 0, [])
-    proof unfold step_at(program.steps[0], output, 0, scope_after(program.steps, 0, output, 0, []))
     return
   }
 
@@ -115,13 +104,11 @@ inline fn write_steps(
     invariant holds_scope(counts, inner)
       and scope_after(steps, done, output, start.bytes, scope) == inner
 
-    prove is_sound(step, inner.size, counts.size)
     proof next_tally(steps, done, values, start.ints, start.strings, scope)
     proof part_of_steps(steps, done + 1, steps.size, values, start.ints, start.strings, scope)
     spec before = output
     at = write_step(step, at, values, edit output, edit counts, proof_only(inner))
     proof same_steps(steps, done, scope, before, start.bytes, output, start.bytes)
-    proof next_step(steps, done, output, start.bytes, scope)
   }
 
   at
@@ -144,17 +131,13 @@ inline fn write_step(
   claim scope_with(step, output, at.bytes, scope) == with_counts_of(step, values, at.ints, scope)
   claim holds_scope(counts, with_counts_of(step, values, at.ints, scope))
 
-  proof unfold tally_step(step, values, at.ints, at.strings, scope)
   limit = Extent { bytes: output.size, ints: values.ints.size, strings: values.strings.size }
   after = match step {
     :stretch(stretch) => {
-      proof unfold stretch_fits(stretch, values, at.ints, at.strings)
       end = stretch.end(at, limit) else panic("the record's size was checked")
       part = values.between(at, end)
-      prove stretch_fits(stretch, part, 0, 0)
       write_stretch(stretch, part, edit output[at.bytes..end.bytes])
       proof same_stretch(stretch, output, at.bytes, output[at.bytes..end.bytes], 0)
-      prove counts_at(stretch, output, at.bytes) == stretch.counts_among(values.ints, at.ints)
       stretch.keep_counts(values.ints, at.ints, edit counts, scope)
       end
     }
@@ -188,7 +171,6 @@ inline fn write_step(
     }
   }
 
-  proof unfold step_at(step, output, at.bytes, scope)
   after
 }
 
@@ -205,7 +187,6 @@ inline fn write_counted(length: Encoding, string: [u8], at: Size, edit output: [
   spec before = output
   output[first..first + string.size].copy_from(string)
   proof same_int(length, before, at, output, at)
-  prove bytes_at(output, first, string.size) == string
   first + string.size
 }
 
@@ -217,8 +198,6 @@ inline fn write_terminated(string: [u8], at: Size, edit output: [u8]) -> Size {
 
   output[at..at + string.size].copy_from(string)
   output[at + string.size] = 0
-  prove zero_from(output, at) == at + string.size
-  prove bytes_at(output, at, string.size) == string
   at + string.size + 1
 }
 
@@ -260,14 +239,11 @@ fn write_group(
       old output,
       output,
     )
-    invariant holds_scope(counts, scope)
 
-    proof unfold tally_group(body, done + 1, values, start.ints, start.strings, scope)
     proof part_of_group(body, done + 1, count, values, start.ints, start.strings, scope)
     spec before = output
     end = write_steps(body, at, values, edit output, edit counts, scope)
     proof same_group(body, done, scope, before, start.bytes, output, start.bytes)
-    proof unfold group_at(body, done + 1, output, start.bytes, scope)
     proof if end == at {
       rest_are_padding(body, done, count, values, start.ints, start.strings, scope)
       rest_are_empty(body, done, count, output, start.bytes, scope)
@@ -297,8 +273,6 @@ fn write_repeat(stretch: Stretch, count: u64, values: Values, edit bytes: [u8]) 
 
     last = min(first + rows_per_block, rows)
     for column in 0..stretch.ints.size {
-      invariant has_cells(stretch, bytes, values, first, last, column, 0)
-
       write_int_column(stretch, first, last, column, values, edit bytes)
     }
 
@@ -345,21 +319,12 @@ inline fn write_int_column(
   claim has_cells(stretch, bytes, values, first, last, column + 1, 0)
 
   (field, width, size) = (stretch.ints[column], stretch.ints.size, stretch.size)
-  proof {
-    rows_are_apart(first, last, width)
-    rows_are_apart(first, last, size)
-  }
 
   (start, end) = (first * size + field.offset, last * size)
   ints = values.ints[first * width + column..last * width]
   store_column(field.encoding, edit bytes[start..end], size, ints, width, proof_only(last - first))
   prove every row in first..last { has_int(stretch, bytes, values.ints, row, column) } by {
-    rows_are_apart(row, last, width)
-    rows_are_apart(row, last, size)
     unfold stretch_fits(stretch, values, row * width, row * stretch.strings.size)
-    prove ints.get((row - first) * width) == values.ints[row * width + column]
-    prove int_at(field.encoding, bytes[start..end], (row - first) * size)
-      == values.ints[row * width + column]
     same_int(
       field.encoding,
       bytes,
@@ -367,13 +332,6 @@ inline fn write_int_column(
       bytes[start..end],
       (row - first) * size,
     )
-  }
-
-  prove every i in start..end {
-    if bytes[i] != (old bytes)[i] { field.offset <= i % size < field.end() }
-  } by {
-    prove bytes[start..end][i - start] != (old bytes)[start..end][i - start]
-    offset_in_column(i, first, field.offset, field.encoding.size, size)
   }
 
   proof cells_stay(
@@ -409,15 +367,9 @@ inline fn write_string_column(
 
   (field, width, size) = (stretch.strings[column], stretch.strings.size, stretch.size)
   for row in first..last {
-    invariant changes_only(old bytes, bytes, size, first, field.offset, field.end())
-    invariant every done in first..row { has_string(stretch, bytes, values.strings, done, column) }
-
     spec before = bytes
     proof {
-      rows_are_apart(row, last, width)
-      rows_are_apart(row, last, size)
       rows_are_apart(first, row, size)
-      offsets_in_row(row, size)
       unfold stretch_fits(stretch, values, row * stretch.ints.size, row * width)
     }
 
@@ -426,7 +378,6 @@ inline fn write_string_column(
     proof same_string(field.fill, field.size, bytes, at, bytes[at..at + field.size], 0)
     prove has_string(stretch, bytes, values.strings, row, column)
     prove every done in first..row { has_string(stretch, bytes, values.strings, done, column) } by {
-      rows_are_apart(done, row, size)
       unfold has_string(stretch, before, values.strings, done, column)
       same_string(
         field.fill,
@@ -460,11 +411,8 @@ inline fn write_stretch(stretch: Stretch, values: Values, edit bytes: [u8]) {
   proved require stretch_fits(stretch, values, 0, 0)
   claim stretch_at(stretch, bytes, 0).is_all(bytes.size, values.ints, values.strings)
 
-  proof unfold stretch_fits(stretch, values, 0, 0)
   if stretch.has_padding { bytes.fill(0) }
   for i, field in stretch.ints {
-    invariant has_fields(stretch, bytes, Extent {}, values, i, 0)
-
     spec before = bytes
     field.encoding.store(edit bytes, field.offset, values.ints[i])
     proof fields_stay(stretch, before, bytes, Extent {}, values, i, 0, field.offset, field.end())
@@ -549,21 +497,5 @@ pub proof fn fields_stay(
     }
   } by {
     same_int(field.encoding, before, at.bytes + field.offset, after, at.bytes + field.offset)
-  }
-
-  prove every i, field in stretch.strings {
-    if i < strings {
-      string_at(field.fill, after, at.bytes + field.offset, field.size)
-        == string_at(field.fill, before, at.bytes + field.offset, field.size)
-    }
-  } by {
-    same_string(
-      field.fill,
-      field.size,
-      before,
-      at.bytes + field.offset,
-      after,
-      at.bytes + field.offset,
-    )
   }
 }

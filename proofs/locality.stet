@@ -1,9 +1,8 @@
 // What a part of a record means depends only on its own bytes, and not on where they are.
 
-import ../field_format { bits_at, byte_at, int_at, string_at, zero_from }
+import ../field_format { bits_at, byte_at, int_at, string_at }
 import ../format {
   count_in, counted_at, counts_at, group_at, rows_at, scope_after, step_at, steps_at, stretch_at,
-  terminated_at,
 }
 import ../integers { Encoding }
 import ../steps { Step, Stretch }
@@ -29,29 +28,12 @@ pub proof fn same_stretch(stretch: Stretch, a: [u8], a_at: Int, b: [u8], b_at: I
   require agree(a, a_at, b, b_at, stretch.size)
   claim stretch_at(stretch, a, a_at) == stretch_at(stretch, b, b_at)
   claim counts_at(stretch, a, a_at) == counts_at(stretch, b, b_at)
-
-  prove every field in stretch.ints {
-    int_at(field.encoding, a, a_at + field.offset) == int_at(field.encoding, b, b_at + field.offset)
-      and bits_at(field.encoding, a, a_at + field.offset)
-        == bits_at(field.encoding, b, b_at + field.offset)
-  } by {
-    same_int(field.encoding, a, a_at + field.offset, b, b_at + field.offset)
-  }
-
-  prove every field in stretch.strings {
-    string_at(field.fill, a, a_at + field.offset, field.size)
-      == string_at(field.fill, b, b_at + field.offset, field.size)
-  } by {
-    same_string(field.fill, field.size, a, a_at + field.offset, b, b_at + field.offset)
-  }
 }
 
 pub proof fn same_rows(row: Stretch, count: Int, a: [u8], a_at: Int, b: [u8], b_at: Int) {
   require agree(a, a_at, b, b_at, rows_at(row, count, a, a_at).size)
   claim rows_at(row, count, a, a_at) == rows_at(row, count, b, b_at)
 
-  unfold rows_at(row, count, a, a_at)
-  unfold rows_at(row, count, b, b_at)
   if count > 0 {
     same_rows(row, count - 1, a, a_at, b, b_at)
     size = rows_at(row, count - 1, a, a_at).size
@@ -62,43 +44,19 @@ pub proof fn same_rows(row: Stretch, count: Int, a: [u8], a_at: Int, b: [u8], b_
 pub proof fn same_counted(length: Encoding, a: [u8], a_at: Int, b: [u8], b_at: Int) {
   require agree(a, a_at, b, b_at, counted_at(length, a, a_at).size)
   claim counted_at(length, a, a_at) == counted_at(length, b, b_at)
-
-  same_int(length, a, a_at, b, b_at)
-  same_string(:exact, bits_at(length, a, a_at), a, a_at + length.size, b, b_at + length.size)
-}
-
-pub proof fn same_terminated(a: [u8], a_at: Int, b: [u8], b_at: Int) {
-  require agree(a, a_at, b, b_at, terminated_at(a, a_at).size)
-  claim terminated_at(a, a_at) == terminated_at(b, b_at)
-
-  prove byte_at(b, zero_from(a, a_at) - a_at + b_at) == 0
-  prove if zero_from(b, b_at) - b_at <= zero_from(a, a_at) - a_at {
-    byte_at(a, zero_from(b, b_at) - b_at + a_at) == 0
-  }
-
-  prove zero_from(a, a_at) - a_at == zero_from(b, b_at) - b_at
-
-  same_string(:exact, zero_from(a, a_at) - a_at, a, a_at, b, b_at)
 }
 
 pub proof fn same_step(step: Step, scope: [u64], a: [u8], a_at: Int, b: [u8], b_at: Int) {
   require agree(a, a_at, b, b_at, step_at(step, a, a_at, scope).size)
   claim step_at(step, a, a_at, scope) == step_at(step, b, b_at, scope)
 
-  unfold step_at(step, a, a_at, scope)
-  unfold step_at(step, b, b_at, scope)
   if step is :stretch(stretch) { same_stretch(stretch, a, a_at, b, b_at) }
   if step is :repeat(row, count) { same_rows(row, count_in(count, scope), a, a_at, b, b_at) }
   if step is :group(body, count) {
     same_group(body, count_in(count, scope), scope, a, a_at, b, b_at)
   }
 
-  if step is :sized_string(fill, size) {
-    same_string(fill, count_in(size, scope), a, a_at, b, b_at)
-  }
-
   if step is :counted_string(length) { same_counted(length, a, a_at, b, b_at) }
-  if step is :terminated_string { same_terminated(a, a_at, b, b_at) }
 }
 
 pub proof fn same_steps(
@@ -114,19 +72,11 @@ pub proof fn same_steps(
   claim steps_at(steps, done, a, a_at, scope) == steps_at(steps, done, b, b_at, scope)
   claim scope_after(steps, done, a, a_at, scope) == scope_after(steps, done, b, b_at, scope)
 
-  unfold steps_at(steps, done, a, a_at, scope)
-  unfold steps_at(steps, done, b, b_at, scope)
-  unfold scope_after(steps, done, a, a_at, scope)
-  unfold scope_after(steps, done, b, b_at, scope)
   if 0 < done <= steps.size {
     same_steps(steps, done - 1, scope, a, a_at, b, b_at)
     size = steps_at(steps, done - 1, a, a_at, scope).size
     inner = scope_after(steps, done - 1, a, a_at, scope)
     same_step(steps[done - 1], inner, a, a_at + size, b, b_at + size)
-    if steps[done - 1] is :stretch(stretch) {
-      unfold step_at(steps[done - 1], a, a_at + size, inner)
-      same_stretch(stretch, a, a_at + size, b, b_at + size)
-    }
   }
 }
 
@@ -142,8 +92,6 @@ pub proof fn same_group(
   require agree(a, a_at, b, b_at, group_at(body, count, a, a_at, scope).size)
   claim group_at(body, count, a, a_at, scope) == group_at(body, count, b, b_at, scope)
 
-  unfold group_at(body, count, a, a_at, scope)
-  unfold group_at(body, count, b, b_at, scope)
   if count > 0 {
     same_group(body, count - 1, scope, a, a_at, b, b_at)
     size = group_at(body, count - 1, a, a_at, scope).size

@@ -1,17 +1,15 @@
 // Lemmas about the parts of a plan, for the code that runs one.
 
 import ../field_format { int_at }
-import ../format {
-  counted_at, group_at, rows_at, nothing, scope_after, step_at, steps_at, stretch_at,
-}
+import ../format { counted_at, group_at, rows_at, steps_at, stretch_at }
 import ../integers { Encoding }
 import ../plan_format {
   entry_of, head_at, head_in, item_at, items_at, plan_at, plans_at, steps_of, tail_of, times_at,
 }
 import ../plans { Head, Item, Plan }
-import ../steps { Stretch, stretch_of }
+import ../steps { stretch_of }
 import ./locality { agree, same_int, same_step, same_steps, same_stretch }
-import ./repeats { is_part, next_step }
+import ./repeats { is_part }
 
 pub proof fn next_item(items: [Item], done: Int, input: [u8], at: Int) {
   spec before = items_at(items, done, input, at)
@@ -20,22 +18,11 @@ pub proof fn next_item(items: [Item], done: Int, input: [u8], at: Int) {
 
   claim items_at(items, done + 1, input, at)
     == before.then(item_at(items[done], input, at + before.size))
-
-  steps = steps_of(items)
-  next_step(steps, done, input, at, [])
-  unfold step_at(steps[done], input, at + before.size, scope_after(steps, done, input, at, []))
 }
 
 pub proof fn one_entry(key: Encoding, length: Encoding, input: [u8], at: Int) {
   claim steps_at(entry_of(key, length), 2, input, at, [])
     == stretch_at(stretch_of(key), input, at).then(counted_at(length, input, at + key.size))
-
-  steps = entry_of(key, length)
-  prove steps_at(steps, 0, input, at, []) == nothing()
-  next_step(steps, 0, input, at, [])
-  next_step(steps, 1, input, at, [])
-  unfold step_at(steps[0], input, at, scope_after(steps, 0, input, at, []))
-  unfold step_at(steps[1], input, at + key.size, scope_after(steps, 1, input, at, []))
 }
 
 pub proof fn plans_grow(plans: [Plan], done: Int, count: Int, input: [u8], at: Int) {
@@ -43,10 +30,7 @@ pub proof fn plans_grow(plans: [Plan], done: Int, count: Int, input: [u8], at: I
   decreases count
   claim is_part(plans_at(plans, done, input, at), plans_at(plans, count, input, at))
 
-  if done < count {
-    plans_grow(plans, done, count - 1, input, at)
-    unfold plans_at(plans, count, input, at)
-  }
+  if done < count { plans_grow(plans, done, count - 1, input, at) }
 }
 
 pub proof fn same_plan(plan: Plan, a: [u8], a_at: Int, b: [u8], b_at: Int) {
@@ -82,8 +66,6 @@ pub proof fn same_plans(plans: [Plan], done: Int, a: [u8], a_at: Int, b: [u8], b
   require agree(a, a_at, b, b_at, plans_at(plans, done, a, a_at).size)
   claim plans_at(plans, done, a, a_at) == plans_at(plans, done, b, b_at)
 
-  unfold plans_at(plans, done, a, a_at)
-  unfold plans_at(plans, done, b, b_at)
   if 0 < done <= plans.size {
     same_plans(plans, done - 1, a, a_at, b, b_at)
     size = plans_at(plans, done - 1, a, a_at).size
@@ -107,7 +89,6 @@ pub proof fn entries_have_one_of_each(
 
   if count > 0 {
     entries_have_one_of_each(key, length, count - 1, input, at)
-    unfold group_at(entry_of(key, length), count, input, at, [])
     one_entry(
       key,
       length,
@@ -128,7 +109,6 @@ pub proof fn next_entry(key: Encoding, length: Encoding, done: Int, input: [u8],
   claim after.ints == before.ints + [int_at(key, input, at + before.size)]
   claim after.strings == before.strings + value.strings
 
-  unfold group_at(entry_of(key, length), done + 1, input, at, [])
   one_entry(key, length, input, at + before.size)
 }
 
@@ -138,15 +118,7 @@ pub proof fn column_is_array(encoding: Encoding, count: Int, bytes: [u8], ints: 
   decreases count
   claim rows_at(stretch_of(encoding), count, bytes, 0).ints == ints[..count]
 
-  if count > 0 {
-    column_is_array(encoding, count - 1, bytes, ints)
-    unfold rows_at(stretch_of(encoding), count, bytes, 0)
-  }
-}
-
-pub proof fn rows_grow(row: Stretch, done: Int, count: Int, input: [u8], at: Int) {
-  require 0 <= done <= count
-  claim is_part(rows_at(row, done, input, at), rows_at(row, count, input, at))
+  if count > 0 { column_is_array(encoding, count - 1, bytes, ints) }
 }
 
 pub proof fn same_head(head: Head, a: [u8], b: [u8], at: Int) {
@@ -155,7 +127,4 @@ pub proof fn same_head(head: Head, a: [u8], b: [u8], at: Int) {
     and times_at(head, a, at) == times_at(head, b, at)
 
   same_stretch(head.fields.stretch, a, at, b, at)
-  if head.count is :field(field) {
-    same_int(field.encoding, a, at + field.offset, b, at + field.offset)
-  }
 }

@@ -2,12 +2,10 @@
 
 import ../counts { Count }
 import ../format {
-  count_in, counts_at, group_at, nothing, rows_at, scope_after, scope_with, step_at, steps_at,
-  stretch_at,
+  count_in, counts_at, group_at, rows_at, scope_after, scope_with, step_at, steps_at, stretch_at,
 }
 import ../plan_format {
-  has_no_empty_repeat, takes_something, head_in, items_at, plan_at, plans_at, step_of, steps_of,
-  tail_of, times_at,
+  has_no_empty_repeat, head_in, items_at, plan_at, plans_at, step_of, steps_of, tail_of, times_at,
 }
 import ../plans { Fields, Head, Item, Plan }
 import ../soundness { are_sound, counts_kept, is_sound }
@@ -31,18 +29,9 @@ pub spec fn are_like(a: [Step], b: [Step]) -> Bool {
   a.size == b.size and every i in 0..a.size { is_like(a[i], b[i]) }
 }
 
-proof fn like_stretch(a: Stretch, b: Stretch, input: [u8], at: Int) {
-  require has_same_fields(a, b)
-  claim stretch_at(a, input, at) == stretch_at(b, input, at)
-}
-
 proof fn like_step(a: Step, a_scope: [u64], b: Step, b_scope: [u64], input: [u8], at: Int) {
   require is_like(a, b)
   claim step_at(a, input, at, a_scope) == step_at(b, input, at, b_scope)
-
-  unfold step_at(a, input, at, a_scope)
-  unfold step_at(b, input, at, b_scope)
-  if a is :stretch(x) and b is :stretch(y) { like_stretch(x, y, input, at) }
 }
 
 // The steps of `a` from `first` on read what the first `done` steps of `b` do.
@@ -65,13 +54,9 @@ proof fn like_run(
   claim steps_at(a, first + done, input, at, a_scope)
     == before.then(steps_at(b, done, input, at + before.size, b_scope))
 
-  if done == 0 {
-    unfold steps_at(b, done, input, at + before.size, b_scope)
-  } else {
+  if done == 0 {} else {
     last = first + done - 1
     like_run(a, first, a_scope, b, done - 1, b_scope, input, at)
-    next_step(a, last, input, at, a_scope)
-    next_step(b, done - 1, input, at + before.size, b_scope)
     like_step(
       a[last],
       scope_after(a, last, input, at, a_scope),
@@ -88,15 +73,12 @@ proof fn like_steps(a: [Step], a_scope: [u64], b: [Step], b_scope: [u64], input:
   claim steps_at(a, b.size, input, at, a_scope) == steps_at(b, b.size, input, at, b_scope)
 
   like_run(a, 0, a_scope, b, b.size, b_scope, input, at)
-  prove steps_at(a, 0, input, at, a_scope) == nothing()
 }
 
 proof fn like_group(a: [Step], scope: [u64], b: [Step], count: Int, input: [u8], at: Int) {
   require are_like(a, b)
   claim group_at(a, count, input, at, scope) == group_at(b, count, input, at, [])
 
-  unfold group_at(a, count, input, at, scope)
-  unfold group_at(b, count, input, at, [])
   if count > 0 {
     like_group(a, scope, b, count - 1, input, at)
     like_steps(a, scope, b, [], input, at + group_at(a, count - 1, input, at, scope).size)
@@ -107,12 +89,7 @@ proof fn like_rows(a: Stretch, b: Stretch, count: Int, input: [u8], at: Int) {
   require has_same_fields(a, b)
   claim rows_at(a, count, input, at) == rows_at(b, count, input, at)
 
-  unfold rows_at(a, count, input, at)
-  unfold rows_at(b, count, input, at)
-  if count > 0 {
-    like_rows(a, b, count - 1, input, at)
-    like_stretch(a, b, input, at + rows_at(a, count - 1, input, at).size)
-  }
+  if count > 0 { like_rows(a, b, count - 1, input, at) }
 }
 
 proof fn joined_items(a: [Item], b: [Item], input: [u8], at: Int) {
@@ -126,17 +103,6 @@ proof fn joined_items(a: [Item], b: [Item], input: [u8], at: Int) {
 
 proof fn one_item(item: Item, scope: [u64], input: [u8], at: Int) {
   claim items_at([item], 1, input, at) == step_at(step_of(item), input, at, scope)
-
-  next_step(steps_of([item]), 0, input, at, [])
-  prove items_at([item], 0, input, at) == nothing()
-  like_step(
-    step_of(item),
-    scope_after(steps_of([item]), 0, input, at, []),
-    step_of(item),
-    scope,
-    input,
-    at,
-  )
 }
 
 proof fn repeated_items(items: [Item], count: Int, input: [u8], at: Int) {
@@ -148,10 +114,8 @@ proof fn repeated_items(items: [Item], count: Int, input: [u8], at: Int) {
   claim items_at(all, all.size, input, at) == group_at(steps_of(items), count, input, at, [])
   claim every item in all { items.has(item) }
 
-  unfold group_at(steps_of(items), count, input, at, [])
   if count > 0 {
     repeated_items(items, count - 1, input, at)
-    prove all == items.repeat(count - 1) + items
     joined_items(items.repeat(count - 1), items, input, at)
   }
 }
@@ -190,14 +154,6 @@ spec fn has_counts(stretch: Stretch, input: [u8], at: Int, scope: [u64]) -> Bool
   }
 }
 
-pub proof fn take_nothing(steps: [Step], input: [u8]) {
-  claim has_taken([], [], steps, 0, input)
-
-  unfold has_taken([], [], steps, 0, input)
-  prove plans_at([], 0, input, 0) == nothing() and items_at([], 0, input, 0) == nothing()
-  prove steps_at(steps, 0, input, 0, []) == nothing()
-}
-
 pub proof fn take_items(
   plans: [Plan],
   items: [Item],
@@ -211,18 +167,10 @@ pub proof fn take_items(
   require has_taken(plans, items, steps, done, input)
   claim has_taken(plans, items + more, steps, done + 1, input)
 
-  unfold has_taken(plans, items, steps, done, input)
   at = steps_at(steps, done, input, 0, []).size
   scope = scope_after(steps, done, input, 0, [])
-  prove is_sound(steps[done], scope.size, slot_count)
-  next_step(steps, done, input, 0, [])
   joined_items(items, more, input, plans_at(plans, plans.size, input, 0).size)
   folded_meaning(more, steps[done], scope, slot_count, input, at)
-  unfold has_taken(plans, items + more, steps, done + 1, input)
-  if more.size == 0 {
-    prove items + more == items
-    prove items_at(more, 0, input, at) == nothing()
-  }
 }
 
 proof fn folded_meaning(
@@ -248,8 +196,6 @@ proof fn folded_meaning(
     )
   }
 
-  unfold is_folded(items, step)
-  unfold step_at(step, input, at, scope)
   if step is :group(body, :fixed(count)) {
     prove every once: List<Item> {
       if steps_of(once) == body and items == once.repeat(count) {
@@ -263,8 +209,6 @@ proof fn folded_meaning(
         prove is_sound(body[i], scope.size + counts_kept(body, i), slot_count)
       }
     }
-  } else {
-    one_item(items[0], scope, input, at)
   }
 }
 
@@ -272,22 +216,10 @@ spec fn is_local(item: Item, depth: Int) -> Bool {
   item is not :fields(fields) or every count in fields.stretch.counts { count.slot >= depth }
 }
 
-proof fn same_plans(a: [Plan], b: [Plan], done: Int, input: [u8]) {
-  require a.is_prefix_of(b), 0 <= done <= a.size
-  claim plans_at(a, done, input, 0) == plans_at(b, done, input, 0)
-
-  unfold plans_at(a, done, input, 0)
-  unfold plans_at(b, done, input, 0)
-  if done > 0 { same_plans(a, b, done - 1, input) }
-}
-
 proof fn one_more_plan(plans: [Plan], plan: Plan, input: [u8]) {
   spec before = plans_at(plans, plans.size, input, 0)
   claim plans_at(plans + [plan], plans.size + 1, input, 0)
     == before.then(plan_at(plan, input, before.size))
-
-  same_plans(plans, plans + [plan], plans.size, input)
-  unfold plans_at(plans + [plan], plans.size + 1, input, 0)
 }
 
 // `after` is the plans, and then one for the items if there are any.
@@ -309,14 +241,10 @@ proof fn closed_meaning(after: [Plan], plans: [Plan], items: [Item], input: [u8]
   claim plans_at(after, after.size, input, 0)
     == before.then(items_at(items, items.size, input, before.size))
 
-  if items.size == 0 {
-    prove items_at(items, 0, input, before.size) == nothing()
-  } else {
+  if items.size == 0 {} else {
     last = after[after.size - 1]
     one_more_plan(plans, last, input)
-    unfold plan_at(last, input, before.size)
     one_item(items[0], [], input, before.size)
-    unfold step_at(step_of(items[0]), input, before.size, [])
   }
 }
 
@@ -399,16 +327,13 @@ pub proof fn take_repeat(
   require has_taken(plans, items, steps, done, input)
   claim has_taken(closed + [plan], [], steps, done + 1, input)
 
-  unfold has_taken(plans, items, steps, done, input)
   scope = scope_after(steps, done, input, 0, [])
-  prove is_sound(steps[done], scope.size, slot_count)
   closed_meaning(closed, plans, rest, input)
   planned = plans_at(closed, closed.size, input, 0)
   head = stretch_at(before.stretch, input, planned.size)
   prove steps_at(steps, done, input, 0, []) == planned.then(head) by {
     joined_items(rest, [Item.fields(before)], input, plans_at(plans, plans.size, input, 0).size)
     one_item(:fields(before), [], input, planned.size)
-    unfold step_at(:stretch(before.stretch), input, planned.size, [])
   }
 
   repeat_meaning(plan, before.stretch, steps[done], scope, slot_count, input, planned.size)
@@ -416,8 +341,6 @@ pub proof fn take_repeat(
   next_step(steps, done, input, 0, [])
   all = plans_at(closed + [plan], closed.size + 1, input, 0)
   prove steps_at(steps, done + 1, input, 0, []) == all
-  prove items_at([], 0, input, all.size) == nothing()
-  unfold has_taken(closed + [plan], [], steps, done + 1, input)
 }
 
 pub proof fn take_all(
@@ -432,23 +355,10 @@ pub proof fn take_all(
   require closed == [plan] or (plan is :several(parts) and parts == closed)
   claim plan_at(plan, input, 0) == steps_at(steps, steps.size, input, 0, [])
 
-  unfold has_taken(plans, items, steps, steps.size, input)
   closed_meaning(closed, plans, items, input)
-  if closed == [plan] {
-    one_more_plan([], plan, input)
-    prove plans_at([], 0, input, 0) == nothing()
-  } else {
-    unfold plan_at(plan, input, 0)
-  }
 }
 
 pub proof fn sound_repeat(plan: Plan, before: Stretch, step: Step, depth: Int, slot_count: Int) {
   require is_plan_of_repeat(plan, before, step), is_sound(step, depth, slot_count)
   claim plan is :rows(..) or has_no_empty_repeat(plan)
-
-  if plan is :group(_, items) and step is :group(body, _) {
-    prove every i, item in items { takes_something(item) } by {
-      prove is_sound(body[i], depth + counts_kept(body, i), slot_count)
-    }
-  }
 }

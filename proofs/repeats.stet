@@ -32,7 +32,6 @@ pub proof fn rest_are_alike(
     rest_are_alike(body, done, count - 1, input, at, scope)
     last = at + group_at(body, count - 1, input, at, scope).size
     same_steps(body, body.size, scope, input, at + before.size, input, last)
-    unfold group_at(body, count, input, at, scope)
   }
 }
 
@@ -47,9 +46,6 @@ pub proof fn next_step(steps: [Step], done: Int, input: [u8], at: Int, scope: [u
     == before.then(step_at(steps[done], input, at + before.size, inner))
   claim scope_after(steps, done + 1, input, at, scope)
     == scope_with(steps[done], input, at + before.size, inner)
-
-  unfold steps_at(steps, done + 1, input, at, scope)
-  unfold scope_after(steps, done + 1, input, at, scope)
 }
 
 // `whole` has at least as many bytes and values as `part`.
@@ -64,10 +60,7 @@ pub proof fn group_grows(body: [Step], done: Int, count: Int, input: [u8], at: I
   decreases count
   claim is_part(group_at(body, done, input, at, scope), group_at(body, count, input, at, scope))
 
-  if done < count {
-    group_grows(body, done, count - 1, input, at, scope)
-    unfold group_at(body, count, input, at, scope)
-  }
+  if done < count { group_grows(body, done, count - 1, input, at, scope) }
 }
 
 pub proof fn steps_grow(steps: [Step], done: Int, count: Int, input: [u8], at: Int, scope: [u64]) {
@@ -75,10 +68,7 @@ pub proof fn steps_grow(steps: [Step], done: Int, count: Int, input: [u8], at: I
   decreases count
   claim is_part(steps_at(steps, done, input, at, scope), steps_at(steps, count, input, at, scope))
 
-  if done < count {
-    steps_grow(steps, done, count - 1, input, at, scope)
-    next_step(steps, count - 1, input, at, scope)
-  }
+  if done < count { steps_grow(steps, done, count - 1, input, at, scope) }
 }
 
 pub proof fn rest_are_empty(
@@ -96,8 +86,5 @@ pub proof fn rest_are_empty(
 
   claim group_at(body, count, input, at, scope) == before
 
-  if count > done {
-    rest_are_empty(body, done, count - 1, input, at, scope)
-    unfold group_at(body, count, input, at, scope)
-  }
+  if count > done { rest_are_empty(body, done, count - 1, input, at, scope) }
 }

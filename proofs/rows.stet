@@ -4,7 +4,7 @@ import ../field_format { int_at, string_at }
 import ../format { rows_at, stretch_at }
 import ../integers { Encoding }
 import ../steps { Stretch }
-import ./locality { agree, same_int, same_string }
+import ./locality { agree, same_int }
 
 // The integer in this row and column of the bytes is the one in `ints`.
 pub spec fn has_int(stretch: Stretch, bytes: [u8], ints: [i128], row: Int, column: Int) -> Bool {
@@ -90,19 +90,14 @@ pub proof fn cells_make_rows(
 
   if count > 0 {
     cells_make_rows(stretch, count - 1, bytes, ints, strings)
-    unfold rows_at(stretch, count, bytes, 0)
     before = rows_at(stretch, count - 1, bytes, 0)
     last = stretch_at(stretch, bytes, before.size)
     prove every column in 0..stretch.ints.size {
       last.ints[column] == ints[before.ints.size + column]
-    } by {
-      unfold has_int(stretch, bytes, ints, count - 1, column)
     }
 
     prove every column in 0..stretch.strings.size {
       last.strings[column] == strings[before.strings.size + column]
-    } by {
-      unfold has_string(stretch, bytes, strings, count - 1, column)
     }
   }
 }
@@ -112,17 +107,6 @@ pub proof fn rows_are_apart(a: Int, b: Int, width: Int) {
   require width >= 0
   claim if a < b { a * width + width <= b * width }
   claim if b < a { b * width + width <= a * width }
-}
-
-pub proof fn other_column(row: Int, column: Int, first: Int, other: Int, width: Int) {
-  require 0 <= column < width, 0 <= other < width, column != other
-  require row * width + column >= first * width + other
-  claim (row * width + column - (first * width + other)) % width != 0
-}
-
-pub proof fn offsets_in_row(row: Int, size: Int) {
-  require row >= 0
-  claim every i in row * size..row * size + size { size > 0 and i % size == i - row * size }
 }
 
 pub proof fn earlier_rows_stay(
@@ -136,7 +120,6 @@ pub proof fn earlier_rows_stay(
   claim every row in 0..rows {
     int_at(encoding, after, row * stride) == int_at(encoding, before, row * stride)
   } by {
-    rows_are_apart(row, rows, stride)
     same_int(encoding, before, row * stride, after, row * stride)
   }
 }
@@ -173,9 +156,6 @@ proof fn cell_stays(
     at + length <= size
   require row < first or at + length <= offset or end <= at
   claim agree(before, row * size + at, after, row * size + at, length)
-
-  rows_are_apart(row, first, size)
-  offsets_in_row(row, size)
 }
 
 // Writing one column leaves the cells that were done before it.
@@ -233,23 +213,6 @@ pub proof fn cells_stay(
       }
     }
   } by {
-    unfold has_string(stretch, before, strings, row, column)
     cell_stays(before, after, stretch.size, first, offset, end, row, field.offset, field.size)
-    same_string(
-      field.fill,
-      field.size,
-      before,
-      row * stretch.size + field.offset,
-      after,
-      row * stretch.size + field.offset,
-    )
   }
-}
-
-pub proof fn offset_in_column(i: Int, first: Int, offset: Int, length: Int, size: Int) {
-  require first >= 0, offset >= 0, length > 0, offset + length <= size, i >= first * size + offset
-  require (i - (first * size + offset)) % size < length
-  claim offset <= i % size < offset + length
-
-  offsets_in_row(first + (i - (first * size + offset)) / size, size)
 }

@@ -52,6 +52,7 @@ proof fn shorter_step(step: Step, short: [u8], a: Point, long: [u8], b: Point) {
     prove count_in(count, a.scope) * row.size <= count_in(count, b.scope) * row.size
   }
 
+  // The short input has no more repetitions, and is never ahead after the same number of them.
   if step is :group(body, count) {
     shorter_group(body, count_in(count, a.scope), short, a, long, b)
     group_grows(body, count_in(count, a.scope), count_in(count, b.scope), long, b.at, b.scope)
@@ -81,6 +82,7 @@ proof fn shorter_steps(steps: [Step], done: Int, short: [u8], a: Point, long: [u
       }
     }
 
+    // Until the short input runs out, the two have read the same bytes.
     if after(steps, done, short, a).at < short.size {
       same_steps(steps, done, a.scope, short, a.at, long, b.at)
     }

@@ -5,7 +5,6 @@ import ../fitting {
   with_counts_of,
 }
 import ../steps { Step, Stretch, Values }
-import ./rows { rows_are_apart }
 
 pub proof fn next_tally(
   steps: [Step],
@@ -25,9 +24,6 @@ pub proof fn next_tally(
   )
   claim tally_scope(steps, done + 1, values, int, string, scope)
     == with_counts_of(steps[done], values, int + before.ints, inner)
-
-  unfold tally_steps(steps, done + 1, values, int, string, scope)
-  unfold tally_scope(steps, done + 1, values, int, string, scope)
 }
 
 pub spec fn is_part(part: Tally, whole: Tally) -> Bool {
@@ -52,7 +48,6 @@ pub proof fn part_of_steps(
 
   if done < count {
     part_of_steps(steps, done, count - 1, values, int, string, scope)
-    next_tally(steps, count - 1, values, int, string, scope)
   }
 }
 
@@ -74,7 +69,6 @@ pub proof fn part_of_group(
 
   if done < count {
     part_of_group(body, done, count - 1, values, int, string, scope)
-    unfold tally_group(body, count, values, int, string, scope)
   }
 }
 
@@ -100,7 +94,6 @@ pub proof fn rest_are_padding(
 
   if count > done {
     rest_are_padding(body, done, count - 1, values, int, string, scope)
-    unfold tally_group(body, count, values, int, string, scope)
   }
 }
 
@@ -111,28 +104,6 @@ pub spec fn columns_fit(row: Stretch, ints: [i128], size: Int) -> Bool {
   every i in 0..size { row.ints[i % row.ints.size].encoding.holds(ints[i]) }
 }
 
-pub proof fn columns_make_rows(row: Stretch, count: u64, values: Values, int: Int, string: Int) {
-  spec width = row.ints.size
-
-  require width > 0, row.strings.size == 0, 0 <= string <= values.strings.size
-  require 0 <= int, int + count * width <= values.ints.size
-  require columns_fit(row, values.ints[int..int + count * width], count * width)
-
-  claim tally_rows(row, count, values, int, string).fits
-
-  prove every i in 0..count {
-    stretch_fits(row, values, int + i * width, string + i * row.strings.size)
-  } by {
-    prove i * width + width <= count * width
-    prove every column, field in row.ints {
-      field.encoding.holds(values.ints[int + i * width + column])
-    } by {
-      prove (i * width + column) % width == column
-      prove field.encoding.holds(values.ints[int..int + count * width][i * width + column])
-    }
-  }
-}
-
 // The rows' values are all there.
 pub proof fn rows_alone(row: Stretch, count: u64, values: Values, int: Int, string: Int) {
   spec tally = tally_rows(row, count, values, int, string)
@@ -140,20 +111,6 @@ pub proof fn rows_alone(row: Stretch, count: u64, values: Values, int: Int, stri
   require tally.fits, 0 <= int <= values.ints.size, 0 <= string <= values.strings.size
 
   claim int + tally.ints <= values.ints.size and string + tally.strings <= values.strings.size
-
-  if count > 0 {
-    unfold stretch_fits(
-      row,
-      values,
-      int + (count - 1) * row.ints.size,
-      string + (count - 1) * row.strings.size,
-    )
-  }
-}
-
-pub proof fn same_column(a: Int, b: Int, width: Int) {
-  require width > 0, 0 <= a <= b < a + width, a % width == b % width
-  claim a == b
 }
 
 // Each row's values fit, where the slices have just the rows' values.
@@ -182,13 +139,4 @@ pub proof fn sliced_rows_fit(
     part.strings == values.strings[string..string + tally.strings]
 
   claim cells_fit(row, count, part)
-
-  prove every i in 0..count {
-    stretch_fits(row, part, i * row.ints.size, i * row.strings.size)
-  } by {
-    rows_are_apart(i, count, row.ints.size)
-    rows_are_apart(i, count, row.strings.size)
-    unfold stretch_fits(row, values, int + i * row.ints.size, string + i * row.strings.size)
-    unfold stretch_fits(row, part, i * row.ints.size, i * row.strings.size)
-  }
 }
