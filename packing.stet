@@ -84,6 +84,11 @@ pub inline fn Template.pack(self, ints: [i128], strings: [[u8]], edit output: [u
     result == @size_for(ints, strings) and @record_at(output).is_all(result, ints, strings)
   }
 
+  // If only the room is lacking, it says so, and asks for just enough.
+  claim if fails and @accepts(ints, strings) {
+    fails :output_too_small(size) and size == @size_for(ints, strings)
+  }
+
   claim never panics except ["deep recursion"]
   claim terminates
 
@@ -106,6 +111,10 @@ fn Template.pack_by_steps(self, ints: [i128], strings: [[u8]], edit output: [u8]
   claim succeeds == (@accepts(ints, strings) and @size_for(ints, strings) <= output.size)
   claim if succeeds {
     result == @size_for(ints, strings) and @record_at(output).is_all(result, ints, strings)
+  }
+
+  claim if fails and @accepts(ints, strings) {
+    fails :output_too_small(size) and size == @size_for(ints, strings)
   }
 
   values = Values { ints, strings }
@@ -145,6 +154,7 @@ pub inline fn Template.unpack(self, input: [u8], edit ints: [i128], edit strings
   claim if succeeds { record.is_between(Extent {}, result, ints, strings) }
   claim if record.size > input.size { fails :incomplete(more) and more == @needed(input) }
   claim if fails :incomplete(_) { record.size > input.size }
+  claim if fails :too_many_values(extent) { measuring.is_end(extent, Extent {}, record) }
   claim never panics except ["deep recursion"]
   claim terminates
 
@@ -166,6 +176,7 @@ fn Template.why_unread(self, input: [u8], int_room: Size, string_room: Size) -> 
     or reading.strings.size > string_room
   claim (result is :incomplete(_)) == (reading.size > input.size)
   claim if result is :incomplete(more) { more == @needed(input) }
+  claim if result is :too_many_values(extent) { measuring.is_end(extent, Extent {}, reading) }
 
   more = @needed(input)
   if more > 0 { return :incomplete(more) }
