@@ -33,3 +33,7 @@ test shape {
   "u8 pad u16"                       => "none"
   "n:u8 pad[n]"                      => "none"
 }
+
+test "parentheses around a switch of byte order aren't a nested repeat" {
+  expect shape("u32 n:u8 (u16 (< str16))[n]") == "entries"
+}

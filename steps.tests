@@ -40,3 +40,7 @@ test outline {
 test "padding takes no time to compile" {
   expect outline("pad[65536] ".repeat(10_000)) == "655360000"
 }
+
+test "a stretch runs through parentheses that don't repeat" {
+  expect outline("u32 (< u16 str8 u16) u8") == "6 string 3"
+}
