@@ -1,3 +1,4 @@
+import random { Rng }
 import ./syntax
 
 // Describes the steps of a template, with each stretch as its size in bytes.
@@ -43,4 +44,36 @@ test "padding takes no time to compile" {
 
 test "a stretch runs through parentheses that don't repeat" {
   expect outline("u32 (< u16 str8 u16) u8") == "6 string 3"
+}
+
+// Returns some items, and then the same ones with parentheses around runs of them.
+fn any_items(edit rng: Rng, depth: Int) -> (Text, Text) {
+  words = ["u8", "i32", "pad", "chars[3]", "u16[2]", "u16[99]", "u8[n]", "bytes[n]", "str8", "cstr"]
+  var bare = "", grouped = ""
+  for _ in 0..rng.below(5) {
+    if depth == 0 or rng.below(2) == 0 {
+      word = words[rng.below(words.size)]
+      bare.add(" {word}")
+      grouped.add(" {word}")
+      continue
+    }
+
+    (inner_bare, inner_grouped) = any_items(edit rng, depth - 1)
+    count = ["", "[1]", "[2]", "[n]"][rng.below(4)]
+    bare.add(if count is "" | "[1]" { inner_bare } else { " ({inner_bare}){count}" })
+    grouped.add(" ({inner_grouped}){count}")
+  }
+
+  (bare, grouped)
+}
+
+// A plan is made from the steps alone, so this goes for plans too.
+test "a group that comes once compiles to the same steps as its items" (seed: Int) {
+  var rng = random.new(seed)
+  (bare, grouped) = any_items(edit rng, 3)
+  expected = compile(syntax.parse("n:u8 {bare}")).steps
+  for text in ["n:u8 {grouped}", "(n:u8 {grouped})"] {
+    expect outline(text) == describe(expected)
+    expect compile(syntax.parse(text)).steps == expected
+  }
 }
