@@ -107,6 +107,12 @@ test "a switch of byte order ends with its group" {
   expect packed("(u16 < u16)[2] u16", [1, 2, 3, 4, 5]) == hex("0001 0200 0003 0400 0005")
 }
 
+test "a group that comes once still ends its names and its byte order" {
+  text = "(< n:u16 u16[n]) (n:u16 u16[n]) u16"
+  bytes = hex("0100 0700 0002 0008 0009 000a")
+  expect packed(text, [1, 7, 2, 8, 9, 10]) == bytes and unpacked(text, bytes) == [1, 7, 2, 8, 9, 10]
+}
+
 test "repeats that are too long to fold mean the same" {
   text = "((u8 pad)[70] u8)[2]"
   ints = List.filled_by(142, i => i128(i))

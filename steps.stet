@@ -227,6 +227,8 @@ fn Builder.add(edit self, item: Item, edit slots: Slots) {
     :sized_string(fill, size) => @add_step(:sized_string(fill, slots.resolve(size)))
     :counted_string(length) => @add_step(:counted_string(length))
     :terminated_string => @add_step(:terminated_string)
+    // A group that comes once is just its items, so a stretch can run through its parentheses.
+    :repeat(body, :fixed(1)) => for inner in body { @add(inner, edit slots) }
     :repeat(body, count) =>
       @add_repeat(compile_items(body, @depth, edit slots), slots.resolve(count))
   }
@@ -243,9 +245,8 @@ fn Builder.add_repeat(edit self, take body: List<Step>, count: Count) {
 }
 
 fn is_worth_folding(stretch: Stretch, count: u64) -> Bool {
-  count == 1
-    or (i128(count) * stretch.value_count() <= max_folded_fields
-      and i128(count) * stretch.size <= max_folded_size)
+  i128(count) * stretch.value_count() <= max_folded_fields
+    and i128(count) * stretch.size <= max_folded_size
 }
 
 // The stretch is the whole body of a repeat, so no step can use its counts.

@@ -29,7 +29,9 @@ test outline {
   "u8 u32 str8 u16 u16 cstr[2] pad"         => "5 string 4 (string)x2 1"
   "n:u8 (bytes[4] chars[6])[2] bytes[n] chars[100000]" => "21 string[#0] string[100000]"
   "a:u8 b:u8 c:u8 (u8 u32)[c] pad[a] u8[c]" => "3 5x#1 1x#0 1x#1"
-  "a:u8 (b:u8 u8[b])[a] c:u8 (u8[a] u8[c])" => "1 (1 1x#1)x#0 1 (1x#0 1x#1)x1"
+  "a:u8 (b:u8 u8[b])[a] c:u8 (u8[a] u8[c])" => "1 (1 1x#1)x#0 1 1x#0 1x#1"
+  "a:u8 (b:u8 u8[b])[a] c:u8 (u8[a] u8[c])[2]" => "1 (1 1x#1)x#0 1 (1x#0 1x#1)x2"
+  "(n:u8 u8[n]) (n:u8 u8[n])"               => "1 1x#0 1 1x#1"
   ""                                        => ""
   "u8 < u16 pad[3] (u32 (i8)[2])[3] > u64"  => "32"
   "u8 u16[64] u8"                           => "130"

@@ -109,6 +109,7 @@ pub fn text_of(nodes: [Node]) -> Text {
     :chars(times) => "chars[{times_text(times)}]"
     :repeat(body, times) if body is [:integer(..) | :pad | :str(_) | :cstr] and times is :name(_) =>
       "{text_of(body).cut(':').1 else text_of(body)}[{times_text(times)}]"
+    :repeat(body, :number(1)) if body.size % 2 == 0 => "({text_of(body)})"
     :repeat(body, times) => "({text_of(body)})[{times_text(times)}]"
   })
 
