@@ -401,6 +401,7 @@ inline fn load_rows(
   proved require start.ints + rows * lanes <= ints.size,
     start.bytes + rows * row.stretch.size + row.reach <= input.size
   claim ints[..start.ints] == (old ints)[..start.ints]
+  claim ints[start.ints + rows * lanes..] == (old ints)[start.ints + rows * lanes..]
   claim ints[start.ints..start.ints + rows * lanes]
     == rows_at(row.stretch, rows, input, start.bytes).ints
 

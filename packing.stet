@@ -147,6 +147,12 @@ pub inline fn Template.unpack(self, input: [u8], edit ints: [i128], edit strings
     result.bytes <= input.size and result.ints <= ints.size and result.strings <= strings.size
   }
 
+  // The values after the record's are left alone.
+  claim if succeeds {
+    ints[result.ints..] == (old ints)[result.ints..]
+      and strings[result.strings..] == (old strings)[result.strings..]
+  }
+
   // It returns just what the bytes mean. It only fails if the record is cut short, or else if
   // there's no room for its values.
   spec record = @record_at(input)

@@ -17,7 +17,8 @@ pub spec data Slices { ints: List<i128>, strings: List<List<u8>> }
 
 pub spec fn slices(ints: [i128], strings: [[u8]]) -> Slices { Slices { ints, strings } }
 
-// Either the reading is now in the slices, after the values before `start`, or else it doesn't fit.
+// Either the reading is now in the slices at `start`, and their other values are as they were, or
+// else it doesn't fit.
 pub spec fn is_outcome(
   outcome: Extent?,
   reading: Reading,
@@ -33,6 +34,8 @@ pub spec fn is_outcome(
     and after.strings.size == before.strings.size
     and after.ints[..start.ints] == before.ints[..start.ints]
     and after.strings[..start.strings] == before.strings[..start.strings]
+    and after.ints[end.ints..] == before.ints[end.ints..]
+    and after.strings[end.strings..] == before.strings[end.strings..]
 }
 
 pub proof fn then_read(
