@@ -69,3 +69,10 @@ pub spec fn string_at(fill: Fill, input: [u8], at: Int, size: Int) -> [u8] {
     :zero_padded => bytes_at(input, at, min(size, zero_from(input, at) - at))
   }
 }
+
+// A `bytes` or `chars` field has only zeros after its string.
+pub spec fn is_filled_out(fill: Fill, input: [u8], at: Int, size: Int) -> Bool {
+  opaque
+
+  every i in at + string_at(fill, input, at, size).size..at + size { byte_at(input, i) == 0 }
+}

@@ -4,19 +4,26 @@
 // As in field_format.stet, endless zeros come after the input, so a record always has a size.
 
 import ./counts { Count }
-import ./field_format { bits_at, bytes_at, int_at, string_at, zero_from }
+import ./field_format { bits_at, byte_at, bytes_at, int_at, is_filled_out, string_at, zero_from }
 import ./integers { Encoding }
 import ./soundness { counts_kept }
-import ./steps { Extent, Program, Step, Stretch }
+import ./steps { Extent, Program, Step, Stretch, is_in_field }
 import ./strings { Fill }
 
-// What some part of a record holds, and how many bytes it takes.
-pub spec data Reading { size: Int, ints: List<i128>, strings: List<List<u8>> } where size >= 0
+// What some part of a record holds, and how many bytes it takes. It's clean if all the bytes
+// that a reader ignores are zeros. Those are its padding, and the rest of each `chars` field.
+pub spec data Reading { size: Int, ints: List<i128>, strings: List<List<u8>>, is_clean: Bool }
+  where size >= 0, size > 0 or is_clean
 
-pub spec fn nothing() -> Reading { Reading { size: 0, ints: [], strings: [] } }
+pub spec fn nothing() -> Reading { Reading { size: 0, ints: [], strings: [], is_clean: true } }
 
 pub spec fn Reading.then(self, next: Reading) -> Reading {
-  Reading { size: @size + next.size, ints: @ints + next.ints, strings: @strings + next.strings }
+  Reading {
+    size: @size + next.size,
+    ints: @ints + next.ints,
+    strings: @strings + next.strings,
+    is_clean: @is_clean and next.is_clean,
+  }
 }
 
 // The reading has exactly the bytes and values from `start` to `end`.
@@ -51,7 +58,7 @@ pub spec fn Reading.fits(self, start: Extent, input: [u8], ints: [i128], strings
 pub spec fn one_string(string: [u8], size: Int) -> Reading {
   require size >= 0
 
-  Reading { size, ints: [], strings: [string] }
+  Reading { size, ints: [], strings: [string], is_clean: true }
 }
 
 // Returns the record at the start of the input.
@@ -151,12 +158,29 @@ pub spec fn stretch_at(stretch: Stretch, input: [u8], at: Int) -> Reading {
     result.strings[i] == string_at(field.fill, input, at + field.offset, field.size)
   }
 
+  claim result.is_clean == is_clean_at(stretch, input, at)
+
   Reading {
     size: stretch.size,
     ints: stretch.ints.map(field => int_at(field.encoding, input, at + field.offset)),
     strings: stretch.strings.map(
       field => string_at(field.fill, input, at + field.offset, field.size)
     ),
+    is_clean: is_clean_at(stretch, input, at),
+  }
+}
+
+pub spec fn is_clean_at(stretch: Stretch, input: [u8], at: Int) -> Bool {
+  opaque
+
+  has_zero_padding(stretch, input, at) and every field in stretch.strings {
+    is_filled_out(field.fill, input, at + field.offset, field.size)
+  }
+}
+
+pub spec fn has_zero_padding(stretch: Stretch, input: [u8], at: Int) -> Bool {
+  every i in at..at + stretch.size {
+    byte_at(input, i) == 0 or is_in_field(stretch.ints, stretch.strings, i - at)
   }
 }
 
@@ -178,7 +202,10 @@ pub spec fn counts_at(stretch: Stretch, input: [u8], at: Int) -> [u64] {
 }
 
 pub spec fn sized_at(fill: Fill, size: u64, input: [u8], at: Int) -> Reading {
-  one_string(string_at(fill, input, at, size), size)
+  Reading {
+    ..one_string(string_at(fill, input, at, size), size),
+    is_clean: is_filled_out(fill, input, at, size),
+  }
 }
 
 pub spec fn counted_at(length: Encoding, input: [u8], at: Int) -> Reading {

@@ -113,6 +113,7 @@ fn Template.pack_by_steps(self, ints: [i128], strings: [[u8]], edit output: [u8]
     result == @size_for(ints, strings) and @record_at(output).is_all(result, ints, strings)
   }
 
+  claim if succeeds { @record_at(output).is_clean }
   claim if fails and @accepts(ints, strings) {
     fails :output_too_small(size) and size == @size_for(ints, strings)
   }

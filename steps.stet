@@ -42,6 +42,7 @@ pub type Stretch {
       field.index < ints.size and ints[field.index].encoding.min == 0
     }
   claim are_laid_out(@ints, @strings, @size)
+  claim @has_padding or have_no_gaps(@ints, @strings, @size)
 
 // The fields are in order, none of them overlap, and each integer is tested against its own range.
 pub spec fn are_laid_out(ints: [IntField], strings: [StringField], size: Int) -> Bool {
@@ -58,6 +59,17 @@ pub spec fn are_laid_out(ints: [IntField], strings: [StringField], size: Int) ->
     and every int in ints {
       every string in strings { int.end() <= string.offset or string.end() <= int.offset }
     }
+}
+
+pub spec fn is_in_field(ints: [IntField], strings: [StringField], offset: Int) -> Bool {
+  opaque
+
+  (any field in ints { field.offset <= offset < field.end() })
+    or any field in strings { field.offset <= offset < field.end() }
+}
+
+spec fn have_no_gaps(ints: [IntField], strings: [StringField], size: Int) -> Bool {
+  every offset in 0..size { is_in_field(ints, strings, offset) }
 }
 
 pub const empty_stretch = Stretch { size: 0, ints: [], strings: [], counts: [], has_padding: false }
@@ -178,6 +190,7 @@ type OpenStretch {
   has_padding: Bool = false,
 }
   claim are_laid_out(@ints, @strings, @size)
+  claim @has_padding or have_no_gaps(@ints, @strings, @size)
 
 // `depth` is how many counts are in scope, which is also the slot that the next one gets.
 type Builder { depth: Size, steps: List<Step> = [], open: OpenStretch = OpenStretch {} }
@@ -255,6 +268,9 @@ fn OpenStretch.append(edit self, more: Stretch, count: u64) {
   copies = if more.value_count() == 0 { 0 } else { Size(count) }
   for done in 0..copies {
     invariant are_laid_out(@ints, @strings, @size + done * more.size)
+    invariant @has_padding
+      or more.has_padding
+      or have_no_gaps(@ints, @strings, @size + done * more.size)
 
     start = @size + done * more.size
     spec (ints_before, strings_before) = (@ints, @strings)
@@ -270,8 +286,15 @@ fn OpenStretch.append(edit self, more: Stretch, count: u64) {
     for i, field in more.strings {
       invariant @strings.size == strings_before.size + i
         and @strings[..strings_before.size] == strings_before
+      invariant every k in 0..i {
+        @strings[strings_before.size + k].is_moved(more.strings[k], start)
+      }
 
       @strings.push(StringField { ..field, offset: start + field.offset })
+    }
+
+    proof if not @has_padding and not more.has_padding {
+      no_gap_between(ints_before, strings_before, start, more, @ints, @strings)
     }
   }
 
@@ -281,6 +304,36 @@ fn OpenStretch.append(edit self, more: Stretch, count: u64) {
 
 spec fn IntField.is_moved(self, field: IntField, distance: Int) -> Bool {
   @offset == field.offset + distance and @encoding == field.encoding and @range == field.range
+}
+
+spec fn StringField.is_moved(self, field: StringField, distance: Int) -> Bool {
+  @offset == field.offset + distance and @size == field.size
+}
+
+// `ints` and `strings` are the old fields, and then those of `more`, moved to where the old ones
+// end.
+proof fn no_gap_between(
+  old_ints: [IntField],
+  old_strings: [StringField],
+  start: Int,
+  more: Stretch,
+  ints: [IntField],
+  strings: [StringField],
+) {
+  require have_no_gaps(old_ints, old_strings, start), not more.has_padding
+  require old_ints.is_prefix_of(ints), ints.size == old_ints.size + more.ints.size
+  require old_strings.is_prefix_of(strings), strings.size == old_strings.size + more.strings.size
+  require every k, field in more.ints { ints[old_ints.size + k].is_moved(field, start) }
+  require every k, field in more.strings { strings[old_strings.size + k].is_moved(field, start) }
+  claim have_no_gaps(ints, strings, start + more.size)
+
+  prove every offset in 0..start + more.size { is_in_field(ints, strings, offset) } by {
+    if offset < start {
+      prove is_in_field(old_ints, old_strings, offset)
+    } else {
+      prove is_in_field(more.ints, more.strings, offset - start)
+    }
+  }
 }
 
 fn Builder.add_step(edit self, take step: Step) {

@@ -1,7 +1,7 @@
 // Strings whose field has a size of its own, from a number or an earlier field. A string is any
 // bytes, and needn't be UTF-8.
 
-import ./field_format { string_at }
+import ./field_format { is_filled_out, string_at }
 
 // How a string fills its field.
 pub type Fill =
@@ -43,6 +43,7 @@ pub inline fn Fill.store(self, edit field: [u8], string: [u8]) {
   claim (@load(field) == string) == (@misfit(string, u64(field.size)) is none)
   claim (string_at(self, field, 0, field.size) == string)
     == (@misfit(string, u64(field.size)) is none)
+  claim if @misfit(string, u64(field.size)) is none { is_filled_out(self, field, 0, field.size) }
 
   field[..string.size].copy_from(string)
   if string.size < field.size { field[string.size..].fill(0) }

@@ -3,7 +3,7 @@
 
 import ./columns { rows_per_block, store_column }
 import ./counts { Scope, empty_scope, holds_scope, with_counts }
-import ./field_format { int_at, string_at }
+import ./field_format { int_at, is_filled_out, string_at }
 import ./fitting {
   is_record, stretch_fits, tally_group, tally_record, tally_scope, tally_step, tally_steps,
   with_counts_of,
@@ -13,6 +13,9 @@ import ./format {
   stretch_at, terminated_at,
 }
 import ./integers { Encoding }
+import ./proofs/cleaning {
+  are_clean, clean_rows, is_clean_up_to, is_wiped, rows_stay_clean, wiped_rows, zeros_stay,
+}
 import ./proofs/locality { same_group, same_int, same_rows, same_steps, same_stretch, same_string }
 import ./proofs/repeats { rest_are_empty }
 import ./proofs/rows {
@@ -25,7 +28,8 @@ import ./proofs/tallies {
 import ./soundness { are_sound, is_sound }
 import ./steps { Extent, Program, Step, Stretch, Values }
 
-// The new bytes read as the values from `start` to `end`, and earlier bytes are as they were.
+// The new bytes are clean, and read as the values from `start` to `end`. Earlier bytes are as they
+// were.
 pub spec fn is_written(
   reading: Reading,
   start: Extent,
@@ -35,6 +39,7 @@ pub spec fn is_written(
   after: [u8],
 ) -> Bool {
   reading.is_between(start, end, values.ints, values.strings)
+    and reading.is_clean
     and end.bytes <= after.size
     and before.size == after.size
     and after[..start.bytes] == before[..start.bytes]
@@ -43,6 +48,7 @@ pub spec fn is_written(
 pub inline fn write_record(program: Program, values: Values, edit output: [u8]) {
   proved require is_record(program, values), output.size == tally_record(program, values).size
   claim record_at(program, output).is_all(output.size, values.ints, values.strings)
+  claim record_at(program, output).is_clean
 
   // A fixed record needs no loop over steps, and no counts.
   if program.steps is [:stretch(stretch)] {
@@ -261,23 +267,37 @@ fn write_repeat(stretch: Stretch, count: u64, values: Values, edit bytes: [u8]) 
   proved require values.ints.size == count * stretch.ints.size,
     values.strings.size == count * stretch.strings.size
   claim rows_at(stretch, count, bytes, 0).is_all(bytes.size, values.ints, values.strings)
+  claim rows_at(stretch, count, bytes, 0).is_clean
 
   if stretch.has_padding { bytes.fill(0) }
-  if stretch.value_count() == 0 { return }
+  if stretch.value_count() == 0 {
+    proof wiped_rows(stretch, bytes, 0, count)
+    proof clean_rows(stretch, count, bytes)
+    return
+  }
 
   // A repetition has a value, and they've all been checked, so the count is small.
   rows = Size(count)
   var first: Size = 0
   while first < rows {
     invariant first <= rows and has_cells(stretch, bytes, values, first, first, 0, 0)
+    invariant are_clean(stretch, bytes, first, first, 0)
+      and is_wiped(stretch, bytes, first * stretch.size)
 
     last = min(first + rows_per_block, rows)
+    proof wiped_rows(stretch, bytes, first, last)
+    proof rows_are_apart(first, last, stretch.size)
     for column in 0..stretch.ints.size {
+      invariant are_clean(stretch, bytes, first, last, 0)
+        and is_wiped(stretch, bytes, last * stretch.size)
+
       write_int_column(stretch, first, last, column, values, edit bytes)
     }
 
     for column in 0..stretch.strings.size {
       invariant has_cells(stretch, bytes, values, first, last, stretch.ints.size, column)
+      invariant are_clean(stretch, bytes, first, last, column)
+        and is_wiped(stretch, bytes, last * stretch.size)
 
       write_string_column(stretch, first, last, column, values, edit bytes)
     }
@@ -286,6 +306,7 @@ fn write_repeat(stretch: Stretch, count: u64, values: Values, edit bytes: [u8]) 
   }
 
   proof cells_make_rows(stretch, count, bytes, values.ints, values.strings)
+  proof clean_rows(stretch, count, bytes)
 }
 
 // The rows before `first` are written, and so are this many columns of those up to `last`.
@@ -316,7 +337,10 @@ inline fn write_int_column(
     last * stretch.ints.size <= values.ints.size
   proved require cells_fit(stretch, last, values),
     has_cells(stretch, bytes, values, first, last, column, 0)
+  proved require are_clean(stretch, bytes, first, last, 0)
   claim has_cells(stretch, bytes, values, first, last, column + 1, 0)
+  claim are_clean(stretch, bytes, first, last, 0)
+  claim bytes[last * stretch.size..] == (old bytes)[last * stretch.size..]
 
   (field, width, size) = (stretch.ints[column], stretch.ints.size, stretch.size)
 
@@ -347,6 +371,7 @@ inline fn write_int_column(
     field.offset,
     field.end(),
   )
+  proof rows_stay_clean(stretch, old bytes, bytes, first, last, 0, field.offset, field.end())
 }
 
 inline fn write_string_column(
@@ -363,10 +388,17 @@ inline fn write_string_column(
     last * stretch.strings.size <= values.strings.size
   proved require cells_fit(stretch, last, values),
     has_cells(stretch, bytes, values, first, last, stretch.ints.size, column)
+  proved require are_clean(stretch, bytes, first, last, column)
   claim has_cells(stretch, bytes, values, first, last, stretch.ints.size, column + 1)
+  claim are_clean(stretch, bytes, first, last, column + 1)
+  claim bytes[last * stretch.size..] == (old bytes)[last * stretch.size..]
 
   (field, width, size) = (stretch.strings[column], stretch.strings.size, stretch.size)
   for row in first..last {
+    invariant every done in first..row {
+      is_filled_out(field.fill, bytes, done * size + field.offset, field.size)
+    }
+
     spec before = bytes
     proof {
       rows_are_apart(first, row, size)
@@ -377,7 +409,10 @@ inline fn write_string_column(
     field.fill.store(edit bytes[at..at + field.size], values.strings[row * width + column])
     proof same_string(field.fill, field.size, bytes, at, bytes[at..at + field.size], 0)
     prove has_string(stretch, bytes, values.strings, row, column)
-    prove every done in first..row { has_string(stretch, bytes, values.strings, done, column) } by {
+    prove every done in first..row {
+      has_string(stretch, bytes, values.strings, done, column)
+        and is_filled_out(field.fill, bytes, done * size + field.offset, field.size)
+    } by {
       unfold has_string(stretch, before, values.strings, done, column)
       same_string(
         field.fill,
@@ -403,6 +438,7 @@ inline fn write_string_column(
     field.offset,
     field.end(),
   )
+  proof rows_stay_clean(stretch, old bytes, bytes, first, last, column, field.offset, field.end())
 }
 
 inline fn write_stretch(stretch: Stretch, values: Values, edit bytes: [u8]) {
@@ -410,19 +446,25 @@ inline fn write_stretch(stretch: Stretch, values: Values, edit bytes: [u8]) {
   require values.strings.size == stretch.strings.size
   proved require stretch_fits(stretch, values, 0, 0)
   claim stretch_at(stretch, bytes, 0).is_all(bytes.size, values.ints, values.strings)
+  claim stretch_at(stretch, bytes, 0).is_clean
 
   if stretch.has_padding { bytes.fill(0) }
   for i, field in stretch.ints {
+    invariant is_clean_up_to(stretch, bytes, 0, 0)
+
     spec before = bytes
     field.encoding.store(edit bytes, field.offset, values.ints[i])
+    proof zeros_stay(stretch, before, bytes, 0, 0, field.offset, field.end())
     proof fields_stay(stretch, before, bytes, Extent {}, values, i, 0, field.offset, field.end())
   }
 
   for i, field in stretch.strings {
     invariant has_fields(stretch, bytes, Extent {}, values, stretch.ints.size, i)
+    invariant is_clean_up_to(stretch, bytes, 0, i)
 
     spec before = bytes
     field.fill.store(edit bytes[field.offset..field.offset + field.size], values.strings[i])
+    proof zeros_stay(stretch, before, bytes, 0, i, field.offset, field.end())
     proof same_string(
       field.fill,
       field.size,

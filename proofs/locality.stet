@@ -1,6 +1,6 @@
 // What a part of a record means depends only on its own bytes, and not on where they are.
 
-import ../field_format { bits_at, byte_at, int_at, string_at }
+import ../field_format { bits_at, byte_at, int_at, is_filled_out, string_at }
 import ../format {
   count_in, counted_at, counts_at, group_at, rows_at, scope_after, step_at, steps_at, stretch_at,
 }
@@ -22,6 +22,7 @@ pub proof fn same_int(encoding: Encoding, a: [u8], a_at: Int, b: [u8], b_at: Int
 pub proof fn same_string(fill: Fill, size: Int, a: [u8], a_at: Int, b: [u8], b_at: Int) {
   require agree(a, a_at, b, b_at, size)
   claim string_at(fill, a, a_at, size) == string_at(fill, b, b_at, size)
+  claim is_filled_out(fill, a, a_at, size) == is_filled_out(fill, b, b_at, size)
 }
 
 pub proof fn same_stretch(stretch: Stretch, a: [u8], a_at: Int, b: [u8], b_at: Int) {

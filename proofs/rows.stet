@@ -138,7 +138,7 @@ pub spec fn changes_only(
   }
 }
 
-proof fn cell_stays(
+pub proof fn cell_stays(
   before: [u8],
   after: [u8],
   size: Int,
