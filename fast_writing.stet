@@ -6,7 +6,7 @@
 import ./blocks { Block, Lanes, Misfits, has_misfit, ints_before, is_clear, window_size }
 import ./columns { array_fits, prefetch_ahead, store_column, with_constant }
 import ./drafts { Draft, copy_out, draft_room, is_blank, new_draft, put_any, put_long, put_short }
-import ./field_format { bits_at, bytes_at, int_at, string_at, zero_from }
+import ./field_format { bits_at, bytes_at, int_at, is_filled_out, string_at, zero_from }
 import ./format { Reading, counted_at, group_at, rows_at, sized_at, step_at, stretch_at }
 import ./integers { Encoding }
 import ./lengths { find_zero, zeros_at }
@@ -14,6 +14,7 @@ import ./plan_format {
   entry_of, head_at, head_in, item_at, items_at, plan_at, plans_at, steps_of, tail_of, times_at,
 }
 import ./plans { Fields, Head, Item, Plan, Prefix }
+import ./proofs/cleaning { is_clean_up_to, zeros_stay }
 import ./proofs/locality { same_group, same_int, same_rows, same_steps }
 import ./proofs/plan_parts {
   column_is_array, next_entry, next_item, same_head, same_plan, same_plans,
@@ -32,6 +33,7 @@ pub simd fn write_record(plan: Plan, ints: [i128], strings: [[u8]], edit output:
   }
 
   claim if result is some(size) { plan_at(plan, output, 0).is_all(size, ints, strings) }
+  claim if result is not none { plan_at(plan, output, 0).is_clean }
   claim never allocates
 
   if strings.size > max_drafted_strings { return none }
@@ -89,8 +91,9 @@ spec fn is_drafted(
     and every i in 0..start.bytes { after[i] == before[i] }
 }
 
+// The reading has the values from `start` to `end`, and only zeros besides.
 spec fn has_values(reading: Reading, start: Extent, end: Extent, values: Values) -> Bool {
-  reading.is_between(start, end, values.ints, values.strings)
+  reading.is_between(start, end, values.ints, values.strings) and reading.is_clean
 }
 
 simd fn put_plan(plan: Plan, start: Extent, values: Values, edit draft: Draft) -> Extent? {
@@ -232,6 +235,7 @@ inline fn put_stretch(
   end = try stretch.end(at, limit)
 
   for done, block in fields.blocks {
+    invariant is_clean_up_to(stretch, draft, at.bytes, 0)
     invariant if is_clear(misfits) {
       is_clear(old misfits)
         and has_fields(stretch, draft, at, values, ints_before(fields.blocks, done), 0)
@@ -244,6 +248,7 @@ inline fn put_stretch(
   for i, field in stretch.strings {
     invariant is_drafted(at, end, values, old draft, draft)
       and are_blank(stretch, i, draft, at.bytes)
+    invariant is_clean_up_to(stretch, draft, at.bytes, i)
 
     spec before = draft
     string = values.strings[at.strings + i]
@@ -251,6 +256,7 @@ inline fn put_stretch(
       return none
     }
 
+    proof zeros_stay(stretch, before, draft, at.bytes, i, field.offset, field.end())
     proof if is_clear(misfits) {
       fields_stay(
         stretch,
@@ -294,6 +300,8 @@ inline fn put_block(
   proved require are_blank(stretch, 0, draft, at.bytes),
     is_blank(draft, at.bytes + stretch.size, draft.size)
   proved require if is_clear(misfits) { has_fields(stretch, draft, at, values, block.first, 0) }
+  proved require is_clean_up_to(stretch, draft, at.bytes, 0)
+  claim is_clean_up_to(stretch, draft, at.bytes, 0)
   claim are_blank(stretch, 0, draft, at.bytes)
     and is_blank(draft, at.bytes + stretch.size, draft.size)
   claim every i in 0..at.bytes { draft[i] == (old draft)[i] }
@@ -327,6 +335,7 @@ inline fn put_sized(fill: Fill, size: Size, string: [u8], at: Size, edit draft: 
       and result == (fill.misfit(string, u64(size)) is none)
   }
 
+  claim if result and is_blank(old draft, at, at + size) { is_filled_out(fill, draft, at, size) }
   claim every i in 0..draft.size { at <= i < at + size or draft[i] == (old draft)[i] }
 
   if string.size > size or (fill is :exact and string.size < size) { return false }
@@ -716,12 +725,14 @@ inline fn put_each_entry(
     draft[..start] == (old draft)[..start]
       and group_at(entry_of(key, length.encoding), keys.size, draft, start, [])
         .is_all(end - start, keys, strings)
+      and group_at(entry_of(key, length.encoding), keys.size, draft, start, []).is_clean
   }
 
   var at = start
   for i, string in strings {
     invariant group_at(entry_of(key, length.encoding), i, draft, start, [])
       .is_all(at - start, keys[..i], strings[..i])
+    invariant group_at(entry_of(key, length.encoding), i, draft, start, []).is_clean
 
     spec before = draft
     at = put_entry(key, length, keys[i], string, at, edit draft) else return none

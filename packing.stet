@@ -84,6 +84,9 @@ pub inline fn Template.pack(self, ints: [i128], strings: [[u8]], edit output: [u
     result == @size_for(ints, strings) and @record_at(output).is_all(result, ints, strings)
   }
 
+  // Nothing that the output held before shows through its padding, or the rest of a `chars` field.
+  claim if succeeds { @record_at(output).is_clean }
+
   // If only the room is lacking, it says so, and asks for just enough.
   claim if fails and @accepts(ints, strings) {
     fails :output_too_small(size) and size == @size_for(ints, strings)

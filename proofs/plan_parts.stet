@@ -108,6 +108,7 @@ pub proof fn next_entry(key: Encoding, length: Encoding, done: Int, input: [u8],
   claim after.size == before.size + key.size + value.size
   claim after.ints == before.ints + [int_at(key, input, at + before.size)]
   claim after.strings == before.strings + value.strings
+  claim after.is_clean == before.is_clean
 
   one_entry(key, length, input, at + before.size)
 }
@@ -117,6 +118,7 @@ pub proof fn column_is_array(encoding: Encoding, count: Int, bytes: [u8], ints: 
   require every row in 0..count { ints[row] == int_at(encoding, bytes, row * encoding.size) }
   decreases count
   claim rows_at(stretch_of(encoding), count, bytes, 0).ints == ints[..count]
+  claim rows_at(stretch_of(encoding), count, bytes, 0).is_clean
 
   if count > 0 { column_is_array(encoding, count - 1, bytes, ints) }
 }
