@@ -81,7 +81,7 @@ These hold for every compiled template and every input, whether a call runs the 
 - **The round trip.** A record that `pack` accepts is unpacked to the same values and the same size, whatever follows it in the buffer.
 - **Refusals.** `pack` succeeds exactly when there's a value for each field and no more, each one fits, and the output has room. `packed_size` accepts the same values, and gives the same size. Whatever `unpack` returns can be packed again.
 - **Your buffer.** When `pack` refuses a record, the output is unchanged. When it succeeds, nothing changes past the size that it returns. When `unpack` succeeds, your slices are unchanged past the record's values.
-- **Padding.** `pack` writes zeros for each `pad`, and in all the rest of a `chars` field.
+- **Padding.** `pack` writes zeros for each `pad`, and in all the rest of a `chars` field. The same values give the same bytes, whatever the buffer held before.
 - **Short input.** A record that's cut anywhere before its end is `:incomplete`, and a whole one never is. `unpack` succeeds exactly when the record is whole and your slices have room for its values.
 - **Too little room.** If the values are valid and the output is too small, `pack` fails with `:output_too_small` and the record's exact size. `unpack`'s `:too_many_values` has the record's exact numbers of bytes and values, up to 2^56.
 - **`needed`.** However the record goes on, it takes at least that many more bytes. That many zeros would finish it, unless it would then have 2^56 bytes or more.

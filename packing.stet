@@ -16,6 +16,7 @@ import ./plans
 import ./proofs/locality
 import ./proofs/repacking
 import ./proofs/shortest
+import ./proofs/uniqueness
 import ./reading
 import ./steps { Values }
 import ./syntax
@@ -220,6 +221,36 @@ internal proof fn record_is_local(template: Template, a: [u8], b: [u8]) {
   claim template.record_at(a) == template.record_at(b)
 
   locality.same_steps(template.program.steps, template.program.steps.size, [], a, 0, b, 0)
+}
+
+// Clean records that have the same values have the same bytes.
+internal proof fn record_is_unique(
+  template: Template,
+  a: [u8],
+  b: [u8],
+  ints: [i128],
+  strings: [[u8]],
+) {
+  spec record = template.record_at(a)
+
+  require record == template.record_at(b), record.is_clean
+  require record.ints == ints, record.strings == strings
+
+  claim locality.agree(a, 0, b, 0, record.size)
+
+  program = template.program
+  uniqueness.unique_steps(
+    program.steps,
+    program.steps.size,
+    [],
+    program.slot_count,
+    a,
+    b,
+    0,
+    Values { ints, strings },
+    0,
+    0,
+  )
 }
 
 internal proof fn record_repacks(template: Template, input: [u8], ints: [i128], strings: [[u8]]) {

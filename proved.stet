@@ -42,6 +42,22 @@ pub fn unpacks_the_same(
     and found_strings[..record.strings] == strings
 }
 
+// A record's bytes depend on its values alone, so they give away nothing that the buffer held.
+pub fn packs_the_same_anywhere(
+  template: Template,
+  ints: [i128],
+  strings: [[u8]],
+  edit a: [u8],
+  edit b: [u8],
+) -> Bool {
+  claim result
+
+  a_size = template.pack(ints, strings, edit a) catch _ { return true }
+  b_size = template.pack(ints, strings, edit b) catch _ { return b.size < a_size }
+  proof packing.record_is_unique(template, a, b, ints, strings)
+  a[..a_size] == b[..b_size]
+}
+
 // A record that's cut short anywhere is incomplete, and asks for some of the rest but no more.
 pub fn a_cut_is_incomplete(
   template: Template,
