@@ -80,6 +80,7 @@ These hold for every compiled template and every input, whether a call runs the 
 
 - **The round trip.** A record that `pack` accepts is unpacked to the same values and the same size, whatever follows it in the buffer.
 - **Refusals.** `pack` succeeds exactly when there's a value for each field and no more, each one fits, and the output has room. `packed_size` accepts the same values, and gives the same size. Whatever `unpack` returns can be packed again.
+- **The reason.** Invalid values never get `:output_too_small`. An error's index is within your slice, values are only called too few or too many if they are, and `:too_large` means more than 2^56 bytes.
 - **Your buffer.** When `pack` refuses a record, the output is unchanged. When it succeeds, nothing changes past the size that it returns. When `unpack` succeeds, your slices are unchanged past the record's values.
 - **Padding.** `pack` writes zeros for each `pad`, and in all the rest of a `chars` field. The same values give the same bytes, whatever the buffer held before.
 - **Short input.** A record that's cut anywhere before its end is `:incomplete`, and a whole one never is. `unpack` succeeds exactly when the record is whole and your slices have room for its values.
@@ -99,7 +100,7 @@ They start from the compiled steps, and not from a template's text. That a plan 
 **Only tested:**
 - That `compile` gives the steps that the text describes, and that no text makes it panic or hang.
 - That a word such as `i24` has the size, range and byte order that it says. The code and the proofs share that table.
-- Which `PackError` invalid values get, and the index or the sizes in it.
+- That an error's index is of the very value that doesn't fit, and that a string is too long and not too short, or the other way around.
 - That groups nested 64 deep fit on the stack. The proofs leave out running out of it.
 - How long a whole call takes, and that a plan packs small records itself and doesn't leave them to the steps.
 

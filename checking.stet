@@ -4,8 +4,8 @@
 import ./columns { array_fits, rows_per_block }
 import ./counts { Scope, empty_scope, holds_scope, with_counts }
 import ./fitting {
-  fills, is_record, tally_group, tally_record, tally_rows, tally_scope, tally_step, tally_steps,
-  tally_stretch, with_counts_of,
+  Tally, fills, is_record, tally_group, tally_record, tally_rows, tally_scope, tally_step,
+  tally_steps, tally_stretch, with_counts_of,
 }
 import ./integers { Range }
 import ./proofs/tallies { columns_fit, part_of_group, part_of_steps, rest_are_padding }
@@ -46,10 +46,38 @@ pub PackError is Shown {
   }
 }
 
+// What the error says is so, of the part of a record that has this tally and begins at `start`. It
+// doesn't say which value a field has, only that the index is of one in that part.
+pub spec fn is_apt(error: PackError, tally: Tally, start: Extent, values: Values) -> Bool {
+  ints_end = min(start.ints + tally.ints, values.ints.size)
+  strings_end = min(start.strings + tally.strings, values.strings.size)
+  match error {
+    :out_of_range(index) => not tally.fits and start.ints <= index < ints_end
+    :string_too_long(index) | :string_too_short(index) =>
+      not tally.fits and start.strings <= index < strings_end
+    :zero_in_string(index) =>
+      not tally.fits and start.strings <= index < strings_end and values.strings[index].has(0)
+    :too_few_ints => start.ints + tally.ints > values.ints.size
+    :too_few_strings => start.strings + tally.strings > values.strings.size
+    :too_large => start.bytes + tally.size > max_size
+    :too_many_values(_) | :output_too_small(_) => false
+  }
+}
+
+// The error is a true reason to refuse these values as a whole record.
+pub spec fn is_reason(error: PackError, program: Program, values: Values) -> Bool {
+  tally = tally_record(program, values)
+  :too_many_values(record) = error else return is_apt(error, tally, Extent {}, values)
+  tally.fits
+    and tally.is_between(Extent {}, record)
+    and (record.ints < values.ints.size or record.strings < values.strings.size)
+}
+
 // Returns the size in bytes of the record that has exactly these values.
 pub inline fn check_record(program: Program, values: Values) -> Size fails PackError {
   claim succeeds == is_record(program, values)
   claim if succeeds { result == tally_record(program, values).size }
+  claim if fails error { is_reason(error, program, values) }
 
   // A fixed record needs no loop over steps, and no counts.
   record = if program.steps is [:stretch(stretch)] {
@@ -79,6 +107,7 @@ inline fn check_steps(
   spec tally = tally_steps(steps, steps.size, values, start.ints, start.strings, scope)
   proved require start.ints <= values.ints.size, start.strings <= values.strings.size
   claim succeeds == tally.is_valid(start)
+  claim if fails error { is_apt(error, tally, start, values) }
   claim if succeeds {
     tally.is_between(start, result)
       and result.ints <= values.ints.size
@@ -117,6 +146,7 @@ inline fn check_step(
   spec tally = tally_step(step, values, at.ints, at.strings, scope)
   proved require at.ints <= values.ints.size, at.strings <= values.strings.size
   claim succeeds == tally.is_valid(at)
+  claim if fails error { is_apt(error, tally, at, values) }
   claim if succeeds {
     tally.is_between(at, result)
       and result.ints <= values.ints.size
@@ -165,6 +195,7 @@ fn check_group(
   spec tally = tally_group(body, count, values, start.ints, start.strings, scope)
   proved require start.ints <= values.ints.size, start.strings <= values.strings.size
   claim succeeds == tally.is_valid(start)
+  claim if fails error { is_apt(error, tally, start, values) }
   claim if succeeds {
     tally.is_between(start, result)
       and result.ints <= values.ints.size
@@ -205,6 +236,7 @@ fn check_repeat(stretch: Stretch, count: u64, start: Extent, values: Values) -> 
   spec tally = tally_rows(stretch, count, values, start.ints, start.strings)
   proved require start.ints <= values.ints.size, start.strings <= values.strings.size
   claim succeeds == tally.is_valid(start)
+  claim if fails error { is_apt(error, tally, start, values) }
   claim if succeeds {
     tally.is_between(start, result)
       and result.ints <= values.ints.size
@@ -286,6 +318,7 @@ inline fn check_stretch(stretch: Stretch, at: Extent, values: Values) -> Extent 
   spec tally = tally_stretch(stretch, values, at.ints, at.strings)
   proved require at.ints <= values.ints.size, at.strings <= values.strings.size
   claim succeeds == tally.is_valid(at)
+  claim if fails error { is_apt(error, tally, at, values) }
   claim if succeeds {
     tally.is_between(at, result)
       and result.ints <= values.ints.size

@@ -64,6 +64,15 @@ internal spec fn Template.size_for(self, ints: [i128], strings: [[u8]]) -> Int {
   fitting.tally_record(@program, Values { ints, strings }).size
 }
 
+internal spec fn Template.refuses_for(
+  self,
+  error: PackError,
+  ints: [i128],
+  strings: [[u8]],
+) -> Bool {
+  checking.is_reason(error, @program, Values { ints, strings })
+}
+
 pub fn compile(text: Str) -> Template fails TemplateError {
   program = steps.compile(syntax.parse(text))
   Template { plan: plans.plan_of(program), program }
@@ -93,6 +102,8 @@ pub inline fn Template.pack(self, ints: [i128], strings: [[u8]], edit output: [u
     fails :output_too_small(size) and size == @size_for(ints, strings)
   }
 
+  // Otherwise it gives a true reason, so a caller never makes more room in vain.
+  claim if fails error and not @accepts(ints, strings) { @refuses_for(error, ints, strings) }
   claim never panics except ["deep recursion"]
   claim terminates
 
@@ -122,6 +133,8 @@ fn Template.pack_by_steps(self, ints: [i128], strings: [[u8]], edit output: [u8]
     fails :output_too_small(size) and size == @size_for(ints, strings)
   }
 
+  claim if fails error and not @accepts(ints, strings) { @refuses_for(error, ints, strings) }
+
   values = Values { ints, strings }
   size = checking.check_record(@program, values)
   if size > output.size { fail :output_too_small(size) }
@@ -134,6 +147,7 @@ fn Template.pack_by_steps(self, ints: [i128], strings: [[u8]], edit output: [u8]
 pub fn Template.packed_size(self, ints: [i128], strings: [[u8]]) -> Size fails PackError {
   claim succeeds == @accepts(ints, strings)
   claim if succeeds { result == @size_for(ints, strings) }
+  claim if fails error { @refuses_for(error, ints, strings) }
   claim never panics except ["deep recursion"]
   claim terminates
 
