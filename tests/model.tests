@@ -137,8 +137,14 @@ pub fn any_flat_limits(edit rng: Rng) -> Limits {
   Limits { count: [4, 14, 50][rng.below(3)], length: [5, 28, 110, 300][rng.below(4)] }
 }
 
-// Also returns, for each integer, the nearest values below and above its range.
-pub fn any_record(edit rng: Rng, nodes: [Node], limits: Limits) -> (Record, List<(i128, i128)>) {
+// A string's field takes any size in this range.
+pub data StringRule { shortest: i128 = 0, longest: i128 = 1 << 64, allows_zero: Bool }
+
+// For each integer, this has the nearest values below and above its range, and for each string,
+// what its field takes.
+pub data Misfits { ints: List<(i128, i128)> = [], strings: List<StringRule> = [] }
+
+pub fn any_record(edit rng: Rng, nodes: [Node], limits: Limits) -> (Record, Misfits) {
   var maker = Maker { rng, limits }
   maker.add(nodes, false)
   rng = maker.rng
@@ -149,7 +155,7 @@ type Maker {
   rng: Rng,
   limits: Limits,
   record: Record = Record {},
-  misfits: List<(i128, i128)> = [],
+  misfits: Misfits = Misfits {},
   fields: Map<Text, i128> = Map(),
 }
 
@@ -169,24 +175,27 @@ fn Maker.add(edit self, nodes: [Node], starts_little: Bool) {
 
         @fields[name] = value
         @record.ints.push(value)
-        @misfits.push((low - 1, low + span))
+        @misfits.ints.push((low - 1, low + span))
         @add_number(value.floor_mod(span), size, is_little)
       }
       :pad => @record.bytes.push(0)
       :str(size) => {
         length = @rng.below(if size == 1 { min(@limits.length, 256) } else { @limits.length })
         @add_number(length, size, is_little)
-        @add_string(length, 0)
+        @add_string(length, StringRule { longest: (i128(1) << (8 * size)) - 1, allows_zero: true })
       }
       :cstr => {
-        @add_string(@rng.below(@limits.length), 1)
+        @add_string(@rng.below(@limits.length), StringRule { allows_zero: false })
         @record.bytes.push(0)
       }
-      :bytes(times) => @add_string(Int(value_of(times, @fields)), 0)
+      :bytes(times) => {
+        size = Int(value_of(times, @fields))
+        @add_string(size, StringRule { shortest: size, longest: size, allows_zero: true })
+      }
       :chars(times) => {
         size = Int(value_of(times, @fields))
         length = @rng.below(size + 1)
-        @add_string(length, 1)
+        @add_string(length, StringRule { longest: size, allows_zero: false })
         @record.bytes.grow_by(size - length, 0)
       }
       :repeat(body, times) => for _ in 0..value_of(times, @fields) { @add(body, is_little) }
@@ -204,10 +213,12 @@ fn Maker.add_number(edit self, number: i128, size: Int, is_little: Bool) {
   @record.bytes.append(if is_little { digits } else { digits.reversed() })
 }
 
-fn Maker.add_string(edit self, size: Int, lowest_byte: Int) {
+fn Maker.add_string(edit self, size: Int, rule: StringRule) {
+  lowest_byte = if rule.allows_zero { 0 } else { 1 }
   string = List.filled_by(size, _ => u8([lowest_byte, 1, 'a', 255][@rng.below(4)]))
   @record.bytes.extend(string)
   @record.strings.push(string)
+  @misfits.strings.push(rule)
 }
 
 // A huge count of empty items would take this version forever, so it gives up on those.

@@ -2,13 +2,13 @@
 
 import packing { Extent, Template }
 import random { Rng }
-import ./model { Node, Record }
+import ./model { Misfits, Node, Record }
 
 const cases_per_seed = 14
 const nested_cases_per_seed = 10
 const filler = u8(0xee)
 
-data Case { nodes: List<Node>, template: Template, record: Record, misfits: List<(i128, i128)> }
+data Case { nodes: List<Node>, template: Template, record: Record, misfits: Misfits }
 
 fn for_each_case(seed: Int, check: fn(Case, edit Rng)) {
   var rng = random.new(seed)
@@ -67,8 +67,32 @@ test "a value just outside its field is refused, wherever it is" (seed: Int) {
     if record.ints.is_empty() { return }
     index = rng.below(record.ints.size)
     var changed = record
-    changed.ints[index] = if rng.below(2) == 0 { misfits[index].0 } else { misfits[index].1 }
+    (below, above) = misfits.ints[index]
+    changed.ints[index] = if rng.below(2) == 0 { below } else { above }
     expect pack(template, changed, record.bytes.size) fails :out_of_range(found) and found == index
+  })
+}
+
+test "a string that doesn't fit is refused, with its index and what's wrong" (seed: Int) {
+  for_each_case(seed, (Case { template, record, misfits, .. }, edit rng) => {
+    if record.strings.is_empty() { return }
+    index = rng.below(record.strings.size)
+    rule = misfits.strings[index]
+    var changed = record
+    if rule.longest < 1000 {
+      changed.strings[index] = List.filled(Int(rule.longest) + 1, u8(1))
+      expect pack(template, changed, 9999) fails :string_too_long(found) and found == index
+    }
+
+    if rule.shortest > 0 {
+      changed.strings[index] = List.filled(Int(rule.shortest) - 1, u8(1))
+      expect pack(template, changed, 9999) fails :string_too_short(found) and found == index
+    }
+
+    if not rule.allows_zero and rule.longest > 0 {
+      changed.strings[index] = [0]
+      expect pack(template, changed, 9999) fails :zero_in_string(found) and found == index
+    }
   })
 }
 
