@@ -301,6 +301,10 @@ test "the deepest template packs and unpacks" {
   expect unpacked(text, [255, 7]) fails :incomplete(more) and more == (1 << 56) - 2
 }
 
+test "the deepest group has the byte order of those around it" {
+  expect packed("< " + "(".repeat(64) + "u16" + ")".repeat(64), [1]) == [1, 0]
+}
+
 test "threads can share a template" {
   template = compile("n:u8 (m:u8 u8[m])[n]")
   sizes = parallel.map(List.filled_by(64, i => u8(i)), m => {

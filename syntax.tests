@@ -4,40 +4,48 @@ fn mistake(text: Str) -> Text {
 }
 
 test mistake {
-  ""                         => "none"
-  " <u8>u16\n\t "            => "none"
-  "u8 u12"                   => "3: `u12` isn't a type of field"
-  "u8u8"                     => "0: `u8u8` isn't a type of field"
-  "u8, u8"                   => "2: expected a field or a group"
-  "u8 é"                     => "3: expected a field or a group"
-  "( u8 [ 2 ] ) [3] ()"      => "none"
-  "u8 (u8 (u8)"              => "3: this `(` has no `)`"
-  "u8) u8"                   => "2: this `)` has no `(`"
-  "[2]"                      => "0: expected a field or a group"
-  "u8[2][3]"                 => "5: expected a field or a group"
-  "u8[]"                     => "3: expected a number or a name"
-  "u8[-1]"                   => "3: expected a number or a name"
-  "u8[0x10]"                 => "3: expected a decimal number that fits in a u64"
-  "u8[18446744073709551616]" => "3: expected a decimal number that fits in a u64"
-  "n : u8 (n2:u8 u8[n])[n]"  => "none"
-  "(n:u8) (n:u8) n:u8"       => "none"
-  "u8[n] n:u8"               => "3: no earlier field is named `n`"
-  "(n:u8) u8[n]"             => "10: no earlier field is named `n`"
-  "(n:u8)[n]"                => "7: no earlier field is named `n`"
-  "n:u8[n]"                  => "5: `n` isn't a single unsigned integer"
-  "n:i8 u8[n]"               => "8: `n` isn't a single unsigned integer"
-  "n:u8[1] u8[n]"            => "11: `n` isn't a single unsigned integer"
-  "n:u8 (n:u8)"              => "6: the name `n` is already in use"
-  "2n:u8"                    => "0: a name can't start with a digit"
-  ":u8"                      => "0: expected a field or a group"
-  "n:"                       => "2: expected a field or a group"
-  "u8 bytes u8"              => "3: `bytes` needs a size, as in `bytes[8]`"
-  "str"                      => "0: `str` isn't a type of field"
-  "s:str8 u8[s]"             => "10: `s` isn't a single unsigned integer"
-  "u8[2"                     => "4: expected `]`"
+  ""                           => "none"
+  " <u8>u16\n\t "              => "none"
+  "u8 u12"                     => "3: `u12` isn't a type of field"
+  "u8u8"                       => "0: `u8u8` isn't a type of field"
+  "u8, u8"                     => "2: expected a field or a group"
+  "u8 é"                       => "3: expected a field or a group"
+  "( u8 [ 2 ] ) [3] ()"        => "none"
+  "u8 (u8 (u8)"                => "3: this `(` has no `)`"
+  "u8) u8"                     => "2: this `)` has no `(`"
+  "[2]"                        => "0: expected a field or a group"
+  "u8[2][3]"                   => "5: expected a field or a group"
+  "u8[]"                       => "3: expected a number or a name"
+  "u8[-1]"                     => "3: expected a number or a name"
+  "u8[0x10]"                   => "3: expected a decimal number that fits in a u64"
+  "u8[18446744073709551616]"   => "3: expected a decimal number that fits in a u64"
+  "n : u8 (n2:u8 u8[n])[n]"    => "none"
+  "(n:u8) (n:u8) n:u8"         => "none"
+  "u8[n] n:u8"                 => "3: no earlier field is named `n`"
+  "(n:u8) u8[n]"               => "10: no earlier field is named `n`"
+  "(n:u8)[n]"                  => "7: no earlier field is named `n`"
+  "n:u8[n]"                    => "5: `n` isn't a single unsigned integer"
+  "n:i8 u8[n]"                 => "8: `n` isn't a single unsigned integer"
+  "n:u8[1] u8[n]"              => "11: `n` isn't a single unsigned integer"
+  "n:u8 (n:u8)"                => "6: the name `n` is already in use"
+  "2n:u8"                      => "0: a name can't start with a digit"
+  ":u8"                        => "0: expected a field or a group"
+  "n:"                         => "2: expected a field or a group"
+  "u8 bytes u8"                => "3: `bytes` needs a size, as in `bytes[8]`"
+  "str"                        => "0: `str` isn't a type of field"
+  "s:str8 u8[s]"               => "10: `s` isn't a single unsigned integer"
+  "N:u8 n:u8 _:u8 u8[N] u8[_]" => "none"
+  "u8[2"                       => "4: expected `]`"
 }
 
 test "groups nest 64 deep, and no deeper" {
   expect mistake("(".repeat(64) + ")".repeat(64)) == "none"
   expect mistake("(".repeat(100_000)) == "64: groups can only nest 64 deep"
+}
+
+test "an integer of any size can be a count exactly when it's unsigned" {
+  bits = each(8, 16, 24, 32, 64)
+  order = each(">", "<")
+  expect mistake("{order} n:u{bits} u8[n]") == "none"
+  expect mistake("{order} n:i{bits} u8[n]").ends_with("`n` isn't a single unsigned integer")
 }
