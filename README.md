@@ -88,6 +88,7 @@ These hold for every compiled template and every input, whether a call runs the 
 - **`needed`.** However the record goes on, it takes at least that many more bytes. That many zeros would finish it, unless it would then have 2^56 bytes or more.
 - **Each field.** In both the plans and the steps, an integer, `bytes` or `chars` value passes its field's test exactly when it would be read back the same. A plan's test of a string also needs the draft to be zeros there, which is proved too.
 - **Hostile input.** No bytes or values make `pack`, `packed_size`, `unpack` or `needed` panic or loop forever. However large its count is, a group runs at most once more than there are bytes and values for it to take, or at most 384 times in a draft.
+- **Any text.** `compile` always ends, and no text makes its parser panic.
 - **Memory.** Running a template's steps or its plan never allocates. The scratch list above is made before the steps run.
 
 The proofs tie all the code to one slow description of a record, in field_format.stet and format.stet, and to one of the values that fit, in fitting.stet. The lemmas are in proofs/.
@@ -98,7 +99,7 @@ They start from the compiled steps, and not from a template's text. That a plan 
 **Checked as each template is compiled.** Each count is unsigned and in scope, no repeat is empty, and each field is inside its stretch. If a bug in the parser broke one of these, `compile` would panic.
 
 **Only tested:**
-- That `compile` gives the steps that the text describes, and that no text makes it panic or hang.
+- That `compile` gives the steps that the text describes, and doesn't panic as it makes the steps and the plan.
 - That a word such as `i24` has the size, range and byte order that it says. The code and the proofs share that table.
 - That an error's index is of the very value that doesn't fit, and that a string is too long and not too short, or the other way around.
 - That groups nested 64 deep fit on the stack. The proofs leave out running out of it.

@@ -74,6 +74,8 @@ internal spec fn Template.refuses_for(
 }
 
 pub fn compile(text: Str) -> Template fails TemplateError {
+  claim terminates
+
   program = steps.compile(syntax.parse(text))
   Template { plan: plans.plan_of(program), program }
 }

@@ -39,6 +39,9 @@ type Parser {
 }
 
 pub fn parse(text: Str) -> Parsed fails scan.ParseError {
+  claim never panics except ["deep recursion"]
+  claim terminates
+
   var parser = Parser { input: scan.new(text) }
   items = parser.items(:big, 0)
   if not parser.input.is_at_end() { fail parser.input.error("this `)` has no `(`") }
@@ -48,6 +51,9 @@ pub fn parse(text: Str) -> Parsed fails scan.ParseError {
 // Parses up to a ')' or the end of the text. A switch of byte order lasts until then, so that every
 // repetition of a group is laid out alike.
 fn Parser.items(edit self, first_order: ByteOrder, depth: Size) -> List<Item> {
+  decreases (max(max_nesting - depth, 0), 3)
+  claim if succeeds { @input.remaining() <= old @input.remaining() }
+
   var items = List<Item>(), order = first_order
   while @input.skip_to_token() is some(next) and next != ')' {
     if @input.eat(">") {
@@ -55,7 +61,7 @@ fn Parser.items(edit self, first_order: ByteOrder, depth: Size) -> List<Item> {
     } else if @input.eat("<") {
       order = :little
     } else {
-      // allow(may-not-terminate): an item consumes text or fails, and `group` limits the depth.
+      // allow(deep-input): `group` limits the depth.
       items.push(@named_item(order, depth))
     }
   }
@@ -65,6 +71,9 @@ fn Parser.items(edit self, first_order: ByteOrder, depth: Size) -> List<Item> {
 
 // Parses an item that may have a name, as in "length:u16".
 fn Parser.named_item(edit self, order: ByteOrder, depth: Size) -> Item {
+  decreases (max(max_nesting - depth, 0), 2)
+  claim if succeeds { @input.remaining() < old @input.remaining() }
+
   first = @word()
   if first.text.is_empty() or not @input.eat_token(":") { return @item(first, order, depth) }
   if first.is_number() { fail @error(first, "a name can't start with a digit") }
@@ -81,6 +90,11 @@ fn Parser.named_item(edit self, order: ByteOrder, depth: Size) -> Item {
 
 // Parses the rest of the item that starts with this word, which is empty for a group.
 fn Parser.item(edit self, word: Word, order: ByteOrder, depth: Size) -> Item {
+  decreases (max(max_nesting - depth, 0), 1)
+  claim if succeeds {
+    @input.remaining() < old @input.remaining() + min(word.text.size, 1)
+  }
+
   if word.text.is_empty() {
     body = @group(order, depth)
     return :repeat(body, @count() else :fixed(1))
@@ -115,6 +129,9 @@ fn field_named(word: Word, order: ByteOrder) -> Item? {
 }
 
 fn Parser.group(edit self, order: ByteOrder, depth: Size) -> List<Item> {
+  decreases (max(max_nesting - depth, 0), 0)
+  claim if succeeds { @input.remaining() < old @input.remaining() }
+
   start = @input.offset()
   if not @input.eat("(") { fail @input.error("expected a field or a group") }
   if depth >= max_nesting {
