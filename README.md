@@ -53,12 +53,14 @@ A COUNT is a decimal number, or the name of an earlier unsigned integer in the s
 | `unpack(input, edit ints, edit strings)` | Reads the record at the start of the input, and returns how many `bytes`, `ints` and `strings` it has. The strings borrow the input. It fails with `:incomplete(more)` if the input is short, or else `:too_many_values(record)` if the slices are. A call that fails may have overwritten some values. |
 | `needed(input)` | Returns the fewest further bytes that could complete the record, or 0 if it's whole. It's the `more` of `:incomplete`. Ask again once they've come, since they may hold more counts. |
 
-A sender can make `needed` as large as it likes, so compare it with your own limit before you allocate. Each call starts from the record's first byte, and an unfinished `cstr` may need only one more, so for long records read whatever has arrived, and not just what's needed.
+A sender can make `needed` as large as it likes, so compare it with your own limit before you allocate. The same goes for the numbers in `unpack`'s `:too_many_values`, since an empty `bytes` or `chars` takes no input: with `n:u64 m:u8 (bytes[m])[n]`, nine bytes can call for 2^40 strings. Each call starts from the record's first byte, and an unfinished `cstr` may need only one more, so for long records read whatever has arrived, and not just what's needed.
 
 ## Speed
-Neighboring fields of fixed size share one bounds check, as do all the repetitions of a fixed group. Only `compile` allocates, unless a template takes counts from more than eight different fields, which costs a small scratch list in each call.
+Neighboring fields of fixed size share one bounds check, as do all the repetitions of a group of them. A repeat of more than 64 values or 65,536 bytes, or a string field of more than that many bytes, has a check of its own, and a group around it is then checked for each repetition. Only `compile` allocates, unless a template takes counts from more than eight different fields, which costs a small scratch list in each call.
 
-`compile` turns every template into general steps. Most also get a plan, which is faster code for common shapes, and moves up to four integers at once. A template gets one if its repeats aren't nested, and each count is among the fixed fields just before its use. A plan packs a record of up to 384 bytes in one pass, through a draft on the stack. A larger record is packed by the steps, which test it and then write it.
+`compile` turns every template into general steps. Most also get a plan, which is faster code for common shapes, and moves up to four integers at once. A template gets one if its repeats aren't nested, each count is among the fixed fields just before its use, and its `pad`s have fixed counts of at most 65,536. One of just one or two integers is quicker without. A plan packs a record of up to 384 bytes and 32 strings in one pass, through a draft on the stack, so long as no `str` has more than 255 bytes. Any other record is packed by the steps, which test it and then write it.
+
+Compiling takes time and memory in proportion to the text. Short repeats are written out, so a contrived template can take 8 KB for each byte of its text. If templates come from strangers, limit their size.
 
 bench/stream.stet sends 20 million mixed records of 114 bytes on average, and receives them in pieces of 1,460 bytes. On one core of a 2 GHz Xeon with AVX2, a record takes 146 ns to pack and 86 ns to unpack. About half of that is the caller making up and using the values. The program peaks at 4.6 MB, most of which is its own buffer.
 
@@ -101,8 +103,10 @@ They start from the compiled steps, and not from a template's text. That a plan 
 **Only tested:**
 - That `compile` gives the steps that the text describes, and doesn't panic as it makes the steps and the plan.
 - That a word such as `i24` has the size, range and byte order that it says. The code and the proofs share that table.
-- That an error's index is of the very value that doesn't fit, and that a string is too long and not too short, or the other way around.
+- That an error's index is of the very value that doesn't fit, and that a string is too long and not too short, or the other way around. Also that a count which doesn't fit its field is refused as that, and not for the values or bytes that it would call for.
 - That groups nested 64 deep fit on the stack. The proofs leave out running out of it.
-- How long a whole call takes, and that a plan packs small records itself and doesn't leave them to the steps.
+- That a plan packs small records itself and doesn't leave them to the steps.
 
-The tests compare the package with a plain model, and plans with steps, on made-up templates, cut-off records and damaged input. They also compare it with bytes from Python's `struct` and Perl's `pack`. tests/limits.tests goes through the sizes on both sides of each point where the code changes its method.
+**Only checked by hand:** how long a call takes, and that it allocates nothing around its steps but the scratch list.
+
+The tests compare the package with a plain model, and plans with steps, on made-up templates, cut-off records and damaged input. They also compare it with bytes from Python's `struct` and Perl's `pack`. tests/texts.tests compiles odd and mistyped templates. tests/limits.tests goes through the sizes on both sides of each point where the code changes its method.
