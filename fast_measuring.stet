@@ -50,7 +50,6 @@ pub simd fn size_of(plan: Plan, input: [u8]) -> Size? {
       for done, part in plans {
         invariant at == plans_at(plans, done, input, 0).size
 
-        proof unfold plans_at(plans, done + 1, input, 0)
         proof same_plan(part, input, at, input[min(at, input.size)..], 0)
         at = try Size.of(at + try size_of(part, input[min(at, input.size)..]))
       }

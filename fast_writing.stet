@@ -57,7 +57,6 @@ pub simd fn write_record(plan: Plan, ints: [i128], strings: [[u8]], edit output:
     return none
   }
 
-  proof unfold plan_at(plan, draft, 0)
   proof if head_in(plan) is some(head) {
     unfold step_at(tail_of(plan, times_at(head, draft, 0)), draft, 0 + head.size(), [])
   }
@@ -235,6 +234,7 @@ inline fn put_stretch(
   end = try stretch.end(at, limit)
 
   for done, block in fields.blocks {
+    // The padding starts as the draft's zeros, and a block only writes zeros there.
     invariant is_clean_up_to(stretch, draft, at.bytes, 0)
     invariant if is_clear(misfits) {
       is_clear(old misfits)
@@ -248,7 +248,6 @@ inline fn put_stretch(
   for i, field in stretch.strings {
     invariant is_drafted(at, end, values, old draft, draft)
       and are_blank(stretch, i, draft, at.bytes)
-    invariant is_clean_up_to(stretch, draft, at.bytes, i)
 
     spec before = draft
     string = values.strings[at.strings + i]
@@ -732,7 +731,6 @@ inline fn put_each_entry(
   for i, string in strings {
     invariant group_at(entry_of(key, length.encoding), i, draft, start, [])
       .is_all(at - start, keys[..i], strings[..i])
-    invariant group_at(entry_of(key, length.encoding), i, draft, start, []).is_clean
 
     spec before = draft
     at = put_entry(key, length, keys[i], string, at, edit draft) else return none

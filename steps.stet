@@ -268,6 +268,8 @@ fn OpenStretch.append(edit self, more: Stretch, count: u64) {
   copies = if more.value_count() == 0 { 0 } else { Size(count) }
   for done in 0..copies {
     invariant are_laid_out(@ints, @strings, @size + done * more.size)
+
+    // Writing skips the zeroing of a stretch with no padding, so its fields have to cover it.
     invariant @has_padding
       or more.has_padding
       or have_no_gaps(@ints, @strings, @size + done * more.size)
@@ -286,9 +288,6 @@ fn OpenStretch.append(edit self, more: Stretch, count: u64) {
     for i, field in more.strings {
       invariant @strings.size == strings_before.size + i
         and @strings[..strings_before.size] == strings_before
-      invariant every k in 0..i {
-        @strings[strings_before.size + k].is_moved(more.strings[k], start)
-      }
 
       @strings.push(StringField { ..field, offset: start + field.offset })
     }
@@ -327,13 +326,7 @@ proof fn no_gap_between(
   require every k, field in more.strings { strings[old_strings.size + k].is_moved(field, start) }
   claim have_no_gaps(ints, strings, start + more.size)
 
-  prove every offset in 0..start + more.size { is_in_field(ints, strings, offset) } by {
-    if offset < start {
-      prove is_in_field(old_ints, old_strings, offset)
-    } else {
-      prove is_in_field(more.ints, more.strings, offset - start)
-    }
-  }
+  prove every offset in 0..start + more.size { is_in_field(ints, strings, offset) }
 }
 
 fn Builder.add_step(edit self, take step: Step) {

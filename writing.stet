@@ -14,16 +14,13 @@ import ./format {
 }
 import ./integers { Encoding }
 import ./proofs/cleaning {
-  are_clean, clean_rows, is_clean_up_to, is_wiped, rows_stay_clean, wiped_rows, zeros_stay,
+  are_clean, clean_rows, is_clean_up_to, is_wiped, rows_stay_clean, wiped_rows,
 }
 import ./proofs/locality { same_group, same_int, same_rows, same_steps, same_stretch, same_string }
 import ./proofs/repeats { rest_are_empty }
-import ./proofs/rows {
-  cells_make_rows, cells_stay, has_int, has_ints, has_string, has_strings, rows_are_apart,
-}
+import ./proofs/rows { cells_make_rows, cells_stay, has_int, has_ints, has_string, has_strings }
 import ./proofs/tallies {
   cells_fit, next_tally, part_of_group, part_of_steps, rest_are_padding, rows_alone,
-  sliced_rows_fit,
 }
 import ./soundness { are_sound, is_sound }
 import ./steps { Extent, Program, Step, Stretch, Values }
@@ -152,7 +149,6 @@ inline fn write_step(
       proof rows_alone(stretch, count, values, at.ints, at.strings)
       end = stretch.end_of_repeat(at, count, limit) else panic("the record's size was checked")
       part = values.between(at, end)
-      proof sliced_rows_fit(stretch, count, values, at.ints, at.strings, part)
       write_repeat(stretch, count, part, edit output[at.bytes..end.bytes])
       proof same_rows(stretch, count, output, at.bytes, output[at.bytes..end.bytes], 0)
       end
@@ -270,11 +266,7 @@ fn write_repeat(stretch: Stretch, count: u64, values: Values, edit bytes: [u8]) 
   claim rows_at(stretch, count, bytes, 0).is_clean
 
   if stretch.has_padding { bytes.fill(0) }
-  if stretch.value_count() == 0 {
-    proof wiped_rows(stretch, bytes, 0, count)
-    proof clean_rows(stretch, count, bytes)
-    return
-  }
+  if stretch.value_count() == 0 { return }
 
   // A repetition has a value, and they've all been checked, so the count is small.
   rows = Size(count)
@@ -286,11 +278,7 @@ fn write_repeat(stretch: Stretch, count: u64, values: Values, edit bytes: [u8]) 
 
     last = min(first + rows_per_block, rows)
     proof wiped_rows(stretch, bytes, first, last)
-    proof rows_are_apart(first, last, stretch.size)
     for column in 0..stretch.ints.size {
-      invariant are_clean(stretch, bytes, first, last, 0)
-        and is_wiped(stretch, bytes, last * stretch.size)
-
       write_int_column(stretch, first, last, column, values, edit bytes)
     }
 
@@ -400,10 +388,7 @@ inline fn write_string_column(
     }
 
     spec before = bytes
-    proof {
-      rows_are_apart(first, row, size)
-      unfold stretch_fits(stretch, values, row * stretch.ints.size, row * width)
-    }
+    proof unfold stretch_fits(stretch, values, row * stretch.ints.size, row * width)
 
     at = row * size + field.offset
     field.fill.store(edit bytes[at..at + field.size], values.strings[row * width + column])
@@ -413,7 +398,6 @@ inline fn write_string_column(
       has_string(stretch, bytes, values.strings, done, column)
         and is_filled_out(field.fill, bytes, done * size + field.offset, field.size)
     } by {
-      unfold has_string(stretch, before, values.strings, done, column)
       same_string(
         field.fill,
         field.size,
@@ -450,11 +434,8 @@ inline fn write_stretch(stretch: Stretch, values: Values, edit bytes: [u8]) {
 
   if stretch.has_padding { bytes.fill(0) }
   for i, field in stretch.ints {
-    invariant is_clean_up_to(stretch, bytes, 0, 0)
-
     spec before = bytes
     field.encoding.store(edit bytes, field.offset, values.ints[i])
-    proof zeros_stay(stretch, before, bytes, 0, 0, field.offset, field.end())
     proof fields_stay(stretch, before, bytes, Extent {}, values, i, 0, field.offset, field.end())
   }
 
@@ -464,7 +445,6 @@ inline fn write_stretch(stretch: Stretch, values: Values, edit bytes: [u8]) {
 
     spec before = bytes
     field.fill.store(edit bytes[field.offset..field.offset + field.size], values.strings[i])
-    proof zeros_stay(stretch, before, bytes, 0, i, field.offset, field.end())
     proof same_string(
       field.fill,
       field.size,

@@ -3,8 +3,7 @@
 import ../field_format { is_filled_out }
 import ../format { has_zero_padding, is_clean_at, rows_at }
 import ../steps { Stretch, is_in_field }
-import ./locality { same_string }
-import ./rows { cell_stays, changes_only, rows_are_apart }
+import ./rows { cell_stays, changes_only }
 
 // The stretch at `at` has zeros in its padding, and after this many of its strings.
 pub spec fn is_clean_up_to(stretch: Stretch, bytes: [u8], at: Int, strings: Int) -> Bool {
@@ -42,14 +41,6 @@ pub proof fn zeros_stay(
     }
 
   claim is_clean_up_to(stretch, after, at, strings)
-
-  prove every i, field in stretch.strings {
-    if i < strings {
-      is_filled_out(field.fill, after, at + field.offset, field.size)
-    }
-  } by {
-    same_string(field.fill, field.size, before, at + field.offset, after, at + field.offset)
-  }
 }
 
 // The rows before `first` are clean, and those up to `last` are clean up to this many strings.
@@ -73,10 +64,6 @@ pub proof fn wiped_rows(stretch: Stretch, bytes: [u8], first: Int, last: Int) {
   require 0 <= first <= last, are_clean(stretch, bytes, first, first, 0)
   require is_wiped(stretch, bytes, first * stretch.size)
   claim are_clean(stretch, bytes, first, last, 0)
-
-  prove every row in first..last { is_clean_up_to(stretch, bytes, row * stretch.size, 0) } by {
-    rows_are_apart(first, row, stretch.size)
-  }
 }
 
 // Writing one column leaves the zeros in every row.
@@ -101,17 +88,12 @@ pub proof fn rows_stay_clean(
     if row < first {
       is_clean_up_to(stretch, after, row * size, stretch.strings.size)
     }
-  } by {
-    cell_stays(before, after, size, first, offset, end, row, 0, size)
-    zeros_stay(stretch, before, after, row * size, stretch.strings.size, 0, 0)
   }
 
   prove every row in 0..last {
     if row >= first { is_clean_up_to(stretch, after, row * size, strings) }
   } by {
     cell_stays(before, after, size, first, offset, end, row, 0, offset)
-    cell_stays(before, after, size, first, offset, end, row, end, size - end)
-    zeros_stay(stretch, before, after, row * size, strings, offset, end)
   }
 }
 

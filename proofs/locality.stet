@@ -2,7 +2,7 @@
 
 import ../field_format { bits_at, byte_at, int_at, is_filled_out, string_at }
 import ../format {
-  count_in, counted_at, counts_at, group_at, rows_at, scope_after, step_at, steps_at, stretch_at,
+  count_in, counts_at, group_at, rows_at, scope_after, step_at, steps_at, stretch_at,
 }
 import ../integers { Encoding }
 import ../steps { Step, Stretch }
@@ -42,11 +42,6 @@ pub proof fn same_rows(row: Stretch, count: Int, a: [u8], a_at: Int, b: [u8], b_
   }
 }
 
-pub proof fn same_counted(length: Encoding, a: [u8], a_at: Int, b: [u8], b_at: Int) {
-  require agree(a, a_at, b, b_at, counted_at(length, a, a_at).size)
-  claim counted_at(length, a, a_at) == counted_at(length, b, b_at)
-}
-
 pub proof fn same_step(step: Step, scope: [u64], a: [u8], a_at: Int, b: [u8], b_at: Int) {
   require agree(a, a_at, b, b_at, step_at(step, a, a_at, scope).size)
   claim step_at(step, a, a_at, scope) == step_at(step, b, b_at, scope)
@@ -56,8 +51,6 @@ pub proof fn same_step(step: Step, scope: [u64], a: [u8], a_at: Int, b: [u8], b_
   if step is :group(body, count) {
     same_group(body, count_in(count, scope), scope, a, a_at, b, b_at)
   }
-
-  if step is :counted_string(length) { same_counted(length, a, a_at, b, b_at) }
 }
 
 pub proof fn same_steps(

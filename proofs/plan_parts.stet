@@ -37,8 +37,6 @@ pub proof fn same_plan(plan: Plan, a: [u8], a_at: Int, b: [u8], b_at: Int) {
   require agree(a, a_at, b, b_at, plan_at(plan, a, a_at).size)
   claim plan_at(plan, a, a_at) == plan_at(plan, b, b_at)
 
-  unfold plan_at(plan, a, a_at)
-  unfold plan_at(plan, b, b_at)
   if plan is :fields(fields) { same_stretch(fields.stretch, a, a_at, b, b_at) }
   if plan is :items(items) {
     same_steps(steps_of(items), items.size, [], a, a_at, b, b_at)
@@ -87,15 +85,7 @@ pub proof fn entries_have_one_of_each(
 
   claim entries.ints.size == count and entries.strings.size == count
 
-  if count > 0 {
-    entries_have_one_of_each(key, length, count - 1, input, at)
-    one_entry(
-      key,
-      length,
-      input,
-      at + group_at(entry_of(key, length), count - 1, input, at, []).size,
-    )
-  }
+  if count > 0 { entries_have_one_of_each(key, length, count - 1, input, at) }
 }
 
 pub proof fn next_entry(key: Encoding, length: Encoding, done: Int, input: [u8], at: Int) {

@@ -29,11 +29,6 @@ pub spec fn are_like(a: [Step], b: [Step]) -> Bool {
   a.size == b.size and every i in 0..a.size { is_like(a[i], b[i]) }
 }
 
-proof fn like_step(a: Step, a_scope: [u64], b: Step, b_scope: [u64], input: [u8], at: Int) {
-  require is_like(a, b)
-  claim step_at(a, input, at, a_scope) == step_at(b, input, at, b_scope)
-}
-
 // The steps of `a` from `first` on read what the first `done` steps of `b` do.
 proof fn like_run(
   a: [Step],
@@ -54,18 +49,7 @@ proof fn like_run(
   claim steps_at(a, first + done, input, at, a_scope)
     == before.then(steps_at(b, done, input, at + before.size, b_scope))
 
-  if done == 0 {} else {
-    last = first + done - 1
-    like_run(a, first, a_scope, b, done - 1, b_scope, input, at)
-    like_step(
-      a[last],
-      scope_after(a, last, input, at, a_scope),
-      b[done - 1],
-      scope_after(b, done - 1, input, at + before.size, b_scope),
-      input,
-      at + steps_at(a, last, input, at, a_scope).size,
-    )
-  }
+  if done == 0 {} else { like_run(a, first, a_scope, b, done - 1, b_scope, input, at) }
 }
 
 proof fn like_steps(a: [Step], a_scope: [u64], b: [Step], b_scope: [u64], input: [u8], at: Int) {
@@ -240,12 +224,6 @@ proof fn closed_meaning(after: [Plan], plans: [Plan], items: [Item], input: [u8]
 
   claim plans_at(after, after.size, input, 0)
     == before.then(items_at(items, items.size, input, before.size))
-
-  if items.size == 0 {} else {
-    last = after[after.size - 1]
-    one_more_plan(plans, last, input)
-    one_item(items[0], [], input, before.size)
-  }
 }
 
 // The plan is for this stretch, and then this step, whose count is fixed or is in the stretch.

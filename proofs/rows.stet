@@ -4,7 +4,7 @@ import ../field_format { int_at, string_at }
 import ../format { rows_at, stretch_at }
 import ../integers { Encoding }
 import ../steps { Stretch }
-import ./locality { agree, same_int }
+import ./locality { agree }
 
 // The integer in this row and column of the bytes is the one in `ints`.
 pub spec fn has_int(stretch: Stretch, bytes: [u8], ints: [i128], row: Int, column: Int) -> Bool {
@@ -102,13 +102,6 @@ pub proof fn cells_make_rows(
   }
 }
 
-// A later row starts after an earlier one ends.
-pub proof fn rows_are_apart(a: Int, b: Int, width: Int) {
-  require width >= 0
-  claim if a < b { a * width + width <= b * width }
-  claim if b < a { b * width + width <= a * width }
-}
-
 pub proof fn earlier_rows_stay(
   encoding: Encoding,
   before: [u8],
@@ -119,8 +112,6 @@ pub proof fn earlier_rows_stay(
   require stride >= encoding.size, agree(before, 0, after, 0, rows * stride)
   claim every row in 0..rows {
     int_at(encoding, after, row * stride) == int_at(encoding, before, row * stride)
-  } by {
-    same_int(encoding, before, row * stride, after, row * stride)
   }
 }
 
@@ -196,13 +187,6 @@ pub proof fn cells_stay(
     unfold has_int(stretch, before, ints, row, column)
     cell_stays(
       before, after, stretch.size, first, offset, end, row, field.offset, field.encoding.size,
-    )
-    same_int(
-      field.encoding,
-      before,
-      row * stretch.size + field.offset,
-      after,
-      row * stretch.size + field.offset,
     )
   }
 

@@ -3,12 +3,12 @@
 // These lemmas read an input and a longer one side by side. The two are in step until the short one
 // runs out. From there on its counts are no larger, so it never gets ahead.
 
-import ../field_format { bits_at, byte_at, digit_at, zero_from }
+import ../field_format { bits_at, digit_at }
 import ../format { count_in, counts_at, group_at, record_at, scope_after, step_at, steps_at }
 import ../integers { Encoding }
 import ../steps { Program, Step }
 import ./locality { same_group, same_steps }
-import ./repeats { group_grows, next_step }
+import ./repeats { group_grows }
 
 pub proof fn zeros_are_shortest(program: Program, short: [u8], long: [u8]) {
   require short.is_prefix_of(long)
@@ -35,22 +35,12 @@ proof fn smaller_bits(encoding: Encoding, short: [u8], a: Int, long: [u8], b: In
   prove every byte in 0..8 {
     digit_at(encoding, short, a, byte) <= digit_at(encoding, long, b, byte)
   }
-
-  unfold bits_at(encoding, short, a)
-  unfold bits_at(encoding, long, b)
 }
 
 proof fn shorter_step(step: Step, short: [u8], a: Point, long: [u8], b: Point) {
   require short.is_prefix_of(long), trails(short, a, b)
   claim a.at + step_at(step, short, a.at, a.scope).size
     <= b.at + step_at(step, long, b.at, b.scope).size
-
-  unfold step_at(step, short, a.at, a.scope)
-  unfold step_at(step, long, b.at, b.scope)
-  if step is :repeat(row, count) {
-    prove count_in(count, a.scope) <= count_in(count, b.scope)
-    prove count_in(count, a.scope) * row.size <= count_in(count, b.scope) * row.size
-  }
 
   // The short input has no more repetitions, and is never ahead after the same number of them.
   if step is :group(body, count) {
@@ -59,7 +49,6 @@ proof fn shorter_step(step: Step, short: [u8], a: Point, long: [u8], b: Point) {
   }
 
   if step is :counted_string(length) { smaller_bits(length, short, a.at, long, b.at) }
-  if step is :terminated_string { prove byte_at(short, zero_from(long, b.at)) == 0 }
 }
 
 proof fn shorter_steps(steps: [Step], done: Int, short: [u8], a: Point, long: [u8], b: Point) {
@@ -70,8 +59,6 @@ proof fn shorter_steps(steps: [Step], done: Int, short: [u8], a: Point, long: [u
     shorter_steps(steps, done - 1, short, a, long, b)
     c = after(steps, done - 1, short, a)
     d = after(steps, done - 1, long, b)
-    next_step(steps, done - 1, short, a.at, a.scope)
-    next_step(steps, done - 1, long, b.at, b.scope)
     shorter_step(steps[done - 1], short, c, long, d)
     if steps[done - 1] is :stretch(stretch) {
       prove every i, count in stretch.counts {
@@ -101,8 +88,6 @@ proof fn shorter_group(body: [Step], count: Int, short: [u8], a: Point, long: [u
   claim a.at + group_at(body, count, short, a.at, a.scope).size
     <= b.at + group_at(body, count, long, b.at, b.scope).size
 
-  unfold group_at(body, count, short, a.at, a.scope)
-  unfold group_at(body, count, long, b.at, b.scope)
   if count > 0 {
     shorter_group(body, count - 1, short, a, long, b)
     c = Point { ..a, at: a.at + group_at(body, count - 1, short, a.at, a.scope).size }

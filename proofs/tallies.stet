@@ -119,24 +119,3 @@ pub spec fn cells_fit(row: Stretch, count: Int, values: Values) -> Bool {
     stretch_fits(row, values, i * row.ints.size, i * row.strings.size)
   }
 }
-
-pub proof fn sliced_rows_fit(
-  row: Stretch,
-  count: u64,
-  values: Values,
-  int: Int,
-  string: Int,
-  part: Values,
-) {
-  spec tally = tally_rows(row, count, values, int, string)
-
-  require tally.fits,
-    0 <= int,
-    int + tally.ints <= values.ints.size,
-    0 <= string,
-    string + tally.strings <= values.strings.size
-  require part.ints == values.ints[int..int + tally.ints],
-    part.strings == values.strings[string..string + tally.strings]
-
-  claim cells_fit(row, count, part)
-}

@@ -1,8 +1,8 @@
 // A record's values leave no choice of bytes, so long as the record is clean.
 
-import ../field_format { byte_at, digit_at, int_at, is_filled_out, string_at }
+import ../field_format { int_at, is_filled_out, string_at }
 import ../format {
-  Reading, count_in, group_at, rows_at, scope_after, scope_with, step_at, steps_at, stretch_at,
+  Reading, count_in, group_at, rows_at, scope_after, step_at, steps_at, stretch_at,
 }
 import ../integers { Encoding }
 import ../soundness { are_sound, is_sound }
@@ -19,10 +19,6 @@ pub spec fn are_twins(a: Reading, b: Reading, values: Values, int: Int, string: 
 proof fn unique_int(encoding: Encoding, a: [u8], b: [u8], at: Int) {
   require int_at(encoding, a, at) == int_at(encoding, b, at)
   claim agree(a, at, b, at, encoding.size)
-
-  prove every byte in 0..8 {
-    digit_at(encoding, a, at, byte) == digit_at(encoding, b, at, byte)
-  }
 }
 
 proof fn unique_string(fill: Fill, size: Int, a: [u8], b: [u8], at: Int) {
@@ -40,12 +36,6 @@ proof fn unique_stretch(stretch: Stretch, a: [u8], b: [u8], at: Int) {
     agree(a, at + field.offset, b, at + field.offset, field.encoding.size)
   } by {
     unique_int(field.encoding, a, b, at + field.offset)
-  }
-
-  prove every field in stretch.strings {
-    agree(a, at + field.offset, b, at + field.offset, field.size)
-  } by {
-    unique_string(field.fill, field.size, a, b, at + field.offset)
   }
 }
 
