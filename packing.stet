@@ -19,6 +19,7 @@ import ./proofs/shortest
 import ./proofs/uniqueness
 import ./reading
 import ./steps { Values }
+import ./surveying
 import ./syntax
 import ./writing
 
@@ -181,7 +182,7 @@ pub inline fn Template.unpack(self, input: [u8], edit ints: [i128], edit strings
   claim if succeeds { record.is_between(Extent {}, result, ints, strings) }
   claim if record.size > input.size { fails :incomplete(more) and more == @needed(input) }
   claim if fails :incomplete(_) { record.size > input.size }
-  claim if fails :too_many_values(extent) { measuring.is_end(extent, Extent {}, record) }
+  claim if fails :too_many_values(extent) { surveying.is_end(extent, Extent {}, record) }
   claim never panics except ["deep recursion"]
   claim terminates
 
@@ -203,14 +204,14 @@ fn Template.why_unread(self, input: [u8], int_room: Size, string_room: Size) -> 
     or reading.strings.size > string_room
   claim (result is :incomplete(_)) == (reading.size > input.size)
   claim if result is :incomplete(more) { more == @needed(input) }
-  claim if result is :too_many_values(extent) { measuring.is_end(extent, Extent {}, reading) }
+  claim if result is :too_many_values(extent) { surveying.is_end(extent, Extent {}, reading) }
 
   more = @needed(input)
   if more > 0 { return :incomplete(more) }
 
-  record = measuring.measure(@program, input)
+  record = surveying.survey(@program, input) catch _ { panic("a whole record ran out of input") }
   if record.ints > int_room or record.strings > string_room { return :too_many_values(record) }
-  panic("a record that couldn't be read was measured as whole, with room for its values")
+  panic("a record that couldn't be read was found to be whole, with room for its values")
 }
 
 // Returns the fewest further bytes that could complete the record at the start of the input, or 0
@@ -221,7 +222,7 @@ pub fn Template.needed(self, input: [u8]) -> Size {
   claim terminates
 
   planned = if @plan is some(plan) { fast_measuring.size_of(plan, input) } else { none }
-  max((planned else measuring.measure(@program, input).bytes) - input.size, 0)
+  max((planned else measuring.measure(@program, input)) - input.size, 0)
 }
 
 internal proof fn record_grows(template: Template, short: [u8], long: [u8]) {

@@ -1,5 +1,5 @@
 // Unpacks a record by its steps. It only notices that something ran out, and leaves it to
-// measuring.stet to say what and by how much.
+// measuring.stet and surveying.stet to say what and by how much.
 
 import ./columns { load_column, rows_per_block }
 import ./counts { Scope, empty_scope, holds_scope, with_counts }

@@ -105,10 +105,6 @@ pub spec fn Stretch.counts_among(self, values: [i128], first: Int) -> [u64] {
   @counts.map(field => u64.wrap(values.get(first + field.index) else 0))
 }
 
-pub fn Stretch.extent(self) -> Extent {
-  Extent { bytes: @size, ints: @ints.size, strings: @strings.size }
-}
-
 pub fn Stretch.value_count(self) -> Int { @ints.size + @strings.size }
 
 // This is a stretch's one bounds check. It returns none if the stretch would pass the limit.

@@ -1,0 +1,144 @@
+// Goes through a record as reading.stet does, but only counts its values, so it needs no room for
+// them. It says why a record that's all there couldn't be read.
+
+import ./counts { Scope, empty_scope, holds_scope, with_counts }
+import ./format { Reading, group_at, record_at, scope_after, scope_with, step_at, steps_at }
+import ./measuring { advance, capped_repeat, measure_step }
+import ./proofs/repeats { group_grows, rest_are_alike, steps_grow }
+import ./soundness { are_sound, is_sound }
+import ./steps { Extent, Program, Step, max_size }
+
+pub type Problem =
+  // An item would pass the end of the input.
+  | overrun
+
+// The reading has no problem, if it begins at `at`.
+pub spec fn is_readable(reading: Reading, at: Int, input: [u8]) -> Bool {
+  at + reading.size <= input.size
+}
+
+// This is where the reading ends if it begins at `start`, as far as a Size can say.
+pub spec fn is_end(end: Extent, start: Extent, reading: Reading) -> Bool {
+  end.bytes == min(start.bytes + reading.size, max_size)
+    and end.ints == min(start.ints + reading.ints.size, max_size)
+    and end.strings == min(start.strings + reading.strings.size, max_size)
+}
+
+// Returns the extent of the record at the start of the input.
+pub fn survey(program: Program, input: [u8]) -> Extent fails Problem {
+  spec reading = record_at(program, input)
+  claim succeeds == is_readable(reading, 0, input)
+  claim if succeeds { is_end(result, Extent {}, reading) }
+
+  with_counts(
+    program.slot_count,
+    (edit counts) => survey_steps(program.steps, Extent {}, input, edit counts, empty_scope()),
+  )
+}
+
+fn survey_steps(
+  steps: [Step],
+  start: Extent,
+  input: [u8],
+  edit counts: [u64],
+  scope: Scope,
+) -> Extent fails Problem {
+  proved require start.bytes <= input.size
+  proved require are_sound(steps, scope.size, counts.size), holds_scope(counts, scope)
+  spec reading = steps_at(steps, steps.size, input, start.bytes, scope)
+  claim succeeds == is_readable(reading, start.bytes, input)
+  claim if succeeds {
+    is_end(result, start, reading) and holds_scope(counts, scope)
+  }
+
+  claim never allocates
+
+  var at = start
+  for done, step in steps {
+    spec before = steps_at(steps, done, input, start.bytes, scope)
+    spec inner = scope_after(steps, done, input, start.bytes, scope)
+
+    invariant is_readable(before, start.bytes, input) and is_end(at, start, before)
+    invariant holds_scope(counts, inner)
+
+    proof steps_grow(steps, done + 1, steps.size, input, start.bytes, scope)
+    at = survey_step(step, at, input, edit counts, proof_only(inner))
+  }
+
+  at
+}
+
+inline fn survey_step(
+  step: Step,
+  at: Extent,
+  input: [u8],
+  edit counts: [u64],
+  scope: Scope,
+) -> Extent fails Problem {
+  proved require at.bytes <= input.size
+  proved require is_sound(step, scope.size, counts.size), holds_scope(counts, scope)
+  spec reading = step_at(step, input, at.bytes, scope)
+  claim succeeds == is_readable(reading, at.bytes, input)
+  claim if succeeds {
+    is_end(result, at, reading) and holds_scope(counts, scope_with(step, input, at.bytes, scope))
+  }
+
+  after = match step {
+    :group(body, count) =>
+      return survey_group(body, count.value(counts), at, input, edit counts, scope)
+    :stretch(stretch) => after_values(at, 1, stretch.ints.size, stretch.strings.size)
+    :repeat(row, count) => after_values(at, count.value(counts), row.ints.size, row.strings.size)
+    :sized_string(..) | :counted_string(_) | :terminated_string => after_values(at, 1, 0, 1)
+  }
+
+  end = measure_step(step, at.bytes, input, edit counts, scope)
+  if end > input.size { fail :overrun }
+  Extent { ..after, bytes: end }
+}
+
+fn survey_group(
+  body: [Step],
+  count: u64,
+  start: Extent,
+  input: [u8],
+  edit counts: [u64],
+  scope: Scope,
+) -> Extent fails Problem {
+  proved require start.bytes <= input.size
+  proved require are_sound(body, scope.size, counts.size), holds_scope(counts, scope)
+  spec reading = group_at(body, count, input, start.bytes, scope)
+  claim succeeds == is_readable(reading, start.bytes, input)
+  claim if succeeds {
+    is_end(result, start, reading) and holds_scope(counts, scope)
+  }
+
+  var at = start
+  for done in 0..count {
+    spec before = group_at(body, done, input, start.bytes, scope)
+
+    // Each repetition has taken a byte, so a huge count soon runs out.
+    invariant done <= at.bytes
+    invariant is_readable(before, start.bytes, input) and is_end(at, start, before)
+    invariant holds_scope(counts, scope)
+
+    proof group_grows(body, done + 1, count, input, start.bytes, scope)
+    end = survey_steps(body, at, input, edit counts, scope)
+
+    // If a repetition takes no bytes then the rest are just like it, and there may be 2^64 of them.
+    if end.bytes == at.bytes {
+      proof rest_are_alike(body, done, count, input, start.bytes, scope)
+      spec next = steps_at(body, body.size, input, at.bytes, scope)
+      proof capped_repeat(start.ints + before.ints.size, count - done, next.ints.size)
+      proof capped_repeat(start.strings + before.strings.size, count - done, next.strings.size)
+      return after_values(at, count - done, end.ints - at.ints, end.strings - at.strings)
+    }
+
+    at = end
+  }
+
+  at
+}
+
+fn after_values(at: Extent, count: u64, ints: Size, strings: Size) -> Extent {
+  Extent { ..at, ints: advance(at.ints, count, ints), strings: advance(at.strings, count, strings) }
+}
