@@ -1,7 +1,8 @@
 // Reads or writes up to four neighboring integers at once, whatever their sizes and byte orders.
 //
 // A block is a vector of four u64 lanes. Its first two fields are in one window of 16 bytes, and
-// its last two are in another, so a single shuffle moves all their bytes into place.
+// its last two are in another, so a single shuffle moves all their bytes into place. It has
+// nothing to do with a template's blocks, such as `block8(u8)`.
 
 import ./field_format { digit_at, int_at }
 import ./integers { Encoding }

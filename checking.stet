@@ -7,7 +7,7 @@ import ./fitting {
   Tally, fills, is_record, tally_group, tally_record, tally_rows, tally_scope, tally_step,
   tally_steps, tally_stretch, with_counts_of,
 }
-import ./integers { Range }
+import ./integers { Encoding, Range }
 import ./proofs/tallies { columns_fit, part_of_group, part_of_steps, rest_are_padding }
 import ./soundness { are_sound, is_sound }
 import ./steps { Extent, Program, Step, Stretch, Values, max_size, values_text }
@@ -21,6 +21,8 @@ pub type PackError =
   | string_too_short(Size)
   // The string at this index has a zero byte, which would be read as its end.
   | zero_in_string(Size)
+  // A block's items take more bytes than its length can say. This much comes before the block.
+  | block_too_long(Extent)
   | too_few_ints
   | too_few_strings
   // The record ends after this many values, and there are more. They'd be lost.
@@ -37,6 +39,8 @@ pub PackError is Shown {
       :string_too_long(index) => "string {index} is too long for its field"
       :string_too_short(index) => "string {index} is too short for its field"
       :zero_in_string(index) => "string {index} has a zero byte, which would end it"
+      :block_too_long(before) =>
+        "the block at byte {before.bytes}, after {values_text(before)}, is too long for its length"
       :too_few_ints => "the template calls for more integers"
       :too_few_strings => "the template calls for more strings"
       :too_many_values(record) => "the template only calls for {values_text(record)}"
@@ -57,6 +61,10 @@ pub spec fn is_apt(error: PackError, tally: Tally, start: Extent, values: Values
       not tally.fits and start.strings <= index < strings_end
     :zero_in_string(index) =>
       not tally.fits and start.strings <= index < strings_end and values.strings[index].has(0)
+    :block_too_long(before) => not tally.fits
+      and start.bytes <= before.bytes < start.bytes + tally.size
+      and start.ints <= before.ints <= ints_end
+      and start.strings <= before.strings <= strings_end
     :too_few_ints => start.ints + tally.ints > values.ints.size
     :too_few_strings => start.strings + tally.strings > values.strings.size
     :too_large => start.bytes + tally.size > max_size
@@ -180,7 +188,35 @@ inline fn check_step(
       if string.has(0) { fail :zero_in_string(at.strings) }
       after_string(at, string.size + 1)
     }
+    :block(length, body) => check_block(length, body, at, values, edit counts, scope)
   }
+}
+
+fn check_block(
+  length: Encoding,
+  body: [Step],
+  start: Extent,
+  values: Values,
+  edit counts: [u64],
+  scope: Scope,
+) -> Extent fails PackError {
+  proved require is_sound(:block(length, body), scope.size, counts.size), holds_scope(counts, scope)
+  spec tally = tally_step(:block(length, body), values, start.ints, start.strings, scope)
+  proved require start.ints <= values.ints.size, start.strings <= values.strings.size
+  claim succeeds == tally.is_valid(start)
+  claim if fails error { is_apt(error, tally, start, values) }
+  claim if succeeds {
+    tally.is_between(start, result)
+      and result.ints <= values.ints.size
+      and result.strings <= values.strings.size
+  }
+
+  claim if succeeds { holds_scope(counts, scope) }
+
+  first = after_bytes(start, length.size)
+  end = check_steps(body, first, values, edit counts, scope)
+  if not length.holds(end.bytes - first.bytes) { fail :block_too_long(start) }
+  end
 }
 
 fn check_group(

@@ -106,6 +106,14 @@ pub spec fn tally_step(step: Step, values: Values, int: Int, string: Int, scope:
       strings: 1,
       fits: values.strings.get(string) is some(next) and not next.has(0),
     }
+    :block(length, body) => {
+      inside = tally_steps(body, body.size, values, int, string, scope)
+      Tally {
+        ..inside,
+        size: length.size + inside.size,
+        fits: inside.fits and inside.size <= length.max,
+      }
+    }
   }
 }
 

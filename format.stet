@@ -12,8 +12,24 @@ import ./strings { Fill }
 
 // What some part of a record holds, and how many bytes it takes. It's clean if all the bytes
 // that a reader ignores are zeros. Those are its padding, and the rest of each `chars` field.
-pub spec data Reading { size: Int, ints: List<i128>, strings: List<List<u8>>, is_clean: Bool }
-  where size >= 0, size > 0 or is_clean
+// If it has a fault then it's malformed, and its values mean nothing.
+pub spec data Reading {
+  size: Int,
+  ints: List<i128>,
+  strings: List<List<u8>>,
+  is_clean: Bool,
+  fault: Fault? = none,
+} where size >= 0, size > 0 or is_clean, fault is not some(first) or first.end <= size
+
+// The first faulty block in some part of a record. `offset` is where its length is, and `end` is
+// where the outermost block around it ends, both from the start of that part.
+pub spec data Fault { offset: Int, end: Int } where 0 <= offset < end
+
+pub spec fn moved(fault: Fault?, distance: Int) -> Fault? {
+  require distance >= 0
+
+  Fault { offset: (try fault).offset + distance, end: (try fault).end + distance }
+}
 
 pub spec fn nothing() -> Reading { Reading { size: 0, ints: [], strings: [], is_clean: true } }
 
@@ -23,10 +39,11 @@ pub spec fn Reading.then(self, next: Reading) -> Reading {
     ints: @ints + next.ints,
     strings: @strings + next.strings,
     is_clean: @is_clean and next.is_clean,
+    fault: @fault else moved(next.fault, @size),
   }
 }
 
-// The reading has exactly the bytes and values from `start` to `end`.
+// The reading has no fault, and has exactly the bytes and values from `start` to `end`.
 pub spec fn Reading.is_between(
   self,
   start: Extent,
@@ -34,7 +51,8 @@ pub spec fn Reading.is_between(
   ints: [i128],
   strings: [[u8]],
 ) -> Bool {
-  end.bytes == start.bytes + @size
+  @fault is none
+    and end.bytes == start.bytes + @size
     and end.ints == start.ints + @ints.size
     and end.ints <= ints.size
     and end.strings == start.strings + @strings.size
@@ -43,14 +61,16 @@ pub spec fn Reading.is_between(
     and strings[start.strings..end.strings] == @strings
 }
 
-// The reading has exactly this size and these values.
+// The reading has no fault, and has exactly this size and these values.
 pub spec fn Reading.is_all(self, size: Int, ints: [i128], strings: [[u8]]) -> Bool {
-  @size == size and @ints == ints and @strings == strings
+  @fault is none and @size == size and @ints == ints and @strings == strings
 }
 
-// If the reading begins at `start`, there's enough input for it, and room for its values.
+// The reading has no fault. If it begins at `start`, there's enough input for it, and room for its
+// values.
 pub spec fn Reading.fits(self, start: Extent, input: [u8], ints: [i128], strings: [[u8]]) -> Bool {
-  start.bytes + @size <= input.size
+  @fault is none
+    and start.bytes + @size <= input.size
     and start.ints + @ints.size <= ints.size
     and start.strings + @strings.size <= strings.size
 }
@@ -111,7 +131,35 @@ pub spec fn step_at(step: Step, input: [u8], at: Int, scope: [u64]) -> Reading {
     :sized_string(fill, count) => sized_at(fill, count_in(count, scope), input, at)
     :counted_string(length) => counted_at(length, input, at)
     :terminated_string => terminated_at(input, at)
+    :block(length, body) => block_at(length, body, input, at, scope)
   }
+}
+
+// A block's items are read from a copy of its own bytes, so they can't see any others.
+pub spec fn block_at(
+  length: Encoding,
+  body: [Step],
+  input: [u8],
+  at: Int,
+  scope: [u64],
+) -> Reading {
+  opaque
+
+  claim result.size == counted_at(length, input, at).size
+
+  size = bits_at(length, input, at)
+  inside = steps_at(body, body.size, bytes_at(input, at + length.size, size), 0, scope)
+  Reading { ..inside, size: length.size + Int(size), fault: fault_of_block(length, size, inside) }
+}
+
+// A fault in an inner block is met first, unless that block passes this one's end.
+pub spec fn fault_of_block(length: Encoding, size: u64, inside: Reading) -> Fault? {
+  end = length.size + Int(size)
+  if inside.fault is some(inner) and inner.end <= size {
+    return Fault { offset: length.size + inner.offset, end }
+  }
+
+  if inside.size == size { none } else { Fault { offset: 0, end } }
 }
 
 pub spec fn count_in(count: Count, scope: [u64]) -> u64 {
@@ -140,6 +188,8 @@ pub spec fn rows_at(row: Stretch, count: Int, input: [u8], at: Int) -> Reading {
       and result.strings.size == count * row.strings.size
   }
 
+  claim result.fault is none
+
   if count <= 0 { return nothing() }
   before = rows_at(row, count - 1, input, at)
   before.then(stretch_at(row, input, at + before.size))
@@ -148,7 +198,7 @@ pub spec fn rows_at(row: Stretch, count: Int, input: [u8], at: Int) -> Reading {
 pub spec fn stretch_at(stretch: Stretch, input: [u8], at: Int) -> Reading {
   opaque
 
-  claim result.size == stretch.size
+  claim result.size == stretch.size and result.fault is none
   claim result.ints.size == stretch.ints.size and result.strings.size == stretch.strings.size
   claim every i, field in stretch.ints {
     result.ints[i] == int_at(field.encoding, input, at + field.offset)

@@ -1,7 +1,8 @@
 // Works out how many bytes a record has from as much of it as has arrived.
 //
 // The shortest way to finish any record is with zeros, since those make each count as small as it
-// can still be. So this measures the input as if endless zeros came after it.
+// can still be. So this measures the input as if endless zeros came after it. It skips each
+// block by its length, and never looks inside.
 
 import ./counts { Scope, empty_scope, holds_scope, with_counts }
 import ./field_format { int_at, zero_from }
@@ -69,7 +70,8 @@ pub inline fn measure_step(
     :repeat(stretch, count) => advance(at, count.value(counts), stretch.size)
     :group(body, count) => measure_group(body, count.value(counts), at, input, edit counts, scope)
     :sized_string(_, size) => advance(at, size.value(counts), 1)
-    :counted_string(length) => capped(at + length.size + load_padded(length, input, at))
+    :counted_string(length) | :block(length, _) =>
+      capped(at + length.size + load_padded(length, input, at))
     :terminated_string => capped(at + size_before_zero(input, at) + 1)
   }
 }

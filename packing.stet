@@ -35,13 +35,19 @@ pub type PackError = checking.PackError
 pub type UnpackError =
   // The record needs at least this many more bytes.
   | incomplete(Size)
+  // The record is all there, but a block's items don't take exactly the bytes that its length says.
+  | malformed(Malformed)
   // The record is all there, but it has more values than the slices can hold.
   | too_many_values(Extent)
+
+// The next record starts after `size` bytes. The faulty block's length is at `offset` in this one.
+pub data Malformed { size: Size, offset: Size }
 
 UnpackError is Shown {
   fn text(self) -> Text {
     match self {
       :incomplete(more) => "the record needs at least {more.with_noun("more byte", "more bytes")}"
+      :malformed(record) => "the block at byte {record.offset} doesn't match its length"
       :too_many_values(record) => "there's no room for the record's {steps.values_text(record)}"
     }
   }
@@ -176,12 +182,17 @@ pub inline fn Template.unpack(self, input: [u8], edit ints: [i128], edit strings
   }
 
   // It returns just what the bytes mean. It only fails if the record is cut short, or else if
-  // there's no room for its values.
+  // it's malformed, or else if there's no room for its values.
   spec record = @record_at(input)
   claim succeeds == record.fits(Extent {}, input, ints, strings)
   claim if succeeds { record.is_between(Extent {}, result, ints, strings) }
   claim if record.size > input.size { fails :incomplete(more) and more == @needed(input) }
   claim if fails :incomplete(_) { record.size > input.size }
+  claim if record.size <= input.size and record.fault is some(fault) {
+    fails :malformed(found) and found.size == record.size and found.offset == fault.offset
+  }
+
+  claim if fails :malformed(_) { record.fault is not none }
   claim if fails :too_many_values(extent) { surveying.is_end(extent, Extent {}, record) }
   claim never panics except ["deep recursion"]
   claim terminates
@@ -200,22 +211,32 @@ pub inline fn Template.unpack(self, input: [u8], edit ints: [i128], edit strings
 fn Template.why_unread(self, input: [u8], int_room: Size, string_room: Size) -> UnpackError {
   spec reading = @record_at(input)
   proved require reading.size > input.size
+    or reading.fault is not none
     or reading.ints.size > int_room
     or reading.strings.size > string_room
   claim (result is :incomplete(_)) == (reading.size > input.size)
   claim if result is :incomplete(more) { more == @needed(input) }
+  claim if reading.size <= input.size and reading.fault is some(fault) {
+    result is :malformed(found) and found.size == reading.size and found.offset == fault.offset
+  }
+
+  claim if result is :malformed(_) { reading.fault is not none }
   claim if result is :too_many_values(extent) { surveying.is_end(extent, Extent {}, reading) }
 
   more = @needed(input)
   if more > 0 { return :incomplete(more) }
 
-  record = surveying.survey(@program, input) catch _ { panic("a whole record ran out of input") }
+  record = surveying.survey(@program, input) catch problem {
+    :faulty_block(offset) = problem else panic("a whole record ran out of input")
+    return :malformed(Malformed { size: measuring.measure(@program, input), offset })
+  }
+
   if record.ints > int_room or record.strings > string_room { return :too_many_values(record) }
   panic("a record that couldn't be read was found to be whole, with room for its values")
 }
 
 // Returns the fewest further bytes that could complete the record at the start of the input, or 0
-// if it's all there.
+// if it's all there. It doesn't look inside blocks, so a record that needs 0 may be malformed.
 pub fn Template.needed(self, input: [u8]) -> Size {
   claim result == max(min(@record_at(input).size, steps.max_size) - input.size, 0)
   claim never panics except ["deep recursion"]

@@ -69,8 +69,8 @@ fn CountField.is_in(self, stretch: Stretch) -> Bool {
     and @encoding.min == 0
 }
 
-// Returns none if repeats are nested, if a count isn't in the stretch just before its use, or if a
-// repeat is only padding.
+// Returns none if repeats are nested, if a count isn't in the stretch just before its use, if a
+// repeat is only padding, or if the template has a block, such as `block8(u8)`.
 pub fn plan_of(program: Program) -> Plan? {
   claim if result is some(plan) { stands_for(plan, program) }
 
@@ -199,7 +199,7 @@ fn item_of(step: Step) -> Item? {
     :stretch(stretch) => :fields(fields_of(stretch))
     :counted_string(length) => :counted_string(prefix_of(length))
     :terminated_string => :terminated_string
-    :repeat(..) | :group(..) | :sized_string(..) => none
+    :repeat(..) | :group(..) | :sized_string(..) | :block(..) => none
   }
 }
 

@@ -32,6 +32,7 @@ test shape {
   "n:u8 (m:u8 u8[m])[n]"             => "none"
   "u8 pad u16"                       => "none"
   "n:u8 pad[n]"                      => "none"
+  "u8 u8 u8 block8(u8)"              => "none"
 }
 
 test "parentheses around a switch of byte order aren't a nested repeat" {

@@ -1,11 +1,14 @@
-// Unpacks a record by its steps. It only notices that something ran out, and leaves it to
-// measuring.stet and surveying.stet to say what and by how much.
+// Unpacks a record by its steps. It only notices that something is wrong, and leaves it to
+// measuring.stet and surveying.stet to say what.
 
 import ./columns { load_column, rows_per_block }
 import ./counts { Scope, empty_scope, holds_scope, with_counts }
 import ./format {
-  Reading, group_at, record_at, rows_at, scope_after, scope_with, step_at, steps_at, stretch_at,
+  Reading, block_at, group_at, record_at, rows_at, scope_after, scope_with, step_at, steps_at,
+  stretch_at,
 }
+import ./integers { Encoding }
+import ./lengths { counted_span }
 import ./proofs/locality { same_int, same_rows, same_stretch, same_string }
 import ./proofs/repeats { group_grows, rest_are_empty, steps_grow }
 import ./proofs/rows { cells_make_rows, has_int, has_ints, has_string, has_strings }
@@ -53,7 +56,7 @@ pub proof fn then_read(
   claim is_outcome(end, first.then(next), start, input, a, c)
 }
 
-// Returns none if the input is too short, or there's too little room for the values.
+// Returns none if the input is too short or malformed, or there's too little room for the values.
 pub fn read_record(
   program: Program,
   input: [u8],
@@ -219,7 +222,44 @@ inline fn read_step(
       strings[at.strings] = input[at.bytes..at.bytes + size]
       Extent { ..at, bytes: at.bytes + size + 1, strings: at.strings + 1 }
     }
+    :block(length, body) =>
+      read_block(length, body, at, input, edit ints, edit strings, edit counts, scope)
   }
+}
+
+fn read_block(
+  length: Encoding,
+  body: [Step],
+  start: Extent,
+  input: [u8],
+  edit ints: [i128],
+  edit strings: [[u8]],
+  edit counts: [u64],
+  scope: Scope,
+) -> Extent? {
+  from input
+
+  proved require is_within(start, input, ints, strings)
+  proved require is_sound(:block(length, body), scope.size, counts.size), holds_scope(counts, scope)
+  claim is_outcome(
+    result,
+    block_at(length, body, input, start.bytes, scope),
+    start,
+    input,
+    old slices(ints, strings),
+    slices(ints, strings),
+  )
+  claim if result is some(end) {
+    is_within(end, input, ints, strings) and holds_scope(counts, scope)
+  }
+
+  // The items are given only the block's own bytes.
+  (first, last) = try counted_span(length, input, start.bytes)
+  bytes = input[first..last]
+  at = Extent { ..start, bytes: 0 }
+  end = try read_steps(body, at, bytes, edit ints, edit strings, edit counts, scope)
+  if end.bytes < bytes.size { return none }
+  Extent { ..end, bytes: last }
 }
 
 fn read_group(

@@ -25,6 +25,7 @@ pub spec fn is_sound(step: Step, depth: Int, slot_count: Int) -> Bool {
     :sized_string(_, count) => is_known(count, depth)
     :counted_string(length) => length.min == 0
     :terminated_string => true
+    :block(length, body) => length.min == 0 and are_sound(body, depth, slot_count)
   }
 }
 
@@ -56,6 +57,7 @@ pub fn check_steps(steps: [Step], start_depth: Size, slot_count: Size) -> Bool {
       :sized_string(_, count) => is_in_scope(count, depth)
       :counted_string(length) => length.min == 0
       :terminated_string => true
+      :block(length, body) => length.min == 0 and check_steps(body, depth, slot_count)
     }
 
     if not passes { return false }

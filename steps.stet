@@ -26,6 +26,8 @@ pub type Step =
   | sized_string(Fill, Count)
   | counted_string(Encoding)
   | terminated_string
+  // A length, and then steps that take that many bytes.
+  | block(Encoding, List<Step>)
 
 // A run of fields whose offsets are known in advance. The rules below are tested as the template is
 // compiled, so that a record only needs one test that the whole stretch is in bounds.
@@ -240,6 +242,7 @@ fn Builder.add(edit self, item: Item, edit slots: Slots) {
     :repeat(body, :fixed(1)) => for inner in body { @add(inner, edit slots) }
     :repeat(body, count) =>
       @add_repeat(compile_items(body, @depth, edit slots), slots.resolve(count))
+    :block(length, body) => @add_step(:block(length, compile_items(body, @depth, edit slots)))
   }
 }
 

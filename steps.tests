@@ -11,6 +11,7 @@ fn describe(steps: [Step]) -> Text {
     :sized_string(_, size) => "string[{count_text(size)}]"
     :counted_string(_) | :terminated_string => "string"
     :group(body, count) => "({describe(body)})x{count_text(count)}"
+    :block(length, body) => "block{8 * length.size}({describe(body)})"
   })
 
   parts.join(" ")
@@ -38,6 +39,8 @@ test outline {
   "u8 u16[65] u8"                           => "1 2x65 1"
   "(u8 u16[100])[3]"                        => "(1 2x100)x3"
   "u8 ()[18446744073709551615] u8"          => "2"
+  "u8 block16(u8 u16 block8()) u8"          => "1 block16(3 block8()) 1"
+  "a:u8 block8(b:u8 u8[b])[2] c:u8 u8[c] u8[a]" => "1 (block8(1 1x#1))x2 1 1x#1 1x#0"
 }
 
 test "padding takes no time to compile" {

@@ -2,7 +2,11 @@
 // them. It says why a record that's all there couldn't be read.
 
 import ./counts { Scope, empty_scope, holds_scope, with_counts }
-import ./format { Reading, group_at, record_at, scope_after, scope_with, step_at, steps_at }
+import ./format {
+  Reading, block_at, group_at, record_at, scope_after, scope_with, step_at, steps_at,
+}
+import ./integers { Encoding }
+import ./lengths { counted_span }
 import ./measuring { advance, capped_repeat, measure_step }
 import ./proofs/repeats { group_grows, rest_are_alike, steps_grow }
 import ./soundness { are_sound, is_sound }
@@ -11,10 +15,21 @@ import ./steps { Extent, Program, Step, max_size }
 pub type Problem =
   // An item would pass the end of the input.
   | overrun
+  // The block whose length is at this offset of the input is at fault.
+  | faulty_block(Size)
 
 // The reading has no problem, if it begins at `at`.
 pub spec fn is_readable(reading: Reading, at: Int, input: [u8]) -> Bool {
-  at + reading.size <= input.size
+  reading.fault is none and at + reading.size <= input.size
+}
+
+// This is the first problem that's met in the reading, if it begins at `at`.
+pub spec fn is_first(problem: Problem, reading: Reading, at: Int, input: [u8]) -> Bool {
+  if reading.fault is some(fault) and at + fault.end <= input.size {
+    problem is :faulty_block(offset) and offset == at + fault.offset
+  } else {
+    problem is :overrun
+  }
 }
 
 // This is where the reading ends if it begins at `start`, as far as a Size can say.
@@ -28,6 +43,7 @@ pub spec fn is_end(end: Extent, start: Extent, reading: Reading) -> Bool {
 pub fn survey(program: Program, input: [u8]) -> Extent fails Problem {
   spec reading = record_at(program, input)
   claim succeeds == is_readable(reading, 0, input)
+  claim if fails problem { is_first(problem, reading, 0, input) }
   claim if succeeds { is_end(result, Extent {}, reading) }
 
   with_counts(
@@ -47,6 +63,7 @@ fn survey_steps(
   proved require are_sound(steps, scope.size, counts.size), holds_scope(counts, scope)
   spec reading = steps_at(steps, steps.size, input, start.bytes, scope)
   claim succeeds == is_readable(reading, start.bytes, input)
+  claim if fails problem { is_first(problem, reading, start.bytes, input) }
   claim if succeeds {
     is_end(result, start, reading) and holds_scope(counts, scope)
   }
@@ -79,6 +96,7 @@ inline fn survey_step(
   proved require is_sound(step, scope.size, counts.size), holds_scope(counts, scope)
   spec reading = step_at(step, input, at.bytes, scope)
   claim succeeds == is_readable(reading, at.bytes, input)
+  claim if fails problem { is_first(problem, reading, at.bytes, input) }
   claim if succeeds {
     is_end(result, at, reading) and holds_scope(counts, scope_with(step, input, at.bytes, scope))
   }
@@ -86,6 +104,7 @@ inline fn survey_step(
   after = match step {
     :group(body, count) =>
       return survey_group(body, count.value(counts), at, input, edit counts, scope)
+    :block(length, body) => return survey_block(length, body, at, input, edit counts, scope)
     :stretch(stretch) => after_values(at, 1, stretch.ints.size, stretch.strings.size)
     :repeat(row, count) => after_values(at, count.value(counts), row.ints.size, row.strings.size)
     :sized_string(..) | :counted_string(_) | :terminated_string => after_values(at, 1, 0, 1)
@@ -94,6 +113,36 @@ inline fn survey_step(
   end = measure_step(step, at.bytes, input, edit counts, scope)
   if end > input.size { fail :overrun }
   Extent { ..after, bytes: end }
+}
+
+fn survey_block(
+  length: Encoding,
+  body: [Step],
+  start: Extent,
+  input: [u8],
+  edit counts: [u64],
+  scope: Scope,
+) -> Extent fails Problem {
+  proved require is_sound(:block(length, body), scope.size, counts.size), holds_scope(counts, scope)
+  spec reading = block_at(length, body, input, start.bytes, scope)
+  claim succeeds == is_readable(reading, start.bytes, input)
+  claim if fails problem { is_first(problem, reading, start.bytes, input) }
+  claim if succeeds {
+    is_end(result, start, reading) and holds_scope(counts, scope)
+  }
+
+  // A block that doesn't fit is the fault of the one around it, whatever it holds.
+  (first, last) = counted_span(length, input, start.bytes) else fail :overrun
+  bytes = input[first..last]
+  end = survey_steps(body, Extent { ..start, bytes: 0 }, bytes, edit counts, scope) catch problem {
+    match problem {
+      :overrun => fail :faulty_block(start.bytes)
+      :faulty_block(offset) => fail :faulty_block(first + offset)
+    }
+  }
+
+  if end.bytes < bytes.size { fail :faulty_block(start.bytes) }
+  Extent { ..end, bytes: last }
 }
 
 fn survey_group(
@@ -108,6 +157,7 @@ fn survey_group(
   proved require are_sound(body, scope.size, counts.size), holds_scope(counts, scope)
   spec reading = group_at(body, count, input, start.bytes, scope)
   claim succeeds == is_readable(reading, start.bytes, input)
+  claim if fails problem { is_first(problem, reading, start.bytes, input) }
   claim if succeeds {
     is_end(result, start, reading) and holds_scope(counts, scope)
   }

@@ -17,6 +17,8 @@ pub type Item =
   | terminated_string
   // A group with no count, such as "(u8 u16)", has a count of 1.
   | repeat(List<Item>, Count)
+  // A length, and then items that take that many bytes.
+  | block(Encoding, List<Item>)
 
 // A field is known by where it is in the text.
 pub type FieldId = Size
@@ -106,7 +108,16 @@ fn Parser.item(edit self, word: Word, order: ByteOrder, depth: Size) -> Item {
     return :sized_string(fill, size)
   }
 
-  item = field_named(word, order) else fail @error(word, "`{word.text}` isn't a type of field")
+  item: Item = if length_named(word.text, "block", order) is some(length) {
+    if @input.skip_to_token() != '(' {
+      fail @error(word, "`{word.text}` needs its items in parentheses, as in `{word.text}(u8)`")
+    }
+
+    :block(length, @group(order, depth))
+  } else {
+    field_named(word, order) else fail @error(word, "`{word.text}` isn't a type of field")
+  }
+
   if @count() is some(count) { :repeat([item], count) } else { item }
 }
 
@@ -117,15 +128,18 @@ table fill_named(word: Str) -> Fill? {
 }
 
 fn field_named(word: Word, order: ByteOrder) -> Item? {
-  if word.text.strip_prefix("str") is some(bits) {
-    return :counted_string(try encoding_named("u{bits}", order))
-  }
+  if length_named(word.text, "str", order) is some(length) { return :counted_string(length) }
 
   match word.text {
     "pad" => :padding
     "cstr" => :terminated_string
     else => :integer(try encoding_named(word.text, order), word.offset)
   }
+}
+
+// Returns the length that a word such as "str16" or "block16" calls for.
+fn length_named(word: Str, prefix: Str, order: ByteOrder) -> Encoding? {
+  encoding_named("u{try word.strip_prefix(prefix)}", order)
 }
 
 fn Parser.group(edit self, order: ByteOrder, depth: Size) -> List<Item> {

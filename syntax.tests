@@ -36,11 +36,23 @@ test mistake {
   "s:str8 u8[s]"               => "10: `s` isn't a single unsigned integer"
   "N:u8 n:u8 _:u8 u8[N] u8[_]" => "none"
   "u8[2"                       => "4: expected `]`"
+  "b:block24 (n:u8 u8[n])[2]"  => "none"
+  "block8:u8 u8[block8]"       => "none"
+  "block8 u8"                  => "0: `block8` needs its items in parentheses, as in `block8(u8)`"
+  "block12(u8)"                => "0: `block12` isn't a type of field"
+  "block8(u8"                  => "6: this `(` has no `)`"
+  "block8(n:u8) u8[n]"         => "16: no earlier field is named `n`"
+  "b:block8() u8[b]"           => "14: `b` isn't a single unsigned integer"
 }
 
 test "groups nest 64 deep, and no deeper" {
   expect mistake("(".repeat(64) + ")".repeat(64)) == "none"
   expect mistake("(".repeat(100_000)) == "64: groups can only nest 64 deep"
+}
+
+test "blocks count toward the 64 levels" {
+  expect mistake("block8((".repeat(32) + "))".repeat(32)) == "none"
+  expect mistake("block8((".repeat(32) + "block8()") == "262: groups can only nest 64 deep"
 }
 
 test "an integer of any size can be a count exactly when it's unsigned" {

@@ -171,9 +171,42 @@ inline fn write_step(
       bytes: write_terminated(values.strings[at.strings], at.bytes, edit output),
       strings: at.strings + 1,
     }
+    :block(length, body) => write_block(length, body, at, values, edit output, edit counts, scope)
   }
 
   after
+}
+
+// The length is written last, when it's known, so that no block's items are gone through twice.
+fn write_block(
+  length: Encoding,
+  body: [Step],
+  start: Extent,
+  values: Values,
+  edit output: [u8],
+  edit counts: [u64],
+  scope: Scope,
+) -> Extent {
+  spec step = Step.block(length, body)
+  proved require is_sound(step, scope.size, counts.size), holds_scope(counts, scope)
+  spec tally = tally_step(step, values, start.ints, start.strings, scope)
+  proved require tally.fits, start.bytes + tally.size <= output.size
+  proved require start.ints <= values.ints.size, start.strings <= values.strings.size
+  claim tally.is_between(start, result)
+  claim is_written(
+    step_at(step, output, start.bytes, scope),
+    start,
+    result,
+    values,
+    old output,
+    output,
+  )
+  claim holds_scope(counts, scope)
+
+  first = Extent { ..start, bytes: start.bytes + length.size }
+  end = write_steps(body, first, values, edit output, edit counts, scope)
+  length.store(edit output, start.bytes, end.bytes - first.bytes)
+  end
 }
 
 inline fn write_counted(length: Encoding, string: [u8], at: Size, edit output: [u8]) -> Size {

@@ -87,7 +87,7 @@ proof fn unique_step(
       unique_group(body, count_in(count, scope), scope, slot_count, a, b, at, values, int, string)
     :sized_string(fill, count) => unique_string(fill, count_in(count, scope), a, b, at)
     :counted_string(length) => unique_int(length, a, b, at)
-    :terminated_string => {}
+    :terminated_string | :block(..) => {}
   }
 }
 

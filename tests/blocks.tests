@@ -1,0 +1,139 @@
+// Blocks, with bytes that are worked out by hand.
+
+import codec
+import packing { Extent, Malformed }
+
+const filler = u8(0xee)
+
+fn hex(digits: Str) -> List<u8> {
+  codec.from_hex(digits.replace(" ", "")) else panic("bad hex")
+}
+
+// Expects the values to pack to these bytes, and to come back whatever follows them.
+fn expect_record(text: Str, ints: [i128], strings: [[u8]], bytes: [u8]) {
+  template = packing.compile(text)
+  var buffer = List.filled(bytes.size + 9, filler)
+  expect template.packed_size(ints, strings) == bytes.size
+  expect template.pack(ints, strings, edit buffer) == bytes.size
+  expect buffer == concat([bytes, [filler; 9]])
+
+  for input in [bytes, buffer[..]] {
+    var found_ints = List.filled(ints.size, i128(-7))
+    var found = List<[u8]>.filled(strings.size, "unused")
+    expect template.unpack(input, edit found_ints, edit found)
+      == Extent { bytes: bytes.size, ints: ints.size, strings: strings.size }
+    expect found_ints == ints and found == strings and template.needed(input) == 0
+  }
+}
+
+fn expect_refused(text: Str, ints: [i128], strings: [[u8]], error: packing.PackError) {
+  template = packing.compile(text)
+  var buffer = [filler; 1000]
+  expect template.packed_size(ints, strings) fails measured and measured == error
+  expect template.pack(ints, strings, edit buffer) fails refused and refused == error
+  expect buffer == [filler; 1000]
+}
+
+// Unpacks into slices that each have room for this many values.
+fn unpack(text: Str, input: [u8], room: Size) -> Extent {
+  var ints = List.filled(room, i128(0)), strings = List<[u8]>.filled(room, [])
+  packing.compile(text).unpack(input, edit ints, edit strings)
+}
+
+// Expects the same answer however much room there is, and whatever follows the record.
+fn expect_malformed(text: Str, digits: Str, size: Size, offset: Size) {
+  for input in [hex(digits), hex(digits) + [0; 300]] {
+    expect packing.compile(text).needed(input) == 0
+    for room in [0, 1, 99] {
+      expect unpack(text, input, room) fails :malformed(found)
+        and found == Malformed { size, offset }
+    }
+  }
+}
+
+test "a block's length counts its items' bytes, and isn't a value" {
+  expect_record("u8 block16(u8 str8 pad) u8", [7, 1, 9], ["hi"], hex("07 0005 01 026869 00 09"))
+  expect_record("block8()", [], [], hex("00"))
+  expect_record(
+    "block24(block32(block64(u8)))",
+    [5],
+    [],
+    hex("00000d 00000009 0000000000000001 05"),
+  )
+}
+
+test "a block's length has the byte order before it, and a switch inside ends with it" {
+  expect_record("< block16(u16 > u16) u16", [1, 2, 3], [], hex("0400 0100 0002 0300"))
+}
+
+test "blocks repeat, and use earlier counts" {
+  text = "n:u8 block8(m:u8 u8[m] pad[n])[n] u8[n]"
+  expect_record(text, [2, 0, 1, 7, 8, 9], [], hex("02 03 00 0000 04 01 07 0000 08 09"))
+}
+
+test "a block that's too long is refused, with what comes before it" {
+  text = "u8 block16(cstr u16 block8(u8 cstr))"
+  expect packing.compile(text).packed_size([1, 2, 3], ["a", "b".repeat(253)]) == 263
+  before = Extent { bytes: 7, ints: 2, strings: 1 }
+  expect_refused(text, [1, 2, 3], ["a", "b".repeat(254)], :block_too_long(before))
+}
+
+test "each size of length takes as much as it can say, and no more" {
+  bits = each(8, 16, 24, 32)
+  text = "n:u64 block{bits}(pad[n])"
+  expect packing.compile(text).packed_size([(1 << bits) - 1], []) == 7 + bits / 8 + (1 << bits)
+  expect_refused(text, [1 << bits], [], :block_too_long(Extent { bytes: 8, ints: 1 }))
+}
+
+test "an unfinished block needs what a str does" {
+  bits = each(8, 16, 24, 32, 64)
+  order = each("<", ">")
+  input = hex(each("", "01", "0102", "0000 03", "02 0000 0000", "ffffffffffffffff"))
+  expect packing.compile("{order} block{bits}(u64[9]) u8").needed(input)
+    == packing.compile("{order} str{bits} u8").needed(input)
+}
+
+test "a block is at fault if an item passes its end, or bytes are left over" {
+  expect_malformed("block8(cstr) u8", "02 6162 00", 4, 0)
+  expect_malformed("u8 block8(str8) u8", "07 02 0261 62", 5, 1)
+  expect_malformed("u8 block8(u8) u8", "07 02 0102 09", 5, 1)
+  expect_malformed("block8()", "01 00", 2, 0)
+  expect_malformed("block8(n:u64 u8[n])", "08 ffffffffffffffff", 9, 0)
+}
+
+test "the first fault in reading order is the one that's given" {
+  expect_malformed("block8(u8) block8(u8)", "00 00", 2, 0)
+  expect_malformed("block8(u8)[3]", "0107 00 020707", 6, 2)
+
+  // The inner block is met before the outer one runs out, or has bytes left over.
+  expect_malformed("block8(n:u8 block8(u8)[n])", "02 ff 00", 3, 2)
+  expect_malformed("block8(block8(u8))", "03 00 0707", 4, 1)
+
+  // The middle block passes the outer one's end, so the fault inside it is never met.
+  expect_malformed("block8(block8(block8(u8) u8))", "02 02 00", 3, 0)
+  expect_malformed("block8(block16(u8))", "01 00", 2, 0)
+}
+
+test "a record that's both short and malformed is incomplete" {
+  expect unpack("block8(u8) u16", hex("00 01"), 9) fails :incomplete(1)
+}
+
+test "the values inside blocks are counted when there's no room for them" {
+  expect unpack("u8 block8(u8 str8)[2]", hex("07 020100 020200"), 2) fails :too_many_values(record)
+    and record == Extent { bytes: 7, ints: 3, strings: 2 }
+}
+
+test "a huge count of nothing takes no time in a block" {
+  text = "block8(n:u64 m:u8 ((bytes[m])[n])[n])"
+  expect_malformed(text, "0a ffffffffffffffff 00 07", 11, 0)
+  expect unpack(text, hex("09 0000000000100000 00"), 9) fails :too_many_values(record)
+    and record == Extent { bytes: 10, ints: 2, strings: 1 << 40 }
+  expect_refused("n:u64 block8()[n]", [u64.max_value()], [], :too_large)
+}
+
+test "a block's failures can be shown to a person" {
+  expect packing.compile("u16 block8(pad[256])").packed_size([1], []) fails long
+    and "{long}" == "the block at byte 2, after 1 integer and 0 strings, is too long for its length"
+  expect unpack("u8 block8(u8)", [7, 0], 9) fails bad
+    and "{bad}" == "the block at byte 1 doesn't match its length"
+}
