@@ -4,13 +4,13 @@
 import ./columns { array_fits, rows_per_block }
 import ./counts { Scope, empty_scope, holds_scope, with_counts }
 import ./fitting {
-  Tally, fills, is_record, tally_group, tally_record, tally_rows, tally_scope, tally_step,
-  tally_steps, tally_stretch, with_counts_of,
+  Tally, fills, is_record, tally_group, tally_record, tally_rest, tally_rows, tally_scope,
+  tally_step, tally_steps, tally_stretch, with_counts_of,
 }
 import ./integers { Encoding, Range }
 import ./proofs/tallies { columns_fit, part_of_group, part_of_steps, rest_are_padding }
-import ./soundness { are_sound, is_sound }
-import ./steps { Extent, Program, Step, Stretch, Values, max_size, values_text }
+import ./soundness { are_sound, is_sound, is_sound_rest }
+import ./steps { Contents, Extent, Program, Rest, Step, Stretch, Values, max_size, values_text }
 import ./strings { Fill }
 
 pub type PackError =
@@ -188,20 +188,21 @@ inline fn check_step(
       if string.has(0) { fail :zero_in_string(at.strings) }
       after_string(at, string.size + 1)
     }
-    :block(length, body) => check_block(length, body, at, values, edit counts, scope)
+    :block(length, contents) => check_block(length, contents, at, values, edit counts, scope)
   }
 }
 
 fn check_block(
   length: Encoding,
-  body: [Step],
+  contents: Contents,
   start: Extent,
   values: Values,
   edit counts: [u64],
   scope: Scope,
 ) -> Extent fails PackError {
-  proved require is_sound(:block(length, body), scope.size, counts.size), holds_scope(counts, scope)
-  spec tally = tally_step(:block(length, body), values, start.ints, start.strings, scope)
+  proved require is_sound(:block(length, contents), scope.size, counts.size),
+    holds_scope(counts, scope)
+  spec tally = tally_step(:block(length, contents), values, start.ints, start.strings, scope)
   proved require start.ints <= values.ints.size, start.strings <= values.strings.size
   claim succeeds == tally.is_valid(start)
   claim if fails error { is_apt(error, tally, start, values) }
@@ -214,9 +215,41 @@ fn check_block(
   claim if succeeds { holds_scope(counts, scope) }
 
   first = after_bytes(start, length.size)
-  end = check_steps(body, first, values, edit counts, scope)
+  steps = contents.steps
+  at = check_steps(steps, first, values, edit counts, scope)
+  spec inner = tally_scope(steps, steps.size, values, start.ints, start.strings, scope)
+  end = check_rest(contents.rest, at, values, edit counts, proof_only(inner))
   if not length.holds(end.bytes - first.bytes) { fail :block_too_long(start) }
   end
+}
+
+inline fn check_rest(
+  rest: Rest,
+  at: Extent,
+  values: Values,
+  edit counts: [u64],
+  scope: Scope,
+) -> Extent fails PackError {
+  proved require is_sound_rest(rest, scope.size, counts.size), holds_scope(counts, scope)
+  spec tally = tally_rest(rest, values, at.ints, at.strings, scope)
+  proved require at.ints <= values.ints.size, at.strings <= values.strings.size
+  claim succeeds == tally.is_valid(at)
+  claim if fails error { is_apt(error, tally, at, values) }
+  claim if succeeds {
+    tally.is_between(at, result)
+      and result.ints <= values.ints.size
+      and result.strings <= values.strings.size
+  }
+
+  claim if succeeds { holds_scope(counts, scope) }
+
+  match rest {
+    :nothing => at
+    :string => after_string(at, string_at(values, at.strings).size)
+    :repeat(row) => check_repeat(row, count_at(values, at.ints), at.after_count(), values)
+    :group(body) =>
+      check_group(body, count_at(values, at.ints), at.after_count(), values, edit counts, scope)
+  }
 }
 
 fn check_group(
@@ -386,6 +419,10 @@ inline fn check_string(fill: Fill, field_size: u64, values: Values, index: Size)
     :too_short => fail :string_too_short(index)
     :has_zero => fail :zero_in_string(index)
   }
+}
+
+inline fn count_at(values: Values, index: Size) -> u64 fails PackError {
+  u64.of(values.ints.get(index) else fail :too_few_ints) else fail :out_of_range(index)
 }
 
 inline fn string_at(values: Values, index: Size) -> [u8] fails PackError {

@@ -15,6 +15,8 @@ pub inline fn Count.value(self, counts: [u64]) -> u64 {
   }
 }
 
+pub fn Count.is_never_zero(self) -> Bool { self is :fixed(count) and count > 0 }
+
 // Lends the scratch array, which only needs the heap if a template has unusually many counts.
 pub inline fn with_counts<R, E>(slot_count: Size, f: fn(edit [u64]) -> R fails E) -> R fails E {
   var few = [u64(0); stack_slots], many = List<u64>()

@@ -2,7 +2,7 @@
 
 import ./format { count_in }
 import ./soundness { counts_kept }
-import ./steps { Extent, Program, Step, Stretch, Values, max_size }
+import ./steps { Contents, Extent, Program, Rest, Step, Stretch, Values, max_size }
 import ./strings { Fill }
 
 // How many bytes and values some part of a record takes, and whether its values are there and fit.
@@ -106,14 +106,46 @@ pub spec fn tally_step(step: Step, values: Values, int: Int, string: Int, scope:
       strings: 1,
       fits: values.strings.get(string) is some(next) and not next.has(0),
     }
-    :block(length, body) => {
-      inside = tally_steps(body, body.size, values, int, string, scope)
+    :block(length, contents) => {
+      inside = tally_contents(contents, values, int, string, scope)
       Tally {
         ..inside,
         size: length.size + inside.size,
         fits: inside.fits and inside.size <= length.max,
       }
     }
+  }
+}
+
+pub spec fn tally_contents(
+  contents: Contents,
+  values: Values,
+  int: Int,
+  string: Int,
+  scope: [u64],
+) -> Tally {
+  steps = contents.steps
+  before = tally_steps(steps, steps.size, values, int, string, scope)
+  inner = tally_scope(steps, steps.size, values, int, string, scope)
+  before.then(tally_rest(contents.rest, values, int + before.ints, string + before.strings, inner))
+}
+
+pub spec fn tally_rest(rest: Rest, values: Values, int: Int, string: Int, scope: [u64]) -> Tally {
+  opaque
+
+  count = u64.wrap(values.ints.get(int) else 0)
+  is_count = values.ints.get(int) is some(value) and value == count
+  first = Tally { size: 0, ints: 1, strings: 0, fits: is_count }
+  match rest {
+    :nothing => no_values()
+    :string => Tally {
+      size: if values.strings.get(string) is some(next) { next.size } else { 0 },
+      ints: 0,
+      strings: 1,
+      fits: 0 <= string < values.strings.size,
+    }
+    :repeat(row) => first.then(tally_rows(row, count, values, int + 1, string))
+    :group(body) => first.then(tally_group(body, count, values, int + 1, string, scope))
   }
 }
 

@@ -7,7 +7,7 @@ import ./counts { Count }
 import ./field_format { bits_at, byte_at, bytes_at, int_at, is_filled_out, string_at, zero_from }
 import ./integers { Encoding }
 import ./soundness { counts_kept }
-import ./steps { Extent, Program, Step, Stretch, is_in_field }
+import ./steps { Contents, Extent, Program, Rest, Step, Stretch, is_in_field }
 import ./strings { Fill }
 
 // What some part of a record holds, and how many bytes it takes. It's clean if all the bytes
@@ -131,14 +131,14 @@ pub spec fn step_at(step: Step, input: [u8], at: Int, scope: [u64]) -> Reading {
     :sized_string(fill, count) => sized_at(fill, count_in(count, scope), input, at)
     :counted_string(length) => counted_at(length, input, at)
     :terminated_string => terminated_at(input, at)
-    :block(length, body) => block_at(length, body, input, at, scope)
+    :block(length, contents) => block_at(length, contents, input, at, scope)
   }
 }
 
 // A block's items are read from a copy of its own bytes, so they can't see any others.
 pub spec fn block_at(
   length: Encoding,
-  body: [Step],
+  contents: Contents,
   input: [u8],
   at: Int,
   scope: [u64],
@@ -148,8 +148,60 @@ pub spec fn block_at(
   claim result.size == counted_at(length, input, at).size
 
   size = bits_at(length, input, at)
-  inside = steps_at(body, body.size, bytes_at(input, at + length.size, size), 0, scope)
+  inside = contents_in(contents, size, bytes_at(input, at + length.size, size), scope)
   Reading { ..inside, size: length.size + Int(size), fault: fault_of_block(length, size, inside) }
+}
+
+// Reads a block's items from its `size` bytes. They may take fewer bytes than that, or more.
+pub spec fn contents_in(contents: Contents, size: u64, bytes: [u8], scope: [u64]) -> Reading {
+  opaque
+
+  steps = contents.steps
+  before = steps_at(steps, steps.size, bytes, 0, scope)
+  inner = scope_after(steps, steps.size, bytes, 0, scope)
+  count = count_to_fill(contents.rest, u64(max(size - before.size, 0)), bytes, before.size, inner)
+  before.then(rest_at(contents.rest, count, bytes, before.size, inner))
+}
+
+// Reads the item whose count is `*`, as if it had this count.
+pub spec fn rest_at(rest: Rest, count: u64, input: [u8], at: Int, scope: [u64]) -> Reading {
+  match rest {
+    :nothing => nothing()
+    :string => one_string(bytes_at(input, at, count), count)
+    :repeat(row) => one_count(count).then(rows_at(row, count, input, at))
+    :group(body) => one_count(count).then(group_at(body, count, input, at, scope))
+  }
+}
+
+pub spec fn one_count(count: u64) -> Reading { Reading { ..nothing(), ints: [count] } }
+
+// Returns what `*` stands for, when the block has `room` more bytes. If the rows can't fill those
+// then the block is at fault whatever their count is.
+pub spec fn count_to_fill(rest: Rest, room: u64, input: [u8], at: Int, scope: [u64]) -> u64 {
+  match rest {
+    :nothing | :string => room
+    :repeat(row) => u64(room / max(row.size, 1))
+    :group(body) => times_begun(body, room, room, input, at, scope)
+  }
+}
+
+// Returns how many of the first `most` repetitions begin within `room` bytes.
+pub spec fn times_begun(
+  body: [Step],
+  most: u64,
+  room: Int,
+  input: [u8],
+  at: Int,
+  scope: [u64],
+) -> u64 {
+  opaque
+
+  claim result <= most
+  claim result == 0 or group_at(body, result - 1, input, at, scope).size < room
+  claim every done in result..most { group_at(body, done, input, at, scope).size >= room }
+
+  if most == 0 or group_at(body, most - 1, input, at, scope).size < room { return most }
+  times_begun(body, most - 1, room, input, at, scope)
 }
 
 // A fault in an inner block is met first, unless that block passes this one's end.

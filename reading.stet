@@ -4,16 +4,16 @@
 import ./columns { load_column, rows_per_block }
 import ./counts { Scope, empty_scope, holds_scope, with_counts }
 import ./format {
-  Reading, block_at, group_at, record_at, rows_at, scope_after, scope_with, step_at, steps_at,
-  stretch_at,
+  Reading, block_at, contents_in, count_to_fill, group_at, record_at, rest_at, rows_at, scope_after,
+  scope_with, step_at, steps_at, stretch_at,
 }
 import ./integers { Encoding }
 import ./lengths { counted_span }
 import ./proofs/locality { same_int, same_rows, same_stretch, same_string }
 import ./proofs/repeats { group_grows, rest_are_empty, steps_grow }
 import ./proofs/rows { cells_make_rows, has_int, has_ints, has_string, has_strings }
-import ./soundness { are_sound, is_sound }
-import ./steps { Extent, Program, Step, Stretch }
+import ./soundness { are_sound, are_sound_contents, is_sound, is_sound_rest, take_a_byte }
+import ./steps { Contents, Extent, Program, Rest, Step, Stretch }
 
 // The slices that a record is read into.
 pub spec data Slices { ints: List<i128>, strings: List<List<u8>> }
@@ -184,20 +184,7 @@ inline fn read_step(
       stretch.keep_counts(ints, at.ints, edit counts, scope)
       end
     }
-    :repeat(stretch, times) => {
-      count = times.value(counts)
-      limit = Extent { bytes: input.size, ints: ints.size, strings: strings.size }
-      end = try stretch.end_of_repeat(at, count, limit)
-      read_repeat(
-        stretch,
-        count,
-        input[at.bytes..end.bytes],
-        edit ints[at.ints..end.ints],
-        edit strings[at.strings..end.strings],
-      )
-      proof same_rows(stretch, count, input, at.bytes, input[at.bytes..end.bytes], 0)
-      end
-    }
+    :repeat(row, count) => read_rows(row, count.value(counts), at, input, edit ints, edit strings)
     :group(body, count) =>
       read_group(body, count.value(counts), at, input, edit ints, edit strings, edit counts, scope)
     :sized_string(fill, count) => {
@@ -222,14 +209,14 @@ inline fn read_step(
       strings[at.strings] = input[at.bytes..at.bytes + size]
       Extent { ..at, bytes: at.bytes + size + 1, strings: at.strings + 1 }
     }
-    :block(length, body) =>
-      read_block(length, body, at, input, edit ints, edit strings, edit counts, scope)
+    :block(length, contents) =>
+      read_block(length, contents, at, input, edit ints, edit strings, edit counts, scope)
   }
 }
 
 fn read_block(
   length: Encoding,
-  body: [Step],
+  contents: Contents,
   start: Extent,
   input: [u8],
   edit ints: [i128],
@@ -240,10 +227,11 @@ fn read_block(
   from input
 
   proved require is_within(start, input, ints, strings)
-  proved require is_sound(:block(length, body), scope.size, counts.size), holds_scope(counts, scope)
+  proved require is_sound(:block(length, contents), scope.size, counts.size),
+    holds_scope(counts, scope)
   claim is_outcome(
     result,
-    block_at(length, body, input, start.bytes, scope),
+    block_at(length, contents, input, start.bytes, scope),
     start,
     input,
     old slices(ints, strings),
@@ -256,10 +244,156 @@ fn read_block(
   // The items are given only the block's own bytes.
   (first, last) = try counted_span(length, input, start.bytes)
   bytes = input[first..last]
-  at = Extent { ..start, bytes: 0 }
-  end = try read_steps(body, at, bytes, edit ints, edit strings, edit counts, scope)
+  end = try read_contents(
+    contents,
+    Extent { ..start, bytes: 0 },
+    bytes,
+    edit ints,
+    edit strings,
+    edit counts,
+    scope,
+  )
   if end.bytes < bytes.size { return none }
   Extent { ..end, bytes: last }
+}
+
+inline fn read_contents(
+  contents: Contents,
+  start: Extent,
+  bytes: [u8],
+  edit ints: [i128],
+  edit strings: [[u8]],
+  edit counts: [u64],
+  scope: Scope,
+) -> Extent? {
+  from bytes
+
+  proved require start.bytes == 0, is_within(start, bytes, ints, strings)
+  proved require are_sound_contents(contents, scope.size, counts.size), holds_scope(counts, scope)
+  claim is_outcome(
+    result,
+    contents_in(contents, u64(bytes.size), bytes, scope),
+    start,
+    bytes,
+    old slices(ints, strings),
+    slices(ints, strings),
+  )
+  claim if result is some(end) {
+    is_within(end, bytes, ints, strings) and holds_scope(counts, scope)
+  }
+
+  steps = contents.steps
+  at = try read_steps(steps, start, bytes, edit ints, edit strings, edit counts, scope)
+  spec inner = scope_after(steps, steps.size, bytes, 0, scope)
+  read_rest(contents.rest, at, bytes, edit ints, edit strings, edit counts, proof_only(inner))
+}
+
+inline fn read_rest(
+  rest: Rest,
+  at: Extent,
+  bytes: [u8],
+  edit ints: [i128],
+  edit strings: [[u8]],
+  edit counts: [u64],
+  scope: Scope,
+) -> Extent? {
+  from bytes
+
+  proved require is_within(at, bytes, ints, strings)
+  proved require is_sound_rest(rest, scope.size, counts.size), holds_scope(counts, scope)
+  spec times = count_to_fill(rest, u64(bytes.size - at.bytes), bytes, at.bytes, scope)
+  claim is_outcome(
+    result,
+    rest_at(rest, times, bytes, at.bytes, scope),
+    at,
+    bytes,
+    old slices(ints, strings),
+    slices(ints, strings),
+  )
+  claim if result is some(end) {
+    is_within(end, bytes, ints, strings) and holds_scope(counts, scope)
+  }
+
+  match rest {
+    :nothing => at
+    :string => {
+      if at.strings >= strings.size { return none }
+      strings[at.strings] = bytes[at.bytes..]
+      Extent { ..at, bytes: bytes.size, strings: at.strings + 1 }
+    }
+    :repeat(row) => {
+      if at.ints >= ints.size { return none }
+      count = u64((bytes.size - at.bytes) / row.size)
+      ints[at.ints] = count
+      read_rows(row, count, at.after_count(), bytes, edit ints, edit strings)
+    }
+    :group(body) => {
+      if at.ints >= ints.size { return none }
+      (count, end) =
+        try read_to_end(body, at.after_count(), bytes, edit ints, edit strings, edit counts, scope)
+      ints[at.ints] = count
+      end
+    }
+  }
+}
+
+// Repeats the steps until the bytes are used up, and returns how often, and where that ends.
+fn read_to_end(
+  body: [Step],
+  start: Extent,
+  bytes: [u8],
+  edit ints: [i128],
+  edit strings: [[u8]],
+  edit counts: [u64],
+  scope: Scope,
+) -> (u64, Extent)? {
+  from bytes
+
+  proved require is_within(start, bytes, ints, strings)
+  proved require take_a_byte(body),
+    are_sound(body, scope.size, counts.size),
+    holds_scope(counts, scope)
+
+  var at = start, done = u64(0)
+  while at.bytes < bytes.size {
+    at = try read_steps(body, at, bytes, edit ints, edit strings, edit counts, scope)
+    done += 1
+  }
+
+  (done, at)
+}
+
+inline fn read_rows(
+  row: Stretch,
+  count: u64,
+  at: Extent,
+  input: [u8],
+  edit ints: [i128],
+  edit strings: [[u8]],
+) -> Extent? {
+  from input
+
+  proved require row.size + row.strings.size > 0, is_within(at, input, ints, strings)
+  claim is_outcome(
+    result,
+    rows_at(row, count, input, at.bytes),
+    at,
+    input,
+    old slices(ints, strings),
+    slices(ints, strings),
+  )
+
+  limit = Extent { bytes: input.size, ints: ints.size, strings: strings.size }
+  end = try row.end_of_repeat(at, count, limit)
+  read_repeat(
+    row,
+    count,
+    input[at.bytes..end.bytes],
+    edit ints[at.ints..end.ints],
+    edit strings[at.strings..end.strings],
+  )
+  proof same_rows(row, count, input, at.bytes, input[at.bytes..end.bytes], 0)
+  end
 }
 
 fn read_group(

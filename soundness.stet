@@ -2,7 +2,7 @@
 // checked once, as each template is compiled.
 
 import ./counts { Count }
-import ./steps { Step, Stretch }
+import ./steps { Contents, Rest, Step, Stretch }
 
 // `depth` counts are in scope before these steps, and the scratch array has `slot_count` slots.
 pub spec fn are_sound(steps: [Step], depth: Int, slot_count: Int) -> Bool {
@@ -25,8 +25,34 @@ pub spec fn is_sound(step: Step, depth: Int, slot_count: Int) -> Bool {
     :sized_string(_, count) => is_known(count, depth)
     :counted_string(length) => length.min == 0
     :terminated_string => true
-    :block(length, body) => length.min == 0 and are_sound(body, depth, slot_count)
+    :block(length, contents) => length.min == 0 and are_sound_contents(contents, depth, slot_count)
   }
+}
+
+pub spec fn are_sound_contents(contents: Contents, depth: Int, slot_count: Int) -> Bool {
+  steps = contents.steps
+  are_sound(steps, depth, slot_count)
+    and is_sound_rest(contents.rest, depth + counts_kept(steps, steps.size), slot_count)
+}
+
+// Each repetition takes a byte, so only one count can fill a block.
+pub spec fn is_sound_rest(rest: Rest, depth: Int, slot_count: Int) -> Bool {
+  match rest {
+    :nothing | :string => true
+    :repeat(stretch) => stretch.size > 0
+    :group(body) => take_a_byte(body) and are_sound(body, depth, slot_count)
+  }
+}
+
+// One of the steps takes a byte, whatever the counts in scope are.
+pub fn take_a_byte(steps: [Step]) -> Bool {
+  steps.any(step => match step {
+    :stretch(stretch) => stretch.size > 0
+    :repeat(stretch, count) => count.is_never_zero() and stretch.size > 0
+    :group(body, count) => count.is_never_zero() and take_a_byte(body)
+    :sized_string(_, size) => size.is_never_zero()
+    :counted_string(_) | :terminated_string | :block(..) => true
+  })
 }
 
 pub spec fn is_known(count: Count, depth: Int) -> Bool { count is not :slot(slot) or slot < depth }
@@ -57,7 +83,7 @@ pub fn check_steps(steps: [Step], start_depth: Size, slot_count: Size) -> Bool {
       :sized_string(_, count) => is_in_scope(count, depth)
       :counted_string(length) => length.min == 0
       :terminated_string => true
-      :block(length, body) => length.min == 0 and check_steps(body, depth, slot_count)
+      :block(length, contents) => length.min == 0 and check_contents(contents, depth, slot_count)
     }
 
     if not passes { return false }
@@ -65,6 +91,25 @@ pub fn check_steps(steps: [Step], start_depth: Size, slot_count: Size) -> Bool {
   }
 
   true
+}
+
+fn check_contents(contents: Contents, start_depth: Size, slot_count: Size) -> Bool {
+  claim if result { are_sound_contents(contents, start_depth, slot_count) }
+
+  if not check_steps(contents.steps, start_depth, slot_count) { return false }
+
+  var depth = start_depth
+  for done, step in contents.steps {
+    invariant depth == start_depth + counts_kept(contents.steps, done)
+
+    if step is :stretch(stretch) { depth += stretch.counts.size }
+  }
+
+  match contents.rest {
+    :nothing | :string => true
+    :repeat(stretch) => stretch.size > 0
+    :group(body) => take_a_byte(body) and check_steps(body, depth, slot_count)
+  }
 }
 
 fn is_empty(stretch: Stretch) -> Bool { stretch.size == 0 and stretch.strings.is_empty() }

@@ -16,3 +16,18 @@ test "a group's counts go out of scope when it ends" {
   expect check_steps([:group(inner, :fixed(2))], 0, 1)
   expect not check_steps([:group(inner, :fixed(2)), inner[1]], 0, 1)
 }
+
+test "what's repeated to a block's end has to take a byte, and may use the block's counts" {
+  [head, maybe_empty] = steps_of("n:u8 u8[n]") else panic("expected two steps")
+  expect check_contents(
+    Contents { steps: [head], rest: :group([maybe_empty, :terminated_string]) },
+    0,
+    1,
+  )
+  expect not check_contents(
+    Contents { steps: [], rest: :group([maybe_empty, :terminated_string]) },
+    0,
+    1,
+  )
+  expect not check_contents(Contents { steps: [head], rest: :group([maybe_empty]) }, 0, 1)
+}

@@ -27,7 +27,12 @@ pub type Step =
   | counted_string(Encoding)
   | terminated_string
   // A length, and then steps that take that many bytes.
-  | block(Encoding, List<Step>)
+  | block(Encoding, Contents)
+
+pub data Contents { steps: List<Step>, rest: Rest }
+
+// What fills a block after its steps. A repeat's count is a value, but it takes no bytes.
+pub type Rest = nothing | string | repeat(Stretch) | group(List<Step>)
 
 // A run of fields whose offsets are known in advance. The rules below are tested as the template is
 // compiled, so that a record only needs one test that the whole stretch is in bounds.
@@ -172,6 +177,9 @@ pub inline fn Extent.plus(self, more: Extent) -> Extent {
   Extent { bytes: @bytes + more.bytes, ints: @ints + more.ints, strings: @strings + more.strings }
 }
 
+// A count of `*` is an integer that takes no bytes.
+pub inline fn Extent.after_count(self) -> Extent { Extent { ..self, ints: @ints + 1 } }
+
 pub spec fn Extent.total(self) -> Int { @bytes + @ints + @strings }
 
 // Describes a record's values, for a message.
@@ -209,10 +217,28 @@ pub fn compile(parsed: Parsed) -> Program {
 }
 
 fn compile_items(items: [Item], depth: Size, edit slots: Slots) -> List<Step> {
+  build(items, depth, edit slots).steps
+}
+
+fn compile_contents(contents: syntax.Contents, depth: Size, edit slots: Slots) -> Contents {
+  builder = build(contents.items, depth, edit slots)
+  rest: Rest = match contents.rest {
+    :nothing => :nothing
+    :string => :string
+    :repeat(items) => {
+      body = compile_items(items, builder.depth, edit slots)
+      if body is [:stretch(stretch)] { :repeat(stretch) } else { :group(body) }
+    }
+  }
+
+  Contents { steps: builder.steps, rest }
+}
+
+fn build(items: [Item], depth: Size, edit slots: Slots) -> Builder {
   var builder = Builder { depth }
   for item in items { builder.add(item, edit slots) }
   builder.close_stretch()
-  builder.steps
+  builder
 }
 
 fn Builder.add(edit self, item: Item, edit slots: Slots) {
@@ -242,7 +268,8 @@ fn Builder.add(edit self, item: Item, edit slots: Slots) {
     :repeat(body, :fixed(1)) => for inner in body { @add(inner, edit slots) }
     :repeat(body, count) =>
       @add_repeat(compile_items(body, @depth, edit slots), slots.resolve(count))
-    :block(length, body) => @add_step(:block(length, compile_items(body, @depth, edit slots)))
+    :block(length, contents) =>
+      @add_step(:block(length, compile_contents(contents, @depth, edit slots)))
   }
 }
 

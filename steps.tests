@@ -11,10 +11,20 @@ fn describe(steps: [Step]) -> Text {
     :sized_string(_, size) => "string[{count_text(size)}]"
     :counted_string(_) | :terminated_string => "string"
     :group(body, count) => "({describe(body)})x{count_text(count)}"
-    :block(length, body) => "block{8 * length.size}({describe(body)})"
+    :block(length, contents) =>
+      "block{8 * length.size}({describe(contents.steps)}{rest_text(contents.rest)})"
   })
 
   parts.join(" ")
+}
+
+fn rest_text(rest: Rest) -> Text {
+  match rest {
+    :nothing => ""
+    :string => " string[*]"
+    :repeat(stretch) => " {stretch.size}x*"
+    :group(body) => " ({describe(body)})x*"
+  }
 }
 
 fn count_text(count: Count) -> Text {
@@ -41,6 +51,9 @@ test outline {
   "u8 ()[18446744073709551615] u8"          => "2"
   "u8 block16(u8 u16 block8()) u8"          => "1 block16(3 block8()) 1"
   "a:u8 block8(b:u8 u8[b])[2] c:u8 u8[c] u8[a]" => "1 (block8(1 1x#1))x2 1 1x#1 1x#0"
+  "block8(u8 (u16 (pad[2] i8))[*])"         => "block8(1 5x*)"
+  "block8(a:u8 (b:u8 u8[a] u8[b])[*])"      => "block8(1 (1 1x#0 1x#1)x*)"
+  "block8(u8 bytes[*])"                     => "block8(1 string[*])"
 }
 
 test "padding takes no time to compile" {

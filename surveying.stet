@@ -3,14 +3,14 @@
 
 import ./counts { Scope, empty_scope, holds_scope, with_counts }
 import ./format {
-  Reading, block_at, group_at, record_at, scope_after, scope_with, step_at, steps_at,
+  Reading, block_at, contents_in, group_at, record_at, scope_after, scope_with, step_at, steps_at,
 }
 import ./integers { Encoding }
 import ./lengths { counted_span }
 import ./measuring { advance, capped_repeat, measure_step }
 import ./proofs/repeats { group_grows, rest_are_alike, steps_grow }
-import ./soundness { are_sound, is_sound }
-import ./steps { Extent, Program, Step, max_size }
+import ./soundness { are_sound, are_sound_contents, is_sound, take_a_byte }
+import ./steps { Contents, Extent, Program, Step, max_size }
 
 pub type Problem =
   // An item would pass the end of the input.
@@ -104,7 +104,7 @@ inline fn survey_step(
   after = match step {
     :group(body, count) =>
       return survey_group(body, count.value(counts), at, input, edit counts, scope)
-    :block(length, body) => return survey_block(length, body, at, input, edit counts, scope)
+    :block(length, contents) => return survey_block(length, contents, at, input, edit counts, scope)
     :stretch(stretch) => after_values(at, 1, stretch.ints.size, stretch.strings.size)
     :repeat(row, count) => after_values(at, count.value(counts), row.ints.size, row.strings.size)
     :sized_string(..) | :counted_string(_) | :terminated_string => after_values(at, 1, 0, 1)
@@ -117,14 +117,15 @@ inline fn survey_step(
 
 fn survey_block(
   length: Encoding,
-  body: [Step],
+  contents: Contents,
   start: Extent,
   input: [u8],
   edit counts: [u64],
   scope: Scope,
 ) -> Extent fails Problem {
-  proved require is_sound(:block(length, body), scope.size, counts.size), holds_scope(counts, scope)
-  spec reading = block_at(length, body, input, start.bytes, scope)
+  proved require is_sound(:block(length, contents), scope.size, counts.size),
+    holds_scope(counts, scope)
+  spec reading = block_at(length, contents, input, start.bytes, scope)
   claim succeeds == is_readable(reading, start.bytes, input)
   claim if fails problem { is_first(problem, reading, start.bytes, input) }
   claim if succeeds {
@@ -134,7 +135,8 @@ fn survey_block(
   // A block that doesn't fit is the fault of the one around it, whatever it holds.
   (first, last) = counted_span(length, input, start.bytes) else fail :overrun
   bytes = input[first..last]
-  end = survey_steps(body, Extent { ..start, bytes: 0 }, bytes, edit counts, scope) catch problem {
+  inside = Extent { ..start, bytes: 0 }
+  end = survey_contents(contents, inside, bytes, edit counts, scope) catch problem {
     match problem {
       :overrun => fail :faulty_block(start.bytes)
       :faulty_block(offset) => fail :faulty_block(first + offset)
@@ -143,6 +145,56 @@ fn survey_block(
 
   if end.bytes < bytes.size { fail :faulty_block(start.bytes) }
   Extent { ..end, bytes: last }
+}
+
+fn survey_contents(
+  contents: Contents,
+  start: Extent,
+  bytes: [u8],
+  edit counts: [u64],
+  scope: Scope,
+) -> Extent fails Problem {
+  proved require start.bytes == 0
+  proved require are_sound_contents(contents, scope.size, counts.size), holds_scope(counts, scope)
+  spec reading = contents_in(contents, u64(bytes.size), bytes, scope)
+  claim succeeds == is_readable(reading, 0, bytes)
+  claim if fails problem { is_first(problem, reading, 0, bytes) }
+  claim if succeeds {
+    is_end(result, start, reading) and holds_scope(counts, scope)
+  }
+
+  steps = contents.steps
+  at = survey_steps(steps, start, bytes, edit counts, scope)
+  spec inner = scope_after(steps, steps.size, bytes, 0, scope)
+  match contents.rest {
+    :nothing => at
+    :string => Extent { ..after_values(at, 1, 0, 1), bytes: bytes.size }
+    :repeat(row) => {
+      count = (bytes.size - at.bytes) / row.size
+      end = after_values(after_values(at, 1, 1, 0), u64(count), row.ints.size, row.strings.size)
+      Extent { ..end, bytes: at.bytes + count * row.size }
+    }
+    :group(body) =>
+      survey_to_end(body, after_values(at, 1, 1, 0), bytes, edit counts, proof_only(inner))
+  }
+}
+
+// Repeats the steps until the bytes are used up.
+fn survey_to_end(
+  body: [Step],
+  start: Extent,
+  bytes: [u8],
+  edit counts: [u64],
+  scope: Scope,
+) -> Extent fails Problem {
+  proved require start.bytes <= bytes.size
+  proved require take_a_byte(body),
+    are_sound(body, scope.size, counts.size),
+    holds_scope(counts, scope)
+
+  var at = start
+  while at.bytes < bytes.size { at = survey_steps(body, at, bytes, edit counts, scope) }
+  at
 }
 
 fn survey_group(

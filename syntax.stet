@@ -18,7 +18,17 @@ pub type Item =
   // A group with no count, such as "(u8 u16)", has a count of 1.
   | repeat(List<Item>, Count)
   // A length, and then items that take that many bytes.
-  | block(Encoding, List<Item>)
+  | block(Encoding, Contents)
+
+pub data Contents { items: List<Item> = [], rest: Rest = :nothing }
+
+// A block's last item, if its count is `*`.
+pub type Rest = nothing | string | repeat(List<Item>)
+
+// An item as it's parsed, before it's known to be in a block. A `*` comes with its offset.
+type Entry = item(Item) | rest(Rest, Size)
+
+type Brackets = absent | count(Count) | star(Size)
 
 // A field is known by where it is in the text.
 pub type FieldId = Size
@@ -45,34 +55,47 @@ pub fn parse(text: Str) -> Parsed fails scan.ParseError {
   claim terminates
 
   var parser = Parser { input: scan.new(text) }
-  items = parser.items(:big, 0)
+  items = parser.items(:big, 0, false).items
   if not parser.input.is_at_end() { fail parser.input.error("this `)` has no `(`") }
   Parsed { items, slots: parser.slots }
 }
 
 // Parses up to a ')' or the end of the text. A switch of byte order lasts until then, so that every
 // repetition of a group is laid out alike.
-fn Parser.items(edit self, first_order: ByteOrder, depth: Size) -> List<Item> {
+fn Parser.items(edit self, first_order: ByteOrder, depth: Size, is_block: Bool) -> Contents {
   decreases (max(max_nesting - depth, 0), 3)
   claim if succeeds { @input.remaining() <= old @input.remaining() }
 
-  var items = List<Item>(), order = first_order
+  var contents = Contents {}, order = first_order, star: Size? = none
   while @input.skip_to_token() is some(next) and next != ')' {
     if @input.eat(">") {
       order = :big
     } else if @input.eat("<") {
       order = :little
     } else {
+      if star is some(offset) { fail @misplaced_star(offset) }
+
       // allow(deep-input): `group` limits the depth.
-      items.push(@named_item(order, depth))
+      match take @named_item(order, depth) {
+        :item(item) => contents.items.push(item)
+        :rest(rest, offset) => {
+          if not is_block { fail @misplaced_star(offset) }
+          contents.rest = rest
+          star = offset
+        }
+      }
     }
   }
 
-  items
+  contents
+}
+
+fn Parser.misplaced_star(self, offset: Size) -> scan.ParseError {
+  @input.error_at(offset, "only the last field or group directly in a block can have the count `*`")
 }
 
 // Parses an item that may have a name, as in "length:u16".
-fn Parser.named_item(edit self, order: ByteOrder, depth: Size) -> Item {
+fn Parser.named_item(edit self, order: ByteOrder, depth: Size) -> Entry {
   decreases (max(max_nesting - depth, 0), 2)
   claim if succeeds { @input.remaining() < old @input.remaining() }
 
@@ -85,40 +108,57 @@ fn Parser.named_item(edit self, order: ByteOrder, depth: Size) -> Item {
 
   // The name is taken at once, but it's no count until its field has been read.
   @names[first.text] = none
-  item = @item(@word(), order, depth)
-  if item is :integer(encoding, id) and encoding.min == 0 { @names[first.text] = id }
-  item
+  entry = @item(@word(), order, depth)
+  if entry is :item(:integer(encoding, id)) and encoding.min == 0 { @names[first.text] = id }
+  entry
 }
 
 // Parses the rest of the item that starts with this word, which is empty for a group.
-fn Parser.item(edit self, word: Word, order: ByteOrder, depth: Size) -> Item {
+fn Parser.item(edit self, word: Word, order: ByteOrder, depth: Size) -> Entry {
   decreases (max(max_nesting - depth, 0), 1)
   claim if succeeds {
     @input.remaining() < old @input.remaining() + min(word.text.size, 1)
   }
 
-  if word.text.is_empty() {
-    body = @group(order, depth)
-    return :repeat(body, @count() else :fixed(1))
-  }
-
   // After these two words, the brackets hold a size and not a number of repetitions.
   if fill_named(word.text) is some(fill) {
-    size = @count() else fail @error(word, "`{word.text}` needs a size, as in `{word.text}[8]`")
-    return :sized_string(fill, size)
+    return match @brackets() {
+      :absent => fail @error(word, "`{word.text}` needs a size, as in `{word.text}[8]`")
+      :count(size) => :item(:sized_string(fill, size))
+      :star(offset) if fill is :exact => :rest(:string, offset)
+      :star(offset) =>
+        fail @input.error_at(offset, "`chars` can't have the size `*`, but `bytes` can")
+    }
   }
 
-  item: Item = if length_named(word.text, "block", order) is some(length) {
+  item: Item = if word.text.is_empty() {
+    :repeat(@group(order, depth, false).items, :fixed(1))
+  } else if length_named(word.text, "block", order) is some(length) {
     if @input.skip_to_token() != '(' {
       fail @error(word, "`{word.text}` needs its items in parentheses, as in `{word.text}(u8)`")
     }
 
-    :block(length, @group(order, depth))
+    :block(length, @group(order, depth, true))
   } else {
     field_named(word, order) else fail @error(word, "`{word.text}` isn't a type of field")
   }
 
-  if @count() is some(count) { :repeat([item], count) } else { item }
+  match @brackets() {
+    :absent => :item(item)
+    :count(count) => :item(:repeat([item], count))
+    :star(offset) if takes_a_byte(item) => :rest(:repeat([item]), offset)
+    :star(offset) =>
+      fail @input.error_at(offset, "`*` can't repeat something that could take no bytes")
+  }
+}
+
+// Says whether the item takes a byte even when every named count is zero.
+fn takes_a_byte(item: Item) -> Bool {
+  match item {
+    :integer(..) | :padding | :counted_string(_) | :terminated_string | :block(..) => true
+    :sized_string(_, size) => size.is_never_zero()
+    :repeat(body, count) => count.is_never_zero() and body.any(inner => takes_a_byte(inner))
+  }
 }
 
 table fill_named(word: Str) -> Fill? {
@@ -142,7 +182,7 @@ fn length_named(word: Str, prefix: Str, order: ByteOrder) -> Encoding? {
   encoding_named("u{try word.strip_prefix(prefix)}", order)
 }
 
-fn Parser.group(edit self, order: ByteOrder, depth: Size) -> List<Item> {
+fn Parser.group(edit self, order: ByteOrder, depth: Size, is_block: Bool) -> Contents {
   decreases (max(max_nesting - depth, 0), 0)
   claim if succeeds { @input.remaining() < old @input.remaining() }
 
@@ -153,7 +193,7 @@ fn Parser.group(edit self, order: ByteOrder, depth: Size) -> List<Item> {
   }
 
   outer_names = @names.size
-  items = @items(order, depth + 1)
+  contents = @items(order, depth + 1, is_block)
   if not @input.eat(")") { fail @input.error_at(start, "this `(` has no `)`") }
 
   // A group may repeat no times, so its fields can't be counts for what comes after it.
@@ -161,13 +201,18 @@ fn Parser.group(edit self, order: ByteOrder, depth: Size) -> List<Item> {
     @names.swap_remove(copy @names.key_at(position))
   }
 
-  items
+  contents
 }
 
 // Parses a count in square brackets, if one comes next.
-fn Parser.count(edit self) -> Count? {
-  if not @input.eat_token("[") { return none }
+fn Parser.brackets(edit self) -> Brackets {
+  if not @input.eat_token("[") { return :absent }
   word = @word()
+  if word.text.is_empty() and @input.eat("*") {
+    @input.expect_token("]")
+    return :star(word.offset)
+  }
+
   if word.text.is_empty() { fail @error(word, "expected a number or a name") }
   count: Count = if word.is_number() {
     :fixed(
@@ -178,7 +223,7 @@ fn Parser.count(edit self) -> Count? {
   }
 
   @input.expect_token("]")
-  count
+  :count(count)
 }
 
 fn Parser.slot_of(edit self, name: Word) -> Size {

@@ -50,6 +50,42 @@ test "groups nest 64 deep, and no deeper" {
   expect mistake("(".repeat(100_000)) == "64: groups can only nest 64 deep"
 }
 
+test "a * is only for the last field or group directly in a block" {
+  (text, offset) = each(
+    ("u8[*]", 3),
+    ("bytes[*]", 6),
+    ("block8(u8)[*]", 11),
+    ("block8(u8[*] u8)", 10),
+    ("block8(u8[*] < ())", 10),
+    ("block8(bytes[*] u8[*])", 13),
+    ("block8((u8[*]))", 11),
+    ("block8((u8[*])[*])", 11),
+  )
+
+  expect mistake(text)
+    == "{offset}: only the last field or group directly in a block can have the count `*`"
+}
+
+test "a * can't be the size of chars, or part of a longer count" {
+  expect mistake("block8(chars[*])") == "13: `chars` can't have the size `*`, but `bytes` can"
+  expect mistake("block8(u8[*2])") == "11: expected `]`"
+  expect mistake("block8(u8[2*])") == "11: expected `]`"
+  expect mistake("block8(u8[2][*])") == "12: expected a field or a group"
+  expect mistake("block8(bytes[2][*])") == "15: expected a field or a group"
+}
+
+test "a * can't repeat something that could take no bytes" {
+  item =
+    each("(bytes[m])", "()", "(<)", "(u8[m] chars[0])", "(u8[0])", "((u8[m])[2])", "(block8()[m])")
+  expect mistake("m:u8 block8({item}[*])")
+    == "{13 + item.size}: `*` can't repeat something that could take no bytes"
+}
+
+test "a * repeats anything that always takes a byte" {
+  item = each("pad", "x:cstr", "str8", "block8()", "(k:u8 bytes[k])", "(u8[m] (chars[1])[2])")
+  expect mistake("m:u8 block8({item}{each("[*]", " [ * ] ", "[*] <")})") == "none"
+}
+
 test "blocks count toward the 64 levels" {
   expect mistake("block8((".repeat(32) + "))".repeat(32)) == "none"
   expect mistake("block8((".repeat(32) + "block8()") == "262: groups can only nest 64 deep"

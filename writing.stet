@@ -5,8 +5,8 @@ import ./columns { rows_per_block, store_column }
 import ./counts { Scope, empty_scope, holds_scope, with_counts }
 import ./field_format { int_at, is_filled_out, string_at }
 import ./fitting {
-  is_record, stretch_fits, tally_group, tally_record, tally_scope, tally_step, tally_steps,
-  with_counts_of,
+  is_record, stretch_fits, tally_group, tally_record, tally_rest, tally_rows, tally_scope,
+  tally_step, tally_steps, with_counts_of,
 }
 import ./format {
   Reading, counted_at, group_at, record_at, rows_at, scope_after, scope_with, step_at, steps_at,
@@ -22,8 +22,8 @@ import ./proofs/rows { cells_make_rows, cells_stay, has_int, has_ints, has_strin
 import ./proofs/tallies {
   cells_fit, next_tally, part_of_group, part_of_steps, rest_are_padding, rows_alone,
 }
-import ./soundness { are_sound, is_sound }
-import ./steps { Extent, Program, Step, Stretch, Values }
+import ./soundness { are_sound, is_sound, is_sound_rest }
+import ./steps { Contents, Extent, Program, Rest, Step, Stretch, Values }
 
 // The new bytes are clean, and read as the values from `start` to `end`. Earlier bytes are as they
 // were.
@@ -144,15 +144,7 @@ inline fn write_step(
       stretch.keep_counts(values.ints, at.ints, edit counts, scope)
       end
     }
-    :repeat(stretch, times) => {
-      count = times.value(counts)
-      proof rows_alone(stretch, count, values, at.ints, at.strings)
-      end = stretch.end_of_repeat(at, count, limit) else panic("the record's size was checked")
-      part = values.between(at, end)
-      write_repeat(stretch, count, part, edit output[at.bytes..end.bytes])
-      proof same_rows(stretch, count, output, at.bytes, output[at.bytes..end.bytes], 0)
-      end
-    }
+    :repeat(row, count) => write_rows(row, count.value(counts), at, values, edit output)
     :group(body, count) =>
       write_group(body, count.value(counts), at, values, edit output, edit counts, scope)
     :sized_string(fill, count) => {
@@ -171,7 +163,8 @@ inline fn write_step(
       bytes: write_terminated(values.strings[at.strings], at.bytes, edit output),
       strings: at.strings + 1,
     }
-    :block(length, body) => write_block(length, body, at, values, edit output, edit counts, scope)
+    :block(length, contents) =>
+      write_block(length, contents, at, values, edit output, edit counts, scope)
   }
 
   after
@@ -180,14 +173,14 @@ inline fn write_step(
 // The length is written last, when it's known, so that no block's items are gone through twice.
 fn write_block(
   length: Encoding,
-  body: [Step],
+  contents: Contents,
   start: Extent,
   values: Values,
   edit output: [u8],
   edit counts: [u64],
   scope: Scope,
 ) -> Extent {
-  spec step = Step.block(length, body)
+  spec step = Step.block(length, contents)
   proved require is_sound(step, scope.size, counts.size), holds_scope(counts, scope)
   spec tally = tally_step(step, values, start.ints, start.strings, scope)
   proved require tally.fits, start.bytes + tally.size <= output.size
@@ -204,8 +197,63 @@ fn write_block(
   claim holds_scope(counts, scope)
 
   first = Extent { ..start, bytes: start.bytes + length.size }
-  end = write_steps(body, first, values, edit output, edit counts, scope)
+  steps = contents.steps
+  at = write_steps(steps, first, values, edit output, edit counts, scope)
+  spec inner = tally_scope(steps, steps.size, values, start.ints, start.strings, scope)
+  end = write_rest(contents.rest, at, values, edit output, edit counts, proof_only(inner))
   length.store(edit output, start.bytes, end.bytes - first.bytes)
+  end
+}
+
+inline fn write_rest(
+  rest: Rest,
+  at: Extent,
+  values: Values,
+  edit output: [u8],
+  edit counts: [u64],
+  scope: Scope,
+) -> Extent {
+  proved require is_sound_rest(rest, scope.size, counts.size), holds_scope(counts, scope)
+  spec tally = tally_rest(rest, values, at.ints, at.strings, scope)
+  proved require tally.fits, at.bytes + tally.size <= output.size
+  proved require at.ints <= values.ints.size, at.strings <= values.strings.size
+  claim tally.is_between(at, result)
+  claim holds_scope(counts, scope)
+
+  match rest {
+    :nothing => at
+    :string => {
+      string = values.strings[at.strings]
+      output[at.bytes..at.bytes + string.size].copy_from(string)
+      Extent { ..at, bytes: at.bytes + string.size, strings: at.strings + 1 }
+    }
+    :repeat(row) =>
+      write_rows(row, u64(values.ints[at.ints]), at.after_count(), values, edit output)
+    :group(body) => {
+      count = u64(values.ints[at.ints])
+      write_group(body, count, at.after_count(), values, edit output, edit counts, scope)
+    }
+  }
+}
+
+inline fn write_rows(
+  row: Stretch,
+  count: u64,
+  at: Extent,
+  values: Values,
+  edit output: [u8],
+) -> Extent {
+  spec tally = tally_rows(row, count, values, at.ints, at.strings)
+  proved require row.size + row.strings.size > 0, tally.fits, at.bytes + tally.size <= output.size
+  proved require at.ints <= values.ints.size, at.strings <= values.strings.size
+  claim tally.is_between(at, result)
+  claim is_written(rows_at(row, count, output, at.bytes), at, result, values, old output, output)
+
+  limit = Extent { bytes: output.size, ints: values.ints.size, strings: values.strings.size }
+  proof rows_alone(row, count, values, at.ints, at.strings)
+  end = row.end_of_repeat(at, count, limit) else panic("the record's size was checked")
+  write_repeat(row, count, values.between(at, end), edit output[at.bytes..end.bytes])
+  proof same_rows(row, count, output, at.bytes, output[at.bytes..end.bytes], 0)
   end
 }
 

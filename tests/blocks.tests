@@ -137,3 +137,89 @@ test "a block's failures can be shown to a person" {
   expect unpack("u8 block8(u8)", [7, 0], 9) fails bad
     and "{bad}" == "the block at byte 1 doesn't match its length"
 }
+
+test "a repeat to the block's end has its count as a value, which takes no bytes" {
+  text = "u8 block16((u8 str8)[*]) u8"
+  bytes = hex("07 00 06 01 02 68 69 02 00 09")
+  expect_record(text, [7, 2, 1, 2, 9], ["hi", ""], bytes)
+  expect_record(text, [7, 0, 9], [], hex("07 00 00 09"))
+  for (cut, missing) in [(0, 4), (2, 2), (3, 7), (9, 1)] {
+    expect unpack(text, bytes[..cut], 9) fails :incomplete(more) and more == missing
+  }
+}
+
+test "strings, blocks and padding can fill a block too" {
+  expect_record(
+    "n:u8 < block16(u16[n] > block16(bytes[*])) u16",
+    [1, 258, 3],
+    ["abc"],
+    hex("01 07 00 02 01 00 03 61 62 63 03 00"),
+  )
+  expect_record("block8(block8(u16[*])[*])", [2, 1, 5, 0], [], hex("04 02 00 05 00"))
+  expect_record("block8(u8 bytes[*])", [1], [""], hex("01 01"))
+  expect_record("block8(pad[*])", [3], [], hex("03 000000"))
+  expect_record("block8((m:u8 bytes[m])[*])", [2, 0, 1], ["", "a"], hex("03 00 01 61"))
+  expect_record("block8(m:u8 (pad bytes[m])[*])", [1, 2], ["a", "b"], hex("05 01 0061 0062"))
+}
+
+test "the rest of a block is only limited by the block's length" {
+  text = "u16 block8(u8 bytes[*])"
+  longest = "a".repeat(254)
+  expect_record(text, [1, 2], [longest], concat([hex("0001 ff 02"), longest]))
+  expect_refused(text, [1, 2], [longest + "a"], :block_too_long(Extent { bytes: 2, ints: 1 }))
+  expect_refused(text, [1, 2], [], :too_few_strings)
+  expect_refused("block16(block8(pad[*])[*])", [2, 1, 256], [], :block_too_long(Extent {
+    bytes: 4,
+    ints: 2,
+  }))
+}
+
+test "a count of * has to fit a u64, and agree with the values that follow it" {
+  text = each("block8(u8[*])", "block8((n:u8 pad[n])[*])")
+  expect_refused(text, [-1], [], :out_of_range(0))
+  expect_refused(text, [i128(1) << 64], [], :out_of_range(0))
+  expect_refused(text, [], [], :too_few_ints)
+  expect_refused(text, [3, 1, 2], [], :too_few_ints)
+  expect_refused(text, [u64.max_value(), 1], [], :too_few_ints)
+  expect_refused(text, [1, 0, 2], [], :too_many_values(Extent { bytes: 2, ints: 2 }))
+}
+
+test "a huge count of * takes no time" {
+  item = each("pad", "block8()")
+  expect_refused("block64({item}[*])", [u64.max_value()], [], :too_large)
+  expect_refused("block32({item}[*])", [1 << 50], [], :block_too_long(Extent {}))
+  expect packing.compile("block64({item}[*])").packed_size([1 << 50], []) == (1 << 50) + 8
+}
+
+test "a repetition can't pass its block's end" {
+  text = "u8 block8(u8 block8(u16[*])) u8"
+  expect_malformed(text, "01 05 02 03 00 04 05 09", 8, 3)
+  expect_malformed(text, "01 04 02 04 00 04 09", 7, 1)
+  expect_malformed(text, "01 05 02 02 00 04 05 09", 8, 1)
+  expect unpack(text, hex("01 05 02 03 00 04 05"), 0) fails :incomplete(1)
+  expect_malformed("block8(cstr[*]) u8", "03 610062 00", 5, 0)
+  expect_malformed("block8(u16 bytes[*]) u8", "01 07 07", 3, 0)
+  expect_malformed("block8(block8(u8)[*])", "04 0107 00 09", 5, 3)
+}
+
+test "a ClientHello is one template" {
+  text =
+    "u8 u16 block16(u8 block24(u16 bytes[32] str8 block16(u16[*]) str8 block16((u16 str16)[*])))"
+  random = [u8(0xaa); 32]
+  bytes = concat([
+    hex("16 03 01 00 38 01 00 00 34 03 03"),
+    random,
+    hex("00 00 04 13 01 13 02 01 00 00 07 00 2b 00 03 02 03 04"),
+  ])
+  ints: List<i128> = [22, 769, 1, 771, 2, 4865, 4866, 1, 43]
+  expect_record(text, ints, [random, "", hex("00"), hex("02 03 04")], bytes)
+  expect unpack(text, bytes, 8) fails :too_many_values(record)
+    and record == Extent { bytes: 61, ints: 9, strings: 4 }
+}
+
+test "the deepest blocks pack and unpack, and the deepest fault is found" {
+  text = "block8(".repeat(64) + "u16[*])" + "[*])".repeat(63)
+  lengths = List.filled_by(64, i => u8(65 - i))
+  expect_record(text, List.filled(64, i128(1)) + [7], [], lengths + [0, 7])
+  expect_malformed(text, codec.hex(lengths.map(length => length - 1)) + "07", 65, 63)
+}
