@@ -3,7 +3,8 @@
 
 import random { Rng }
 
-pub type Times = number(Int) | name(Text)
+// `to_end` is the count `*`.
+pub type Times = number(Int) | name(Text) | to_end
 
 pub type Node =
   | order(Bool)               // This is true for little-endian.
@@ -14,13 +15,15 @@ pub type Node =
   | bytes(Times)
   | chars(Times)
   | repeat(List<Node>, Times)
+  | block(Int, List<Node>)  // The size of its length in bytes, and its items.
 
 pub data Record { bytes: List<u8> = [], ints: List<i128> = [], strings: List<List<u8>> = [] }
 
 pub fn any_template(edit rng: Rng) -> List<Node> { any_nodes(edit rng, [], 0) }
 
-// The fields whose names start with n can be counts, and `any_record` keeps those small.
-fn any_nodes(edit rng: Rng, outer_counts: [Text], depth: Int) -> List<Node> {
+// The fields whose names start with n can be counts, and `any_record` keeps those small. The
+// tag keeps these names apart from those of the blocks around them.
+fn any_nodes(edit rng: Rng, outer_counts: [Text], depth: Int, tag: Str = "") -> List<Node> {
   var nodes = List<Node>(), counts = copy outer_counts
   for i in 0..rng.below(9 - 2 * depth) {
     size = any_size(edit rng)
@@ -34,10 +37,10 @@ fn any_nodes(edit rng: Rng, outer_counts: [Text], depth: Int) -> List<Node> {
 
     nodes.push(match rng.below(13) {
       0 => :order(rng.below(2) == 0)
-      1 | 2 => :integer("x{depth}_{i}", size, rng.below(2) == 0)
+      1 | 2 => :integer("x{tag}{depth}_{i}", size, rng.below(2) == 0)
       3 | 4 => {
-        counts.push("n{depth}_{i}")
-        :integer("n{depth}_{i}", size, false)
+        counts.push("n{tag}{depth}_{i}")
+        :integer("n{tag}{depth}_{i}", size, false)
       }
       5 => :pad
       6 => :str(size)
@@ -45,11 +48,54 @@ fn any_nodes(edit rng: Rng, outer_counts: [Text], depth: Int) -> List<Node> {
       8 => :bytes(times)
       9 => :chars(times)
       else =>
-        :repeat(if depth < 3 { any_nodes(edit rng, counts, depth + 1) } else { [:pad] }, times)
+        :repeat(if depth < 3 { any_nodes(edit rng, counts, depth + 1, tag) } else { [:pad] }, times)
     })
   }
 
   nodes
+}
+
+// Makes a template that has a block, with other items around it.
+pub fn any_block_template(edit rng: Rng) -> List<Node> { any_with_block(edit rng, [], 0) }
+
+fn any_with_block(edit rng: Rng, outer_counts: [Text], depth: Int) -> List<Node> {
+  count = "n_outer{depth}"
+  counts = outer_counts + [count]
+  block = any_block(edit rng, counts, depth)
+  middle: Node = match rng.below(5) {
+    0 => :repeat([block], :number(rng.below(3)))
+    1 => :repeat([block], :name(counts[rng.below(counts.size)]))
+    else => block
+  }
+
+  before = [Node.order(rng.below(2) == 0), :integer(count, any_size(edit rng), false)]
+  before + [middle, :repeat(any_nodes(edit rng, counts, 3, "after"), :number(1))]
+}
+
+fn any_block(edit rng: Rng, counts: [Text], depth: Int) -> Node {
+  var items = if depth < 2 and rng.below(2) == 0 {
+    any_with_block(edit rng, counts, depth + 1)
+  } else {
+    any_nodes(edit rng, counts, 2, "in{depth}_")
+  }
+
+  var inner = copy counts
+  for item in items {
+    if item is :integer(name, _, _) and name.starts_with("n") { inner.push(name) }
+  }
+
+  match rng.below(7) {
+    0 => items.push(:bytes(:to_end))
+    1 => items.push(:repeat([any_integer(edit rng, "each")], :to_end))
+    2 | 3 => {
+      body = any_nodes(edit rng, inner, 3, "each") + [[Node.pad, :cstr, :str(1)][rng.below(3)]]
+      items.push(:repeat(body, :to_end))
+    }
+    4 if depth < 2 => items.push(:repeat([any_block(edit rng, inner, depth + 1)], :to_end))
+    else => {}
+  }
+
+  :block(any_size(edit rng), items)
 }
 
 // Makes a template whose repeats aren't nested, and come just after their counts, as most do.
@@ -109,8 +155,11 @@ pub fn text_of(nodes: [Node]) -> Text {
     :chars(times) => "chars[{times_text(times)}]"
     :repeat(body, times) if body is [:integer(..) | :pad | :str(_) | :cstr] and times is :name(_) =>
       "{text_of(body).cut(':').1 else text_of(body)}[{times_text(times)}]"
+    :repeat([:block(size, items)], times) =>
+      "block{8 * size}({text_of(items)})[{times_text(times)}]"
     :repeat(body, :number(1)) if body.size % 2 == 0 => "({text_of(body)})"
     :repeat(body, times) => "({text_of(body)})[{times_text(times)}]"
+    :block(size, items) => "block{8 * size}({text_of(items)})"
   })
 
   words.join(" ")
@@ -120,6 +169,7 @@ fn times_text(times: Times) -> Text {
   match times {
     :number(number) => "{number}"
     :name(name) => name
+    :to_end => "*"
   }
 }
 
@@ -127,6 +177,7 @@ fn value_of(times: Times, fields: Map<Text, i128>) -> i128 {
   match times {
     :number(number) => number
     :name(name) => fields[name]
+    :to_end => panic("a * has no value in the template")
   }
 }
 
@@ -141,8 +192,13 @@ pub fn any_flat_limits(edit rng: Rng) -> Limits {
 pub data StringRule { shortest: i128 = 0, longest: i128 = 1 << 64, allows_zero: Bool }
 
 // For each integer, this has the nearest values below and above its range, and for each string,
-// what its field takes.
-pub data Misfits { ints: List<(i128, i128)> = [], strings: List<StringRule> = [] }
+// what its field takes. For each block that's too long, it has how many bytes, integers and strings
+// come before it.
+pub data Misfits {
+  ints: List<(i128, i128)> = [],
+  strings: List<StringRule> = [],
+  long_blocks: List<(Int, Int, Int)> = [],
+}
 
 pub fn any_record(edit rng: Rng, nodes: [Node], limits: Limits) -> (Record, Misfits) {
   var maker = Maker { rng, limits }
@@ -188,6 +244,7 @@ fn Maker.add(edit self, nodes: [Node], starts_little: Bool) {
         @add_string(@rng.below(@limits.length), StringRule { allows_zero: false })
         @record.bytes.push(0)
       }
+      :bytes(:to_end) => @add_string(@rng.below(@limits.length), StringRule { allows_zero: true })
       :bytes(times) => {
         size = Int(value_of(times, @fields))
         @add_string(size, StringRule { shortest: size, longest: size, allows_zero: true })
@@ -198,7 +255,23 @@ fn Maker.add(edit self, nodes: [Node], starts_little: Bool) {
         @add_string(length, StringRule { longest: size, allows_zero: false })
         @record.bytes.grow_by(size - length, 0)
       }
+      :repeat(body, :to_end) => {
+        count = @rng.below(@limits.count)
+        @record.ints.push(count)
+        @misfits.ints.push((-1, i128(1) << 64))
+        for _ in 0..count { @add(body, is_little) }
+      }
       :repeat(body, times) => for _ in 0..value_of(times, @fields) { @add(body, is_little) }
+      :block(size, items) => {
+        before = (@record.bytes.size, @record.ints.size, @record.strings.size)
+        @record.bytes.grow_by(size, 0)
+        @add(items, is_little)
+        inside = @record.bytes.split_off(before.0 + size)
+        if inside.size >= i128(1) << (8 * size) { @misfits.long_blocks.push(before) }
+        @record.bytes.truncate(before.0)
+        @add_number(inside.size, size, is_little)
+        @record.bytes.append(inside)
+      }
     }
   }
 }
@@ -222,16 +295,30 @@ fn Maker.add_string(edit self, size: Int, rule: StringRule) {
 }
 
 // A huge count of empty items would take this version forever, so it gives up on those.
-pub type Unread = short | gave_up
+// A malformed record has its size, and the offset of the faulty block.
+pub type Unread = short | malformed(Int, Int) | gave_up
 
 pub fn read_record(nodes: [Node], input: [u8]) -> Record fails Unread {
-  var reader = Reader { input }
+  size = size_of_record(nodes, input)
+  var reader = Reader { input, size, looks_inside: true }
   reader.read(nodes, false)
   reader.record
 }
 
+// Finds where the record ends, by taking each block for a `str`.
+pub fn size_of_record(nodes: [Node], input: [u8]) -> Int fails Unread {
+  var reader = Reader { input, size: input.size, looks_inside: false }
+  reader.read(nodes, false)
+  reader.record.bytes.size
+}
+
+data OpenBlock { offset: Int, end: i128 }
+
 type Reader {
   input: [u8],
+  size: Int,
+  looks_inside: Bool,
+  blocks: List<OpenBlock> = [],
   record: Record = Record {},
   fields: Map<Text, i128> = Map(),
   repetitions: Int = 0,
@@ -255,10 +342,29 @@ fn Reader.read(edit self, nodes: [Node], starts_little: Bool) fails Unread {
         while string.last() != 0 { string.push(@byte()) }
         @record.strings.push(string[..string.size - 1])
       }
+      :bytes(:to_end) => @record.strings.push(@bytes(@left_in_block()))
       :bytes(times) => @record.strings.push(@bytes(value_of(times, @fields)))
       :chars(times) => {
         field = @bytes(value_of(times, @fields))
         @record.strings.push(field.cut(0).0)
+      }
+      :block(size, _) if not @looks_inside => _ = @bytes(@number(size, is_little))
+      :block(size, items) => {
+        offset = @record.bytes.size
+        length = @number(size, is_little)
+        @expect_room(length)
+        @blocks.push(OpenBlock { offset, end: @record.bytes.size + length })
+        @read(items, is_little)
+        if @left_in_block() > 0 { fail :malformed(@size, offset) }
+        @blocks.pop()
+      }
+      :repeat(body, :to_end) => {
+        index = @record.ints.size
+        @record.ints.push(0)
+        while @left_in_block() > 0 {
+          @read(body, is_little)
+          @record.ints[index] += 1
+        }
       }
       :repeat(body, times) => for _ in 0..value_of(times, @fields) {
         @repetitions += 1
@@ -269,7 +375,16 @@ fn Reader.read(edit self, nodes: [Node], starts_little: Bool) fails Unread {
   }
 }
 
+fn Reader.left_in_block(self) -> i128 { @blocks[@blocks.size - 1].end - @record.bytes.size }
+
+fn Reader.expect_room(self, size: i128) fails Unread {
+  if @blocks.last() is some(block) and size > @left_in_block() {
+    fail :malformed(@size, block.offset)
+  }
+}
+
 fn Reader.byte(edit self) -> u8 fails Unread {
+  @expect_room(1)
   byte = @input.get(@record.bytes.size) else fail :short
   @record.bytes.push(byte)
   byte

@@ -6,6 +6,7 @@ import ./model { Misfits, Node, Record }
 
 const cases_per_seed = 14
 const nested_cases_per_seed = 10
+const block_cases_per_seed = 8
 const filler = u8(0xee)
 
 data Case { nodes: List<Node>, template: Template, record: Record, misfits: Misfits }
@@ -19,11 +20,21 @@ fn for_each_case(seed: Int, check: fn(Case, edit Rng)) {
       (model.any_flat_template(edit rng), model.any_flat_limits(edit rng))
     }
 
-    text = model.text_of(nodes)
-    template = packing.compile(text) catch e { panic("{text}: {e}") }
-    (record, misfits) = model.any_record(edit rng, nodes, limits)
-    check(Case { nodes, template, record, misfits }, edit rng)
+    check(any_case(edit rng, nodes, limits), edit rng)
   }
+
+  // The records that have too long a block have a test of their own.
+  for _ in 0..block_cases_per_seed {
+    case = any_case(edit rng, model.any_block_template(edit rng), model.Limits { length: 8 })
+    if case.misfits.long_blocks.is_empty() { check(case, edit rng) }
+  }
+}
+
+fn any_case(edit rng: Rng, nodes: [Node], limits: model.Limits) -> Case {
+  text = model.text_of(nodes)
+  template = packing.compile(text) catch e { panic("{text}: {e}") }
+  (record, misfits) = model.any_record(edit rng, nodes, limits)
+  Case { nodes, template, record, misfits }
 }
 
 // Unpacks into slices that have room for this many values.
@@ -94,6 +105,20 @@ test "a string that doesn't fit is refused, with its index and what's wrong" (se
       expect pack(template, changed, 9999) fails :zero_in_string(found) and found == index
     }
   })
+}
+
+test "a record is refused exactly when a block is too long, and that block is named" (seed: Int) {
+  var rng = random.new(seed)
+  for _ in 0..block_cases_per_seed {
+    nodes = model.any_block_template(edit rng)
+    Case { template, record, misfits, .. } = any_case(edit rng, nodes, model.Limits { length: 200 })
+    bytes = pack(template, record, record.bytes.size) catch e {
+      expect e is :block_too_long(at) and misfits.long_blocks.has((at.bytes, at.ints, at.strings))
+      continue
+    }
+
+    expect misfits.long_blocks.is_empty() and bytes == record.bytes
+  }
 }
 
 test "whatever values are accepted come back the same" (seed: Int) {
@@ -167,21 +192,32 @@ test "damaged input is read as the model reads it" (seed: Int) {
         if needed < 5000 { expect_fewest(nodes, input, needed, edit rng) }
       }
 
+      if e is :malformed(size, offset) {
+        room = [0, 3, 9999][rng.below(3)]
+        expect needed == 0
+        expect unpack(template, input, room, room) fails :malformed(found)
+          and found == packing.Malformed { size, offset }
+      }
+
       return
     }
 
     expect needed == 0
     expect unpack(template, input, expected.ints.size, expected.strings.size) == expected
+    expect pack(template, expected, expected.bytes.size).size == expected.bytes.size
   })
 }
 
 // Expects that this many more bytes can finish the record, and that fewer don't.
 fn expect_fewest(nodes: [Node], input: [u8], needed: Size, edit rng: Rng) {
-  finished = model.read_record(nodes, input + List.filled(needed, u8(0))) catch e {
+  finished = model.size_of_record(nodes, input + List.filled(needed, u8(0))) catch e {
     expect e is :gave_up
     return
   }
 
-  expect finished.bytes.size == input.size + needed
-  expect model.read_record(nodes, input + List.filled_by(needed - 1, _ => u8(rng.below(3)))) fails _
+  expect finished == input.size + needed
+  expect model.size_of_record(
+    nodes,
+    input + List.filled_by(needed - 1, _ => u8(rng.below(3))),
+  ) fails _
 }

@@ -15,7 +15,7 @@ fn any_items(edit rng: Rng, depth: Int) -> Text {
   var text = ""
   for _ in 0..rng.below(4) {
     word = if depth > 0 and rng.below(2) == 0 {
-      "({any_items(edit rng, depth - 1)})"
+      "{["", "", "block8", "block64"][rng.below(4)]}({any_items(edit rng, depth - 1)})"
     } else {
       words[rng.below(words.size)]
     }
@@ -40,10 +40,41 @@ test "a template compiles whatever its counts are, and its shortest record is wh
   }
 }
 
+test "a * is accepted exactly when the shortest repetition has a byte" (seed: Int) {
+  var rng = random.new(seed)
+  for _ in 0..20 {
+    items = any_items(edit rng, 3)
+    takes_a_byte = packing.compile("n:u8 m:u64 {items}").needed([]) > 9
+    text = "n:u8 block8(m:u64 ({items})[*])"
+    _ = packing.compile(text) catch e {
+      expect not takes_a_byte and e.offset == text.size - 3
+      continue
+    }
+
+    expect takes_a_byte
+  }
+}
+
 test "a mistyped template compiles, or else fails at a place in its text" (seed: Int, typo: Char) {
   var rng = random.new(seed)
   right = "n:u8 m:u64 {any_items(edit rng, 3)}"
-  for wrong in ["", "(", ")", "[", "]", ":", "<", " ", "n", "9", "k:", "{typo}"] {
+  for wrong in [
+    "",
+    "(",
+    ")",
+    "[",
+    "]",
+    ":",
+    "<",
+    " ",
+    "n",
+    "9",
+    "k:",
+    "*",
+    "[*]",
+    "block8",
+    "{typo}",
+  ] {
     at = rng.below(right.size)
     text = "{right[..at]}{wrong}{right[at + rng.below(2)..]}"
     _ = packing.compile(text) catch e { expect e.offset <= text.size }
