@@ -4,6 +4,9 @@ import packing
 
 const buffer_size = 200_000_000
 
+const client_hello =
+  "u8 u16 block16(u8 block24(u16 bytes[32] str8 block16(u16[*]) str8 block16((u16 str16)[*])))"
+
 fn main() {
   time("u8 u16 u32 i64 < u16 u32 > i16 u8", [1, 2, 3, -4, 5, 6, -7, 8], [], buffer_size)
   time("u32 str8 pad[2] u16 cstr chars[8]", [1, 2], ["harbor", "north pier", "gull"], buffer_size)
@@ -17,6 +20,24 @@ fn main() {
   time("u8 str16 cstr", [1], ["a".repeat(300), "b".repeat(300)], buffer_size)
   time("u8 n:u8 (u32 str8)[n]", [1, 60] + [i128(3); 60], List<[u8]>.filled(60, "gull"), buffer_size)
   time("u8 n:u8 (m:u8 u16[m])[n]", [1, 2, 1, 7, 2, 8, 9], [], buffer_size / 2)
+
+  // Blocks. The second ClientHello has 16 cipher suites and 10 extensions, as a browser's might.
+  random = "r".repeat(32)
+  time(
+    client_hello,
+    [22, 769, 1, 771, 2, 4865, 4866, 1, 43],
+    [random, "", "\0", "abc"],
+    buffer_size,
+  )
+  time(
+    client_hello,
+    [22, 769, 1, 771, 16] + [i128(4865); 16] + [i128(10)] + [i128(43); 10],
+    List<[u8]>.filled(2, random)
+      + List<[u8]>.filled(1, "\0")
+      + List<[u8]>.filled(10, "e".repeat(36)),
+    buffer_size,
+  )
+  time("u32 block16(i16[*])", [1, 500] + [i128(-3); 500], [], buffer_size)
 }
 
 // Each record gets its own first value, and those are added up to show that they all came back.

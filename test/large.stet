@@ -5,6 +5,7 @@ import packing
 fn main() {
   many_records(2_000_000)
   one_large_record(1_000_000)
+  deep_blocks(1_000_000)
 }
 
 fn many_records(count: Size) {
@@ -49,6 +50,37 @@ fn one_large_record(rows: Size) {
   var found_ints = List.filled(ints.size, i128(0)), found = List<[u8]>.filled(strings.size, [])
   record = template.unpack(bytes, edit found_ints, edit found)
   check(record.bytes == bytes.size and found_ints == ints and found == strings, "the large values")
+}
+
+// A call that went through a block's items again for each block around it would take 64 times as
+// long, or far longer.
+fn deep_blocks(rows: Size) {
+  template = packing.compile("block32(".repeat(63) + "block8(u24 cstr)[*]" + ")".repeat(63))
+  ints = [i128(rows)] + List.filled_by(rows, i => i128(i))
+  strings = List<[u8]>.filled(rows, "row")
+
+  var bytes = List.filled(template.packed_size(ints, strings), u8(0xee))
+  check(template.pack(ints, strings, edit bytes) == 4 * 63 + 8 * rows, "the size of the blocks")
+  check(template.needed(bytes[..4]) == bytes.size - 4, "the bytes that the blocks need")
+
+  var found_ints = List.filled(ints.size, i128(0)), found = List<[u8]>.filled(rows, [])
+  record = template.unpack(bytes, edit found_ints, edit found)
+  check(
+    record.bytes == bytes.size and found_ints == ints and found == strings,
+    "the blocks' values",
+  )
+  check(failure(template, bytes) == :too_many_values(record), "the room that the blocks need")
+
+  bytes[bytes.size - 1] = 1
+  last_block = packing.Malformed { size: bytes.size, offset: bytes.size - 8 }
+  check(failure(template, bytes) == :malformed(last_block), "the fault in the last block")
+}
+
+// Unpacks with no room for values.
+fn failure(template: packing.Template, input: [u8]) -> packing.UnpackError? {
+  var ints: [i128; 0] = [], strings: [[u8]; 0] = []
+  _ = template.unpack(input, edit ints, edit strings) catch e { return e }
+  none
 }
 
 fn check(is_right: Bool, what: Str) {
