@@ -122,7 +122,10 @@ inline fn check_steps(
       and result.strings <= values.strings.size
   }
 
-  claim if succeeds { holds_scope(counts, scope) }
+  claim if succeeds {
+    holds_scope(counts, tally_scope(steps, steps.size, values, start.ints, start.strings, scope))
+  }
+
   claim never allocates
 
   var at = start

@@ -271,7 +271,7 @@ internal proof fn record_is_unique(
 ) {
   spec record = template.record_at(a)
 
-  require record == template.record_at(b), record.is_clean
+  require record == template.record_at(b), record.is_clean, record.fault is none
   require record.ints == ints, record.strings == strings
 
   claim locality.agree(a, 0, b, 0, record.size)
@@ -294,7 +294,7 @@ internal proof fn record_is_unique(
 internal proof fn record_repacks(template: Template, input: [u8], ints: [i128], strings: [[u8]]) {
   spec record = template.record_at(input)
 
-  require record.size <= input.size, record.ints == ints, record.strings == strings
+  require record.size <= input.size, record.is_all(record.size, ints, strings)
 
   claim template.accepts(ints, strings) and template.size_for(ints, strings) == record.size
 

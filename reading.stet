@@ -3,12 +3,14 @@
 
 import ./columns { load_column, rows_per_block }
 import ./counts { Scope, empty_scope, holds_scope, with_counts }
+import ./field_format { bytes_at }
 import ./format {
   Reading, block_at, contents_in, count_to_fill, group_at, record_at, rest_at, rows_at, scope_after,
   scope_with, step_at, steps_at, stretch_at,
 }
 import ./integers { Encoding }
 import ./lengths { counted_span }
+import ./proofs/filling { last_repetition, next_repetition, steps_have_a_byte }
 import ./proofs/locality { same_int, same_rows, same_stretch, same_string }
 import ./proofs/repeats { group_grows, rest_are_empty, steps_grow }
 import ./proofs/rows { cells_make_rows, has_int, has_ints, has_string, has_strings }
@@ -119,7 +121,8 @@ inline fn read_steps(
     slices(ints, strings),
   )
   claim if result is some(end) {
-    is_within(end, input, ints, strings) and holds_scope(counts, scope)
+    is_within(end, input, ints, strings)
+      and holds_scope(counts, scope_after(steps, steps.size, input, start.bytes, scope))
   }
 
   var at = start
@@ -244,6 +247,7 @@ fn read_block(
   // The items are given only the block's own bytes.
   (first, last) = try counted_span(length, input, start.bytes)
   bytes = input[first..last]
+  prove bytes == bytes_at(input, first, last - first)
   end = try read_contents(
     contents,
     Extent { ..start, bytes: 0 },
@@ -353,13 +357,37 @@ fn read_to_end(
   proved require take_a_byte(body),
     are_sound(body, scope.size, counts.size),
     holds_scope(counts, scope)
+  spec room = u64(bytes.size - start.bytes)
+  spec times = count_to_fill(:group(body), room, bytes, start.bytes, scope)
+  spec reading = group_at(body, times, bytes, start.bytes, scope)
+  claim if result is none { not reading.fits(start, bytes, ints, strings) }
+  claim if result is some((count, end)) {
+    count == times
+      and is_outcome(end, reading, start, bytes, old slices(ints, strings), slices(ints, strings))
+      and is_within(end, bytes, ints, strings)
+      and holds_scope(counts, scope)
+  }
 
   var at = start, done = u64(0)
   while at.bytes < bytes.size {
+    spec before = group_at(body, done, bytes, start.bytes, scope)
+
+    // Each repetition has taken a byte.
+    invariant done <= at.bytes and holds_scope(counts, scope)
+    invariant is_outcome(at, before, start, bytes, old slices(ints, strings), slices(ints, strings))
+    decreases bytes.size - at.bytes
+
+    proof {
+      steps_have_a_byte(body, body.size, bytes, at.bytes, scope)
+      next_repetition(body, done, room, bytes, start.bytes, scope)
+      group_grows(body, done + 1, times, bytes, start.bytes, scope)
+    }
+
     at = try read_steps(body, at, bytes, edit ints, edit strings, edit counts, scope)
     done += 1
   }
 
+  proof last_repetition(body, done, room, bytes, start.bytes, scope)
   (done, at)
 }
 

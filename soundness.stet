@@ -44,15 +44,21 @@ pub spec fn is_sound_rest(rest: Rest, depth: Int, slot_count: Int) -> Bool {
   }
 }
 
-// One of the steps takes a byte, whatever the counts in scope are.
-pub fn take_a_byte(steps: [Step]) -> Bool {
-  steps.any(step => match step {
+pub spec fn take_a_byte(steps: [Step]) -> Bool {
+  any step in steps { takes_a_byte(step) }
+}
+
+// The step takes a byte, whatever the counts in scope are.
+pub spec fn takes_a_byte(step: Step) -> Bool {
+  opaque
+
+  match step {
     :stretch(stretch) => stretch.size > 0
     :repeat(stretch, count) => count.is_never_zero() and stretch.size > 0
     :group(body, count) => count.is_never_zero() and take_a_byte(body)
     :sized_string(_, size) => size.is_never_zero()
     :counted_string(_) | :terminated_string | :block(..) => true
-  })
+  }
 }
 
 pub spec fn is_known(count: Count, depth: Int) -> Bool { count is not :slot(slot) or slot < depth }
@@ -108,8 +114,26 @@ fn check_contents(contents: Contents, start_depth: Size, slot_count: Size) -> Bo
   match contents.rest {
     :nothing | :string => true
     :repeat(stretch) => stretch.size > 0
-    :group(body) => take_a_byte(body) and check_steps(body, depth, slot_count)
+    :group(body) => have_a_byte(body) and check_steps(body, depth, slot_count)
   }
+}
+
+fn have_a_byte(steps: [Step]) -> Bool {
+  claim if result { take_a_byte(steps) }
+
+  for step in steps {
+    has_one = match step {
+      :stretch(stretch) => stretch.size > 0
+      :repeat(stretch, count) => count.is_never_zero() and stretch.size > 0
+      :group(body, count) => count.is_never_zero() and have_a_byte(body)
+      :sized_string(_, size) => size.is_never_zero()
+      :counted_string(_) | :terminated_string | :block(..) => true
+    }
+
+    if has_one { return true }
+  }
+
+  false
 }
 
 fn is_empty(stretch: Stretch) -> Bool { stretch.size == 0 and stretch.strings.is_empty() }

@@ -2,12 +2,15 @@
 // them. It says why a record that's all there couldn't be read.
 
 import ./counts { Scope, empty_scope, holds_scope, with_counts }
+import ./field_format { bytes_at }
 import ./format {
-  Reading, block_at, contents_in, group_at, record_at, scope_after, scope_with, step_at, steps_at,
+  Reading, block_at, contents_in, count_to_fill, group_at, record_at, scope_after, scope_with,
+  step_at, steps_at,
 }
 import ./integers { Encoding }
 import ./lengths { counted_span }
 import ./measuring { advance, capped_repeat, measure_step }
+import ./proofs/filling { last_repetition, next_repetition, steps_have_a_byte }
 import ./proofs/repeats { group_grows, rest_are_alike, steps_grow }
 import ./soundness { are_sound, are_sound_contents, is_sound, take_a_byte }
 import ./steps { Contents, Extent, Program, Step, max_size }
@@ -65,7 +68,8 @@ fn survey_steps(
   claim succeeds == is_readable(reading, start.bytes, input)
   claim if fails problem { is_first(problem, reading, start.bytes, input) }
   claim if succeeds {
-    is_end(result, start, reading) and holds_scope(counts, scope)
+    is_end(result, start, reading)
+      and holds_scope(counts, scope_after(steps, steps.size, input, start.bytes, scope))
   }
 
   claim never allocates
@@ -135,6 +139,7 @@ fn survey_block(
   // A block that doesn't fit is the fault of the one around it, whatever it holds.
   (first, last) = counted_span(length, input, start.bytes) else fail :overrun
   bytes = input[first..last]
+  prove bytes == bytes_at(input, first, last - first)
   inside = Extent { ..start, bytes: 0 }
   end = survey_contents(contents, inside, bytes, edit counts, scope) catch problem {
     match problem {
@@ -191,9 +196,35 @@ fn survey_to_end(
   proved require take_a_byte(body),
     are_sound(body, scope.size, counts.size),
     holds_scope(counts, scope)
+  spec room = u64(bytes.size - start.bytes)
+  spec times = count_to_fill(:group(body), room, bytes, start.bytes, scope)
+  spec reading = group_at(body, times, bytes, start.bytes, scope)
+  claim succeeds == is_readable(reading, start.bytes, bytes)
+  claim if fails problem { is_first(problem, reading, start.bytes, bytes) }
+  claim if succeeds {
+    is_end(result, start, reading) and holds_scope(counts, scope)
+  }
 
   var at = start
-  while at.bytes < bytes.size { at = survey_steps(body, at, bytes, edit counts, scope) }
+  spec var done = 0
+  while at.bytes < bytes.size {
+    spec before = group_at(body, done, bytes, start.bytes, scope)
+
+    invariant done >= 0 and is_readable(before, start.bytes, bytes) and is_end(at, start, before)
+    invariant holds_scope(counts, scope)
+    decreases bytes.size - at.bytes
+
+    proof {
+      steps_have_a_byte(body, body.size, bytes, at.bytes, scope)
+      next_repetition(body, done, room, bytes, start.bytes, scope)
+      group_grows(body, done + 1, times, bytes, start.bytes, scope)
+    }
+
+    at = survey_steps(body, at, bytes, edit counts, scope)
+    spec done += 1
+  }
+
+  proof last_repetition(body, done, room, bytes, start.bytes, scope)
   at
 }
 

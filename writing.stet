@@ -9,13 +9,14 @@ import ./fitting {
   tally_step, tally_steps, with_counts_of,
 }
 import ./format {
-  Reading, counted_at, group_at, record_at, rows_at, scope_after, scope_with, step_at, steps_at,
-  stretch_at, terminated_at,
+  Reading, counted_at, group_at, record_at, rest_at, rows_at, scope_after, scope_with, step_at,
+  steps_at, stretch_at, terminated_at,
 }
 import ./integers { Encoding }
 import ./proofs/cleaning {
   are_clean, clean_rows, is_clean_up_to, is_wiped, rows_stay_clean, wiped_rows,
 }
+import ./proofs/filling { items_make_a_block }
 import ./proofs/locality { same_group, same_int, same_rows, same_steps, same_stretch, same_string }
 import ./proofs/repeats { rest_are_empty }
 import ./proofs/rows { cells_make_rows, cells_stay, has_int, has_ints, has_string, has_strings }
@@ -87,7 +88,9 @@ inline fn write_steps(
     old output,
     output,
   )
-  claim holds_scope(counts, scope)
+  spec last_scope = tally_scope(steps, steps.size, values, start.ints, start.strings, scope)
+  claim scope_after(steps, steps.size, output, start.bytes, scope) == last_scope
+  claim holds_scope(counts, last_scope)
   claim never allocates
 
   var at = start
@@ -200,9 +203,22 @@ fn write_block(
   steps = contents.steps
   at = write_steps(steps, first, values, edit output, edit counts, scope)
   spec inner = tally_scope(steps, steps.size, values, start.ints, start.strings, scope)
+  spec before = output
   end = write_rest(contents.rest, at, values, edit output, edit counts, proof_only(inner))
+  proof same_steps(steps, steps.size, scope, before, first.bytes, output, first.bytes)
+  spec written = output
   length.store(edit output, start.bytes, end.bytes - first.bytes)
+  spec count = count_among(contents.rest, values, at)
+  proof items_make_a_block(
+    length, contents, count, written, output, start.bytes, scope, counts.size,
+  )
   end
+}
+
+// Returns what `*` stands for, given the values from `at` on.
+spec fn count_among(rest: Rest, values: Values, at: Extent) -> u64 {
+  if rest is :string and values.strings.get(at.strings) is some(string) { return u64(string.size) }
+  u64.wrap(values.ints.get(at.ints) else 0)
 }
 
 inline fn write_rest(
@@ -218,6 +234,14 @@ inline fn write_rest(
   proved require tally.fits, at.bytes + tally.size <= output.size
   proved require at.ints <= values.ints.size, at.strings <= values.strings.size
   claim tally.is_between(at, result)
+  claim is_written(
+    rest_at(rest, count_among(rest, values, at), output, at.bytes, scope),
+    at,
+    result,
+    values,
+    old output,
+    output,
+  )
   claim holds_scope(counts, scope)
 
   match rest {

@@ -1,11 +1,11 @@
 // What a part of a record means depends only on its own bytes, and not on where they are.
 
-import ../field_format { bits_at, byte_at, int_at, is_filled_out, string_at }
+import ../field_format { bits_at, byte_at, bytes_at, int_at, is_filled_out, string_at }
 import ../format {
-  count_in, counts_at, group_at, rows_at, scope_after, step_at, steps_at, stretch_at,
+  count_in, counts_at, group_at, rest_at, rows_at, scope_after, step_at, steps_at, stretch_at,
 }
 import ../integers { Encoding }
-import ../steps { Step, Stretch }
+import ../steps { Rest, Step, Stretch }
 import ../strings { Fill }
 
 // The `size` bytes of `a` from `a_at` on are those of `b` from `b_at` on.
@@ -51,6 +51,28 @@ pub proof fn same_step(step: Step, scope: [u64], a: [u8], a_at: Int, b: [u8], b_
   if step is :group(body, count) {
     same_group(body, count_in(count, scope), scope, a, a_at, b, b_at)
   }
+
+  if step is :block(length, _) {
+    same_int(length, a, a_at, b, b_at)
+    size = bits_at(length, a, a_at)
+    prove bytes_at(a, a_at + length.size, size) == bytes_at(b, b_at + length.size, size)
+  }
+}
+
+pub proof fn same_rest(
+  rest: Rest,
+  count: u64,
+  scope: [u64],
+  a: [u8],
+  a_at: Int,
+  b: [u8],
+  b_at: Int,
+) {
+  require agree(a, a_at, b, b_at, rest_at(rest, count, a, a_at, scope).size)
+  claim rest_at(rest, count, a, a_at, scope) == rest_at(rest, count, b, b_at, scope)
+
+  if rest is :repeat(row) { same_rows(row, count, a, a_at, b, b_at) }
+  if rest is :group(body) { same_group(body, count, scope, a, a_at, b, b_at) }
 }
 
 pub proof fn same_steps(

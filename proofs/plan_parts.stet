@@ -83,7 +83,7 @@ pub proof fn entries_have_one_of_each(
   require count >= 0
   decreases count
 
-  claim entries.ints.size == count and entries.strings.size == count
+  claim entries.ints.size == count and entries.strings.size == count and entries.fault is none
 
   if count > 0 { entries_have_one_of_each(key, length, count - 1, input, at) }
 }

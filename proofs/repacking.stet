@@ -1,17 +1,21 @@
 // Whatever values can be read from some bytes fit the template, and would take as many bytes again.
 
+import ../field_format { bits_at, bytes_at }
 import ../fitting {
-  Tally, tally_group, tally_rows, tally_scope, tally_step, tally_steps, with_counts_of,
+  Tally, tally_contents, tally_group, tally_rest, tally_rows, tally_scope, tally_step, tally_steps,
+  with_counts_of,
 }
 import ../format {
-  Reading, count_in, group_at, rows_at, scope_after, scope_with, step_at, steps_at,
+  Reading, contents_in, count_in, count_to_fill, group_at, rest_at, rows_at, scope_after,
+  scope_with, step_at, steps_at,
 }
-import ../soundness { are_sound, is_sound }
-import ../steps { Step, Stretch, Values }
+import ../soundness { are_sound, are_sound_contents, is_sound, is_sound_rest }
+import ../steps { Contents, Rest, Step, Stretch, Values }
 
-// The reading's values are those from the indexes `int` and `string` on.
+// The reading has no fault, and its values are those from the indexes `int` and `string` on.
 pub spec fn occurs(reading: Reading, values: Values, int: Int, string: Int) -> Bool {
-  0 <= int
+  reading.fault is none
+    and 0 <= int
     and int + reading.ints.size <= values.ints.size
     and 0 <= string
     and string + reading.strings.size <= values.strings.size
@@ -62,6 +66,69 @@ proof fn step_repacks(
 
   if step is :group(body, count) {
     group_repacks(body, count_in(count, scope), scope, slot_count, input, at, values, int, string)
+  }
+
+  if step is :block(length, contents) {
+    size = bits_at(length, input, at)
+    bytes = bytes_at(input, at + length.size, size)
+    contents_repack(contents, scope, slot_count, size, bytes, values, int, string)
+  }
+}
+
+proof fn contents_repack(
+  contents: Contents,
+  scope: [u64],
+  slot_count: Int,
+  size: u64,
+  bytes: [u8],
+  values: Values,
+  int: Int,
+  string: Int,
+) {
+  spec reading = contents_in(contents, size, bytes, scope)
+
+  require are_sound_contents(contents, scope.size, slot_count), occurs(reading, values, int, string)
+
+  claim tally_contents(contents, values, int, string, scope) == tally_of(reading)
+
+  steps = contents.steps
+  before = steps_at(steps, steps.size, bytes, 0, scope)
+  inner = scope_after(steps, steps.size, bytes, 0, scope)
+  count = count_to_fill(contents.rest, u64(max(size - before.size, 0)), bytes, before.size, inner)
+  steps_repack(steps, steps.size, scope, slot_count, bytes, 0, values, int, string)
+  rest_repacks(
+    contents.rest,
+    count,
+    inner,
+    slot_count,
+    bytes,
+    before.size,
+    values,
+    int + before.ints.size,
+    string + before.strings.size,
+  )
+}
+
+proof fn rest_repacks(
+  rest: Rest,
+  count: u64,
+  scope: [u64],
+  slot_count: Int,
+  input: [u8],
+  at: Int,
+  values: Values,
+  int: Int,
+  string: Int,
+) {
+  spec reading = rest_at(rest, count, input, at, scope)
+
+  require is_sound_rest(rest, scope.size, slot_count), occurs(reading, values, int, string)
+
+  claim tally_rest(rest, values, int, string, scope) == tally_of(reading)
+
+  if rest is :repeat(row) { rows_repack(row, count, input, at, values, int + 1, string) }
+  if rest is :group(body) {
+    group_repacks(body, count, scope, slot_count, input, at, values, int + 1, string)
   }
 }
 

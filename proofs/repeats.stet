@@ -4,11 +4,13 @@ import ../format { Reading, group_at, nothing, scope_after, scope_with, step_at,
 import ../steps { Step }
 import ./locality { same_steps }
 
-// `whole` has the bytes and values of `part`, and then those of `each` this many times.
+// `whole` has the bytes and values of `part`, and then those of `each` this many times. It has no
+// fault unless one of them does.
 pub spec fn is_sum(whole: Reading, part: Reading, times: Int, each: Reading) -> Bool {
   whole.size == part.size + times * each.size
     and whole.ints.size == part.ints.size + times * each.ints.size
     and whole.strings.size == part.strings.size + times * each.strings.size
+    and (whole.fault is none or part.fault is not none or each.fault is not none)
 }
 
 // Once a repetition reads no input, the rest are just like it.
@@ -48,11 +50,13 @@ pub proof fn next_step(steps: [Step], done: Int, input: [u8], at: Int, scope: [u
     == scope_with(steps[done], input, at + before.size, inner)
 }
 
-// `whole` has at least as many bytes and values as `part`.
+// `whole` has at least as many bytes and values as `part`, and any other fault comes later.
 pub spec fn is_part(part: Reading, whole: Reading) -> Bool {
   part.size <= whole.size
     and part.ints.size <= whole.ints.size
     and part.strings.size <= whole.strings.size
+    and (whole.fault == part.fault
+      or (part.fault is none and whole.fault is some(later) and later.offset >= part.size))
 }
 
 pub proof fn group_grows(body: [Step], done: Int, count: Int, input: [u8], at: Int, scope: [u64]) {

@@ -1,14 +1,15 @@
 // A record's values leave no choice of bytes, so long as the record is clean.
 
-import ../field_format { int_at, is_filled_out, string_at }
+import ../field_format { bits_at, bytes_at, int_at, is_filled_out, string_at }
 import ../format {
-  Reading, count_in, group_at, rows_at, scope_after, step_at, steps_at, stretch_at,
+  Reading, contents_in, count_in, count_to_fill, group_at, rest_at, rows_at, scope_after, step_at,
+  steps_at, stretch_at,
 }
 import ../integers { Encoding }
-import ../soundness { are_sound, is_sound }
-import ../steps { Step, Stretch, Values }
+import ../soundness { are_sound, are_sound_contents, is_sound, is_sound_rest }
+import ../steps { Contents, Rest, Step, Stretch, Values }
 import ../strings { Fill }
-import ./locality { agree, same_group, same_steps }
+import ./locality { agree, same_group, same_rest, same_steps }
 import ./repacking { occurs }
 
 // Both readings are clean, and have the values from the indexes `int` and `string` on.
@@ -87,7 +88,86 @@ proof fn unique_step(
       unique_group(body, count_in(count, scope), scope, slot_count, a, b, at, values, int, string)
     :sized_string(fill, count) => unique_string(fill, count_in(count, scope), a, b, at)
     :counted_string(length) => unique_int(length, a, b, at)
-    :terminated_string | :block(..) => {}
+    :terminated_string => {}
+    :block(length, contents) => {
+      (a_size, b_size) = (bits_at(length, a, at), bits_at(length, b, at))
+      (a_bytes, b_bytes) =
+        (bytes_at(a, at + length.size, a_size), bytes_at(b, at + length.size, b_size))
+      unique_contents(
+        contents, scope, slot_count, a_size, a_bytes, b_size, b_bytes, values, int, string,
+      )
+      unique_int(length, a, b, at)
+    }
+  }
+}
+
+proof fn unique_contents(
+  contents: Contents,
+  scope: [u64],
+  slot_count: Int,
+  a_size: u64,
+  a: [u8],
+  b_size: u64,
+  b: [u8],
+  values: Values,
+  int: Int,
+  string: Int,
+) {
+  spec reading = contents_in(contents, a_size, a, scope)
+  spec other = contents_in(contents, b_size, b, scope)
+
+  require are_sound_contents(contents, scope.size, slot_count)
+  require are_twins(reading, other, values, int, string)
+
+  claim reading.size == other.size and agree(a, 0, b, 0, reading.size)
+
+  (steps, rest) = (contents.steps, contents.rest)
+  before = steps_at(steps, steps.size, a, 0, scope)
+  inner = scope_after(steps, steps.size, a, 0, scope)
+  unique_steps(steps, steps.size, scope, slot_count, a, b, 0, values, int, string)
+  same_steps(steps, steps.size, scope, a, 0, b, 0)
+  a_count = count_to_fill(rest, u64(max(a_size - before.size, 0)), a, before.size, inner)
+  b_count = count_to_fill(rest, u64(max(b_size - before.size, 0)), b, before.size, inner)
+  unique_rest(
+    rest,
+    inner,
+    slot_count,
+    a_count,
+    a,
+    b_count,
+    b,
+    before.size,
+    values,
+    int + before.ints.size,
+    string + before.strings.size,
+  )
+  same_rest(rest, a_count, inner, a, before.size, b, before.size)
+}
+
+proof fn unique_rest(
+  rest: Rest,
+  scope: [u64],
+  slot_count: Int,
+  a_count: u64,
+  a: [u8],
+  b_count: u64,
+  b: [u8],
+  at: Int,
+  values: Values,
+  int: Int,
+  string: Int,
+) {
+  spec reading = rest_at(rest, a_count, a, at, scope)
+
+  require is_sound_rest(rest, scope.size, slot_count)
+  require are_twins(reading, rest_at(rest, b_count, b, at, scope), values, int, string)
+
+  claim rest is :nothing or a_count == b_count
+  claim agree(a, at, b, at, reading.size)
+
+  if rest is :repeat(row) { unique_rows(row, a_count, a, b, at, values, int + 1, string) }
+  if rest is :group(body) {
+    unique_group(body, a_count, scope, slot_count, a, b, at, values, int + 1, string)
   }
 }
 

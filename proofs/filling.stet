@@ -1,0 +1,141 @@
+// Lemmas about filling a block. Each repetition takes a byte, so only one count of them does that.
+
+import ../field_format { bits_at, bytes_at }
+import ../format {
+  Reading, block_at, contents_in, count_in, count_to_fill, group_at, rest_at, scope_after, step_at,
+  steps_at,
+}
+import ../integers { Encoding }
+import ../soundness { are_sound_contents, is_sound_rest, take_a_byte, takes_a_byte }
+import ../steps { Contents, Rest, Step }
+import ./locality { agree, same_rest, same_steps }
+import ./repeats { group_grows }
+
+proof fn step_has_a_byte(step: Step, input: [u8], at: Int, scope: [u64]) {
+  require takes_a_byte(step)
+  claim step_at(step, input, at, scope).size > 0
+
+  if step is :group(body, count) {
+    group_has_bytes(body, count_in(count, scope), input, at, scope)
+  }
+}
+
+pub proof fn steps_have_a_byte(steps: [Step], done: Int, input: [u8], at: Int, scope: [u64]) {
+  require 0 <= done <= steps.size, any i in 0..done { takes_a_byte(steps[i]) }
+  claim steps_at(steps, done, input, at, scope).size > 0
+
+  if takes_a_byte(steps[done - 1]) {
+    start = at + steps_at(steps, done - 1, input, at, scope).size
+    step_has_a_byte(steps[done - 1], input, start, scope_after(steps, done - 1, input, at, scope))
+  } else {
+    steps_have_a_byte(steps, done - 1, input, at, scope)
+  }
+}
+
+proof fn group_has_bytes(body: [Step], count: Int, input: [u8], at: Int, scope: [u64]) {
+  require take_a_byte(body), count >= 0
+  claim group_at(body, count, input, at, scope).size >= count
+  claim count == 0
+    or group_at(body, count - 1, input, at, scope).size
+      < group_at(body, count, input, at, scope).size
+
+  if count > 0 {
+    group_has_bytes(body, count - 1, input, at, scope)
+    start = at + group_at(body, count - 1, input, at, scope).size
+    steps_have_a_byte(body, body.size, input, start, scope)
+  }
+}
+
+// This many repetitions have begun within the room, and they use it up.
+pub proof fn last_repetition(
+  body: [Step],
+  count: Int,
+  room: u64,
+  input: [u8],
+  at: Int,
+  scope: [u64],
+) {
+  require take_a_byte(body), count >= 0, group_at(body, count, input, at, scope).size == room
+  claim count_to_fill(:group(body), room, input, at, scope) == count
+
+  group_has_bytes(body, count, input, at, scope)
+  found = count_to_fill(:group(body), room, input, at, scope)
+  if found > count { group_grows(body, count, found - 1, input, at, scope) }
+}
+
+// If there's room left after some repetitions, then another one is read.
+pub proof fn next_repetition(
+  body: [Step],
+  done: Int,
+  room: u64,
+  input: [u8],
+  at: Int,
+  scope: [u64],
+) {
+  require take_a_byte(body), done >= 0, group_at(body, done, input, at, scope).size < room
+  claim done < count_to_fill(:group(body), room, input, at, scope)
+
+  group_has_bytes(body, done, input, at, scope)
+}
+
+proof fn only_count(
+  rest: Rest,
+  count: u64,
+  room: u64,
+  input: [u8],
+  at: Int,
+  scope: [u64],
+  slot_count: Int,
+) {
+  require is_sound_rest(rest, scope.size, slot_count),
+    rest_at(rest, count, input, at, scope).size == room
+  claim rest is :nothing or count_to_fill(rest, room, input, at, scope) == count
+
+  if rest is :group(body) { last_repetition(body, count, room, input, at, scope) }
+}
+
+// Reads a block's items where they lie, with this count for a `*`.
+pub spec fn contents_at(
+  contents: Contents,
+  count: u64,
+  input: [u8],
+  at: Int,
+  scope: [u64],
+) -> Reading {
+  steps = contents.steps
+  before = steps_at(steps, steps.size, input, at, scope)
+  inner = scope_after(steps, steps.size, input, at, scope)
+  before.then(rest_at(contents.rest, count, input, at + before.size, inner))
+}
+
+// Once the items that were written have their size in front of them, they read as a block.
+pub proof fn items_make_a_block(
+  length: Encoding,
+  contents: Contents,
+  count: u64,
+  written: [u8],
+  output: [u8],
+  at: Int,
+  scope: [u64],
+  slot_count: Int,
+) {
+  spec first = at + length.size
+  spec inside = contents_at(contents, count, written, first, scope)
+
+  require are_sound_contents(contents, scope.size, slot_count), inside.fault is none
+  require bits_at(length, output, at) == inside.size,
+    agree(written, first, output, first, inside.size)
+
+  claim block_at(length, contents, output, at, scope)
+    == Reading { ..inside, size: length.size + inside.size }
+
+  (steps, size) = (contents.steps, bits_at(length, output, at))
+  bytes = bytes_at(output, first, size)
+  before = steps_at(steps, steps.size, written, first, scope)
+  inner = scope_after(steps, steps.size, written, first, scope)
+  prove agree(written, first, bytes, 0, size)
+  same_steps(steps, steps.size, scope, written, first, bytes, 0)
+  same_rest(contents.rest, count, inner, written, first + before.size, bytes, before.size)
+  only_count(contents.rest, count, u64(size - before.size), bytes, before.size, inner, slot_count)
+  prove contents_in(contents, size, bytes, scope) == inside
+}
