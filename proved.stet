@@ -84,6 +84,39 @@ pub fn a_cut_is_incomplete(
   false
 }
 
+// A malformed record's size is just where the next one starts. Any less of it is incomplete, and it
+// has the same fault whatever follows it, however little room there is for values.
+pub fn a_malformed_record_can_be_skipped(
+  template: Template,
+  input: [u8],
+  cut: Size,
+  edit ints: [i128],
+  edit strings: [[u8]],
+) -> Bool {
+  from input
+  claim result
+
+  _ = template.unpack(input, edit ints, edit strings) catch e {
+    :malformed(record) = e else return true
+    if not record.offset < record.size <= input.size { return false }
+
+    start = input[..min(cut, input.size)]
+    proof packing.record_grows(template, start, input)
+    proof if template.record_at(start).size <= start.size {
+      packing.record_is_local(template, start, input)
+    }
+
+    _ = template.unpack(start, edit ints[..0], edit strings[..0]) catch again {
+      if cut >= record.size { return again == :malformed(record) }
+      return again is :incomplete(more) and 1 <= more <= record.size - cut
+    }
+
+    return false
+  }
+
+  true
+}
+
 // Whatever is unpacked can be packed again, so `pack` refuses no record that could be received.
 pub fn can_be_packed_again(
   template: Template,
