@@ -35,7 +35,10 @@ Items are separated by whitespace.
 | `chars[COUNT]` | That many bytes, which hold a string and then zeros, if there's room for any. It's read up to its first zero | A string with no zeros |
 | `pad` | A byte that's written as zero, and ignored when it's read | None |
 | `( ITEMS )` | A group | Its items' values |
-| `ITEM[COUNT]` | An integer, `str`, `cstr`, `pad` or group, that many times | Those of each repetition |
+| `block8( ITEMS )` `block16` `block24` `block32` `block64` | An unsigned length of that many bits, and then items that take exactly that many bytes | Its items' values |
+| `ITEM[COUNT]` | An integer, `str`, `cstr`, `pad`, group or block, that many times | Those of each repetition |
+| `ITEM[*]` | The same, until its block is full | How many times, and then those of each repetition |
+| `bytes[*]` | The rest of its block | A string |
 | `NAME:ITEM` | The same item, with a name | The item's |
 | `>` `<` | Big-endian or little-endian, from here to the end of the group. A template starts big-endian | None |
 
@@ -44,21 +47,55 @@ A COUNT is a decimal number, or the name of an earlier unsigned integer in the s
     width:u16 height:u16 ((u8 u8 u8)[width] pad[2])[height]
     < bytes[4] size:u32 chars[16] (key:cstr > value:str16)[3] bytes[size]
 
+## Blocks
+A block's length isn't a value: `pack` works it out, and `unpack` doesn't return it. It doesn't count itself, and has the byte order that's in force before the block. Otherwise a block is a group. It can be empty, named, repeated and nested, counts toward the 64 levels, can use earlier counts, and ends the names and the byte order that are set inside it.
+
+The last field or group directly in a block may have the count `*`. `ITEM[*]` repeats until the block is full, perhaps no times. How many times is an integer that fits a u64, comes just before the repetitions' values, and takes no bytes. `compile` refuses a `*` anywhere else, `chars[*]`, and an `ITEM[*]` whose item could take no bytes, as `(bytes[m])[*]` does when m is 0.
+
+A TLS ClientHello has four nested lengths, and is one template:
+
+```stet
+import you/packing
+
+fn main() {
+  hello = packing.compile(
+    "u8 u16 block16(u8 block24(u16 bytes[32] str8 block16(u16[*]) str8 block16((u16 str16)[*])))"
+  )
+
+  // It has 2 cipher suites, 4865 and 4866, and 1 extension, whose type is 43.
+  var buffer = [u8(0); 512]
+  size = hello.pack(
+    [22, 769, 1, 771, 2, 4865, 4866, 1, 43],
+    [[0xaa; 32], "", [0], [2, 3, 4]],
+    edit buffer,
+  )
+
+  var ints = [i128(0); 64], strings: [[u8]; 32] = [[]; 32]
+  record = hello.unpack(buffer[..size], edit ints, edit strings)
+  Console.print("{record.bytes} bytes, with the suites {ints[5..5 + Int(ints[4])]}")
+  // 61 bytes, with the suites [4865, 4866]
+}
+```
+
+- **Too long.** If a block's items take more bytes than its length can say, `pack` and `packed_size` fail with `:block_too_long(before)`, which has how many `bytes`, `ints` and `strings` come before that block.
+- **Short input.** To find where a record ends and how much more it needs, a block counts just as a `str` with the same size of length does. What's inside isn't looked at, so a malformed record that's all there needs 0.
+- **Malformed.** A block is at fault if one of its items would pass its end, or if bytes are left over after them. An inner block that would pass the outer one's end is the outer one's fault, whatever it holds. `unpack` then fails with `:malformed(record)`. The next record starts after `record.size` bytes, and `record.offset` is where the faulty block's length is in this one. Of several faults, it's the first that's met in reading order.
+
 ## Calls
 | Call | What it does |
 |-|-|
 | `compile(text)` | Returns a `Template`, or fails with a `TemplateError` that says what's wrong and where. |
-| `pack(ints, strings, edit output)` | Writes one record at the start of the output, and returns its size. It fails with a `PackError`, having written nothing, if a value doesn't fit, if there are too few or too many values, or if the output is too small. |
+| `pack(ints, strings, edit output)` | Writes one record at the start of the output, and returns its size. It fails with a `PackError`, having written nothing, if a value doesn't fit, if a block is too long, if there are too few or too many values, or if the output is too small. |
 | `packed_size(ints, strings)` | Makes the same checks of the values, and returns the size. |
-| `unpack(input, edit ints, edit strings)` | Reads the record at the start of the input, and returns how many `bytes`, `ints` and `strings` it has. The strings borrow the input. It fails with `:incomplete(more)` if the input is short, or else `:too_many_values(record)` if the slices are. A call that fails may have overwritten some values. |
+| `unpack(input, edit ints, edit strings)` | Reads the record at the start of the input, and returns how many `bytes`, `ints` and `strings` it has. The strings borrow the input. It fails with `:incomplete(more)` if the input is short, or else `:malformed(record)` if a block is at fault, or else `:too_many_values(record)` if the slices are short. A call that fails may have overwritten some values. |
 | `needed(input)` | Returns the fewest further bytes that could complete the record, or 0 if it's whole. It's the `more` of `:incomplete`. Ask again once they've come, since they may hold more counts. |
 
 A sender can make `needed` as large as it likes, so compare it with your own limit before you allocate. The same goes for the numbers in `unpack`'s `:too_many_values`, since an empty `bytes` or `chars` takes no input: with `n:u64 m:u8 (bytes[m])[n]`, nine bytes can call for 2^40 strings. Each call starts from the record's first byte, and an unfinished `cstr` may need only one more, so for long records read whatever has arrived, and not just what's needed.
 
 ## Speed
-Neighboring fields of fixed size share one bounds check, as do all the repetitions of a group of them. A repeat of more than 64 values or 65,536 bytes, or a string field of more than that many bytes, has a check of its own, and a group around it is then checked for each repetition. Only `compile` allocates, unless a template takes counts from more than eight different fields, which costs a small scratch list in each call.
+Neighboring fields of fixed size share one bounds check, as do all the repetitions of a group of them. A repeat of more than 64 values or 65,536 bytes, or a string field of more than that many bytes, has a check of its own, and a group around it is then checked for each repetition. Only `compile` allocates, unless a template takes counts from more than eight different fields, which costs a small scratch list in each call. Blocks allocate nothing, and a `*` isn't one of those counts.
 
-`compile` turns every template into general steps. Most also get a plan, which is faster code for common shapes, and moves up to four integers at once. A template gets one if its repeats aren't nested, each count is among the fixed fields just before its use, and its `pad`s have fixed counts of at most 65,536. One of just one or two integers is quicker without. A plan packs a record of up to 384 bytes and 32 strings in one pass, through a draft on the stack, so long as no `str` has more than 255 bytes. Any other record is packed by the steps, which test it and then write it.
+`compile` turns every template into general steps. Most also get a plan, which is faster code for common shapes, and moves up to four integers at once. A template gets one if it has no blocks, its repeats aren't nested, each count is among the fixed fields just before its use, and its `pad`s have fixed counts of at most 65,536. One of just one or two integers is quicker without. A plan packs a record of up to 384 bytes and 32 strings in one pass, through a draft on the stack, so long as no `str` has more than 255 bytes. Any other record is packed by the steps, which test it and then write it.
 
 Compiling takes time and memory in proportion to the text. Short repeats are written out, so a contrived template can take 8 KB for each byte of its text. If templates come from strangers, limit their size.
 
@@ -77,17 +114,27 @@ bench/main.stet gave these times for each record, through buffers of up to 200 M
 | `u8 str16 cstr` | 604 | 150 ns | 80 ns |
 | `u8 n:u8 (m:u8 u16[m])[n]`, which has no plan | 10 | 130 ns | 78 ns |
 
+Templates with blocks run by their steps. A block's length is written after its items, and no item is gone through again for each block around it, so nesting doesn't multiply a call's time. These times are from a later run, in which the last template above took 110 ns and 63 ns.
+
+| Template | Bytes | Pack | Unpack |
+|-|-:|-:|-:|
+| The ClientHello above | 61 | 161 ns | 83 ns |
+| One with 16 cipher suites and 10 extensions | 514 | 378 ns | 178 ns |
+| `u32 block16(i16[*])` | 1006 | 440 ns | 330 ns |
+
 ## What's proved
 These hold for every compiled template and every input, whether a call runs the plan or the steps. proved.stet has the rules about two calls, and packing.stet has each call's own claims.
 
 - **The round trip.** A record that `pack` accepts is unpacked to the same values and the same size, whatever follows it in the buffer.
-- **Refusals.** `pack` succeeds exactly when there's a value for each field and no more, each one fits, and the output has room. `packed_size` accepts the same values, and gives the same size. Whatever `unpack` returns can be packed again.
+- **Refusals.** `pack` succeeds exactly when there's a value for each field and no more, each one fits, no block is too long for its length, and the output has room. `packed_size` accepts the same values, and gives the same size. Whatever `unpack` returns can be packed again.
 - **The reason.** Invalid values never get `:output_too_small`. An error's index is within your slice, values are only called too few or too many if they are, and `:too_large` means more than 2^56 bytes.
 - **Your buffer.** When `pack` refuses a record, the output is unchanged. When it succeeds, nothing changes past the size that it returns. When `unpack` succeeds, your slices are unchanged past the record's values.
 - **Padding.** `pack` writes zeros for each `pad`, and in all the rest of a `chars` field. The same values give the same bytes, whatever the buffer held before.
-- **Short input.** A record that's cut anywhere before its end is `:incomplete`, and a whole one never is. `unpack` succeeds exactly when the record is whole and your slices have room for its values.
+- **Short input.** A record that's cut anywhere before its end is `:incomplete`, and a whole one never is. `unpack` succeeds exactly when the record is whole, no block is at fault, and your slices have room for its values.
+- **Blocks.** In a record that's packed or unpacked, each block's length is exactly the bytes that its items take, and its values come from those bytes alone. Where a record ends depends on a block's length, and not on what's inside.
+- **Malformed records.** A whole record with a faulty block is `:malformed`, however small your slices are, and no other record is. The error has the record's exact size, and the offset of the first fault in reading order. Any less of that record is `:incomplete`, and what follows it makes no difference.
 - **Too little room.** If the values are valid and the output is too small, `pack` fails with `:output_too_small` and the record's exact size. `unpack`'s `:too_many_values` has the record's exact numbers of bytes and values, up to 2^56.
-- **`needed`.** However the record goes on, it takes at least that many more bytes. That many zeros would finish it, unless it would then have 2^56 bytes or more.
+- **`needed`.** However the record goes on, it takes at least that many more bytes. That many zeros would finish it, though perhaps as a malformed one, unless it would then have 2^56 bytes or more.
 - **Each field.** In both the plans and the steps, an integer, `bytes` or `chars` value passes its field's test exactly when it would be read back the same. A plan's test of a string also needs the draft to be zeros there, which is proved too.
 - **Hostile input.** No bytes or values make `pack`, `packed_size`, `unpack` or `needed` panic or loop forever. However large its count is, a group runs at most once more than there are bytes and values for it to take, or at most 384 times in a draft.
 - **Any text.** `compile` always ends, and no text makes its parser panic.
@@ -98,15 +145,16 @@ The proofs tie all the code to one slow description of a record, in field_format
 ## Where the proofs stop
 They start from the compiled steps, and not from a template's text. That a plan means the same as its steps is proved, and so is that their fields don't overlap.
 
-**Checked as each template is compiled.** Each count is unsigned and in scope, no repeat is empty, and each field is inside its stretch. If a bug in the parser broke one of these, `compile` would panic.
+**Checked as each template is compiled.** Each count is unsigned and in scope, no repeat is empty, whatever `*` repeats takes a byte, and each field is inside its stretch. If a bug in the parser broke one of these, `compile` would panic.
 
 **Only tested:**
 - That `compile` gives the steps that the text describes, and doesn't panic as it makes the steps and the plan.
 - That a word such as `i24` has the size, range and byte order that it says. The code and the proofs share that table.
 - That an error's index is of the very value that doesn't fit, and that a string is too long and not too short, or the other way around. Also that a count which doesn't fit its field is refused as that, and not for the values or bytes that it would call for.
-- That groups nested 64 deep fit on the stack. The proofs leave out running out of it.
+- That `:block_too_long` is only given for a block that's too long, with exactly what comes before it. The proofs only say that the values don't fit, and that the place is within the record.
+- That groups and blocks nested 64 deep fit on the stack. The proofs leave out running out of it.
 - That a plan packs small records itself and doesn't leave them to the steps.
 
-**Only checked by hand:** how long a call takes, and that it allocates nothing around its steps but the scratch list.
+**Only checked by hand:** how long a call takes, including that nesting doesn't multiply it, and that it allocates nothing around its steps but the scratch list.
 
-The tests compare the package with a plain model, and plans with steps, on made-up templates, cut-off records and damaged input. They also compare it with bytes from Python's `struct` and Perl's `pack`. tests/texts.tests compiles odd and mistyped templates. tests/limits.tests goes through the sizes on both sides of each point where the code changes its method.
+The tests compare the package with a plain model, and plans with steps, on made-up templates, cut-off records and damaged input. They also compare it with bytes from Python's `struct` and Perl's `pack`. tests/blocks.tests has blocks whose bytes are worked out by hand. tests/texts.tests compiles odd and mistyped templates. tests/limits.tests goes through the sizes on both sides of each point where the code changes its method.
