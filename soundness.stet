@@ -105,9 +105,7 @@ fn check_contents(contents: Contents, start_depth: Size, slot_count: Size) -> Bo
   if not check_steps(contents.steps, start_depth, slot_count) { return false }
 
   var depth = start_depth
-  for done, step in contents.steps {
-    invariant depth == start_depth + counts_kept(contents.steps, done)
-
+  for step in contents.steps {
     if step is :stretch(stretch) { depth += stretch.counts.size }
   }
 

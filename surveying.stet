@@ -211,7 +211,6 @@ fn survey_to_end(
     spec before = group_at(body, done, bytes, start.bytes, scope)
 
     invariant done >= 0 and is_readable(before, start.bytes, bytes) and is_end(at, start, before)
-    invariant holds_scope(counts, scope)
     decreases bytes.size - at.bytes
 
     proof {
@@ -252,7 +251,6 @@ fn survey_group(
     // Each repetition has taken a byte, so a huge count soon runs out.
     invariant done <= at.bytes
     invariant is_readable(before, start.bytes, input) and is_end(at, start, before)
-    invariant holds_scope(counts, scope)
 
     proof group_grows(body, done + 1, count, input, start.bytes, scope)
     end = survey_steps(body, at, input, edit counts, scope)

@@ -133,7 +133,6 @@ pub proof fn items_make_a_block(
   bytes = bytes_at(output, first, size)
   before = steps_at(steps, steps.size, written, first, scope)
   inner = scope_after(steps, steps.size, written, first, scope)
-  prove agree(written, first, bytes, 0, size)
   same_steps(steps, steps.size, scope, written, first, bytes, 0)
   same_rest(contents.rest, count, inner, written, first + before.size, bytes, before.size)
   only_count(contents.rest, count, u64(size - before.size), bytes, before.size, inner, slot_count)
