@@ -7,7 +7,8 @@ import ./fitting {
   Tally, fills, is_record, tally_group, tally_record, tally_rest, tally_rows, tally_scope,
   tally_step, tally_steps, tally_stretch, with_counts_of,
 }
-import ./integers { Encoding, Range }
+import ./integers { Range }
+import ./lengths { BlockLength }
 import ./proofs/tallies { columns_fit, part_of_group, part_of_steps, rest_are_padding }
 import ./soundness { are_sound, is_sound, is_sound_rest }
 import ./steps { Contents, Extent, Program, Rest, Step, Stretch, Values, max_size, values_text }
@@ -21,7 +22,8 @@ pub type PackError =
   | string_too_short(Size)
   // The string at this index has a zero byte, which would be read as its end.
   | zero_in_string(Size)
-  // A block's items take more bytes than its length can say. This much comes before the block.
+  // A block's items, plus any number after its `+`, come to more than its length can say. This much
+  // comes before the block.
   | block_too_long(Extent)
   | too_few_ints
   | too_few_strings
@@ -196,7 +198,7 @@ inline fn check_step(
 }
 
 fn check_block(
-  length: Encoding,
+  length: BlockLength,
   contents: Contents,
   start: Extent,
   values: Values,
@@ -217,12 +219,15 @@ fn check_block(
 
   claim if succeeds { holds_scope(counts, scope) }
 
-  first = after_bytes(start, length.size)
+  first = after_bytes(start, length.encoding.size)
   steps = contents.steps
   at = check_steps(steps, first, values, edit counts, scope)
   spec inner = tally_scope(steps, steps.size, values, start.ints, start.strings, scope)
   end = check_rest(contents.rest, at, values, edit counts, proof_only(inner))
-  if not length.holds(end.bytes - first.bytes) { fail :block_too_long(start) }
+  if not length.encoding.holds(end.bytes - first.bytes + length.extra) {
+    fail :block_too_long(start)
+  }
+
   end
 }
 

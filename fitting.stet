@@ -110,8 +110,8 @@ pub spec fn tally_step(step: Step, values: Values, int: Int, string: Int, scope:
       inside = tally_contents(contents, values, int, string, scope)
       Tally {
         ..inside,
-        size: length.size + inside.size,
-        fits: inside.fits and inside.size <= length.max,
+        size: length.encoding.size + inside.size,
+        fits: inside.fits and inside.size + length.extra <= length.encoding.max,
       }
     }
   }

@@ -6,6 +6,7 @@
 import ./counts { Count }
 import ./field_format { bits_at, byte_at, bytes_at, int_at, is_filled_out, string_at, zero_from }
 import ./integers { Encoding }
+import ./lengths { BlockLength }
 import ./soundness { counts_kept }
 import ./steps { Contents, Extent, Program, Rest, Step, Stretch, is_in_field }
 import ./strings { Fill }
@@ -137,7 +138,7 @@ pub spec fn step_at(step: Step, input: [u8], at: Int, scope: [u64]) -> Reading {
 
 // A block's items are read from a copy of its own bytes, so they can't see any others.
 pub spec fn block_at(
-  length: Encoding,
+  length: BlockLength,
   contents: Contents,
   input: [u8],
   at: Int,
@@ -145,11 +146,21 @@ pub spec fn block_at(
 ) -> Reading {
   opaque
 
-  claim result.size == counted_at(length, input, at).size
+  claim result.size == length.encoding.size + room_at(length, input, at)
 
-  size = bits_at(length, input, at)
-  inside = contents_in(contents, size, bytes_at(input, at + length.size, size), scope)
-  Reading { ..inside, size: length.size + Int(size), fault: fault_of_block(length, size, inside) }
+  size = room_at(length, input, at)
+  inside = contents_in(contents, size, bytes_at(input, at + length.encoding.size, size), scope)
+  Reading {
+    ..inside,
+    size: length.encoding.size + Int(size),
+    fault: fault_of_block(length, input, at, inside),
+  }
+}
+
+// Returns how many bytes a block's items have to fill. A length that's less than its extra leaves
+// them none, and is at fault whatever they take.
+pub spec fn room_at(length: BlockLength, input: [u8], at: Int) -> u64 {
+  u64(max(bits_at(length.encoding, input, at) - length.extra, 0))
 }
 
 // Reads a block's items from its `size` bytes. They may take fewer bytes than that, or more.
@@ -205,13 +216,15 @@ pub spec fn times_begun(
 }
 
 // A fault in an inner block is met first, unless that block passes this one's end.
-pub spec fn fault_of_block(length: Encoding, size: u64, inside: Reading) -> Fault? {
-  end = length.size + Int(size)
+pub spec fn fault_of_block(length: BlockLength, input: [u8], at: Int, inside: Reading) -> Fault? {
+  size = room_at(length, input, at)
+  end = length.encoding.size + Int(size)
   if inside.fault is some(inner) and inner.end <= size {
-    return Fault { offset: length.size + inner.offset, end }
+    return Fault { offset: length.encoding.size + inner.offset, end }
   }
 
-  if inside.size == size { none } else { Fault { offset: 0, end } }
+  is_exact = bits_at(length.encoding, input, at) == inside.size + length.extra
+  if is_exact { none } else { Fault { offset: 0, end } }
 }
 
 pub spec fn count_in(count: Count, scope: [u64]) -> u64 {

@@ -1,8 +1,12 @@
-// Finds where strings end. Their lengths can't be predicted, so short ones take no branch on that.
+// Finds where strings and blocks end. The lengths of strings can't be predicted, so short ones take
+// no branch on that.
 
 import masks
 import ./field_format { bits_at, zero_from }
 import ./integers { Encoding }
+
+// A block's length is the bytes that its items take, plus `extra`, which is the 4 of `block32+4`.
+pub data BlockLength { encoding: Encoding, extra: u64 }
 
 // Calls `f` with the encoding as a constant, if it's one that's usual for a length or a count.
 pub inline fn with_length<R>(encoding: Encoding, f: fn(Encoding) -> R) -> R {
@@ -43,6 +47,24 @@ pub inline fn counted_span(length: Encoding, input: [u8], at: Int) -> (Int, Int)
     first = at + constant.size
     if first > input.size { return none }
     size = load_length(constant, input, at)
+    if size > u64(input.size - first) { return none }
+    (first, first + Int(size))
+  })
+}
+
+// Returns where the items of a block start and end, or none if the input ends first or the length
+// is less than its extra.
+pub inline fn block_span(length: BlockLength, input: [u8], at: Int) -> (Int, Int)? {
+  proved require length.encoding.min == 0, at >= 0
+  spec start = at + length.encoding.size
+  spec end = start + bits_at(length.encoding, input, at) - length.extra
+  claim if result is some(span) { span.0 == start and span.1 == end }
+  claim (result is not none) == (start <= end <= input.size)
+
+  with_length(length.encoding, constant => {
+    first = at + constant.size
+    if first > input.size { return none }
+    size = try load_length(constant, input, at).checked_sub(length.extra)
     if size > u64(input.size - first) { return none }
     (first, first + Int(size))
   })

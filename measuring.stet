@@ -70,9 +70,13 @@ pub inline fn measure_step(
     :repeat(stretch, count) => advance(at, count.value(counts), stretch.size)
     :group(body, count) => measure_group(body, count.value(counts), at, input, edit counts, scope)
     :sized_string(_, size) => advance(at, size.value(counts), 1)
-    :counted_string(length) | :block(length, _) =>
-      capped(at + length.size + load_padded(length, input, at))
+    :counted_string(length) => capped(at + length.size + load_padded(length, input, at))
     :terminated_string => capped(at + size_before_zero(input, at) + 1)
+    // A length that's less than its extra is at fault, and its block ends just after it.
+    :block(length, _) => {
+      room = max(load_padded(length.encoding, input, at) - length.extra, 0)
+      capped(at + length.encoding.size + room)
+    }
   }
 }
 

@@ -8,8 +8,7 @@ import ./format {
   Reading, block_at, contents_in, count_to_fill, group_at, record_at, rest_at, rows_at, scope_after,
   scope_with, step_at, steps_at, stretch_at,
 }
-import ./integers { Encoding }
-import ./lengths { counted_span }
+import ./lengths { BlockLength, block_span }
 import ./proofs/filling { last_repetition, next_repetition, steps_have_a_byte }
 import ./proofs/locality { same_int, same_rows, same_stretch, same_string }
 import ./proofs/repeats { group_grows, rest_are_empty, steps_grow }
@@ -218,7 +217,7 @@ inline fn read_step(
 }
 
 fn read_block(
-  length: Encoding,
+  length: BlockLength,
   contents: Contents,
   start: Extent,
   input: [u8],
@@ -245,7 +244,7 @@ fn read_block(
   }
 
   // The items are given only the block's own bytes.
-  (first, last) = try counted_span(length, input, start.bytes)
+  (first, last) = try block_span(length, input, start.bytes)
   bytes = input[first..last]
   prove bytes == bytes_at(input, first, last - first)
   end = try read_contents(

@@ -25,7 +25,8 @@ pub spec fn is_sound(step: Step, depth: Int, slot_count: Int) -> Bool {
     :sized_string(_, count) => is_known(count, depth)
     :counted_string(length) => length.min == 0
     :terminated_string => true
-    :block(length, contents) => length.min == 0 and are_sound_contents(contents, depth, slot_count)
+    :block(length, contents) =>
+      length.encoding.min == 0 and are_sound_contents(contents, depth, slot_count)
   }
 }
 
@@ -89,7 +90,8 @@ pub fn check_steps(steps: [Step], start_depth: Size, slot_count: Size) -> Bool {
       :sized_string(_, count) => is_in_scope(count, depth)
       :counted_string(length) => length.min == 0
       :terminated_string => true
-      :block(length, contents) => length.min == 0 and check_contents(contents, depth, slot_count)
+      :block(length, contents) =>
+        length.encoding.min == 0 and check_contents(contents, depth, slot_count)
     }
 
     if not passes { return false }

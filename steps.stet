@@ -2,6 +2,7 @@
 
 import ./counts { Count, Scope, holds_scope }
 import ./integers { Encoding, Range }
+import ./lengths { BlockLength }
 import ./soundness { are_sound, check_steps, is_sound }
 import ./strings { Fill }
 import ./syntax { FieldId, Item, Parsed }
@@ -26,8 +27,8 @@ pub type Step =
   | sized_string(Fill, Count)
   | counted_string(Encoding)
   | terminated_string
-  // A length, and then steps that take that many bytes.
-  | block(Encoding, Contents)
+  // A length, and then steps that take that many bytes, less its extra.
+  | block(BlockLength, Contents)
 
 pub data Contents { steps: List<Step>, rest: Rest }
 

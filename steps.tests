@@ -12,7 +12,7 @@ fn describe(steps: [Step]) -> Text {
     :counted_string(_) | :terminated_string => "string"
     :group(body, count) => "({describe(body)})x{count_text(count)}"
     :block(length, contents) =>
-      "block{8 * length.size}({describe(contents.steps)}{rest_text(contents.rest)})"
+      "block{8 * length.encoding.size}({describe(contents.steps)}{rest_text(contents.rest)})"
   })
 
   parts.join(" ")

@@ -7,8 +7,7 @@ import ./format {
   Reading, block_at, contents_in, count_to_fill, group_at, record_at, scope_after, scope_with,
   step_at, steps_at,
 }
-import ./integers { Encoding }
-import ./lengths { counted_span }
+import ./lengths { BlockLength, block_span, load_length }
 import ./measuring { advance, capped_repeat, measure_step }
 import ./proofs/filling { last_repetition, next_repetition, steps_have_a_byte }
 import ./proofs/repeats { group_grows, rest_are_alike, steps_grow }
@@ -120,7 +119,7 @@ inline fn survey_step(
 }
 
 fn survey_block(
-  length: Encoding,
+  length: BlockLength,
   contents: Contents,
   start: Extent,
   input: [u8],
@@ -137,7 +136,13 @@ fn survey_block(
   }
 
   // A block that doesn't fit is the fault of the one around it, whatever it holds.
-  (first, last) = counted_span(length, input, start.bytes) else fail :overrun
+  (first, last) = block_span(length, input, start.bytes) else {
+    is_too_small = start.bytes + length.encoding.size <= input.size
+      and load_length(length.encoding, input, start.bytes) < length.extra
+    if is_too_small { fail :faulty_block(start.bytes) }
+    fail :overrun
+  }
+
   bytes = input[first..last]
   prove bytes == bytes_at(input, first, last - first)
   inside = Extent { ..start, bytes: 0 }

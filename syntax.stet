@@ -3,6 +3,7 @@
 import scan
 import ./counts { Count }
 import ./integers { ByteOrder, Encoding, encoding_named }
+import ./lengths { BlockLength }
 import ./strings { Fill }
 
 pub data Parsed { items: List<Item>, slots: Map<FieldId, Size> }
@@ -17,8 +18,8 @@ pub type Item =
   | terminated_string
   // A group with no count, such as "(u8 u16)", has a count of 1.
   | repeat(List<Item>, Count)
-  // A length, and then items that take that many bytes.
-  | block(Encoding, Contents)
+  // A length, and then items that take that many bytes, less its extra.
+  | block(BlockLength, Contents)
 
 pub data Contents { items: List<Item> = [], rest: Rest = :nothing }
 
@@ -133,7 +134,8 @@ fn Parser.item(edit self, word: Word, order: ByteOrder, depth: Size) -> Entry {
 
   item: Item = if word.text.is_empty() {
     :repeat(@group(order, depth, false).items, :fixed(1))
-  } else if length_named(word.text, "block", order) is some(length) {
+  } else if length_named(word.text, "block", order) is some(encoding) {
+    length = BlockLength { encoding, extra: @extra(encoding) }
     if @input.skip_to_token() != '(' {
       fail @error(word, "`{word.text}` needs its items in parentheses, as in `{word.text}(u8)`")
     }
@@ -180,6 +182,14 @@ fn field_named(word: Word, order: ByteOrder) -> Item? {
 // Returns the length that a word such as "str16" or "block16" calls for.
 fn length_named(word: Str, prefix: Str, order: ByteOrder) -> Encoding? {
   encoding_named("u{try word.strip_prefix(prefix)}", order)
+}
+
+// Parses the "+4" of "block32+4", and returns 0 if there's no `+`.
+fn Parser.extra(edit self, length: Encoding) -> u64 {
+  if not @input.eat_token("+") { return 0 }
+  word = @word()
+  if word.text.to_u64() is some(extra) and length.holds(extra) { return extra }
+  fail @error(word, "expected a decimal number from 0 to {length.max} after the `+`")
 }
 
 fn Parser.group(edit self, order: ByteOrder, depth: Size, is_block: Bool) -> Contents {

@@ -86,6 +86,16 @@ test "a * repeats anything that always takes a byte" {
   expect mistake("m:u8 block8({item}{each("[*]", " [ * ] ", "[*] <")})") == "none"
 }
 
+test "a block's + needs a decimal number that its length can say" {
+  (bits, most) = each((8, "255"), (24, "16777215"), (64, "18446744073709551615"))
+  word = "block{bits}"
+  expect mistake("n:u8 {word}{each("+", " +\n")}{each("0", most)}{each("", " ")}()") == "none"
+
+  number = each("", "n", "0x1", "1_0", "{(i128(1) << bits)}", "9".repeat(50))
+  expect mistake("n:u8 {word}+{number}()")
+    == "{6 + word.size}: expected a decimal number from 0 to {most} after the `+`"
+}
+
 test "blocks count toward the 64 levels" {
   expect mistake("block8((".repeat(32) + "))".repeat(32)) == "none"
   expect mistake("block8((".repeat(32) + "block8()") == "262: groups can only nest 64 deep"

@@ -13,6 +13,7 @@ import ./format {
   steps_at, stretch_at, terminated_at,
 }
 import ./integers { Encoding }
+import ./lengths { BlockLength }
 import ./proofs/cleaning {
   are_clean, clean_rows, is_clean_up_to, is_wiped, rows_stay_clean, wiped_rows,
 }
@@ -175,7 +176,7 @@ inline fn write_step(
 
 // The length is written last, when it's known, so that no block's items are gone through twice.
 fn write_block(
-  length: Encoding,
+  length: BlockLength,
   contents: Contents,
   start: Extent,
   values: Values,
@@ -199,7 +200,7 @@ fn write_block(
   )
   claim holds_scope(counts, scope)
 
-  first = Extent { ..start, bytes: start.bytes + length.size }
+  first = Extent { ..start, bytes: start.bytes + length.encoding.size }
   steps = contents.steps
   at = write_steps(steps, first, values, edit output, edit counts, scope)
   spec inner = tally_scope(steps, steps.size, values, start.ints, start.strings, scope)
@@ -207,7 +208,7 @@ fn write_block(
   end = write_rest(contents.rest, at, values, edit output, edit counts, proof_only(inner))
   proof same_steps(steps, steps.size, scope, before, first.bytes, output, first.bytes)
   spec written = output
-  length.store(edit output, start.bytes, end.bytes - first.bytes)
+  length.encoding.store(edit output, start.bytes, end.bytes - first.bytes + length.extra)
   spec count = count_among(contents.rest, values, at)
   proof items_make_a_block(
     length, contents, count, written, output, start.bytes, scope, counts.size,

@@ -2,10 +2,10 @@
 
 import ../field_format { bits_at, bytes_at }
 import ../format {
-  Reading, block_at, contents_in, count_in, count_to_fill, group_at, rest_at, scope_after, step_at,
-  steps_at,
+  Reading, block_at, contents_in, count_in, count_to_fill, group_at, rest_at, room_at, scope_after,
+  step_at, steps_at,
 }
-import ../integers { Encoding }
+import ../lengths { BlockLength }
 import ../soundness { are_sound_contents, is_sound_rest, take_a_byte, takes_a_byte }
 import ../steps { Contents, Rest, Step }
 import ./locality { agree, same_rest, same_steps }
@@ -108,9 +108,9 @@ pub spec fn contents_at(
   before.then(rest_at(contents.rest, count, input, at + before.size, inner))
 }
 
-// Once the items that were written have their size in front of them, they read as a block.
+// Once the items that were written have their length in front of them, they read as a block.
 pub proof fn items_make_a_block(
-  length: Encoding,
+  length: BlockLength,
   contents: Contents,
   count: u64,
   written: [u8],
@@ -119,17 +119,17 @@ pub proof fn items_make_a_block(
   scope: [u64],
   slot_count: Int,
 ) {
-  spec first = at + length.size
+  spec first = at + length.encoding.size
   spec inside = contents_at(contents, count, written, first, scope)
 
   require are_sound_contents(contents, scope.size, slot_count), inside.fault is none
-  require bits_at(length, output, at) == inside.size,
+  require bits_at(length.encoding, output, at) == inside.size + length.extra,
     agree(written, first, output, first, inside.size)
 
   claim block_at(length, contents, output, at, scope)
-    == Reading { ..inside, size: length.size + inside.size }
+    == Reading { ..inside, size: length.encoding.size + inside.size }
 
-  (steps, size) = (contents.steps, bits_at(length, output, at))
+  (steps, size) = (contents.steps, room_at(length, output, at))
   bytes = bytes_at(output, first, size)
   before = steps_at(steps, steps.size, written, first, scope)
   inner = scope_after(steps, steps.size, written, first, scope)

@@ -2,7 +2,8 @@
 
 import ../field_format { bits_at, byte_at, bytes_at, int_at, is_filled_out, string_at }
 import ../format {
-  count_in, counts_at, group_at, rest_at, rows_at, scope_after, step_at, steps_at, stretch_at,
+  count_in, counts_at, group_at, rest_at, room_at, rows_at, scope_after, step_at, steps_at,
+  stretch_at,
 }
 import ../integers { Encoding }
 import ../steps { Rest, Step, Stretch }
@@ -53,9 +54,9 @@ pub proof fn same_step(step: Step, scope: [u64], a: [u8], a_at: Int, b: [u8], b_
   }
 
   if step is :block(length, _) {
-    same_int(length, a, a_at, b, b_at)
-    size = bits_at(length, a, a_at)
-    prove bytes_at(a, a_at + length.size, size) == bytes_at(b, b_at + length.size, size)
+    same_int(length.encoding, a, a_at, b, b_at)
+    (first, size) = (length.encoding.size, room_at(length, a, a_at))
+    prove bytes_at(a, a_at + first, size) == bytes_at(b, b_at + first, size)
   }
 }
 

@@ -1,12 +1,12 @@
 // Whatever values can be read from some bytes fit the template, and would take as many bytes again.
 
-import ../field_format { bits_at, bytes_at }
+import ../field_format { bytes_at }
 import ../fitting {
   Tally, tally_contents, tally_group, tally_rest, tally_rows, tally_scope, tally_step, tally_steps,
   with_counts_of,
 }
 import ../format {
-  Reading, contents_in, count_in, count_to_fill, group_at, rest_at, rows_at, scope_after,
+  Reading, contents_in, count_in, count_to_fill, group_at, rest_at, room_at, rows_at, scope_after,
   scope_with, step_at, steps_at,
 }
 import ../soundness { are_sound, are_sound_contents, is_sound, is_sound_rest }
@@ -69,8 +69,8 @@ proof fn step_repacks(
   }
 
   if step is :block(length, contents) {
-    size = bits_at(length, input, at)
-    bytes = bytes_at(input, at + length.size, size)
+    size = room_at(length, input, at)
+    bytes = bytes_at(input, at + length.encoding.size, size)
     contents_repack(contents, scope, slot_count, size, bytes, values, int, string)
   }
 }

@@ -48,9 +48,8 @@ proof fn shorter_step(step: Step, short: [u8], a: Point, long: [u8], b: Point) {
     group_grows(body, count_in(count, a.scope), count_in(count, b.scope), long, b.at, b.scope)
   }
 
-  if step is :counted_string(length) | :block(length, _) {
-    smaller_bits(length, short, a.at, long, b.at)
-  }
+  if step is :counted_string(length) { smaller_bits(length, short, a.at, long, b.at) }
+  if step is :block(length, _) { smaller_bits(length.encoding, short, a.at, long, b.at) }
 }
 
 proof fn shorter_steps(steps: [Step], done: Int, short: [u8], a: Point, long: [u8], b: Point) {

@@ -1,9 +1,9 @@
 // A record's values leave no choice of bytes, so long as the record is clean.
 
-import ../field_format { bits_at, bytes_at, int_at, is_filled_out, string_at }
+import ../field_format { bytes_at, int_at, is_filled_out, string_at }
 import ../format {
-  Reading, contents_in, count_in, count_to_fill, group_at, rest_at, rows_at, scope_after, step_at,
-  steps_at, stretch_at,
+  Reading, contents_in, count_in, count_to_fill, group_at, rest_at, room_at, rows_at, scope_after,
+  step_at, steps_at, stretch_at,
 }
 import ../integers { Encoding }
 import ../soundness { are_sound, are_sound_contents, is_sound, is_sound_rest }
@@ -90,13 +90,13 @@ proof fn unique_step(
     :counted_string(length) => unique_int(length, a, b, at)
     :terminated_string => {}
     :block(length, contents) => {
-      (a_size, b_size) = (bits_at(length, a, at), bits_at(length, b, at))
-      (a_bytes, b_bytes) =
-        (bytes_at(a, at + length.size, a_size), bytes_at(b, at + length.size, b_size))
+      (a_size, b_size) = (room_at(length, a, at), room_at(length, b, at))
+      first = at + length.encoding.size
+      (a_bytes, b_bytes) = (bytes_at(a, first, a_size), bytes_at(b, first, b_size))
       unique_contents(
         contents, scope, slot_count, a_size, a_bytes, b_size, b_bytes, values, int, string,
       )
-      unique_int(length, a, b, at)
+      unique_int(length.encoding, a, b, at)
     }
   }
 }

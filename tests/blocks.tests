@@ -223,3 +223,73 @@ test "the deepest blocks pack and unpack, and the deepest fault is found" {
   expect_record(text, List.filled(64, i128(1)) + [7], [], lengths + [0, 7])
   expect_malformed(text, codec.hex(lengths.map(length => length - 1)) + "07", 65, 63)
 }
+
+test "a PostgreSQL message's length counts its own four bytes" {
+  text = "u8 block32+4(cstr)"
+  query = hex("51 00 00 00 0d 53 45 4c 45 43 54 20 31 00")
+  expect_record(text, [81], ["SELECT 1"], query)
+  for (cut, missing) in [(0, 5), (4, 1), (5, 9), (13, 1)] {
+    expect packing.compile(text).needed(query[..cut]) == missing
+    expect unpack(text, query[..cut], 9) fails :incomplete(more) and more == missing
+  }
+
+  expect_record("u8 block32+4()", [83], [], hex("53 00 00 00 04"))
+}
+
+test "a RADIUS packet adds a different number at each level" {
+  text = "u8 u8 block16+4(bytes[16] (u8 block8+2(bytes[*]))[*])"
+  authenticator = [u8(0xaa); 16]
+  var bytes = concat([hex("01 07 00 1f"), authenticator, hex("01 05 62 6f 62 05 06 00 00 00 03")])
+  expect_record(text, [1, 7, 2, 1, 5], [authenticator, "bob", hex("00 00 00 03")], bytes)
+
+  bytes[26] = 7
+  expect_malformed(text, codec.hex(bytes), 31, 2)
+}
+
+test "a block that adds a number can be little-endian, named and repeated" {
+  document = hex("0c 00 00 00 10 61 00 01 00 00 00 00")
+  expect_record("< block32+4(u8 cstr i32 pad)", [16, 1], ["a"], document)
+  expect_record(each("block8+1(u8)[2]", "b:block8+1(u8)[2]"), [5, 6], [], hex("02 05 02 06"))
+  expect_record("block8+1(block8+9()[*])", [2], [], hex("03 09 09"))
+}
+
+test "the number that a block adds can be from 0 to the most that its length can say" {
+  expect_record("block16 + 0 (u8)", [5], [], hex("00 01 05"))
+  expect_record("block8+255()", [], [], hex("ff"))
+  expect_record("block64+18446744073709551615()", [], [], hex("ffffffffffffffff"))
+}
+
+test "a block is too long if its items and its number are more than its length can say" {
+  text = "u8 block8+2(bytes[*])"
+  longest = "a".repeat(253)
+  expect_record(text, [1], [longest], concat([hex("01 ff"), longest]))
+  expect_refused(text, [1], [longest + "a"], :block_too_long(Extent { bytes: 1, ints: 1 }))
+
+  bits = each(8, 16, 24, 32, 64)
+  nearly_full = "block{bits}+{(i128(1) << bits) - 2}(bytes[*])"
+  expect_record(nearly_full, [], ["a"], concat([List.filled(bits / 8, u8(0xff)), "a"]))
+  expect_refused(nearly_full, [], ["ab"], :block_too_long(Extent {}))
+}
+
+test "a block's items have its length, less its number, to fill" {
+  text = "u8 block8+2(u16) u8"
+  expect_record(text, [1, 7, 9], [], hex("01 04 00 07 09"))
+  expect_malformed(text, "01 05 00 07 00 09", 6, 1)
+  expect_malformed(text, "01 03 00 09", 4, 1)
+}
+
+test "a length that's less than its number is at fault, and its block ends just after it" {
+  items = each("", "cstr", "bytes[*]", "u8[*]")
+  expect_malformed("u8 block32+4({items})", "51 0000000{each(0..4)}", 5, 1)
+  expect_malformed("block8+2({items}) u8", "01 09", 2, 0)
+  expect unpack("block8+2({items}) u16", hex("01 09"), 9) fails :incomplete(1)
+
+  // Taking the number from this length in 64 bits would leave 1.
+  expect_malformed("block64+18446744073709551615({items})", "0000000000000000", 8, 0)
+}
+
+test "an inner length that's too small is its own block's fault, if it's all inside the outer one" {
+  expect_malformed("block8+1((u8 block8+2(bytes[*]))[*])", "05 0102 0100", 5, 4)
+  expect_malformed("block8(block16+2()) u8", "01 00 00", 3, 0)
+  expect_malformed("n:u8 block8(block8+1()[n])", "ff 01 00", 3, 2)
+}
