@@ -186,16 +186,40 @@ fn length_named(word: Str, prefix: Str, order: ByteOrder) -> Encoding? {
 
 // Parses the "+4" of "block32+4", and returns 0 if there's no `+`.
 fn Parser.extra(edit self, length: Encoding) -> u64 {
+  @refuse_minus()
   if not @input.eat_token("+") { return 0 }
+
+  @refuse_minus()
   word = @word()
-  if word.text.to_u64() is some(extra) and length.holds(extra) { return extra }
-  fail @error(word, "expected a decimal number from 0 to {length.max} after the `+`")
+  extra = word.text.to_u64() else fail @bad_extra(word, length)
+  if not length.holds(extra) { fail @bad_extra(word, length) }
+
+  @refuse_minus()
+  @refuse_plus()
+  extra
+}
+
+fn Parser.bad_extra(self, word: Word, length: Encoding) -> scan.ParseError {
+  @error(word, "expected a decimal number from 0 to {length.max} after the `+`")
+}
+
+fn Parser.refuse_minus(edit self) {
+  if @input.skip_to_token() == '-' {
+    fail @input.error("a block's length can add a number with `+`, but can't subtract one")
+  }
+}
+
+fn Parser.refuse_plus(edit self) {
+  if @input.skip_to_token() == '+' {
+    fail @input.error("a `+` can only come just after a block's word, as in `block8+1(u8)`")
+  }
 }
 
 fn Parser.group(edit self, order: ByteOrder, depth: Size, is_block: Bool) -> Contents {
   decreases (max(max_nesting - depth, 0), 0)
   claim if succeeds { @input.remaining() < old @input.remaining() }
 
+  @refuse_plus()
   start = @input.offset()
   if not @input.eat("(") { fail @input.error("expected a field or a group") }
   if depth >= max_nesting {
@@ -216,9 +240,12 @@ fn Parser.group(edit self, order: ByteOrder, depth: Size, is_block: Bool) -> Con
 
 // Parses a count in square brackets, if one comes next.
 fn Parser.brackets(edit self) -> Brackets {
+  @refuse_plus()
   if not @input.eat_token("[") { return :absent }
   word = @word()
-  if word.text.is_empty() and @input.eat("*") {
+  is_star = word.text.is_empty() and @input.eat("*")
+  @refuse_plus()
+  if is_star {
     @input.expect_token("]")
     return :star(word.offset)
   }

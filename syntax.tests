@@ -39,6 +39,9 @@ test mistake {
   "b:block24 (n:u8 u8[n])[2]"  => "none"
   "block8:u8 u8[block8]"       => "none"
   "block8 u8"                  => "0: `block8` needs its items in parentheses, as in `block8(u8)`"
+  "block8+1[2]"                => "0: `block8` needs its items in parentheses, as in `block8(u8)`"
+  "block8+256()"               => "7: expected a decimal number from 0 to 255 after the `+`"
+  "block8+"                    => "7: expected a decimal number from 0 to 255 after the `+`"
   "block12(u8)"                => "0: `block12` isn't a type of field"
   "block8(u8"                  => "6: this `(` has no `)`"
   "block8(n:u8) u8[n]"         => "16: no earlier field is named `n`"
@@ -94,6 +97,35 @@ test "a block's + needs a decimal number that its length can say" {
   number = each("", "n", "0x1", "1_0", "{(i128(1) << bits)}", "9".repeat(50))
   expect mistake("n:u8 {word}+{number}()")
     == "{6 + word.size}: expected a decimal number from 0 to {most} after the `+`"
+}
+
+test "a + is only for just after a block's word" {
+  (text, offset) = each(
+    ("block8+1+1()", 8),
+    ("block8(u8)+1", 10),
+    ("block8(+1)", 7),
+    ("block8()[2]+1", 11),
+    ("str8+1", 4),
+    ("u8 + 1", 3),
+    ("u8+1", 2),
+    ("bytes+1[4]", 5),
+    ("(u8)+1", 4),
+    ("+1", 0),
+    ("<+1", 1),
+    ("block8:+1()", 7),
+    ("block8:u8 u8[block8+1]", 19),
+    ("u8[+1]", 3),
+    ("block8(u8[*+1])", 11),
+  )
+
+  expect mistake(text)
+    == "{offset}: a `+` can only come just after a block's word, as in `block8+1(u8)`"
+}
+
+test "a block's length can't subtract a number" {
+  (text, offset) = each(("block8-1()", 6), ("block8 + -1()", 9), ("block8+2-1()", 8))
+  expect mistake(text)
+    == "{offset}: a block's length can add a number with `+`, but can't subtract one"
 }
 
 test "blocks count toward the 64 levels" {

@@ -11,11 +11,15 @@ const counts: List<Text> = [
 
 const words: List<Text> = ["u8", "i24", "u64", "pad", "str8", "cstr", "bytes", "chars"]
 
+const openers: List<Text> = [
+  "", "", "", "", "block8", "block64", "block8+255", "block64+18446744073709551615",
+]
+
 fn any_items(edit rng: Rng, depth: Int) -> Text {
   var text = ""
   for _ in 0..rng.below(4) {
     word = if depth > 0 and rng.below(2) == 0 {
-      "{["", "", "block8", "block64"][rng.below(4)]}({any_items(edit rng, depth - 1)})"
+      "{openers[rng.below(openers.size)]}({any_items(edit rng, depth - 1)})"
     } else {
       words[rng.below(words.size)]
     }
@@ -73,6 +77,9 @@ test "a mistyped template compiles, or else fails at a place in its text" (seed:
     "*",
     "[*]",
     "block8",
+    "+",
+    "+1",
+    "-",
     "{typo}",
   ] {
     at = rng.below(right.size)
