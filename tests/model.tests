@@ -15,7 +15,8 @@ pub type Node =
   | bytes(Times)
   | chars(Times)
   | repeat(List<Node>, Times)
-  | block(Int, List<Node>)  // The size of its length in bytes, and its items.
+  // The size of its length in bytes, the number after its `+`, and its items.
+  | block(Int, i128, List<Node>)
 
 pub data Record { bytes: List<u8> = [], ints: List<i128> = [], strings: List<List<u8>> = [] }
 
@@ -95,7 +96,11 @@ fn any_block(edit rng: Rng, counts: [Text], depth: Int) -> Node {
     else => {}
   }
 
-  :block(any_size(edit rng), items)
+  // Half of the blocks add nothing, and a few add nearly all that their length can say.
+  size = any_size(edit rng)
+  nearly_all = (i128(1) << (8 * size)) - 1 - rng.below(100)
+  added = if rng.below(2) == 0 { 0 } else { [i128(1), 2, size, 6, 130, nearly_all][rng.below(6)] }
+  :block(size, added, items)
 }
 
 // Makes a template whose repeats aren't nested, and come just after their counts, as most do.
@@ -155,11 +160,11 @@ pub fn text_of(nodes: [Node]) -> Text {
     :chars(times) => "chars[{times_text(times)}]"
     :repeat(body, times) if body is [:integer(..) | :pad | :str(_) | :cstr] and times is :name(_) =>
       "{text_of(body).cut(':').1 else text_of(body)}[{times_text(times)}]"
-    :repeat([:block(size, items)], times) =>
-      "block{8 * size}({text_of(items)})[{times_text(times)}]"
+    :repeat(body, times) if body is [:block(..)] => "{text_of(body)}[{times_text(times)}]"
     :repeat(body, :number(1)) if body.size % 2 == 0 => "({text_of(body)})"
     :repeat(body, times) => "({text_of(body)})[{times_text(times)}]"
-    :block(size, items) => "block{8 * size}({text_of(items)})"
+    :block(size, 0, items) => "block{8 * size}({text_of(items)})"
+    :block(size, added, items) => "block{8 * size}+{added}({text_of(items)})"
   })
 
   words.join(" ")
@@ -262,14 +267,15 @@ fn Maker.add(edit self, nodes: [Node], starts_little: Bool) {
         for _ in 0..count { @add(body, is_little) }
       }
       :repeat(body, times) => for _ in 0..value_of(times, @fields) { @add(body, is_little) }
-      :block(size, items) => {
+      :block(size, added, items) => {
         before = (@record.bytes.size, @record.ints.size, @record.strings.size)
         @record.bytes.grow_by(size, 0)
         @add(items, is_little)
         inside = @record.bytes.split_off(before.0 + size)
-        if inside.size >= i128(1) << (8 * size) { @misfits.long_blocks.push(before) }
+        length = inside.size + added
+        if length >= i128(1) << (8 * size) { @misfits.long_blocks.push(before) }
         @record.bytes.truncate(before.0)
-        @add_number(inside.size, size, is_little)
+        @add_number(length, size, is_little)
         @record.bytes.append(inside)
       }
     }
@@ -305,7 +311,7 @@ pub fn read_record(nodes: [Node], input: [u8]) -> Record fails Unread {
   reader.record
 }
 
-// Finds where the record ends, by taking each block for a `str`.
+// Finds where the record ends, by skipping the bytes that each block's items have to fill.
 pub fn size_of_record(nodes: [Node], input: [u8]) -> Int fails Unread {
   var reader = Reader { input, size: input.size, looks_inside: false }
   reader.read(nodes, false)
@@ -348,12 +354,16 @@ fn Reader.read(edit self, nodes: [Node], starts_little: Bool) fails Unread {
         field = @bytes(value_of(times, @fields))
         @record.strings.push(field.cut(0).0)
       }
-      :block(size, _) if not @looks_inside => _ = @bytes(@number(size, is_little))
-      :block(size, items) => {
-        offset = @record.bytes.size
+      :block(size, added, _) if not @looks_inside => {
         length = @number(size, is_little)
-        @expect_room(length)
-        @blocks.push(OpenBlock { offset, end: @record.bytes.size + length })
+        if length > added { _ = @bytes(length - added) }
+      }
+      :block(size, added, items) => {
+        offset = @record.bytes.size
+        to_fill = @number(size, is_little) - added
+        if to_fill < 0 { fail :malformed(@size, offset) }
+        @expect_room(to_fill)
+        @blocks.push(OpenBlock { offset, end: @record.bytes.size + to_fill })
         @read(items, is_little)
         if @left_in_block() > 0 { fail :malformed(@size, offset) }
         @blocks.pop()
