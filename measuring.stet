@@ -6,8 +6,11 @@
 
 import ./counts { Scope, empty_scope, holds_scope, with_counts }
 import ./field_format { int_at, zero_from }
-import ./format { counts_at, group_at, record_at, scope_after, scope_with, step_at, steps_at }
+import ./format {
+  counts_at, group_at, record_at, room_at, scope_after, scope_with, step_at, steps_at,
+}
 import ./integers { Encoding }
+import ./lengths { BlockLength, with_length }
 import ./proofs/locality { same_step, same_steps }
 import ./proofs/repeats { rest_are_alike }
 import ./soundness { are_sound, is_sound }
@@ -72,12 +75,19 @@ pub inline fn measure_step(
     :sized_string(_, size) => advance(at, size.value(counts), 1)
     :counted_string(length) => capped(at + length.size + load_padded(length, input, at))
     :terminated_string => capped(at + size_before_zero(input, at) + 1)
-    // A length that's less than its extra is at fault, and its block ends just after it.
-    :block(length, _) => {
-      room = max(load_padded(length.encoding, input, at) - length.extra, 0)
-      capped(at + length.encoding.size + room)
-    }
+    :block(length, _) => measure_block(length, at, input)
   }
+}
+
+// A length that's less than its extra is at fault, and its block ends just after it.
+inline fn measure_block(length: BlockLength, at: Size, input: [u8]) -> Size {
+  proved require length.encoding.min == 0
+  claim result == min(at + length.encoding.size + room_at(length, input, at), max_size)
+
+  with_length(length.encoding, constant => {
+    room = u64(load_padded(constant, input, at)).saturating_sub(length.extra)
+    capped(at + constant.size + room)
+  })
 }
 
 inline fn size_before_zero(input: [u8], offset: Size) -> Size {
