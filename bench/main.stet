@@ -38,6 +38,7 @@ fn main() {
     buffer_size,
   )
   time("u32 block16(i16[*])", [1, 500] + [i128(-3); 500], [], buffer_size)
+  time("u8 block32+4(cstr)", [81], ["SELECT 1"], buffer_size)
 }
 
 // Each record gets its own first value, and those are added up to show that they all came back.

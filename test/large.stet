@@ -6,6 +6,7 @@ fn main() {
   many_records(2_000_000)
   one_large_record(1_000_000)
   deep_blocks(1_000_000)
+  longest_block()
 }
 
 fn many_records(count: Size) {
@@ -74,6 +75,29 @@ fn deep_blocks(rows: Size) {
   bytes[bytes.size - 1] = 1
   last_block = packing.Malformed { size: bytes.size, offset: bytes.size - 8 }
   check(failure(template, bytes) == :malformed(last_block), "the fault in the last block")
+}
+
+// A block's items and its number together reach the most that 24 bits can say.
+fn longest_block() {
+  template = packing.compile("u8 block24+4(bytes[*])")
+  blob = List.filled_by((1 << 24) - 4, i => u8.wrap(i))
+  longest = blob[1..]
+
+  var bytes = List.filled(1 << 24, u8(0xee))
+  size = template.pack([7], [longest], edit bytes)
+  check(size == 0xff_ffff and bytes[..4] == [7, 0xff, 0xff, 0xff], "the longest length")
+  check(template.needed(bytes[..4]) == longest.size, "the bytes that the longest block needs")
+
+  var ints = [i128(0)], found: [[u8]; 1] = [[]]
+  record = template.unpack(bytes, edit ints, edit found)
+  check(record.bytes == size and found[0] == longest, "the longest block's string")
+
+  _ = template.packed_size([7], [blob]) catch e {
+    check(e == :block_too_long(packing.Extent { bytes: 1, ints: 1 }), "the reason for the refusal")
+    return
+  }
+
+  panic("a block that's a byte too long was accepted")
 }
 
 // Unpacks with no room for values.
