@@ -3,7 +3,7 @@
 
 import ./columns { load_column, rows_per_block }
 import ./counts { Scope, empty_scope, holds_scope, with_counts }
-import ./field_format { bytes_at }
+import ./field_format { bits_at, bytes_at }
 import ./format {
   Reading, block_at, contents_in, count_to_fill, group_at, record_at, rest_at, rows_at, scope_after,
   scope_with, step_at, steps_at, stretch_at,
@@ -241,6 +241,13 @@ fn read_block(
   )
   claim if result is some(end) {
     is_within(end, input, ints, strings) and holds_scope(counts, scope)
+  }
+
+  // No other length is accepted, so one that's less than the extra never passes for an empty block.
+  claim if result is some(end) {
+    bits_at(length.encoding, input, start.bytes)
+      == end.bytes - (start.bytes + length.encoding.size) + length.extra
+      and end.bytes >= start.bytes + length.encoding.size
   }
 
   // The items are given only the block's own bytes.

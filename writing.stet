@@ -3,7 +3,7 @@
 
 import ./columns { rows_per_block, store_column }
 import ./counts { Scope, empty_scope, holds_scope, with_counts }
-import ./field_format { int_at, is_filled_out, string_at }
+import ./field_format { bits_at, int_at, is_filled_out, string_at }
 import ./fitting {
   is_record, stretch_fits, tally_group, tally_record, tally_rest, tally_rows, tally_scope,
   tally_step, tally_steps, with_counts_of,
@@ -199,6 +199,10 @@ fn write_block(
     output,
   )
   claim holds_scope(counts, scope)
+
+  // The length that's packed is exactly the items' bytes plus the extra, and never wraps around.
+  claim bits_at(length.encoding, output, start.bytes)
+    == result.bytes - (start.bytes + length.encoding.size) + length.extra
 
   first = Extent { ..start, bytes: start.bytes + length.encoding.size }
   steps = contents.steps
