@@ -36,6 +36,7 @@ Items are separated by whitespace.
 | `pad` | A byte that's written as zero, and ignored when it's read | None |
 | `( ITEMS )` | A group | Its items' values |
 | `block8( ITEMS )` `block16` `block24` `block32` `block64` | An unsigned length of that many bits, and then items that take exactly that many bytes | Its items' values |
+| `block8+NUMBER( ITEMS )` and so on | The same, but its length is the items' bytes plus that number | Its items' values |
 | `ITEM[COUNT]` | An integer, `str`, `cstr`, `pad`, group or block, that many times | Those of each repetition |
 | `ITEM[*]` | The same, until its block is full | How many times, and then those of each repetition |
 | `bytes[*]` | The rest of its block | A string |
@@ -48,7 +49,7 @@ A COUNT is a decimal number, or the name of an earlier unsigned integer in the s
     < bytes[4] size:u32 chars[16] (key:cstr > value:str16)[3] bytes[size]
 
 ## Blocks
-A block's length isn't a value: `pack` works it out, and `unpack` doesn't return it. It doesn't count itself, and has the byte order that's in force before the block. Otherwise a block is a group. It can be empty, named, repeated and nested, counts toward the 64 levels, can use earlier counts, and ends the names and the byte order that are set inside it.
+A block's length isn't a value: `pack` works it out, and `unpack` doesn't return it. It counts just the items' bytes, unless a `+` adds to it (see below), and has the byte order that's in force before the block. Otherwise a block is a group. It can be empty, named, repeated and nested, counts toward the 64 levels, can use earlier counts, and ends the names and the byte order that are set inside it.
 
 The last field or group directly in a block may have the count `*`. `ITEM[*]` repeats until the block is full, perhaps no times. How many times is an integer that fits a u64, comes just before the repetitions' values, and takes no bytes. `compile` refuses a `*` anywhere else, `chars[*]`, and an `ITEM[*]` whose item could take no bytes, as `(bytes[m])[*]` does when m is 0.
 
@@ -77,9 +78,29 @@ fn main() {
 }
 ```
 
-- **Too long.** If a block's items take more bytes than its length can say, `pack` and `packed_size` fail with `:block_too_long(before)`, which has how many `bytes`, `ints` and `strings` come before that block.
-- **Short input.** To find where a record ends and how much more it needs, a block counts just as a `str` with the same size of length does. What's inside isn't looked at, so a malformed record that's all there needs 0.
-- **Malformed.** A block is at fault if one of its items would pass its end, or if bytes are left over after them. An inner block that would pass the outer one's end is the outer one's fault, whatever it holds. `unpack` then fails with `:malformed(record)`. The next record starts after `record.size` bytes, and `record.offset` is where the faulty block's length is in this one. Of several faults, it's the first that's met in reading order.
+In many formats a length counts more than what follows it. For those, put `+` and a number after the block's word. Its length is then the bytes that its items take, plus that number, which takes no bytes and isn't a value. A PostgreSQL message's length counts its own four bytes:
+
+```stet
+import codec
+import you/packing
+
+fn main() {
+  query = packing.compile("u8 block32+4(cstr)")
+
+  var buffer = [u8(0); 64]
+  size = query.pack([81], ["SELECT 1"], edit buffer)  // 81 is the letter Q.
+  Console.print(codec.hex(buffer[..size]))  // 510000000d53454c454354203100, whose length is 9 + 4
+
+  Console.print("{query.needed(buffer[..5])}")  // 9
+}
+```
+
+The number is decimal, from 0 to the most that the length can say, which is 255 for `block8`. `+0` is the same as no `+`, and there may be whitespace on either side of the `+`. `compile` refuses a name in place of the number, a `-`, and a `+` anywhere else. Each block has its own number, as in a RADIUS packet, which is `u8 u8 block16+4(bytes[16] (u8 block8+2(bytes[*]))[*])`.
+
+- **Too long.** If a block's items' bytes, plus its number, are more than its length can say, `pack` and `packed_size` fail with `:block_too_long(before)`, which has how many `bytes`, `ints` and `strings` come before that block.
+- **Short input.** To find where a record ends and how much more it needs, a block counts just as a `str` with the same size of length does, once its number is taken from that length. What's inside isn't looked at, so a malformed record that's all there needs 0.
+- **Malformed.** A block is at fault if one of its items would pass its end, or if bytes are left over after them, or if its length is less than its number. An inner block that would pass the outer one's end is the outer one's fault, whatever it holds. `unpack` then fails with `:malformed(record)`. The next record starts after `record.size` bytes, and `record.offset` is where the faulty block's length is in this one. Of several faults, it's the first that's met in reading order.
+- **A length that's less than its number.** That block is at fault even if it has no items, and is taken to end just after its length. The sender may have meant the record to end elsewhere, so think twice before you read on from `record.size`.
 
 ## Calls
 | Call | What it does |
@@ -114,7 +135,7 @@ bench/main.stet gave these times for each record, through buffers of up to 200 M
 | `u8 str16 cstr` | 604 | 150 ns | 80 ns |
 | `u8 n:u8 (m:u8 u16[m])[n]`, which has no plan | 10 | 130 ns | 78 ns |
 
-Templates with blocks run by their steps. A block's length is written after its items, and no item is gone through again for each block around it, so nesting doesn't multiply a call's time. These times are from a later run, in which the last template above took 110 ns and 63 ns.
+Templates with blocks run by their steps, which are the same with a `+` as without. A block's length is written after its items, and no item is gone through again for each block around it, so nesting doesn't multiply a call's time. These times are from a later run, in which the last template above took 110 ns and 63 ns.
 
 | Template | Bytes | Pack | Unpack |
 |-|-:|-:|-:|
@@ -131,7 +152,7 @@ These hold for every compiled template and every input, whether a call runs the 
 - **Your buffer.** When `pack` refuses a record, the output is unchanged. When it succeeds, nothing changes past the size that it returns. When `unpack` succeeds, your slices are unchanged past the record's values.
 - **Padding.** `pack` writes zeros for each `pad`, and in all the rest of a `chars` field. The same values give the same bytes, whatever the buffer held before.
 - **Short input.** A record that's cut anywhere before its end is `:incomplete`, and a whole one never is. `unpack` succeeds exactly when the record is whole, no block is at fault, and your slices have room for its values.
-- **Blocks.** In a record that's packed or unpacked, each block's length is exactly the bytes that its items take, and its values come from those bytes alone. Where a record ends depends on a block's length, and not on what's inside.
+- **Blocks.** In a record that's packed or unpacked, each block's length is exactly the bytes that its items take plus its number, if it has one, and its values come from those bytes alone. So a length never wraps around, and one that's less than its number is never accepted. Where a record ends depends on a block's length, and not on what's inside.
 - **Malformed records.** A whole record with a faulty block is `:malformed`, however small your slices are, and no other record is. The error has the record's exact size, and the offset of the first fault in reading order. Any less of that record is `:incomplete`, and what follows it makes no difference.
 - **Too little room.** If the values are valid and the output is too small, `pack` fails with `:output_too_small` and the record's exact size. `unpack`'s `:too_many_values` has the record's exact numbers of bytes and values, up to 2^56.
 - **`needed`.** However the record goes on, it takes at least that many more bytes. That many zeros would finish it, though perhaps as a malformed one, unless it would then have 2^56 bytes or more.
@@ -148,7 +169,7 @@ They start from the compiled steps, and not from a template's text. That a plan 
 **Checked as each template is compiled.** Each count is unsigned and in scope, no repeat is empty, whatever `*` repeats takes a byte, and each field is inside its stretch. If a bug in the parser broke one of these, `compile` would panic.
 
 **Only tested:**
-- That `compile` gives the steps that the text describes, and doesn't panic as it makes the steps and the plan.
+- That `compile` gives the steps that the text describes, with the number after each `+`, and doesn't panic as it makes the steps and the plan.
 - That a word such as `i24` has the size, range and byte order that it says. The code and the proofs share that table.
 - That an error's index is of the very value that doesn't fit, and that a string is too long and not too short, or the other way around. Also that a count which doesn't fit its field is refused as that, and not for the values or bytes that it would call for.
 - That `:block_too_long` is only given for a block that's too long, with exactly what comes before it. The proofs only say that the values don't fit, and that the place is within the record.
