@@ -246,7 +246,7 @@ fn read_block(
   // No other length is accepted, so one that's less than the extra never passes for an empty block.
   claim if result is some(end) {
     bits_at(length.encoding, input, start.bytes)
-      == end.bytes - (start.bytes + length.encoding.size) + length.extra
+        == end.bytes - (start.bytes + length.encoding.size) + length.extra
       and end.bytes >= start.bytes + length.encoding.size
   }
 
