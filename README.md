@@ -144,11 +144,11 @@ Templates with blocks run by their steps, which are the same with a `+` as witho
 | `u32 block16(i16[*])` | 1006 | 440 ns | 330 ns |
 
 ## What's proved
-These hold for every compiled template and every input, whether a call runs the plan or the steps. proved.stet has the rules about two calls, and packing.stet has each call's own claims.
+These hold for every compiled template and every input. They all rest on two things that are only tested: that `compile` builds the template that your text describes, and that a word such as `i24` has the size, range and byte order that it says.
 
 - **The round trip.** A record that `pack` accepts is unpacked to the same values and the same size, whatever follows it in the buffer.
 - **Refusals.** `pack` succeeds exactly when there's a value for each field and no more, each one fits, no block is too long for its length, and the output has room. `packed_size` accepts the same values, and gives the same size. Whatever `unpack` returns can be packed again.
-- **The reason.** Invalid values never get `:output_too_small`. An error's index is within your slice, values are only called too few or too many if they are, and `:too_large` means more than 2^56 bytes.
+- **The reason.** Values that don't fit never get `:output_too_small`. Values are only called too few or too many if they are, and `:too_large` means more than 2^56 bytes. An error's index is within your slice, but that an error points to the very value or block at fault is only tested.
 - **Your buffer.** When `pack` refuses a record, the output is unchanged. When it succeeds, nothing changes past the size that it returns. When `unpack` succeeds, your slices are unchanged past the record's values.
 - **Padding.** `pack` writes zeros for each `pad`, and in all the rest of a `chars` field. The same values give the same bytes, whatever the buffer held before.
 - **Short input.** A record that's cut anywhere before its end is `:incomplete`, and a whole one never is. `unpack` succeeds exactly when the record is whole, no block is at fault, and your slices have room for its values.
@@ -156,26 +156,23 @@ These hold for every compiled template and every input, whether a call runs the 
 - **Malformed records.** A whole record with a faulty block is `:malformed`, however small your slices are, and no other record is. The error has the record's exact size, and the offset of the first fault in reading order. Any less of that record is `:incomplete`, and what follows it makes no difference.
 - **Too little room.** If the values are valid and the output is too small, `pack` fails with `:output_too_small` and the record's exact size. `unpack`'s `:too_many_values` has the record's exact numbers of bytes and values, up to 2^56.
 - **`needed`.** However the record goes on, it takes at least that many more bytes. That many zeros would finish it, though perhaps as a malformed one, unless it would then have 2^56 bytes or more.
-- **Each field.** In both the plans and the steps, an integer, `bytes` or `chars` value passes its field's test exactly when it would be read back the same. A plan's test of a string also needs the draft to be zeros there, which is proved too.
-- **Hostile input.** No bytes or values make `pack`, `packed_size`, `unpack` or `needed` panic or loop forever. However large its count is, a group runs at most once more than there are bytes and values for it to take, or at most 384 times in a draft.
-- **Any text.** `compile` always ends, and no text makes its parser panic.
-- **Memory.** Running a template's steps or its plan never allocates. The scratch list above is made before the steps run.
+- **Each field.** An integer, `bytes` or `chars` value fits its field exactly when it would be read back the same.
+- **Hostile input.** No bytes or values make `pack`, `packed_size`, `unpack` or `needed` panic or loop forever. That the deepest nesting fits on the stack is only tested.
+- **Huge counts.** Whatever its count says, a group repeats no more than about once for each byte and value in the slices that you pass, or 384 times if that's more. How long a whole call takes isn't proved.
+- **Any text.** `compile` always ends, and no text makes it panic while parsing. That it doesn't panic afterward, as it builds the template, is only tested.
+- **Memory.** The code that goes through a record's fields never allocates. That the rest of a call allocates nothing but the scratch list (see Speed) is only checked by hand.
 
-The proofs tie all the code to one slow description of a record, in field_format.stet and format.stet, and to one of the values that fit, in fitting.stet. The lemmas are in proofs/.
+The rules hold whether a call runs the plan or the steps. proved.stet has those about two calls, and packing.stet has each call's own claims. The proofs tie all the code to one slow description of a record, in field_format.stet and format.stet, and to one of the values that fit, in fitting.stet. The lemmas are in proofs/.
 
 ## Where the proofs stop
-They start from the compiled steps, and not from a template's text. That a plan means the same as its steps is proved, and so is that their fields don't overlap.
+These are the gaps that the rules above don't name.
 
-**Checked as each template is compiled.** Each count is unsigned and in scope, no repeat is empty, whatever `*` repeats takes a byte, and each field is inside its stretch. If a bug in the parser broke one of these, `compile` would panic.
+**Checked as each template is compiled.** The proofs rely on a few facts about a compiled template, such as that each named count comes from an earlier unsigned integer, and that whatever `*` repeats takes a byte. If a bug broke one of them, `compile` would panic.
 
 **Only tested:**
-- That `compile` gives the steps that the text describes, with the number after each `+`, and doesn't panic as it makes the steps and the plan.
-- That a word such as `i24` has the size, range and byte order that it says. The code and the proofs share that table.
-- That an error's index is of the very value that doesn't fit, and that a string is too long and not too short, or the other way around. Also that a count which doesn't fit its field is refused as that, and not for the values or bytes that it would call for.
-- That `:block_too_long` is only given for a block that's too long, with exactly what comes before it. The proofs only say that the values don't fit, and that the place is within the record.
-- That groups and blocks nested 64 deep fit on the stack. The proofs leave out running out of it.
-- That a plan packs small records itself and doesn't leave them to the steps.
+- That `pack` gives the right kind of error for a value that doesn't fit. A string that's too long isn't called too short, or the other way around, and `:block_too_long` is only given for a block that's too long. A count that doesn't fit its field is refused as that, and not for the values or bytes that it would call for.
+- That small records are packed by the faster code, when their template has a plan.
 
-**Only checked by hand:** how long a call takes, including that nesting doesn't multiply it, and that it allocates nothing around its steps but the scratch list.
+**Only checked by hand:** the times under Speed, and that nesting doesn't multiply them.
 
 The tests compare the package with a plain model, and plans with steps, on made-up templates, cut-off records and damaged input. They also compare it with bytes from Python's `struct` and Perl's `pack`. tests/blocks.tests has blocks whose bytes are worked out by hand. tests/texts.tests compiles odd and mistyped templates. tests/limits.tests goes through the sizes on both sides of each point where the code changes its method.
