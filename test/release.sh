@@ -1,0 +1,38 @@
+#!/bin/sh
+# Releases programs that import the package, each from a project of its own. Such a release proves
+# the package's claims again, and can fail where the package's own `stet prove` passes.
+set -eu
+. test/importers/project.sh
+
+# Writes README.md's programs to readme_1.txt and so on.
+awk -v work="$work" '
+  /^```$/ { file = "" }
+  file { print > file }
+  /^```stet$/ { file = work "/readme_" ++count ".txt" }
+' README.md
+
+release point < "$work/readme_1.txt"
+prints point "[7, 2, -1, 500] gull
+8"
+
+release client_hello < "$work/readme_2.txt"
+prints client_hello "61 bytes, with the suites [4865, 4866]"
+
+release query < "$work/readme_3.txt"
+prints query "510000000d53454c454354203100
+9"
+
+release pack_only < test/importers/pack_only.stet
+prints pack_only 07
+
+release unpack_only < test/importers/unpack_only.stet
+prints unpack_only 7
+
+release all_calls < test/importers/all_calls.stet
+prints all_calls "packed 14 of 14
+needs 0
+[81] SELECT 1" "u8 block32+4(cstr)"
+
+release sizes_only < test/importers/sizes_only.stet
+prints sizes_only "9
+14"
