@@ -4,6 +4,11 @@
 set -eu
 . test/importers/project.sh
 
+# This one needs the most claims, so the others reuse its proofs.
+release relies_on_claims < test/importers/relies_on_claims.stet
+prints relies_on_claims "true
+true" "u8 block32+4(cstr)"
+
 # Writes README.md's programs to readme_1.txt and so on.
 awk -v work="$work" '
   /^```$/ { file = "" }
