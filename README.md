@@ -1,7 +1,7 @@
 # packing
 Describe a binary record in a line of text, compile it once, and then pack and unpack millions of them through your own slices.
 
-Add the package with `stet add DIR you/packing`, where DIR is this folder.
+Add the package with `stet add DIR you/packing`, where DIR is this folder. Your first `stet release` proves the package's claims again for your program, which takes about half a minute on four cores.
 
 ```stet
 import you/packing
@@ -175,4 +175,4 @@ These are the gaps that the rules above don't name.
 
 **Only checked by hand:** the times under Speed, and that nesting doesn't multiply them.
 
-The tests compare the package with a plain model, and plans with steps, on made-up templates, cut-off records and damaged input. They also compare it with bytes from Python's `struct` and Perl's `pack`. tests/blocks.tests has blocks whose bytes are worked out by hand. tests/texts.tests compiles odd and mistyped templates. tests/limits.tests goes through the sizes on both sides of each point where the code changes its method.
+The tests compare the package with a plain model, and plans with steps, on made-up templates, cut-off records and damaged input. They also compare it with bytes from Python's `struct` and Perl's `pack`. tests/blocks.tests has blocks whose bytes are worked out by hand. tests/texts.tests compiles odd and mistyped templates. tests/limits.tests goes through the sizes on both sides of each point where the code changes its method. test/release.sh releases the programs on this page and a few others, each from a project of its own, and slow/release_every_mix.sh does that for every mix of the five calls.

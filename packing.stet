@@ -118,7 +118,7 @@ pub inline fn Template.pack(self, ints: [i128], strings: [[u8]], edit output: [u
 
   if @plan is some(plan)
       and fast_writing.write_record(plan, ints, strings, edit output) is some(size) {
-    proof record_repacks(self, output, ints, strings)
+    proof record_repacks(self, output, Values { ints, strings })
     return size
   }
 
@@ -262,17 +262,11 @@ internal proof fn record_is_local(template: Template, a: [u8], b: [u8]) {
 }
 
 // Clean records that have the same values have the same bytes.
-internal proof fn record_is_unique(
-  template: Template,
-  a: [u8],
-  b: [u8],
-  ints: [i128],
-  strings: [[u8]],
-) {
+internal proof fn record_is_unique(template: Template, a: [u8], b: [u8], values: Values) {
   spec record = template.record_at(a)
 
   require record == template.record_at(b), record.is_clean, record.fault is none
-  require record.ints == ints, record.strings == strings
+  require record.ints == values.ints, record.strings == values.strings
 
   claim locality.agree(a, 0, b, 0, record.size)
 
@@ -285,18 +279,21 @@ internal proof fn record_is_unique(
     a,
     b,
     0,
-    Values { ints, strings },
+    values,
     0,
     0,
   )
 }
 
-internal proof fn record_repacks(template: Template, input: [u8], ints: [i128], strings: [[u8]]) {
+// Values that are read from a record can be packed again. They come as a `Values`, whose lists have
+// code's limits. A lemma's own lists have none, and an importer's release doesn't infer them.
+internal proof fn record_repacks(template: Template, input: [u8], values: Values) {
   spec record = template.record_at(input)
 
-  require record.size <= input.size, record.is_all(record.size, ints, strings)
+  require record.size <= steps.max_size, record.is_all(record.size, values.ints, values.strings)
 
-  claim template.accepts(ints, strings) and template.size_for(ints, strings) == record.size
+  claim template.accepts(values.ints, values.strings)
+    and template.size_for(values.ints, values.strings) == record.size
 
   program = template.program
   repacking.steps_repack(
@@ -306,7 +303,7 @@ internal proof fn record_repacks(template: Template, input: [u8], ints: [i128], 
     program.slot_count,
     input,
     0,
-    Values { ints, strings },
+    values,
     0,
     0,
   )

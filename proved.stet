@@ -2,7 +2,7 @@
 // for every template.
 
 import ./packing { Extent, Template }
-import ./steps { max_size }
+import ./steps { Values, max_size }
 
 // However the record goes on, it takes at least as many more bytes as were asked for.
 pub proof fn never_asks_for_too_much(template: Template, start: [u8], whole: [u8]) {
@@ -54,7 +54,7 @@ pub fn packs_the_same_anywhere(
 
   a_size = template.pack(ints, strings, edit a) catch _ { return true }
   b_size = template.pack(ints, strings, edit b) catch _ { return b.size < a_size }
-  proof packing.record_is_unique(template, a, b, ints, strings)
+  proof packing.record_is_unique(template, a, b, Values { ints, strings })
   a[..a_size] == b[..b_size]
 }
 
@@ -129,7 +129,11 @@ pub fn can_be_packed_again(
 
   var ints = List.filled(room.ints, i128(0)), strings = List<[u8]>.filled(room.strings, [])
   record = template.unpack(input, edit ints, edit strings) catch _ { return true }
-  proof packing.record_repacks(template, input, ints[..record.ints], strings[..record.strings])
+  proof packing.record_repacks(template, input, Values {
+    ints: ints[..record.ints],
+    strings: strings[..record.strings],
+  })
+
   size = template.pack(ints[..record.ints], strings[..record.strings], edit output) catch _ {
     return false
   }

@@ -1,9 +1,12 @@
 // Lemmas about filling a block. Each repetition takes a byte, so only one count of them does that.
+//
+// They use `times_begun`, and not `count_to_fill(:group(body), …)`. A lemma's list may be too long
+// to keep in a `Rest`, and an importer's release doesn't infer that it isn't.
 
 import ../field_format { bits_at, bytes_at }
 import ../format {
   Reading, block_at, contents_in, count_in, count_to_fill, group_at, rest_at, room_at, scope_after,
-  step_at, steps_at,
+  step_at, steps_at, times_begun,
 }
 import ../lengths { BlockLength }
 import ../soundness { are_sound_contents, is_sound_rest, take_a_byte, takes_a_byte }
@@ -56,10 +59,10 @@ pub proof fn last_repetition(
   scope: [u64],
 ) {
   require take_a_byte(body), count >= 0, group_at(body, count, input, at, scope).size == room
-  claim count_to_fill(:group(body), room, input, at, scope) == count
+  claim times_begun(body, room, room, input, at, scope) == count
 
   group_has_bytes(body, count, input, at, scope)
-  found = count_to_fill(:group(body), room, input, at, scope)
+  found = times_begun(body, room, room, input, at, scope)
   if found > count { group_grows(body, count, found - 1, input, at, scope) }
 }
 
@@ -73,7 +76,7 @@ pub proof fn next_repetition(
   scope: [u64],
 ) {
   require take_a_byte(body), done >= 0, group_at(body, done, input, at, scope).size < room
-  claim done < count_to_fill(:group(body), room, input, at, scope)
+  claim done < times_begun(body, room, room, input, at, scope)
 
   group_has_bytes(body, done, input, at, scope)
 }
