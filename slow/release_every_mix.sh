@@ -2,7 +2,7 @@
 # Releases a program for every mix of the package's calls, since the claims that a release proves
 # depend on the calls that it makes. Run it from the package's folder.
 set -eu
-. test/importers/project.sh
+. importers/project.sh
 
 # Writes a program that compiles a template, and makes just these calls with it.
 program_with() {

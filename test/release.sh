@@ -2,10 +2,10 @@
 # Releases programs that import the package, each from a project of its own. Such a release proves
 # the package's claims again, and can fail where the package's own `stet prove` passes.
 set -eu
-. test/importers/project.sh
+. importers/project.sh
 
 # This one needs the most claims, so the others reuse its proofs.
-release relies_on_claims < test/importers/relies_on_claims.stet
+release relies_on_claims < importers/relies_on_claims.stet
 prints relies_on_claims "true
 true" "u8 block32+4(cstr)"
 
@@ -27,17 +27,17 @@ release query < "$work/readme_3.txt"
 prints query "510000000d53454c454354203100
 9"
 
-release pack_only < test/importers/pack_only.stet
+release pack_only < importers/pack_only.stet
 prints pack_only 07
 
-release unpack_only < test/importers/unpack_only.stet
+release unpack_only < importers/unpack_only.stet
 prints unpack_only 7
 
-release all_calls < test/importers/all_calls.stet
+release all_calls < importers/all_calls.stet
 prints all_calls "packed 14 of 14
 needs 0
 [81] SELECT 1" "u8 block32+4(cstr)"
 
-release sizes_only < test/importers/sizes_only.stet
+release sizes_only < importers/sizes_only.stet
 prints sizes_only "9
 14"
