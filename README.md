@@ -20,7 +20,7 @@ fn main() {
 }
 ```
 
-A record's values are two flat lists, in the template's order: its integers and its strings. Integers are i128s, so that every u64 and every i64 is exact, and you can pass any integer where one is expected. Strings are any bytes. demo/main.stet reads records from a stream.
+A record's values are two flat lists, in the template's order: its integers and its strings. Integers are i128s, so that every u64 and every i64 is exact, and you can pass any integer where one is expected. Strings are any bytes. demo/main.stet reads small records from a stream, and Long records, below, has a loop for large ones.
 
 ## Templates
 Items are separated by whitespace.
@@ -111,7 +111,61 @@ The number is decimal, from 0 to the most that the length can say, which is 255 
 | `unpack(input, edit ints, edit strings)` | Reads the record at the start of the input, and returns how many `bytes`, `ints` and `strings` it has. The strings borrow the input. It fails with `:incomplete(more)` if the input is short, or else `:malformed(record)` if a block is at fault, or else `:too_many_values(record)` if the slices are short. A call that fails may have overwritten some values. |
 | `needed(input)` | Returns the fewest further bytes that could complete the record, or 0 if it's whole. It's the `more` of `:incomplete`. Ask again once they've come, since they may hold more counts. |
 
-A sender can make `needed` as large as it likes, so compare it with your own limit before you allocate. The same goes for the numbers in `unpack`'s `:too_many_values`, since an empty `bytes` or `chars` takes no input: with `n:u64 m:u8 (bytes[m])[n]`, nine bytes can call for 2^40 strings. Each call starts from the record's first byte, and an unfinished `cstr` may need only one more, so for long records read whatever has arrived, and not just what's needed.
+A sender can make `needed` as large as it likes, so compare it with your own limit before you allocate. The same goes for the numbers in `unpack`'s `:too_many_values`, since an empty `bytes` or `chars` takes no input: with `n:u64 m:u8 (bytes[m])[n]`, nine bytes can call for 2^40 strings.
+
+## Long records
+Each call starts from the record's first byte, so asking after every piece of a long record takes time that grows with the square of its size. Do two things: take whatever has arrived, and don't call `needed` or `unpack` again until at least the bytes that it asked for are there. Put a limit on the record's size too.
+
+```stet
+import you/packing { Template }
+
+type ReceiveError = too_large | ended_early
+
+// Reads until the buffer starts with a whole record of at most `limit` bytes, and returns how often
+// it asked. `next_piece` returns whatever has arrived, or none once the stream has ended.
+fn receive(
+  template: Template,
+  edit buffer: List<u8>,
+  limit: Size,
+  next_piece: fn() -> [u8]?,
+) -> Int {
+  var wanted = 1, asks = 0
+  loop {
+    // Take all that has arrived, and don't ask again until the bytes that were asked for are there.
+    while buffer.size < wanted {
+      buffer.extend(next_piece() else fail ReceiveError.ended_early)
+    }
+
+    start = buffer.first_items(limit)
+    more = template.needed(start)
+    asks += 1
+    if more == 0 { return asks }
+
+    wanted = start.size + more
+    if wanted > limit { fail ReceiveError.too_large }
+  }
+}
+
+fn main() {
+  template = packing.compile("n:u32 (u16 str8)[n]")
+  ints = [i128(500_000)] + List.filled(500_000, i128(7))
+  strings = List<[u8]>.filled(500_000, "heron")
+  var sent = List.filled(template.packed_size(ints, strings), u8(0))
+  _ = template.pack(ints, strings, edit sent)
+
+  var pieces = sent.chunks(1460), buffer = List<u8>()
+  asks = receive(template, edit buffer, 8_000_000, () => pieces.next())
+
+  // 4000004 bytes, after asking 17 times
+  Console.print("{buffer.size} bytes, after asking {asks} times")
+}
+```
+
+That record comes in 2,740 pieces. This loop took 0.02 s, where asking after each piece took 1.3 s. Next, `unpack` the buffer, and remove the record's `bytes` from its front. Whatever is left is the start of the next record.
+
+**Waiting can't help a `cstr`,** since an unfinished one may need only one more byte. If it arrives a byte at a time then it's gone through again for each, which takes time that grows with the square of its length. One of 64 KB took 0.02 s, but one of 1 MB has taken from 4 s to 16 s. The sender chooses the pieces, so a receiver needs the limit, and should set it by the time that it can spare as well as the memory. A `cstr` inside a block has no such cost, since the block's length says how much to wait for.
+
+Waiting also helps less with a repeat of long strings, since those that haven't begun are taken to be empty. With `n:u32 cstr[n]`, 4,000 strings of 1,000 bytes that arrived a byte at a time took 1.4 s.
 
 ## Speed
 Neighboring fields of fixed size share one bounds check, as do all the repetitions of a group of them. A repeat of more than 64 values or 65,536 bytes, or a string field of more than that many bytes, has a check of its own, and a group around it is then checked for each repetition. Only `compile` allocates, unless a template takes counts from more than eight different fields, which costs a small scratch list in each call. Blocks allocate nothing, and a `*` isn't one of those counts.
@@ -171,8 +225,9 @@ These are the gaps that the rules above don't name.
 
 **Only tested:**
 - That `pack` gives the right kind of error for a value that doesn't fit. A string that's too long isn't called too short, or the other way around, and `:block_too_long` is only given for a block that's too long. A count that doesn't fit its field is refused as that, and not for the values or bytes that it would call for.
+- That the loop under Long records keeps to its limit, and asks no more often than a receiver that reads just what's needed. It's in demo/long_record.stet.
 - That small records are packed by the faster code, when their template has a plan.
 
-**Only checked by hand:** the times under Speed, and that nesting doesn't multiply them.
+**Only checked by hand:** the times under Long records and Speed, and that nesting doesn't multiply them.
 
 The tests compare the package with a plain model, and plans with steps, on made-up templates, cut-off records and damaged input. They also compare it with bytes from Python's `struct` and Perl's `pack`. tests/blocks.tests has blocks whose bytes are worked out by hand. tests/texts.tests compiles odd and mistyped templates. tests/limits.tests goes through the sizes on both sides of each point where the code changes its method. test/release.sh releases the programs on this page and a few others, each from a project of its own, and slow/release_every_mix.sh does that for every mix of the five calls.

@@ -10,15 +10,20 @@ fn receive(
   limit: Size,
   next_piece: fn() -> [u8]?,
 ) -> Int {
-  var asks = 0
+  var wanted = 1, asks = 0
   loop {
-    buffer.extend(next_piece() else fail ReceiveError.ended_early)
+    // Take all that has arrived, and don't ask again until the bytes that were asked for are there.
+    while buffer.size < wanted {
+      buffer.extend(next_piece() else fail ReceiveError.ended_early)
+    }
 
     start = buffer.first_items(limit)
     more = template.needed(start)
     asks += 1
     if more == 0 { return asks }
-    if start.size + more > limit { fail ReceiveError.too_large }
+
+    wanted = start.size + more
+    if wanted > limit { fail ReceiveError.too_large }
   }
 }
 

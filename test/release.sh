@@ -27,6 +27,11 @@ release query < "$work/readme_3.txt"
 prints query "510000000d53454c454354203100
 9"
 
+# The tests of demo/long_record.stet are only about README.md's loop if that's the same program.
+sed 's|^import you/|import |' "$work/readme_4.txt" | diff - demo/long_record.stet
+release long_record < "$work/readme_4.txt"
+prints long_record "4000004 bytes, after asking 17 times"
+
 release pack_only < importers/pack_only.stet
 prints pack_only 07
 
