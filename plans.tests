@@ -1,5 +1,6 @@
 import ./steps
 import ./syntax
+import ./tests/model { Node, Times }
 
 fn shape(text: Str) -> Text {
   plan_of(steps.compile(syntax.parse(text))).map(plan => describe(plan)) else "none"
@@ -37,4 +38,62 @@ test shape {
 
 test "parentheses around a switch of byte order aren't a nested repeat" {
   expect shape("u32 n:u8 (u16 (< str16))[n]") == "entries"
+}
+
+// These are README.md's conditions for a plan, under Speed. Change the two together.
+fn is_promised_a_plan(nodes: [Node]) -> Bool {
+  fields = ungrouped(nodes)
+  is_tiny = fields.all(node => node is :integer(..) | :pad)
+    and fields.count(node => node is :integer(..)) <= 2
+  not is_tiny and has_simple_counts(fields)
+}
+
+fn has_simple_counts(fields: [Node]) -> Bool {
+  var just_before = List<Text>()
+  for node in fields {
+    if count_of(node) is some(:name(name)) and not just_before.has(name) { return false }
+    match node {
+      :block(..) => return false
+      :repeat(body, times) => {
+        inner = ungrouped(body)
+        if inner.any(each => each is :repeat(..)) or not has_simple_counts(inner) { return false }
+        if inner is [:pad] and not (times is :number(count) and count <= 65_536) { return false }
+        just_before.clear()
+      }
+      :integer(name, _, _) => just_before.push(name)
+      :str(_) | :cstr | :bytes(:name(_)) | :chars(:name(_)) => just_before.clear()
+      else => {}
+    }
+  }
+
+  true
+}
+
+// Replaces each group that comes once with its items, and leaves out switches of byte order.
+fn ungrouped(nodes: [Node]) -> List<Node> {
+  nodes.flat_map(node => match node {
+    :repeat(body, :number(1)) => ungrouped(body)
+    :order(_) => []
+    else => [node]
+  })
+}
+
+fn count_of(node: Node) -> Times? {
+  match node {
+    :bytes(times) | :chars(times) | :repeat(_, times) => times
+    else => none
+  }
+}
+
+test "a reader of README.md can tell whether a repeat of strings has a plan" {
+  n = Node.integer("n", 1, false)
+  sized = [Node.integer("m", 1, false), :bytes(:name("m"))]
+  expect_as_promised([n, :repeat([:str(1)], :name("n"))], "group")
+  expect_as_promised([n, :repeat(sized, :name("n"))], "none")
+  expect_as_promised([:repeat(sized, :number(3))], "none")
+}
+
+fn expect_as_promised(nodes: [Node], expected: Str) {
+  expect shape(model.text_of(nodes)) == expected
+  expect is_promised_a_plan(nodes) == (expected != "none")
 }
