@@ -1,3 +1,4 @@
+import random { Rng }
 import ./steps
 import ./syntax
 import ./tests/model { Node, Times }
@@ -96,4 +97,56 @@ test "a reader of README.md can tell whether a repeat of strings has a plan" {
 fn expect_as_promised(nodes: [Node], expected: Str) {
   expect shape(model.text_of(nodes)) == expected
   expect is_promised_a_plan(nodes) == (expected != "none")
+}
+
+// Makes a short template, whose counts are on both sides of each limit in README.md's conditions.
+fn any_nodes(edit rng: Rng, outer_names: [Text], tag: Str) -> List<Node> {
+  numbers = [0, 1, 2, 3, 16, 17, 32, 33, 64, 65, 32_768, 32_769, 65_536, 65_537]
+  var nodes = List<Node>(), names = copy outer_names
+  for i in 0..rng.below(6 - min(2 * tag.size, 3)) {
+    times: Times = if names.size > 0 and rng.below(2) == 0 {
+      :name(names[rng.below(names.size)])
+    } else {
+      :number(numbers[rng.below(if rng.below(2) == 0 { 4 } else { numbers.size })])
+    }
+
+    nodes.push(match rng.below(if tag.size < 3 { 24 } else { 16 }) {
+      0..=5 => {
+        names.push("n{tag}{i}")
+        :integer("n{tag}{i}", 1 + rng.below(2), false)
+      }
+      6 => :order(true)
+      7 | 8 => :pad
+      9 => :str(1)
+      10 => :cstr
+      11 | 12 => :bytes(times)
+      13 => :chars(times)
+      14 | 15 => :repeat([:pad], times)
+      16 => :block(1, 0, [])
+      else => :repeat(any_nodes(edit rng, names, "{tag}{i}"), times)
+    })
+  }
+
+  nodes
+}
+
+// The template is empty, or has a repeat that's empty or comes no times.
+fn has_empty_part(nodes: [Node]) -> Bool {
+  fields = ungrouped(nodes)
+  fields.is_empty()
+    or fields.any(
+      node => node is :repeat(body, times) and (times is :number(0) or has_empty_part(body))
+    )
+}
+
+test "a template gets a plan if README.md says so, and otherwise doesn't" (seed: Int) {
+  var rng = random.new(seed)
+  for _ in 0..50 {
+    nodes = any_nodes(edit rng, [], "")
+    text = model.text_of(nodes)
+    is_promised = is_promised_a_plan(nodes)
+    if is_promised or not has_empty_part(nodes) {
+      expect (text, shape(text) != "none") == (text, is_promised)
+    }
+  }
 }
