@@ -12,6 +12,7 @@
 6. No input, however false its lengths and counts, makes a call crash, hang or allocate memory for them.
 7. A block's length is always exactly the bytes that its items take, plus the number after its `+` if it has one. I can't pack a record where it isn't, and unpacking never accepts one, or takes a block's values from outside it.
 8. A program that imports the package as README.md says can be released, whichever of the five calls it makes.
+9. What README.md says about speed is true, so every template that meets its conditions gets a plan.
 
 ## Other rules
 - A record of more than 2^56 bytes can't be held in any memory. `pack` refuses it as `:too_large`, which it may do even if one of its blocks is too long as well. `unpack` and `needed` treat it as incomplete, and ask for what would bring it to 2^56 bytes.

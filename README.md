@@ -170,7 +170,16 @@ Waiting also helps less with a repeat of long strings, since those that haven't 
 ## Speed
 Neighboring fields of fixed size share one bounds check, as do all the repetitions of a group of them. A repeat of more than 64 values or 65,536 bytes, or a string field of more than that many bytes, has a check of its own, and a group around it is then checked for each repetition. Only `compile` allocates, unless a template takes counts from more than eight different fields, which costs a small scratch list in each call. Blocks allocate nothing, and a `*` isn't one of those counts.
 
-`compile` turns every template into general steps. Most also get a plan, which is faster code for common shapes, and moves up to four integers at once. A template gets one if it has no blocks, its repeats aren't nested, each count is among the fixed fields just before its use, and its `pad`s have fixed counts of at most 65,536. One of just one or two integers is quicker without. A plan packs a record of up to 384 bytes and 32 strings in one pass, through a draft on the stack, so long as no `str` has more than 255 bytes. Any other record is packed by the steps, which test it and then write it.
+`compile` turns every template into general steps. Most also get a plan, which is faster code for common shapes, and moves up to four integers at once. Which ones do depends on their *fixed fields*. Those are integers, `pad`, a `bytes` or `chars` whose size is a number up to 65,536, and a repeat of fixed fields whose count is a number, if it comes to at most 64 values and 65,536 bytes. A group that comes once counts as just its items. A template gets a plan if all of these hold:
+
+- It has no blocks.
+- Each repeat that isn't a fixed field holds only fixed fields, `str`s and `cstr`s, and has a value among them. So `n:u8 str8[n]` gets a plan. `n:u8 (m:u8 bytes[m])[n]` and `(m:u8 bytes[m])[3]` get none, since `bytes[m]` isn't fixed. `n:u8 pad[n]` gets none, since `pad` has no value.
+- Only fixed fields come between a named count and each use of it. So `n:u8 u16 u8[n]` gets a plan, and `n:u8 cstr u8[n]` gets none.
+- If all its fields are fixed, it has a string or at least three integers. For less than that, the steps are quicker.
+
+No other template gets one, unless it's empty or has a repeat of nothing, such as `cstr[0]`.
+
+A plan packs a record of up to 384 bytes and 32 strings in one pass, through a draft on the stack, so long as no `str` has more than 255 bytes. Any other record is packed by the steps, which test it and then write it.
 
 Compiling takes time and memory in proportion to the text. Short repeats are written out, so a contrived template can take 8 KB for each byte of its text. If templates come from strangers, limit their size.
 
@@ -226,7 +235,7 @@ These are the gaps that the rules above don't name.
 **Only tested:**
 - That `pack` gives the right kind of error for a value that doesn't fit. A string that's too long isn't called too short, or the other way around, and `:block_too_long` is only given for a block that's too long. A count that doesn't fit its field is refused as that, and not for the values or bytes that it would call for.
 - That the loop under Long records keeps to its limit, and asks no more often than a receiver that reads just what's needed. It's in demo/long_record.stet.
-- That small records are packed by the faster code, when their template has a plan.
+- Which templates get a plan, and that their small records are then packed by the faster code.
 
 **Only checked by hand:** the times under Long records and Speed, and that nesting doesn't multiply them.
 

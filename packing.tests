@@ -220,6 +220,13 @@ test "a string can carry its own length, or end with a zero" {
   expect unpacked_strings(text, bytes) == ["a\0", "b", "c", "de", ""]
 }
 
+test "a group that sizes its own string has the same bytes as a str" {
+  strings: [[u8]; 3] = ["ab", "abc", "abcd"]
+  bytes = hex("03 02 6162 03 616263 04 61626364")
+  expect packed("n:u8 (m:u8 bytes[m])[n]", [3, 2, 3, 4], strings) == bytes
+  expect packed("n:u8 str8[n]", [3], strings) == bytes
+}
+
 test "a string's length has to fit its prefix, and a cstr can't have a zero" {
   expect packed("str8", [], ["a".repeat(255)]).size == 256
   expect packed("str8 str8", [], ["", "a".repeat(256)]) fails :string_too_long(1)

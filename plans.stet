@@ -69,8 +69,9 @@ fn CountField.is_in(self, stretch: Stretch) -> Bool {
     and @encoding.min == 0
 }
 
-// Returns none if repeats are nested, if a count isn't in the stretch just before its use, if a
-// repeat is only padding, or if the template has a block, such as `block8(u8)`.
+// Returns none if a repeat holds another one or a sized string, if a count isn't in the stretch
+// just before its use, if a repeat is only padding, or if the template has a block, such as
+// `block8(u8)`. README.md gives these conditions in a user's words.
 pub fn plan_of(program: Program) -> Plan? {
   claim if result is some(plan) { stands_for(plan, program) }
 

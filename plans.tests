@@ -1,5 +1,5 @@
 import random { Rng }
-import ./steps
+import ./steps { Extent }
 import ./syntax
 import ./tests/model { Node, Times }
 
@@ -30,8 +30,14 @@ test shape {
   "n:u8 (u16 pad str8)[n]"           => "group"
   "i16[1000]"                        => "array"
   "str8 n:u8 bytes[n] m:u8 u8[m] u8" => "1 items, string, array, lanes [1]"
+  "n:u8 u16 u8[n]"                   => "array"
   "n:u8 cstr u8[n]"                  => "none"
   "n:u8 (m:u8 u8[m])[n]"             => "none"
+  "(bytes[65536])[3]"                => "rows"
+  "(bytes[65537])[3]"                => "none"
+  "n:u8 (u16 u8[4] cstr)[n]"         => "group"
+  "n:u8 (pad pad)[n]"                => "none"
+  "n:u8 u8[65] u8[n]"                => "none"
   "u8 pad u16"                       => "none"
   "n:u8 pad[n]"                      => "none"
   "u8 u8 u8 block8(u8)"              => "none"
@@ -44,30 +50,48 @@ test "parentheses around a switch of byte order aren't a nested repeat" {
 // These are README.md's conditions for a plan, under Speed. Change the two together.
 fn is_promised_a_plan(nodes: [Node]) -> Bool {
   fields = ungrouped(nodes)
-  is_tiny = fields.all(node => node is :integer(..) | :pad)
-    and fields.count(node => node is :integer(..)) <= 2
-  not is_tiny and has_simple_counts(fields)
-}
+  if fixed_extent(fields) is some(all) { return all.ints > 2 or all.strings > 0 }
 
-fn has_simple_counts(fields: [Node]) -> Bool {
   var just_before = List<Text>()
   for node in fields {
+    if node is :integer(name, _, _) { just_before.push(name) }
+    if fixed_extent([node]) is not none { continue }
+
+    if node is :block(..) { return false }
+    if node is :repeat(body, _) and not is_simple_body(ungrouped(body)) { return false }
     if count_of(node) is some(:name(name)) and not just_before.has(name) { return false }
-    match node {
-      :block(..) => return false
-      :repeat(body, times) => {
-        inner = ungrouped(body)
-        if inner.any(each => each is :repeat(..)) or not has_simple_counts(inner) { return false }
-        if inner is [:pad] and not (times is :number(count) and count <= 65_536) { return false }
-        just_before.clear()
-      }
-      :integer(name, _, _) => just_before.push(name)
-      :str(_) | :cstr | :bytes(:name(_)) | :chars(:name(_)) => just_before.clear()
-      else => {}
-    }
+    just_before.clear()
   }
 
   true
+}
+
+fn is_simple_body(fields: [Node]) -> Bool {
+  if fixed_extent(fields) is some(all) { return all.ints + all.strings > 0 }
+  fields.all(node => node is :str(_) | :cstr or fixed_extent([node]) is not none)
+}
+
+// Returns the bytes and values of these fields, or none if one of them isn't a fixed field.
+fn fixed_extent(fields: [Node]) -> Extent? {
+  var total = Extent {}
+  for node in fields {
+    total = total.plus(match node {
+      :integer(_, size, _) => Extent { bytes: size, ints: 1 }
+      :pad => Extent { bytes: 1 }
+      :bytes(:number(size)) | :chars(:number(size)) if size <= 65_536 => Extent {
+        bytes: size,
+        strings: 1,
+      }
+      :repeat(body, :number(count)) => {
+        one = try fixed_extent(ungrouped(body))
+        if count * (one.ints + one.strings) > 64 or count * one.bytes > 65_536 { return none }
+        Extent { bytes: count * one.bytes, ints: count * one.ints, strings: count * one.strings }
+      }
+      else => return none
+    })
+  }
+
+  total
 }
 
 // Replaces each group that comes once with its items, and leaves out switches of byte order.
