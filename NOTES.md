@@ -1,7 +1,7 @@
 # Notes
 
 ## Open questions about the spec
-1. What should happen when a block's length is less than the number after its `+`, as when `u8 block32+4(cstr)` gets the length 3? The ticket doesn't say, and no items could fill fewer than no bytes. For now that block is at fault, even if it has no items, and it ends just after its length. So the record is incomplete until the fields after the block have come, and is then malformed. That keeps rules 4 and 7, but the sender may have meant the record to end elsewhere, so the error's `size` may not be where its next one starts.
+None.
 
 ## Rules that must always hold
 1. When I unpack a record that I packed, I get the same values back, and whatever unpacks can be packed again.
