@@ -288,6 +288,13 @@ test "a length that's less than its number is at fault, and its block ends just 
   expect_malformed("block64+18446744073709551615({items})", "0000000000000000", 8, 0)
 }
 
+test "the bytes after a length that's less than its number aren't part of the record" {
+  text = "u8 block32+4(cstr)"
+  input = hex("51 00000003 00")
+  expect packing.compile(text).needed(input) == 0
+  expect unpack(text, input, 9) fails :malformed(record) and record.size == 5 and record.offset == 1
+}
+
 test "an inner length that's too small is its own block's fault, if it's all inside the outer one" {
   expect_malformed("block8+1((u8 block8+2(bytes[*]))[*])", "05 0102 0100", 5, 4)
   expect_malformed("block8(block16+2()) u8", "01 00 00", 3, 0)
