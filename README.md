@@ -1,7 +1,7 @@
 # packing
 Describe a binary record in a line of text, compile it once, and then pack and unpack millions of them through your own slices.
 
-Add the package with `stet add DIR you/packing`, where DIR is this folder. Your first `stet release` proves the package's claims again for your program, which takes about half a minute on four cores.
+Add the package with `stet add DIR you/packing`, where DIR is this folder. Your first `stet release` proves the package's claims again for your program, which took from 10 s to 40 s on four cores.
 
 ```stet
 import you/packing
@@ -114,7 +114,7 @@ The number is decimal, from 0 to the most that the length can say, which is 255 
 A sender can make `needed` as large as it likes, so compare it with your own limit before you allocate. The same goes for the numbers in `unpack`'s `:too_many_values`, since an empty `bytes` or `chars` takes no input: with `n:u64 m:u8 (bytes[m])[n]`, nine bytes can call for 2^40 strings.
 
 ## Long records
-Each call starts from the record's first byte, so asking after every piece of a long record takes time that grows with the square of its size. Do two things: take whatever has arrived, and don't call `needed` or `unpack` again until at least the bytes that it asked for are there. Put a limit on the record's size too.
+Each call starts from the record's first byte, so asking after every piece of a long record can take time that grows with the square of its size. Do two things: take whatever has arrived, and don't call `needed` or `unpack` again until at least the bytes that it asked for are there. Put a limit on the record's size too.
 
 ```stet
 import you/packing { Template }
