@@ -1,37 +1,15 @@
-import codec
 import parallel
 import random { Rng }
+import ./tests/helpers { expect_record, expect_refused, hex, pack, pack_record, strings_of, unpack }
 import ./tests/model { Record }
 
-fn hex(digits: Str) -> List<u8> {
-  codec.from_hex(digits.replace(" ", "")) else panic("bad hex")
-}
-
-fn unpacked(text: Str, input: [u8]) -> List<i128> {
-  var ints = [i128(0); 256], strings: [[u8]; 0] = []
-  record = compile(text).unpack(input, edit ints, edit strings)
-  copy ints[..record.ints]
-}
-
-// Packs into a buffer that has other data in it, and expects a refusal to leave that alone.
-fn packed(text: Str, ints: [i128], strings: [[u8]] = []) -> List<u8> {
-  var output = [u8(0xee); 512]
-  size = compile(text).pack(ints, strings, edit output) catch e {
-    expect output.all(byte => byte == 0xee)
-    fail e
-  }
-
-  expect output[size..].all(byte => byte == 0xee)
-  copy output[..size]
-}
-
 test "integers are big-endian until the template switches" {
-  expect unpacked("u16 < u16 i24 > i8 u32", hex("0102 0102 feffff 80 00000100"))
+  expect unpack(compile("u16 < u16 i24 > i8 u32"), hex("0102 0102 feffff 80 00000100"), 5, 0).ints
     == [0x0102, 0x0201, -2, -128, 256]
 }
 
 test "padding is skipped, whatever it holds" {
-  expect unpacked("pad u8 pad", hex("ff 07 ff")) == [7]
+  expect unpack(compile("pad u8 pad"), hex("ff 07 ff"), 1, 0).ints == [7]
 }
 
 test "bytes after the record are left for the next one" {
@@ -44,7 +22,7 @@ test "bytes after the record are left for the next one" {
 test "a short input says how much is missing" {
   size = each(0..7)
   input = List.filled(size, u8(1))
-  expect unpacked("u16 pad u32", input) fails :incomplete(more) and more == 7 - size
+  expect unpack(compile("u16 pad u32"), input) fails :incomplete(more) and more == 7 - size
   expect compile("u16 pad u32").needed(input) == 7 - size
 }
 
@@ -65,7 +43,7 @@ test "too little room for the values isn't mistaken for a short input" {
 }
 
 test "packing follows the byte order, and writes padding as zeros" {
-  expect packed("u16 pad < u16 i24 > i8", [0x0102, 0x0102, -2, -128])
+  expect pack(compile("u16 pad < u16 i24 > i8"), [0x0102, 0x0102, -2, -128])
     == hex("0102 00 0201 feffff 80")
 }
 
@@ -77,16 +55,16 @@ test "a field takes the ends of its range, and nothing beyond them" {
     ("i64", i128(Int.min_value()), i128(Int.max_value())),
   )
 
-  text = "{word} {word}"
-  expect unpacked(text, packed(text, [low, high])) == [low, high]
-  expect packed(text, [low - 1, high]) fails :out_of_range(0)
-  expect packed(text, [low, high + 1]) fails :out_of_range(1)
-  expect packed(text, [low, each(i128.min_value(), i128.max_value())]) fails :out_of_range(1)
+  template = compile("{word} {word}")
+  expect_record(template, [low, high], [], pack(template, [low, high]))
+  expect pack(template, [low - 1, high]) fails :out_of_range(0)
+  expect pack(template, [low, high + 1]) fails :out_of_range(1)
+  expect pack(template, [low, each(i128.min_value(), i128.max_value())]) fails :out_of_range(1)
 }
 
 test "there has to be exactly one value for each field" {
-  expect packed("u8 u8", [1]) fails :too_few_ints
-  expect packed("u8 u8", [1, 2, 3]) fails :too_many_values(Extent { ints: 2, .. })
+  expect pack(compile("u8 u8"), [1]) fails :too_few_ints
+  expect pack(compile("u8 u8"), [1, 2, 3]) fails :too_many_values(Extent { ints: 2, .. })
 }
 
 test "an output that's too small is left alone" {
@@ -97,50 +75,49 @@ test "an output that's too small is left alone" {
 }
 
 test "fields and groups repeat" {
-  text = "u8[2] (u16 pad[2] (i8)[2])[2] u32[0]"
+  template = compile("u8[2] (u16 pad[2] (i8)[2])[2] u32[0]")
   bytes = hex("0102 0003 0000 04ff 0005 0000 06fe")
-  expect packed(text, [1, 2, 3, 4, -1, 5, 6, -2]) == bytes
-  expect unpacked(text, bytes) == [1, 2, 3, 4, -1, 5, 6, -2]
+  expect_record(template, [1, 2, 3, 4, -1, 5, 6, -2], [], bytes)
 }
 
 test "a switch of byte order ends with its group" {
-  expect packed("(u16 < u16)[2] u16", [1, 2, 3, 4, 5]) == hex("0001 0200 0003 0400 0005")
+  expect pack(compile("(u16 < u16)[2] u16"), [1, 2, 3, 4, 5]) == hex("0001 0200 0003 0400 0005")
 }
 
 test "a group that comes once still ends its names and its byte order" {
-  text = "(< n:u16 u16[n]) (n:u16 u16[n]) u16"
+  template = compile("(< n:u16 u16[n]) (n:u16 u16[n]) u16")
   bytes = hex("0100 0700 0002 0008 0009 000a")
-  expect packed(text, [1, 7, 2, 8, 9, 10]) == bytes and unpacked(text, bytes) == [1, 7, 2, 8, 9, 10]
+  expect_record(template, [1, 7, 2, 8, 9, 10], [], bytes)
 }
 
 test "repeats that are too long to fold mean the same" {
-  text = "((u8 pad)[70] u8)[2]"
+  template = compile("((u8 pad)[70] u8)[2]")
   ints = List.filled_by(142, i => i128(i))
   bytes = ints.flat_map(n => if n % 71 == 70 { [u8(n)] } else { [u8(n), 0] })
-  expect packed(text, ints) == bytes and unpacked(text, bytes) == ints
-  expect unpacked(text, bytes[..100]) fails :incomplete(182)
-  expect packed(text, ints[..141]) fails :too_few_ints
-  expect packed(text, ints[..140] + [256, 0]) fails :out_of_range(140)
+  expect_record(template, ints, [], bytes)
+  expect unpack(template, bytes[..100]) fails :incomplete(182)
+  expect pack(template, ints[..141]) fails :too_few_ints
+  expect pack(template, ints[..140] + [256, 0]) fails :out_of_range(140)
 }
 
 test "a record that's too large for any memory is refused, or else incomplete" {
-  text = each("pad[18446744073709551615]", "(pad[4294967296])[4294967296]")
-  expect packed(text, []) fails :too_large
-  expect unpacked(text, [0]) fails :incomplete(more) and more == (1 << 56) - 1
+  template = compile(each("pad[18446744073709551615]", "(pad[4294967296])[4294967296]"))
+  expect pack(template, []) fails :too_large
+  expect unpack(template, [0]) fails :incomplete(more) and more == (1 << 56) - 1
 }
 
 test "a count can come from an earlier field" {
-  text = "rows:u8 columns:u16 (extra:u8 i8[columns] pad[extra])[rows] u8"
+  template = compile("rows:u8 columns:u16 (extra:u8 i8[columns] pad[extra])[rows] u8")
   ints: List<i128> = [2, 3, 0, 1, 2, 3, 2, -1, -2, -3, 9]
   bytes = hex("02 0003 00 010203 02 fffefd 0000 09")
-  expect packed(text, ints) == bytes and unpacked(text, bytes) == ints
-  expect packed(text, [0, 3, 9]) == hex("00 0003 09")
+  expect_record(template, ints, [], bytes)
+  expect pack(template, [0, 3, 9]) == hex("00 0003 09")
 }
 
 test "a count has to agree with the values that follow it" {
-  expect packed("n:u8 u8[n]", [2, 1]) fails :too_few_ints
-  expect packed("n:u8 u8[n]", [1, 1, 2]) fails :too_many_values(_)
-  expect packed("n:u8 u8[n]", [-1]) fails :out_of_range(0)
+  expect pack(compile("n:u8 u8[n]"), [2, 1]) fails :too_few_ints
+  expect pack(compile("n:u8 u8[n]"), [1, 1, 2]) fails :too_many_values(_)
+  expect pack(compile("n:u8 u8[n]"), [-1]) fails :out_of_range(0)
 }
 
 fn needed(text: Str, digits: Str) -> Size { compile(text).needed(hex(digits)) }
@@ -161,89 +138,84 @@ test needed {
 }
 
 test "a huge count of nothing takes no time" {
-  text = "n:u64 m:u8 ((u8[m] pad[m])[n])[n] (pad[m])[n] ()[n] u8"
+  template = compile("n:u64 m:u8 ((u8[m] pad[m])[n])[n] (pad[m])[n] ()[n] u8")
   ints: List<i128> = [u64.max_value(), 0, 7]
   bytes = hex("ffffffffffffffff 00 07")
-  expect packed(text, ints) == bytes and unpacked(text, bytes) == ints
-  expect unpacked(text, bytes[..9]) fails :incomplete(1)
+  expect_record(template, ints, [], bytes)
+  expect unpack(template, bytes[..9]) fails :incomplete(1)
 }
 
 test "a template can have any number of counts" {
   names = List.filled_by(each(8, 9, 40), i => "n{i}")
-  text = names.map(name => "{name}:u8").join(" ") + names.map(name => " u8[{name}]").join("")
+  template =
+    compile(names.map(name => "{name}:u8").join(" ") + names.map(name => " u8[{name}]").join(""))
   lengths = List.filled_by(names.size, i => i128(i % 3))
   ints = lengths + List.filled(Int(lengths.sum()), i128(7))
-  bytes = packed(text, ints)
-  expect unpacked(text, bytes) == ints
-    and compile(text).needed(bytes[..names.size]) == lengths.sum()
-}
-
-fn unpacked_strings(text: Str, input: [u8]) -> List<Text> {
-  var ints = [i128(0); 8], strings: [[u8]; 8] = [[]; 8]
-  record = compile(text).unpack(input, edit ints, edit strings)
-  strings[..record.strings].map(string => string.utf8_lossy())
+  bytes = pack(template, ints)
+  expect_record(template, ints, [], bytes)
+  expect template.needed(bytes[..names.size]) == lengths.sum()
 }
 
 test "bytes have exactly their size, and chars are padded with zeros" {
-  text = "bytes[2] chars[4] n:u8 (chars[2])[n] bytes[n] chars[n] bytes[0]"
+  template = compile("bytes[2] chars[4] n:u8 (chars[2])[n] bytes[n] chars[n] bytes[0]")
   bytes = hex("6100 62630000 02 6465 0000 6667 6800")
-  expect packed(text, [2], ["a\0", "bc", "de", "", "fg", "h", ""]) == bytes
-  expect unpacked_strings(text, bytes) == ["a\0", "bc", "de", "", "fg", "h", ""]
-  expect unpacked_strings(text, bytes[..7]) fails :incomplete(8)
+  expect_record(template, [2], ["a\0", "bc", "de", "", "fg", "h", ""], bytes)
+  expect unpack(template, bytes[..7]) fails :incomplete(8)
 }
 
 test "chars end at their first zero, whatever follows it" {
-  expect unpacked_strings("chars[4]", "a\0bc") == ["a"]
+  expect unpack(compile("chars[4]"), "a\0bc").strings == [['a']]
 }
 
 test "a string that wouldn't be read back is refused" {
-  text = each("u8 bytes[2] chars[2]", "n:u8 bytes[n] chars[n]")
-  expect packed(text, [2], ["abc", "ab"]) fails :string_too_long(0)
-  expect packed(text, [2], ["a", "ab"]) fails :string_too_short(0)
-  expect packed(text, [2], ["ab", "abc"]) fails :string_too_long(1)
-  expect packed(text, [2], ["ab", "a\0"]) fails :zero_in_string(1)
-  expect packed(text, [2], ["ab"]) fails :too_few_strings
-  expect packed(text, [2], ["ab", "a", ""]) fails :too_many_values(Extent { strings: 2, .. })
+  template = compile(each("u8 bytes[2] chars[2]", "n:u8 bytes[n] chars[n]"))
+  expect pack(template, [2], ["abc", "ab"]) fails :string_too_long(0)
+  expect pack(template, [2], ["a", "ab"]) fails :string_too_short(0)
+  expect pack(template, [2], ["ab", "abc"]) fails :string_too_long(1)
+  expect pack(template, [2], ["ab", "a\0"]) fails :zero_in_string(1)
+  expect pack(template, [2], ["ab"]) fails :too_few_strings
+  expect pack(template, [2], ["ab", "a", ""]) fails :too_many_values(Extent { strings: 2, .. })
 }
 
 test "a huge count of empty strings runs out of room" {
-  text = each("n:u64 m:u8 (bytes[m])[n]", "n:u64 u8 (bytes[0])[n]")
-  expect unpacked_strings(text, hex("0000010000000000 00")) fails :too_many_values(record)
+  template = compile(each("n:u64 m:u8 (bytes[m])[n]", "n:u64 u8 (bytes[0])[n]"))
+  expect unpack(template, hex("0000010000000000 00")) fails :too_many_values(record)
     and record.strings == 1 << 40
-  expect packed(text, [1 << 40, 0], ["", ""]) fails :too_few_strings
+  expect pack(template, [1 << 40, 0], ["", ""]) fails :too_few_strings
 }
 
 test "a string can carry its own length, or end with a zero" {
-  text = "str8 str16 < str24 cstr[2]"
+  template = compile("str8 str16 < str24 cstr[2]")
   bytes = hex("02 6100 0001 62 010000 63 646500 00")
-  expect packed(text, [], ["a\0", "b", "c", "de", ""]) == bytes
-  expect unpacked_strings(text, bytes) == ["a\0", "b", "c", "de", ""]
+  expect_record(template, [], ["a\0", "b", "c", "de", ""], bytes)
 }
 
 test "a group that sizes its own string has the same bytes as a str" {
   strings: [[u8]; 3] = ["ab", "abc", "abcd"]
   bytes = hex("03 02 6162 03 616263 04 61626364")
-  expect packed("n:u8 (m:u8 bytes[m])[n]", [3, 2, 3, 4], strings) == bytes
-  expect packed("n:u8 str8[n]", [3], strings) == bytes
+  expect pack(compile("n:u8 (m:u8 bytes[m])[n]"), [3, 2, 3, 4], strings) == bytes
+  expect pack(compile("n:u8 str8[n]"), [3], strings) == bytes
 }
 
 test "a string's length has to fit its prefix, and a cstr can't have a zero" {
-  expect packed("str8", [], ["a".repeat(255)]).size == 256
-  expect packed("str8 str8", [], ["", "a".repeat(256)]) fails :string_too_long(1)
-  expect packed("str8 cstr", [], ["", "a\0b"]) fails :zero_in_string(1)
+  expect pack(compile("str8"), [], ["a".repeat(255)]).size == 256
+  expect pack(compile("str8 str8"), [], ["", "a".repeat(256)]) fails :string_too_long(1)
+  expect pack(compile("str8 cstr"), [], ["", "a\0b"]) fails :zero_in_string(1)
 }
 
 test "the largest length is just incomplete" {
-  expect unpacked_strings("str64", hex("ffffffffffffffff")) fails :incomplete(more)
+  expect unpack(compile("str64"), hex("ffffffffffffffff")) fails :incomplete(more)
     and more == (1 << 56) - 8
 }
 
 test "a failure can be shown to a person" {
-  expect packed("u8 str8", [1, 2], ["a"]) fails extra
+  expect pack(compile("u8 str8"), [1, 2], ["a"]) fails extra
     and "{extra}" == "the template only calls for 1 integer and 1 string"
-  expect packed("u8 u8", [1, 256]) fails large and "{large}" == "integer 1 doesn't fit its field"
-  expect unpacked("u32", [1]) fails short and "{short}" == "the record needs at least 3 more bytes"
-  expect unpacked("str8", [0]) fails full
+  expect pack(compile("u8 u8"), [1, 256]) fails large
+    and "{large}" == "integer 1 doesn't fit its field"
+  expect unpack(compile("u32"), [1]) fails short
+    and "{short}" == "the record needs at least 3 more bytes"
+  expect unpack(compile("str8"), [0], string_room: 0) fails full
     and "{full}" == "there's no room for the record's 0 integers and 1 string"
 }
 
@@ -254,7 +226,7 @@ test "integers are laid out as Python's struct lays them out" {
     ("<", hex("c89c60ead08a00286bee006cca88feffffffffffffff0100000000000080")),
   )
 
-  text = "{order} u8 i8 u16 i16 u32 i32 u64 i64"
+  template = compile("{order} u8 i8 u16 i16 u32 i32 u64 i64")
   ints: List<i128> = [
     200,
     -100,
@@ -265,15 +237,14 @@ test "integers are laid out as Python's struct lays them out" {
     u64.max_value() - 1,
     Int.min_value() + 1,
   ]
-  expect packed(text, ints) == bytes and unpacked(text, bytes) == ints
+  expect_record(template, ints, [], bytes)
 }
 
 // These bytes came from pack("n/a* C/a* Z* a6 x2 V/a* C (s> s<)2", …).
 test "strings and groups are laid out as Perl's pack lays them out" {
-  text = "str16 str8 cstr chars[6] pad[2] (< str32) n:u8 (i16 < i16)[n]"
+  template = compile("str16 str8 cstr chars[6] pad[2] (< str32) n:u8 (i16 < i16)[n]")
   bytes = hex("000467756c6c047465726e61756b007069657200000000020000006162020001feff0003fcff")
-  expect packed(text, [2, 1, -2, 3, -4], ["gull", "tern", "auk", "pier", "ab"]) == bytes
-  expect unpacked_strings(text, bytes) == ["gull", "tern", "auk", "pier", "ab"]
+  expect_record(template, [2, 1, -2, 3, -4], ["gull", "tern", "auk", "pier", "ab"], bytes)
 }
 
 test "a repeat of several blocks keeps every row in its place" {
@@ -298,18 +269,18 @@ test "a repeat of several blocks keeps every row in its place" {
   expect found == ints and strings.map(string => string.utf8_lossy()) == names
 
   // The last block is checked too.
-  expect packed("n:u16 (u16 i32)[n]", ints[..2 * rows] + [1 << 31]) fails :out_of_range(index)
-    and index == 2 * rows
+  too_large = ints[..2 * rows] + [1 << 31]
+  expect_refused(compile("n:u16 (u16 i32)[n]"), too_large, [], :out_of_range(2 * rows))
 }
 
 test "the deepest template packs and unpacks" {
-  text = "n:u8 " + "(".repeat(64) + "u8" + ")[n]".repeat(64)
-  expect packed(text, [1, 7]) == [1, 7] and unpacked(text, [1, 7]) == [1, 7]
-  expect unpacked(text, [255, 7]) fails :incomplete(more) and more == (1 << 56) - 2
+  template = compile("n:u8 " + "(".repeat(64) + "u8" + ")[n]".repeat(64))
+  expect_record(template, [1, 7], [], [1, 7])
+  expect unpack(template, [255, 7]) fails :incomplete(more) and more == (1 << 56) - 2
 }
 
 test "the deepest group has the byte order of those around it" {
-  expect packed("< " + "(".repeat(64) + "u16" + ")".repeat(64), [1]) == [1, 0]
+  expect pack(compile("< " + "(".repeat(64) + "u16" + ")".repeat(64)), [1]) == [1, 0]
 }
 
 test "threads can share a template" {
@@ -367,11 +338,11 @@ fn for_each_planned(seed: Int, check: fn(Template, Record, edit Rng)) {
   }
 }
 
-// Describes all that a call returns and leaves in its slices.
-fn unpack_outcome(template: Template, input: [u8], int_room: Size, string_room: Size) -> Text {
-  var ints = List.filled(int_room, i128(-7)), strings = List<[u8]>.filled(string_room, "unused")
-  record = template.unpack(input, edit ints, edit strings) catch e { return "{e}" }
-  "{record} {ints} {strings.map(string => codec.hex(string))}"
+type Outcome<T, E> = answer(T) | failure(E)
+
+// Keeps what a call returns, or how it fails, so that two calls can be compared.
+fn outcome<T, E>(call: fn() -> T fails E) -> Outcome<T, E> {
+  :answer(call() catch e { return :failure(e) })
 }
 
 test "a plan unpacks just as the steps do" (seed: Int) {
@@ -382,8 +353,8 @@ test "a plan unpacks just as the steps do" (seed: Int) {
       if rng.below(3) == 0 { input.truncate(rng.below(input.size + 1)) }
       int_room = max(record.ints.size + [-1, 0, 0, 5, 5][rng.below(5)], 0)
       string_room = max(record.strings.size + [-1, 0, 0, 5, 5][rng.below(5)], 0)
-      expect unpack_outcome(template, input, int_room, string_room)
-        == unpack_outcome(template.plain(), input, int_room, string_room)
+      expect outcome(() => unpack(template, input, int_room, string_room))
+        == outcome(() => unpack(template.plain(), input, int_room, string_room))
       expect template.needed(input) == template.plain().needed(input)
     }
   })
@@ -413,17 +384,8 @@ test "a plan measures the largest counts just as the steps do" {
     )
   )
   expect template.plan is not none and template.needed(input) == template.plain().needed(input)
-  expect unpack_outcome(template, input, 9, 9) == unpack_outcome(template.plain(), input, 9, 9)
-}
-
-// Describes what a call returns, and leaves in the output.
-fn pack_outcome(template: Template, record: Record, room: Size) -> Text {
-  var output = List.filled(room, u8(0xee))
-  size = template.pack(record.ints, record.strings.map(string => string[..]), edit output) catch e {
-    return "{e} {codec.hex(output)}"
-  }
-
-  "{size} {codec.hex(output)}"
+  expect outcome(() => unpack(template, input, 9, 9))
+    == outcome(() => unpack(template.plain(), input, 9, 9))
 }
 
 // Changes a record in a way that may make it invalid.
@@ -455,7 +417,8 @@ test "a plan packs and refuses just as the steps do" (seed: Int) {
       var changed = record
       if attempt > 0 { disturb(edit changed, edit rng) }
       room = max(record.bytes.size + [-1, 0, 0, 1, 300, 300][rng.below(6)], 0)
-      expect pack_outcome(template, changed, room) == pack_outcome(template.plain(), changed, room)
+      expect outcome(() => pack_record(template, changed, room))
+        == outcome(() => pack_record(template.plain(), changed, room))
     }
   })
 }
@@ -466,7 +429,7 @@ test "a valid record that fits a draft is packed by its plan" (seed: Int) {
     if record.bytes.size > 250 or record.strings.size > fast_writing.max_drafted_strings { return }
 
     var output = List.filled(record.bytes.size, u8(0xee))
-    strings = record.strings.map(string => string[..])
+    strings = strings_of(record)
     expect fast_writing.write_record(plan, record.ints, strings, edit output) == output.size
     expect output == record.bytes
   })

@@ -2,39 +2,13 @@
 // on those, so these tests go through every size in turn, with bytes that are worked out by hand.
 
 import packing { Template }
+import ./helpers { expect_record, expect_refused, strings_of }
 import ./model { Record }
-
-const filler = u8(0xee)
 
 // Each of these differs from its neighbors, and none is zero.
 fn letters(size: Size) -> List<u8> { List.filled_by(size, i => u8(1 + i % 200)) }
 
 fn zeros(size: Size) -> List<u8> { List.filled(size, u8(0)) }
-
-// Expects the record to pack to its bytes, and to be read back when `spare` more bytes follow it.
-fn expect_record(template: Template, record: Record, spare: Size) {
-  size = record.bytes.size
-  strings = record.strings.map(string => string[..])
-  var buffer = List.filled(size + spare, filler)
-  expect template.packed_size(record.ints, strings) == size
-  expect template.pack(record.ints, strings, edit buffer) == size
-  expect buffer == record.bytes + List.filled(spare, filler)
-
-  var ints = List.filled(record.ints.size, i128(-7))
-  var found = List<[u8]>.filled(strings.size, "unused")
-  expect template.unpack(buffer, edit ints, edit found).bytes == size
-  expect ints == record.ints and found == strings and template.needed(buffer) == 0
-  if size > 0 {
-    expect template.unpack(buffer[..size - 1], edit ints, edit found) fails :incomplete(1)
-  }
-}
-
-fn expect_refused(template: Template, ints: [i128], strings: [[u8]], error: packing.PackError) {
-  var buffer = [filler; 1000]
-  expect template.packed_size(ints, strings) fails measured and measured == error
-  expect template.pack(ints, strings, edit buffer) fails refused and refused == error
-  expect buffer == [filler; 1000]
-}
 
 // Each has a u16 that holds the size, and then one string field, which a plan reaches in its own
 // way.
@@ -58,7 +32,8 @@ test "chars of every size hold every shorter string" {
   for size in 0..=100 {
     for shape, template in sized_templates("chars", size) {
       for length in 0..=size {
-        expect_record(template, sized_record(shape, letters(length), size), length % 2 * 40)
+        record = sized_record(shape, letters(length), size)
+        expect_record(template, record.ints, strings_of(record), record.bytes, [length % 2 * 40])
       }
 
       ints = sized_record(shape, [], size).ints
@@ -84,7 +59,7 @@ test "bytes of every size take exactly that many" {
   for size in 1..=400 {
     for shape, template in sized_templates("bytes", size) {
       record = sized_record(shape, letters(size - 1) + [0], size)
-      expect_record(template, record, size % 2 * 40)
+      expect_record(template, record.ints, strings_of(record), record.bytes, [size % 2 * 40])
       expect_refused(template, record.ints, [letters(size - 1)], :string_too_short(0))
       expect_refused(template, record.ints, [letters(size + 1)], :string_too_long(0))
     }
@@ -95,15 +70,8 @@ test "a short string spares the field after it" {
   for size in 0..=34 {
     template = packing.compile("chars[{size}] u8 bytes[{size}] u8")
     for length in 0..=size {
-      expect_record(
-        template,
-        Record {
-          bytes: letters(length) + zeros(size - length) + [255] + letters(size) + [254],
-          ints: [255, 254],
-          strings: [letters(length), letters(size)],
-        },
-        0,
-      )
+      bytes = letters(length) + zeros(size - length) + [255] + letters(size) + [254]
+      expect_record(template, [255, 254], [letters(length), letters(size)], bytes)
     }
   }
 }
@@ -111,10 +79,8 @@ test "a short string spares the field after it" {
 test "a cstr of every length ends at its zero, and refuses another" {
   template = packing.compile("u8 cstr")
   for size in 0..=400 {
-    record = Record { bytes: [7] + letters(size) + [0], ints: [7], strings: [letters(size)] }
-    for spare in [0, max(94 - size, 0), max(95 - size, 0), 100] {
-      expect_record(template, record, spare)
-    }
+    spares: [Size; 3] = [max(94 - size, 0), max(95 - size, 0), 100]
+    expect_record(template, [7], [letters(size)], [7] + letters(size) + [0], spares)
 
     for at in [0, 31, 32, 63, 64, 95, 96, size - 1] {
       if not 0 <= at < size { continue }
@@ -137,7 +103,7 @@ test "a counted string of every length has that length before it" {
 
     digits = copy u64(size).le_bytes()[..width]
     bytes = [1, 9] + (if order == "<" { digits } else { digits.reversed() }) + letters(size)
-    expect_record(template, Record { bytes, ints: [1, 9], strings: [letters(size)] }, 0)
+    expect_record(template, [1, 9], [letters(size)], bytes)
   }
 }
 
@@ -162,10 +128,10 @@ test "a repeat of every count has all its rows" {
 
     for times in ["n", "{count}"] {
       template = packing.compile("n:u16 ({body})[{times}]")
-      for spare in [0, 20] { expect_record(template, record, spare) }
+      strings = strings_of(record)
+      expect_record(template, record.ints, strings, record.bytes, [20])
 
       last = record.ints.size - 1
-      strings = record.strings.map(string => string[..])
       expect_refused(template, record.ints[..last] + [1 << 23], strings, :out_of_range(last))
     }
   }
@@ -183,7 +149,7 @@ test "a record of every size fits, whatever it ends with" {
 
   for size in 0..=400 {
     template = packing.compile("pad[{size}] {words}")
-    expect_record(template, Record { ..end, bytes: zeros(size) + end.bytes }, 0)
+    expect_record(template, end.ints, strings_of(end), zeros(size) + end.bytes)
   }
 }
 
@@ -199,7 +165,7 @@ test "integers share a window or don't, whatever the gaps between them" {
         + [11, 10]
         + zeros(first)
         + [253, 255, 255, 255]
-      for spare in [0, 1] { expect_record(template, Record { bytes, ints }, spare) }
+      expect_record(template, ints, [], bytes, [1])
     }
   }
 }
@@ -208,9 +174,7 @@ test "a stretch that's smaller than a window is read with any number of bytes af
   for count in 1..=17 {
     template = packing.compile("str8 u8[{count}]")
     ints = letters(count).map(byte => i128(byte))
-    for spare in 0..=17 {
-      expect_record(template, Record { bytes: [0] + letters(count), ints, strings: [[]] }, spare)
-    }
+    expect_record(template, ints, [""], [0] + letters(count), List.filled_by(18, i => Size(i)))
   }
 }
 
@@ -218,11 +182,8 @@ test "a field is the same on both sides of the largest size that's folded" {
   size = each(65_535, 65_536, 65_537)
   expect_record(
     packing.compile("u8 chars[{size}] pad[{size}] u8"),
-    Record {
-      bytes: [1] + letters(9) + zeros(2 * size - 9) + [2],
-      ints: [1, 2],
-      strings: [letters(9)],
-    },
-    0,
+    [1, 2],
+    [letters(9)],
+    [1] + letters(9) + zeros(2 * size - 9) + [2],
   )
 }

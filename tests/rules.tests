@@ -2,12 +2,12 @@
 
 import packing { Extent, Template }
 import random { Rng }
+import ./helpers { expect_record, pack_record, strings_of, unpack }
 import ./model { Misfits, Node, Record }
 
 const cases_per_seed = 14
 const nested_cases_per_seed = 10
 const block_cases_per_seed = 8
-const filler = u8(0xee)
 
 data Case { nodes: List<Node>, template: Template, record: Record, misfits: Misfits }
 
@@ -37,39 +37,13 @@ fn any_case(edit rng: Rng, nodes: [Node], limits: model.Limits) -> Case {
   Case { nodes, template, record, misfits }
 }
 
-// Unpacks into slices that have room for this many values.
-fn unpack(template: Template, input: [u8], int_room: Size, string_room: Size) -> Record {
-  var ints = List.filled(int_room, i128(0)), strings = List<[u8]>.filled(string_room, [])
-  used = template.unpack(input, edit ints, edit strings)
-  Record {
-    bytes: input[..used.bytes],
-    ints: ints[..used.ints],
-    strings: strings[..used.strings].map(string => copy string),
-  }
-}
-
-// Packs into a buffer of this size, and expects only an accepted record's own bytes to change.
-fn pack(template: Template, record: Record, room: Size) -> List<u8> {
-  var output = List.filled(room, filler)
-  size = template.pack(record.ints, record.strings.map(string => string[..]), edit output) catch e {
-    expect output.all(byte => byte == filler)
-    fail e
-  }
-
-  expect output[size..].all(byte => byte == filler)
-  copy output[..size]
-}
-
 test "a record packs to the model's bytes, and unpacks to the same values" (seed: Int) {
-  for_each_case(seed, (Case { template, record, .. }, edit rng) => {
-    spare = rng.below(2) * 9
-    bytes = pack(template, record, record.bytes.size + spare)
-    expect bytes == record.bytes
-    expect template.packed_size(record.ints, record.strings.map(string => string[..])) == bytes.size
+  for_each_case(seed, (Case { template, record, .. }, _) => {
+    expect_record(template, record.ints, strings_of(record), record.bytes)
 
-    input = bytes + List.filled(spare, filler)
-    expect unpack(template, input, record.ints.size + spare, record.strings.size + spare) == record
-    expect template.needed(input) == 0
+    // The slices may have room for more values too.
+    input = record.bytes + [0xee; 9]
+    expect unpack(template, input, record.ints.size + 9, record.strings.size + 9) == record
   })
 }
 
@@ -80,7 +54,8 @@ test "a value just outside its field is refused, wherever it is" (seed: Int) {
     var changed = record
     (below, above) = misfits.ints[index]
     changed.ints[index] = if rng.below(2) == 0 { below } else { above }
-    expect pack(template, changed, record.bytes.size) fails :out_of_range(found) and found == index
+    expect pack_record(template, changed, record.bytes.size) fails :out_of_range(found)
+      and found == index
   })
 }
 
@@ -92,17 +67,17 @@ test "a string that doesn't fit is refused, with its index and what's wrong" (se
     var changed = record
     if rule.longest < 1000 {
       changed.strings[index] = List.filled(Int(rule.longest) + 1, u8(1))
-      expect pack(template, changed, 9999) fails :string_too_long(found) and found == index
+      expect pack_record(template, changed, 9999) fails :string_too_long(found) and found == index
     }
 
     if rule.shortest > 0 {
       changed.strings[index] = List.filled(Int(rule.shortest) - 1, u8(1))
-      expect pack(template, changed, 9999) fails :string_too_short(found) and found == index
+      expect pack_record(template, changed, 9999) fails :string_too_short(found) and found == index
     }
 
     if not rule.allows_zero and rule.longest > 0 {
       changed.strings[index] = [0]
-      expect pack(template, changed, 9999) fails :zero_in_string(found) and found == index
+      expect pack_record(template, changed, 9999) fails :zero_in_string(found) and found == index
     }
   })
 }
@@ -112,7 +87,7 @@ test "a record is refused exactly when a block is too long, and that block is na
   for _ in 0..block_cases_per_seed {
     nodes = model.any_block_template(edit rng)
     Case { template, record, misfits, .. } = any_case(edit rng, nodes, model.Limits { length: 200 })
-    bytes = pack(template, record, record.bytes.size) catch e {
+    bytes = pack_record(template, record, record.bytes.size) catch e {
       expect e is :block_too_long(at) and misfits.long_blocks.has((at.bytes, at.ints, at.strings))
       continue
     }
@@ -135,7 +110,7 @@ test "whatever values are accepted come back the same" (seed: Int) {
       else => {}
     }
 
-    changed.bytes = pack(template, changed, 4 * record.bytes.size + 99) catch _ { return }
+    changed.bytes = pack_record(template, changed, 4 * record.bytes.size + 99) catch _ { return }
     expect unpack(template, changed.bytes, changed.ints.size, changed.strings.size) == changed
   })
 }
@@ -144,7 +119,8 @@ test "a slice that's one too small is refused, with the size that would do" (see
   for_each_case(seed, (Case { template, record, .. }, _) => {
     (bytes, ints, strings) = (record.bytes.size, record.ints.size, record.strings.size)
     if bytes > 0 {
-      expect pack(template, record, bytes - 1) fails :output_too_small(size) and size == bytes
+      expect pack_record(template, record, bytes - 1) fails :output_too_small(size)
+        and size == bytes
     }
 
     for (int_room, string_room) in [(ints - 1, strings), (ints, strings - 1)] {
@@ -204,7 +180,7 @@ test "damaged input is read as the model reads it" (seed: Int) {
 
     expect needed == 0
     expect unpack(template, input, expected.ints.size, expected.strings.size) == expected
-    expect pack(template, expected, expected.bytes.size).size == expected.bytes.size
+    expect pack_record(template, expected, expected.bytes.size).size == expected.bytes.size
   })
 }
 
