@@ -219,6 +219,32 @@ test "a failure can be shown to a person" {
     and "{full}" == "there's no room for the record's 0 integers and 1 string"
 }
 
+fn refusal(text: Str, ints: [i128], strings: [[u8]], room: Size) -> Text {
+  _ = pack(compile(text), ints, strings, room) catch e { return "{e}" }
+  "none"
+}
+
+test refusal {
+  "bytes[2]", [], ["abc"], 9           => "string 0 is too long for its field"
+  "bytes[2]", [], ["a"], 9             => "string 0 is too short for its field"
+  "u8 str8 cstr", [1], ["a", "b\0"], 9 => "string 1 has a zero byte, which would end it"
+  "u8", [], [], 9                      => "the template calls for more integers"
+  "cstr", [], [], 9                    => "the template calls for more strings"
+  "u8", [1], [], 0                     => "the record needs an output of 1 byte"
+  "pad[72057594037927937]", [], [], 9  => "the record is too large for any memory"
+}
+
+test "a record can have several repeats, each with its own count" {
+  template = compile("n:u8 u16[n] m:u8 (u8 str8)[m] k:u8 chars[k]")
+  ints: List<i128> = [2, 1, 2, 1, 9, 4]
+  strings: [[u8]; 2] = ["hi", "ab"]
+  bytes = hex("02 00 01 00 02 01 09 02 68 69 04 61 62 00 00")
+  expect_record(template, ints, strings, bytes)
+  expect unpack(template, bytes[..6]) fails :incomplete(3)
+  expect_refused(template, [2, 1, 2, 1, 256, 4], strings, :out_of_range(4))
+  expect pack(template, ints, strings, room: 14) fails :output_too_small(15)
+}
+
 // These bytes came from struct.pack(">BbHhIiQq", …), and the same with "<".
 test "integers are laid out as Python's struct lays them out" {
   (order, bytes) = each(

@@ -139,3 +139,31 @@ test "an integer of any size can be a count exactly when it's unsigned" {
   expect mistake("{order} n:u{bits} u8[n]") == "none"
   expect mistake("{order} n:i{bits} u8[n]").ends_with("`n` isn't a single unsigned integer")
 }
+
+test "a mistake has its line and column" {
+  expect parse("u8\n  u12") fails error
+    and error
+      == scan.ParseError { message: "`u12` isn't a type of field", offset: 5, line: 2, column: 3 }
+}
+
+test "of two mistakes, the same one is always reported" {
+  (text, expected) = each(
+    ("u8[n+1]", "4: a `+` can only come just after a block's word, as in `block8+1(u8)`"),
+    ("u12+1", "0: `u12` isn't a type of field"),
+    ("block8+256-1()", "7: expected a decimal number from 0 to 255 after the `+`"),
+    ("block8++1()", "7: expected a decimal number from 0 to 255 after the `+`"),
+    ("block8+1-", "8: a block's length can add a number with `+`, but can't subtract one"),
+    (
+      "block8(u8[*]+1)",
+      "10: only the last field or group directly in a block can have the count `*`",
+    ),
+    ("(u8[*]", "4: only the last field or group directly in a block can have the count `*`"),
+  )
+
+  expect mistake(text) == expected
+}
+
+test "a - that isn't in a block's length is like any other stray character" {
+  expect mistake("u8-1") == "2: expected a field or a group"
+  expect mistake("block8(u8)-1") == "10: expected a field or a group"
+}

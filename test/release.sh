@@ -43,6 +43,9 @@ prints all_calls "packed 14 of 14
 needs 0
 [81] SELECT 1" "u8 block32+4(cstr)"
 
+release constant_template < importers/constant_template.stet
+prints constant_template 00010200
+
 release sizes_only < importers/sizes_only.stet
 prints sizes_only "9
 14"

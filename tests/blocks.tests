@@ -283,3 +283,22 @@ test "an inner length that's too small is its own block's fault, if it's all ins
   expect_malformed(compile("block8(block16+2()) u8"), "01 00 00", 3, 0)
   expect_malformed(compile("n:u8 block8(block8+1()[n])"), "ff 01 00", 3, 2)
 }
+
+test "an unfinished length is finished with zeros before its number is taken from it" {
+  template = compile("< block24+3(u8) u8")
+  expect unpack(template, hex("02")) fails :incomplete(3)
+  expect unpack(template, hex("02 00 00")) fails :incomplete(1)
+  expect_malformed(template, "02 00 00 09", 4, 0)
+  expect_record(template, [7, 9], [], hex("04 00 00 07 09"))
+  expect compile("block24+3(u8) u8").needed(hex("02")) == 131_072
+}
+
+test "a template can have more than eight counts, with one of them in a block" {
+  template = compile(
+    "a:u8 b:u8 c:u8 d:u8 e:u8 f:u8 g:u8 h:u8 block8((i:u8 u8[i])[*]) "
+      + "pad[a] pad[b] pad[c] pad[d] pad[e] pad[f] pad[g] u8[h]"
+  )
+  ints: List<i128> = [0, 0, 0, 0, 0, 0, 0, 1, 2, 1, 5, 0, 9]
+  expect_record(template, ints, [], hex("00000000000000 01 03 01 05 00 09"))
+  expect_malformed(template, "00000000000000 01 03 01 05 01 09", 13, 8)
+}
