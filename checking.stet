@@ -1,7 +1,7 @@
 // The first of pack's two passes. It finds every reason to refuse a record, so that writing.stet
 // has none.
 
-import ./columns { array_fits, rows_per_block }
+import ./columns { array_fits, rows_per_batch }
 import ./counts { Scope, empty_scope, holds_scope, with_counts }
 import ./fitting {
   Tally, fills, is_record, tally_group, tally_record, tally_rest, tally_rows, tally_scope,
@@ -357,7 +357,7 @@ fn all_fit(stretch: Stretch, ints: [i128]) -> Bool {
   width = stretch.ints.size
   var first: Size = 0
   while first < ints.size {
-    last = min(first + rows_per_block * width, ints.size)
+    last = min(first + rows_per_batch * width, ints.size)
     for column, field in stretch.ints {
       invariant every i in first..last {
         i % width >= column or stretch.ints[i % width].encoding.holds(ints[i])

@@ -1,4 +1,4 @@
-// Loops over one integer field in a block of repetitions of a stretch.
+// Loops over one integer field in a batch of repetitions of a stretch.
 //
 // The field is at the start of `bytes`, and again every `stride` bytes. Its values are the first of
 // `ints`, and every `width` after that.
@@ -8,7 +8,7 @@ import ./integers { Encoding }
 import ./proofs/rows { earlier_rows_stay }
 
 // A repeat is done a field at a time, over at most this many repetitions, which stay in the cache.
-pub const rows_per_block = 128
+pub const rows_per_batch = 128
 
 // Records usually come back to back in a buffer that's larger than the cache, so the bytes this far
 // ahead are fetched early.

@@ -5,7 +5,7 @@
 
 import ./columns { load_column, prefetch_ahead, with_constant }
 import ./field_format { bytes_at, string_at }
-import ./blocks { Block, Lanes, ints_before }
+import ./bundles { Bundle, Lanes, ints_before }
 import ./format { group_at, rows_at, sized_at, step_at, stretch_at }
 import ./integers { Encoding }
 import ./lengths { counted_span, find_zero, load_length, with_length, zeros_at }
@@ -143,10 +143,10 @@ simd fn read_fixed(
   )
   spec reading = stretch_at(stretch, input, 0)
   if fields.reach <= input.size {
-    for done, block in fields.blocks {
-      invariant every i in 0..ints_before(fields.blocks, done) { ints[i] == reading.ints[i] }
+    for done, bundle in fields.bundles {
+      invariant every i in 0..ints_before(fields.bundles, done) { ints[i] == reading.ints[i] }
 
-      block.with_lanes(lanes => block.load(lanes, input, 0, edit ints, block.first))
+      bundle.with_lanes(lanes => bundle.load(lanes, input, 0, edit ints, bundle.first))
     }
   } else {
     read_singly(stretch, input, edit ints)
@@ -177,11 +177,11 @@ inline fn read_fields(
     slices(ints, strings),
   )
 
-  if fields.only_block is some(block)
+  if fields.only_bundle is some(bundle)
       and at.bytes + fields.reach <= input.size
-      and at.ints + block.lanes <= ints.size {
-    block.with_lanes(lanes => block.load(lanes, input, at.bytes, edit ints, at.ints))
-    return Extent { ..at, bytes: at.bytes + fields.stretch.size, ints: at.ints + block.lanes }
+      and at.ints + bundle.lanes <= ints.size {
+    bundle.with_lanes(lanes => bundle.load(lanes, input, at.bytes, edit ints, at.ints))
+    return Extent { ..at, bytes: at.bytes + fields.stretch.size, ints: at.ints + bundle.lanes }
   }
 
   proof same_stretch(fields.stretch, input, at.bytes, input[at.bytes..], 0)
@@ -190,7 +190,7 @@ inline fn read_fields(
   )
 }
 
-// This is for the last few bytes of the input, where a block would read past its end.
+// This is for the last few bytes of the input, where a bundle would read past its end.
 inline fn read_singly(stretch: Stretch, input: [u8], edit ints: [i128]) {
   proved require stretch.size <= input.size, stretch.ints.size <= ints.size
   claim every i in 0..stretch.ints.size { ints[i] == stretch_at(stretch, input, 0).ints[i] }
@@ -375,13 +375,13 @@ inline fn read_rows_at(
     slices(ints, strings),
   )
 
-  if row.only_block is some(block) and count <= u64(ints.size) {
+  if row.only_bundle is some(bundle) and count <= u64(ints.size) {
     (rows, size) = (Int(count), row.stretch.size)
-    if start.ints + rows * block.lanes <= ints.size
+    if start.ints + rows * bundle.lanes <= ints.size
         and rows.checked_mul(size) is some(bytes)
         and bytes <= input.size - start.bytes - row.reach {
-      block.with_lanes(lanes => load_rows(row, block, lanes, rows, start, input, edit ints))
-      return Extent { ..start, bytes: start.bytes + bytes, ints: start.ints + rows * block.lanes }
+      bundle.with_lanes(lanes => load_rows(row, bundle, lanes, rows, start, input, edit ints))
+      return Extent { ..start, bytes: start.bytes + bytes, ints: start.ints + rows * bundle.lanes }
     }
   }
 
@@ -390,14 +390,14 @@ inline fn read_rows_at(
 
 inline fn load_rows(
   row: Fields,
-  block: Block,
+  bundle: Bundle,
   lanes: Lanes,
   rows: Size,
   start: Extent,
   input: [u8],
   edit ints: [i128],
 ) {
-  proved require row.only_block is some(only) and only == block, lanes == block.lanes
+  proved require row.only_bundle is some(only) and only == bundle, lanes == bundle.lanes
   proved require start.ints + rows * lanes <= ints.size,
     start.bytes + rows * row.stretch.size + row.reach <= input.size
   claim ints[..start.ints] == (old ints)[..start.ints]
@@ -407,7 +407,7 @@ inline fn load_rows(
 
   size = row.stretch.size
   for i in 0..rows {
-    block.load(lanes, input, start.bytes + i * size, edit ints, start.ints + i * lanes)
+    bundle.load(lanes, input, start.bytes + i * size, edit ints, start.ints + i * lanes)
   }
 }
 

@@ -3,7 +3,7 @@
 // These functions return none if the record is too large for a draft, or is to be refused. The
 // caller then runs the steps, which say why.
 
-import ./blocks { Block, Lanes, Misfits, has_misfit, ints_before, is_clear, window_size }
+import ./bundles { Bundle, Lanes, Misfits, has_misfit, ints_before, is_clear, window_size }
 import ./columns { array_fits, prefetch_ahead, store_column, with_constant }
 import ./drafts { Draft, copy_out, draft_room, is_blank, new_draft, put_any, put_long, put_short }
 import ./field_format { bits_at, bytes_at, int_at, is_filled_out, string_at, zero_from }
@@ -165,27 +165,27 @@ inline fn put_fields(
       and has_values(stretch_at(fields.stretch, draft, at.bytes), at, end, values)
   }
 
-  if fields.only_block is some(block)
+  if fields.only_bundle is some(bundle)
       and at.bytes + fields.stretch.size <= draft_room
-      and at.ints + block.lanes <= values.ints.size {
-    return block.with_lanes(
-      lanes => put_only_block(fields, block, lanes, at, values, edit draft, edit misfits)
+      and at.ints + bundle.lanes <= values.ints.size {
+    return bundle.with_lanes(
+      lanes => put_only_bundle(fields, bundle, lanes, at, values, edit draft, edit misfits)
     )
   }
 
   put_long_stretch(fields, at, values, edit draft)
 }
 
-inline fn put_only_block(
+inline fn put_only_bundle(
   fields: Fields,
-  block: Block,
+  bundle: Bundle,
   lanes: Lanes,
   at: Extent,
   values: Values,
   edit draft: Draft,
   edit misfits: Misfits,
 ) -> Extent {
-  proved require fields.only_block is some(only) and only == block, lanes == block.lanes
+  proved require fields.only_bundle is some(only) and only == bundle, lanes == bundle.lanes
   proved require at.bytes + fields.stretch.size <= draft_room, at.ints + lanes <= values.ints.size
   proved require is_ready(at, values, draft)
   claim result.bytes == at.bytes + fields.stretch.size
@@ -197,7 +197,7 @@ inline fn put_only_block(
       and has_values(stretch_at(fields.stretch, draft, at.bytes), at, result, values)
   }
 
-  block.store(lanes, edit draft, at.bytes, values.ints, at.ints, edit misfits)
+  bundle.store(lanes, edit draft, at.bytes, values.ints, at.ints, edit misfits)
   Extent { ..at, bytes: at.bytes + fields.stretch.size, ints: at.ints + lanes }
 }
 
@@ -233,18 +233,20 @@ inline fn put_stretch(
   limit = Extent { bytes: draft_room, ints: values.ints.size, strings: values.strings.size }
   end = try stretch.end(at, limit)
 
-  for done, block in fields.blocks {
-    // The padding starts as the draft's zeros, and a block only writes zeros there.
+  for done, bundle in fields.bundles {
+    // The padding starts as the draft's zeros, and a bundle only writes zeros there.
     invariant is_clean_up_to(stretch, draft, at.bytes, 0)
     invariant if is_clear(misfits) {
       is_clear(old misfits)
-        and has_fields(stretch, draft, at, values, ints_before(fields.blocks, done), 0)
+        and has_fields(stretch, draft, at, values, ints_before(fields.bundles, done), 0)
     }
 
-    block.with_lanes(lanes => put_block(fields, block, lanes, at, values, edit draft, edit misfits))
+    bundle.with_lanes(
+      lanes => put_bundle(fields, bundle, lanes, at, values, edit draft, edit misfits)
+    )
   }
 
-  // The strings go last, since a block may write zeros over them.
+  // The strings go last, since a bundle may write zeros over them.
   for i, field in stretch.strings {
     invariant is_drafted(at, end, values, old draft, draft)
       and are_blank(stretch, i, draft, at.bytes)
@@ -281,9 +283,9 @@ spec fn are_blank(stretch: Stretch, first: Int, draft: Draft, at: Int) -> Bool {
   }
 }
 
-inline fn put_block(
+inline fn put_bundle(
   fields: Fields,
-  block: Block,
+  bundle: Bundle,
   lanes: Lanes,
   at: Extent,
   values: Values,
@@ -291,24 +293,24 @@ inline fn put_block(
   edit misfits: Misfits,
 ) {
   spec stretch = fields.stretch
-  proved require lanes == block.lanes,
-    block.is_at(stretch.ints, block.first),
-    block.high + window_size <= fields.reach
+  proved require lanes == bundle.lanes,
+    bundle.is_at(stretch.ints, bundle.first),
+    bundle.high + window_size <= fields.reach
   proved require at.bytes + stretch.size <= draft_room,
     at.ints + stretch.ints.size <= values.ints.size
   proved require are_blank(stretch, 0, draft, at.bytes),
     is_blank(draft, at.bytes + stretch.size, draft.size)
-  proved require if is_clear(misfits) { has_fields(stretch, draft, at, values, block.first, 0) }
+  proved require if is_clear(misfits) { has_fields(stretch, draft, at, values, bundle.first, 0) }
   proved require is_clean_up_to(stretch, draft, at.bytes, 0)
   claim is_clean_up_to(stretch, draft, at.bytes, 0)
   claim are_blank(stretch, 0, draft, at.bytes)
     and is_blank(draft, at.bytes + stretch.size, draft.size)
   claim every i in 0..at.bytes { draft[i] == (old draft)[i] }
   claim if is_clear(misfits) {
-    is_clear(old misfits) and has_fields(stretch, draft, at, values, block.first + lanes, 0)
+    is_clear(old misfits) and has_fields(stretch, draft, at, values, bundle.first + lanes, 0)
   }
 
-  block.store(lanes, edit draft, at.bytes, values.ints, at.ints + block.first, edit misfits)
+  bundle.store(lanes, edit draft, at.bytes, values.ints, at.ints + bundle.first, edit misfits)
   proof if is_clear(misfits) {
     fields_stay(
       stretch,
@@ -316,9 +318,9 @@ inline fn put_block(
       draft,
       at,
       values,
-      block.first,
+      bundle.first,
       0,
-      block.fields[0].offset,
+      bundle.fields[0].offset,
       draft.size,
     )
   }
@@ -513,10 +515,10 @@ inline fn put_rows_at(
   size = row.stretch.size
   if size > draft_room or start.bytes + rows * size > draft_room { return none }
 
-  if row.only_block is some(block) {
-    if start.ints + rows * block.lanes > values.ints.size { return none }
-    return block.with_lanes(
-      lanes => put_block_rows(row, block, lanes, rows, start, values, edit draft, edit misfits)
+  if row.only_bundle is some(bundle) {
+    if start.ints + rows * bundle.lanes > values.ints.size { return none }
+    return bundle.with_lanes(
+      lanes => put_bundle_rows(row, bundle, lanes, rows, start, values, edit draft, edit misfits)
     )
   }
 
@@ -532,9 +534,9 @@ inline fn put_rows_at(
   at
 }
 
-inline fn put_block_rows(
+inline fn put_bundle_rows(
   row: Fields,
-  block: Block,
+  bundle: Bundle,
   lanes: Lanes,
   rows: Size,
   start: Extent,
@@ -542,7 +544,7 @@ inline fn put_block_rows(
   edit draft: Draft,
   edit misfits: Misfits,
 ) -> Extent {
-  proved require row.only_block is some(only) and only == block, lanes == block.lanes
+  proved require row.only_bundle is some(only) and only == bundle, lanes == bundle.lanes
   proved require start.bytes + rows * row.stretch.size <= draft_room,
     start.ints + rows * lanes <= values.ints.size
   proved require is_ready(start, values, draft)
@@ -562,7 +564,7 @@ inline fn put_block_rows(
     }
 
     spec before = draft
-    at = put_only_block(row, block, lanes, at, values, edit draft, edit misfits)
+    at = put_only_bundle(row, bundle, lanes, at, values, edit draft, edit misfits)
     proof same_rows(row.stretch, done, before, start.bytes, draft, start.bytes)
   }
 

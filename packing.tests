@@ -273,7 +273,7 @@ test "strings and groups are laid out as Perl's pack lays them out" {
   expect_record(template, [2, 1, -2, 3, -4], ["gull", "tern", "auk", "pier", "ab"], bytes)
 }
 
-test "a repeat of several blocks keeps every row in its place" {
+test "a repeat of several batches keeps every row in its place" {
   rows = each(127, 128, 129, 256, 300)
   names = List.filled_by(rows, i => "{i % 100}")
   ints = [i128(rows)] + List.filled_by(2 * rows, i => i128(i))
@@ -294,7 +294,7 @@ test "a repeat of several blocks keeps every row in its place" {
   _ = template.unpack(expected, edit found, edit strings)
   expect found == ints and strings.map(string => string.utf8_lossy()) == names
 
-  // The last block is checked too.
+  // The last batch is checked too.
   too_large = ints[..2 * rows] + [1 << 31]
   expect_refused(compile("n:u16 (u16 i32)[n]"), too_large, [], :out_of_range(2 * rows))
 }

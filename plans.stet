@@ -1,7 +1,7 @@
 // Sorts a template's steps into a few common shapes, each of which has its own code and needs no
 // table of counts. Most templates have such a plan, and the rest just run their steps.
 
-import ./blocks { Block, are_blocks_of, blocks_of, window_size }
+import ./bundles { Bundle, are_bundles_of, bundles_of, window_size }
 import ./counts { Count }
 import ./format { record_at }
 import ./integers { Encoding }
@@ -25,20 +25,20 @@ pub type Plan =
   | sized_string(Head, Fill)
   | several(List<Plan>)
 
-// A stretch, with its integers in blocks. Their windows end within `reach` bytes of its start.
+// A stretch, with its integers in bundles. Their windows end within `reach` bytes of its start.
 pub type Fields {
   pub readonly stretch: Stretch,
-  pub readonly blocks: List<Block>,
+  pub readonly bundles: List<Bundle>,
   pub readonly reach: Size,
-  // Most stretches are just one block, with no strings, and those are handled without a loop.
-  pub readonly only_block: Block?,
+  // Most stretches are just one bundle, with no strings, and those are handled without a loop.
+  pub readonly only_bundle: Bundle?,
 }
   where stretch.size <= reach <= stretch.size + window_size,
-    only_block is not some(only) or only.high + window_size <= reach,
-    every block in blocks { block.high + window_size <= reach },
-    every block in blocks { block.first + block.lanes <= stretch.ints.size }
-  claim are_blocks_of(@blocks, @stretch.ints)
-  claim if @only_block is some(only) {
+    only_bundle is not some(only) or only.high + window_size <= reach,
+    every bundle in bundles { bundle.high + window_size <= reach },
+    every bundle in bundles { bundle.first + bundle.lanes <= stretch.ints.size }
+  claim are_bundles_of(@bundles, @stretch.ints)
+  claim if @only_bundle is some(only) {
     only.fields == @stretch.ints and @stretch.strings.is_empty()
   }
 
@@ -70,8 +70,8 @@ fn CountField.is_in(self, stretch: Stretch) -> Bool {
 }
 
 // Returns none if a repeat holds another one or a sized string, if a count isn't in the stretch
-// just before its use, if a repeat is only padding, or if the template has a block, such as
-// `block8(u8)`. README.md gives these conditions in a user's words.
+// just before its use, if a repeat is only padding, or if the template has a block.
+// README.md gives these conditions in a user's words.
 pub fn plan_of(program: Program) -> Plan? {
   claim if result is some(plan) { stands_for(plan, program) }
 
@@ -211,9 +211,14 @@ fn prefix_of(encoding: Encoding) -> Prefix {
 fn fields_of(stretch: Stretch) -> Fields {
   claim result.stretch == stretch
 
-  blocks = blocks_of(stretch)
-  only_block: Block? = if blocks is [block] and stretch.strings.is_empty() { block } else { none }
-  Fields { stretch, blocks, reach: max(stretch.size, window_size), only_block }
+  bundles = bundles_of(stretch)
+  only_bundle: Bundle? = if bundles is [bundle] and stretch.strings.is_empty() {
+    bundle
+  } else {
+    none
+  }
+
+  Fields { stretch, bundles, reach: max(stretch.size, window_size), only_bundle }
 }
 
 fn head_of(take fields: Fields, count: Count) -> Head? {

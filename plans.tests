@@ -9,7 +9,7 @@ fn shape(text: Str) -> Text {
 
 fn describe(plan: Plan) -> Text {
   match plan {
-    :fields(fields) => "lanes {fields.blocks.map(block => Int(block.lanes))}"
+    :fields(fields) => "lanes {fields.bundles.map(bundle => Int(bundle.lanes))}"
     :items(items) => "{items.size} items"
     :rows(..) => "rows"
     :array(..) => "array"

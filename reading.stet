@@ -1,7 +1,7 @@
 // Unpacks a record by its steps. It only notices that something is wrong, and leaves it to
 // measuring.stet and surveying.stet to say what.
 
-import ./columns { load_column, rows_per_block }
+import ./columns { load_column, rows_per_batch }
 import ./counts { Scope, empty_scope, holds_scope, with_counts }
 import ./field_format { bits_at, bytes_at }
 import ./format {
@@ -493,7 +493,7 @@ fn read_repeat(stretch: Stretch, count: u64, bytes: [u8], edit ints: [i128], edi
   rows = Size(count)
   var first: Size = 0
   while first < rows {
-    last = min(first + rows_per_block, rows)
+    last = min(first + rows_per_batch, rows)
     for column in 0..stretch.ints.size {
       read_int_column(stretch, first, last, column, bytes, edit ints)
     }

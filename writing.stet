@@ -1,7 +1,7 @@
 // The second of pack's two passes. It takes for granted that checking.stet has accepted the values,
 // and that the output has the size that it worked out.
 
-import ./columns { rows_per_block, store_column }
+import ./columns { rows_per_batch, store_column }
 import ./counts { Scope, empty_scope, holds_scope, with_counts }
 import ./field_format { bits_at, int_at, is_filled_out, string_at }
 import ./fitting {
@@ -386,7 +386,7 @@ fn write_repeat(stretch: Stretch, count: u64, values: Values, edit bytes: [u8]) 
     invariant are_clean(stretch, bytes, first, first, 0)
       and is_wiped(stretch, bytes, first * stretch.size)
 
-    last = min(first + rows_per_block, rows)
+    last = min(first + rows_per_batch, rows)
     proof wiped_rows(stretch, bytes, first, last)
     for column in 0..stretch.ints.size {
       write_int_column(stretch, first, last, column, values, edit bytes)

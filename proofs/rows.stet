@@ -32,8 +32,8 @@ pub spec fn has_string(
       == string_at(field.fill, bytes, row * stretch.size + field.offset, field.size)
 }
 
-// A repeat is done in blocks of rows. This cell is in an earlier block than `first..last`, or else
-// in one of that block's first columns.
+// A repeat is done in batches of rows. This cell is in an earlier batch than `first..last`, or else
+// in one of that batch's first columns.
 pub spec fn is_done(row: Int, column: Int, first: Int, last: Int, columns: Int) -> Bool {
   row < first or (row < last and column < columns)
 }

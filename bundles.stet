@@ -1,8 +1,7 @@
 // Reads or writes up to four neighboring integers at once, whatever their sizes and byte orders.
 //
-// A block is a vector of four u64 lanes. Its first two fields are in one window of 16 bytes, and
-// its last two are in another, so a single shuffle moves all their bytes into place. It has
-// nothing to do with a template's blocks, such as `block8(u8)`.
+// A bundle is a vector of four u64 lanes. Its first two fields are in one window of 16 bytes, and
+// its last two are in another, so a single shuffle moves all their bytes into place.
 
 import ./field_format { digit_at, int_at }
 import ./integers { Encoding }
@@ -15,7 +14,7 @@ const no_byte = u8(0x80)
 
 pub type Lanes = Int where 1 <= it <= 4
 
-pub type Block {
+pub type Bundle {
   // For each byte of the lanes, this has its position in its window.
   to_lanes: [u8; 32],
   // For each byte of the windows that are written, this has its position in its pair of lanes.
@@ -27,7 +26,8 @@ pub type Block {
   // These bits are clear in any value that fits, once it's been shifted.
   excess: [u64; 4],
   pub readonly lanes: Lanes,
-  // These are the index of the block's first integer, and the offsets of its windows, in a stretch.
+  // These are the index of the bundle's first integer, and the offsets of its windows, in a
+  // stretch.
   pub readonly first: Size,
   low: Size,
   pub readonly high: Size,
@@ -39,21 +39,21 @@ pub type Block {
 } where low <= high, low_field <= high_field <= high + window_size
   claim @fields.size == @lanes and @has_right_tables()
 
-// Each block takes up where the last left off, and together they have all the fields.
-pub spec fn are_blocks_of(blocks: [Block], fields: [IntField]) -> Bool {
-  ints_before(blocks, blocks.size) == fields.size
-    and every i, block in blocks { block.is_at(fields, ints_before(blocks, i)) }
+// Each bundle takes up where the last left off, and together they have all the fields.
+pub spec fn are_bundles_of(bundles: [Bundle], fields: [IntField]) -> Bool {
+  ints_before(bundles, bundles.size) == fields.size
+    and every i, bundle in bundles { bundle.is_at(fields, ints_before(bundles, i)) }
 }
 
-pub spec fn ints_before(blocks: [Block], index: Int) -> Int {
-  if blocks.get(index - 1) is some(block) { block.first + block.lanes } else { 0 }
+pub spec fn ints_before(bundles: [Bundle], index: Int) -> Int {
+  if bundles.get(index - 1) is some(bundle) { bundle.first + bundle.lanes } else { 0 }
 }
 
-pub spec fn Block.is_at(self, fields: [IntField], first: Int) -> Bool {
+pub spec fn Bundle.is_at(self, fields: [IntField], first: Int) -> Bool {
   @first == first and first + @lanes <= fields.size and @fields == fields[first..first + @lanes]
 }
 
-spec fn Block.has_right_tables(self) -> Bool {
+spec fn Bundle.has_right_tables(self) -> Bool {
   opaque
 
   @fields.size == @lanes
@@ -65,7 +65,7 @@ spec fn Block.has_right_tables(self) -> Bool {
     and writes_only(@to_windows, @fields, @low_field, @high_field)
 }
 
-spec fn Block.has_lane(self, lane: Int, field: IntField) -> Bool {
+spec fn Bundle.has_lane(self, lane: Int, field: IntField) -> Bool {
   require 0 <= lane < 4
 
   has_range(@shifts[lane], @signs[lane], @excess[lane], field.encoding)
@@ -128,8 +128,8 @@ spec fn writes_only(to_windows: [u8; 32], fields: [IntField], low: Int, high: In
   }
 }
 
-// One of the block's fields has the byte at this offset of the stretch.
-pub spec fn Block.covers(self, offset: Int) -> Bool {
+// One of the bundle's fields has the byte at this offset of the stretch.
+pub spec fn Bundle.covers(self, offset: Int) -> Bool {
   covers(@fields, 0, offset)
     or covers(@fields, 1, offset)
     or covers(@fields, 2, offset)
@@ -140,24 +140,24 @@ spec fn covers(fields: [IntField], index: Int, offset: Int) -> Bool {
   0 <= index < fields.size and fields[index].offset <= offset < fields[index].end()
 }
 
-// Divides a stretch's integers among blocks. The windows that they read only pass its end if it's
+// Divides a stretch's integers among bundles. The windows that they read only pass its end if it's
 // smaller than one.
-pub fn blocks_of(stretch: Stretch) -> List<Block> {
-  claim are_blocks_of(result, stretch.ints)
+pub fn bundles_of(stretch: Stretch) -> List<Bundle> {
+  claim are_bundles_of(result, stretch.ints)
 
-  var blocks = List<Block>(), first = 0
+  var bundles = List<Bundle>(), first = 0
   while first < stretch.ints.size {
-    invariant 0 <= first <= stretch.ints.size and first == ints_before(blocks, blocks.size)
+    invariant 0 <= first <= stretch.ints.size and first == ints_before(bundles, bundles.size)
 
-    block = block_from(stretch, first)
-    first += block.lanes
-    blocks.push(block)
+    bundle = bundle_from(stretch, first)
+    first += bundle.lanes
+    bundles.push(bundle)
   }
 
-  blocks
+  bundles
 }
 
-fn block_from(stretch: Stretch, first: Size) -> Block {
+fn bundle_from(stretch: Stretch, first: Size) -> Bundle {
   require first < stretch.ints.size
   claim result.is_at(stretch.ints, first)
 
@@ -221,7 +221,7 @@ fn block_from(stretch: Stretch, first: Size) -> Block {
     excess[lane] = ~field.range.max
   }
 
-  Block {
+  Bundle {
     to_lanes,
     to_windows,
     shifts,
@@ -242,12 +242,12 @@ fn starts_with_pair(fields: [IntField]) -> Bool {
 }
 
 // Calls `f` with the number of lanes as a constant, so that it's built once for each.
-pub inline fn Block.with_lanes<R>(self, f: fn(Lanes) -> R) -> R {
+pub inline fn Bundle.with_lanes<R>(self, f: fn(Lanes) -> R) -> R {
   if @lanes == 4 { f(4) } else if @lanes == 3 { f(3) } else if @lanes == 2 { f(2) } else { f(1) }
 }
 
-// Reads the block of the stretch that starts at `at`, into `ints` from `index` on.
-pub inline fn Block.load(
+// Reads the bundle of the stretch that starts at `at`, into `ints` from `index` on.
+pub inline fn Bundle.load(
   self,
   lanes: Lanes,
   input: [u8],
@@ -315,9 +315,9 @@ pub inline fn has_misfit(misfits: Misfits) -> Bool {
   all != 0
 }
 
-// Writes the block of the stretch that starts at `at`, from `ints` at `index` on. It writes zeros
+// Writes the bundle of the stretch that starts at `at`, from `ints` at `index` on. It writes zeros
 // in the rest of each window, which may pass the end of the stretch.
-pub inline fn Block.store(
+pub inline fn Bundle.store(
   self,
   lanes: Lanes,
   edit output: [u8],
