@@ -6,9 +6,11 @@ import ./format { counted_at, group_at, step_at, steps_at }
 import ./integers { Encoding }
 import ./lengths { find_zero, load_length, with_length }
 import ./measuring { load_padded }
-import ./plan_format { entry_of, head_in, items_at, plan_at, plans_at, steps_of, tail_of, times_at }
-import ./plans { Head, Item, Plan, Prefix }
-import ./proofs/plan_parts { next_item, one_entry, same_plan }
+import ./plan_format {
+  entry_of, head_in, segments_at, plan_at, plans_at, steps_of, tail_of, times_at,
+}
+import ./plans { Head, Segment, Plan, Prefix }
+import ./proofs/plan_parts { next_segment, one_entry, same_plan }
 import ./proofs/repeats { rest_are_alike }
 import ./steps { Step }
 
@@ -23,7 +25,7 @@ pub simd fn size_of(plan: Plan, input: [u8]) -> Size? {
 
   match plan {
     :fields(fields) => fields.stretch.size
-    :items(items) => end_of_items(items, input, 0)
+    :segments(segments) => end_of_segments(segments, input, 0)
     :rows(head, row) => end_of_repeat(head.size(), count_of(head, input), row.stretch.size)
     :array(head, encoding) => end_of_repeat(head.size(), count_of(head, input), encoding.size)
     :sized_string(head, _) => end_of_repeat(head.size(), count_of(head, input), 1)
@@ -43,8 +45,12 @@ pub simd fn size_of(plan: Plan, input: [u8]) -> Size? {
         at => end_of_counted(length, input, at + key_size),
       )
     }
-    :group(head, items) =>
-      end_of_group(head, proof_only(steps_of(items)), input, at => end_of_items(items, input, at))
+    :group(head, segments) => end_of_group(
+      head,
+      proof_only(steps_of(segments)),
+      input,
+      at => end_of_segments(segments, input, at),
+    )
     :several(plans) => {
       var at: Size = 0
       for done, part in plans {
@@ -59,15 +65,15 @@ pub simd fn size_of(plan: Plan, input: [u8]) -> Size? {
   }
 }
 
-inline fn end_of_items(items: [Item], input: [u8], start: Size) -> Size? {
+inline fn end_of_segments(segments: [Segment], input: [u8], start: Size) -> Size? {
   claim if result is some(end) {
-    end == start + items_at(items, items.size, input, start).size
+    end == start + segments_at(segments, segments.size, input, start).size
   }
 
   var at = start
-  for done, item in items {
-    proof next_item(items, done, input, start)
-    at = try match item {
+  for done, segment in segments {
+    proof next_segment(segments, done, input, start)
+    at = try match segment {
       :fields(fields) => Size.of(at + fields.stretch.size)
       :counted_string(length) => end_of_counted(length, input, at)
       :terminated_string => Size.of(if at < input.size { find_zero(input, at) + 1 } else { at + 1 })

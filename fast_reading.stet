@@ -10,13 +10,13 @@ import ./format { group_at, rows_at, sized_at, step_at, stretch_at }
 import ./integers { Encoding }
 import ./lengths { counted_span, find_zero, load_length, with_length, zeros_at }
 import ./plan_format {
-  entry_of, has_no_empty_repeat, head_at, head_in, item_at, items_at, plan_at, plans_at, steps_of,
-  tail_of, takes_something, times_at,
+  entry_of, has_no_empty_repeat, head_at, head_in, segment_at, segments_at, plan_at, plans_at,
+  steps_of, tail_of, takes_something, times_at,
 }
-import ./plans { Fields, Head, Item, Plan }
+import ./plans { Fields, Head, Segment, Plan }
 import ./proofs/locality { same_rows, same_stretch }
 import ./proofs/plan_parts {
-  column_is_array, entries_have_one_of_each, next_entry, next_item, plans_grow, same_plan,
+  column_is_array, entries_have_one_of_each, next_entry, next_segment, plans_grow, same_plan,
 }
 import ./proofs/repeats { group_grows, steps_grow }
 import ./reading { is_outcome, is_within, slices }
@@ -49,12 +49,12 @@ pub inline fn read_record(
   prefetch_ahead(input)
   match plan {
     :fields(fields) => read_fixed(fields, input, edit ints, edit strings)
-    :items(items) => read_items(items, input, edit ints, edit strings)
+    :segments(segments) => read_segments(segments, input, edit ints, edit strings)
     :rows(head, row) => read_rows(head, row, input, edit ints, edit strings)
     :array(head, encoding) => read_array(head, encoding, input, edit ints, edit strings)
     :entries(head, key, length) =>
       read_entries(head, key, length.encoding, input, edit ints, edit strings)
-    :group(head, items) => read_group(head, items, input, edit ints, edit strings)
+    :group(head, segments) => read_group(head, segments, input, edit ints, edit strings)
     :sized_string(head, fill) => read_sized_string(head, fill, input, edit ints, edit strings)
     :several(plans) => read_several(plans, input, edit ints, edit strings)
   }
@@ -209,11 +209,16 @@ inline fn load_string(fill: Fill, input: [u8], at: Size, size: Size) -> [u8] {
   fill.load(input[at..at + size])
 }
 
-simd fn read_items(items: [Item], input: [u8], edit ints: [i128], edit strings: [[u8]]) -> Extent? {
+simd fn read_segments(
+  segments: [Segment],
+  input: [u8],
+  edit ints: [i128],
+  edit strings: [[u8]],
+) -> Extent? {
   from input
   claim is_outcome(
     result,
-    items_at(items, items.size, input, 0),
+    segments_at(segments, segments.size, input, 0),
     Extent {},
     input,
     old slices(ints, strings),
@@ -221,11 +226,11 @@ simd fn read_items(items: [Item], input: [u8], edit ints: [i128], edit strings: 
   )
   claim if result is some(end) { is_within(end, input, ints, strings) }
 
-  read_items_at(items, Extent {}, input, edit ints, edit strings)
+  read_segments_at(segments, Extent {}, input, edit ints, edit strings)
 }
 
-inline fn read_items_at(
-  items: [Item],
+inline fn read_segments_at(
+  segments: [Segment],
   start: Extent,
   input: [u8],
   edit ints: [i128],
@@ -235,7 +240,7 @@ inline fn read_items_at(
   from input
   claim is_outcome(
     result,
-    items_at(items, items.size, input, start.bytes),
+    segments_at(segments, segments.size, input, start.bytes),
     start,
     input,
     old slices(ints, strings),
@@ -243,15 +248,15 @@ inline fn read_items_at(
   )
 
   var at = start
-  for done, item in items {
-    spec before = items_at(items, done, input, start.bytes)
+  for done, segment in segments {
+    spec before = segments_at(segments, done, input, start.bytes)
 
     invariant is_outcome(at, before, start, input, old slices(ints, strings), slices(ints, strings))
 
-    end = read_item(item, at, input, edit ints, edit strings)
+    end = read_segment(segment, at, input, edit ints, edit strings)
     proof {
-      next_item(items, done, input, start.bytes)
-      steps_grow(steps_of(items), done + 1, items.size, input, start.bytes, [])
+      next_segment(segments, done, input, start.bytes)
+      steps_grow(steps_of(segments), done + 1, segments.size, input, start.bytes, [])
     }
 
     at = try end
@@ -260,8 +265,8 @@ inline fn read_items_at(
   at
 }
 
-inline fn read_item(
-  item: Item,
+inline fn read_segment(
+  segment: Segment,
   at: Extent,
   input: [u8],
   edit ints: [i128],
@@ -271,14 +276,14 @@ inline fn read_item(
   from input
   claim is_outcome(
     result,
-    item_at(item, input, at.bytes),
+    segment_at(segment, input, at.bytes),
     at,
     input,
     old slices(ints, strings),
     slices(ints, strings),
   )
 
-  match item {
+  match segment {
     :fields(fields) => read_fields(fields, at, input, edit ints, edit strings)
     :counted_string(length) => {
       if at.strings >= strings.size { return none }
@@ -623,17 +628,17 @@ inline fn load_entries(
 
 simd fn read_group(
   head: Head,
-  items: [Item],
+  segments: [Segment],
   input: [u8],
   edit ints: [i128],
   edit strings: [[u8]],
 ) -> Extent? {
   from input
-  proved require items.size > 0, takes_something(items[0])
+  proved require segments.size > 0, takes_something(segments[0])
   claim is_outcome(
     result,
     head_at(head, input, 0)
-      .then(group_at(steps_of(items), times_at(head, input, 0), input, head.size(), [])),
+      .then(group_at(steps_of(segments), times_at(head, input, 0), input, head.size(), [])),
     Extent {},
     input,
     old slices(ints, strings),
@@ -642,12 +647,12 @@ simd fn read_group(
   claim if result is some(end) { is_within(end, input, ints, strings) }
 
   (start, count) = try read_head(head, input, edit ints, edit strings)
-  end = read_group_at(items, count, start, input, edit ints, edit strings)
+  end = read_group_at(segments, count, start, input, edit ints, edit strings)
   end
 }
 
 inline fn read_group_at(
-  items: [Item],
+  segments: [Segment],
   count: u64,
   start: Extent,
   input: [u8],
@@ -656,10 +661,10 @@ inline fn read_group_at(
 ) -> Extent? {
   require is_within(start, input, ints, strings)
   from input
-  proved require items.size > 0, takes_something(items[0])
+  proved require segments.size > 0, takes_something(segments[0])
   claim is_outcome(
     result,
-    group_at(steps_of(items), count, input, start.bytes, []),
+    group_at(steps_of(segments), count, input, start.bytes, []),
     start,
     input,
     old slices(ints, strings),
@@ -668,17 +673,17 @@ inline fn read_group_at(
 
   var at = start
   for done in 0..count {
-    spec before = group_at(steps_of(items), done, input, start.bytes, [])
+    spec before = group_at(steps_of(segments), done, input, start.bytes, [])
 
     // Each repetition has taken a byte or a value, so a huge count soon runs out.
     invariant done <= at.total() - start.total()
     invariant is_outcome(at, before, start, input, old slices(ints, strings), slices(ints, strings))
 
-    end = read_items_at(items, at, input, edit ints, edit strings)
+    end = read_segments_at(segments, at, input, edit ints, edit strings)
     proof {
-      next_item(items, 0, input, at.bytes)
-      steps_grow(steps_of(items), 1, items.size, input, at.bytes, [])
-      group_grows(steps_of(items), done + 1, count, input, start.bytes, [])
+      next_segment(segments, 0, input, at.bytes)
+      steps_grow(steps_of(segments), 1, segments.size, input, at.bytes, [])
+      group_grows(steps_of(segments), done + 1, count, input, start.bytes, [])
     }
 
     at = try end

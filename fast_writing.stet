@@ -11,13 +11,14 @@ import ./format { Reading, counted_at, group_at, rows_at, sized_at, step_at, str
 import ./integers { Encoding }
 import ./lengths { find_zero, zeros_at }
 import ./plan_format {
-  entry_of, head_at, head_in, item_at, items_at, plan_at, plans_at, steps_of, tail_of, times_at,
+  entry_of, head_at, head_in, segment_at, segments_at, plan_at, plans_at, steps_of, tail_of,
+  times_at,
 }
-import ./plans { Fields, Head, Item, Plan, Prefix }
+import ./plans { Fields, Head, Segment, Plan, Prefix }
 import ./proofs/cleaning { is_clean_up_to, zeros_stay }
 import ./proofs/locality { same_group, same_int, same_rows, same_steps }
 import ./proofs/plan_parts {
-  column_is_array, next_entry, next_item, same_head, same_plan, same_plans,
+  column_is_array, next_entry, next_segment, same_head, same_plan, same_plans,
 }
 import ./steps { Extent, Stretch, Values, stretch_of }
 import ./strings { Fill }
@@ -43,7 +44,7 @@ pub simd fn write_record(plan: Plan, ints: [i128], strings: [[u8]], edit output:
   var draft = new_draft(), misfits: Misfits = [0; 4]
   end = try match plan {
     :fields(fields) => put_stretch(fields, start, values, edit draft, edit misfits)
-    :items(items) => put_items(items, start, values, edit draft, edit misfits)
+    :segments(segments) => put_segments(segments, start, values, edit draft, edit misfits)
     :rows(head, row) => put_rows(head, row, start, values, edit draft, edit misfits)
     :entries(head, key, length) =>
       put_entries(head, key, length, start, values, edit draft, edit misfits)
@@ -108,12 +109,12 @@ simd fn put_plan(plan: Plan, start: Extent, values: Values, edit draft: Draft) -
   var misfits: Misfits = [0; 4]
   end = try match plan {
     :fields(fields) => put_fields(fields, start, values, edit draft, edit misfits)
-    :items(items) => put_items(items, start, values, edit draft, edit misfits)
+    :segments(segments) => put_segments(segments, start, values, edit draft, edit misfits)
     :rows(head, row) => put_rows(head, row, start, values, edit draft, edit misfits)
     :array(head, encoding) => put_array(head, encoding, start, values, edit draft, edit misfits)
     :entries(head, key, length) =>
       put_entries(head, key, length, start, values, edit draft, edit misfits)
-    :group(head, items) => put_group(head, items, start, values, edit draft, edit misfits)
+    :group(head, segments) => put_group(head, segments, start, values, edit draft, edit misfits)
     :sized_string(head, fill) =>
       put_sized_string(head, fill, start, values, edit draft, edit misfits)
     :several(plans) => put_several(plans, start, values, edit draft)
@@ -345,8 +346,8 @@ inline fn put_sized(fill: Fill, size: Size, string: [u8], at: Size, edit draft: 
   if size <= 32 { zeros_at(draft, at).trailing_zeros() >= string.size } else { not string.has(0) }
 }
 
-inline fn put_items(
-  items: [Item],
+inline fn put_segments(
+  segments: [Segment],
   start: Extent,
   values: Values,
   edit draft: Draft,
@@ -357,30 +358,30 @@ inline fn put_items(
   claim if result is some(end) { is_drafted(start, end, values, old draft, draft) }
   claim if result is some(end) and is_clear(misfits) {
     is_clear(old misfits)
-      and has_values(items_at(items, items.size, draft, start.bytes), start, end, values)
+      and has_values(segments_at(segments, segments.size, draft, start.bytes), start, end, values)
   }
 
   var at = start
-  for done, item in items {
+  for done, segment in segments {
     invariant if is_clear(misfits) {
       is_clear(old misfits)
-        and has_values(items_at(items, done, draft, start.bytes), start, at, values)
+        and has_values(segments_at(segments, done, draft, start.bytes), start, at, values)
     }
 
     spec before = draft
-    at = try put_item(item, at, values, edit draft, edit misfits)
+    at = try put_segment(segment, at, values, edit draft, edit misfits)
     proof if is_clear(misfits) {
-      same_steps(steps_of(items), done, [], before, start.bytes, draft, start.bytes)
+      same_steps(steps_of(segments), done, [], before, start.bytes, draft, start.bytes)
     }
 
-    proof next_item(items, done, draft, start.bytes)
+    proof next_segment(segments, done, draft, start.bytes)
   }
 
   at
 }
 
-inline fn put_item(
-  item: Item,
+inline fn put_segment(
+  segment: Segment,
   at: Extent,
   values: Values,
   edit draft: Draft,
@@ -390,10 +391,10 @@ inline fn put_item(
   proved require is_ready(at, values, draft)
   claim if result is some(end) { is_drafted(at, end, values, old draft, draft) }
   claim if result is some(end) and is_clear(misfits) {
-    is_clear(old misfits) and has_values(item_at(item, draft, at.bytes), at, end, values)
+    is_clear(old misfits) and has_values(segment_at(segment, draft, at.bytes), at, end, values)
   }
 
-  match item {
+  match segment {
     :fields(fields) => put_fields(fields, at, values, edit draft, edit misfits)
     :counted_string(length) => {
       string = try values.strings.get(at.strings)
@@ -775,7 +776,7 @@ inline fn put_entry(
 
 inline fn put_group(
   head: Head,
-  items: [Item],
+  segments: [Segment],
   before: Extent,
   values: Values,
   edit draft: Draft,
@@ -789,7 +790,7 @@ inline fn put_group(
       and has_values(
         head_at(head, draft, before.bytes).then(
           group_at(
-            steps_of(items),
+            steps_of(segments),
             times_at(head, draft, before.bytes),
             draft,
             before.bytes + head.size(),
@@ -804,13 +805,13 @@ inline fn put_group(
 
   (start, count) = try put_head(head, before, values, edit draft, edit misfits)
   spec with_head = draft
-  end = try put_group_at(items, count, start, values, edit draft, edit misfits)
+  end = try put_group_at(segments, count, start, values, edit draft, edit misfits)
   proof if is_clear(misfits) { same_head(head, with_head, draft, before.bytes) }
   end
 }
 
 inline fn put_group_at(
-  items: [Item],
+  segments: [Segment],
   count: Size,
   start: Extent,
   values: Values,
@@ -822,20 +823,30 @@ inline fn put_group_at(
   claim if result is some(end) { is_drafted(start, end, values, old draft, draft) }
   claim if result is some(end) and is_clear(misfits) {
     is_clear(old misfits)
-      and has_values(group_at(steps_of(items), count, draft, start.bytes, []), start, end, values)
+      and has_values(
+        group_at(steps_of(segments), count, draft, start.bytes, []),
+        start,
+        end,
+        values,
+      )
   }
 
   var at = start
   for done in 0..count {
     invariant if is_clear(misfits) {
       is_clear(old misfits)
-        and has_values(group_at(steps_of(items), done, draft, start.bytes, []), start, at, values)
+        and has_values(
+          group_at(steps_of(segments), done, draft, start.bytes, []),
+          start,
+          at,
+          values,
+        )
     }
 
     spec before = draft
-    at = try put_items(items, at, values, edit draft, edit misfits)
+    at = try put_segments(segments, at, values, edit draft, edit misfits)
     proof if is_clear(misfits) {
-      same_group(steps_of(items), done, [], before, start.bytes, draft, start.bytes)
+      same_group(steps_of(segments), done, [], before, start.bytes, draft, start.bytes)
     }
   }
 

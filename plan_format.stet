@@ -4,7 +4,7 @@ import ./field_format { bits_at }
 import ./format {
   Reading, counted_at, nothing, record_at, step_at, steps_at, stretch_at, terminated_at,
 }
-import ./plans { Head, Item, Plan }
+import ./plans { Head, Segment, Plan }
 import ./integers { Encoding }
 import ./steps { Program, Step, stretch_of }
 
@@ -20,14 +20,15 @@ pub spec fn stands_for(plan: Plan, program: Program) -> Bool {
 pub spec fn has_no_empty_repeat(plan: Plan) -> Bool {
   match plan {
     :rows(_, row) => row.stretch.value_count() > 0
-    :group(_, items) => items.size > 0 and every item in items { takes_something(item) }
+    :group(_, segments) => segments.size > 0
+      and every segment in segments { takes_something(segment) }
     :several(plans) => every part in plans { has_no_empty_repeat(part) }
     else => true
   }
 }
 
-pub spec fn takes_something(item: Item) -> Bool {
-  item is not :fields(fields) or fields.stretch.size + fields.stretch.strings.size > 0
+pub spec fn takes_something(segment: Segment) -> Bool {
+  segment is not :fields(fields) or fields.stretch.size + fields.stretch.strings.size > 0
 }
 
 pub spec fn plan_at(plan: Plan, input: [u8], at: Int) -> Reading {
@@ -35,7 +36,7 @@ pub spec fn plan_at(plan: Plan, input: [u8], at: Int) -> Reading {
 
   match plan {
     :fields(fields) => stretch_at(fields.stretch, input, at)
-    :items(items) => items_at(items, items.size, input, at)
+    :segments(segments) => segments_at(segments, segments.size, input, at)
     :several(plans) => plans_at(plans, plans.size, input, at)
     :rows(head, _)
       | :array(head, _)
@@ -56,12 +57,12 @@ pub spec fn plans_at(plans: [Plan], done: Int, input: [u8], at: Int) -> Reading 
   before.then(plan_at(plans[done - 1], input, at + before.size))
 }
 
-pub spec fn items_at(items: [Item], done: Int, input: [u8], at: Int) -> Reading {
-  steps_at(steps_of(items), done, input, at, [])
+pub spec fn segments_at(segments: [Segment], done: Int, input: [u8], at: Int) -> Reading {
+  steps_at(steps_of(segments), done, input, at, [])
 }
 
-pub spec fn item_at(item: Item, input: [u8], at: Int) -> Reading {
-  match item {
+pub spec fn segment_at(segment: Segment, input: [u8], at: Int) -> Reading {
+  match segment {
     :fields(fields) => stretch_at(fields.stretch, input, at)
     :counted_string(length) => counted_at(length.encoding, input, at)
     :terminated_string => terminated_at(input, at)
@@ -75,7 +76,7 @@ pub spec fn head_in(plan: Plan) -> Head? {
       | :entries(head, _, _)
       | :group(head, _)
       | :sized_string(head, _) => head
-    :fields(_) | :items(_) | :several(_) => none
+    :fields(_) | :segments(_) | :several(_) => none
   }
 }
 
@@ -97,9 +98,9 @@ pub spec fn tail_of(plan: Plan, count: u64) -> Step {
     :rows(_, row) => :repeat(row.stretch, :fixed(count))
     :array(_, encoding) => :repeat(stretch_of(encoding), :fixed(count))
     :entries(_, key, length) => :group(entry_of(key, length.encoding), :fixed(count))
-    :group(_, items) => :group(steps_of(items), :fixed(count))
+    :group(_, segments) => :group(steps_of(segments), :fixed(count))
     :sized_string(_, fill) => :sized_string(fill, :fixed(count))
-    :fields(_) | :items(_) | :several(_) => :group([], :fixed(0))
+    :fields(_) | :segments(_) | :several(_) => :group([], :fixed(0))
   }
 }
 
@@ -107,16 +108,17 @@ pub spec fn entry_of(key: Encoding, length: Encoding) -> [Step] {
   [:stretch(stretch_of(key)), :counted_string(length)]
 }
 
-pub spec fn steps_of(items: [Item]) -> [Step] {
+pub spec fn steps_of(segments: [Segment]) -> [Step] {
   opaque
 
-  claim result.size == items.size and every i, item in items { result[i] == step_of(item) }
+  claim result.size == segments.size
+    and every i, segment in segments { result[i] == step_of(segment) }
 
-  items.map(item => step_of(item))
+  segments.map(segment => step_of(segment))
 }
 
-pub spec fn step_of(item: Item) -> Step {
-  match item {
+pub spec fn step_of(segment: Segment) -> Step {
+  match segment {
     :fields(fields) => :stretch(fields.stretch)
     :counted_string(length) => :counted_string(length.encoding)
     :terminated_string => :terminated_string

@@ -11,17 +11,17 @@ import ./soundness { counts_kept }
 import ./steps { Program, Step, Stretch, empty_stretch, stretch_of }
 import ./strings { Fill }
 
-// A fixed repeat of strings is written out if that takes at most this many items.
-const max_folded_items = 16
+// A fixed repeat of strings is written out if that takes at most this many segments.
+const max_folded_segments = 16
 
 pub type Plan =
   | fields(Fields)
-  | items(List<Item>)
+  | segments(List<Segment>)
   | rows(Head, Fields)
   | array(Head, Encoding)
   // Repetitions of an integer and a counted string.
   | entries(Head, Encoding, Prefix)
-  | group(Head, List<Item>)
+  | group(Head, List<Segment>)
   | sized_string(Head, Fill)
   | several(List<Plan>)
 
@@ -42,8 +42,8 @@ pub type Fields {
     only.fields == @stretch.ints and @stretch.strings.is_empty()
   }
 
-// Each item takes a byte or a value, so a huge count of them soon runs out.
-pub type Item = fields(Fields) | counted_string(Prefix) | terminated_string
+// A step that uses no count. Each takes a byte or a value, so a huge count of them soon runs out.
+pub type Segment = fields(Fields) | counted_string(Prefix) | terminated_string
 
 // The length before a counted string, with the position of its least significant byte.
 pub data Prefix { encoding: Encoding, size: Size, low_byte: Size }
@@ -81,27 +81,27 @@ pub fn plan_of(program: Program) -> Plan? {
     return none
   }
 
-  var plans = List<Plan>(), items = List<Item>()
+  var plans = List<Plan>(), segments = List<Segment>()
 
   for done, step in steps {
     invariant every plan in plans { has_no_empty_repeat(plan) }
-    invariant every input: List<u8> { planning.has_taken(plans, items, steps, done, input) }
+    invariant every input: List<u8> { planning.has_taken(plans, segments, steps, done, input) }
 
-    spec (old_plans, old_items) = (plans, items)
-    if folded_items(step) is some(more) {
+    spec (old_plans, old_segments) = (plans, segments)
+    if folded_segments(step) is some(more) {
       prove every input: List<u8> {
-        planning.has_taken(plans, items + more, steps, done + 1, input)
+        planning.has_taken(plans, segments + more, steps, done + 1, input)
       } by {
-        planning.take_items(plans, items, more, steps, done, program.slot_count, input)
+        planning.take_segments(plans, segments, more, steps, done, program.slot_count, input)
       }
 
-      items.append(more)
+      segments.append(more)
       continue
     }
 
-    before = take_last_fields(edit items)
-    spec (rest, head) = (items, before)
-    close_items(edit plans, edit items)
+    before = take_last_fields(edit segments)
+    spec (rest, head) = (segments, before)
+    close_segments(edit plans, edit segments)
     plan = try plan_of_repeat(before, step)
     prove has_no_empty_repeat(plan) by {
       planning.sound_repeat(plan, head.stretch, step, counts_kept(steps, done), program.slot_count)
@@ -111,45 +111,45 @@ pub fn plan_of(program: Program) -> Plan? {
       planning.has_taken(plans + [plan], [], steps, done + 1, input)
     } by {
       planning.take_repeat(
-        old_plans, old_items, rest, head, plans, plan, steps, done, program.slot_count, input,
+        old_plans, old_segments, rest, head, plans, plan, steps, done, program.slot_count, input,
       )
     }
 
     plans.push(plan)
   }
 
-  spec (old_plans, old_items) = (plans, items)
-  close_items(edit plans, edit items)
+  spec (old_plans, old_segments) = (plans, segments)
+  close_segments(edit plans, edit segments)
   spec closed = plans
   plan: Plan = if plans.size == 1 { plans.remove(0) } else { :several(plans) }
   prove every input: List<u8> { plan_at(plan, input, 0) == record_at(program, input) } by {
-    planning.take_all(old_plans, old_items, closed, plan, steps, input)
+    planning.take_all(old_plans, old_segments, closed, plan, steps, input)
   }
 
   plan
 }
 
-// Returns no fields if the items don't end with any.
-fn take_last_fields(edit items: List<Item>) -> Fields {
-  claim planning.is_split(old items, items, result)
+// Returns no fields if the segments don't end with any.
+fn take_last_fields(edit segments: List<Segment>) -> Fields {
+  claim planning.is_split(old segments, segments, result)
 
   var before = fields_of(empty_stretch)
-  if items.last() is some(:fields(fields)) {
+  if segments.last() is some(:fields(fields)) {
     before = fields
-    items.pop()
+    segments.pop()
   }
 
   before
 }
 
-fn close_items(edit plans: List<Plan>, edit items: List<Item>) {
-  claim items.is_empty() and planning.is_closed(plans, old plans, old items)
+fn close_segments(edit plans: List<Plan>, edit segments: List<Segment>) {
+  claim segments.is_empty() and planning.is_closed(plans, old plans, old segments)
 
-  if not items.is_empty() { plans.push(plan_of_items(replace(edit items, []))) }
+  if not segments.is_empty() { plans.push(plan_of_segments(replace(edit segments, []))) }
 }
 
-fn plan_of_items(take items: List<Item>) -> Plan {
-  if items is [:fields(fields)] { :fields(fields) } else { :items(items) }
+fn plan_of_segments(take segments: List<Segment>) -> Plan {
+  if segments is [:fields(fields)] { :fields(fields) } else { :segments(segments) }
 }
 
 fn plan_of_repeat(take before: Fields, step: Step) -> Plan? {
@@ -169,33 +169,33 @@ fn plan_of_repeat(take before: Fields, step: Step) -> Plan? {
         return :entries(head, key, prefix_of(length))
       }
 
-      :group(head, try items_of(body))
+      :group(head, try segments_of(body))
     }
     :sized_string(fill, count) => :sized_string(try head_of(before, count), fill)
     else => none
   }
 }
 
-fn folded_items(step: Step) -> List<Item>? {
-  claim if result is some(items) { planning.is_folded(items, step) }
+fn folded_segments(step: Step) -> List<Segment>? {
+  claim if result is some(segments) { planning.is_folded(segments, step) }
 
-  if step is :group(body, :fixed(count)) and i128(count) * body.size <= max_folded_items {
-    return (try items_of(body)).repeat(Int(count))
+  if step is :group(body, :fixed(count)) and i128(count) * body.size <= max_folded_segments {
+    return (try segments_of(body)).repeat(Int(count))
   }
 
-  [try item_of(step)]
+  [try segment_of(step)]
 }
 
-fn items_of(steps: [Step]) -> List<Item>? {
-  claim if result is some(items) { steps_of(items) == steps }
+fn segments_of(steps: [Step]) -> List<Segment>? {
+  claim if result is some(segments) { steps_of(segments) == steps }
 
-  var items = List<Item>()
-  for step in steps { items.push(try item_of(step)) }
+  var segments = List<Segment>()
+  for step in steps { segments.push(try segment_of(step)) }
 
-  items
+  segments
 }
 
-fn item_of(step: Step) -> Item? {
+fn segment_of(step: Step) -> Segment? {
   match step {
     :stretch(stretch) => :fields(fields_of(stretch))
     :counted_string(length) => :counted_string(prefix_of(length))

@@ -10,7 +10,7 @@ fn shape(text: Str) -> Text {
 fn describe(plan: Plan) -> Text {
   match plan {
     :fields(fields) => "lanes {fields.bundles.map(bundle => Int(bundle.lanes))}"
-    :items(items) => "{items.size} items"
+    :segments(segments) => "{segments.size} segments"
     :rows(..) => "rows"
     :array(..) => "array"
     :entries(..) => "entries"
@@ -24,12 +24,12 @@ test shape {
   ""                                 => ""
   "u8 u16 < u32 i64 u64 u64 > i24"   => "lanes [4, 3]"
   "u64 pad u64 u8 u8 chars[20] u8"   => "lanes [1, 3, 1]"
-  "u32 u8 str8 cstr[2]"              => "4 items"
+  "u32 u8 str8 cstr[2]"              => "4 segments"
   "u32 n:u8 (u16 i32 u8)[n]"         => "rows"
   "n:u8 u32 (u16 str8)[n]"           => "entries"
   "n:u8 (u16 pad str8)[n]"           => "group"
   "i16[1000]"                        => "array"
-  "str8 n:u8 bytes[n] m:u8 u8[m] u8" => "1 items, string, array, lanes [1]"
+  "str8 n:u8 bytes[n] m:u8 u8[m] u8" => "1 segments, string, array, lanes [1]"
   "n:u8 u16 u8[n]"                   => "array"
   "n:u8 cstr u8[n]"                  => "none"
   "n:u8 (m:u8 u8[m])[n]"             => "none"

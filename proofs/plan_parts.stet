@@ -4,20 +4,21 @@ import ../field_format { int_at }
 import ../format { counted_at, group_at, rows_at, steps_at, stretch_at }
 import ../integers { Encoding }
 import ../plan_format {
-  entry_of, head_at, head_in, item_at, items_at, plan_at, plans_at, steps_of, tail_of, times_at,
+  entry_of, head_at, head_in, segment_at, segments_at, plan_at, plans_at, steps_of, tail_of,
+  times_at,
 }
-import ../plans { Head, Item, Plan }
+import ../plans { Head, Segment, Plan }
 import ../steps { stretch_of }
 import ./locality { agree, same_int, same_step, same_steps, same_stretch }
 import ./repeats { is_part }
 
-pub proof fn next_item(items: [Item], done: Int, input: [u8], at: Int) {
-  spec before = items_at(items, done, input, at)
+pub proof fn next_segment(segments: [Segment], done: Int, input: [u8], at: Int) {
+  spec before = segments_at(segments, done, input, at)
 
-  require 0 <= done < items.size
+  require 0 <= done < segments.size
 
-  claim items_at(items, done + 1, input, at)
-    == before.then(item_at(items[done], input, at + before.size))
+  claim segments_at(segments, done + 1, input, at)
+    == before.then(segment_at(segments[done], input, at + before.size))
 }
 
 pub proof fn one_entry(key: Encoding, length: Encoding, input: [u8], at: Int) {
@@ -38,8 +39,8 @@ pub proof fn same_plan(plan: Plan, a: [u8], a_at: Int, b: [u8], b_at: Int) {
   claim plan_at(plan, a, a_at) == plan_at(plan, b, b_at)
 
   if plan is :fields(fields) { same_stretch(fields.stretch, a, a_at, b, b_at) }
-  if plan is :items(items) {
-    same_steps(steps_of(items), items.size, [], a, a_at, b, b_at)
+  if plan is :segments(segments) {
+    same_steps(steps_of(segments), segments.size, [], a, a_at, b, b_at)
   }
 
   if plan is :several(plans) { same_plans(plans, plans.size, a, a_at, b, b_at) }

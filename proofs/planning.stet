@@ -5,9 +5,10 @@ import ../format {
   count_in, counts_at, group_at, rows_at, scope_after, scope_with, step_at, steps_at, stretch_at,
 }
 import ../plan_format {
-  has_no_empty_repeat, head_in, items_at, plan_at, plans_at, step_of, steps_of, tail_of, times_at,
+  has_no_empty_repeat, head_in, segments_at, plan_at, plans_at, step_of, steps_of, tail_of,
+  times_at,
 }
-import ../plans { Fields, Head, Item, Plan }
+import ../plans { Fields, Head, Segment, Plan }
 import ../soundness { are_sound, counts_kept, is_sound }
 import ../steps { Step, Stretch }
 import ./repeats { next_step }
@@ -76,53 +77,59 @@ proof fn like_rows(a: Stretch, b: Stretch, count: Int, input: [u8], at: Int) {
   if count > 0 { like_rows(a, b, count - 1, input, at) }
 }
 
-proof fn joined_items(a: [Item], b: [Item], input: [u8], at: Int) {
-  spec first = items_at(a, a.size, input, at)
-  claim items_at(a + b, a.size + b.size, input, at)
-    == first.then(items_at(b, b.size, input, at + first.size))
+proof fn joined_segments(a: [Segment], b: [Segment], input: [u8], at: Int) {
+  spec first = segments_at(a, a.size, input, at)
+  claim segments_at(a + b, a.size + b.size, input, at)
+    == first.then(segments_at(b, b.size, input, at + first.size))
 
   like_steps(steps_of(a + b), [], steps_of(a), [], input, at)
   like_run(steps_of(a + b), a.size, [], steps_of(b), b.size, [], input, at)
 }
 
-proof fn one_item(item: Item, scope: [u64], input: [u8], at: Int) {
-  claim items_at([item], 1, input, at) == step_at(step_of(item), input, at, scope)
+proof fn one_segment(segment: Segment, scope: [u64], input: [u8], at: Int) {
+  claim segments_at([segment], 1, input, at) == step_at(step_of(segment), input, at, scope)
 }
 
-proof fn repeated_items(items: [Item], count: Int, input: [u8], at: Int) {
-  spec all = items.repeat(count)
+proof fn repeated_segments(segments: [Segment], count: Int, input: [u8], at: Int) {
+  spec all = segments.repeat(count)
 
   require count >= 0
   decreases count
 
-  claim items_at(all, all.size, input, at) == group_at(steps_of(items), count, input, at, [])
-  claim every item in all { items.has(item) }
+  claim segments_at(all, all.size, input, at) == group_at(steps_of(segments), count, input, at, [])
+  claim every segment in all { segments.has(segment) }
 
   if count > 0 {
-    repeated_items(items, count - 1, input, at)
-    joined_items(items.repeat(count - 1), items, input, at)
+    repeated_segments(segments, count - 1, input, at)
+    joined_segments(segments.repeat(count - 1), segments, input, at)
   }
 }
 
-// The items are the step, or else are a short group written out.
-pub spec fn is_folded(items: [Item], step: Step) -> Bool {
+// The segments are the step, or else are a short group written out.
+pub spec fn is_folded(segments: [Segment], step: Step) -> Bool {
   opaque
 
   if step is :group(body, :fixed(count)) {
-    any once: List<Item> { steps_of(once) == body and items == once.repeat(count) }
+    any once: List<Segment> { steps_of(once) == body and segments == once.repeat(count) }
   } else {
-    items is [item] and step_of(item) == step
+    segments is [segment] and step_of(segment) == step
   }
 }
 
-// The plans, and then the items, mean what the first `done` steps do.
-pub spec fn has_taken(plans: [Plan], items: [Item], steps: [Step], done: Int, input: [u8]) -> Bool {
+// The plans, and then the segments, mean what the first `done` steps do.
+pub spec fn has_taken(
+  plans: [Plan],
+  segments: [Segment],
+  steps: [Step],
+  done: Int,
+  input: [u8],
+) -> Bool {
   opaque
 
   planned = plans_at(plans, plans.size, input, 0)
   read = steps_at(steps, done, input, 0, [])
-  read == planned.then(items_at(items, items.size, input, planned.size))
-    and (items.last() is not some(:fields(last))
+  read == planned.then(segments_at(segments, segments.size, input, planned.size))
+    and (segments.last() is not some(:fields(last))
       or has_counts(
         last.stretch,
         input,
@@ -138,27 +145,27 @@ spec fn has_counts(stretch: Stretch, input: [u8], at: Int, scope: [u64]) -> Bool
   }
 }
 
-pub proof fn take_items(
+pub proof fn take_segments(
   plans: [Plan],
-  items: [Item],
-  more: [Item],
+  segments: [Segment],
+  more: [Segment],
   steps: [Step],
   done: Int,
   slot_count: Int,
   input: [u8],
 ) {
   require 0 <= done < steps.size, are_sound(steps, 0, slot_count), is_folded(more, steps[done])
-  require has_taken(plans, items, steps, done, input)
-  claim has_taken(plans, items + more, steps, done + 1, input)
+  require has_taken(plans, segments, steps, done, input)
+  claim has_taken(plans, segments + more, steps, done + 1, input)
 
   at = steps_at(steps, done, input, 0, []).size
   scope = scope_after(steps, done, input, 0, [])
-  joined_items(items, more, input, plans_at(plans, plans.size, input, 0).size)
+  joined_segments(segments, more, input, plans_at(plans, plans.size, input, 0).size)
   folded_meaning(more, steps[done], scope, slot_count, input, at)
 }
 
 proof fn folded_meaning(
-  items: [Item],
+  segments: [Segment],
   step: Step,
   scope: [u64],
   slot_count: Int,
@@ -167,11 +174,11 @@ proof fn folded_meaning(
 ) {
   spec read = step_at(step, input, at, scope)
 
-  require is_folded(items, step), is_sound(step, scope.size, slot_count)
+  require is_folded(segments, step), is_sound(step, scope.size, slot_count)
 
-  claim items_at(items, items.size, input, at) == read
-  claim if items.size == 0 { step is not :stretch(_) }
-  claim if items.last() is some(:fields(last)) {
+  claim segments_at(segments, segments.size, input, at) == read
+  claim if segments.size == 0 { step is not :stretch(_) }
+  claim if segments.last() is some(:fields(last)) {
     has_counts(
       last.stretch,
       input,
@@ -181,23 +188,23 @@ proof fn folded_meaning(
   }
 
   if step is :group(body, :fixed(count)) {
-    prove every once: List<Item> {
-      if steps_of(once) == body and items == once.repeat(count) {
-        items_at(items, items.size, input, at) == read
-          and every item in items { is_local(item, scope.size) }
+    prove every once: List<Segment> {
+      if steps_of(once) == body and segments == once.repeat(count) {
+        segments_at(segments, segments.size, input, at) == read
+          and every segment in segments { is_local(segment, scope.size) }
       }
     } by {
-      repeated_items(once, count, input, at)
+      repeated_segments(once, count, input, at)
       like_group(body, scope, body, count, input, at)
-      prove every i, item in once { is_local(item, scope.size) } by {
+      prove every i, segment in once { is_local(segment, scope.size) } by {
         prove is_sound(body[i], scope.size + counts_kept(body, i), slot_count)
       }
     }
   }
 }
 
-spec fn is_local(item: Item, depth: Int) -> Bool {
-  item is not :fields(fields) or every count in fields.stretch.counts { count.slot >= depth }
+spec fn is_local(segment: Segment, depth: Int) -> Bool {
+  segment is not :fields(fields) or every count in fields.stretch.counts { count.slot >= depth }
 }
 
 proof fn one_more_plan(plans: [Plan], plan: Plan, input: [u8]) {
@@ -206,24 +213,24 @@ proof fn one_more_plan(plans: [Plan], plan: Plan, input: [u8]) {
     == before.then(plan_at(plan, input, before.size))
 }
 
-// `after` is the plans, and then one for the items if there are any.
-pub spec fn is_closed(after: [Plan], plans: [Plan], items: [Item]) -> Bool {
-  if items.size == 0 { return after == plans }
-  after.last() is some(last) and after == plans + [last] and is_plan_of(last, items)
+// `after` is the plans, and then one for the segments if there are any.
+pub spec fn is_closed(after: [Plan], plans: [Plan], segments: [Segment]) -> Bool {
+  if segments.size == 0 { return after == plans }
+  after.last() is some(last) and after == plans + [last] and is_plan_of(last, segments)
 }
 
-pub spec fn is_plan_of(plan: Plan, items: [Item]) -> Bool {
-  (plan is :items(all) and all == items)
-    or (plan is :fields(fields) and items == [Item.fields(fields)])
+pub spec fn is_plan_of(plan: Plan, segments: [Segment]) -> Bool {
+  (plan is :segments(all) and all == segments)
+    or (plan is :fields(fields) and segments == [Segment.fields(fields)])
 }
 
-proof fn closed_meaning(after: [Plan], plans: [Plan], items: [Item], input: [u8]) {
+proof fn closed_meaning(after: [Plan], plans: [Plan], segments: [Segment], input: [u8]) {
   spec before = plans_at(plans, plans.size, input, 0)
 
-  require is_closed(after, plans, items)
+  require is_closed(after, plans, segments)
 
   claim plans_at(after, after.size, input, 0)
-    == before.then(items_at(items, items.size, input, before.size))
+    == before.then(segments_at(segments, segments.size, input, before.size))
 }
 
 // The plan is for this stretch, and then this step, whose count is fixed or is in the stretch.
@@ -280,16 +287,16 @@ proof fn repeat_meaning(
   }
 }
 
-// `before` was taken off the end of the items, to leave `rest`, or else it's empty.
-pub spec fn is_split(items: [Item], rest: [Item], before: Fields) -> Bool {
-  items == rest + [Item.fields(before)]
-    or (items == rest and before.stretch.size == 0 and before.stretch.value_count() == 0)
+// `before` was taken off the end of the segments, to leave `rest`, or else it's empty.
+pub spec fn is_split(segments: [Segment], rest: [Segment], before: Fields) -> Bool {
+  segments == rest + [Segment.fields(before)]
+    or (segments == rest and before.stretch.size == 0 and before.stretch.value_count() == 0)
 }
 
 pub proof fn take_repeat(
   plans: [Plan],
-  items: [Item],
-  rest: [Item],
+  segments: [Segment],
+  rest: [Segment],
   before: Fields,
   closed: [Plan],
   plan: Plan,
@@ -299,10 +306,10 @@ pub proof fn take_repeat(
   input: [u8],
 ) {
   require 0 <= done < steps.size, are_sound(steps, 0, slot_count)
-  require is_split(items, rest, before),
+  require is_split(segments, rest, before),
     is_closed(closed, plans, rest),
     is_plan_of_repeat(plan, before.stretch, steps[done])
-  require has_taken(plans, items, steps, done, input)
+  require has_taken(plans, segments, steps, done, input)
   claim has_taken(closed + [plan], [], steps, done + 1, input)
 
   scope = scope_after(steps, done, input, 0, [])
@@ -310,8 +317,13 @@ pub proof fn take_repeat(
   planned = plans_at(closed, closed.size, input, 0)
   head = stretch_at(before.stretch, input, planned.size)
   prove steps_at(steps, done, input, 0, []) == planned.then(head) by {
-    joined_items(rest, [Item.fields(before)], input, plans_at(plans, plans.size, input, 0).size)
-    one_item(:fields(before), [], input, planned.size)
+    joined_segments(
+      rest,
+      [Segment.fields(before)],
+      input,
+      plans_at(plans, plans.size, input, 0).size,
+    )
+    one_segment(:fields(before), [], input, planned.size)
   }
 
   repeat_meaning(plan, before.stretch, steps[done], scope, slot_count, input, planned.size)
@@ -323,17 +335,17 @@ pub proof fn take_repeat(
 
 pub proof fn take_all(
   plans: [Plan],
-  items: [Item],
+  segments: [Segment],
   closed: [Plan],
   plan: Plan,
   steps: [Step],
   input: [u8],
 ) {
-  require has_taken(plans, items, steps, steps.size, input), is_closed(closed, plans, items)
+  require has_taken(plans, segments, steps, steps.size, input), is_closed(closed, plans, segments)
   require closed == [plan] or (plan is :several(parts) and parts == closed)
   claim plan_at(plan, input, 0) == steps_at(steps, steps.size, input, 0, [])
 
-  closed_meaning(closed, plans, items, input)
+  closed_meaning(closed, plans, segments, input)
 }
 
 pub proof fn sound_repeat(plan: Plan, before: Stretch, step: Step, depth: Int, slot_count: Int) {
