@@ -184,12 +184,12 @@ inline fn check_step(
       after_string(at, Size.of(size) else fail :too_large)
     }
     :counted_string(length) => {
-      string = string_at(values, at.strings)
+      string = given_string(values, at.strings)
       if not length.holds(string.size) { fail :string_too_long(at.strings) }
       after_string(at, length.size + string.size)
     }
     :terminated_string => {
-      string = string_at(values, at.strings)
+      string = given_string(values, at.strings)
       if string.has(0) { fail :zero_in_string(at.strings) }
       after_string(at, string.size + 1)
     }
@@ -253,10 +253,10 @@ inline fn check_rest(
 
   match rest {
     :nothing => at
-    :string => after_string(at, string_at(values, at.strings).size)
-    :repeat(row) => check_repeat(row, count_at(values, at.ints), at.after_count(), values)
+    :string => after_string(at, given_string(values, at.strings).size)
+    :repeat(row) => check_repeat(row, given_count(values, at.ints), at.after_count(), values)
     :group(body) =>
-      check_group(body, count_at(values, at.ints), at.after_count(), values, edit counts, scope)
+      check_group(body, given_count(values, at.ints), at.after_count(), values, edit counts, scope)
   }
 }
 
@@ -421,7 +421,7 @@ inline fn check_stretch(stretch: Stretch, at: Extent, values: Values) -> Extent 
 inline fn check_string(fill: Fill, field_size: u64, values: Values, index: Size) fails PackError {
   claim succeeds == (values.strings.get(index) is some(string) and fills(string, fill, field_size))
 
-  misfit = fill.misfit(string_at(values, index), field_size) else return
+  misfit = fill.misfit(given_string(values, index), field_size) else return
   match misfit {
     :too_long => fail :string_too_long(index)
     :too_short => fail :string_too_short(index)
@@ -429,11 +429,11 @@ inline fn check_string(fill: Fill, field_size: u64, values: Values, index: Size)
   }
 }
 
-inline fn count_at(values: Values, index: Size) -> u64 fails PackError {
+inline fn given_count(values: Values, index: Size) -> u64 fails PackError {
   u64.of(values.ints.get(index) else fail :too_few_ints) else fail :out_of_range(index)
 }
 
-inline fn string_at(values: Values, index: Size) -> [u8] fails PackError {
+inline fn given_string(values: Values, index: Size) -> [u8] fails PackError {
   values.strings.get(index) else fail :too_few_strings
 }
 

@@ -68,13 +68,13 @@ pub simd fn write_record(plan: Plan, ints: [i128], strings: [[u8]], edit output:
   end.bytes
 }
 
-fn is_within(at: Extent, values: Values) -> Bool {
+fn is_in_draft(at: Extent, values: Values) -> Bool {
   at.bytes <= draft_room and at.ints <= values.ints.size and at.strings <= values.strings.size
 }
 
 // Nothing has been written from `at` on.
 spec fn is_ready(at: Extent, values: Values, draft: Draft) -> Bool {
-  is_within(at, values) and is_blank(draft, at.bytes, draft.size)
+  is_in_draft(at, values) and is_blank(draft, at.bytes, draft.size)
 }
 
 // Only the bytes from `start` to `end` have been written.
@@ -97,14 +97,14 @@ spec fn has_values(reading: Reading, start: Extent, end: Extent, values: Values)
 }
 
 simd fn put_plan(plan: Plan, start: Extent, values: Values, edit draft: Draft) -> Extent? {
-  require is_within(start, values)
+  require is_in_draft(start, values)
   proved require is_ready(start, values, draft)
   claim if result is some(end) { is_drafted(start, end, values, old draft, draft) }
   claim if result is some(end) {
     has_values(plan_at(plan, draft, start.bytes), start, end, values)
   }
 
-  claim if result is some(end) { is_within(end, values) }
+  claim if result is some(end) { is_in_draft(end, values) }
 
   var misfits: Misfits = [0; 4]
   end = try match plan {
@@ -158,7 +158,7 @@ inline fn put_fields(
   edit draft: Draft,
   edit misfits: Misfits,
 ) -> Extent? {
-  require is_within(at, values)
+  require is_in_draft(at, values)
   proved require is_ready(at, values, draft)
   claim if result is some(end) { is_drafted(at, end, values, old draft, draft) }
   claim if result is some(end) and is_clear(misfits) {
@@ -209,7 +209,7 @@ simd fn put_long_stretch(fields: Fields, at: Extent, values: Values, edit draft:
     has_values(stretch_at(fields.stretch, draft, at.bytes), at, end, values)
   }
 
-  claim if result is some(end) { is_within(end, values) }
+  claim if result is some(end) { is_in_draft(end, values) }
 
   var misfits: Misfits = [0; 4]
   end = try put_stretch(fields, at, values, edit draft, edit misfits)
@@ -353,7 +353,7 @@ inline fn put_segments(
   edit draft: Draft,
   edit misfits: Misfits,
 ) -> Extent? {
-  require is_within(start, values)
+  require is_in_draft(start, values)
   proved require is_ready(start, values, draft)
   claim if result is some(end) { is_drafted(start, end, values, old draft, draft) }
   claim if result is some(end) and is_clear(misfits) {
@@ -387,7 +387,7 @@ inline fn put_segment(
   edit draft: Draft,
   edit misfits: Misfits,
 ) -> Extent? {
-  require is_within(at, values)
+  require is_in_draft(at, values)
   proved require is_ready(at, values, draft)
   claim if result is some(end) { is_drafted(at, end, values, old draft, draft) }
   claim if result is some(end) and is_clear(misfits) {
@@ -439,7 +439,7 @@ inline fn put_head(
   edit draft: Draft,
   edit misfits: Misfits,
 ) -> (Extent, Int)? {
-  require is_within(start, values)
+  require is_in_draft(start, values)
   proved require is_ready(start, values, draft)
   claim if result is some(found) { is_drafted(start, found.0, values, old draft, draft) }
   claim if result is some(found) and is_clear(misfits) {
@@ -470,7 +470,7 @@ inline fn put_rows(
   edit draft: Draft,
   edit misfits: Misfits,
 ) -> Extent? {
-  require is_within(before, values)
+  require is_in_draft(before, values)
   proved require is_ready(before, values, draft)
   claim if result is some(end) { is_drafted(before, end, values, old draft, draft) }
   claim if result is some(end) and is_clear(misfits) {
@@ -505,7 +505,7 @@ inline fn put_rows_at(
   edit draft: Draft,
   edit misfits: Misfits,
 ) -> Extent? {
-  require is_within(start, values), rows <= draft_room
+  require is_in_draft(start, values), rows <= draft_room
   proved require is_ready(start, values, draft)
   claim if result is some(end) { is_drafted(start, end, values, old draft, draft) }
   claim if result is some(end) and is_clear(misfits) {
@@ -580,7 +580,7 @@ inline fn put_array(
   edit draft: Draft,
   edit misfits: Misfits,
 ) -> Extent? {
-  require is_within(before, values)
+  require is_in_draft(before, values)
   proved require is_ready(before, values, draft)
   claim if result is some(end) { is_drafted(before, end, values, old draft, draft) }
   claim if result is some(end) and is_clear(misfits) {
@@ -614,7 +614,7 @@ inline fn put_array_at(
   values: Values,
   edit draft: Draft,
 ) -> Extent? {
-  require is_within(start, values), count <= draft_room
+  require is_in_draft(start, values), count <= draft_room
   proved require is_ready(start, values, draft)
   claim if result is some(end) { is_drafted(start, end, values, old draft, draft) }
   claim if result is some(end) {
@@ -622,7 +622,7 @@ inline fn put_array_at(
   }
 
   end = Extent { ..start, bytes: start.bytes + count * encoding.size, ints: start.ints + count }
-  if not is_within(end, values) { return none }
+  if not is_in_draft(end, values) { return none }
 
   ints = values.ints[start.ints..end.ints]
   if not array_fits(encoding, ints) { return none }
@@ -651,7 +651,7 @@ inline fn put_entries(
   edit draft: Draft,
   edit misfits: Misfits,
 ) -> Extent? {
-  require is_within(before, values)
+  require is_in_draft(before, values)
   proved require is_ready(before, values, draft)
   claim if result is some(end) { is_drafted(before, end, values, old draft, draft) }
   claim if result is some(end) and is_clear(misfits) {
@@ -687,7 +687,7 @@ inline fn put_entries_at(
   values: Values,
   edit draft: Draft,
 ) -> Extent? {
-  require is_within(start, values), rows <= draft_room
+  require is_in_draft(start, values), rows <= draft_room
   proved require is_ready(start, values, draft)
   claim if result is some(end) { is_drafted(start, end, values, old draft, draft) }
   claim if result is some(end) {
@@ -782,7 +782,7 @@ inline fn put_group(
   edit draft: Draft,
   edit misfits: Misfits,
 ) -> Extent? {
-  require is_within(before, values)
+  require is_in_draft(before, values)
   proved require is_ready(before, values, draft)
   claim if result is some(end) { is_drafted(before, end, values, old draft, draft) }
   claim if result is some(end) and is_clear(misfits) {
@@ -818,7 +818,7 @@ inline fn put_group_at(
   edit draft: Draft,
   edit misfits: Misfits,
 ) -> Extent? {
-  require is_within(start, values), count <= draft_room
+  require is_in_draft(start, values), count <= draft_room
   proved require is_ready(start, values, draft)
   claim if result is some(end) { is_drafted(start, end, values, old draft, draft) }
   claim if result is some(end) and is_clear(misfits) {
@@ -861,7 +861,7 @@ inline fn put_sized_string(
   edit draft: Draft,
   edit misfits: Misfits,
 ) -> Extent? {
-  require is_within(before, values)
+  require is_in_draft(before, values)
   proved require is_ready(before, values, draft)
   claim if result is some(end) { is_drafted(before, end, values, old draft, draft) }
   claim if result is some(end) and is_clear(misfits) {
@@ -890,7 +890,7 @@ inline fn put_sized_string_at(
   values: Values,
   edit draft: Draft,
 ) -> Extent? {
-  require is_within(start, values), size <= draft_room
+  require is_in_draft(start, values), size <= draft_room
   proved require is_ready(start, values, draft)
   claim if result is some(end) { is_drafted(start, end, values, old draft, draft) }
   claim if result is some(end) {

@@ -9,11 +9,11 @@ import ./format {
   scope_with, step_at, steps_at, stretch_at,
 }
 import ./lengths { BlockLength, block_span }
-import ./proofs/filling { last_repetition, next_repetition, steps_have_a_byte }
+import ./proofs/filling { last_repetition, next_repetition, body_advances }
 import ./proofs/locality { same_int, same_rows, same_stretch, same_string }
 import ./proofs/repeats { group_grows, rest_are_empty, steps_grow }
 import ./proofs/rows { cells_make_rows, has_int, has_ints, has_string, has_strings }
-import ./soundness { are_sound, are_sound_contents, is_sound, is_sound_rest, take_a_byte }
+import ./soundness { are_sound, are_sound_contents, is_sound, is_sound_rest, body_takes_a_byte }
 import ./steps { Contents, Extent, Program, Rest, Step, Stretch }
 
 // The slices that a record is read into.
@@ -360,7 +360,7 @@ fn read_to_end(
   from bytes
 
   proved require is_within(start, bytes, ints, strings)
-  proved require take_a_byte(body),
+  proved require body_takes_a_byte(body),
     are_sound(body, scope.size, counts.size),
     holds_scope(counts, scope)
   spec room = u64(bytes.size - start.bytes)
@@ -384,7 +384,7 @@ fn read_to_end(
     decreases bytes.size - at.bytes
 
     proof {
-      steps_have_a_byte(body, body.size, bytes, at.bytes, scope)
+      body_advances(body, body.size, bytes, at.bytes, scope)
       next_repetition(body, done, room, bytes, start.bytes, scope)
       group_grows(body, done + 1, times, bytes, start.bytes, scope)
     }

@@ -41,22 +41,22 @@ pub spec fn is_sound_rest(rest: Rest, depth: Int, slot_count: Int) -> Bool {
   match rest {
     :nothing | :string => true
     :repeat(stretch) => stretch.size > 0
-    :group(body) => take_a_byte(body) and are_sound(body, depth, slot_count)
+    :group(body) => body_takes_a_byte(body) and are_sound(body, depth, slot_count)
   }
 }
 
-pub spec fn take_a_byte(steps: [Step]) -> Bool {
-  any step in steps { takes_a_byte(step) }
+pub spec fn body_takes_a_byte(steps: [Step]) -> Bool {
+  any step in steps { step_takes_a_byte(step) }
 }
 
 // The step takes a byte, whatever the counts in scope are.
-pub spec fn takes_a_byte(step: Step) -> Bool {
+pub spec fn step_takes_a_byte(step: Step) -> Bool {
   opaque
 
   match step {
     :stretch(stretch) => stretch.size > 0
     :repeat(stretch, count) => count.is_never_zero() and stretch.size > 0
-    :group(body, count) => count.is_never_zero() and take_a_byte(body)
+    :group(body, count) => count.is_never_zero() and body_takes_a_byte(body)
     :sized_string(_, size) => size.is_never_zero()
     :counted_string(_) | :terminated_string | :block(..) => true
   }
@@ -73,7 +73,7 @@ pub spec fn counts_kept(steps: [Step], done: Int) -> Int {
     + if steps[done - 1] is :stretch(stretch) { stretch.counts.size } else { 0 }
 }
 
-pub fn check_steps(steps: [Step], start_depth: Size, slot_count: Size) -> Bool {
+pub fn verify_steps(steps: [Step], start_depth: Size, slot_count: Size) -> Bool {
   claim if result { are_sound(steps, start_depth, slot_count) }
 
   var depth = start_depth
@@ -86,12 +86,12 @@ pub fn check_steps(steps: [Step], start_depth: Size, slot_count: Size) -> Bool {
         and every i, field in stretch.counts { field.slot == depth + i }
       :repeat(stretch, count) => not is_empty(stretch) and is_in_scope(count, depth)
       :group(body, count) =>
-        not body.is_empty() and is_in_scope(count, depth) and check_steps(body, depth, slot_count)
+        not body.is_empty() and is_in_scope(count, depth) and verify_steps(body, depth, slot_count)
       :sized_string(_, count) => is_in_scope(count, depth)
       :counted_string(length) => length.min == 0
       :terminated_string => true
       :block(length, contents) =>
-        length.encoding.min == 0 and check_contents(contents, depth, slot_count)
+        length.encoding.min == 0 and verify_contents(contents, depth, slot_count)
     }
 
     if not passes { return false }
@@ -101,10 +101,10 @@ pub fn check_steps(steps: [Step], start_depth: Size, slot_count: Size) -> Bool {
   true
 }
 
-fn check_contents(contents: Contents, start_depth: Size, slot_count: Size) -> Bool {
+fn verify_contents(contents: Contents, start_depth: Size, slot_count: Size) -> Bool {
   claim if result { are_sound_contents(contents, start_depth, slot_count) }
 
-  if not check_steps(contents.steps, start_depth, slot_count) { return false }
+  if not verify_steps(contents.steps, start_depth, slot_count) { return false }
 
   var depth = start_depth
   for step in contents.steps {
@@ -114,18 +114,18 @@ fn check_contents(contents: Contents, start_depth: Size, slot_count: Size) -> Bo
   match contents.rest {
     :nothing | :string => true
     :repeat(stretch) => stretch.size > 0
-    :group(body) => have_a_byte(body) and check_steps(body, depth, slot_count)
+    :group(body) => verify_body_takes_a_byte(body) and verify_steps(body, depth, slot_count)
   }
 }
 
-fn have_a_byte(steps: [Step]) -> Bool {
-  claim if result { take_a_byte(steps) }
+fn verify_body_takes_a_byte(steps: [Step]) -> Bool {
+  claim if result { body_takes_a_byte(steps) }
 
   for step in steps {
     has_one = match step {
       :stretch(stretch) => stretch.size > 0
       :repeat(stretch, count) => count.is_never_zero() and stretch.size > 0
-      :group(body, count) => count.is_never_zero() and have_a_byte(body)
+      :group(body, count) => count.is_never_zero() and verify_body_takes_a_byte(body)
       :sized_string(_, size) => size.is_never_zero()
       :counted_string(_) | :terminated_string | :block(..) => true
     }

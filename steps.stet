@@ -3,7 +3,7 @@
 import ./counts { Count, Scope, holds_scope }
 import ./integers { Encoding, Range }
 import ./lengths { BlockLength }
-import ./soundness { are_sound, check_steps, is_sound }
+import ./soundness { are_sound, verify_steps, is_sound }
 import ./strings { Fill }
 import ./syntax { FieldId, Item, Parsed }
 
@@ -41,7 +41,7 @@ pub type Stretch {
   pub readonly size: Size,
   pub readonly ints: List<IntField>,
   pub readonly strings: List<StringField>,
-  pub readonly counts: List<CountField>,
+  pub readonly counts: List<KeptCount>,
   pub readonly has_padding: Bool,
 }
   where every field in ints { field.offset + field.encoding.size <= size },
@@ -162,7 +162,7 @@ pub data StringField { offset: Size, size: Size, fill: Fill }
 pub spec fn StringField.end(self) -> Int { @offset + @size }
 
 // The integer at this index of its stretch is a count.
-pub data CountField { index: Size, slot: Size }
+pub data KeptCount { index: Size, slot: Size }
 
 // The values of a record that's being packed.
 pub data Values { ints: [i128], strings: [[u8]] }
@@ -193,7 +193,7 @@ type OpenStretch {
   size: Size = 0,
   ints: List<IntField> = [],
   strings: List<StringField> = [],
-  counts: List<CountField> = [],
+  counts: List<KeptCount> = [],
   has_padding: Bool = false,
 }
   claim are_laid_out(@ints, @strings, @size)
@@ -213,7 +213,7 @@ pub fn compile(parsed: Parsed) -> Program {
   slot_count = parsed.slots.size
   var slots = Slots { numbers: parsed.slots, slots: List.filled(slot_count, 0) }
   steps = compile_items(parsed.items, 0, edit slots)
-  if not check_steps(steps, 0, slot_count) { panic("a template was compiled to unsound steps") }
+  if not verify_steps(steps, 0, slot_count) { panic("a template was compiled to unsound steps") }
   Program { steps, slot_count }
 }
 
@@ -221,7 +221,7 @@ fn compile_items(items: [Item], depth: Size, edit slots: Slots) -> List<Step> {
   build(items, depth, edit slots).steps
 }
 
-fn compile_contents(contents: syntax.Contents, depth: Size, edit slots: Slots) -> Contents {
+fn compile_contents(contents: syntax.ParsedContents, depth: Size, edit slots: Slots) -> Contents {
   builder = build(contents.items, depth, edit slots)
   rest: Rest = match contents.rest {
     :nothing => :nothing
@@ -247,7 +247,7 @@ fn Builder.add(edit self, item: Item, edit slots: Slots) {
     :integer(encoding, id) => {
       if slots.numbers.get(id) is some(number) {
         slots.slots[number] = @depth
-        @open.counts.push(CountField { index: @open.ints.size, slot: @depth })
+        @open.counts.push(KeptCount { index: @open.ints.size, slot: @depth })
         @depth += 1
       }
 

@@ -9,9 +9,9 @@ import ./format {
 }
 import ./lengths { BlockLength, block_span, load_length }
 import ./measuring { advance, capped_repeat, measure_step }
-import ./proofs/filling { last_repetition, next_repetition, steps_have_a_byte }
+import ./proofs/filling { last_repetition, next_repetition, body_advances }
 import ./proofs/repeats { group_grows, rest_are_alike, steps_grow }
-import ./soundness { are_sound, are_sound_contents, is_sound, take_a_byte }
+import ./soundness { are_sound, are_sound_contents, is_sound, body_takes_a_byte }
 import ./steps { Contents, Extent, Program, Step, max_size }
 
 pub type Problem =
@@ -198,7 +198,7 @@ fn survey_to_end(
   scope: Scope,
 ) -> Extent fails Problem {
   proved require start.bytes <= bytes.size
-  proved require take_a_byte(body),
+  proved require body_takes_a_byte(body),
     are_sound(body, scope.size, counts.size),
     holds_scope(counts, scope)
   spec room = u64(bytes.size - start.bytes)
@@ -219,7 +219,7 @@ fn survey_to_end(
     decreases bytes.size - at.bytes
 
     proof {
-      steps_have_a_byte(body, body.size, bytes, at.bytes, scope)
+      body_advances(body, body.size, bytes, at.bytes, scope)
       next_repetition(body, done, room, bytes, start.bytes, scope)
       group_grows(body, done + 1, times, bytes, start.bytes, scope)
     }

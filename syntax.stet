@@ -19,15 +19,15 @@ pub type Item =
   // A group with no count, such as "(u8 u16)", has a count of 1.
   | repeat(List<Item>, Count)
   // A length, and then items that take that many bytes, less its extra.
-  | block(BlockLength, Contents)
+  | block(BlockLength, ParsedContents)
 
-pub data Contents { items: List<Item> = [], rest: Rest = :nothing }
+pub data ParsedContents { items: List<Item> = [], rest: ParsedRest = :nothing }
 
 // A block's last item, if its count is `*`.
-pub type Rest = nothing | string | repeat(List<Item>)
+pub type ParsedRest = nothing | string | repeat(List<Item>)
 
 // An item as it's parsed, before it's known to be in a block. A `*` comes with its offset.
-type Entry = item(Item) | rest(Rest, Size)
+type Entry = item(Item) | rest(ParsedRest, Size)
 
 type Brackets = absent | count(Count) | star(Size)
 
@@ -63,11 +63,11 @@ pub fn parse(text: Str) -> Parsed fails scan.ParseError {
 
 // Parses up to a ')' or the end of the text. A switch of byte order lasts until then, so that every
 // repetition of a group is laid out alike.
-fn Parser.items(edit self, first_order: ByteOrder, depth: Size, is_block: Bool) -> Contents {
+fn Parser.items(edit self, first_order: ByteOrder, depth: Size, is_block: Bool) -> ParsedContents {
   decreases (max(max_nesting - depth, 0), 3)
   claim if succeeds { @input.remaining() <= old @input.remaining() }
 
-  var contents = Contents {}, order = first_order, star: Size? = none
+  var contents = ParsedContents {}, order = first_order, star: Size? = none
   while @input.skip_to_token() is some(next) and next != ')' {
     if @input.eat(">") {
       order = :big
@@ -148,18 +148,18 @@ fn Parser.item(edit self, word: Word, order: ByteOrder, depth: Size) -> Entry {
   match @brackets() {
     :absent => :item(item)
     :count(count) => :item(:repeat([item], count))
-    :star(offset) if takes_a_byte(item) => :rest(:repeat([item]), offset)
+    :star(offset) if item_takes_a_byte(item) => :rest(:repeat([item]), offset)
     :star(offset) =>
       fail @input.error_at(offset, "`*` can't repeat something that could take no bytes")
   }
 }
 
 // Says whether the item takes a byte even when every named count is zero.
-fn takes_a_byte(item: Item) -> Bool {
+fn item_takes_a_byte(item: Item) -> Bool {
   match item {
     :integer(..) | :padding | :counted_string(_) | :terminated_string | :block(..) => true
     :sized_string(_, size) => size.is_never_zero()
-    :repeat(body, count) => count.is_never_zero() and body.any(inner => takes_a_byte(inner))
+    :repeat(body, count) => count.is_never_zero() and body.any(inner => item_takes_a_byte(inner))
   }
 }
 
@@ -215,7 +215,7 @@ fn Parser.refuse_plus(edit self) {
   }
 }
 
-fn Parser.group(edit self, order: ByteOrder, depth: Size, is_block: Bool) -> Contents {
+fn Parser.group(edit self, order: ByteOrder, depth: Size, is_block: Bool) -> ParsedContents {
   decreases (max(max_nesting - depth, 0), 0)
   claim if succeeds { @input.remaining() < old @input.remaining() }
 

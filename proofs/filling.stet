@@ -9,43 +9,43 @@ import ../format {
   step_at, steps_at, times_begun,
 }
 import ../lengths { BlockLength }
-import ../soundness { are_sound_contents, is_sound_rest, take_a_byte, takes_a_byte }
+import ../soundness { are_sound_contents, is_sound_rest, body_takes_a_byte, step_takes_a_byte }
 import ../steps { Contents, Rest, Step }
 import ./locality { agree, same_rest, same_steps }
 import ./repeats { group_grows }
 
-proof fn step_has_a_byte(step: Step, input: [u8], at: Int, scope: [u64]) {
-  require takes_a_byte(step)
+proof fn step_advances(step: Step, input: [u8], at: Int, scope: [u64]) {
+  require step_takes_a_byte(step)
   claim step_at(step, input, at, scope).size > 0
 
   if step is :group(body, count) {
-    group_has_bytes(body, count_in(count, scope), input, at, scope)
+    group_advances(body, count_in(count, scope), input, at, scope)
   }
 }
 
-pub proof fn steps_have_a_byte(steps: [Step], done: Int, input: [u8], at: Int, scope: [u64]) {
-  require 0 <= done <= steps.size, any i in 0..done { takes_a_byte(steps[i]) }
+pub proof fn body_advances(steps: [Step], done: Int, input: [u8], at: Int, scope: [u64]) {
+  require 0 <= done <= steps.size, any i in 0..done { step_takes_a_byte(steps[i]) }
   claim steps_at(steps, done, input, at, scope).size > 0
 
-  if takes_a_byte(steps[done - 1]) {
+  if step_takes_a_byte(steps[done - 1]) {
     start = at + steps_at(steps, done - 1, input, at, scope).size
-    step_has_a_byte(steps[done - 1], input, start, scope_after(steps, done - 1, input, at, scope))
+    step_advances(steps[done - 1], input, start, scope_after(steps, done - 1, input, at, scope))
   } else {
-    steps_have_a_byte(steps, done - 1, input, at, scope)
+    body_advances(steps, done - 1, input, at, scope)
   }
 }
 
-proof fn group_has_bytes(body: [Step], count: Int, input: [u8], at: Int, scope: [u64]) {
-  require take_a_byte(body), count >= 0
+proof fn group_advances(body: [Step], count: Int, input: [u8], at: Int, scope: [u64]) {
+  require body_takes_a_byte(body), count >= 0
   claim group_at(body, count, input, at, scope).size >= count
   claim count == 0
     or group_at(body, count - 1, input, at, scope).size
       < group_at(body, count, input, at, scope).size
 
   if count > 0 {
-    group_has_bytes(body, count - 1, input, at, scope)
+    group_advances(body, count - 1, input, at, scope)
     start = at + group_at(body, count - 1, input, at, scope).size
-    steps_have_a_byte(body, body.size, input, start, scope)
+    body_advances(body, body.size, input, start, scope)
   }
 }
 
@@ -58,10 +58,10 @@ pub proof fn last_repetition(
   at: Int,
   scope: [u64],
 ) {
-  require take_a_byte(body), count >= 0, group_at(body, count, input, at, scope).size == room
+  require body_takes_a_byte(body), count >= 0, group_at(body, count, input, at, scope).size == room
   claim times_begun(body, room, room, input, at, scope) == count
 
-  group_has_bytes(body, count, input, at, scope)
+  group_advances(body, count, input, at, scope)
   found = times_begun(body, room, room, input, at, scope)
   if found > count { group_grows(body, count, found - 1, input, at, scope) }
 }
@@ -75,10 +75,10 @@ pub proof fn next_repetition(
   at: Int,
   scope: [u64],
 ) {
-  require take_a_byte(body), done >= 0, group_at(body, done, input, at, scope).size < room
+  require body_takes_a_byte(body), done >= 0, group_at(body, done, input, at, scope).size < room
   claim done < times_begun(body, room, room, input, at, scope)
 
-  group_has_bytes(body, done, input, at, scope)
+  group_advances(body, done, input, at, scope)
 }
 
 proof fn only_count(
