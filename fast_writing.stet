@@ -6,21 +6,22 @@
 import ./bundles { Bundle, Lanes, Misfits, has_misfit, ints_before, is_clear, window_size }
 import ./columns { array_fits, prefetch_ahead, store_column, with_constant }
 import ./drafts { Draft, copy_out, draft_room, is_blank, new_draft, put_any, put_long, put_short }
+import ./extents { Extent, Values }
 import ./field_format { bits_at, bytes_at, int_at, is_filled_out, string_at, zero_from }
 import ./format { Reading, counted_at, group_at, rows_at, sized_at, step_at, stretch_at }
 import ./integers { Encoding }
 import ./lengths { find_zero, zeros_at }
 import ./plan_format {
-  entry_of, head_at, head_in, segment_at, segments_at, plan_at, plans_at, steps_of, tail_of,
+  entry_of, head_at, head_in, plan_at, plans_at, segment_at, segments_at, steps_of, tail_of,
   times_at,
 }
-import ./plans { Fields, Head, Segment, Plan, Prefix }
+import ./plans { Fields, Head, Plan, Prefix, Segment }
 import ./proofs/cleaning { is_clean_up_to, zeros_stay }
 import ./proofs/locality { same_group, same_int, same_rows, same_steps }
 import ./proofs/plan_parts {
   column_is_array, next_entry, next_segment, same_head, same_plan, same_plans,
 }
-import ./steps { Extent, Stretch, Values, stretch_of }
+import ./steps { Stretch, stretch_of }
 import ./strings { Fill }
 import ./writing { fields_stay, has_fields }
 

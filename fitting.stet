@@ -1,8 +1,9 @@
 // Says whether values fit a template, and how large their record is. None of it is ever run.
 
+import ./extents { Extent, Values, max_size }
 import ./format { count_in }
 import ./soundness { counts_kept }
-import ./steps { Contents, Extent, Program, Rest, Step, Stretch, Values, max_size }
+import ./steps { Contents, Program, Rest, Step, Stretch }
 import ./strings { Fill }
 
 // How many bytes and values some part of a record takes, and whether its values are there and fit.

@@ -4,11 +4,12 @@
 // As in field_format.stet, endless zeros come after the input, so a record always has a size.
 
 import ./counts { Count }
+import ./extents { Extent }
 import ./field_format { bits_at, byte_at, bytes_at, int_at, is_filled_out, string_at, zero_from }
 import ./integers { Encoding }
 import ./lengths { BlockLength }
 import ./soundness { counts_kept }
-import ./steps { Contents, Extent, Program, Rest, Step, Stretch, is_in_field }
+import ./steps { Contents, Program, Rest, Step, Stretch, is_in_field }
 import ./strings { Fill }
 
 // What some part of a record holds, and how many bytes it takes. It's clean if all the bytes

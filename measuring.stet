@@ -5,6 +5,7 @@
 // block by its length, and never looks inside.
 
 import ./counts { Scope, empty_scope, holds_scope, with_counts }
+import ./extents { max_size }
 import ./field_format { int_at, zero_from }
 import ./format {
   counts_at, group_at, record_at, room_at, scope_after, scope_with, step_at, steps_at,
@@ -14,7 +15,7 @@ import ./lengths { BlockLength, with_length }
 import ./proofs/locality { same_step, same_steps }
 import ./proofs/repeats { rest_are_alike }
 import ./soundness { are_sound, is_sound }
-import ./steps { Program, Step, Stretch, max_size }
+import ./steps { Program, Step, Stretch }
 
 // Returns the size of the shortest record that agrees with the input.
 pub fn measure(program: Program, input: [u8]) -> Size {

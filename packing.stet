@@ -5,6 +5,7 @@ pub module
 
 import scan
 import ./checking
+import ./extents { Values }
 import ./fast_measuring
 import ./fast_reading
 import ./fast_writing
@@ -18,7 +19,7 @@ import ./proofs/repacking
 import ./proofs/shortest
 import ./proofs/uniqueness
 import ./reading
-import ./steps { Values }
+import ./steps
 import ./surveying
 import ./syntax
 import ./writing
@@ -27,7 +28,7 @@ import ./writing
 pub type TemplateError = scan.ParseError
 
 // How many `bytes`, `ints` and `strings` a record has.
-pub type Extent = steps.Extent
+pub type Extent = extents.Extent
 
 // Why `pack` refused a record.
 pub type PackError = checking.PackError
@@ -48,7 +49,7 @@ UnpackError is Shown {
     match self {
       :incomplete(more) => "the record needs at least {more.with_noun("more byte", "more bytes")}"
       :malformed(record) => "the block at byte {record.offset} doesn't match its length"
-      :too_many_values(record) => "there's no room for the record's {steps.values_text(record)}"
+      :too_many_values(record) => "there's no room for the record's {extents.values_text(record)}"
     }
   }
 }
@@ -238,7 +239,7 @@ fn Template.why_unread(self, input: [u8], int_room: Size, string_room: Size) -> 
 // Returns the fewest further bytes that could complete the record at the start of the input, or 0
 // if it's all there. It doesn't look inside blocks, so a record that needs 0 may be malformed.
 pub fn Template.needed(self, input: [u8]) -> Size {
-  claim result == max(min(@record_at(input).size, steps.max_size) - input.size, 0)
+  claim result == max(min(@record_at(input).size, extents.max_size) - input.size, 0)
   claim never panics except ["deep recursion"]
   claim terminates
 
@@ -290,7 +291,7 @@ internal proof fn record_is_unique(template: Template, a: [u8], b: [u8], values:
 internal proof fn record_repacks(template: Template, input: [u8], values: Values) {
   spec record = template.record_at(input)
 
-  require record.size <= steps.max_size, record.is_all(record.size, values.ints, values.strings)
+  require record.size <= extents.max_size, record.is_all(record.size, values.ints, values.strings)
 
   claim template.accepts(values.ints, values.strings)
     and template.size_for(values.ints, values.strings) == record.size

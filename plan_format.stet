@@ -4,8 +4,8 @@ import ./field_format { bits_at }
 import ./format {
   Reading, counted_at, nothing, record_at, step_at, steps_at, stretch_at, terminated_at,
 }
-import ./plans { Head, Segment, Plan }
 import ./integers { Encoding }
+import ./plans { Head, Plan, Segment }
 import ./steps { Program, Step, stretch_of }
 
 // The plan means the same as the steps, whatever the input.

@@ -1,5 +1,6 @@
 import random { Rng }
-import ./steps { Extent }
+import ./extents { Extent }
+import ./steps
 import ./syntax
 import ./tests/model { Node, Times }
 

@@ -1,8 +1,8 @@
 // The brief's promises about whole records. Each is about the calls that a user makes, and holds
 // for every template.
 
+import ./extents { Values, max_size }
 import ./packing { Extent, Template }
-import ./steps { Values, max_size }
 
 // However the record goes on, it takes at least as many more bytes as were asked for.
 pub proof fn never_asks_for_too_much(template: Template, start: [u8], whole: [u8]) {

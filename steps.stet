@@ -1,9 +1,10 @@
 // Compiles a parsed template into the steps that pack and unpack it.
 
 import ./counts { Count, Scope, holds_scope }
+import ./extents { Extent }
 import ./integers { Encoding, Range }
 import ./lengths { BlockLength }
-import ./soundness { are_sound, verify_steps, is_sound }
+import ./soundness { are_sound, is_sound, verify_steps }
 import ./strings { Fill }
 import ./syntax { FieldId, Item, Parsed }
 
@@ -11,9 +12,6 @@ import ./syntax { FieldId, Item, Parsed }
 // keep a large count from making a large template, and don't change what a template means.
 const max_folded_fields = 64
 const max_folded_size = 1 << 16
-
-// No memory can hold a record of more bytes than this.
-pub const max_size: Size = 1 << 56
 
 pub type Program { pub readonly steps: List<Step>, pub readonly slot_count: Size }
   claim are_sound(@steps, 0, @slot_count)
@@ -163,30 +161,6 @@ pub spec fn StringField.end(self) -> Int { @offset + @size }
 
 // The integer at this index of its stretch is a count.
 pub data KeptCount { index: Size, slot: Size }
-
-// The values of a record that's being packed.
-pub data Values { ints: [i128], strings: [[u8]] }
-
-pub inline fn Values.between(self, start: Extent, end: Extent) -> Values {
-  Values { ints: @ints[start.ints..end.ints], strings: @strings[start.strings..end.strings] }
-}
-
-// How many bytes and values a record has, or how many come before some point in it.
-pub data Extent { bytes: Size = 0, ints: Size = 0, strings: Size = 0 }
-
-pub inline fn Extent.plus(self, more: Extent) -> Extent {
-  Extent { bytes: @bytes + more.bytes, ints: @ints + more.ints, strings: @strings + more.strings }
-}
-
-// A count of `*` is an integer that takes no bytes.
-pub inline fn Extent.after_count(self) -> Extent { Extent { ..self, ints: @ints + 1 } }
-
-pub spec fn Extent.total(self) -> Int { @bytes + @ints + @strings }
-
-// Describes a record's values, for a message.
-pub fn values_text(record: Extent) -> Text {
-  "{record.ints.with_noun("integer", "integers")} and {record.strings.with_noun("string", "strings")}"
-}
 
 // A stretch that's still growing. It has no `where`, which would be tested again for each field.
 type OpenStretch {

@@ -2,6 +2,7 @@
 // them. It says why a record that's all there couldn't be read.
 
 import ./counts { Scope, empty_scope, holds_scope, with_counts }
+import ./extents { Extent, max_size }
 import ./field_format { bytes_at }
 import ./format {
   Reading, block_at, contents_in, count_to_fill, group_at, record_at, scope_after, scope_with,
@@ -9,10 +10,10 @@ import ./format {
 }
 import ./lengths { BlockLength, block_span, load_length }
 import ./measuring { advance, capped_repeat, measure_step }
-import ./proofs/filling { last_repetition, next_repetition, body_advances }
+import ./proofs/filling { body_advances, last_repetition, next_repetition }
 import ./proofs/repeats { group_grows, rest_are_alike, steps_grow }
-import ./soundness { are_sound, are_sound_contents, is_sound, body_takes_a_byte }
-import ./steps { Contents, Extent, Program, Step, max_size }
+import ./soundness { are_sound, are_sound_contents, body_takes_a_byte, is_sound }
+import ./steps { Contents, Program, Step }
 
 pub type Problem =
   // An item would pass the end of the input.

@@ -3,6 +3,7 @@
 
 import ./columns { rows_per_batch, store_column }
 import ./counts { Scope, empty_scope, holds_scope, with_counts }
+import ./extents { Extent, Values }
 import ./field_format { bits_at, int_at, is_filled_out, string_at }
 import ./fitting {
   is_record, stretch_fits, tally_group, tally_record, tally_rest, tally_rows, tally_scope,
@@ -25,7 +26,7 @@ import ./proofs/tallies {
   cells_fit, next_tally, part_of_group, part_of_steps, rest_are_padding, rows_alone,
 }
 import ./soundness { are_sound, is_sound, is_sound_rest }
-import ./steps { Contents, Extent, Program, Rest, Step, Stretch, Values }
+import ./steps { Contents, Program, Rest, Step, Stretch }
 
 // The new bytes are clean, and read as the values from `start` to `end`. Earlier bytes are as they
 // were.

@@ -1,5 +1,6 @@
 // Whatever values can be read from some bytes fit the template, and would take as many bytes again.
 
+import ../extents { Values }
 import ../field_format { bytes_at }
 import ../fitting {
   Tally, tally_contents, tally_group, tally_rest, tally_rows, tally_scope, tally_step, tally_steps,
@@ -10,7 +11,7 @@ import ../format {
   scope_with, step_at, steps_at,
 }
 import ../soundness { are_sound, are_sound_contents, is_sound, is_sound_rest }
-import ../steps { Contents, Rest, Step, Stretch, Values }
+import ../steps { Contents, Rest, Step, Stretch }
 
 // The reading has no fault, and its values are those from the indexes `int` and `string` on.
 pub spec fn occurs(reading: Reading, values: Values, int: Int, string: Int) -> Bool {
