@@ -5,6 +5,7 @@ pub module
 
 import scan
 import ./checking
+import ./compiling
 import ./extents { Values }
 import ./fast_measuring
 import ./fast_reading
@@ -84,7 +85,7 @@ internal spec fn Template.refuses_for(
 pub fn compile(text: Str) -> Template fails TemplateError {
   claim terminates
 
-  program = steps.compile(syntax.parse(text))
+  program = compiling.program_of(syntax.parse(text))
   Template { plan: plans.plan_of(program), program }
 }
 

@@ -1,11 +1,11 @@
 import random { Rng }
+import ./compiling
 import ./extents { Extent }
-import ./steps
 import ./syntax
 import ./tests/model { Node, Times }
 
 fn shape(text: Str) -> Text {
-  plan_of(steps.compile(syntax.parse(text))).map(plan => describe(plan)) else "none"
+  plan_of(compiling.program_of(syntax.parse(text))).map(plan => describe(plan)) else "none"
 }
 
 fn describe(plan: Plan) -> Text {

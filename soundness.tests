@@ -1,7 +1,7 @@
-import ./steps
+import ./compiling
 import ./syntax
 
-fn steps_of(text: Str) -> List<Step> { steps.compile(syntax.parse(text)).steps }
+fn steps_of(text: Str) -> List<Step> { compiling.program_of(syntax.parse(text)).steps }
 
 test "a count has to be in scope, and have a slot" {
   sound = steps_of("n:u8 u8[n]")

@@ -2,7 +2,7 @@ import random { Rng }
 import ./syntax
 
 // Describes the steps of a template, with each stretch as its size in bytes.
-fn outline(text: Str) -> Text { describe(compile(syntax.parse(text)).steps) }
+fn outline(text: Str) -> Text { describe(program_of(syntax.parse(text)).steps) }
 
 fn describe(steps: [Step]) -> Text {
   parts = steps.map(step => match step {
@@ -89,9 +89,9 @@ fn any_items(edit rng: Rng, depth: Int) -> (Text, Text) {
 test "a group that comes once compiles to the same steps as its items" (seed: Int) {
   var rng = random.new(seed)
   (bare, grouped) = any_items(edit rng, 3)
-  expected = compile(syntax.parse("n:u8 {bare}")).steps
+  expected = program_of(syntax.parse("n:u8 {bare}")).steps
   for text in ["n:u8 {grouped}", "(n:u8 {grouped})"] {
     expect outline(text) == describe(expected)
-    expect compile(syntax.parse(text)).steps == expected
+    expect program_of(syntax.parse(text)).steps == expected
   }
 }
