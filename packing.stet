@@ -4,13 +4,12 @@
 pub module
 
 import scan
-import ./checking
 import ./compiling
+import ./diagnosis
 import ./extents { Values }
 import ./fast_measuring
 import ./fast_reading
 import ./fast_writing
-import ./fitting
 import ./format
 import ./measuring
 import ./plan_format
@@ -21,8 +20,9 @@ import ./proofs/shortest
 import ./proofs/uniqueness
 import ./reading
 import ./steps
-import ./surveying
 import ./syntax
+import ./valid_values
+import ./value_checks
 import ./writing
 
 // A mistake in a template's text, with a `message` and its `offset`, `line` and `column`.
@@ -32,7 +32,7 @@ pub type TemplateError = scan.ParseError
 pub type Extent = extents.Extent
 
 // Why `pack` refused a record.
-pub type PackError = checking.PackError
+pub type PackError = value_checks.PackError
 
 pub type UnpackError =
   // The record needs at least this many more bytes.
@@ -66,11 +66,11 @@ internal spec fn Template.record_at(self, input: [u8]) -> format.Reading {
 
 // These are exactly the values of one record, and each of them fits its field.
 internal spec fn Template.accepts(self, ints: [i128], strings: [[u8]]) -> Bool {
-  fitting.is_record(@program, Values { ints, strings })
+  valid_values.is_record(@program, Values { ints, strings })
 }
 
 internal spec fn Template.size_for(self, ints: [i128], strings: [[u8]]) -> Int {
-  fitting.tally_record(@program, Values { ints, strings }).size
+  valid_values.tally_record(@program, Values { ints, strings }).size
 }
 
 internal spec fn Template.refuses_for(
@@ -79,7 +79,7 @@ internal spec fn Template.refuses_for(
   ints: [i128],
   strings: [[u8]],
 ) -> Bool {
-  checking.is_reason(error, @program, Values { ints, strings })
+  value_checks.is_reason(error, @program, Values { ints, strings })
 }
 
 pub fn compile(text: Str) -> Template fails TemplateError {
@@ -147,7 +147,7 @@ fn Template.pack_by_steps(self, ints: [i128], strings: [[u8]], edit output: [u8]
   claim if fails error and not @accepts(ints, strings) { @refuses_for(error, ints, strings) }
 
   values = Values { ints, strings }
-  size = checking.check_record(@program, values)
+  size = value_checks.check_record(@program, values)
   if size > output.size { fail :output_too_small(size) }
   writing.write_record(@program, values, edit output[..size])
   proof record_is_local(self, output[..size], output)
@@ -162,7 +162,7 @@ pub fn Template.packed_size(self, ints: [i128], strings: [[u8]]) -> Size fails P
   claim never panics except ["deep recursion"]
   claim terminates
 
-  checking.check_record(@program, Values { ints, strings })
+  value_checks.check_record(@program, Values { ints, strings })
 }
 
 // Reads the record at the start of the input into the starts of `ints` and `strings`, and returns
@@ -195,7 +195,7 @@ pub inline fn Template.unpack(self, input: [u8], edit ints: [i128], edit strings
   }
 
   claim if fails :malformed(_) { record.fault is not none }
-  claim if fails :too_many_values(extent) { surveying.is_end(extent, Extent {}, record) }
+  claim if fails :too_many_values(extent) { diagnosis.is_end(extent, Extent {}, record) }
   claim never panics except ["deep recursion"]
   claim terminates
 
@@ -223,12 +223,12 @@ fn Template.why_unread(self, input: [u8], int_room: Size, string_room: Size) -> 
   }
 
   claim if result is :malformed(_) { reading.fault is not none }
-  claim if result is :too_many_values(extent) { surveying.is_end(extent, Extent {}, reading) }
+  claim if result is :too_many_values(extent) { diagnosis.is_end(extent, Extent {}, reading) }
 
   more = @needed(input)
   if more > 0 { return :incomplete(more) }
 
-  record = surveying.survey(@program, input) catch problem {
+  record = diagnosis.diagnose(@program, input) catch problem {
     :faulty_block(offset) = problem else panic("a whole record ran out of input")
     return :malformed(Malformed { size: measuring.measure(@program, input), offset })
   }

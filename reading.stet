@@ -1,5 +1,5 @@
 // Unpacks a record by its steps. It only notices that something is wrong, and leaves it to
-// measuring.stet and surveying.stet to say what.
+// measuring.stet and diagnosis.stet to say what.
 
 import ./columns { load_column, rows_per_batch }
 import ./counts { Scope, empty_scope, holds_scope, with_counts }

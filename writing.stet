@@ -1,14 +1,10 @@
-// The second of pack's two passes. It takes for granted that checking.stet has accepted the values,
-// and that the output has the size that it worked out.
+// The second of pack's two passes. It takes for granted that value_checks.stet has accepted the
+// values, and that the output has the size that it worked out.
 
 import ./columns { rows_per_batch, store_column }
 import ./counts { Scope, empty_scope, holds_scope, with_counts }
 import ./extents { Extent, Values }
 import ./field_format { bits_at, int_at, is_filled_out, string_at }
-import ./fitting {
-  is_record, stretch_fits, tally_group, tally_record, tally_rest, tally_rows, tally_scope,
-  tally_step, tally_steps, with_counts_of,
-}
 import ./format {
   Reading, counted_at, group_at, record_at, rest_at, rows_at, scope_after, scope_with, step_at,
   steps_at, stretch_at, terminated_at,
@@ -27,6 +23,10 @@ import ./proofs/tallies {
 }
 import ./soundness { are_sound, is_sound, is_sound_rest }
 import ./steps { Contents, Program, Rest, Step, Stretch }
+import ./valid_values {
+  is_record, stretch_fits, tally_group, tally_record, tally_rest, tally_rows, tally_scope,
+  tally_step, tally_steps, with_counts_of,
+}
 
 // The new bytes are clean, and read as the values from `start` to `end`. Earlier bytes are as they
 // were.

@@ -2,16 +2,16 @@
 
 import ../extents { Values }
 import ../field_format { bytes_at }
-import ../fitting {
-  Tally, tally_contents, tally_group, tally_rest, tally_rows, tally_scope, tally_step, tally_steps,
-  with_counts_of,
-}
 import ../format {
   Reading, contents_in, count_in, count_to_fill, group_at, rest_at, room_at, rows_at, scope_after,
   scope_with, step_at, steps_at,
 }
 import ../soundness { are_sound, are_sound_contents, is_sound, is_sound_rest }
 import ../steps { Contents, Rest, Step, Stretch }
+import ../valid_values {
+  Tally, tally_contents, tally_group, tally_rest, tally_rows, tally_scope, tally_step, tally_steps,
+  with_counts_of,
+}
 
 // The reading has no fault, and its values are those from the indexes `int` and `string` on.
 pub spec fn occurs(reading: Reading, values: Values, int: Int, string: Int) -> Bool {

@@ -1,11 +1,11 @@
 // Lemmas about the parts of a tally, for the code that checks values and the code that writes them.
 
 import ../extents { Values }
-import ../fitting {
+import ../steps { Step, Stretch }
+import ../valid_values {
   Tally, stretch_fits, tally_group, tally_rows, tally_scope, tally_step, tally_steps,
   with_counts_of,
 }
-import ../steps { Step, Stretch }
 
 pub proof fn next_tally(
   steps: [Step],

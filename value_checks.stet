@@ -4,16 +4,16 @@
 import ./columns { array_fits, rows_per_batch }
 import ./counts { Scope, empty_scope, holds_scope, with_counts }
 import ./extents { Extent, Values, max_size, values_text }
-import ./fitting {
-  Tally, fills, is_record, tally_group, tally_record, tally_rest, tally_rows, tally_scope,
-  tally_step, tally_steps, tally_stretch, with_counts_of,
-}
 import ./integers { Range }
 import ./lengths { BlockLength }
 import ./proofs/tallies { columns_fit, part_of_group, part_of_steps, rest_are_padding }
 import ./soundness { are_sound, is_sound, is_sound_rest }
 import ./steps { Contents, Program, Rest, Step, Stretch }
 import ./strings { Fill }
+import ./valid_values {
+  Tally, fills, is_record, tally_group, tally_record, tally_rest, tally_rows, tally_scope,
+  tally_step, tally_steps, tally_stretch, with_counts_of,
+}
 
 pub type PackError =
   // The integer at this index doesn't fit its field.

@@ -43,7 +43,7 @@ pub spec fn is_end(end: Extent, start: Extent, reading: Reading) -> Bool {
 }
 
 // Returns the extent of the record at the start of the input.
-pub fn survey(program: Program, input: [u8]) -> Extent fails Problem {
+pub fn diagnose(program: Program, input: [u8]) -> Extent fails Problem {
   spec reading = record_at(program, input)
   claim succeeds == is_readable(reading, 0, input)
   claim if fails problem { is_first(problem, reading, 0, input) }
@@ -51,11 +51,11 @@ pub fn survey(program: Program, input: [u8]) -> Extent fails Problem {
 
   with_counts(
     program.slot_count,
-    (edit counts) => survey_steps(program.steps, Extent {}, input, edit counts, empty_scope()),
+    (edit counts) => diagnose_steps(program.steps, Extent {}, input, edit counts, empty_scope()),
   )
 }
 
-fn survey_steps(
+fn diagnose_steps(
   steps: [Step],
   start: Extent,
   input: [u8],
@@ -83,13 +83,13 @@ fn survey_steps(
     invariant holds_scope(counts, inner)
 
     proof steps_grow(steps, done + 1, steps.size, input, start.bytes, scope)
-    at = survey_step(step, at, input, edit counts, proof_only(inner))
+    at = diagnose_step(step, at, input, edit counts, proof_only(inner))
   }
 
   at
 }
 
-inline fn survey_step(
+inline fn diagnose_step(
   step: Step,
   at: Extent,
   input: [u8],
@@ -107,8 +107,9 @@ inline fn survey_step(
 
   after = match step {
     :group(body, count) =>
-      return survey_group(body, count.value(counts), at, input, edit counts, scope)
-    :block(length, contents) => return survey_block(length, contents, at, input, edit counts, scope)
+      return diagnose_group(body, count.value(counts), at, input, edit counts, scope)
+    :block(length, contents) =>
+      return diagnose_block(length, contents, at, input, edit counts, scope)
     :stretch(stretch) => after_values(at, 1, stretch.ints.size, stretch.strings.size)
     :repeat(row, count) => after_values(at, count.value(counts), row.ints.size, row.strings.size)
     :sized_string(..) | :counted_string(_) | :terminated_string => after_values(at, 1, 0, 1)
@@ -119,7 +120,7 @@ inline fn survey_step(
   Extent { ..after, bytes: end }
 }
 
-fn survey_block(
+fn diagnose_block(
   length: BlockLength,
   contents: Contents,
   start: Extent,
@@ -147,7 +148,7 @@ fn survey_block(
   bytes = input[first..last]
   prove bytes == bytes_at(input, first, last - first)
   inside = Extent { ..start, bytes: 0 }
-  end = survey_contents(contents, inside, bytes, edit counts, scope) catch problem {
+  end = diagnose_contents(contents, inside, bytes, edit counts, scope) catch problem {
     match problem {
       :overrun => fail :faulty_block(start.bytes)
       :faulty_block(offset) => fail :faulty_block(first + offset)
@@ -158,7 +159,7 @@ fn survey_block(
   Extent { ..end, bytes: last }
 }
 
-fn survey_contents(
+fn diagnose_contents(
   contents: Contents,
   start: Extent,
   bytes: [u8],
@@ -175,7 +176,7 @@ fn survey_contents(
   }
 
   steps = contents.steps
-  at = survey_steps(steps, start, bytes, edit counts, scope)
+  at = diagnose_steps(steps, start, bytes, edit counts, scope)
   spec inner = scope_after(steps, steps.size, bytes, 0, scope)
   match contents.rest {
     :nothing => at
@@ -186,12 +187,12 @@ fn survey_contents(
       Extent { ..end, bytes: at.bytes + count * row.size }
     }
     :group(body) =>
-      survey_to_end(body, after_values(at, 1, 1, 0), bytes, edit counts, proof_only(inner))
+      diagnose_to_end(body, after_values(at, 1, 1, 0), bytes, edit counts, proof_only(inner))
   }
 }
 
 // Repeats the steps until the bytes are used up.
-fn survey_to_end(
+fn diagnose_to_end(
   body: [Step],
   start: Extent,
   bytes: [u8],
@@ -225,7 +226,7 @@ fn survey_to_end(
       group_grows(body, done + 1, times, bytes, start.bytes, scope)
     }
 
-    at = survey_steps(body, at, bytes, edit counts, scope)
+    at = diagnose_steps(body, at, bytes, edit counts, scope)
     spec done += 1
   }
 
@@ -233,7 +234,7 @@ fn survey_to_end(
   at
 }
 
-fn survey_group(
+fn diagnose_group(
   body: [Step],
   count: u64,
   start: Extent,
@@ -259,7 +260,7 @@ fn survey_group(
     invariant is_readable(before, start.bytes, input) and is_end(at, start, before)
 
     proof group_grows(body, done + 1, count, input, start.bytes, scope)
-    end = survey_steps(body, at, input, edit counts, scope)
+    end = diagnose_steps(body, at, input, edit counts, scope)
 
     // If a repetition takes no bytes then the rest are just like it, and there may be 2^64 of them.
     if end.bytes == at.bytes {
