@@ -4,26 +4,26 @@
 pub module
 
 import scan
-import ./compiling
-import ./diagnosis
-import ./extents { Values }
-import ./fast_measuring
-import ./fast_reading
-import ./fast_writing
-import ./format
-import ./measuring
-import ./plan_format
-import ./plans
+import ./common/extents { Values }
+import ./common/steps
+import ./compiler/compiling
+import ./compiler/syntax
+import ./fast/fast_measuring
+import ./fast/fast_reading
+import ./fast/fast_writing
+import ./fast/plans
+import ./general/diagnosis
+import ./general/measuring
+import ./general/reading
+import ./general/value_checks
+import ./general/writing
 import ./proofs/locality
 import ./proofs/repacking
 import ./proofs/shortest
 import ./proofs/uniqueness
-import ./reading
-import ./steps
-import ./syntax
-import ./valid_values
-import ./value_checks
-import ./writing
+import ./spec/format
+import ./spec/plan_format
+import ./spec/valid_values
 
 // A mistake in a template's text, with a `message` and its `offset`, `line` and `column`.
 pub type TemplateError = scan.ParseError

@@ -1,7 +1,7 @@
 // The brief's promises about whole records. Each is about the calls that a user makes, and holds
 // for every template.
 
-import ./extents { Values, max_size }
+import ./common/extents { Values, max_size }
 import ./packing { Extent, Template }
 
 // However the record goes on, it takes at least as many more bytes as were asked for.

@@ -1,8 +1,8 @@
 // Lemmas about the bytes that a reader ignores, for the code that has to leave zeros in them.
 
-import ../field_format { is_filled_out }
-import ../format { has_zero_padding, is_clean_at, rows_at }
-import ../steps { Stretch, is_in_field }
+import ../common/steps { Stretch, is_in_field }
+import ../spec/field_format { is_filled_out }
+import ../spec/format { has_zero_padding, is_clean_at, rows_at }
 import ./rows { cell_stays, changes_only }
 
 // The stretch at `at` has zeros in its padding, and after this many of its strings.

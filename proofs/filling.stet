@@ -3,14 +3,16 @@
 // They use `times_begun`, and not `count_to_fill(:group(body), …)`. A lemma's list may be too long
 // to keep in a `Rest`, and an importer's release doesn't infer that it isn't.
 
-import ../field_format { bits_at, bytes_at }
-import ../format {
+import ../common/lengths { BlockLength }
+import ../common/steps { Contents, Rest, Step }
+import ../compiler/soundness {
+  are_sound_contents, body_takes_a_byte, is_sound_rest, step_takes_a_byte,
+}
+import ../spec/field_format { bits_at, bytes_at }
+import ../spec/format {
   Reading, block_at, contents_in, count_in, count_to_fill, group_at, rest_at, room_at, scope_after,
   step_at, steps_at, times_begun,
 }
-import ../lengths { BlockLength }
-import ../soundness { are_sound_contents, is_sound_rest, body_takes_a_byte, step_takes_a_byte }
-import ../steps { Contents, Rest, Step }
 import ./locality { agree, same_rest, same_steps }
 import ./repeats { group_grows }
 

@@ -1,6 +1,6 @@
 // A lemma for the compiler, which writes out a short repeat as copies of its fields.
 
-import ../steps { IntField, Stretch, StringField, have_no_gaps, is_in_field }
+import ../common/steps { IntField, Stretch, StringField, have_no_gaps, is_in_field }
 
 pub spec fn is_moved_int(moved: IntField, field: IntField, distance: Int) -> Bool {
   moved.offset == field.offset + distance

@@ -1,13 +1,13 @@
 // What a part of a record means depends only on its own bytes, and not on where they are.
 
-import ../field_format { bits_at, byte_at, bytes_at, int_at, is_filled_out, string_at }
-import ../format {
+import ../common/integers { Encoding }
+import ../common/steps { Rest, Step, Stretch }
+import ../common/strings { Fill }
+import ../spec/field_format { bits_at, byte_at, bytes_at, int_at, is_filled_out, string_at }
+import ../spec/format {
   count_in, counts_at, group_at, rest_at, room_at, rows_at, scope_after, step_at, steps_at,
   stretch_at,
 }
-import ../integers { Encoding }
-import ../steps { Rest, Step, Stretch }
-import ../strings { Fill }
 
 // The `size` bytes of `a` from `a_at` on are those of `b` from `b_at` on.
 pub spec fn agree(a: [u8], a_at: Int, b: [u8], b_at: Int, size: Int) -> Bool {

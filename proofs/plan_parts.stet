@@ -1,14 +1,14 @@
 // Lemmas about the parts of a plan, for the code that runs one.
 
-import ../field_format { int_at }
-import ../format { counted_at, group_at, rows_at, steps_at, stretch_at }
-import ../integers { Encoding }
-import ../plan_format {
-  entry_of, head_at, head_in, segment_at, segments_at, plan_at, plans_at, steps_of, tail_of,
+import ../common/integers { Encoding }
+import ../common/steps { stretch_of }
+import ../fast/plans { Head, Plan, Segment }
+import ../spec/field_format { int_at }
+import ../spec/format { counted_at, group_at, rows_at, steps_at, stretch_at }
+import ../spec/plan_format {
+  entry_of, head_at, head_in, plan_at, plans_at, segment_at, segments_at, steps_of, tail_of,
   times_at,
 }
-import ../plans { Head, Segment, Plan }
-import ../steps { stretch_of }
 import ./locality { agree, same_int, same_step, same_steps, same_stretch }
 import ./repeats { is_part }
 

@@ -1,16 +1,16 @@
 // Shows that each pass of `plan_of` keeps the meaning of the steps that it has taken so far.
 
-import ../counts { Count }
-import ../format {
+import ../common/counts { Count }
+import ../common/steps { Step, Stretch }
+import ../compiler/soundness { are_sound, counts_kept, is_sound }
+import ../fast/plans { Fields, Head, Plan, Segment }
+import ../spec/format {
   count_in, counts_at, group_at, rows_at, scope_after, scope_with, step_at, steps_at, stretch_at,
 }
-import ../plan_format {
-  has_no_empty_repeat, head_in, segments_at, plan_at, plans_at, step_of, steps_of, tail_of,
+import ../spec/plan_format {
+  has_no_empty_repeat, head_in, plan_at, plans_at, segments_at, step_of, steps_of, tail_of,
   times_at,
 }
-import ../plans { Fields, Head, Segment, Plan }
-import ../soundness { are_sound, counts_kept, is_sound }
-import ../steps { Step, Stretch }
 import ./repeats { next_step }
 
 pub spec fn has_same_fields(a: Stretch, b: Stretch) -> Bool {

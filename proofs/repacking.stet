@@ -1,14 +1,14 @@
 // Whatever values can be read from some bytes fit the template, and would take as many bytes again.
 
-import ../extents { Values }
-import ../field_format { bytes_at }
-import ../format {
+import ../common/extents { Values }
+import ../common/steps { Contents, Rest, Step, Stretch }
+import ../compiler/soundness { are_sound, are_sound_contents, is_sound, is_sound_rest }
+import ../spec/field_format { bytes_at }
+import ../spec/format {
   Reading, contents_in, count_in, count_to_fill, group_at, rest_at, room_at, rows_at, scope_after,
   scope_with, step_at, steps_at,
 }
-import ../soundness { are_sound, are_sound_contents, is_sound, is_sound_rest }
-import ../steps { Contents, Rest, Step, Stretch }
-import ../valid_values {
+import ../spec/valid_values {
   Tally, tally_contents, tally_group, tally_rest, tally_rows, tally_scope, tally_step, tally_steps,
   with_counts_of,
 }

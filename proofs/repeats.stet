@@ -1,7 +1,7 @@
 // Lemmas about the parts of a record, and about repetitions that are all alike.
 
-import ../format { Reading, group_at, nothing, scope_after, scope_with, step_at, steps_at }
-import ../steps { Step }
+import ../common/steps { Step }
+import ../spec/format { Reading, group_at, nothing, scope_after, scope_with, step_at, steps_at }
 import ./locality { same_steps }
 
 // `whole` has the bytes and values of `part`, and then those of `each` this many times. It has no

@@ -1,9 +1,9 @@
 // Lemmas about the rows of a repeated stretch, for code that goes through them a column at a time.
 
-import ../field_format { int_at, string_at }
-import ../format { rows_at, stretch_at }
-import ../integers { Encoding }
-import ../steps { Stretch }
+import ../common/integers { Encoding }
+import ../common/steps { Stretch }
+import ../spec/field_format { int_at, string_at }
+import ../spec/format { rows_at, stretch_at }
 import ./locality { agree }
 
 // The integer in this row and column of the bytes is the one in `ints`.

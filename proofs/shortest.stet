@@ -3,10 +3,10 @@
 // These lemmas read an input and a longer one side by side. The two are in step until the short one
 // runs out. From there on its counts are no larger, so it never gets ahead.
 
-import ../field_format { bits_at, digit_at }
-import ../format { count_in, counts_at, group_at, record_at, scope_after, step_at, steps_at }
-import ../integers { Encoding }
-import ../steps { Program, Step }
+import ../common/integers { Encoding }
+import ../common/steps { Program, Step }
+import ../spec/field_format { bits_at, digit_at }
+import ../spec/format { count_in, counts_at, group_at, record_at, scope_after, step_at, steps_at }
 import ./locality { same_group, same_steps }
 import ./repeats { group_grows }
 

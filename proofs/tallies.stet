@@ -1,8 +1,8 @@
 // Lemmas about the parts of a tally, for the code that checks values and the code that writes them.
 
-import ../extents { Values }
-import ../steps { Step, Stretch }
-import ../valid_values {
+import ../common/extents { Values }
+import ../common/steps { Step, Stretch }
+import ../spec/valid_values {
   Tally, stretch_fits, tally_group, tally_rows, tally_scope, tally_step, tally_steps,
   with_counts_of,
 }

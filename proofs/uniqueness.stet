@@ -1,15 +1,15 @@
 // A record's values leave no choice of bytes, so long as the record is clean.
 
-import ../extents { Values }
-import ../field_format { bytes_at, int_at, is_filled_out, string_at }
-import ../format {
+import ../common/extents { Values }
+import ../common/integers { Encoding }
+import ../common/steps { Contents, Rest, Step, Stretch }
+import ../common/strings { Fill }
+import ../compiler/soundness { are_sound, are_sound_contents, is_sound, is_sound_rest }
+import ../spec/field_format { bytes_at, int_at, is_filled_out, string_at }
+import ../spec/format {
   Reading, contents_in, count_in, count_to_fill, group_at, rest_at, room_at, rows_at, scope_after,
   step_at, steps_at, stretch_at,
 }
-import ../integers { Encoding }
-import ../soundness { are_sound, are_sound_contents, is_sound, is_sound_rest }
-import ../steps { Contents, Rest, Step, Stretch }
-import ../strings { Fill }
 import ./locality { agree, same_group, same_rest, same_steps }
 import ./repacking { occurs }
 

@@ -1,10 +1,10 @@
 // A compiled template, as the steps that pack and unpack it.
 
+import ../compiler/soundness { are_sound, is_sound, verify_steps }
 import ./counts { Count, Scope, holds_scope }
 import ./extents { Extent }
 import ./integers { Encoding, Range }
 import ./lengths { BlockLength }
-import ./soundness { are_sound, is_sound, verify_steps }
 import ./strings { Fill }
 
 pub type Program { pub readonly steps: List<Step>, pub readonly slot_count: Size }

@@ -1,10 +1,10 @@
 // Says whether values fit a template, and how large their record is. None of it is ever run.
 
-import ./extents { Extent, Values, max_size }
+import ../common/extents { Extent, Values, max_size }
+import ../common/steps { Contents, Program, Rest, Step, Stretch }
+import ../common/strings { Fill }
+import ../compiler/soundness { counts_kept }
 import ./format { count_in }
-import ./soundness { counts_kept }
-import ./steps { Contents, Program, Rest, Step, Stretch }
-import ./strings { Fill }
 
 // How many bytes and values some part of a record takes, and whether its values are there and fit.
 pub spec data Tally { size: Int, ints: Int, strings: Int, fits: Bool }

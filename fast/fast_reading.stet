@@ -3,26 +3,26 @@
 // Each shape has a small function of its own, which can keep its state in registers. They all read
 // from the start of their slices, and return none if one of those is too short.
 
-import ./bundles { Bundle, Lanes, ints_before }
-import ./columns { load_column, prefetch_ahead, with_constant }
-import ./extents { Extent }
-import ./field_format { bytes_at, string_at }
-import ./format { group_at, rows_at, sized_at, step_at, stretch_at }
-import ./integers { Encoding }
-import ./lengths { counted_span, find_zero, load_length, with_length, zeros_at }
-import ./plan_format {
+import ../common/columns { load_column, prefetch_ahead, with_constant }
+import ../common/extents { Extent }
+import ../common/integers { Encoding }
+import ../common/lengths { counted_span, find_zero, load_length, with_length, zeros_at }
+import ../common/steps { Stretch, stretch_of }
+import ../common/strings { Fill }
+import ../general/reading { is_outcome, is_within, slices }
+import ../proofs/locality { same_rows, same_stretch }
+import ../proofs/plan_parts {
+  column_is_array, entries_have_one_of_each, next_entry, next_segment, plans_grow, same_plan,
+}
+import ../proofs/repeats { group_grows, steps_grow }
+import ../spec/field_format { bytes_at, string_at }
+import ../spec/format { group_at, rows_at, sized_at, step_at, stretch_at }
+import ../spec/plan_format {
   entry_of, has_no_empty_repeat, head_at, head_in, plan_at, plans_at, segment_at, segments_at,
   steps_of, tail_of, takes_something, times_at,
 }
+import ./bundles { Bundle, Lanes, ints_before }
 import ./plans { Fields, Head, Plan, Segment }
-import ./proofs/locality { same_rows, same_stretch }
-import ./proofs/plan_parts {
-  column_is_array, entries_have_one_of_each, next_entry, next_segment, plans_grow, same_plan,
-}
-import ./proofs/repeats { group_grows, steps_grow }
-import ./reading { is_outcome, is_within, slices }
-import ./steps { Stretch, stretch_of }
-import ./strings { Fill }
 
 pub inline fn read_record(
   plan: Plan,

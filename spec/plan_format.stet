@@ -1,12 +1,12 @@
 // Says what a record means by its plan, in the words of format.stet. None of it is ever run.
 
+import ../common/integers { Encoding }
+import ../common/steps { Program, Step, stretch_of }
+import ../fast/plans { Head, Plan, Segment }
 import ./field_format { bits_at }
 import ./format {
   Reading, counted_at, nothing, record_at, step_at, steps_at, stretch_at, terminated_at,
 }
-import ./integers { Encoding }
-import ./plans { Head, Plan, Segment }
-import ./steps { Program, Step, stretch_of }
 
 // The plan means the same as the steps, whatever the input.
 pub spec fn stands_for(plan: Plan, program: Program) -> Bool {

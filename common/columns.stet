@@ -3,9 +3,9 @@
 // The field is at the start of `bytes`, and again every `stride` bytes. Its values are the first of
 // `ints`, and every `width` after that.
 
-import ./field_format { int_at }
+import ../proofs/rows { earlier_rows_stay }
+import ../spec/field_format { int_at }
 import ./integers { Encoding }
-import ./proofs/rows { earlier_rows_stay }
 
 // A repeat is done a field at a time, over at most this many repetitions, which stay in the cache.
 pub const rows_per_batch = 128

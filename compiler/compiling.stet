@@ -1,11 +1,11 @@
 // Compiles a parsed template into steps, and folds neighboring fixed fields into stretches.
 
-import ./counts { Count }
-import ./proofs/folding { is_moved_int, no_gap_between }
-import ./steps {
+import ../common/counts { Count }
+import ../common/steps {
   Contents, IntField, KeptCount, Program, Rest, Step, Stretch, StringField, are_laid_out,
   have_no_gaps,
 }
+import ../proofs/folding { is_moved_int, no_gap_between }
 import ./syntax { FieldId, Item, Parsed, ParsedContents }
 
 // A short repeat is written out, so that it shares a bounds check with its neighbors. These limits

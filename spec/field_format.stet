@@ -4,8 +4,8 @@
 // The input is read as if endless zeros came after it, so that a field has a value even when it's
 // cut short.
 
-import ./integers { Encoding }
-import ./strings { Fill }
+import ../common/integers { Encoding }
+import ../common/strings { Fill }
 
 pub spec fn byte_at(input: [u8], at: Int) -> u8 { input.get(at) else 0 }
 

@@ -1,29 +1,29 @@
 // The second of pack's two passes. It takes for granted that value_checks.stet has accepted the
 // values, and that the output has the size that it worked out.
 
-import ./columns { rows_per_batch, store_column }
-import ./counts { Scope, empty_scope, holds_scope, with_counts }
-import ./extents { Extent, Values }
-import ./field_format { bits_at, int_at, is_filled_out, string_at }
-import ./format {
+import ../common/columns { rows_per_batch, store_column }
+import ../common/counts { Scope, empty_scope, holds_scope, with_counts }
+import ../common/extents { Extent, Values }
+import ../common/integers { Encoding }
+import ../common/lengths { BlockLength }
+import ../common/steps { Contents, Program, Rest, Step, Stretch }
+import ../compiler/soundness { are_sound, is_sound, is_sound_rest }
+import ../proofs/cleaning {
+  are_clean, clean_rows, is_clean_up_to, is_wiped, rows_stay_clean, wiped_rows,
+}
+import ../proofs/filling { items_make_a_block }
+import ../proofs/locality { same_group, same_int, same_rows, same_steps, same_stretch, same_string }
+import ../proofs/repeats { rest_are_empty }
+import ../proofs/rows { cells_make_rows, cells_stay, has_int, has_ints, has_string, has_strings }
+import ../proofs/tallies {
+  cells_fit, next_tally, part_of_group, part_of_steps, rest_are_padding, rows_alone,
+}
+import ../spec/field_format { bits_at, int_at, is_filled_out, string_at }
+import ../spec/format {
   Reading, counted_at, group_at, record_at, rest_at, rows_at, scope_after, scope_with, step_at,
   steps_at, stretch_at, terminated_at,
 }
-import ./integers { Encoding }
-import ./lengths { BlockLength }
-import ./proofs/cleaning {
-  are_clean, clean_rows, is_clean_up_to, is_wiped, rows_stay_clean, wiped_rows,
-}
-import ./proofs/filling { items_make_a_block }
-import ./proofs/locality { same_group, same_int, same_rows, same_steps, same_stretch, same_string }
-import ./proofs/repeats { rest_are_empty }
-import ./proofs/rows { cells_make_rows, cells_stay, has_int, has_ints, has_string, has_strings }
-import ./proofs/tallies {
-  cells_fit, next_tally, part_of_group, part_of_steps, rest_are_padding, rows_alone,
-}
-import ./soundness { are_sound, is_sound, is_sound_rest }
-import ./steps { Contents, Program, Rest, Step, Stretch }
-import ./valid_values {
+import ../spec/valid_values {
   is_record, stretch_fits, tally_group, tally_record, tally_rest, tally_rows, tally_scope,
   tally_step, tally_steps, with_counts_of,
 }

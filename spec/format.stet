@@ -3,14 +3,14 @@
 //
 // As in field_format.stet, endless zeros come after the input, so a record always has a size.
 
-import ./counts { Count }
-import ./extents { Extent }
+import ../common/counts { Count }
+import ../common/extents { Extent }
+import ../common/integers { Encoding }
+import ../common/lengths { BlockLength }
+import ../common/steps { Contents, Program, Rest, Step, Stretch, is_in_field }
+import ../common/strings { Fill }
+import ../compiler/soundness { counts_kept }
 import ./field_format { bits_at, byte_at, bytes_at, int_at, is_filled_out, string_at, zero_from }
-import ./integers { Encoding }
-import ./lengths { BlockLength }
-import ./soundness { counts_kept }
-import ./steps { Contents, Program, Rest, Step, Stretch, is_in_field }
-import ./strings { Fill }
 
 // What some part of a record holds, and how many bytes it takes. It's clean if all the bytes
 // that a reader ignores are zeros. Those are its padding, and the rest of each `chars` field.

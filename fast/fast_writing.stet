@@ -3,27 +3,27 @@
 // These functions return none if the record is too large for a draft, or is to be refused. The
 // caller then runs the steps, which say why.
 
-import ./bundles { Bundle, Lanes, Misfits, has_misfit, ints_before, is_clear, window_size }
-import ./columns { array_fits, prefetch_ahead, store_column, with_constant }
-import ./drafts { Draft, copy_out, draft_room, is_blank, new_draft, put_any, put_long, put_short }
-import ./extents { Extent, Values }
-import ./field_format { bits_at, bytes_at, int_at, is_filled_out, string_at, zero_from }
-import ./format { Reading, counted_at, group_at, rows_at, sized_at, step_at, stretch_at }
-import ./integers { Encoding }
-import ./lengths { find_zero, zeros_at }
-import ./plan_format {
+import ../common/columns { array_fits, prefetch_ahead, store_column, with_constant }
+import ../common/extents { Extent, Values }
+import ../common/integers { Encoding }
+import ../common/lengths { find_zero, zeros_at }
+import ../common/steps { Stretch, stretch_of }
+import ../common/strings { Fill }
+import ../general/writing { fields_stay, has_fields }
+import ../proofs/cleaning { is_clean_up_to, zeros_stay }
+import ../proofs/locality { same_group, same_int, same_rows, same_steps }
+import ../proofs/plan_parts {
+  column_is_array, next_entry, next_segment, same_head, same_plan, same_plans,
+}
+import ../spec/field_format { bits_at, bytes_at, int_at, is_filled_out, string_at, zero_from }
+import ../spec/format { Reading, counted_at, group_at, rows_at, sized_at, step_at, stretch_at }
+import ../spec/plan_format {
   entry_of, head_at, head_in, plan_at, plans_at, segment_at, segments_at, steps_of, tail_of,
   times_at,
 }
+import ./bundles { Bundle, Lanes, Misfits, has_misfit, ints_before, is_clear, window_size }
+import ./drafts { Draft, copy_out, draft_room, is_blank, new_draft, put_any, put_long, put_short }
 import ./plans { Fields, Head, Plan, Prefix, Segment }
-import ./proofs/cleaning { is_clean_up_to, zeros_stay }
-import ./proofs/locality { same_group, same_int, same_rows, same_steps }
-import ./proofs/plan_parts {
-  column_is_array, next_entry, next_segment, same_head, same_plan, same_plans,
-}
-import ./steps { Stretch, stretch_of }
-import ./strings { Fill }
-import ./writing { fields_stay, has_fields }
 
 // A record with more strings than this seldom fits a draft, and trying one would waste time.
 pub const max_drafted_strings = 32

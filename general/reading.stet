@@ -1,21 +1,23 @@
 // Unpacks a record by its steps. It only notices that something is wrong, and leaves it to
 // measuring.stet and diagnosis.stet to say what.
 
-import ./columns { load_column, rows_per_batch }
-import ./counts { Scope, empty_scope, holds_scope, with_counts }
-import ./extents { Extent }
-import ./field_format { bits_at, bytes_at }
-import ./format {
+import ../common/columns { load_column, rows_per_batch }
+import ../common/counts { Scope, empty_scope, holds_scope, with_counts }
+import ../common/extents { Extent }
+import ../common/lengths { BlockLength, block_span }
+import ../common/steps { Contents, Program, Rest, Step, Stretch }
+import ../compiler/soundness {
+  are_sound, are_sound_contents, body_takes_a_byte, is_sound, is_sound_rest,
+}
+import ../proofs/filling { body_advances, last_repetition, next_repetition }
+import ../proofs/locality { same_int, same_rows, same_stretch, same_string }
+import ../proofs/repeats { group_grows, rest_are_empty, steps_grow }
+import ../proofs/rows { cells_make_rows, has_int, has_ints, has_string, has_strings }
+import ../spec/field_format { bits_at, bytes_at }
+import ../spec/format {
   Reading, block_at, contents_in, count_to_fill, group_at, record_at, rest_at, rows_at, scope_after,
   scope_with, step_at, steps_at, stretch_at,
 }
-import ./lengths { BlockLength, block_span }
-import ./proofs/filling { body_advances, last_repetition, next_repetition }
-import ./proofs/locality { same_int, same_rows, same_stretch, same_string }
-import ./proofs/repeats { group_grows, rest_are_empty, steps_grow }
-import ./proofs/rows { cells_make_rows, has_int, has_ints, has_string, has_strings }
-import ./soundness { are_sound, are_sound_contents, body_takes_a_byte, is_sound, is_sound_rest }
-import ./steps { Contents, Program, Rest, Step, Stretch }
 
 // The slices that a record is read into.
 pub spec data Slices { ints: List<i128>, strings: List<List<u8>> }

@@ -1,10 +1,10 @@
 // Parses the text of a template. README.md describes the syntax.
 
 import scan
-import ./counts { Count }
-import ./integers { ByteOrder, Encoding, encoding_named }
-import ./lengths { BlockLength }
-import ./strings { Fill }
+import ../common/counts { Count }
+import ../common/integers { ByteOrder, Encoding, encoding_named }
+import ../common/lengths { BlockLength }
+import ../common/strings { Fill }
 
 pub data Parsed { items: List<Item>, slots: Map<FieldId, Size> }
 

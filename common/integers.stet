@@ -4,7 +4,7 @@
 
 must not panic
 
-import ./field_format { int_at }
+import ../spec/field_format { int_at }
 
 pub type ByteOrder = big | little
 

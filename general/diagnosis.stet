@@ -1,19 +1,19 @@
 // Goes through a record as reading.stet does, but only counts its values, so it needs no room for
 // them. It says why a record that's all there couldn't be read.
 
-import ./counts { Scope, empty_scope, holds_scope, with_counts }
-import ./extents { Extent, max_size }
-import ./field_format { bytes_at }
-import ./format {
+import ../common/counts { Scope, empty_scope, holds_scope, with_counts }
+import ../common/extents { Extent, max_size }
+import ../common/lengths { BlockLength, block_span, load_length }
+import ../common/steps { Contents, Program, Step }
+import ../compiler/soundness { are_sound, are_sound_contents, body_takes_a_byte, is_sound }
+import ../proofs/filling { body_advances, last_repetition, next_repetition }
+import ../proofs/repeats { group_grows, rest_are_alike, steps_grow }
+import ../spec/field_format { bytes_at }
+import ../spec/format {
   Reading, block_at, contents_in, count_to_fill, group_at, record_at, scope_after, scope_with,
   step_at, steps_at,
 }
-import ./lengths { BlockLength, block_span, load_length }
 import ./measuring { advance, capped_repeat, measure_step }
-import ./proofs/filling { body_advances, last_repetition, next_repetition }
-import ./proofs/repeats { group_grows, rest_are_alike, steps_grow }
-import ./soundness { are_sound, are_sound_contents, body_takes_a_byte, is_sound }
-import ./steps { Contents, Program, Step }
 
 pub type Problem =
   // An item would pass the end of the input.

@@ -1,8 +1,8 @@
 // What the code that runs steps takes for granted about them. The parser isn't proved, so this is
 // checked once, as each template is compiled.
 
-import ./counts { Count }
-import ./steps { Contents, Rest, Step, Stretch }
+import ../common/counts { Count }
+import ../common/steps { Contents, Rest, Step, Stretch }
 
 // `depth` counts are in scope before these steps, and the scratch array has `slot_count` slots.
 pub spec fn are_sound(steps: [Step], depth: Int, slot_count: Int) -> Bool {

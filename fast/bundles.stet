@@ -3,9 +3,9 @@
 // A bundle is a vector of four u64 lanes. Its first two fields are in one window of 16 bytes, and
 // its last two are in another, so a single shuffle moves all their bytes into place.
 
-import ./field_format { digit_at, int_at }
-import ./integers { Encoding }
-import ./steps { IntField, Stretch }
+import ../common/integers { Encoding }
+import ../common/steps { IntField, Stretch }
+import ../spec/field_format { digit_at, int_at }
 
 pub const window_size = 16
 

@@ -1,18 +1,18 @@
 // Works out a record's size in bytes by its plan. Like measuring.stet, it reads the input as if
 // endless zeros came after it.
 
-import ./field_format { bits_at }
-import ./format { counted_at, group_at, step_at, steps_at }
-import ./integers { Encoding }
-import ./lengths { find_zero, load_length, with_length }
-import ./measuring { load_padded }
-import ./plan_format {
-  entry_of, head_in, segments_at, plan_at, plans_at, steps_of, tail_of, times_at,
+import ../common/integers { Encoding }
+import ../common/lengths { find_zero, load_length, with_length }
+import ../common/steps { Step }
+import ../general/measuring { load_padded }
+import ../proofs/plan_parts { next_segment, one_entry, same_plan }
+import ../proofs/repeats { rest_are_alike }
+import ../spec/field_format { bits_at }
+import ../spec/format { counted_at, group_at, step_at, steps_at }
+import ../spec/plan_format {
+  entry_of, head_in, plan_at, plans_at, segments_at, steps_of, tail_of, times_at,
 }
-import ./plans { Head, Segment, Plan, Prefix }
-import ./proofs/plan_parts { next_segment, one_entry, same_plan }
-import ./proofs/repeats { rest_are_alike }
-import ./steps { Step }
+import ./plans { Head, Plan, Prefix, Segment }
 
 // Returns none for a record of more than 2^56 bytes, which is left to measuring.stet.
 pub simd fn size_of(plan: Plan, input: [u8]) -> Size? {

@@ -1,16 +1,16 @@
 // The first of pack's two passes. It finds every reason to refuse a record, so that writing.stet
 // has none.
 
-import ./columns { array_fits, rows_per_batch }
-import ./counts { Scope, empty_scope, holds_scope, with_counts }
-import ./extents { Extent, Values, max_size, values_text }
-import ./integers { Range }
-import ./lengths { BlockLength }
-import ./proofs/tallies { columns_fit, part_of_group, part_of_steps, rest_are_padding }
-import ./soundness { are_sound, is_sound, is_sound_rest }
-import ./steps { Contents, Program, Rest, Step, Stretch }
-import ./strings { Fill }
-import ./valid_values {
+import ../common/columns { array_fits, rows_per_batch }
+import ../common/counts { Scope, empty_scope, holds_scope, with_counts }
+import ../common/extents { Extent, Values, max_size, values_text }
+import ../common/integers { Range }
+import ../common/lengths { BlockLength }
+import ../common/steps { Contents, Program, Rest, Step, Stretch }
+import ../common/strings { Fill }
+import ../compiler/soundness { are_sound, is_sound, is_sound_rest }
+import ../proofs/tallies { columns_fit, part_of_group, part_of_steps, rest_are_padding }
+import ../spec/valid_values {
   Tally, fills, is_record, tally_group, tally_record, tally_rest, tally_rows, tally_scope,
   tally_step, tally_steps, tally_stretch, with_counts_of,
 }

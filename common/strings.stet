@@ -1,7 +1,7 @@
 // Strings whose field has a size of its own, from a number or an earlier field. A string is any
 // bytes, and needn't be UTF-8.
 
-import ./field_format { is_filled_out, string_at }
+import ../spec/field_format { is_filled_out, string_at }
 
 // How a string fills its field.
 pub type Fill =

@@ -2,7 +2,7 @@
 // no branch on that.
 
 import masks
-import ./field_format { bits_at, zero_from }
+import ../spec/field_format { bits_at, zero_from }
 import ./integers { Encoding }
 
 // A block's length is the bytes that its items take, plus `extra`, which is the 4 of `block32+4`.

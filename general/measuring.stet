@@ -4,18 +4,18 @@
 // can still be. So this measures the input as if endless zeros came after it. It skips each
 // block by its length, and never looks inside.
 
-import ./counts { Scope, empty_scope, holds_scope, with_counts }
-import ./extents { max_size }
-import ./field_format { int_at, zero_from }
-import ./format {
+import ../common/counts { Scope, empty_scope, holds_scope, with_counts }
+import ../common/extents { max_size }
+import ../common/integers { Encoding }
+import ../common/lengths { BlockLength, with_length }
+import ../common/steps { Program, Step, Stretch }
+import ../compiler/soundness { are_sound, is_sound }
+import ../proofs/locality { same_step, same_steps }
+import ../proofs/repeats { rest_are_alike }
+import ../spec/field_format { int_at, zero_from }
+import ../spec/format {
   counts_at, group_at, record_at, room_at, scope_after, scope_with, step_at, steps_at,
 }
-import ./integers { Encoding }
-import ./lengths { BlockLength, with_length }
-import ./proofs/locality { same_step, same_steps }
-import ./proofs/repeats { rest_are_alike }
-import ./soundness { are_sound, is_sound }
-import ./steps { Program, Step, Stretch }
 
 // Returns the size of the shortest record that agrees with the input.
 pub fn measure(program: Program, input: [u8]) -> Size {

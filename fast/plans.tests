@@ -1,8 +1,8 @@
 import random { Rng }
-import ./compiling
-import ./extents { Extent }
-import ./syntax
-import ./tests/model { Node, Times }
+import ../common/extents { Extent }
+import ../compiler/compiling
+import ../compiler/syntax
+import ../tests/model { Node, Times }
 
 fn shape(text: Str) -> Text {
   plan_of(compiling.program_of(syntax.parse(text))).map(plan => describe(plan)) else "none"

@@ -1,15 +1,15 @@
 // Sorts a template's steps into a few common shapes, each of which has its own code and needs no
 // table of counts. Most templates have such a plan, and the rest just run their steps.
 
+import ../common/counts { Count }
+import ../common/integers { Encoding }
+import ../common/steps { Program, Step, Stretch, empty_stretch, stretch_of }
+import ../common/strings { Fill }
+import ../compiler/soundness { counts_kept }
+import ../proofs/planning
+import ../spec/format { record_at }
+import ../spec/plan_format { has_no_empty_repeat, plan_at, stands_for, steps_of }
 import ./bundles { Bundle, are_bundles_of, bundles_of, window_size }
-import ./counts { Count }
-import ./format { record_at }
-import ./integers { Encoding }
-import ./plan_format { has_no_empty_repeat, plan_at, stands_for, steps_of }
-import ./proofs/planning
-import ./soundness { counts_kept }
-import ./steps { Program, Step, Stretch, empty_stretch, stretch_of }
-import ./strings { Fill }
 
 // A fixed repeat of strings is written out if that takes at most this many segments.
 const max_folded_segments = 16
