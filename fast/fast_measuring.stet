@@ -2,7 +2,7 @@
 // endless zeros came after it.
 
 import ../common/integers { Encoding }
-import ../common/lengths { find_zero, load_length, with_length }
+import ../common/lengths { load_length, with_length }
 import ../common/steps { Step }
 import ../general/measuring { load_padded }
 import ../proofs/plan_parts { next_segment, one_entry, same_plan }
@@ -13,6 +13,7 @@ import ../spec/plan_format {
   entry_of, head_in, plan_at, plans_at, segments_at, steps_of, tail_of, times_at,
 }
 import ./plans { Head, Plan, Prefix, Segment }
+import ./zeros { find_zero }
 
 // Returns none for a record of more than 2^56 bytes, which is left to measuring.stet.
 pub simd fn size_of(plan: Plan, input: [u8]) -> Size? {

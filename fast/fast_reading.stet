@@ -6,7 +6,7 @@
 import ../common/columns { load_column, prefetch_ahead, with_constant }
 import ../common/extents { Extent }
 import ../common/integers { Encoding }
-import ../common/lengths { counted_span, find_zero, load_length, with_length, zeros_at }
+import ../common/lengths { counted_span, load_length, with_length }
 import ../common/steps { Stretch, stretch_of }
 import ../common/strings { Fill }
 import ../general/reading { is_outcome, is_within, slices }
@@ -23,6 +23,7 @@ import ../spec/plan_format {
 }
 import ./bundles { Bundle, Lanes, ints_before }
 import ./plans { Fields, Head, Plan, Segment }
+import ./zeros { find_zero, zeros_at }
 
 pub inline fn read_record(
   plan: Plan,

@@ -6,7 +6,6 @@
 import ../common/columns { array_fits, prefetch_ahead, store_column, with_constant }
 import ../common/extents { Extent, Values }
 import ../common/integers { Encoding }
-import ../common/lengths { find_zero, zeros_at }
 import ../common/steps { Stretch, stretch_of }
 import ../common/strings { Fill }
 import ../general/writing { fields_stay, has_fields }
@@ -24,6 +23,7 @@ import ../spec/plan_format {
 import ./bundles { Bundle, Lanes, Misfits, has_misfit, ints_before, is_clear, window_size }
 import ./drafts { Draft, copy_out, draft_room, is_blank, new_draft, put_any, put_long, put_short }
 import ./plans { Fields, Head, Plan, Prefix, Segment }
+import ./zeros { find_zero, zeros_at }
 
 // A record with more strings than this seldom fits a draft, and trying one would waste time.
 pub const max_drafted_strings = 32
