@@ -7,7 +7,7 @@ import ./integers { Encoding }
 pub data BlockLength { encoding: Encoding, extra: u64 }
 
 // Calls `f` with the encoding as a constant, if it's one that's usual for a length or a count.
-pub inline fn with_length<R>(encoding: Encoding, f: fn(Encoding) -> R) -> R {
+pub inline fn with_length<R, E>(encoding: Encoding, f: fn(Encoding) -> R fails E) -> R fails E {
   if encoding is :uint8 {
     f(:uint8)
   } else if encoding is :uint16_be {
@@ -34,36 +34,30 @@ fn load_long_length(encoding: Encoding, input: [u8], at: Size) -> u64 {
   u64(encoding.load(input, at))
 }
 
-// Returns where the bytes of a counted string start and end, or none if the input ends first.
-pub inline fn counted_span(length: Encoding, input: [u8], at: Int) -> (Int, Int)? {
+// Returns how many bytes follow a length, or none if it's less than the extra that it has to count.
+pub inline fn bytes_after(length: u64, extra: u64) -> u64? { length.checked_sub(extra) }
+
+pub type BadLength =
+  // The input ends before the length does, or before the bytes that it counts.
+  | overrun
+  | less_than_extra
+
+// Reads the length at `at`, and returns where the bytes that follow it start and end. A counted
+// string's length has an extra of 0.
+pub inline fn span_at(length: Encoding, extra: u64, input: [u8], at: Int) -> (Int, Int)
+    fails BadLength {
   proved require length.min == 0, at >= 0
-  spec end = at + length.size + bits_at(length, input, at)
-  claim if result is some(span) { span.0 == at + length.size and span.1 == end }
-  claim (result is not none) == (end <= input.size)
+  spec start = at + length.size
+  spec end = start + bits_at(length, input, at) - extra
+  claim succeeds == (start <= end <= input.size)
+  claim if succeeds { result.0 == start and result.1 == end }
+  claim (fails :less_than_extra) == (end < start <= input.size)
 
   with_length(length, constant => {
     first = at + constant.size
-    if first > input.size { return none }
-    size = load_length(constant, input, at)
-    if size > u64(input.size - first) { return none }
-    (first, first + Int(size))
-  })
-}
-
-// Returns where the items of a block start and end, or none if the input ends first or the length
-// is less than its extra.
-pub inline fn block_span(length: BlockLength, input: [u8], at: Int) -> (Int, Int)? {
-  proved require length.encoding.min == 0, at >= 0
-  spec start = at + length.encoding.size
-  spec end = start + bits_at(length.encoding, input, at) - length.extra
-  claim if result is some(span) { span.0 == start and span.1 == end }
-  claim (result is not none) == (start <= end <= input.size)
-
-  with_length(length.encoding, constant => {
-    first = at + constant.size
-    if first > input.size { return none }
-    size = try load_length(constant, input, at).checked_sub(length.extra)
-    if size > u64(input.size - first) { return none }
+    if first > input.size { fail BadLength.overrun }
+    size = bytes_after(load_length(constant, input, at), extra) else fail BadLength.less_than_extra
+    if size > u64(input.size - first) { fail BadLength.overrun }
     (first, first + Int(size))
   })
 }

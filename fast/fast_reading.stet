@@ -6,7 +6,7 @@
 import ../common/columns { load_column, prefetch_ahead, with_constant }
 import ../common/extents { Extent }
 import ../common/integers { Encoding }
-import ../common/lengths { counted_span, load_length, with_length }
+import ../common/lengths { load_length, span_at, with_length }
 import ../common/steps { Stretch, stretch_of }
 import ../common/strings { Fill }
 import ../general/reading { is_outcome, is_within, slices }
@@ -289,7 +289,7 @@ inline fn read_segment(
     :fields(fields) => read_fields(fields, at, input, edit ints, edit strings)
     :counted_string(length) => {
       if at.strings >= strings.size { return none }
-      (first, end) = try counted_span(length.encoding, input, at.bytes)
+      (first, end) = span_at(length.encoding, 0, input, at.bytes) catch _ { return none }
       strings[at.strings] = input[first..end]
       Extent { ..at, bytes: end, strings: at.strings + 1 }
     }
@@ -618,7 +618,7 @@ inline fn load_entries(
       group_grows(entry_of(key, length), i + 1, keys.size, input, start, [])
     }
 
-    (first, end) = counted_span(length, input, at + key.size) else return none
+    (first, end) = span_at(length, 0, input, at + key.size) catch _ { return none }
     keys[i] = key.load(input, at)
     values[i] = input[first..end]
     prove input[first..end] == bytes_at(input, first, end - first)

@@ -3,7 +3,7 @@
 
 import ../common/counts { Scope, empty_scope, holds_scope, with_counts }
 import ../common/extents { Extent, max_size }
-import ../common/lengths { BlockLength, block_span, load_length }
+import ../common/lengths { BlockLength, span_at }
 import ../common/steps { Contents, Program, Step }
 import ../compiler/soundness { are_sound, are_sound_contents, body_takes_a_byte, is_sound }
 import ../proofs/filling { body_advances, last_repetition, next_repetition }
@@ -138,11 +138,11 @@ fn diagnose_block(
   }
 
   // A block that doesn't fit is the fault of the one around it, whatever it holds.
-  (first, last) = block_span(length, input, start.bytes) else {
-    is_too_small = start.bytes + length.encoding.size <= input.size
-      and load_length(length.encoding, input, start.bytes) < length.extra
-    if is_too_small { fail :faulty_block(start.bytes) }
-    fail :overrun
+  (first, last) = span_at(length.encoding, length.extra, input, start.bytes) catch reason {
+    match reason {
+      :overrun => fail :overrun
+      :less_than_extra => fail :faulty_block(start.bytes)
+    }
   }
 
   bytes = input[first..last]

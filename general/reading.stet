@@ -4,7 +4,7 @@
 import ../common/columns { load_column, rows_per_batch }
 import ../common/counts { Scope, empty_scope, holds_scope, with_counts }
 import ../common/extents { Extent }
-import ../common/lengths { BlockLength, block_span }
+import ../common/lengths { BlockLength, span_at }
 import ../common/steps { Contents, Program, Rest, Step, Stretch }
 import ../compiler/soundness {
   are_sound, are_sound_contents, body_takes_a_byte, is_sound, is_sound_rest,
@@ -200,11 +200,8 @@ inline fn read_step(
       Extent { ..at, bytes: end, strings: at.strings + 1 }
     }
     :counted_string(length) => {
-      first = at.bytes + length.size
-      if first > input.size or at.strings >= strings.size { return none }
-      size = length.load(input, at.bytes)
-      if size > input.size - first { return none }
-      end = first + Size(size)
+      if at.strings >= strings.size { return none }
+      (first, end) = span_at(length, 0, input, at.bytes) catch _ { return none }
       strings[at.strings] = input[first..end]
       Extent { ..at, bytes: end, strings: at.strings + 1 }
     }
@@ -254,7 +251,7 @@ fn read_block(
   }
 
   // The items are given only the block's own bytes.
-  (first, last) = try block_span(length, input, start.bytes)
+  (first, last) = span_at(length.encoding, length.extra, input, start.bytes) catch _ { return none }
   bytes = input[first..last]
   prove bytes == bytes_at(input, first, last - first)
   end = try read_contents(
