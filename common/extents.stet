@@ -10,6 +10,11 @@ pub inline fn Values.between(self, start: Extent, end: Extent) -> Values {
   Values { ints: @ints[start.ints..end.ints], strings: @strings[start.strings..end.strings] }
 }
 
+// There are at least as many values as come before this point.
+pub spec fn Values.reach(self, at: Extent) -> Bool {
+  at.ints <= @ints.size and at.strings <= @strings.size
+}
+
 // How many bytes and values a record has, or how many come before some point in it.
 pub data Extent { bytes: Size = 0, ints: Size = 0, strings: Size = 0 }
 

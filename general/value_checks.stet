@@ -116,15 +116,10 @@ inline fn check_steps(
 ) -> Extent fails PackError {
   proved require are_sound(steps, scope.size, counts.size), holds_scope(counts, scope)
   spec tally = tally_steps(steps, steps.size, values, start.ints, start.strings, scope)
-  proved require start.ints <= values.ints.size, start.strings <= values.strings.size
+  proved require values.reach(start)
   claim succeeds == tally.is_valid(start)
   claim if fails error { is_apt(error, tally, start, values) }
-  claim if succeeds {
-    tally.is_between(start, result)
-      and result.ints <= values.ints.size
-      and result.strings <= values.strings.size
-  }
-
+  claim if succeeds { tally.ends_within(start, result, values) }
   claim if succeeds {
     holds_scope(counts, tally_scope(steps, steps.size, values, start.ints, start.strings, scope))
   }
@@ -136,10 +131,7 @@ inline fn check_steps(
     spec before = tally_steps(steps, done, values, start.ints, start.strings, scope)
     spec inner = tally_scope(steps, done, values, start.ints, start.strings, scope)
 
-    invariant before.fits
-      and before.is_between(start, at)
-      and at.ints <= values.ints.size
-      and at.strings <= values.strings.size
+    invariant before.fits and before.ends_within(start, at, values)
     invariant holds_scope(counts, inner)
 
     proof part_of_steps(steps, done + 1, steps.size, values, start.ints, start.strings, scope)
@@ -158,15 +150,10 @@ inline fn check_step(
 ) -> Extent fails PackError {
   proved require is_sound(step, scope.size, counts.size), holds_scope(counts, scope)
   spec tally = tally_step(step, values, at.ints, at.strings, scope)
-  proved require at.ints <= values.ints.size, at.strings <= values.strings.size
+  proved require values.reach(at)
   claim succeeds == tally.is_valid(at)
   claim if fails error { is_apt(error, tally, at, values) }
-  claim if succeeds {
-    tally.is_between(at, result)
-      and result.ints <= values.ints.size
-      and result.strings <= values.strings.size
-  }
-
+  claim if succeeds { tally.ends_within(at, result, values) }
   claim if succeeds {
     holds_scope(counts, with_counts_of(step, values, at.ints, scope))
   }
@@ -209,15 +196,10 @@ fn check_block(
   proved require is_sound(:block(length, contents), scope.size, counts.size),
     holds_scope(counts, scope)
   spec tally = tally_step(:block(length, contents), values, start.ints, start.strings, scope)
-  proved require start.ints <= values.ints.size, start.strings <= values.strings.size
+  proved require values.reach(start)
   claim succeeds == tally.is_valid(start)
   claim if fails error { is_apt(error, tally, start, values) }
-  claim if succeeds {
-    tally.is_between(start, result)
-      and result.ints <= values.ints.size
-      and result.strings <= values.strings.size
-  }
-
+  claim if succeeds { tally.ends_within(start, result, values) }
   claim if succeeds { holds_scope(counts, scope) }
 
   first = after_bytes(start, length.encoding.size)
@@ -241,15 +223,10 @@ inline fn check_rest(
 ) -> Extent fails PackError {
   proved require is_sound_rest(rest, scope.size, counts.size), holds_scope(counts, scope)
   spec tally = tally_rest(rest, values, at.ints, at.strings, scope)
-  proved require at.ints <= values.ints.size, at.strings <= values.strings.size
+  proved require values.reach(at)
   claim succeeds == tally.is_valid(at)
   claim if fails error { is_apt(error, tally, at, values) }
-  claim if succeeds {
-    tally.is_between(at, result)
-      and result.ints <= values.ints.size
-      and result.strings <= values.strings.size
-  }
-
+  claim if succeeds { tally.ends_within(at, result, values) }
   claim if succeeds { holds_scope(counts, scope) }
 
   match rest {
@@ -271,15 +248,10 @@ fn check_group(
 ) -> Extent fails PackError {
   proved require are_sound(body, scope.size, counts.size), holds_scope(counts, scope)
   spec tally = tally_group(body, count, values, start.ints, start.strings, scope)
-  proved require start.ints <= values.ints.size, start.strings <= values.strings.size
+  proved require values.reach(start)
   claim succeeds == tally.is_valid(start)
   claim if fails error { is_apt(error, tally, start, values) }
-  claim if succeeds {
-    tally.is_between(start, result)
-      and result.ints <= values.ints.size
-      and result.strings <= values.strings.size
-  }
-
+  claim if succeeds { tally.ends_within(start, result, values) }
   claim if succeeds { holds_scope(counts, scope) }
 
   var at = start
@@ -288,10 +260,7 @@ fn check_group(
 
     // Each repetition has taken a value, so a huge count soon runs out.
     invariant done <= at.ints + at.strings
-    invariant before.fits
-      and before.is_between(start, at)
-      and at.ints <= values.ints.size
-      and at.strings <= values.strings.size
+    invariant before.fits and before.ends_within(start, at, values)
 
     proof part_of_group(body, done + 1, count, values, start.ints, start.strings, scope)
     end = check_steps(body, at, values, edit counts, scope)
@@ -312,14 +281,10 @@ fn check_group(
 fn check_repeat(stretch: Stretch, count: u64, start: Extent, values: Values) -> Extent
     fails PackError {
   spec tally = tally_rows(stretch, count, values, start.ints, start.strings)
-  proved require start.ints <= values.ints.size, start.strings <= values.strings.size
+  proved require values.reach(start)
   claim succeeds == tally.is_valid(start)
   claim if fails error { is_apt(error, tally, start, values) }
-  claim if succeeds {
-    tally.is_between(start, result)
-      and result.ints <= values.ints.size
-      and result.strings <= values.strings.size
-  }
+  claim if succeeds { tally.ends_within(start, result, values) }
 
   if stretch.value_count() == 0 { return after_padding(start, count, stretch.size) }
 
@@ -337,10 +302,7 @@ fn check_repeat(stretch: Stretch, count: u64, start: Extent, values: Values) -> 
 
     // Each repetition has taken a value, so a huge count soon runs out.
     invariant done <= at.ints + at.strings
-    invariant before.fits
-      and before.is_between(start, at)
-      and at.ints <= values.ints.size
-      and at.strings <= values.strings.size
+    invariant before.fits and before.ends_within(start, at, values)
 
     at = check_stretch(stretch, at, values)
   }
@@ -394,14 +356,10 @@ inline fn column_fits(range: Range, ints: [i128], first: Size, column: Size, wid
 
 inline fn check_stretch(stretch: Stretch, at: Extent, values: Values) -> Extent fails PackError {
   spec tally = tally_stretch(stretch, values, at.ints, at.strings)
-  proved require at.ints <= values.ints.size, at.strings <= values.strings.size
+  proved require values.reach(at)
   claim succeeds == tally.is_valid(at)
   claim if fails error { is_apt(error, tally, at, values) }
-  claim if succeeds {
-    tally.is_between(at, result)
-      and result.ints <= values.ints.size
-      and result.strings <= values.strings.size
-  }
+  claim if succeeds { tally.ends_within(at, result, values) }
 
   if at.ints + stretch.ints.size > values.ints.size { fail :too_few_ints }
   for i, field in stretch.ints {

@@ -27,6 +27,11 @@ pub spec fn Tally.is_between(self, start: Extent, end: Extent) -> Bool {
     and end.strings == start.strings + @strings
 }
 
+// This part of a record begins at `start`, and ends at `end`, within the values.
+pub spec fn Tally.ends_within(self, start: Extent, end: Extent, values: Values) -> Bool {
+  @is_between(start, end) and values.reach(end)
+}
+
 // The values fit, and so would the record in memory, if this part of it began at `start`.
 pub spec fn Tally.is_valid(self, start: Extent) -> Bool {
   @fits and start.bytes + @size <= max_size
