@@ -9,21 +9,32 @@ import ../common/integers { Encoding }
 import ../common/lengths { load_length, span_at, with_length }
 import ../common/steps { Stretch, stretch_of }
 import ../common/strings { Fill }
-import ../general/reading { is_outcome, is_within, slices }
+import ../general/reading { Slices, is_outcome, is_within, slices }
 import ../proofs/locality { same_rows, same_stretch }
 import ../proofs/plan_parts {
   column_is_array, entries_have_one_of_each, next_entry, next_segment, plans_grow, same_plan,
 }
 import ../proofs/repeats { group_grows, steps_grow }
 import ../spec/field_format { bytes_at, string_at }
-import ../spec/format { group_at, rows_at, sized_at, step_at, stretch_at }
+import ../spec/format { group_at, rows_at, sized_at, stretch_at }
 import ../spec/plan_format {
-  entry_of, has_no_empty_repeat, head_at, head_in, plan_at, plans_at, segment_at, segments_at,
-  steps_of, tail_of, takes_something, times_at,
+  entry_of, has_no_empty_repeat, head_at, plan_at, plans_at, segment_at, segments_at, steps_of,
+  takes_something, times_at,
 }
 import ./bundles { Bundle, Lanes, ints_before }
-import ./plans { Fields, Head, Plan, Segment }
+import ./plans { Fields, Head, Plan, Segment, prefix_of }
 import ./zeros { find_zero, zeros_at }
+
+// Either the slices now start with what the plan reads from the input, or else that doesn't fit.
+pub spec fn is_read(
+  outcome: Extent?,
+  plan: Plan,
+  input: [u8],
+  before: Slices,
+  after: Slices,
+) -> Bool {
+  is_outcome(outcome, plan_at(plan, input, 0), Extent {}, input, before, after)
+}
 
 pub inline fn read_record(
   plan: Plan,
@@ -33,20 +44,9 @@ pub inline fn read_record(
 ) -> Extent? {
   from input
   proved require has_no_empty_repeat(plan)
-  claim is_outcome(
-    result,
-    plan_at(plan, input, 0),
-    Extent {},
-    input,
-    old slices(ints, strings),
-    slices(ints, strings),
-  )
+  claim is_read(result, plan, input, old slices(ints, strings), slices(ints, strings))
   claim if result is some(end) { is_within(end, input, ints, strings) }
   claim never allocates
-
-  proof if head_in(plan) is some(head) {
-    unfold step_at(tail_of(plan, times_at(head, input, 0)), input, head.size(), [])
-  }
 
   prefetch_ahead(input)
   match plan {
@@ -337,6 +337,7 @@ inline fn read_head(
   )
 }
 
+// Each shape that has a head reads that, and then leaves its repeat to the function after it.
 simd fn read_rows(
   head: Head,
   row: Fields,
@@ -346,20 +347,12 @@ simd fn read_rows(
 ) -> Extent? {
   from input
   proved require row.stretch.value_count() > 0
-  claim is_outcome(
-    result,
-    head_at(head, input, 0)
-      .then(rows_at(row.stretch, times_at(head, input, 0), input, head.size())),
-    Extent {},
-    input,
-    old slices(ints, strings),
-    slices(ints, strings),
-  )
+  spec plan = Plan.rows(head, row)
+  claim is_read(result, plan, input, old slices(ints, strings), slices(ints, strings))
   claim if result is some(end) { is_within(end, input, ints, strings) }
 
   (start, count) = try read_head(head, input, edit ints, edit strings)
-  end = read_rows_at(row, count, start, input, edit ints, edit strings)
-  end
+  read_rows_at(row, count, start, input, edit ints, edit strings)
 }
 
 inline fn read_rows_at(
@@ -465,20 +458,12 @@ simd fn read_array(
   edit strings: [[u8]],
 ) -> Extent? {
   from input
-  claim is_outcome(
-    result,
-    head_at(head, input, 0)
-      .then(rows_at(stretch_of(encoding), times_at(head, input, 0), input, head.size())),
-    Extent {},
-    input,
-    old slices(ints, strings),
-    slices(ints, strings),
-  )
+  spec plan = Plan.array(head, encoding)
+  claim is_read(result, plan, input, old slices(ints, strings), slices(ints, strings))
   claim if result is some(end) { is_within(end, input, ints, strings) }
 
   (start, count) = try read_head(head, input, edit ints, edit strings)
-  end = read_array_at(encoding, count, start, input, edit ints, edit strings)
-  end
+  read_array_at(encoding, count, start, input, edit ints, edit strings)
 }
 
 inline fn read_array_at(
@@ -536,20 +521,12 @@ simd fn read_entries(
 ) -> Extent? {
   from input
   proved require length.min == 0
-  claim is_outcome(
-    result,
-    head_at(head, input, 0)
-      .then(group_at(entry_of(key, length), times_at(head, input, 0), input, head.size(), [])),
-    Extent {},
-    input,
-    old slices(ints, strings),
-    slices(ints, strings),
-  )
+  spec plan = Plan.entries(head, key, prefix_of(length))
+  claim is_read(result, plan, input, old slices(ints, strings), slices(ints, strings))
   claim if result is some(end) { is_within(end, input, ints, strings) }
 
   (start, count) = try read_head(head, input, edit ints, edit strings)
-  end = read_entries_at(key, length, count, start, input, edit ints, edit strings)
-  end
+  read_entries_at(key, length, count, start, input, edit ints, edit strings)
 }
 
 inline fn read_entries_at(
@@ -637,20 +614,12 @@ simd fn read_group(
 ) -> Extent? {
   from input
   proved require segments.size > 0, takes_something(segments[0])
-  claim is_outcome(
-    result,
-    head_at(head, input, 0)
-      .then(group_at(steps_of(segments), times_at(head, input, 0), input, head.size(), [])),
-    Extent {},
-    input,
-    old slices(ints, strings),
-    slices(ints, strings),
-  )
+  spec plan = Plan.group(head, segments)
+  claim is_read(result, plan, input, old slices(ints, strings), slices(ints, strings))
   claim if result is some(end) { is_within(end, input, ints, strings) }
 
   (start, count) = try read_head(head, input, edit ints, edit strings)
-  end = read_group_at(segments, count, start, input, edit ints, edit strings)
-  end
+  read_group_at(segments, count, start, input, edit ints, edit strings)
 }
 
 inline fn read_group_at(
@@ -702,19 +671,12 @@ simd fn read_sized_string(
   edit strings: [[u8]],
 ) -> Extent? {
   from input
-  claim is_outcome(
-    result,
-    head_at(head, input, 0).then(sized_at(fill, times_at(head, input, 0), input, head.size())),
-    Extent {},
-    input,
-    old slices(ints, strings),
-    slices(ints, strings),
-  )
+  spec plan = Plan.sized_string(head, fill)
+  claim is_read(result, plan, input, old slices(ints, strings), slices(ints, strings))
   claim if result is some(end) { is_within(end, input, ints, strings) }
 
   (start, size) = try read_head(head, input, edit ints, edit strings)
-  end = read_sized_string_at(fill, size, start, input, edit ints, edit strings)
-  end
+  read_sized_string_at(fill, size, start, input, edit ints, edit strings)
 }
 
 inline fn read_sized_string_at(

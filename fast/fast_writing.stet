@@ -15,10 +15,9 @@ import ../proofs/plan_parts {
   column_is_array, next_entry, next_segment, same_head, same_plan, same_plans,
 }
 import ../spec/field_format { bits_at, bytes_at, int_at, is_filled_out, string_at, zero_from }
-import ../spec/format { Reading, counted_at, group_at, rows_at, sized_at, step_at, stretch_at }
+import ../spec/format { Reading, counted_at, group_at, rows_at, sized_at, stretch_at }
 import ../spec/plan_format {
-  entry_of, head_at, head_in, plan_at, plans_at, segment_at, segments_at, steps_of, tail_of,
-  times_at,
+  entry_of, head_at, plan_at, plans_at, segment_at, segments_at, steps_of, times_at,
 }
 import ./bundles { Bundle, Lanes, Misfits, has_misfit, ints_before, is_clear, window_size }
 import ./drafts { Draft, copy_out, draft_room, is_blank, new_draft, put_any, put_long, put_short }
@@ -43,6 +42,9 @@ pub simd fn write_record(plan: Plan, ints: [i128], strings: [[u8]], edit output:
   values = Values { ints, strings }
   start = Extent {}
   var draft = new_draft(), misfits: Misfits = [0; 4]
+
+  // This repeats half of `put_plan`'s match for speed. The commonest shapes are built into this
+  // function, where they need no call and their start is a constant.
   end = try match plan {
     :fields(fields) => put_stretch(fields, start, values, edit draft, edit misfits)
     :segments(segments) => put_segments(segments, start, values, edit draft, edit misfits)
@@ -57,10 +59,6 @@ pub simd fn write_record(plan: Plan, ints: [i128], strings: [[u8]], edit output:
       or end.strings < values.strings.size
       or end.bytes > output.size {
     return none
-  }
-
-  proof if head_in(plan) is some(head) {
-    unfold step_at(tail_of(plan, times_at(head, draft, 0)), draft, 0 + head.size(), [])
   }
 
   prefetch_ahead(output)
@@ -119,15 +117,6 @@ simd fn put_plan(plan: Plan, start: Extent, values: Values, edit draft: Draft) -
     :sized_string(head, fill) =>
       put_sized_string(head, fill, start, values, edit draft, edit misfits)
     :several(plans) => put_several(plans, start, values, edit draft)
-  }
-
-  proof if head_in(plan) is some(head) {
-    unfold step_at(
-      tail_of(plan, times_at(head, draft, start.bytes)),
-      draft,
-      start.bytes + head.size(),
-      [],
-    )
   }
 
   if has_misfit(misfits) { none } else { end }
@@ -463,6 +452,7 @@ inline fn put_head(
   if count > draft_room { none } else { (end, Int(count)) }
 }
 
+// Each shape that has a head writes that, and then leaves its repeat to the function after it.
 inline fn put_rows(
   head: Head,
   row: Fields,
@@ -473,22 +463,10 @@ inline fn put_rows(
 ) -> Extent? {
   require is_in_draft(before, values)
   proved require is_ready(before, values, draft)
+  spec plan = Plan.rows(head, row)
   claim if result is some(end) { is_drafted(before, end, values, old draft, draft) }
   claim if result is some(end) and is_clear(misfits) {
-    is_clear(old misfits)
-      and has_values(
-        head_at(head, draft, before.bytes).then(
-          rows_at(
-            row.stretch,
-            times_at(head, draft, before.bytes),
-            draft,
-            before.bytes + head.size(),
-          )
-        ),
-        before,
-        end,
-        values,
-      )
+    is_clear(old misfits) and has_values(plan_at(plan, draft, before.bytes), before, end, values)
   }
 
   (start, rows) = try put_head(head, before, values, edit draft, edit misfits)
@@ -583,22 +561,10 @@ inline fn put_array(
 ) -> Extent? {
   require is_in_draft(before, values)
   proved require is_ready(before, values, draft)
+  spec plan = Plan.array(head, encoding)
   claim if result is some(end) { is_drafted(before, end, values, old draft, draft) }
   claim if result is some(end) and is_clear(misfits) {
-    is_clear(old misfits)
-      and has_values(
-        head_at(head, draft, before.bytes).then(
-          rows_at(
-            stretch_of(encoding),
-            times_at(head, draft, before.bytes),
-            draft,
-            before.bytes + head.size(),
-          )
-        ),
-        before,
-        end,
-        values,
-      )
+    is_clear(old misfits) and has_values(plan_at(plan, draft, before.bytes), before, end, values)
   }
 
   (start, count) = try put_head(head, before, values, edit draft, edit misfits)
@@ -654,23 +620,10 @@ inline fn put_entries(
 ) -> Extent? {
   require is_in_draft(before, values)
   proved require is_ready(before, values, draft)
+  spec plan = Plan.entries(head, key, length)
   claim if result is some(end) { is_drafted(before, end, values, old draft, draft) }
   claim if result is some(end) and is_clear(misfits) {
-    is_clear(old misfits)
-      and has_values(
-        head_at(head, draft, before.bytes).then(
-          group_at(
-            entry_of(key, length.encoding),
-            times_at(head, draft, before.bytes),
-            draft,
-            before.bytes + head.size(),
-            [],
-          )
-        ),
-        before,
-        end,
-        values,
-      )
+    is_clear(old misfits) and has_values(plan_at(plan, draft, before.bytes), before, end, values)
   }
 
   (start, rows) = try put_head(head, before, values, edit draft, edit misfits)
@@ -785,23 +738,10 @@ inline fn put_group(
 ) -> Extent? {
   require is_in_draft(before, values)
   proved require is_ready(before, values, draft)
+  spec plan = Plan.group(head, segments)
   claim if result is some(end) { is_drafted(before, end, values, old draft, draft) }
   claim if result is some(end) and is_clear(misfits) {
-    is_clear(old misfits)
-      and has_values(
-        head_at(head, draft, before.bytes).then(
-          group_at(
-            steps_of(segments),
-            times_at(head, draft, before.bytes),
-            draft,
-            before.bytes + head.size(),
-            [],
-          )
-        ),
-        before,
-        end,
-        values,
-      )
+    is_clear(old misfits) and has_values(plan_at(plan, draft, before.bytes), before, end, values)
   }
 
   (start, count) = try put_head(head, before, values, edit draft, edit misfits)
@@ -864,17 +804,10 @@ inline fn put_sized_string(
 ) -> Extent? {
   require is_in_draft(before, values)
   proved require is_ready(before, values, draft)
+  spec plan = Plan.sized_string(head, fill)
   claim if result is some(end) { is_drafted(before, end, values, old draft, draft) }
   claim if result is some(end) and is_clear(misfits) {
-    is_clear(old misfits)
-      and has_values(
-        head_at(head, draft, before.bytes).then(
-          sized_at(fill, times_at(head, draft, before.bytes), draft, before.bytes + head.size())
-        ),
-        before,
-        end,
-        values,
-      )
+    is_clear(old misfits) and has_values(plan_at(plan, draft, before.bytes), before, end, values)
   }
 
   (start, size) = try put_head(head, before, values, edit draft, edit misfits)

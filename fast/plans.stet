@@ -204,7 +204,7 @@ fn segment_of(step: Step) -> Segment? {
   }
 }
 
-fn prefix_of(encoding: Encoding) -> Prefix {
+pub fn prefix_of(encoding: Encoding) -> Prefix {
   Prefix { encoding, size: encoding.size, low_byte: encoding.position_of(0) }
 }
 
