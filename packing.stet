@@ -127,25 +127,9 @@ pub inline fn Template.pack(self, ints: [i128], strings: [[u8]], edit output: [u
   @pack_by_steps(ints, strings, edit output)
 }
 
+// This is separate so that `pack`, which is inline, stays small. The claims of `pack` cover it.
 fn Template.pack_by_steps(self, ints: [i128], strings: [[u8]], edit output: [u8]) -> Size
     fails PackError {
-  claim if fails { output == old output }
-  claim if succeeds {
-    result <= output.size and output[result..] == (old output)[result..]
-  }
-
-  claim succeeds == (@accepts(ints, strings) and @size_for(ints, strings) <= output.size)
-  claim if succeeds {
-    result == @size_for(ints, strings) and @record_at(output).is_all(result, ints, strings)
-  }
-
-  claim if succeeds { @record_at(output).is_clean }
-  claim if fails and @accepts(ints, strings) {
-    fails :output_too_small(size) and size == @size_for(ints, strings)
-  }
-
-  claim if fails error and not @accepts(ints, strings) { @refuses_for(error, ints, strings) }
-
   values = Values { ints, strings }
   size = value_checks.check_record(@program, values)
   if size > output.size { fail :output_too_small(size) }

@@ -2,6 +2,9 @@
 //
 // Each shape has a small function of its own, which can keep its state in registers. They all read
 // from the start of their slices, and return none if one of those is too short.
+//
+// Their claims of `is_within` follow from their others, but are there for speed. Only a claim as
+// short as that takes bounds checks out of its callers.
 
 import ../common/columns { load_column, prefetch_ahead, with_constant }
 import ../common/extents { Extent }

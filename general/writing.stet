@@ -140,7 +140,7 @@ inline fn write_step(
   claim holds_scope(counts, with_counts_of(step, values, at.ints, scope))
 
   limit = Extent { bytes: output.size, ints: values.ints.size, strings: values.strings.size }
-  after = match step {
+  match step {
     :stretch(stretch) => {
       end = stretch.end(at, limit) else panic("the record's size was checked")
       part = values.between(at, end)
@@ -171,8 +171,6 @@ inline fn write_step(
     :block(length, contents) =>
       write_block(length, contents, at, values, edit output, edit counts, scope)
   }
-
-  after
 }
 
 // The length is written last, when it's known, so that no block's items are gone through twice.

@@ -50,7 +50,7 @@ proof fn like_run(
   claim steps_at(a, first + done, input, at, a_scope)
     == before.then(steps_at(b, done, input, at + before.size, b_scope))
 
-  if done == 0 {} else { like_run(a, first, a_scope, b, done - 1, b_scope, input, at) }
+  if done > 0 { like_run(a, first, a_scope, b, done - 1, b_scope, input, at) }
 }
 
 proof fn like_steps(a: [Step], a_scope: [u64], b: [Step], b_scope: [u64], input: [u8], at: Int) {
