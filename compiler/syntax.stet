@@ -29,6 +29,9 @@ pub type ParsedRest = nothing | string | repeat(List<Item>)
 // An item as it's parsed, before it's known to be in a block. A `*` comes with its offset.
 type Entry = item(Item) | rest(ParsedRest, Size)
 
+// What a list of items is directly inside.
+type Container = template | group | block
+
 type Brackets = absent | count(Count) | star(Size)
 
 // A field is known by where it is in the text.
@@ -56,14 +59,19 @@ pub fn parse(text: Str) -> Parsed fails scan.ParseError {
   claim terminates
 
   var parser = Parser { input: scan.new(text) }
-  items = parser.items(:big, 0, false).items
+  items = parser.items(:template, :big, 0).items
   if not parser.input.is_at_end() { fail parser.input.error("this `)` has no `(`") }
   Parsed { items, slots: parser.slots }
 }
 
 // Parses up to a ')' or the end of the text. A switch of byte order lasts until then, so that every
 // repetition of a group is laid out alike.
-fn Parser.items(edit self, first_order: ByteOrder, depth: Size, is_block: Bool) -> ParsedContents {
+fn Parser.items(
+  edit self,
+  container: Container,
+  first_order: ByteOrder,
+  depth: Size,
+) -> ParsedContents {
   decreases (max(max_nesting - depth, 0), 3)
   claim if succeeds { @input.remaining() <= old @input.remaining() }
 
@@ -76,11 +84,11 @@ fn Parser.items(edit self, first_order: ByteOrder, depth: Size, is_block: Bool) 
     } else {
       if star is some(offset) { fail @misplaced_star(offset) }
 
-      // allow(deep-input): `group` limits the depth.
+      // allow(deep-input): `parenthesized` limits the depth.
       match take @named_item(order, depth) {
         :item(item) => contents.items.push(item)
         :rest(rest, offset) => {
-          if not is_block { fail @misplaced_star(offset) }
+          if container is not :block { fail @misplaced_star(offset) }
           contents.rest = rest
           star = offset
         }
@@ -121,30 +129,33 @@ fn Parser.item(edit self, word: Word, order: ByteOrder, depth: Size) -> Entry {
     @input.remaining() < old @input.remaining() + min(word.text.size, 1)
   }
 
-  // After these two words, the brackets hold a size and not a number of repetitions.
-  if fill_named(word.text) is some(fill) {
-    return match @brackets() {
-      :absent => fail @error(word, "`{word.text}` needs a size, as in `{word.text}[8]`")
-      :count(size) => :item(:sized_string(fill, size))
-      :star(offset) if fill is :exact => :rest(:string, offset)
-      :star(offset) =>
-        fail @input.error_at(offset, "`chars` can't have the size `*`, but `bytes` can")
-    }
-  }
+  if fill_named(word.text) is some(fill) { return @sized_string(word, fill) }
 
   item: Item = if word.text.is_empty() {
-    :repeat(@group(order, depth, false).items, :fixed(1))
+    :repeat(@parenthesized(:group, order, depth).items, :fixed(1))
   } else if length_named(word.text, "block", order) is some(encoding) {
-    length = BlockLength { encoding, extra: @extra(encoding) }
-    if @input.skip_to_token() != '(' {
-      fail @error(word, "`{word.text}` needs its items in parentheses, as in `{word.text}(u8)`")
-    }
-
-    :block(length, @group(order, depth, true))
+    length = @block_length(word, encoding)
+    :block(length, @parenthesized(:block, order, depth))
   } else {
     field_named(word, order) else fail @error(word, "`{word.text}` isn't a type of field")
   }
 
+  @repeated(item)
+}
+
+// After `bytes` or `chars`, the brackets hold a size and not a number of repetitions.
+fn Parser.sized_string(edit self, word: Word, fill: Fill) -> Entry {
+  match @brackets() {
+    :absent => fail @error(word, "`{word.text}` needs a size, as in `{word.text}[8]`")
+    :count(size) => :item(:sized_string(fill, size))
+    :star(offset) if fill is :exact => :rest(:string, offset)
+    :star(offset) =>
+      fail @input.error_at(offset, "`chars` can't have the size `*`, but `bytes` can")
+  }
+}
+
+// Gives the item the count that follows it, if there is one.
+fn Parser.repeated(edit self, take item: Item) -> Entry {
   match @brackets() {
     :absent => :item(item)
     :count(count) => :item(:repeat([item], count))
@@ -184,6 +195,16 @@ fn length_named(word: Str, prefix: Str, order: ByteOrder) -> Encoding? {
   encoding_named("u{try word.strip_prefix(prefix)}", order)
 }
 
+// Parses what's between a block's word and its `(`.
+fn Parser.block_length(edit self, word: Word, encoding: Encoding) -> BlockLength {
+  extra = @extra(encoding)
+  if @input.skip_to_token() != '(' {
+    fail @error(word, "`{word.text}` needs its items in parentheses, as in `{word.text}(u8)`")
+  }
+
+  BlockLength { encoding, extra }
+}
+
 // Parses the "+4" of "block32+4", and returns 0 if there's no `+`.
 fn Parser.extra(edit self, length: Encoding) -> u64 {
   @refuse_minus()
@@ -215,7 +236,12 @@ fn Parser.refuse_plus(edit self) {
   }
 }
 
-fn Parser.group(edit self, order: ByteOrder, depth: Size, is_block: Bool) -> ParsedContents {
+fn Parser.parenthesized(
+  edit self,
+  container: Container,
+  order: ByteOrder,
+  depth: Size,
+) -> ParsedContents {
   decreases (max(max_nesting - depth, 0), 0)
   claim if succeeds { @input.remaining() < old @input.remaining() }
 
@@ -227,7 +253,7 @@ fn Parser.group(edit self, order: ByteOrder, depth: Size, is_block: Bool) -> Par
   }
 
   outer_names = @names.size
-  contents = @items(order, depth + 1, is_block)
+  contents = @items(container, order, depth + 1)
   if not @input.eat(")") { fail @input.error_at(start, "this `(` has no `)`") }
 
   // A group may repeat no times, so its fields can't be counts for what comes after it.
