@@ -1,4 +1,7 @@
 // Parses the text of a template. README.md describes the syntax.
+//
+// It reads from left to right, and reports the first mistake that it meets. If that's something
+// missing, and a `+` or a `-` is in its place, `sign_mistake` says which of the two is reported.
 
 import scan
 import ../common/counts { Count }
@@ -146,7 +149,8 @@ fn Parser.item(edit self, word: Word, order: ByteOrder, depth: Size) -> Entry {
 // After `bytes` or `chars`, the brackets hold a size and not a number of repetitions.
 fn Parser.sized_string(edit self, word: Word, fill: Fill) -> Entry {
   match @brackets() {
-    :absent => fail @error(word, "`{word.text}` needs a size, as in `{word.text}[8]`")
+    :absent =>
+      fail @stuck(:size, @error(word, "`{word.text}` needs a size, as in `{word.text}[8]`"))
     :count(size) => :item(:sized_string(fill, size))
     :star(offset) if fill is :exact => :rest(:string, offset)
     :star(offset) =>
@@ -195,45 +199,23 @@ fn length_named(word: Str, prefix: Str, order: ByteOrder) -> Encoding? {
   encoding_named("u{try word.strip_prefix(prefix)}", order)
 }
 
-// Parses what's between a block's word and its `(`.
+// Parses what's between a block's word and its `(`, such as the "+4" of "block32+4".
 fn Parser.block_length(edit self, word: Word, encoding: Encoding) -> BlockLength {
-  extra = @extra(encoding)
+  extra = if @input.eat_token("+") { @extra(encoding) } else { 0 }
   if @input.skip_to_token() != '(' {
-    fail @error(word, "`{word.text}` needs its items in parentheses, as in `{word.text}(u8)`")
+    message = "`{word.text}` needs its items in parentheses, as in `{word.text}(u8)`"
+    fail @stuck(:block_items, @error(word, message))
   }
 
   BlockLength { encoding, extra }
 }
 
-// Parses the "+4" of "block32+4", and returns 0 if there's no `+`.
 fn Parser.extra(edit self, length: Encoding) -> u64 {
-  @refuse_minus()
-  if not @input.eat_token("+") { return 0 }
-
-  @refuse_minus()
   word = @word()
-  extra = word.text.to_u64() else fail @bad_extra(word, length)
-  if not length.holds(extra) { fail @bad_extra(word, length) }
+  if word.text.to_u64() is some(extra) and length.holds(extra) { return extra }
 
-  @refuse_minus()
-  @refuse_plus()
-  extra
-}
-
-fn Parser.bad_extra(self, word: Word, length: Encoding) -> scan.ParseError {
-  @error(word, "expected a decimal number from 0 to {length.max} after the `+`")
-}
-
-fn Parser.refuse_minus(edit self) {
-  if @input.skip_to_token() == '-' {
-    fail @input.error("a block's length can add a number with `+`, but can't subtract one")
-  }
-}
-
-fn Parser.refuse_plus(edit self) {
-  if @input.skip_to_token() == '+' {
-    fail @input.error("a `+` can only come just after a block's word, as in `block8+1(u8)`")
-  }
+  error = @error(word, "expected a decimal number from 0 to {length.max} after the `+`")
+  fail if word.text.is_empty() { @stuck(:extra, error) } else { error }
 }
 
 fn Parser.parenthesized(
@@ -245,9 +227,11 @@ fn Parser.parenthesized(
   decreases (max(max_nesting - depth, 0), 0)
   claim if succeeds { @input.remaining() < old @input.remaining() }
 
-  @refuse_plus()
   start = @input.offset()
-  if not @input.eat("(") { fail @input.error("expected a field or a group") }
+  if not @input.eat("(") {
+    fail @stuck(:item, @input.error("expected a field or a group"))
+  }
+
   if depth >= max_nesting {
     fail @input.error_at(start, "groups can only nest {max_nesting} deep")
   }
@@ -266,27 +250,26 @@ fn Parser.parenthesized(
 
 // Parses a count in square brackets, if one comes next.
 fn Parser.brackets(edit self) -> Brackets {
-  @refuse_plus()
   if not @input.eat_token("[") { return :absent }
-  word = @word()
-  is_star = word.text.is_empty() and @input.eat("*")
-  @refuse_plus()
-  if is_star {
-    @input.expect_token("]")
-    return :star(word.offset)
-  }
+  @rest_of_brackets() catch error { fail @stuck(:count, error) }
+}
 
-  if word.text.is_empty() { fail @error(word, "expected a number or a name") }
-  count: Count = if word.is_number() {
-    :fixed(
+fn Parser.rest_of_brackets(edit self) -> Brackets {
+  word = @word()
+  inside: Brackets = if word.is_number() {
+    count =
       word.text.to_u64() else fail @error(word, "expected a decimal number that fits in a u64")
-    )
+    :count(:fixed(count))
+  } else if not word.text.is_empty() {
+    :count(:slot(@slot_of(word)))
+  } else if @input.eat("*") {
+    :star(word.offset)
   } else {
-    :slot(@slot_of(word))
+    fail @error(word, "expected a number or a name")
   }
 
   @input.expect_token("]")
-  :count(count)
+  inside
 }
 
 fn Parser.slot_of(edit self, name: Word) -> Size {
@@ -303,4 +286,23 @@ fn Parser.word(edit self) -> Word {
 
 fn Parser.error(self, word: Word, message: Str) -> scan.ParseError {
   @input.error_at(word.offset, message)
+}
+
+// What the parser was looking for when it got stuck. `extra` is the number after a block's `+`.
+type Wanted = item | size | count | extra | block_items
+
+const stray_plus = "a `+` can only come just after a block's word, as in `block8+1(u8)`"
+const stray_minus = "a block's length can add a number with `+`, but can't subtract one"
+
+// A sign that's in the way is reported in place of what's missing, if it has a message here.
+table sign_mistake(wanted: Wanted, next: u8) -> Str? {
+  :item or :size or :count or :block_items | '+' => stray_plus
+  :extra or :block_items                   | '-' => stray_minus
+  _                                        | _   => none
+}
+
+// Returns the error for a sign that comes next, or else the usual one.
+fn Parser.stuck(edit self, wanted: Wanted, take usual: scan.ParseError) -> scan.ParseError {
+  next = @input.skip_to_token() else return usual
+  @input.error(sign_mistake(wanted, next) else return usual)
 }
