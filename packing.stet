@@ -130,6 +130,9 @@ pub inline fn Template.pack(self, ints: [i128], strings: [[u8]], edit output: [u
 // This is separate so that `pack`, which is inline, stays small. The claims of `pack` cover it.
 fn Template.pack_by_steps(self, ints: [i128], strings: [[u8]], edit output: [u8]) -> Size
     fails PackError {
+  // This one is repeated for speed. It takes the bounds check out of a caller's `output[..size]`.
+  claim if succeeds { result <= output.size }
+
   values = Values { ints, strings }
   size = value_checks.check_record(@program, values)
   if size > output.size { fail :output_too_small(size) }
