@@ -1,12 +1,14 @@
 # packing
-Describe a binary record in a line of text, compile it once, and then pack and unpack millions of them through your own slices.
+This is a Stet package for programs that exchange binary records, such as network messages or the entries of a file. You describe a record's layout in a line of text, called a template, and compile that once. The template then packs values into bytes, unpacks them again, and says how many more bytes an unfinished record needs. It works in slices that you provide.
 
-Add the package with `stet add DIR you/packing`, where DIR is this folder. Your first `stet release` proves the package's claims again for your program, which took from 10 s to 40 s on four cores.
+## Packing and unpacking a record
+Make a project with `stet new app tool empty`. In its folder, run `stet add DIR you/packing`, where DIR is this package's folder. Then put this program in src/main.stet, and run it with `stet run`.
 
 ```stet
 import you/packing
 
 fn main() {
+  // The record is an id, a name, a count, and then that many little-endian integers.
   point = packing.compile("id:u16 name:str8 n:u8 < i32[n]")
 
   var buffer = [u8(0); 64]
@@ -20,7 +22,9 @@ fn main() {
 }
 ```
 
-A record's values are two flat lists, in the template's order: its integers and its strings. Integers are i128s, so that every u64 and every i64 is exact, and you can pass any integer where one is expected. Strings are any bytes. demo/main.stet reads small records from a stream, and Long records, below, has a loop for large ones.
+A record's values are two flat lists, in the template's order: its integers and its strings. Integers are i128s, so that every u64 and every i64 is exact, and you can pass any integer where one is expected. Strings are any bytes. demo/main.stet goes on to read records from a stream.
+
+Your first `stet release` proves the package's claims again for your program, which takes up to about a minute on four cores.
 
 ## Templates
 Items are separated by whitespace.
@@ -48,8 +52,54 @@ A COUNT is a decimal number, or the name of an earlier unsigned integer in the s
     width:u16 height:u16 ((u8 u8 u8)[width] pad[2])[height]
     < bytes[4] size:u32 chars[16] (key:cstr > value:str16)[3] bytes[size]
 
+## Calls
+| Call | What it does |
+|-|-|
+| `compile(text)` | Returns a `Template`, or fails with a `TemplateError` that says what's wrong and where. |
+| `pack(ints, strings, edit output)` | Writes one record at the start of the output, and returns its size. It fails with a `PackError`, having written nothing, if a value doesn't fit, if a block is too long, if there are too few or too many values, or if the output is too small. |
+| `packed_size(ints, strings)` | Makes the same checks of the values, and returns the size. |
+| `unpack(input, edit ints, edit strings)` | Reads the record at the start of the input, and returns how many `bytes`, `ints` and `strings` it has. The strings borrow the input. It fails with `:incomplete(more)` if the input is short, or else `:malformed(record)` if a block is at fault, or else `:too_many_values(record)` if the slices are short. A call that fails may have overwritten some values. |
+| `needed(input)` | Returns the fewest further bytes that could complete the record, or 0 if it's whole. It's the `more` of `:incomplete`. Ask again once they've come, since they may hold more counts. |
+
+A sender can make `needed` as large as it likes, so compare it with your own limit before you allocate. The same goes for the numbers in `unpack`'s `:too_many_values`, since an empty `bytes` or `chars` takes no input: with `n:u64 m:u8 (bytes[m])[n]`, nine bytes can call for 2^40 strings.
+
+## What's proved
+These rules hold for every compiled template and every input. They all rest on two things that are only tested: that `compile` builds the template that your text describes, and that a word such as `i24` has the size, range and byte order that it says.
+
+**Packing**
+- A record that `pack` accepts is unpacked to the same values and the same size, whatever follows it in the buffer. Whatever `unpack` returns can be packed again.
+- `pack` succeeds exactly when there's a value for each field and no more, each one fits, no block is too long for its length, and the output has room. `packed_size` accepts the same values, and gives the same size.
+- An integer, `bytes` or `chars` value fits its field exactly when it would be read back the same.
+- When `pack` refuses a record, the output is unchanged. When it succeeds, nothing changes past the size that it returns.
+- `pack` writes zeros for each `pad`, and in all the rest of a `chars` field. The same values give the same bytes, whatever the buffer held before.
+- `pack` fails with `:output_too_small`, and the record's exact size, just when the values are valid and the output is too small. Values are only called too few or too many if they are, and `:too_large` means more than 2^56 bytes. An error's index is within your slice, but that it points to the very value or block at fault is only tested.
+
+**Unpacking**
+- `unpack` succeeds exactly when the record is whole, no block is at fault, and your slices have room for its values. They're then unchanged past those values. `:too_many_values` has the record's exact numbers of bytes and values, up to 2^56.
+- A record that's cut anywhere before its end is `:incomplete`, and a whole one never is.
+- However a record goes on, it takes at least as many more bytes as `needed` says. That many zeros would finish it, though perhaps as a malformed one, unless it would then have 2^56 bytes or more.
+- In a record that's packed or unpacked, each block's length is exactly the bytes that its items take, plus any number after its `+`, and its values come from those bytes alone. Where a record ends depends on a block's length, and not on what's inside.
+- A whole record with a faulty block is `:malformed`, however small your slices are, and no other record is. The error has the record's exact size, and the offset of the first fault in reading order. Any less of that record is `:incomplete`, and what follows it makes no difference.
+
+**Hostile input**
+- No bytes or values make `pack`, `packed_size`, `unpack` or `needed` panic or loop forever. That the deepest nesting fits on the stack is only tested.
+- Whatever its count says, a group repeats no more than about once for each byte and value in the slices that you pass, or 384 times if that's more. How long a whole call takes isn't proved.
+- `compile` always ends, and no text makes it panic while parsing. That it doesn't panic afterward, as it builds the template, is only tested.
+- The code that goes through a record's fields never allocates. That the rest of a call allocates nothing but the scratch list (see Speed) is only checked by hand.
+
+## What's only tested
+Besides the gaps that are named above, these things are only tested:
+- `pack` gives the right kind of error for a value that doesn't fit. A string that's too long isn't called too short, or the other way around, and `:block_too_long` is only given for a block that's too long. A count that doesn't fit its field is refused as that, and not for the values or bytes that it would call for.
+- Each error has the right text, and a mistake in a template is reported at the right place.
+- The loop under Long records keeps to its limit, and asks no more often than a receiver that reads just what's needed.
+- The templates that Speed names get a plan, and their small records are then packed by the faster code.
+
+The tests compare the package with a plain model on made-up templates, cut-off records and damaged input, and with bytes from Python's `struct` and Perl's `pack`. The times on this page were measured by hand, and so was the fact that nesting doesn't multiply them.
+
+The proofs also rely on a few facts that are checked as each template is compiled, such as that each named count comes from an earlier unsigned integer. If a bug broke one of them, `compile` would panic.
+
 ## Blocks
-A block's length isn't a value: `pack` works it out, and `unpack` doesn't return it. It counts just the items' bytes, unless a `+` adds to it (see below), and has the byte order that's in force before the block. Otherwise a block is a group. It can be empty, named, repeated and nested, counts toward the 64 levels, can use earlier counts, and ends the names and the byte order that are set inside it.
+A block is a group of items with their length in front. That length isn't a value: `pack` works it out, and `unpack` doesn't return it. It has the byte order that's in force before the block. Like any group, a block can be empty, named, repeated and nested, counts toward the 64 levels, can use earlier counts, and ends the names and the byte order that are set inside it.
 
 The last field or group directly in a block may have the count `*`. `ITEM[*]` repeats until the block is full, perhaps no times. How many times is an integer that fits a u64, comes just before the repetitions' values, and takes no bytes. `compile` refuses a `*` anywhere else, `chars[*]`, and an `ITEM[*]` whose item could take no bytes, as `(bytes[m])[*]` does when m is 0.
 
@@ -78,7 +128,7 @@ fn main() {
 }
 ```
 
-In many formats a length counts more than what follows it. For those, put `+` and a number after the block's word. Its length is then the bytes that its items take, plus that number, which takes no bytes and isn't a value. A PostgreSQL message's length counts its own four bytes:
+In many formats a length counts more than what follows it. For those, put `+` and a number after the block's word. The number takes no bytes and isn't a value. A PostgreSQL message's length counts its own four bytes:
 
 ```stet
 import codec
@@ -97,24 +147,13 @@ fn main() {
 
 The number is decimal, from 0 to the most that the length can say, which is 255 for `block8`. `+0` is the same as no `+`, and there may be whitespace on either side of the `+`. `compile` refuses a name in place of the number, a `-`, and a `+` anywhere else. Each block has its own number, as in a RADIUS packet, which is `u8 u8 block16+4(bytes[16] (u8 block8+2(bytes[*]))[*])`.
 
-- **Too long.** If a block's items' bytes, plus its number, are more than its length can say, `pack` and `packed_size` fail with `:block_too_long(before)`, which has how many `bytes`, `ints` and `strings` come before that block.
-- **Short input.** To find where a record ends and how much more it needs, a block counts just as a `str` with the same size of length does, once its number is taken from that length. What's inside isn't looked at, so a malformed record that's all there needs 0.
-- **Malformed.** A block is at fault if one of its items would pass its end, or if bytes are left over after them, or if its length is less than its number. An inner block that would pass the outer one's end is the outer one's fault, whatever it holds. `unpack` then fails with `:malformed(record)`. The next record starts after `record.size` bytes, and `record.offset` is where the faulty block's length is in this one. Of several faults, it's the first that's met in reading order.
-- **A length that's less than its number.** That block is at fault even if it has no items, and is taken to end just after its length. The sender may have meant the record to end elsewhere, so think twice before you read on from `record.size`.
-
-## Calls
-| Call | What it does |
-|-|-|
-| `compile(text)` | Returns a `Template`, or fails with a `TemplateError` that says what's wrong and where. |
-| `pack(ints, strings, edit output)` | Writes one record at the start of the output, and returns its size. It fails with a `PackError`, having written nothing, if a value doesn't fit, if a block is too long, if there are too few or too many values, or if the output is too small. |
-| `packed_size(ints, strings)` | Makes the same checks of the values, and returns the size. |
-| `unpack(input, edit ints, edit strings)` | Reads the record at the start of the input, and returns how many `bytes`, `ints` and `strings` it has. The strings borrow the input. It fails with `:incomplete(more)` if the input is short, or else `:malformed(record)` if a block is at fault, or else `:too_many_values(record)` if the slices are short. A call that fails may have overwritten some values. |
-| `needed(input)` | Returns the fewest further bytes that could complete the record, or 0 if it's whole. It's the `more` of `:incomplete`. Ask again once they've come, since they may hold more counts. |
-
-A sender can make `needed` as large as it likes, so compare it with your own limit before you allocate. The same goes for the numbers in `unpack`'s `:too_many_values`, since an empty `bytes` or `chars` takes no input: with `n:u64 m:u8 (bytes[m])[n]`, nine bytes can call for 2^40 strings.
+- If a block's items' bytes, plus its number, are more than its length can say, `pack` and `packed_size` fail with `:block_too_long(before)`, which has how many `bytes`, `ints` and `strings` come before that block.
+- To find where a record ends and how much more it needs, a block counts just as a `str` with the same size of length does, once its number is taken from that length. What's inside isn't looked at, so a malformed record that's all there needs 0.
+- A block is at fault if one of its items would pass its end, or if bytes are left over after them. An inner block that would pass the outer one's end is the outer one's fault, whatever it holds. `unpack` then fails with `:malformed(record)`. The next record starts after `record.size` bytes, and `record.offset` is where the faulty block's length is in this one. Of several faults, it's the first that's met in reading order.
+- A block whose length is less than its number is at fault too, even if it has no items, and is taken to end just after its length. The sender may have meant the record to end elsewhere, so think twice before you read on from `record.size`.
 
 ## Long records
-Each call starts from the record's first byte, so asking after every piece of a long record can take time that grows with the square of its size. Do two things: take whatever has arrived, and don't call `needed` or `unpack` again until at least the bytes that it asked for are there. Put a limit on the record's size too.
+Each call starts from the record's first byte, so asking after every piece of a long record can take time that grows with the square of its size. Instead, take whatever has arrived, and don't call `needed` or `unpack` again until at least the bytes that it asked for are there. Put a limit on the record's size too.
 
 ```stet
 import you/packing { Template }
@@ -161,11 +200,9 @@ fn main() {
 }
 ```
 
-That record comes in 2,740 pieces. This loop took 0.02 s, where asking after each piece took 1.3 s. Next, `unpack` the buffer, and remove the record's `bytes` from its front. Whatever is left is the start of the next record.
+This program is also demo/long_record.stet. Its record comes in 2,740 pieces. This loop took 0.02 s, where asking after each piece took 1.3 s. Next, `unpack` the buffer, and remove the record's `bytes` from its front. Whatever is left is the start of the next record.
 
-**Waiting can't help a `cstr`,** since an unfinished one may need only one more byte. If it arrives a byte at a time then it's gone through again for each, which takes time that grows with the square of its length. One of 64 KB took 0.02 s, but one of 1 MB has taken from 4 s to 16 s. The sender chooses the pieces, so a receiver needs the limit, and should set it by the time that it can spare as well as the memory. A `cstr` inside a block has no such cost, since the block's length says how much to wait for.
-
-Waiting also helps less with a repeat of long strings, since those that haven't begun are taken to be empty. With `n:u32 cstr[n]`, 4,000 strings of 1,000 bytes that arrived a byte at a time took 1.4 s.
+Waiting can't help a `cstr` outside a block, since an unfinished one may need only one more byte. A byte at a time, one of 64 KB took 0.02 s, but one of 1 MB took up to 16 s. It also helps less with a repeat of long strings, since those that haven't begun are taken to be empty. The sender chooses the pieces, so set the limit by the time that you can spare as well as the memory.
 
 ## Speed
 Neighboring fields of fixed size share one bounds check, as do all the repetitions of a group of them. A repeat of more than 64 values or 65,536 bytes, or a string field of more than that many bytes, has a check of its own, and a group around it is then checked for each repetition. Only `compile` allocates, unless a template takes counts from more than eight different fields, which costs a small scratch list in each call. Blocks allocate nothing, and a `*` isn't one of those counts.
@@ -183,9 +220,7 @@ A plan packs a record of up to 384 bytes and 32 strings in one pass, through a d
 
 Compiling takes time and memory in proportion to the text. Short repeats are written out, so a contrived template can take 8 KB for each byte of its text. If templates come from strangers, limit their size.
 
-bench/stream.stet sends 20 million mixed records of 114 bytes on average, and receives them in pieces of 1,460 bytes. On one core of a 2 GHz Xeon with AVX2, a record takes 146 ns to pack and 86 ns to unpack. About half of that is the caller making up and using the values. The program peaks at 4.6 MB, most of which is its own buffer.
-
-bench/main.stet gave these times for each record, through buffers of up to 200 MB. All the times are the best of several runs.
+bench/main.stet gave these times for each record, as the best of several runs on one core of a 2 GHz Xeon with AVX2. bench/stream.stet sends mixed records of 114 bytes on average, which take 146 ns to pack and 86 ns to unpack, counting the caller's own work.
 
 | Template | Bytes | Pack | Unpack |
 |-|-:|-:|-:|
@@ -197,46 +232,28 @@ bench/main.stet gave these times for each record, through buffers of up to 200 M
 | `u32 n:u16 i16[n]` | 1006 | 510 ns | 330 ns |
 | `u8 str16 cstr` | 604 | 150 ns | 80 ns |
 | `u8 n:u8 (m:u8 u16[m])[n]`, which has no plan | 10 | 130 ns | 78 ns |
-
-Templates with blocks run by their steps, which are the same with a `+` as without. A block's length is written after its items, and no item is gone through again for each block around it, so nesting doesn't multiply a call's time. These times are from a later run, in which the last template above took 110 ns and 63 ns.
-
-| Template | Bytes | Pack | Unpack |
-|-|-:|-:|-:|
 | The ClientHello above | 61 | 161 ns | 83 ns |
 | One with 16 cipher suites and 10 extensions | 514 | 378 ns | 178 ns |
 | `u32 block16(i16[*])` | 1006 | 440 ns | 330 ns |
 
-## What's proved
-These hold for every compiled template and every input. They all rest on two things that are only tested: that `compile` builds the template that your text describes, and that a word such as `i24` has the size, range and byte order that it says.
+Templates with blocks run by their steps, with or without a `+`. A block's length is written after its items, so nesting doesn't multiply a call's time.
 
-- **The round trip.** A record that `pack` accepts is unpacked to the same values and the same size, whatever follows it in the buffer.
-- **Refusals.** `pack` succeeds exactly when there's a value for each field and no more, each one fits, no block is too long for its length, and the output has room. `packed_size` accepts the same values, and gives the same size. Whatever `unpack` returns can be packed again.
-- **The reason.** Values that don't fit never get `:output_too_small`. Values are only called too few or too many if they are, and `:too_large` means more than 2^56 bytes. An error's index is within your slice, but that an error points to the very value or block at fault is only tested.
-- **Your buffer.** When `pack` refuses a record, the output is unchanged. When it succeeds, nothing changes past the size that it returns. When `unpack` succeeds, your slices are unchanged past the record's values.
-- **Padding.** `pack` writes zeros for each `pad`, and in all the rest of a `chars` field. The same values give the same bytes, whatever the buffer held before.
-- **Short input.** A record that's cut anywhere before its end is `:incomplete`, and a whole one never is. `unpack` succeeds exactly when the record is whole, no block is at fault, and your slices have room for its values.
-- **Blocks.** In a record that's packed or unpacked, each block's length is exactly the bytes that its items take plus its number, if it has one, and its values come from those bytes alone. So a length never wraps around, and one that's less than its number is never accepted. Where a record ends depends on a block's length, and not on what's inside.
-- **Malformed records.** A whole record with a faulty block is `:malformed`, however small your slices are, and no other record is. The error has the record's exact size, and the offset of the first fault in reading order. Any less of that record is `:incomplete`, and what follows it makes no difference.
-- **Too little room.** If the values are valid and the output is too small, `pack` fails with `:output_too_small` and the record's exact size. `unpack`'s `:too_many_values` has the record's exact numbers of bytes and values, up to 2^56.
-- **`needed`.** However the record goes on, it takes at least that many more bytes. That many zeros would finish it, though perhaps as a malformed one, unless it would then have 2^56 bytes or more.
-- **Each field.** An integer, `bytes` or `chars` value fits its field exactly when it would be read back the same.
-- **Hostile input.** No bytes or values make `pack`, `packed_size`, `unpack` or `needed` panic or loop forever. That the deepest nesting fits on the stack is only tested.
-- **Huge counts.** Whatever its count says, a group repeats no more than about once for each byte and value in the slices that you pass, or 384 times if that's more. How long a whole call takes isn't proved.
-- **Any text.** `compile` always ends, and no text makes it panic while parsing. That it doesn't panic afterward, as it builds the template, is only tested.
-- **Memory.** The code that goes through a record's fields never allocates. That the rest of a call allocates nothing but the scratch list (see Speed) is only checked by hand.
+## A map of the source
+Start with packing.stet, which has the five calls and their claims. proved.stet has the rules that are about two calls, such as the round trip.
 
-The rules hold whether a call runs the plan or the steps. proved.stet has those about two calls, and packing.stet has each call's own claims. The proofs tie all the code to one slow description of a record, in field_format.stet and format.stet, and to one of the values that fit, in fitting.stet. The lemmas are in proofs/.
+| Folder | What's in it |
+|-|-|
+| compiler/ | It turns text into steps. syntax.stet parses, compiling.stet builds the steps, and soundness.stet checks them. |
+| general/ | It runs the steps of any template. `pack` is value_checks.stet and then writing.stet, and `needed` is measuring.stet. `unpack` is reading.stet, and diagnosis.stet says why that failed. |
+| fast/ | It gives the same answers sooner, for a template that has a plan. plans.stet makes one, and the three fast_ files run it. |
+| common/ | The steps themselves are in steps.stet. The other files have the integers, strings, lengths and counts that both paths use. |
+| spec/ | It never runs. format.stet says what a record's bytes mean, and valid_values.stet says which values fit. Both paths are proved to agree with them. |
+| proofs/ | These lemmas never run either. found/ has the long proofs that `stet prove --thorough` saved. |
+| demo/, bench/ | These are sample programs and benchmarks. |
 
-## Where the proofs stop
-These are the gaps that the rules above don't name.
-
-**Checked as each template is compiled.** The proofs rely on a few facts about a compiled template, such as that each named count comes from an earlier unsigned integer, and that whatever `*` repeats takes a byte. If a bug broke one of them, `compile` would panic.
-
-**Only tested:**
-- That `pack` gives the right kind of error for a value that doesn't fit. A string that's too long isn't called too short, or the other way around, and `:block_too_long` is only given for a block that's too long. A count that doesn't fit its field is refused as that, and not for the values or bytes that it would call for.
-- That the loop under Long records keeps to its limit, and asks no more often than a receiver that reads just what's needed. It's in demo/long_record.stet.
-- Which templates get a plan, and that their small records are then packed by the faster code.
-
-**Only checked by hand:** the times under Long records and Speed, and that nesting doesn't multiply them.
-
-The tests compare the package with a plain model, and plans with steps, on made-up templates, cut-off records and damaged input. They also compare it with bytes from Python's `struct` and Perl's `pack`. tests/blocks.tests has blocks whose bytes are worked out by hand. tests/texts.tests compiles odd and mistyped templates. tests/limits.tests goes through the sizes on both sides of each point where the code changes its method. test/release.sh releases the programs on this page and a few others, each from a project of its own, and slow/release_every_mix.sh does that for every mix of the five calls.
+Where a test goes depends on what it needs:
+- A .tests file beside a module can see its private names. packing.tests has the basic cases, and compares plans with steps.
+- tests/ has those that only make the public calls, along with the model and the shared helpers.
+- test/ has the scripts that `stet test --scripts` runs, since stet looks for them there. large.stet runs the largest records. release.sh releases and runs each program on this page and in importers/, from a project of its own.
+- importers/ is apart from test/, where stet would take its programs for scripts.
+- slow/ has a script that takes too long for .ci/run, and releases every mix of the five calls. Run it by hand after you change a claim or a lemma.
