@@ -11,7 +11,7 @@ pub inline fn Values.between(self, start: Extent, end: Extent) -> Values {
 }
 
 // There are at least as many values as come before this point.
-pub spec fn Values.reach(self, at: Extent) -> Bool {
+pub spec fn Values.are_enough_for(self, at: Extent) -> Bool {
   at.ints <= @ints.size and at.strings <= @strings.size
 }
 

@@ -35,7 +35,7 @@ fn load_long_length(encoding: Encoding, input: [u8], at: Size) -> u64 {
 }
 
 // Returns how many bytes follow a length, or none if it's less than the extra that it has to count.
-pub inline fn bytes_after(length: u64, extra: u64) -> u64? { length.checked_sub(extra) }
+pub inline fn room_in(length: u64, extra: u64) -> u64? { length.checked_sub(extra) }
 
 pub type BadLength =
   // The input ends before the length does, or before the bytes that it counts.
@@ -56,7 +56,7 @@ pub inline fn span_at(length: Encoding, extra: u64, input: [u8], at: Int) -> (In
   with_length(length, constant => {
     first = at + constant.size
     if first > input.size { fail BadLength.overrun }
-    size = bytes_after(load_length(constant, input, at), extra) else fail BadLength.less_than_extra
+    size = room_in(load_length(constant, input, at), extra) else fail BadLength.less_than_extra
     if size > u64(input.size - first) { fail BadLength.overrun }
     (first, first + Int(size))
   })

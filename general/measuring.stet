@@ -7,7 +7,7 @@
 import ../common/counts { Scope, empty_scope, holds_scope, with_counts }
 import ../common/extents { max_size }
 import ../common/integers { Encoding }
-import ../common/lengths { BlockLength, bytes_after, with_length }
+import ../common/lengths { BlockLength, room_in, with_length }
 import ../common/steps { Program, Step, Stretch }
 import ../compiler/soundness { are_sound, is_sound }
 import ../proofs/locality { same_step, same_steps }
@@ -86,7 +86,7 @@ inline fn measure_block(length: BlockLength, at: Size, input: [u8]) -> Size {
   claim result == min(at + length.encoding.size + room_at(length, input, at), max_size)
 
   with_length(length.encoding, constant => {
-    room = bytes_after(u64(load_padded(constant, input, at)), length.extra) else 0
+    room = room_in(u64(load_padded(constant, input, at)), length.extra) else 0
     capped(at + constant.size + room)
   })
 }

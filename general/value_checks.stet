@@ -116,7 +116,7 @@ inline fn check_steps(
 ) -> Extent fails PackError {
   proved require are_sound(steps, scope.size, counts.size), holds_scope(counts, scope)
   spec tally = tally_steps(steps, steps.size, values, start.ints, start.strings, scope)
-  proved require values.reach(start)
+  proved require values.are_enough_for(start)
   claim succeeds == tally.is_valid(start)
   claim if fails error { is_apt(error, tally, start, values) }
   claim if succeeds { tally.ends_within(start, result, values) }
@@ -150,7 +150,7 @@ inline fn check_step(
 ) -> Extent fails PackError {
   proved require is_sound(step, scope.size, counts.size), holds_scope(counts, scope)
   spec tally = tally_step(step, values, at.ints, at.strings, scope)
-  proved require values.reach(at)
+  proved require values.are_enough_for(at)
   claim succeeds == tally.is_valid(at)
   claim if fails error { is_apt(error, tally, at, values) }
   claim if succeeds { tally.ends_within(at, result, values) }
@@ -196,7 +196,7 @@ fn check_block(
   proved require is_sound(:block(length, contents), scope.size, counts.size),
     holds_scope(counts, scope)
   spec tally = tally_step(:block(length, contents), values, start.ints, start.strings, scope)
-  proved require values.reach(start)
+  proved require values.are_enough_for(start)
   claim succeeds == tally.is_valid(start)
   claim if fails error { is_apt(error, tally, start, values) }
   claim if succeeds { tally.ends_within(start, result, values) }
@@ -223,7 +223,7 @@ inline fn check_rest(
 ) -> Extent fails PackError {
   proved require is_sound_rest(rest, scope.size, counts.size), holds_scope(counts, scope)
   spec tally = tally_rest(rest, values, at.ints, at.strings, scope)
-  proved require values.reach(at)
+  proved require values.are_enough_for(at)
   claim succeeds == tally.is_valid(at)
   claim if fails error { is_apt(error, tally, at, values) }
   claim if succeeds { tally.ends_within(at, result, values) }
@@ -248,7 +248,7 @@ fn check_group(
 ) -> Extent fails PackError {
   proved require are_sound(body, scope.size, counts.size), holds_scope(counts, scope)
   spec tally = tally_group(body, count, values, start.ints, start.strings, scope)
-  proved require values.reach(start)
+  proved require values.are_enough_for(start)
   claim succeeds == tally.is_valid(start)
   claim if fails error { is_apt(error, tally, start, values) }
   claim if succeeds { tally.ends_within(start, result, values) }
@@ -281,7 +281,7 @@ fn check_group(
 fn check_repeat(stretch: Stretch, count: u64, start: Extent, values: Values) -> Extent
     fails PackError {
   spec tally = tally_rows(stretch, count, values, start.ints, start.strings)
-  proved require values.reach(start)
+  proved require values.are_enough_for(start)
   claim succeeds == tally.is_valid(start)
   claim if fails error { is_apt(error, tally, start, values) }
   claim if succeeds { tally.ends_within(start, result, values) }
@@ -356,7 +356,7 @@ inline fn column_fits(range: Range, ints: [i128], first: Size, column: Size, wid
 
 inline fn check_stretch(stretch: Stretch, at: Extent, values: Values) -> Extent fails PackError {
   spec tally = tally_stretch(stretch, values, at.ints, at.strings)
-  proved require values.reach(at)
+  proved require values.are_enough_for(at)
   claim succeeds == tally.is_valid(at)
   claim if fails error { is_apt(error, tally, at, values) }
   claim if succeeds { tally.ends_within(at, result, values) }

@@ -80,7 +80,7 @@ inline fn write_steps(
   proved require are_sound(steps, scope.size, counts.size), holds_scope(counts, scope)
   spec tally = tally_steps(steps, steps.size, values, start.ints, start.strings, scope)
   proved require tally.fits, start.bytes + tally.size <= output.size
-  proved require values.reach(start)
+  proved require values.are_enough_for(start)
   claim tally.is_between(start, result)
   claim is_written(
     steps_at(steps, steps.size, output, start.bytes, scope),
@@ -133,7 +133,7 @@ inline fn write_step(
   proved require is_sound(step, scope.size, counts.size), holds_scope(counts, scope)
   spec tally = tally_step(step, values, at.ints, at.strings, scope)
   proved require tally.fits, at.bytes + tally.size <= output.size
-  proved require values.reach(at)
+  proved require values.are_enough_for(at)
   claim tally.is_between(at, result)
   claim is_written(step_at(step, output, at.bytes, scope), at, result, values, old output, output)
   claim scope_with(step, output, at.bytes, scope) == with_counts_of(step, values, at.ints, scope)
@@ -187,7 +187,7 @@ fn write_block(
   proved require is_sound(step, scope.size, counts.size), holds_scope(counts, scope)
   spec tally = tally_step(step, values, start.ints, start.strings, scope)
   proved require tally.fits, start.bytes + tally.size <= output.size
-  proved require values.reach(start)
+  proved require values.are_enough_for(start)
   claim tally.is_between(start, result)
   claim is_written(
     step_at(step, output, start.bytes, scope),
@@ -236,7 +236,7 @@ inline fn write_rest(
   proved require is_sound_rest(rest, scope.size, counts.size), holds_scope(counts, scope)
   spec tally = tally_rest(rest, values, at.ints, at.strings, scope)
   proved require tally.fits, at.bytes + tally.size <= output.size
-  proved require values.reach(at)
+  proved require values.are_enough_for(at)
   claim tally.is_between(at, result)
   claim is_written(
     rest_at(rest, count_among(rest, values, at), output, at.bytes, scope),
@@ -273,7 +273,7 @@ inline fn write_rows(
 ) -> Extent {
   spec tally = tally_rows(row, count, values, at.ints, at.strings)
   proved require row.size + row.strings.size > 0, tally.fits, at.bytes + tally.size <= output.size
-  proved require values.reach(at)
+  proved require values.are_enough_for(at)
   claim tally.is_between(at, result)
   claim is_written(rows_at(row, count, output, at.bytes), at, result, values, old output, output)
 
@@ -324,7 +324,7 @@ fn write_group(
   proved require are_sound(body, scope.size, counts.size), holds_scope(counts, scope)
   spec tally = tally_group(body, count, values, start.ints, start.strings, scope)
   proved require tally.fits, start.bytes + tally.size <= output.size
-  proved require values.reach(start)
+  proved require values.are_enough_for(start)
   claim tally.is_between(start, result)
   claim is_written(
     group_at(body, count, output, start.bytes, scope),

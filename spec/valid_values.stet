@@ -29,7 +29,7 @@ pub spec fn Tally.is_between(self, start: Extent, end: Extent) -> Bool {
 
 // This part of a record begins at `start`, and ends at `end`, within the values.
 pub spec fn Tally.ends_within(self, start: Extent, end: Extent, values: Values) -> Bool {
-  @is_between(start, end) and values.reach(end)
+  @is_between(start, end) and values.are_enough_for(end)
 }
 
 // The values fit, and so would the record in memory, if this part of it began at `start`.
